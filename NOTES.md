@@ -1,0 +1,38 @@
+# Notes
+
+## Open questions
+- **What is the "one" that doesn't count from an old screen?** The brief can mean a confirmation or a check-in, so both are refused. A screen is old until it has shown the latest check-in. One that has caught up by itself counts as new.
+- **May an editor who isn't a note's reader see that it has opened?** For now, yes. They see its title and its readers, so that they know whom to ask, and never its text. The form tells her so.
+- **Can she stop the clock between assignments?** For now, no, since the brief has her set a deadline at every check-in. She can set one up to a year away.
+
+## Rules that always hold
+Anyone can be a correspondent, and an editor for others. Nobody is in charge: an admin who could disable her account could force her into silence.
+
+| Who | Sees | Does |
+|-|-|-|
+| A correspondent | All that is hers, and who read what | Checks in, writes notes, invites and removes editors, previews a silence |
+| Someone she has invited | Her name and address | Accepts or declines |
+| Her editor | Her latest check-in, her other editors and their confirmations, what each sealed note waits for, and the title and readers of each open one | Confirms that they can't reach her, withdraws that, steps down |
+| An editor whom a note names | Its text too, while it's open | Reads it |
+| Anyone else | Nothing | Nothing |
+
+1. No note opens until both its delay has passed and enough different editors have confirmed.
+2. Nobody but her reads a note unless it's open, it names them, and they're still her editor.
+3. Nobody else reads a note without her being able to see that they did. That record is never changed or removed.
+4. Only she can check in, and every check-in sets a deadline in the future.
+5. A check-in closes every note and clears the confirmations.
+6. A confirmation or a check-in from a screen that's older than her latest check-in doesn't count.
+7. An editor confirms only for themselves, only while she's overdue, and counts once. Someone who is no longer her editor doesn't count.
+8. Only she chooses her editors, and nobody becomes one without accepting.
+9. Only she writes, changes or deletes her notes.
+10. No email has a note's title or text in it.
+
+## Other rules
+- She's overdue from the instant of her deadline, by the server's clock. A note's delay counts from that deadline, and can be from nothing to 30 days.
+- A note needs at least one reader and one confirmation. Any of her editors can confirm, whether or not the note names them.
+- While she's overdue she can't add or edit a note, since it might open at once. She can still delete one, or remove an editor.
+- If a confirmation is withdrawn, or its editor leaves, a note that needed it closes again.
+- She can have 12 editors and 50 notes, and send 30 invitations a day.
+- She can name a reader who hasn't accepted yet. She's warned about any note that couldn't open with the editors who have.
+- Removing an editor takes them off every note. One who declines or steps down stays named, and is a reader again if she invites them back and they accept.
+- The history has the first time that each reader read each note in a silence.
