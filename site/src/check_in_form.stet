@@ -1,0 +1,66 @@
+// Checking in takes one press, or two for another deadline than the usual.
+import calls { Seen }
+import locale
+import widgets/toasts
+import ../../src/check_ins { Due, Hours }
+import ../../src/watch { Remark }
+import ./clock
+import ./layout { Field }
+import ./times
+
+table Choice | label: Str    | hours: Hours? {
+  four_hours | "4 hours"     | 4
+  half_day   | "12 hours"    | 12
+  day        | "24 hours"    | 24
+  three_days | "3 days"      | 72
+  week       | "1 week"      | 168
+  exact      | "Pick a time" | none
+}
+
+pub view CheckInForm(round: Int) {
+  var choice = Choice.day
+
+  fn check_in(deadline: Moment?, message: Remark) {
+    due: Due = match (@choice.hours, deadline) {
+      (some(hours), _) => :in_hours(hours)
+      (none, some(moment)) => :at(moment)
+      (none, none) => fail calls.invalid("Choose a date and a time.", field: "deadline")
+    }
+
+    await Server.check_ins.check_in(Seen.of(round), due, message)
+    toasts.show("You've checked in, and every note is sealed.", kind: :success)
+  }
+
+  <form
+    class="card"
+    on.submit={
+      await check_in(form)
+      form.reset()
+    }
+  >
+    <h2>"When will you next check in?"</h2>
+    <div class="choices" role="group" aria-label="Time until your next deadline">
+      for offered in Choice.all {
+        <button type="button" aria-pressed={offered == @choice} on.click={@choice = offered}>
+          {offered.label}
+        </button>
+      }
+    </div>
+    zone = locale.zone_name() else "your own time"
+    if @choice.hours is some(hours) {
+      <p class="muted">
+        "Your next deadline will be {times.day_and_time(clock.now + 1h * hours)} ({zone})."
+      </p>
+    } else {
+      <Field label="Next deadline ({zone})" name="deadline" type="datetime-local" required/>
+    }
+    <Field
+      label="A word for your editors"
+      hint="This is optional, and all of your editors see it right away."
+      name="message"
+      autocomplete="off"
+      placeholder="Back at the hotel, all quiet"
+    />
+    <button class="primary">"Check in"</button>
+  </form>
+}

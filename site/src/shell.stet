@@ -1,0 +1,45 @@
+// The frame around the screens that need an account.
+import avatar { Avatar }
+import icons { Icon }
+import router
+import widgets/dialog
+import widgets/toasts
+import ../../src/account
+import ./clock
+import ./layout { Layout }
+
+pub view Shell(children: view()) in Layout {
+  live name = await Server.account.my_name()
+  live section: Text = router.segments().first() else ""
+
+  task live { await Server.follow_changes() }
+  task tick { await clock.keep_ticking() }
+  task set_clock { await clock.keep_set() }
+
+  <div class="shell side">
+    <header>
+      <a class="brand" href="/"><Icon name={icons.radio_tower}/>"Missed Check-In"</a>
+      <nav>
+        <a href="/" aria-current={if @section == "" { "page" }}>
+          <Icon name={icons.map_pin_check}/>"Check-in"
+        </a>
+      </nav>
+      <div class="row">
+        <a class="account" href="/account" aria-label="Your account">
+          <Avatar name={@name}/><span class="wide-only">{@name}</span>
+        </a>
+        <button
+          class="ghost icon end"
+          aria-label="Sign out"
+          title="Sign out"
+          on.click={Server.sign_out("/")}
+        >
+          <Icon name={icons.log_out}/>
+        </button>
+      </div>
+    </header>
+    <main class="flow">children()</main>
+  </div>
+  <dialog.ConfirmDialog/>
+  <toasts.ToastList/>
+}

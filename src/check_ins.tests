@@ -1,0 +1,86 @@
+// A scene starts on Monday, March 1, 2027, just after 9:00 UTC.
+import test_tabs { css, open_blank_tab, open_tab }
+import server/scenarios { TestClient, kill, move_clock, start, wait }
+import ./account { join_by_form, joined }
+import ./main { play }
+
+pub fn current_round(correspondent: TestClient) -> Int {
+  correspondent.send(Server.check_ins.latest())?.round else 0
+}
+
+pub fn check_in_for(correspondent: TestClient, hours: Hours, message: Remark = "") {
+  round = Seen.of(current_round(correspondent))
+  correspondent.send(Server.check_ins.check_in(round, :in_hours(hours), message))
+}
+
+test "she checks in, and the page counts down to her deadline and past it"
+    with scenarios, test_tabs {
+  play(() => {
+    tab = open_tab("/")
+    join_by_form(tab, "Mara")
+    tab.click("4 hours")
+    expect tab.is_visible("Your next deadline will be Mon, Mar 1, 1:00 PM (UTC).")
+    tab.type("A word for your editors", "At the border")
+    tab.click("Check in")
+    expect tab.texts(css(".countdown dd")) == ["Mon, Mar 1, 9:00 AM", "Mon, Mar 1, 1:00 PM"]
+    expect tab.is_visible("Due in 4 hours") and tab.is_visible("“At the border”")
+    wait(90m + 10s)
+    expect tab.is_visible("Due in 2 hours 30 minutes") and tab.is_visible("On time")
+    wait(170m)
+    expect tab.is_visible("Overdue by 20 minutes")
+  })
+}
+
+test "a deadline that she picks is in her own time zone, and has to be ahead"
+    with scenarios, test_tabs {
+  play(() => {
+    tab = open_blank_tab()
+    tab.set_time_zone("Asia/Kabul")
+    tab.visit("/")
+    join_by_form(tab, "Mara")
+    tab.click("Pick a time")
+    for (typed, answer) in [
+      ("2027-03-01T13:00", "That time has already passed. Choose a later one."),
+      ("2028-03-02T13:00", "Choose a deadline within a year."),
+      ("2027-03-01T15:00", "Due in 1 hour 30 minutes"),
+    ] {
+      tab.type("Next deadline (Asia/Kabul)", typed)
+      tab.click("Check in")
+      expect tab.is_visible(answer)
+    }
+  })
+}
+
+test "the countdown goes by the server's clock if her device's is wrong" with scenarios, test_tabs {
+  play(() => {
+    mara = joined("Mara")
+    check_in_for(mara, 4)
+    move_clock(3h)
+    expect mara.open_tab("/").is_visible("Due in 1 hour")
+  })
+}
+
+test "a check-in from a screen that's behind doesn't replace a later one" with scenarios {
+  play(() => {
+    mara = joined("Mara")
+    held_up = Server.check_ins.check_in(Seen.of(0), :in_hours(168), "Old")
+    check_in_for(mara, 4, "New")
+    expect mara.send(held_up) fails e and e.message.contains("this check-in didn't count")
+    expect mara.send(Server.check_ins.latest())?.message == "New"
+  })
+}
+
+test "a check-in is saved once, whatever the network does, and lasts through a restart"
+    with scenarios, test_tabs {
+  play(() => {
+    mara = joined("Mara")
+    tab = mara.open_tab("/")
+    tab.set_network(each(:lost_request(1), :lost_reply(1), :repeat(5s)))
+    tab.click("Check in")
+    wait(45s)
+    expect tab.is_visible("On time") and not tab.screen().contains("didn't count")
+    kill()
+    start([])
+    expect current_round(mara) == 1
+  })
+}
