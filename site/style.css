@@ -18,6 +18,11 @@ h3 { font-size: 1.15rem }
 .card p, form p { margin-block: 0 }
 form.card { max-width: none }
 
+.with-aside { display: grid; grid-template-columns: minmax(0, 1fr); gap: 1.5rem 2rem; align-items: start }
+@media (min-width: 64rem) { .with-aside { grid-template-columns: minmax(0, 3fr) minmax(0, 2fr) } }
+.tiles { display: grid; grid-template-columns: repeat(auto-fill, minmax(min(100%, 24rem), 1fr)); gap: 1.5rem; align-items: start }
+.grow { flex: 1 1 12rem; min-width: 0 }
+
 .account { display: flex; flex: 1; align-items: center; gap: 0.5rem; color: inherit; text-decoration: none }
 .eyebrow { color: var(--primary-text); font-size: 0.75rem; font-weight: 700; letter-spacing: 0.08em; text-transform: uppercase }
 .hint { display: block; margin-top: 0.375rem; color: var(--muted-foreground) }

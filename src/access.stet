@@ -1,11 +1,50 @@
 // Who may see and do what. Queries and mutations get their rows from these functions, and don't
 // test the user themselves.
+import calls
 import server/backend { User }
 import ./state { Person, State }
-import ./watch { Watch }
+import ./watch { Standing, Watch }
 
 pub fn person(db: State, user: User) -> Person {
   db.people.get(user.id) else panic("joining saves a person")
 }
 
+// ## A correspondent
+
 pub fn own_watch(db: State, user: User) -> Watch { db.watches.get(user.id) else Watch {} }
+
+// ## An editor
+
+// The people with whom the user has this standing, by their ids.
+pub fn correspondents(db: State, user: User, standing: Standing) -> Map<Text, Person> {
+  address = person(db, user).address
+  var found = Map<Text, Person>()
+  for row in db.watches.all_with_key(it => it.editor, address) {
+    if row.value().standing_of(address) != standing { continue }
+    found[row.key()] = db.people.get(row.key()) else panic("joining saves a person")
+  }
+
+  found
+}
+
+// The watch whose invitation the user is answering. They can step down later in the same way.
+pub fn watch_to_answer(db: State, user: User, owner: Str) -> Watch {
+  hers = db.watches.get(owner) else Watch {}
+  match hers.standing_of(person(db, user).address) {
+    some(:invited) | some(:accepted) => hers
+    else => fail calls.not_found("That invitation is no longer open.")
+  }
+}
+
+// The user as one of a correspondent's editors. Only `seat` can make one, so a query can't skip the
+// check, or ask as someone else.
+pub check Seat { pub readonly owner: Text, pub readonly address: Text, pub readonly watch: Watch }
+
+pub fn seat(db: State, user: User, owner: Str) -> Seat {
+  address = person(db, user).address
+  if db.watches.get(owner) is some(hers) and hers.standing_of(address) == :accepted {
+    return Seat { owner, address, watch: hers }
+  }
+
+  fail calls.not_found("You aren't one of this correspondent's editors.")
+}

@@ -1,6 +1,7 @@
 import server/access_test { Customer }
 import server/scenarios
 import ./account { joined }
+import ./editors { new_editor }
 import ./main { play }
 
 // This finds each export by itself, and fails if a stranger can use it to see or change what's
@@ -14,5 +15,6 @@ test "each route keeps users apart" with scenarios {
 fn set_up_users(name: Str) -> Customer {
   (user, signed_out) = (joined(name), joined("old-{name}"))
   expect signed_out.post("/_calls/sign_out", "").status() == 204
-  Customer { people: [user], refused: [(signed_out, "/_calls/account/my_name")] }
+  editor = new_editor(user, "editor-{name}")
+  Customer { people: [user, editor], refused: [(signed_out, "/_calls/account/my_name")] }
 }

@@ -3,8 +3,9 @@ import server/backend { Password, Session, User }
 import ./access
 import ./account_mail
 import ./state { database, Person, State }
+import ./watch
 
-pub type UserName = state.UserName
+pub type UserName = watch.UserName
 
 export query my_name(user: User, db: State) -> Text { access.person(db, user).name }
 

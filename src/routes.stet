@@ -4,6 +4,8 @@ import server/http
 import ./account
 import ./account_mail
 import ./check_ins
+import ./desk
+import ./editors
 import ./reset
 import ./state { database }
 
@@ -17,6 +19,8 @@ pub fn config() -> http.Config {
 pub fn add(edit router: backend.Router) {
   account.add_routes(edit router)
   check_ins.add_routes(edit router)
+  desk.add_routes(edit router)
+  editors.add_routes(edit router)
   reset.add_routes(edit router)
   backend.add_sign_out(edit router, database)
   router.background(() => account_mail.send_codes(database))

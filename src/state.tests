@@ -1,19 +1,28 @@
 // These tests break each rule in `State.rules` on purpose. The mutations never do, so nothing else
 // would notice if a rule were weakened or removed.
-import ./watch { CheckIn }
+import ./watch { CheckIn, Editor, Standing }
 
 fn hour(number: Int) -> Moment { Moment.epoch() + 1h * number }
 
-// Mara checked in at hour 0, and is due at hour 10.
+// Mara checked in at hour 0, and is due at hour 10. Ed and Flo are her editors, Gus is invited, and
+// Hal has declined.
 fn sample_state() -> State {
   var sample = State {}
-  for id in ["mara", "ed", "flo", "gus"] {
+  for id in ["mara", "ed", "flo", "gus", "hal"] {
     sample.people.insert(id, Person { name: "Someone", address: "{id}@example.com" })
   }
 
   latest = CheckIn { round: 1, at: hour(0), deadline: hour(10), message: "" }
-  sample.watches.insert("mara", Watch { latest })
+  var hers = Watch { latest }
+  for id in ["ed", "flo"] { set_standing(edit hers, id, :accepted) }
+  set_standing(edit hers, "gus", :invited)
+  set_standing(edit hers, "hal", :declined)
+  sample.watches.insert("mara", hers)
   sample
+}
+
+fn set_standing(edit hers: Watch, id: Str, standing: Standing) {
+  hers.editors["{id}@example.com"] = Editor { name: "Someone", standing }
 }
 
 fn is_allowed(user_id: Str, at_hour: Int = 12, make_edit: fn(edit State)) -> Bool {
@@ -45,4 +54,21 @@ test "only she checks in, and with a future deadline" {
 
   expect not may_edit_watch("mara", hers => { hers.latest = CheckIn { ..next, round: 1 } })
   expect not is_allowed("mara", db => db.watches.remove("mara"))
+}
+
+test "only she chooses her editors, and she can't be her own" {
+  expect may_edit_watch("mara", hers => set_standing(edit hers, "ivy", :invited))
+  expect not may_edit_watch("ed", hers => set_standing(edit hers, "ivy", :invited))
+  expect not may_edit_watch("mara", hers => set_standing(edit hers, "mara", :invited))
+  expect may_edit_watch("mara", hers => hers.remove_editor("flo@example.com"))
+  expect not may_edit_watch("ed", hers => hers.remove_editor("flo@example.com"))
+}
+
+test "nobody becomes an editor but by accepting an open invitation" {
+  expect may_edit_watch("gus", hers => set_standing(edit hers, "gus", :accepted))
+  expect not may_edit_watch(
+    each("mara", "ed", ""),
+    hers => set_standing(edit hers, "gus", :accepted),
+  )
+  expect not may_edit_watch("hal", hers => set_standing(edit hers, "hal", :accepted))
 }

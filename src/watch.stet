@@ -2,17 +2,39 @@
 // These functions are told the time and who is acting, and touch nothing else.
 import calls
 
+// A form shows the message that follows each `where`.
+pub type UserName = Text
+  where not it.is_blank() and it.char_count() <= 100, "Enter a name of up to 100 characters."
+
 pub type Remark = Text where it.char_count() <= 280, "Keep this to 280 characters."
 
 // Check-ins are numbered from 1, and a round is the time from one to the next.
 pub data CheckIn { round: Int, at: Moment, deadline: Moment, message: Remark }
 
-pub data Watch { latest: CheckIn? = none }
+// Someone who steps down after accepting has declined too.
+pub type Standing = invited | accepted | declined
+
+// The name is the one that she gave, so that nobody can pose as another of her editors.
+pub data Editor { name: UserName, standing: Standing }
+
+pub data Watch {
+  latest: CheckIn? = none,
+  // By email address, so that she can name someone who has no account yet.
+  editors: Map<Text, Editor> = Map(),
+  recent_invitations: List<Moment> = [],
+}
+
+const max_editors = 12
+const max_invitations_a_day = 30
 
 // This catches a mistyped year, which would leave her unwatched.
 const longest_wait = 24h * 365
 
 pub fn Watch.round(self) -> Int { @latest?.round else 0 }
+
+pub fn Watch.standing_of(self, address: Str) -> Standing? { @editors.get(address)?.standing }
+
+// ## What she does
 
 // `seen_round` is the round that her screen was showing, so that a check-in which has been held up
 // can't replace the deadline of a later one.
@@ -36,4 +58,32 @@ pub fn Watch.check_in(edit self, seen_round: Int, now: Moment, deadline: Moment,
   if deadline > now + longest_wait { fail calls.invalid("Choose a deadline within a year.") }
 
   @latest = CheckIn { round: seen_round + 1, at: now, deadline, message }
+}
+
+pub fn Watch.invite(edit self, address: Str, name: UserName, now: Moment) {
+  match @standing_of(address) {
+    some(:invited) | some(:accepted) => fail calls.invalid("You've already invited that address.")
+    none if @editors.size >= max_editors =>
+      fail calls.invalid("You can have up to {max_editors} editors. Remove one first.")
+    else => {}
+  }
+
+  @recent_invitations.retain(sent => now - sent < 24h)
+  if @recent_invitations.size >= max_invitations_a_day {
+    fail calls.invalid(
+      "You've sent {max_invitations_a_day} invitations in a day. Try again tomorrow."
+    )
+  }
+
+  @recent_invitations.push(now)
+  @editors[address] = Editor { name, standing: :invited }
+}
+
+pub fn Watch.remove_editor(edit self, address: Str) { _ = @editors.swap_remove(address) }
+
+// ## What an editor does
+
+pub fn Watch.answer(edit self, address: Str, accepts: Bool) {
+  editor = @editors.get(address) else fail calls.not_found()
+  @editors[address] = Editor { ..editor, standing: if accepts { :accepted } else { :declined } }
 }

@@ -7,3 +7,19 @@ pub fn allows_check_in(before: Watch, after: Watch, is_owner: Bool, now: Moment)
   latest = after.latest else return false
   is_owner and latest.round > before.round() and latest.at == now and latest.deadline > now
 }
+
+// `caller` is the address of whoever made the change.
+pub fn allows_editors(before: Watch, after: Watch, is_owner: Bool, caller: Text?) -> Bool {
+  nobody_is_removed = before.editors.all((address, _) => after.editors.has(address))
+  each_is_allowed = after.editors.all((address, editor) => {
+    earlier = before.editors.get(address)
+    is_invitation = is_owner and editor.standing == :invited and caller != address
+    is_answer = caller == address
+      and earlier is some(asked)
+      and asked.standing != :declined
+      and asked.name == editor.name
+    earlier == editor or is_invitation or is_answer
+  })
+
+  (is_owner or nobody_is_removed) and each_is_allowed
+}

@@ -4,6 +4,8 @@ import site
 import ./layout { Layout }
 import ./account_screen
 import ./check_in_screen
+import ./desk_screen
+import ./editors_screen
 import ./reset_screens
 import ./welcome { Welcome }
 

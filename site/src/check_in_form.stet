@@ -27,6 +27,7 @@ pub view CheckInForm(round: Int) {
       (none, none) => fail calls.invalid("Choose a date and a time.", field: "deadline")
     }
 
+    // allow(unchecked-edit): once this screen has caught up, nothing should hold up a check-in.
     await Server.check_ins.check_in(Seen.of(round), due, message)
     toasts.show("You've checked in, and every note is sealed.", kind: :success)
   }

@@ -10,7 +10,6 @@ import ./layout { Layout }
 
 pub view Shell(children: view()) in Layout {
   live name = await Server.account.my_name()
-  live section: Text = router.segments().first() else ""
 
   task live { await Server.follow_changes() }
   task tick { await clock.keep_ticking() }
@@ -20,9 +19,9 @@ pub view Shell(children: view()) in Layout {
     <header>
       <a class="brand" href="/"><Icon name={icons.radio_tower}/>"Missed Check-In"</a>
       <nav>
-        <a href="/" aria-current={if @section == "" { "page" }}>
-          <Icon name={icons.map_pin_check}/>"Check-in"
-        </a>
+        <NavLink section=""><Icon name={icons.map_pin_check}/>"Check-in"</NavLink>
+        <NavLink section="editors"><Icon name={icons.users}/>"Editors"</NavLink>
+        <NavLink section="desk"><Icon name={icons.newspaper}/>"Desk"</NavLink>
       </nav>
       <div class="row">
         <a class="account" href="/account" aria-label="Your account">
@@ -42,4 +41,12 @@ pub view Shell(children: view()) in Layout {
   </div>
   <dialog.ConfirmDialog/>
   <toasts.ToastList/>
+}
+
+view NavLink(section: Str, children: view()) {
+  live is_current = (router.segments().first() else "") == section
+
+  <a href="/{section}" aria-current={if @is_current { "page" }}>
+    children()
+  </a>
 }

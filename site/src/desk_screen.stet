@@ -1,0 +1,60 @@
+// An editor's first screen: their invitations, and everyone whom they watch over.
+import avatar { Avatar }
+import ../../src/desk { Correspondent, Invitation }
+import ./countdown { Countdown }
+import ./shell { Shell }
+
+view DeskScreen() at "/desk" in Shell {
+  live overview = await Server.desk.overview()
+
+  <title>"Your desk"</title>
+  <header>
+    <hgroup><h1>"Your desk"</h1><p>"The correspondents who count on you as an editor."</p></hgroup>
+  </header>
+  for invitation in @overview.invitations { <InvitationCard invitation={invitation}/> }
+  if @overview.correspondents.is_empty() and @overview.invitations.is_empty() {
+    <p class="empty">"When a correspondent invites your email address, they'll appear here."</p>
+  }
+  <div class="tiles">
+    for correspondent in @overview.correspondents {
+      <CorrespondentTile correspondent={correspondent}/>
+    }
+  </div>
+}
+
+view InvitationCard(invitation: Invitation) {
+  <div class="card row invitation">
+    <Avatar name={invitation.name}/>
+    <div class="grow">
+      <h3>"{invitation.name} asks you to be an editor"</h3>
+      <p class="muted">
+        "This is from {invitation.address}. If they miss a check-in, you'll be asked to try to reach them."
+      </p>
+    </div>
+    <button
+      class="primary"
+      aria-label="Accept {invitation.name}'s invitation"
+      on.click={await Server.desk.answer(invitation.owner, true)}
+    >
+      "Accept"
+    </button>
+    <button
+      class="ghost"
+      aria-label="Decline {invitation.name}'s invitation"
+      on.click={await Server.desk.answer(invitation.owner, false)}
+    >
+      "Decline"
+    </button>
+  </div>
+}
+
+view CorrespondentTile(correspondent: Correspondent) {
+  <article class="stack">
+    <div class="row"><Avatar name={correspondent.name}/><h2>{correspondent.name}</h2></div>
+    if correspondent.latest is some(latest) {
+      <Countdown latest={latest}/>
+    } else {
+      <p class="empty">"There's no deadline until their first check-in."</p>
+    }
+  </article>
+}

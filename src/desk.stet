@@ -1,0 +1,31 @@
+// An editor's desk has the correspondents whom they watch over, and their invitations.
+import server/backend { User }
+import ./access
+import ./state { State }
+import ./watch { CheckIn }
+
+pub data Invitation { key owner: Text, name: Text, address: Text }
+pub data Correspondent { key owner: Text, name: Text, latest: CheckIn? }
+pub data Desk { invitations: List<Invitation>, correspondents: List<Correspondent> }
+
+// Whoever has been overdue longest, or is due soonest, comes first.
+export query overview(user: User, db: State) -> Desk {
+  invitations = access.correspondents(db, user, :invited).map((owner, person) => {
+    Invitation { owner, name: person.name, address: person.address }
+  })
+
+  var correspondents = List<Correspondent>()
+  for owner, person in access.correspondents(db, user, :accepted) {
+    seat = access.seat(db, user, owner)
+    correspondents.push(Correspondent { owner, name: person.name, latest: seat.watch.latest })
+  }
+
+  correspondents.sort_by(it => (it.latest is none, it.latest?.deadline else Moment.epoch()))
+  Desk { invitations, correspondents }
+}
+
+export mutation answer(user: User, edit db: State, owner: Text, accepts: Bool) {
+  var hers = access.watch_to_answer(db, user, owner)
+  hers.answer(access.person(db, user).address, accepts)
+  db.watches.put(owner, hers)
+}

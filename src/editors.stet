@@ -1,0 +1,35 @@
+// A correspondent chooses her editors. desk.stet has their side.
+import calls
+import email { Email }
+import server/backend { Tx, User }
+import ./access
+import ./state { State }
+import ./watch { Standing, UserName }
+
+pub data ListedEditor { key address: Text, name: UserName, standing: Standing }
+
+export query list(user: User, db: State) -> List<ListedEditor> {
+  listed = access.own_watch(db, user).editors.map((address, editor) => {
+    ListedEditor { address, name: editor.name, standing: editor.standing }
+  })
+
+  listed.sorted_by(editor => (editor.name.lower_ascii(), editor.address))
+}
+
+// This goes the same way whether or not the address has an account, so it reveals no members.
+export mutation invite(user: User, edit db: State, edit tx: Tx, name: UserName, to: Email) {
+  address = "{to.local_part}@{to.domain}".lower_ascii()
+  if address == access.person(db, user).address {
+    fail calls.invalid("You can't be your own editor.", field: "to")
+  }
+
+  var own = access.own_watch(db, user)
+  own.invite(address, name, tx.now)
+  db.watches.put(user.id, own)
+}
+
+export mutation remove(user: User, edit db: State, address: Text) {
+  var own = access.own_watch(db, user)
+  own.remove_editor(address)
+  db.watches.put(user.id, own)
+}

@@ -1,0 +1,101 @@
+import test_tabs { css }
+import server/scenarios { TestClient, becomes_true, move_clock, wait }
+import ./account { joined }
+import ./check_ins { check_in_for }
+import ./main { play }
+import ./desk
+
+pub fn send_invitation(correspondent: TestClient, name: Str) {
+  to = Email.read("{name}@example.com") else panic("that's an address")
+  correspondent.send(Server.editors.invite(name, to))
+}
+
+// Has someone join, and accept her invitation.
+pub fn new_editor(correspondent: TestClient, name: Str) -> TestClient {
+  editor = joined(name)
+  send_invitation(correspondent, name)
+  editor.send(Server.desk.answer(inviter_of(editor), true))
+  editor
+}
+
+pub fn inviter_of(editor: TestClient) -> Text {
+  editor.send(Server.desk.overview()).invitations[0].owner
+}
+
+test "an editor who joins after being invited sees her deadline once they accept"
+    with scenarios, test_tabs {
+  play(() => {
+    mara = joined("Mara")
+    check_in_for(mara, 12)
+    hers = mara.open_tab("/editors")
+    hers.type("Their name", "Ed Okafor")
+    hers.type("Their email", "ED@Example.com")
+    hers.click("Invite")
+    expect hers.texts(css(".list .badge")) == ["Invited"]
+    wait(5s)
+
+    his = joined("Ed").open_tab("/desk")
+    expect his.is_visible("Mara asks you to be an editor") and not his.is_visible("On time")
+    his.click("Accept Mara's invitation")
+    expect his.is_visible("Due in 12 hours")
+    expect becomes_true(3s, () => hers.texts(css(".list .badge")) == ["Accepted"])
+
+    wait(1s)
+    hers.click("Remove Ed Okafor")
+    hers.click("Remove")
+    expect becomes_true(3s, () => not his.screen().contains("Mara"))
+  })
+}
+
+test "someone who has declined can't accept until she asks again" with scenarios, test_tabs {
+  play(() => {
+    (mara, ed) = (joined("Mara"), joined("Ed"))
+    send_invitation(mara, "Ed")
+    accepting = Server.desk.answer(inviter_of(ed), true)
+    ed.open_tab("/desk").click("Decline Mara's invitation")
+    expect ed.send(accepting) fails e and e.message == "That invitation is no longer open."
+
+    hers = mara.open_tab("/editors")
+    expect hers.texts(css(".list .badge")) == ["Declined"]
+    hers.click("Ask Ed again")
+    expect joined("Mal").send(accepting) fails e and e.kind is :not_found
+    ed.send(accepting)
+  })
+}
+
+test "the desk lists the most urgent correspondent first" with scenarios, test_tabs {
+  play(() => {
+    ed = joined("Ed")
+    for (name, hours) in [("Ana", 0), ("Bea", 9), ("Cat", 1), ("Dee", 5)] {
+      correspondent = joined(name)
+      if hours > 0 { check_in_for(correspondent, hours) }
+      send_invitation(correspondent, "Ed")
+      ed.send(Server.desk.answer(inviter_of(ed), true))
+    }
+
+    move_clock(3h)
+    tab = ed.open_tab("/desk")
+    expect tab.texts(css("article h2")) == ["Cat", "Dee", "Bea", "Ana"]
+    expect tab.texts(css(".figure")) == ["Overdue by 2 hours", "Due in 2 hours", "Due in 6 hours"]
+  })
+}
+
+test "she can't invite herself, anyone twice, or more than the limits" with scenarios {
+  play(() => {
+    mara = joined("Mara")
+    expect send_invitation(mara, "MARA") fails e and e.message == "You can't be your own editor."
+    for number in 1..=12 { send_invitation(mara, "e{number}") }
+    expect send_invitation(mara, "E1") fails e and e.message.contains("already invited")
+    expect send_invitation(mara, "e13") fails e and e.message.contains("up to 12 editors")
+
+    for _ in 13..=30 {
+      mara.send(Server.editors.remove("e1@example.com"))
+      send_invitation(mara, "e1")
+    }
+
+    mara.send(Server.editors.remove("e1@example.com"))
+    expect send_invitation(mara, "e1") fails e and e.message.contains("Try again tomorrow")
+    move_clock(24h)
+    send_invitation(mara, "e1")
+  })
+}
