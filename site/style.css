@@ -6,6 +6,7 @@
 :root {
   --font-heading: "Iowan Old Style", Charter, Georgia, "Liberation Serif", serif;
   --radius: 6px;
+  --opened: #e3a127;
 }
 
 main.flow:not(.narrow) { max-width: 68rem }
@@ -16,7 +17,7 @@ h2 { font-size: 1.3rem }
 h3 { font-size: 1.15rem }
 
 .card p, form p { margin-block: 0 }
-form.card { max-width: none }
+form.card, form.with-aside { max-width: none }
 
 .with-aside { display: grid; grid-template-columns: minmax(0, 1fr); gap: 1.5rem 2rem; align-items: start }
 @media (min-width: 64rem) { .with-aside { grid-template-columns: minmax(0, 3fr) minmax(0, 2fr) } }
@@ -26,6 +27,9 @@ form.card { max-width: none }
 .account { display: flex; flex: 1; align-items: center; gap: 0.5rem; color: inherit; text-decoration: none }
 .eyebrow { color: var(--primary-text); font-size: 0.75rem; font-weight: 700; letter-spacing: 0.08em; text-transform: uppercase }
 .hint { display: block; margin-top: 0.375rem; color: var(--muted-foreground) }
+.stages { margin-bottom: 0; padding: 0; list-style: none }
+.note-text { font: 1.1rem / 1.55 var(--font-heading); white-space: pre-wrap }
+textarea.note-text { min-height: 20rem }
 .remark { font: italic 1.05rem / 1.4 var(--font-heading) }
 form.short-form { max-width: 28rem }
 

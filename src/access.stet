@@ -2,7 +2,8 @@
 // test the user themselves.
 import calls
 import server/backend { User }
-import ./state { Person, State }
+import server/private_rows { Private }
+import ./state { Note, Person, State }
 import ./watch { Standing, Watch }
 
 pub fn person(db: State, user: User) -> Person {
@@ -12,6 +13,19 @@ pub fn person(db: State, user: User) -> Person {
 // ## A correspondent
 
 pub fn own_watch(db: State, user: User) -> Watch { db.watches.get(user.id) else Watch {} }
+
+pub fn own_notes(db: State, user: User) -> List<(Text, Note)> { db.notes_of(user.id) }
+
+pub fn own_note(db: State, user: User, id: Str) -> Note {
+  db.notes.get((user.id, id)) else fail calls.not_found("That note has been deleted.")
+}
+
+// Looks inside a private row of the user's own.
+pub fn own<T: Copy + Owned>(user: User, stored: Private<T>) -> T {
+  claim if succeeds { stored.owner == user.id }
+
+  stored.read(private_rows.read_as(user.id)) else fail calls.not_found()
+}
 
 // ## An editor
 

@@ -3,6 +3,7 @@ import server/scenarios
 import ./account { joined }
 import ./editors { new_editor }
 import ./main { play }
+import ./notes { write_note }
 
 // This finds each export by itself, and fails if a stranger can use it to see or change what's
 // someone else's.
@@ -16,5 +17,6 @@ fn set_up_users(name: Str) -> Customer {
   (user, signed_out) = (joined(name), joined("old-{name}"))
   expect signed_out.post("/_calls/sign_out", "").status() == 204
   editor = new_editor(user, "editor-{name}")
+  _ = write_note(user, "Route of {name}", 0, 1, ["editor-{name}"])
   Customer { people: [user, editor], refused: [(signed_out, "/_calls/account/my_name")] }
 }

@@ -32,4 +32,7 @@ export mutation remove(user: User, edit db: State, address: Text) {
   var own = access.own_watch(db, user)
   own.remove_editor(address)
   db.watches.put(user.id, own)
+  for (id, _) in access.own_notes(db, user) {
+    _ = db.notes.update((user.id, id), note => note.terms.readers.retain(it => it != address))
+  }
 }

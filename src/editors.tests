@@ -84,7 +84,10 @@ test "she can't invite herself, anyone twice, or more than the limits" with scen
   play(() => {
     mara = joined("Mara")
     expect send_invitation(mara, "MARA") fails e and e.message == "You can't be your own editor."
-    for number in 1..=12 { send_invitation(mara, "e{number}") }
+    send_invitation(mara, "e1")
+    namesake = Server.editors.invite("e1", Email.read("other@example.com") else never)
+    expect mara.send(namesake) fails e and e.message.contains("already have an editor called e1")
+    for number in 2..=12 { send_invitation(mara, "e{number}") }
     expect send_invitation(mara, "E1") fails e and e.message.contains("already invited")
     expect send_invitation(mara, "e13") fails e and e.message.contains("up to 12 editors")
 

@@ -6,6 +6,7 @@ import ./account_mail
 import ./check_ins
 import ./desk
 import ./editors
+import ./notes
 import ./reset
 import ./state { database }
 
@@ -21,6 +22,7 @@ pub fn add(edit router: backend.Router) {
   check_ins.add_routes(edit router)
   desk.add_routes(edit router)
   editors.add_routes(edit router)
+  notes.add_routes(edit router)
   reset.add_routes(edit router)
   backend.add_sign_out(edit router, database)
   router.background(() => account_mail.send_codes(database))

@@ -1,13 +1,26 @@
 // What the server saves, and the rules that it follows. Rows are held in memory, and each change is
 // synced to a log on disk before the reply is sent.
 import server/members
+import server/private_rows { Private }
 import server/saved_state
 import server/store
+import ../share/terms { Terms }
 import ./watch { UserName, Watch }
 import ./watch_rules
 
 // The email address is one that they've shown is theirs, in lower case.
 pub data Person { name: UserName, address: Text }
+
+pub type Title = Text
+  where not it.is_blank() and it.char_count() <= 80, "Enter a title of up to 80 characters."
+
+pub type NoteText = Text
+  where not it.is_blank() and it.char_count() <= 10_000, "Write a note of up to 10,000 characters."
+
+pub data Contents { title: Title, text: NoteText }
+
+// Only access.stet can look inside a `Private`, as the claim in main.stet says.
+pub data Note { terms: Terms, contents: Private<Contents>, edited_at: Moment }
 
 pub data WatchIndexes { editor: store.Index<Text> }
 
@@ -21,9 +34,16 @@ pub type State {
   pub people: store.Table<Text, Person> = store.Table(),  // by user id
   // By the id of the correspondent, who is called a row's owner.
   pub watches: store.Table<Text, Watch, store.InMemory, WatchIndexes> = store.Table(),
+  pub notes: store.Table<(Text, Text), Note> = store.Table(),  // by owner and id
 }
 
 pub State is store.Tables
+
+// Gives each of her notes with its id, in the order in which they would open.
+pub fn State.notes_of(self, owner: Str) -> List<(Text, Note)> {
+  found = @notes.all().under(owner).map(row => (row.key().1, row.value()))
+  found.sorted_by(((_, note)) => (note.terms.delay_hours, note.terms.quorum))
+}
 
 pub const database = saved_state.Database<State>.new()
 
@@ -39,7 +59,7 @@ pub State is saved_state.Stored {
   // This runs after every change, whichever mutation, job or sign-up made it. If a rule is broken,
   // nothing is saved. Each `proved require` also has `stet prove` show that no change breaks it.
   fn rules(before: State, after: State, edit tx: saved_state.Tx) {
-    State { people, watches } = after
+    State { people, watches, notes } = after
     caller = before.people.get(tx.user_id)?.address
 
     people_are_fixed = people.all_old_rows(before.people, _ => false)
@@ -60,5 +80,9 @@ pub State is saved_state.Stored {
 
     kept_editors = tx.keeps_rule("she chooses her editors, and they accept", editors_are_chosen)
     proved require kept_editors
+
+    notes_are_hers = notes.all_changes(before.notes, (key, _, _) => key.0 == tx.user_id)
+    kept_notes = tx.keeps_rule("only she writes, changes or deletes her notes", notes_are_hers)
+    proved require kept_notes
   }
 }

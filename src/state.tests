@@ -18,7 +18,17 @@ fn sample_state() -> State {
   set_standing(edit hers, "gus", :invited)
   set_standing(edit hers, "hal", :declined)
   sample.watches.insert("mara", hers)
+  sample.notes.insert(("mara", "route"), sample_note("By road"))
   sample
+}
+
+// This opens to Ed at hour 12, if two editors have confirmed.
+fn sample_note(text: NoteText) -> Note {
+  Note {
+    terms: Terms { delay_hours: 2, quorum: 2, readers: ["ed@example.com"] },
+    contents: Private("mara", Contents { title: "Route", text }),
+    edited_at: hour(0),
+  }
 }
 
 fn set_standing(edit hers: Watch, id: Str, standing: Standing) {
@@ -71,4 +81,11 @@ test "nobody becomes an editor but by accepting an open invitation" {
     hers => set_standing(edit hers, "gus", :accepted),
   )
   expect not may_edit_watch("hal", hers => set_standing(edit hers, "hal", :accepted))
+}
+
+test "only she writes, changes or deletes her notes" {
+  (user_id, id) = (each("mara", "ed", ""), each("route", "another"))
+  expect is_allowed(user_id, db => db.notes.put(("mara", id), sample_note("By air")))
+    == (user_id == "mara")
+  expect is_allowed(user_id, db => db.notes.remove(("mara", "route"))) == (user_id == "mara")
 }

@@ -32,6 +32,10 @@ const longest_wait = 24h * 365
 
 pub fn Watch.round(self) -> Int { @latest?.round else 0 }
 
+pub fn Watch.is_overdue(self, now: Moment) -> Bool {
+  @latest is some(latest) and now >= latest.deadline
+}
+
 pub fn Watch.standing_of(self, address: Str) -> Standing? { @editors.get(address)?.standing }
 
 // ## What she does
@@ -66,6 +70,11 @@ pub fn Watch.invite(edit self, address: Str, name: UserName, now: Moment) {
     none if @editors.size >= max_editors =>
       fail calls.invalid("You can have up to {max_editors} editors. Remove one first.")
     else => {}
+  }
+
+  // She picks readers by name, and her history goes by name too.
+  if @editors.any((other, editor) => other != address and editor.name == name) {
+    fail calls.invalid("You already have an editor called {name}. Add a surname or an initial.")
   }
 
   @recent_invitations.retain(sent => now - sent < 24h)

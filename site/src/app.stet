@@ -6,6 +6,8 @@ import ./account_screen
 import ./check_in_screen
 import ./desk_screen
 import ./editors_screen
+import ./note_form
+import ./notes_screen
 import ./reset_screens
 import ./welcome { Welcome }
 

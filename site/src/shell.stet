@@ -20,6 +20,7 @@ pub view Shell(children: view()) in Layout {
       <a class="brand" href="/"><Icon name={icons.radio_tower}/>"Missed Check-In"</a>
       <nav>
         <NavLink section=""><Icon name={icons.map_pin_check}/>"Check-in"</NavLink>
+        <NavLink section="notes"><Icon name={icons.file_lock}/>"Notes"</NavLink>
         <NavLink section="editors"><Icon name={icons.users}/>"Editors"</NavLink>
         <NavLink section="desk"><Icon name={icons.newspaper}/>"Desk"</NavLink>
       </nav>

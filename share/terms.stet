@@ -1,0 +1,28 @@
+// When a note opens, and to whom. The server decides by these, and her preview uses them too.
+
+pub type DelayHours = Int where 0 <= it <= 720, "Choose from 0 to 720 hours, which is 30 days."
+pub type Quorum = Int where 1 <= it <= 12, "Choose from 1 to 12 editors."
+
+// `quorum` is how many editors have to confirm, and `readers` has editors' email addresses.
+pub data Terms { delay_hours: DelayHours = 12, quorum: Quorum = 2, readers: List<Text> = [] }
+
+pub fn Terms.delay(self) -> Duration { 1h * @delay_hours }
+
+// `overdue_by` is negative before her deadline.
+pub fn Terms.are_met(self, overdue_by: Duration, confirmations: Int) -> Bool {
+  overdue_by >= @delay() and confirmations >= @quorum
+}
+
+// What would keep a note from everyone, however long she was silent.
+pub type Obstacle = too_few_editors | no_reader
+
+// `accepted` has the addresses of the editors who have accepted.
+pub fn Terms.obstacle(self, accepted: [Text]) -> Obstacle? {
+  // If she isn't warned, someone can read the note once it's due and all have confirmed.
+  claim (result is none)
+    == (@are_met(@delay(), accepted.size) and any reader in @readers { accepted.has(reader) })
+
+  if accepted.size < @quorum { return :too_few_editors }
+  if not @readers.any(reader => accepted.has(reader)) { return :no_reader }
+  none
+}

@@ -1,0 +1,80 @@
+// A correspondent writes her notes.
+import calls { Edit, Seen }
+import server/backend { Tx, User }
+import server/private_rows { Private }
+import ../share/terms { Terms }
+import ./access
+import ./state { Contents, Note, State }
+
+pub data Details { contents: Contents, terms: Terms }
+pub data OwnNote { key id: Text, details: Details }
+
+// A list leaves out the text, so that it's only on her screen when she asks for it.
+pub data Summary { key id: Text, title: Text, terms: Terms, edited_at: Moment }
+
+const max_notes = 50
+
+// They're in the order in which they would open.
+export query list(user: User, db: State) -> List<Summary> {
+  access.own_notes(db, user).map(((id, note)) => summary_of(user, id, note))
+}
+
+export query one(user: User, db: State, id: Text) -> OwnNote {
+  OwnNote { id, details: details_of(user, access.own_note(db, user, id)) }
+}
+
+export mutation add(user: User, edit db: State, edit tx: Tx, details: Details) -> Text {
+  if db.notes.count_under(user.id) >= max_notes {
+    fail calls.invalid("You can have up to {max_notes} notes. Delete one first.")
+  }
+
+  id = tx.new_id()
+  save(edit db, user, id, details, tx.now)
+  id
+}
+
+export mutation update(
+  user: User,
+  edit db: State,
+  edit tx: Tx,
+  id: Text,
+  change: Edit<Details>,
+) -> Details {
+  details = change.over(details_of(user, access.own_note(db, user, id)))
+  save(edit db, user, id, details, tx.now)
+  details
+}
+
+export mutation delete(user: User, edit db: State, seen: Seen<Summary>) {
+  id = seen.value.id
+  seen.check_unchanged(summary_of(user, id, access.own_note(db, user, id)))
+  db.notes.remove((user.id, id))
+}
+
+fn save(edit db: State, user: User, id: Str, details: Details, now: Moment) {
+  own = access.own_watch(db, user)
+  if own.is_overdue(now) {
+    fail calls.invalid(
+      "You're overdue, so this note might open at once. Check in, and then save it."
+    )
+  }
+
+  readers = details.terms.readers
+  if readers.is_empty() { fail calls.invalid("Choose at least one reader.") }
+  if Set.of(readers).size < readers.size { fail calls.invalid("Name each reader only once.") }
+  if not readers.all(reader => own.editors.has(reader)) {
+    fail calls.invalid("One of those readers is no longer your editor. Take them off the note.")
+  }
+
+  contents = Private(user.id, details.contents)
+  db.notes.put((user.id, id), Note { terms: details.terms, contents, edited_at: now })
+}
+
+fn details_of(user: User, note: Note) -> Details {
+  Details { contents: access.own(user, note.contents), terms: note.terms }
+}
+
+fn summary_of(user: User, id: Str, note: Note) -> Summary {
+  title = access.own(user, note.contents).title
+  Summary { id, title, terms: note.terms, edited_at: note.edited_at }
+}

@@ -1,0 +1,163 @@
+import test_tabs { BrowserTab, css, role }
+import server/scenarios { TestClient, move_clock, wait }
+import ./account { joined }
+import ./check_ins { check_in_for }
+import ./editors { new_editor, send_invitation }
+import ./main { play }
+
+// The note's text is "Secret: " and then its title.
+pub fn details_for(title: Str, delay_hours: Int, quorum: Int, readers: [Str]) -> Details {
+  Details {
+    contents: Contents { title, text: "Secret: {title}" },
+    terms: Terms {
+      delay_hours,
+      quorum,
+      readers: readers.map(it => "{it.lower_ascii()}@example.com"),
+    },
+  }
+}
+
+pub fn write_note(
+  author: TestClient,
+  title: Str,
+  delay_hours: Int,
+  quorum: Int,
+  readers: [Str],
+) -> Text {
+  author.send(Server.notes.add(details_for(title, delay_hours, quorum, readers)))
+}
+
+fn pick_reader(tab: BrowserTab, name: Str) {
+  tab.type("Readers", name)
+  tab.click(role(:option, name))
+}
+
+test "she writes a note, is told of her mistakes, edits it and deletes it"
+    with scenarios, test_tabs {
+  play(() => {
+    mara = joined("Mara")
+    for name in ["Ed", "Flo", "Gus"] { send_invitation(mara, name) }
+    tab = mara.open_tab("/notes")
+    tab.click("Write a note")
+    tab.type("Title", "Route")
+    tab.type("Text", "North by the river road")
+    tab.type("Editors who must confirm", "0")
+    tab.click("Save and seal")
+    expect tab.is_visible("Choose from 1 to 12 editors.")
+    tab.type("Editors who must confirm", "3")
+    tab.click("Save and seal")
+    expect tab.is_visible("Choose at least one reader.")
+    pick_reader(tab, "Gus")
+    pick_reader(tab, "Ed")
+    tab.type("Delay in hours", "30")
+    expect tab.is_visible(
+      "It opens to Ed and Gus once you're 1 day 6 hours overdue and 3 different editors have confirmed."
+    )
+    tab.click("Save and seal")
+    expect tab.texts(css(".when *, .readers"))
+      == ["After 1 day 6 hours", "3 confirmations", "For Ed and Gus"]
+
+    tab.click("Edit Route")
+    expect tab.value("Text") == "North by the river road"
+    tab.type("Delay in hours", "0")
+    tab.press_in("Readers", "backspace")
+    tab.click("Save and seal")
+    expect tab.texts(css(".when *, .readers")) == ["No delay", "3 confirmations", "For Gus"]
+
+    tab.click("Delete Route")
+    tab.click("Delete")
+    expect tab.has_text(css(".empty"), "You have no notes yet.")
+  })
+}
+
+test "what she types isn't stored on her device" with scenarios, test_tabs {
+  play(() => {
+    mara = joined("Mara")
+    send_invitation(mara, "Ed")
+    tab = mara.open_tab("/notes/new")
+    tab.type("Text", "The safe house")
+    wait(10s)
+    tab.hide()
+    for area in test_tabs.TabStorageArea.all {
+      expect not tab.stored_keys(area)
+        .any(key => scenarios.holds(tab.stored(area, key), "safe house"))
+    }
+  })
+}
+
+test "notes are listed as they would open, with a warning on any that couldn't"
+    with scenarios, test_tabs {
+  play(() => {
+    mara = joined("Mara")
+    _ = new_editor(mara, "Ed")
+    send_invitation(mara, "Flo")
+    _ = write_note(mara, "Sources", 48, 1, ["Flo"])
+    _ = write_note(mara, "Fixer", 6, 2, ["Ed"])
+    _ = write_note(mara, "Route", 6, 1, ["Ed", "Flo"])
+    tab = mara.open_tab("/notes")
+    expect tab.texts(css(".stage h3, .stage .alert")) == [
+      "Route",
+      "Fixer",
+      "This note couldn't open yet. It needs 2 to confirm, and you have 1 editor who has accepted.",
+      "Sources",
+      "Nobody could read this note yet, since it has no reader who has accepted.",
+    ]
+  })
+}
+
+test "removing an editor takes them off her notes, and an old form can't put them back"
+    with scenarios {
+  play(() => {
+    mara = joined("Mara")
+    for name in ["Ed", "Flo"] { send_invitation(mara, name) }
+    id = write_note(mara, "Route", 0, 1, ["Ed", "Flo"])
+    mara.send(Server.editors.remove("ed@example.com"))
+    expect mara.send(Server.notes.one(id)).details.terms.readers == ["flo@example.com"]
+    expect write_note(mara, "Fixer", 0, 1, ["Ed"]) fails e
+      and e.message.contains("no longer your editor")
+    expect write_note(mara, "Fixer", 0, 1, ["Flo", "Flo"]) fails e
+      and e.message.contains("only once")
+  })
+}
+
+test "a screen that's behind can't overwrite or delete a newer text" with scenarios {
+  play(() => {
+    mara = joined("Mara")
+    send_invitation(mara, "Ed")
+    id = write_note(mara, "Route", 0, 1, ["Ed"])
+    (first, listed) = (mara.send(Server.notes.one(id)).details, mara.send(Server.notes.list()))
+    change =
+      Edit.of(first, Details { ..first, contents: Contents { title: "Route", text: "By air" } })
+    _ = mara.send(Server.notes.update(id, change))
+
+    late_change = Edit.of(first, details_for("Road", 0, 1, ["Ed"]))
+    expect mara.send(Server.notes.update(id, late_change)) fails e and e.code == "changed_elsewhere"
+    expect mara.send(Server.notes.delete(Seen.of(listed[0]))) fails e
+      and e.code == "changed_elsewhere"
+  })
+}
+
+test "while she's overdue, she has to check in before she saves a note" with scenarios, test_tabs {
+  play(() => {
+    mara = joined("Mara")
+    send_invitation(mara, "Ed")
+    check_in_for(mara, 1)
+    move_clock(1h)
+    expect mara.open_tab("/notes/new").has_text(css(".alert"), "You're overdue")
+    expect write_note(mara, "Route", 0, 1, ["Ed"]) fails e
+      and e.message.contains("Check in, and then save it.")
+    check_in_for(mara, 1)
+    _ = write_note(mara, "Route", 0, 1, ["Ed"])
+  })
+}
+
+test "she can keep fifty of the longest notes, and no more" with scenarios {
+  play(() => {
+    mara = joined("Mara")
+    send_invitation(mara, "Ed")
+    var longest = details_for("Route", 0, 1, ["Ed"])
+    longest.contents.text = "𐍈".repeat(10_000)
+    for _ in 0..50 { _ = mara.send(Server.notes.add(longest)) }
+    expect mara.send(Server.notes.add(longest)) fails e and e.message.contains("up to 50 notes")
+  })
+}
