@@ -21,6 +21,7 @@ form.card, form.with-aside { max-width: none }
 
 .with-aside { display: grid; grid-template-columns: minmax(0, 1fr); gap: 1.5rem 2rem; align-items: start }
 @media (min-width: 64rem) { .with-aside { grid-template-columns: minmax(0, 3fr) minmax(0, 2fr) } }
+.halves { display: grid; grid-template-columns: repeat(auto-fit, minmax(min(100%, 22rem), 1fr)); gap: 2rem 2.5rem; align-items: start; margin-top: 1.75rem }
 .tiles { display: grid; grid-template-columns: repeat(auto-fill, minmax(min(100%, 24rem), 1fr)); gap: 1.5rem; align-items: start }
 .grow { flex: 1 1 12rem; min-width: 0 }
 

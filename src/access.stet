@@ -6,9 +6,7 @@ import server/private_rows { Private }
 import ./state { Note, Person, State }
 import ./watch { Standing, Watch }
 
-pub fn person(db: State, user: User) -> Person {
-  db.people.get(user.id) else panic("joining saves a person")
-}
+pub fn person(db: State, user: User) -> Person { db.person(user.id) }
 
 // ## A correspondent
 
@@ -35,7 +33,7 @@ pub fn correspondents(db: State, user: User, standing: Standing) -> Map<Text, Pe
   var found = Map<Text, Person>()
   for row in db.watches.all_with_key(it => it.editor, address) {
     if row.value().standing_of(address) != standing { continue }
-    found[row.key()] = db.people.get(row.key()) else panic("joining saves a person")
+    found[row.key()] = db.person(row.key())
   }
 
   found

@@ -1,9 +1,12 @@
+import calls { Edit }
 import server/access_test { Customer }
 import server/scenarios
 import ./account { joined }
+import ./check_ins { check_in_for }
 import ./editors { new_editor }
 import ./main { play }
 import ./notes { write_note }
+import ./silence { confirm_silence }
 
 // This finds each export by itself, and fails if a stranger can use it to see or change what's
 // someone else's.
@@ -17,6 +20,16 @@ fn set_up_users(name: Str) -> Customer {
   (user, signed_out) = (joined(name), joined("old-{name}"))
   expect signed_out.post("/_calls/sign_out", "").status() == 204
   editor = new_editor(user, "editor-{name}")
-  _ = write_note(user, "Route of {name}", 0, 1, ["editor-{name}"])
-  Customer { people: [user, editor], refused: [(signed_out, "/_calls/account/my_name")] }
+  deputy = new_editor(user, "deputy-{name}")
+  id = write_note(user, "Route of {name}", 0, 1, ["editor-{name}", "deputy-{name}"])
+  details = user.send(Server.notes.one(id)).details
+  _ = user.send(Server.notes.update(id, Edit.of(details, details)))
+  check_in_for(user, 1, "From {name}")
+  scenarios.move_clock(1h)
+  confirm_silence(editor, "Called {name}")
+  Customer {
+    people: [copy user, editor],
+    refused: [(signed_out, "/_calls/account/my_name")],
+    leavers: [(deputy, user.new_call(Server.editors.remove("deputy-{name}@example.com")))],
+  }
 }

@@ -8,6 +8,7 @@ import ./desk
 import ./editors
 import ./notes
 import ./reset
+import ./silence
 import ./state { database }
 
 pub fn config() -> http.Config {
@@ -24,6 +25,7 @@ pub fn add(edit router: backend.Router) {
   editors.add_routes(edit router)
   notes.add_routes(edit router)
   reset.add_routes(edit router)
+  silence.add_routes(edit router)
   backend.add_sign_out(edit router, database)
   router.background(() => account_mail.send_codes(database))
   router.background(() => account_mail.send_links(database))

@@ -39,6 +39,10 @@ pub type State {
 
 pub State is store.Tables
 
+pub fn State.person(self, id: Str) -> Person {
+  @people.get(id) else panic("joining saves a person")
+}
+
 // Gives each of her notes with its id, in the order in which they would open.
 pub fn State.notes_of(self, owner: Str) -> List<(Text, Note)> {
   found = @notes.all().under(owner).map(row => (row.key().1, row.value()))
@@ -70,8 +74,10 @@ pub State is saved_state.Stored {
       watch_rules.allows_check_in(was else Watch {}, now else Watch {}, owner == tx.user_id, tx.now)
     })
 
-    kept_check_ins =
-      tx.keeps_rule("only she checks in, and with a future deadline", check_ins_are_hers)
+    kept_check_ins = tx.keeps_rule(
+      "only she checks in, which sets a future deadline and clears the confirmations",
+      check_ins_are_hers,
+    )
     proved require kept_check_ins
 
     editors_are_chosen = watches.all_changes(before.watches, (owner, was, now) => {
@@ -80,6 +86,21 @@ pub State is saved_state.Stored {
 
     kept_editors = tx.keeps_rule("she chooses her editors, and they accept", editors_are_chosen)
     proved require kept_editors
+
+    confirmations_are_due = watches.all_changes(before.watches, (_, was, now) => {
+      watch_rules.allows_confirmations(was else Watch {}, now else Watch {}, caller, tx.now)
+    })
+
+    kept_confirmations =
+      tx.keeps_rule("an editor confirms for themselves, in this silence", confirmations_are_due)
+    proved require kept_confirmations
+
+    withdrawals_are_due = watches.all_changes(before.watches, (_, was, now) => {
+      watch_rules.allows_withdrawals(was else Watch {}, now else Watch {}, caller)
+    })
+
+    kept_withdrawals = tx.keeps_rule("a confirmation goes with its editor", withdrawals_are_due)
+    proved require kept_withdrawals
 
     notes_are_hers = notes.all_changes(before.notes, (key, _, _) => key.0 == tx.user_id)
     kept_notes = tx.keeps_rule("only she writes, changes or deletes her notes", notes_are_hers)

@@ -1,11 +1,11 @@
 // These tests break each rule in `State.rules` on purpose. The mutations never do, so nothing else
 // would notice if a rule were weakened or removed.
-import ./watch { CheckIn, Editor, Standing }
+import ./watch { CheckIn, Confirmation, Editor, Standing }
 
 fn hour(number: Int) -> Moment { Moment.epoch() + 1h * number }
 
 // Mara checked in at hour 0, and is due at hour 10. Ed and Flo are her editors, Gus is invited, and
-// Hal has declined.
+// Hal has declined. Flo has confirmed.
 fn sample_state() -> State {
   var sample = State {}
   for id in ["mara", "ed", "flo", "gus", "hal"] {
@@ -17,6 +17,7 @@ fn sample_state() -> State {
   for id in ["ed", "flo"] { set_standing(edit hers, id, :accepted) }
   set_standing(edit hers, "gus", :invited)
   set_standing(edit hers, "hal", :declined)
+  force_confirmation(edit hers, "flo")
   sample.watches.insert("mara", hers)
   sample.notes.insert(("mara", "route"), sample_note("By road"))
   sample
@@ -33,6 +34,10 @@ fn sample_note(text: NoteText) -> Note {
 
 fn set_standing(edit hers: Watch, id: Str, standing: Standing) {
   hers.editors["{id}@example.com"] = Editor { name: "Someone", standing }
+}
+
+fn force_confirmation(edit hers: Watch, id: Str, round: Int = 1) {
+  hers.confirmations["{id}@example.com"] = Confirmation { round, at: hour(11), tried: "" }
 }
 
 fn is_allowed(user_id: Str, at_hour: Int = 12, make_edit: fn(edit State)) -> Bool {
@@ -54,15 +59,20 @@ test "nobody's name or address changes" {
   expect not is_allowed("gus", db => db.people.put("gus", impostor))
 }
 
-test "only she checks in, and with a future deadline" {
-  next = CheckIn { round: 2, at: hour(12), deadline: hour(13), message: "" }
-  expect may_edit_watch("mara", hers => { hers.latest = next })
-  expect not may_edit_watch(each("ed", ""), hers => { hers.latest = next })
-  expect not may_edit_watch("mara", hers => {
-    hers.latest = CheckIn { ..next, deadline: hour(12) }
+fn may_check_in(user_id: Str, next: CheckIn) -> Bool {
+  may_edit_watch(user_id, hers => {
+    hers.latest = next
+    hers.confirmations = Map()
   })
+}
 
-  expect not may_edit_watch("mara", hers => { hers.latest = CheckIn { ..next, round: 1 } })
+test "only she checks in, which sets a future deadline and clears the confirmations" {
+  next = CheckIn { round: 2, at: hour(12), deadline: hour(13), message: "" }
+  expect may_check_in("mara", next)
+  expect not may_check_in(each("ed", ""), next)
+  expect not may_check_in("mara", CheckIn { ..next, deadline: hour(12) })
+  expect not may_check_in("mara", CheckIn { ..next, round: 1 })
+  expect not may_edit_watch("mara", hers => { hers.latest = next })
   expect not is_allowed("mara", db => db.watches.remove("mara"))
 }
 
@@ -88,4 +98,20 @@ test "only she writes, changes or deletes her notes" {
   expect is_allowed(user_id, db => db.notes.put(("mara", id), sample_note("By air")))
     == (user_id == "mara")
   expect is_allowed(user_id, db => db.notes.remove(("mara", "route"))) == (user_id == "mara")
+}
+
+test "an editor confirms for themselves, in this silence" {
+  expect may_edit_watch("ed", 10, hers => force_confirmation(edit hers, "ed"))
+  expect not may_edit_watch("ed", 9, hers => force_confirmation(edit hers, "ed"))
+  expect not may_edit_watch("ed", hers => force_confirmation(edit hers, "ed", round: 0))
+  expect not may_edit_watch(each("mara", "flo", ""), hers => force_confirmation(edit hers, "ed"))
+  outsider = each("mara", "gus", "hal")
+  expect not may_edit_watch(outsider, hers => force_confirmation(edit hers, outsider))
+}
+
+test "a confirmation goes with its editor, and nobody else can withdraw it" {
+  expect may_edit_watch("flo", hers => { hers.confirmations = Map() })
+  expect not may_edit_watch("ed", hers => { hers.confirmations = Map() })
+  expect not may_edit_watch("flo", hers => set_standing(edit hers, "flo", :declined))
+  expect not may_edit_watch("mara", hers => { hers.editors = Map() })
 }

@@ -17,10 +17,15 @@ pub type Standing = invited | accepted | declined
 // The name is the one that she gave, so that nobody can pose as another of her editors.
 pub data Editor { name: UserName, standing: Standing }
 
+// An editor's word that they can't reach her. `round` is the one that their screen was showing.
+pub data Confirmation { round: Int, at: Moment, tried: Remark }
+
 pub data Watch {
   latest: CheckIn? = none,
   // By email address, so that she can name someone who has no account yet.
   editors: Map<Text, Editor> = Map(),
+  // By the editor's address too, so that nobody can count twice.
+  confirmations: Map<Text, Confirmation> = Map(),
   recent_invitations: List<Moment> = [],
 }
 
@@ -47,6 +52,7 @@ pub fn Watch.check_in(edit self, seen_round: Int, now: Moment, deadline: Moment,
   claim if succeeds {
     @latest == CheckIn { round: @round(), at: now, deadline, message }
       and @round() == seen_round + 1
+      and @confirmations.size == 0
   }
 
   if seen_round != @round() {
@@ -62,6 +68,7 @@ pub fn Watch.check_in(edit self, seen_round: Int, now: Moment, deadline: Moment,
   if deadline > now + longest_wait { fail calls.invalid("Choose a deadline within a year.") }
 
   @latest = CheckIn { round: seen_round + 1, at: now, deadline, message }
+  @confirmations = Map()
 }
 
 pub fn Watch.invite(edit self, address: Str, name: UserName, now: Moment) {
@@ -88,11 +95,50 @@ pub fn Watch.invite(edit self, address: Str, name: UserName, now: Moment) {
   @editors[address] = Editor { name, standing: :invited }
 }
 
-pub fn Watch.remove_editor(edit self, address: Str) { _ = @editors.swap_remove(address) }
+pub fn Watch.remove_editor(edit self, address: Str) {
+  _ = @editors.swap_remove(address)
+  _ = @confirmations.swap_remove(address)
+}
 
 // ## What an editor does
 
 pub fn Watch.answer(edit self, address: Str, accepts: Bool) {
   editor = @editors.get(address) else fail calls.not_found()
   @editors[address] = Editor { ..editor, standing: if accepts { :accepted } else { :declined } }
+  if not accepts { _ = @confirmations.swap_remove(address) }
+}
+
+pub fn Watch.confirm(edit self, address: Str, seen_round: Int, now: Moment, tried: Remark) {
+  // The rules would all hold if nobody could confirm, so this claims exactly when someone can.
+  claim succeeds
+    == (old @standing_of(address) == :accepted
+      and not (old @confirmations).has(address)
+      and old @latest is some(latest)
+      and latest.round == seen_round
+      and now >= latest.deadline)
+  claim if succeeds { @confirmations.size == (old @confirmations).size + 1 }
+
+  if @standing_of(address) != :accepted { fail calls.not_found() }
+  if seen_round != @round() {
+    fail calls.invalid(
+      "There has been a check-in since this screen loaded, so your confirmation didn't count."
+    )
+  }
+
+  if not @is_overdue(now) {
+    fail calls.invalid("You can only confirm once a deadline has been missed.")
+  }
+
+  if @confirmations.has(address) { fail calls.invalid("You've already confirmed.") }
+
+  @confirmations[address] = Confirmation { round: seen_round, at: now, tried }
+}
+
+pub fn Watch.withdraw(edit self, address: Str, seen_round: Int) {
+  if seen_round != @round() {
+    fail calls.invalid("A check-in has already cleared that confirmation.")
+  }
+
+  _ = @confirmations.swap_remove(address)
+    else fail calls.invalid("You have no confirmation to withdraw.")
 }

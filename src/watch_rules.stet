@@ -5,7 +5,11 @@ import ./watch { Watch }
 pub fn allows_check_in(before: Watch, after: Watch, is_owner: Bool, now: Moment) -> Bool {
   if after.latest == before.latest { return true }
   latest = after.latest else return false
-  is_owner and latest.round > before.round() and latest.at == now and latest.deadline > now
+  is_owner
+    and latest.round > before.round()
+    and latest.at == now
+    and latest.deadline > now
+    and after.confirmations.size == 0
 }
 
 // `caller` is the address of whoever made the change.
@@ -22,4 +26,28 @@ pub fn allows_editors(before: Watch, after: Watch, is_owner: Bool, caller: Text?
   })
 
   (is_owner or nobody_is_removed) and each_is_allowed
+}
+
+pub fn allows_confirmations(before: Watch, after: Watch, caller: Text?, now: Moment) -> Bool {
+  after.confirmations.all((address, confirmation) => {
+    if before.confirmations.get(address) == confirmation { return true }
+    latest = after.latest else return false
+    caller == address
+      and after.editors.get(address)?.standing == :accepted
+      and confirmation.round == latest.round
+      and now >= latest.deadline
+  })
+}
+
+// A confirmation ends when its editor leaves. Otherwise only they or a check-in can end it.
+pub fn allows_withdrawals(before: Watch, after: Watch, caller: Text?) -> Bool {
+  before.confirmations.all((address, _) => {
+    was_editor = before.editors.get(address)?.standing == :accepted
+    is_editor = after.editors.get(address)?.standing == :accepted
+    if after.confirmations.has(address) {
+      is_editor or not was_editor
+    } else {
+      caller == address or after.latest != before.latest or not is_editor
+    }
+  })
 }

@@ -4,6 +4,7 @@ import site
 import ./layout { Layout }
 import ./account_screen
 import ./check_in_screen
+import ./correspondent_screen
 import ./desk_screen
 import ./editors_screen
 import ./note_form

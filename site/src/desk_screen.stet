@@ -1,5 +1,6 @@
 // An editor's first screen: their invitations, and everyone whom they watch over.
 import avatar { Avatar }
+import icons { Icon }
 import ../../src/desk { Correspondent, Invitation }
 import ./countdown { Countdown }
 import ./shell { Shell }
@@ -50,7 +51,16 @@ view InvitationCard(invitation: Invitation) {
 
 view CorrespondentTile(correspondent: Correspondent) {
   <article class="stack">
-    <div class="row"><Avatar name={correspondent.name}/><h2>{correspondent.name}</h2></div>
+    <div class="row">
+      <Avatar name={correspondent.name}/><h2>{correspondent.name}</h2>
+      <a
+        class="button end"
+        href="/desk/{correspondent.owner}"
+        aria-label="Open {correspondent.name}'s page"
+      >
+        "Open"<Icon name={icons.arrow_right}/>
+      </a>
+    </div>
     if correspondent.latest is some(latest) {
       <Countdown latest={latest}/>
     } else {

@@ -1,0 +1,75 @@
+// Which editors have confirmed that they can't reach her, and the form for doing so.
+import avatar { Avatar }
+import calls
+import ../../src/silence { Colleague, Situation }
+import ./layout { Field }
+import ./times
+
+pub view Confirmations(owner: Text, situation: Situation) {
+  live confirmed = situation.editors.filter(editor => editor.confirmation is not none)
+
+  <div class="stack">
+    if situation.is_overdue {
+      <h2>
+        "Confirmed by {@confirmed.size} of {situation.editors.size.with_noun("editor", "editors")}"
+      </h2>
+      if @confirmed.any(editor => editor.is_you) {
+        <WithdrawCard owner={owner} situation={situation}/>
+      } else {
+        <ConfirmForm owner={owner} situation={situation}/>
+      }
+    } else {
+      <h2>"Editors"</h2>
+      <p class="muted">"There's nothing to do unless {situation.name} misses a deadline."</p>
+    }
+    <ul class="list colleagues">
+      for editor in situation.editors { <ColleagueRow editor={editor}/> }
+    </ul>
+  </div>
+}
+
+view ConfirmForm(owner: Text, situation: Situation) {
+  live decision = calls.deciding_on(situation.round)
+
+  <form class="card" on.submit={await Server.silence.confirm(owner, @decision.seen, form)}>
+    <p>
+      "Try every way that you have of reaching {situation.name} before you confirm, since it may open notes."
+    </p>
+    <Field
+      label="What have you tried?"
+      hint="This is optional. {situation.name} and the other editors will see it."
+      name="tried"
+      autocomplete="off"
+      placeholder="Both phones, and the hotel"
+    />
+    <button class="primary">"I can't reach {situation.name}"</button>
+  </form>
+}
+
+view WithdrawCard(owner: Text, situation: Situation) {
+  live decision = calls.deciding_on(situation.round)
+
+  <div class="card row">
+    <p class="grow">"You've confirmed. If you hear from {situation.name}, withdraw that."</p>
+    <button on.click={await Server.silence.withdraw(owner, @decision.seen)}>"Withdraw"</button>
+  </div>
+}
+
+view ColleagueRow(editor: Colleague) {
+  <li>
+    <Avatar name={editor.name}/>
+    <div>
+      <strong>
+        {editor.name}
+        if editor.is_you { " (you)" }
+      </strong>
+      if editor.confirmation is some(confirmation) {
+        <small>"Confirmed {times.day_and_time(confirmation.at)}"</small>
+        if not confirmation.tried.is_blank() { <p class="remark">"“{confirmation.tried}”"</p> }
+      } else {
+        <small>{editor.address}</small>
+      }
+    </div>
+    if editor.confirmation is not none { <span class="badge danger">"No contact"</span> }
+  </li>
+}

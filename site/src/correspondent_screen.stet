@@ -1,0 +1,39 @@
+// One correspondent, as her editors see her.
+import router
+import widgets/dialog
+import ../../src/desk
+import ../../src/silence
+import ./confirmations { Confirmations }
+import ./countdown { Countdown }
+import ./shell { Shell }
+
+view CorrespondentScreen(owner: Text) at "/desk/{owner}" in Shell {
+  live situation = await Server.silence.situation(owner)
+
+  fn step_down() {
+    detail = "You'll no longer see {@situation.name}'s check-ins or notes, and any confirmation of yours will be withdrawn."
+    if await dialog.confirm(
+      "Step down as an editor?",
+      detail: detail,
+      accept: "Yes, step down",
+      is_destructive: true,
+    ) {
+      await Server.desk.answer(owner, false)
+      router.push("/desk")
+    }
+  }
+
+  <title>{@situation.name}</title>
+  <header>
+    <hgroup><h1>{@situation.name}</h1><p>"Times are shown in your own time zone."</p></hgroup>
+    <button class="ghost" on.click={await step_down()}>"Step down"</button>
+  </header>
+  if @situation.latest is some(latest) {
+    <Countdown latest={latest}/>
+  } else {
+    <p class="empty">"There's no deadline until {@situation.name}'s first check-in."</p>
+  }
+  <div class="halves">
+    <Confirmations owner={owner} situation={@situation}/>
+  </div>
+}

@@ -1,0 +1,179 @@
+import tasks
+import test_tabs { BrowserTab, css }
+import server/scenarios { TestClient, anonymous, becomes_true, move_clock, wait }
+import ./account { joined }
+import ./check_ins { check_in_for }
+import ./editors { new_editor, send_invitation }
+import ./main { play }
+import ./desk
+
+pub data Newsroom {
+  mara: TestClient,
+  ed: TestClient,
+  flo: TestClient,
+  gus: TestClient,
+  owner: Text,
+}
+
+// Mara has three editors, and is due at 10:00, which is in an hour.
+pub fn newsroom() -> Newsroom {
+  mara = joined("Mara")
+  (ed, flo, gus) = (new_editor(mara, "Ed"), new_editor(mara, "Flo"), new_editor(mara, "Gus"))
+  check_in_for(mara, 1)
+  Newsroom { mara, owner: first_on_desk(ed), ed, flo, gus }
+}
+
+pub fn first_on_desk(editor: TestClient) -> Text {
+  editor.send(Server.desk.overview()).correspondents[0].owner
+}
+
+pub fn situation_for(editor: TestClient) -> Situation {
+  editor.send(Server.silence.situation(first_on_desk(editor)))
+}
+
+pub fn confirm_silence(editor: TestClient, tried: Remark = "") {
+  round = Seen.of(situation_for(editor).round)
+  editor.send(Server.silence.confirm(first_on_desk(editor), round, tried))
+}
+
+pub fn withdraw_confirmation(editor: TestClient) {
+  editor.send(Server.silence.withdraw(first_on_desk(editor), Seen.of(situation_for(editor).round)))
+}
+
+pub fn open_her_page(editor: TestClient) -> BrowserTab {
+  tab = editor.open_tab("/desk")
+  tab.click("Open Mara's page")
+  tab
+}
+
+fn confirmers(editor: TestClient) -> List<Text> {
+  situation_for(editor).editors.filter(it => it.confirmation is not none).map(it => it.name)
+}
+
+test "once she's overdue, editors confirm, see each other's word, and can withdraw"
+    with scenarios, test_tabs {
+  play(() => {
+    Newsroom { mara, ed, flo, .. } = newsroom()
+    send_invitation(mara, "Hal")
+    tab = open_her_page(ed)
+    expect not tab.is_visible("I can't reach Mara")
+    wait(61m)
+    expect tab.is_visible("Confirmed by 0 of 3 editors")
+    tab.type("What have you tried?", "Both phones")
+    tab.click("I can't reach Mara")
+    confirm_silence(flo)
+    expect becomes_true(3s, () => tab.is_visible("Confirmed by 2 of 3 editors"))
+    expect tab.texts(css(".colleagues div > *")) == [
+      "Ed (you)", "Confirmed Mon, Mar 1, 10:01 AM", "“Both phones”",
+      "Flo", "Confirmed Mon, Mar 1, 10:01 AM",
+      "Gus", "gus@example.com",
+    ]
+
+    wait(1s)
+    tab.click("Withdraw")
+    expect tab.is_visible("Confirmed by 1 of 3 editors") and confirmers(ed) == ["Flo"]
+  })
+}
+
+test "nobody confirms early, twice, or without being her editor" with scenarios {
+  play(() => {
+    Newsroom { mara, ed, owner, .. } = newsroom()
+    confirming = Server.silence.confirm(owner, Seen.of(1), "")
+    expect ed.send(confirming) fails e and e.message.contains("once a deadline has been missed")
+    move_clock(1h)
+    expect withdraw_confirmation(ed) fails e and e.message.contains("no confirmation to withdraw")
+    ed.send(confirming)
+    expect ed.send(confirming) fails e and e.message == "You've already confirmed."
+
+    invitee = joined("Hal")
+    send_invitation(mara, "Hal")
+    for outsider in [copy mara, invitee, joined("Mal")] {
+      expect outsider.send(confirming) fails e and e.kind is :not_found
+      expect outsider.send(Server.silence.situation(owner)) fails e and e.kind is :not_found
+    }
+
+    expect anonymous().send(confirming) fails e and e.kind is :signed_out
+    expect confirmers(ed) == ["Ed"]
+  })
+}
+
+test "a check-in clears the confirmations, and an old screen can't act on the next silence"
+    with scenarios {
+  play(() => {
+    Newsroom { mara, ed, flo, owner, .. } = newsroom()
+    move_clock(1h)
+    confirm_silence(flo)
+    check_in_for(mara, 1)
+    expect confirmers(ed).is_empty()
+
+    move_clock(1h)
+    confirm_silence(flo)
+    expect ed.send(Server.silence.confirm(owner, Seen.of(1), "")) fails e
+      and e.message.contains("didn't count")
+    expect flo.send(Server.silence.withdraw(owner, Seen.of(1))) fails e
+      and e.message.contains("already cleared")
+    expect confirmers(ed) == ["Flo"]
+  })
+}
+
+test "an editor is told if her check-in overtakes their confirmation" with scenarios, test_tabs {
+  play(() => {
+    Newsroom { mara, ed, .. } = newsroom()
+    move_clock(1h)
+    tab = open_her_page(ed)
+    tab.set_network(:late_request(2s))
+    tab.click("I can't reach Mara")
+    check_in_for(mara, 4)
+    expect becomes_true(10s, () => tab.screen().contains("your confirmation didn't count"))
+    expect confirmers(ed).is_empty()
+  })
+}
+
+test "a tab that slept through her check-in doesn't confirm the next silence unawares"
+    with scenarios, test_tabs {
+  play(() => {
+    Newsroom { mara, ed, .. } = newsroom()
+    move_clock(1h)
+    tab = open_her_page(ed)
+    tab.hide()
+    check_in_for(mara, 1)
+    wait(2h)
+    tab.show()
+    tab.click("I can't reach Mara")
+    expect tab.screen().contains("has changed since") and confirmers(ed).is_empty()
+    tab.click("I can't reach Mara")
+    expect confirmers(ed) == ["Ed"]
+  })
+}
+
+test "an editor who steps down or is removed no longer counts" with scenarios, test_tabs {
+  play(() => {
+    Newsroom { mara, ed, flo, gus, .. } = newsroom()
+    move_clock(1h)
+    for editor in [copy ed, copy flo, copy gus] { confirm_silence(editor) }
+    mara.send(Server.editors.remove("flo@example.com"))
+    tab = open_her_page(gus)
+    tab.click("Step down")
+    tab.click("Yes, step down")
+    expect tab.address() == "/desk" and confirmers(ed) == ["Ed"]
+  })
+}
+
+test "confirmations that race each other all count once, and none outlives a racing check-in"
+    with scenarios {
+  play(() => {
+    Newsroom { mara, ed, flo, gus, owner } = newsroom()
+    move_clock(1h)
+    confirming = Server.silence.confirm(owner, Seen.of(1), "")
+    checking_in = Server.check_ins.check_in(Seen.of(1), :in_hours(1), "")
+    simulate(only: [], () => {
+      first = [ed.new_call(confirming), ed.new_call(confirming), flo.new_call(confirming)]
+      replies = tasks.map_index(first.size, i => first[i].send())
+      expect replies.count(reply => reply.status() == 200) == 2 and confirmers(ed) == ["Ed", "Flo"]
+
+      second = [gus.new_call(confirming), mara.new_call(checking_in)]
+      expect tasks.map_index(second.size, i => second[i].send())[1].status() == 200
+      expect confirmers(ed).is_empty()
+    })
+  })
+}
