@@ -3,7 +3,7 @@
 import calls
 import server/backend { User }
 import server/private_rows { Private }
-import ./state { Note, Person, State }
+import ./state { Contents, Note, Person, State }
 import ./watch { Standing, Watch }
 
 pub fn person(db: State, user: User) -> Person { db.person(user.id) }
@@ -59,4 +59,39 @@ pub fn seat(db: State, user: User, owner: Str) -> Seat {
   }
 
   fail calls.not_found("You aren't one of this correspondent's editors.")
+}
+
+// Any of her editors may see an open note's title. This is none for one that's sealed.
+pub fn open_title(seat: Seat, note: Note, now: Moment) -> Text? {
+  claim if result is not none {
+    note.contents.owner == seat.owner and seat.watch.opens(note.terms, now)
+  }
+
+  if not seat.watch.opens(note.terms, now) { return none }
+  note.contents.read(private_rows.read_as(seat.owner))?.title
+}
+
+// This is none unless the note is open, and names this editor.
+pub fn note_to_read(db: State, seat: Seat, id: Str, now: Moment) -> Note? {
+  note = try db.notes.get((seat.owner, id))
+  if note.terms.readers.has(seat.address) and seat.watch.opens(note.terms, now) {
+    note
+  } else {
+    none
+  }
+}
+
+pub fn Seat.reading_key(self, id: Str) -> (Text, Int, Text, Text) {
+  (@owner, @watch.round(), id, @address)
+}
+
+// A reader only gets the text once it's on record that they asked for it in this silence.
+pub fn open_contents(db: State, seat: Seat, id: Str, now: Moment) -> Contents? {
+  claim if result is not none {
+    note_to_read(db, seat, id, now) is not none and db.readings.has(seat.reading_key(id))
+  }
+
+  note = try note_to_read(db, seat, id, now)
+  if not db.readings.has(seat.reading_key(id)) { return none }
+  note.contents.read(private_rows.read_as(seat.owner))
 }

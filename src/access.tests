@@ -1,12 +1,13 @@
 import calls { Edit }
 import server/access_test { Customer }
 import server/scenarios
+import server/two_worlds
 import ./account { joined }
 import ./check_ins { check_in_for }
 import ./editors { new_editor }
 import ./main { play }
-import ./notes { write_note }
-import ./silence { confirm_silence }
+import ./notes { details_for, write_note }
+import ./silence { Newsroom, confirm_silence, newsroom }
 
 // This finds each export by itself, and fails if a stranger can use it to see or change what's
 // someone else's.
@@ -32,4 +33,44 @@ fn set_up_users(name: Str) -> Customer {
     refused: [(signed_out, "/_calls/account/my_name")],
     leavers: [(deputy, user.new_call(Server.editors.remove("deputy-{name}@example.com")))],
   }
+}
+
+// The tests below play a scene twice, changing only a secret. They fail if any route then sends an
+// outsider something different.
+
+test "no editor can tell what a sealed note is called, or says" with scenarios {
+  set_time_limit(5m)
+
+  // The first lacks only time, and the second more confirmations than the outsiders can give.
+  (delay_hours, quorum) = each((5, 1), (0, 3))
+  two_worlds.run(play, worlds => {
+    Newsroom { mara, ed, flo, .. } = newsroom()
+    _ = worlds.secretly_either(
+      owner: mara,
+      outsiders: [copy ed, flo, scenarios.anonymous()],
+      () => mara.post_call(Server.notes.add(details_for("North", delay_hours, quorum, ["Ed"]))),
+      () => mara.post_call(Server.notes.add(details_for("South", delay_hours, quorum, ["Ed"]))),
+    )
+
+    scenarios.move_clock(1h)
+    confirm_silence(ed)
+  })
+}
+
+test "an editor can't tell what an open note says unless it names them" with scenarios {
+  set_time_limit(5m)
+  two_worlds.run(play, worlds => {
+    Newsroom { mara, flo, .. } = newsroom()
+    var other = details_for("Route", 0, 1, ["Ed"])
+    other.contents.text = "By the coast"
+    _ = worlds.secretly_either(
+      owner: mara,
+      outsiders: [copy flo],
+      () => mara.post_call(Server.notes.add(details_for("Route", 0, 1, ["Ed"]))),
+      () => mara.post_call(Server.notes.add(other)),
+    )
+
+    scenarios.move_clock(1h)
+    confirm_silence(flo)
+  })
 }

@@ -17,7 +17,7 @@ import ./routes
 import ./state { database }
 
 // Only these functions can look inside a private row, and each has a claim about whom it does for.
-claim never uses private_rows.read_as except [access.own]
+claim never uses private_rows.read_as except [access.own, access.open_title, access.open_contents]
 
 fn main() {
   system.private_file_modes()  // so that this machine's other users can't read what it saves

@@ -161,3 +161,16 @@ test "she can keep fifty of the longest notes, and no more" with scenarios {
     expect mara.send(Server.notes.add(longest)) fails e and e.message.contains("up to 50 notes")
   })
 }
+
+test "not even its reader can fetch, change or delete her note as their own" with scenarios {
+  play(() => {
+    mara = joined("Mara")
+    ed = new_editor(mara, "Ed")
+    id = write_note(mara, "Route", 0, 1, ["Ed"])
+    (details, listed) = (mara.send(Server.notes.one(id)).details, mara.send(Server.notes.list()))
+    expect ed.send(Server.notes.one(id)) fails e and e.kind is :not_found
+    expect ed.send(Server.notes.update(id, Edit.of(details, details))) fails e
+      and e.kind is :not_found
+    expect ed.send(Server.notes.delete(Seen.of(listed[0]))) fails e and e.kind is :not_found
+  })
+}

@@ -7,6 +7,7 @@ import ./check_ins
 import ./desk
 import ./editors
 import ./notes
+import ./reading
 import ./reset
 import ./silence
 import ./state { database }
@@ -24,6 +25,7 @@ pub fn add(edit router: backend.Router) {
   desk.add_routes(edit router)
   editors.add_routes(edit router)
   notes.add_routes(edit router)
+  reading.add_routes(edit router)
   reset.add_routes(edit router)
   silence.add_routes(edit router)
   backend.add_sign_out(edit router, database)

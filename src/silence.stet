@@ -2,10 +2,20 @@
 import calls { Seen }
 import server/backend { Now, Tx, User }
 import ./access { Seat }
-import ./state { State }
+import ./state { Note, State }
 import ./watch { CheckIn, Confirmation, Remark }
 
 pub data Colleague { key address: Text, name: Text, is_you: Bool, confirmation: Confirmation? }
+
+pub data Opened { title: Text, readers: List<Text> }
+
+pub data NoteStatus {
+  key id: Text,
+  delay_hours: Int,
+  quorum: Int,
+  is_for_you: Bool,
+  opened: Opened?,
+}
 
 pub data Situation {
   name: Text,
@@ -13,6 +23,7 @@ pub data Situation {
   latest: CheckIn?,
   is_overdue: Bool,
   editors: List<Colleague>,
+  notes: List<NoteStatus>,
 }
 
 export query situation(user: User, db: State, now: Now, owner: Text) -> Situation {
@@ -23,6 +34,22 @@ export query situation(user: User, db: State, now: Now, owner: Text) -> Situatio
     latest: seat.watch.latest,
     is_overdue: seat.watch.is_overdue(now),
     editors: colleagues(seat),
+    notes: db.notes_of(seat.owner).map(((id, note)) => note_status(seat, id, note, now)),
+  }
+}
+
+fn note_status(seat: Seat, id: Str, note: Note, now: Moment) -> NoteStatus {
+  readers = note.terms.readers
+    .filter(address => seat.watch.standing_of(address) == :accepted)
+    .map(address => seat.watch.name_of(address))
+
+  NoteStatus {
+    id,
+    delay_hours: note.terms.delay_hours,
+    quorum: note.terms.quorum,
+    is_for_you: note.terms.readers.has(seat.address),
+    opened: access.open_title(seat, note, now)
+      .map(title => Opened { title, readers: readers.sorted() }),
   }
 }
 

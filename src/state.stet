@@ -22,6 +22,10 @@ pub data Contents { title: Title, text: NoteText }
 // Only access.stet can look inside a `Private`, as the claim in main.stet says.
 pub data Note { terms: Terms, contents: Private<Contents>, edited_at: Moment }
 
+// This keeps the title and the name, so that it still makes sense once the note or the editor is
+// gone.
+pub data Reading { title: Text, reader: Text, at: Moment }
+
 pub data WatchIndexes { editor: store.Index<Text> }
 
 pub WatchIndexes is store.Indexes<Text, Watch> {
@@ -35,6 +39,8 @@ pub type State {
   // By the id of the correspondent, who is called a row's owner.
   pub watches: store.Table<Text, Watch, store.InMemory, WatchIndexes> = store.Table(),
   pub notes: store.Table<(Text, Text), Note> = store.Table(),  // by owner and id
+  // By owner, round, note id and the reader's address.
+  pub readings: store.Table<(Text, Int, Text, Text), Private<Reading>> = store.Table(),
 }
 
 pub State is store.Tables
@@ -63,7 +69,7 @@ pub State is saved_state.Stored {
   // This runs after every change, whichever mutation, job or sign-up made it. If a rule is broken,
   // nothing is saved. Each `proved require` also has `stet prove` show that no change breaks it.
   fn rules(before: State, after: State, edit tx: saved_state.Tx) {
-    State { people, watches, notes } = after
+    State { people, watches, notes, readings } = after
     caller = before.people.get(tx.user_id)?.address
 
     people_are_fixed = people.all_old_rows(before.people, _ => false)
@@ -105,5 +111,24 @@ pub State is saved_state.Stored {
     notes_are_hers = notes.all_changes(before.notes, (key, _, _) => key.0 == tx.user_id)
     kept_notes = tx.keeps_rule("only she writes, changes or deletes her notes", notes_are_hers)
     proved require kept_notes
+
+    readings_are_due = readings.all_changes(before.readings, (key, _, _) => {
+      (owner, round, id, address) = key
+      hers = watches.get(owner) else return false
+      note = notes.get((owner, id)) else return false
+      caller == address
+        and round == hers.round()
+        and hers.standing_of(address) == :accepted
+        and note.terms.readers.has(address)
+        and hers.opens(note.terms, tx.now)
+    })
+
+    kept_readings =
+      tx.keeps_rule("a note is only read while it's open, by a reader", readings_are_due)
+    proved require kept_readings
+
+    history_is_fixed = readings.all_old_rows(before.readings, _ => false)
+    kept_history = tx.keeps_rule("her history is never changed or removed", history_is_fixed)
+    proved require kept_history
   }
 }

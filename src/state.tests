@@ -41,7 +41,10 @@ fn force_confirmation(edit hers: Watch, id: Str, round: Int = 1) {
 }
 
 fn is_allowed(user_id: Str, at_hour: Int = 12, make_edit: fn(edit State)) -> Bool {
-  before = sample_state()
+  is_allowed_from(sample_state(), user_id, at_hour, make_edit)
+}
+
+fn is_allowed_from(before: State, user_id: Str, at_hour: Int, make_edit: fn(edit State)) -> Bool {
   var after = copy before, tx = saved_state.fake_tx(user_id, hour(at_hour))
   make_edit(edit after)
   saved_state.run_rules(before, after, edit tx)
@@ -114,4 +117,36 @@ test "a confirmation goes with its editor, and nobody else can withdraw it" {
   expect not may_edit_watch("ed", hers => { hers.confirmations = Map() })
   expect not may_edit_watch("flo", hers => set_standing(edit hers, "flo", :declined))
   expect not may_edit_watch("mara", hers => { hers.editors = Map() })
+}
+
+fn force_reading(edit db: State, id: Str, round: Int = 1) {
+  reading = Reading { title: "Route", reader: "Someone", at: hour(12) }
+  db.readings.put(("mara", round, "route", "{id}@example.com"), Private("mara", reading))
+}
+
+// Ed gives the second confirmation, and records that `reader` has read the note.
+fn may_confirm_and_read(reader: Str, at_hour: Int, round: Int = 1) -> Bool {
+  is_allowed("ed", at_hour, db => {
+    _ = db.watches.update("mara", hers => force_confirmation(edit hers, "ed"))
+    force_reading(edit db, reader, round: round)
+  })
+}
+
+test "a note is only read while it's open, by a reader" {
+  expect may_confirm_and_read("ed", 12)
+  expect not may_confirm_and_read("ed", 11)
+  expect not may_confirm_and_read("ed", 12, round: 2)
+  expect not may_confirm_and_read("flo", 12)
+  expect not is_allowed("ed", db => force_reading(edit db, "ed"))
+
+  var opened = sample_state()
+  _ = opened.watches.update("mara", hers => force_confirmation(edit hers, "ed"))
+  expect not is_allowed_from(opened, "flo", 12, db => force_reading(edit db, "flo"))
+}
+
+test "her history is never changed or removed" {
+  var before = sample_state()
+  _ = before.watches.update("mara", hers => force_confirmation(edit hers, "ed"))
+  force_reading(edit before, "ed")
+  expect not is_allowed_from(before, each("ed", "mara"), 12, db => db.readings.clear())
 }

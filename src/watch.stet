@@ -1,6 +1,7 @@
 // A correspondent's watch is her latest check-in, and the editors who are waiting for her next.
 // These functions are told the time and who is acting, and touch nothing else.
 import calls
+import ../share/terms { Terms }
 
 // A form shows the message that follows each `where`.
 pub type UserName = Text
@@ -41,6 +42,13 @@ pub fn Watch.is_overdue(self, now: Moment) -> Bool {
   @latest is some(latest) and now >= latest.deadline
 }
 
+// Nothing is saved to say that a note is open, so no late job can leave one open or shut.
+pub fn Watch.opens(self, note_terms: Terms, now: Moment) -> Bool {
+  @latest is some(latest) and note_terms.are_met(now - latest.deadline, @confirmations.size)
+}
+
+pub fn Watch.name_of(self, address: Str) -> Text { @editors.get(address)?.name else address }
+
 pub fn Watch.standing_of(self, address: Str) -> Standing? { @editors.get(address)?.standing }
 
 // ## What she does
@@ -53,6 +61,13 @@ pub fn Watch.check_in(edit self, seen_round: Int, now: Moment, deadline: Moment,
     @latest == CheckIn { round: @round(), at: now, deadline, message }
       and @round() == seen_round + 1
       and @confirmations.size == 0
+  }
+
+  // Every note is then closed, and time alone will never open it.
+  claim if succeeds {
+    every note_terms: Terms {
+      every later: Moment { not @opens(note_terms, later) }
+    }
   }
 
   if seen_round != @round() {

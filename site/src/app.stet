@@ -9,6 +9,7 @@ import ./desk_screen
 import ./editors_screen
 import ./note_form
 import ./notes_screen
+import ./reading_screen
 import ./reset_screens
 import ./welcome { Welcome }
 

@@ -5,6 +5,7 @@ import ../../src/desk
 import ../../src/silence
 import ./confirmations { Confirmations }
 import ./countdown { Countdown }
+import ./note_stages { NoteStages }
 import ./shell { Shell }
 
 view CorrespondentScreen(owner: Text) at "/desk/{owner}" in Shell {
@@ -35,5 +36,6 @@ view CorrespondentScreen(owner: Text) at "/desk/{owner}" in Shell {
   }
   <div class="halves">
     <Confirmations owner={owner} situation={@situation}/>
+    <NoteStages owner={owner} situation={@situation}/>
   </div>
 }

@@ -1,0 +1,65 @@
+// An editor reads an open note. A mutation records that they asked, and a query then gives the
+// text. So the text is in no stored reply, and it leaves their screen when she checks in.
+import calls
+import server/backend { Now, Tx, User }
+import server/private_rows { Private }
+import ./access
+import ./state { Contents, Reading, State }
+
+pub type Letter = sealed | unread(title: Text) | shown(Contents)
+pub data Envelope { sender: Text, letter: Letter }
+
+export query envelope(user: User, db: State, now: Now, owner: Text, id: Text) -> Envelope {
+  // The text is sent exactly when the brief's rule allows, and the reading is on record.
+  claim (succeeds and result.letter is :shown(_))
+    == (may_read(db, user.id, owner, id, now) and is_on_record(db, user.id, owner, id))
+
+  // Nothing of a note is sent while she's keeping her deadlines, whatever her editors have done.
+  claim if succeeds and db.watches.row(owner)?.latest is some(latest) and now < latest.deadline {
+    result.letter is :sealed
+  }
+
+  seat = access.seat(db, user, owner)
+  sender = db.person(owner).name
+  if access.open_contents(db, seat, id, now) is some(contents) {
+    return Envelope { sender, letter: :shown(contents) }
+  }
+
+  title = title_to_read(db, seat, id, now) else return Envelope { sender, letter: :sealed }
+  Envelope { sender, letter: :unread(title) }
+}
+
+export mutation record(user: User, edit db: State, edit tx: Tx, owner: Text, id: Text) {
+  claim succeeds == may_read(old db, user.id, owner, id, tx.now)
+  claim if succeeds { is_on_record(db, user.id, owner, id) }
+
+  seat = access.seat(db, user, owner)
+  title = title_to_read(db, seat, id, tx.now)
+    else fail calls.forbidden("That note isn't open to you now.")
+  if db.readings.has(seat.reading_key(id)) { return }
+  reading = Reading { title, reader: seat.watch.name_of(seat.address), at: tx.now }
+  db.readings.insert(seat.reading_key(id), Private(owner, reading))
+}
+
+fn title_to_read(db: State, seat: access.Seat, id: Str, now: Moment) -> Text? {
+  access.open_title(seat, try access.note_to_read(db, seat, id, now), now)
+}
+
+// The brief's rule, written from the saved rows. It shares no code with what it checks.
+spec fn may_read(db: State, user_id: Str, owner: Str, id: Str, now: Moment) -> Bool {
+  db.people.row(user_id) is some(reader)
+    and db.watches.row(owner) is some(hers)
+    and hers.latest is some(latest)
+    and db.notes.row((owner, id)) is some(note)
+    and note.contents.owner == owner
+    and hers.editors.get(reader.address)?.standing == :accepted
+    and note.terms.readers.has(reader.address)
+    and now.micros() >= latest.deadline.micros() + note.terms.delay_hours * 3_600_000_000
+    and hers.confirmations.size >= note.terms.quorum
+}
+
+spec fn is_on_record(db: State, user_id: Str, owner: Str, id: Str) -> Bool {
+  db.people.row(user_id) is some(reader)
+    and db.watches.row(owner)?.latest is some(latest)
+    and db.readings.row((owner, latest.round, id, reader.address)) is not none
+}

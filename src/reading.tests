@@ -1,0 +1,127 @@
+import test_tabs { css }
+import server/scenarios { TestClient, becomes_true, kill, move_clock, start, wait }
+import ./check_ins { check_in_for }
+import ./editors { send_invitation }
+import ./main { play }
+import ./notes { write_note }
+import ./silence {
+  Newsroom, confirm_silence, first_on_desk, newsroom, open_her_page, withdraw_confirmation,
+}
+
+// Asks for a note's text as anyone could, going on even if the first call is refused.
+pub fn text_for(editor: TestClient, id: Str) -> Text? {
+  owner = first_on_desk(editor)
+  _ = editor.post_call(Server.reading.record(owner, id))
+  :shown(contents) = editor.send(Server.reading.envelope(owner, id)).letter else return none
+  contents.text
+}
+
+test "notes open in stages, and close in front of a reader when she checks in"
+    with scenarios, test_tabs {
+  play(() => {
+    Newsroom { mara, ed, gus, .. } = newsroom()
+    send_invitation(mara, "Hal")
+    _ = write_note(mara, "Sources", 5, 3, ["Ed"])
+    _ = write_note(mara, "Fixer", 2, 2, ["Flo"])
+    _ = write_note(mara, "Route", 0, 1, ["Flo", "Ed", "Hal"])
+    move_clock(90m)
+    (tab, stages) = (open_her_page(ed), css(".stage h3, .stage p"))
+    expect tab.is_visible("0 of 3 notes open")
+    expect tab.texts(stages) == [
+      "Sealed, for you",
+      "Needs 1 more confirmation",
+      "Sealed, for others",
+      "Needs 2 more confirmations, and 1 hour 30 minutes to pass",
+      "Sealed, for you",
+      "Needs 3 more confirmations, and 4 hours 30 minutes to pass",
+    ]
+
+    tab.click("I can't reach Mara")
+    confirm_silence(gus)
+    expect becomes_true(3s, () => tab.is_visible("Opens in 1 hour 30 minutes"))
+    wait(90m)
+    wait(10s)
+    expect tab.is_visible("2 of 3 notes open") and not tab.is_visible("Read Fixer")
+    expect tab.texts(stages) == [
+      "Route",
+      "Open to Ed and Flo",
+      "Fixer",
+      "Open to Flo",
+      "Sealed, for you",
+      "Needs 1 more confirmation, and 3 hours to pass",
+    ]
+
+    expect not tab.received_text().contains("Secret")
+    tab.click("Read Route")
+    expect tab.is_visible("Secret: Route")
+    check_in_for(mara, 24)
+    expect becomes_true(3s, () => tab.is_visible("This note is sealed"))
+    expect not tab.screen().contains("Route")
+  })
+}
+
+test "a note needs both its delay and its confirmations, in either order" with scenarios {
+  play(() => {
+    Newsroom { mara, ed, flo, gus, .. } = newsroom()
+    id = write_note(mara, "Route", 2, 2, ["Ed"])
+    move_clock(1h)
+    confirm_silence(flo)
+    confirm_silence(gus)
+    move_clock(119m)
+    expect text_for(ed, id) is none
+    move_clock(1m)
+    expect text_for(ed, id) == "Secret: Route" and text_for(flo, id) is none
+
+    withdraw_confirmation(gus)
+    move_clock(100h)
+    expect text_for(ed, id) is none
+    confirm_silence(ed)
+    expect text_for(ed, id) == "Secret: Route"
+  })
+}
+
+test "an old link shows nothing in a later silence until that reading is recorded"
+    with scenarios, test_tabs {
+  play(() => {
+    Newsroom { mara, ed, owner, .. } = newsroom()
+    id = write_note(mara, "Route", 0, 1, ["Ed"])
+    move_clock(1h)
+    confirm_silence(ed)
+    expect text_for(ed, id) is not none
+    check_in_for(mara, 1)
+    move_clock(1h)
+    expect ed.send(Server.reading.record(owner, id)) fails e
+      and e.message == "That note isn't open to you now."
+
+    confirm_silence(ed)
+    tab = ed.open_tab("/desk/{owner}/notes/{id}")
+    expect not tab.received_text().contains("Secret")
+    tab.click("Read it")
+    expect tab.is_visible("Secret: Route")
+  })
+}
+
+test "a reader who is removed loses an open note" with scenarios {
+  play(() => {
+    Newsroom { mara, ed, flo, owner, .. } = newsroom()
+    id = write_note(mara, "Route", 0, 1, ["Ed"])
+    move_clock(1h)
+    confirm_silence(flo)
+    expect text_for(ed, id) is not none
+    mara.send(Server.editors.remove("ed@example.com"))
+    expect ed.send(Server.reading.envelope(owner, id)) fails e and e.kind is :not_found
+  })
+}
+
+test "a note opens on time though the server was down" with scenarios {
+  play(() => {
+    Newsroom { mara, ed, .. } = newsroom()
+    id = write_note(mara, "Route", 2, 1, ["Ed"])
+    wait(1h)
+    confirm_silence(ed)
+    kill()
+    wait(2h)
+    start([])
+    expect text_for(ed, id) == "Secret: Route"
+  })
+}
