@@ -36,3 +36,4 @@ Anyone can be a correspondent, and an editor for others. Nobody is in charge: an
 - She can name a reader who hasn't accepted yet. She's warned about any note that couldn't open with the editors who have.
 - Removing an editor takes them off every note. One who declines or steps down stays named, and is a reader again if she invites them back and they accept.
 - The history has the first time that each reader read each note in a silence.
+- A silence's timeline shows its first 500 events. The list of who read what is never cut short.

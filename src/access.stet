@@ -3,19 +3,34 @@
 import calls
 import server/backend { User }
 import server/private_rows { Private }
-import ./state { Contents, Note, Person, State }
+import ./state { Contents, Event, Note, Person, Reading, Silence, State }
 import ./watch { Standing, Watch }
 
 pub fn person(db: State, user: User) -> Person { db.person(user.id) }
 
 // ## A correspondent
 
-pub fn own_watch(db: State, user: User) -> Watch { db.watches.get(user.id) else Watch {} }
+pub fn own_watch(db: State, user: User) -> Watch { db.watch_of(user.id) }
 
 pub fn own_notes(db: State, user: User) -> List<(Text, Note)> { db.notes_of(user.id) }
 
 pub fn own_note(db: State, user: User, id: Str) -> Note {
   db.notes.get((user.id, id)) else fail calls.not_found("That note has been deleted.")
+}
+
+// Gives her past silences by their rounds, newest first.
+pub fn own_silences(db: State, user: User) -> List<(Int, Silence)> {
+  db.silences.all().under(user.id).reversed().map(row => (row.key().1, row.value()))
+}
+
+// Gives each reading with its note's id.
+pub fn own_readings(db: State, user: User, round: Int) -> List<(Text, Reading)> {
+  rows = db.readings.all().under((user.id, round)).to_list()
+  rows.map(((key, stored)) => (key.2, own(user, stored)))
+}
+
+pub fn own_events(db: State, user: User, round: Int, limit: Int) -> List<Event> {
+  db.events.all().under((user.id, round)).limit(limit).values().map(stored => own(user, stored))
 }
 
 // Looks inside a private row of the user's own.
@@ -41,7 +56,7 @@ pub fn correspondents(db: State, user: User, standing: Standing) -> Map<Text, Pe
 
 // The watch whose invitation the user is answering. They can step down later in the same way.
 pub fn watch_to_answer(db: State, user: User, owner: Str) -> Watch {
-  hers = db.watches.get(owner) else Watch {}
+  hers = db.watch_of(owner)
   match hers.standing_of(person(db, user).address) {
     some(:invited) | some(:accepted) => hers
     else => fail calls.not_found("That invitation is no longer open.")

@@ -7,6 +7,7 @@ import ./check_ins { check_in_for }
 import ./editors { new_editor }
 import ./main { play }
 import ./notes { details_for, write_note }
+import ./reading { text_for }
 import ./silence { Newsroom, confirm_silence, newsroom }
 
 // This finds each export by itself, and fails if a stranger can use it to see or change what's
@@ -28,6 +29,7 @@ fn set_up_users(name: Str) -> Customer {
   check_in_for(user, 1, "From {name}")
   scenarios.move_clock(1h)
   confirm_silence(editor, "Called {name}")
+  expect text_for(editor, id) is not none
   Customer {
     people: [copy user, editor],
     refused: [(signed_out, "/_calls/account/my_name")],

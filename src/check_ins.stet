@@ -2,6 +2,7 @@
 import calls { Seen }
 import server/backend { Now, Tx, User }
 import ./access
+import ./history
 import ./state { State }
 import ./watch { CheckIn, Remark }
 
@@ -29,6 +30,7 @@ export mutation check_in(
   }
 
   var own = access.own_watch(db, user)
+  history.end_silence(edit db, user.id, tx.now)
   own.check_in(round.value, tx.now, deadline, message)
   db.watches.put(user.id, own)
 }

@@ -1,6 +1,7 @@
 // An editor's desk has the correspondents whom they watch over, and their invitations.
-import server/backend { User }
+import server/backend { Tx, User }
 import ./access
+import ./history
 import ./state { State }
 import ./watch { CheckIn }
 
@@ -24,8 +25,10 @@ export query overview(user: User, db: State) -> Desk {
   Desk { invitations, correspondents }
 }
 
-export mutation answer(user: User, edit db: State, owner: Text, accepts: Bool) {
+export mutation answer(user: User, edit db: State, edit tx: Tx, owner: Text, accepts: Bool) {
   var hers = access.watch_to_answer(db, user, owner)
-  hers.answer(access.person(db, user).address, accepts)
+  address = access.person(db, user).address
+  if not accepts { history.add_departure(edit db, edit tx, owner, address) }
+  hers.answer(address, accepts)
   db.watches.put(owner, hers)
 }

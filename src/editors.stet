@@ -3,6 +3,7 @@ import calls
 import email { Email }
 import server/backend { Tx, User }
 import ./access
+import ./history
 import ./state { State }
 import ./watch { Standing, UserName }
 
@@ -28,8 +29,9 @@ export mutation invite(user: User, edit db: State, edit tx: Tx, name: UserName, 
   db.watches.put(user.id, own)
 }
 
-export mutation remove(user: User, edit db: State, address: Text) {
+export mutation remove(user: User, edit db: State, edit tx: Tx, address: Text) {
   var own = access.own_watch(db, user)
+  history.add_departure(edit db, edit tx, user.id, address)
   own.remove_editor(address)
   db.watches.put(user.id, own)
   for (id, _) in access.own_notes(db, user) {

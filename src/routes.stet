@@ -6,6 +6,7 @@ import ./account_mail
 import ./check_ins
 import ./desk
 import ./editors
+import ./history
 import ./notes
 import ./reading
 import ./reset
@@ -24,6 +25,7 @@ pub fn add(edit router: backend.Router) {
   check_ins.add_routes(edit router)
   desk.add_routes(edit router)
   editors.add_routes(edit router)
+  history.add_routes(edit router)
   notes.add_routes(edit router)
   reading.add_routes(edit router)
   reset.add_routes(edit router)

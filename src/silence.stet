@@ -2,6 +2,7 @@
 import calls { Seen }
 import server/backend { Now, Tx, User }
 import ./access { Seat }
+import ./history
 import ./state { Note, State }
 import ./watch { CheckIn, Confirmation, Remark }
 
@@ -81,11 +82,13 @@ export mutation confirm(
   var hers = seat.watch
   hers.confirm(seat.address, round.value, tx.now, tried)
   db.watches.put(owner, hers)
+  history.add(edit db, edit tx, owner, :confirmed(hers.name_of(seat.address), tried))
 }
 
-export mutation withdraw(user: User, edit db: State, owner: Text, round: Seen<Int>) {
+export mutation withdraw(user: User, edit db: State, edit tx: Tx, owner: Text, round: Seen<Int>) {
   seat = access.seat(db, user, owner)
   var hers = seat.watch
   hers.withdraw(seat.address, round.value)
   db.watches.put(owner, hers)
+  history.add(edit db, edit tx, owner, :withdrew(hers.name_of(seat.address)))
 }

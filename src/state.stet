@@ -26,6 +26,16 @@ pub data Note { terms: Terms, contents: Private<Contents>, edited_at: Moment }
 // gone.
 pub data Reading { title: Text, reader: Text, at: Moment }
 
+// A silence begins at a missed deadline, and is saved when a check-in ends it.
+pub data Silence { began: Moment, ended: Moment }
+
+pub type Happening =
+  | confirmed(editor: Text, tried: Text)
+  | withdrew(editor: Text)
+  | left(editor: Text)
+
+pub data Event { at: Moment, what: Happening }
+
 pub data WatchIndexes { editor: store.Index<Text> }
 
 pub WatchIndexes is store.Indexes<Text, Watch> {
@@ -41,6 +51,9 @@ pub type State {
   pub notes: store.Table<(Text, Text), Note> = store.Table(),  // by owner and id
   // By owner, round, note id and the reader's address.
   pub readings: store.Table<(Text, Int, Text, Text), Private<Reading>> = store.Table(),
+  pub silences: store.Table<(Text, Int), Silence> = store.Table(),  // by owner and round
+  // By owner, round and id.
+  pub events: store.Table<(Text, Int, Text), Private<Event>> = store.Table(),
 }
 
 pub State is store.Tables
@@ -48,6 +61,8 @@ pub State is store.Tables
 pub fn State.person(self, id: Str) -> Person {
   @people.get(id) else panic("joining saves a person")
 }
+
+pub fn State.watch_of(self, owner: Str) -> Watch { @watches.get(owner) else Watch {} }
 
 // Gives each of her notes with its id, in the order in which they would open.
 pub fn State.notes_of(self, owner: Str) -> List<(Text, Note)> {
@@ -69,7 +84,7 @@ pub State is saved_state.Stored {
   // This runs after every change, whichever mutation, job or sign-up made it. If a rule is broken,
   // nothing is saved. Each `proved require` also has `stet prove` show that no change breaks it.
   fn rules(before: State, after: State, edit tx: saved_state.Tx) {
-    State { people, watches, notes, readings } = after
+    State { people, watches, notes, readings, silences, events } = after
     caller = before.people.get(tx.user_id)?.address
 
     people_are_fixed = people.all_old_rows(before.people, _ => false)
@@ -128,6 +143,8 @@ pub State is saved_state.Stored {
     proved require kept_readings
 
     history_is_fixed = readings.all_old_rows(before.readings, _ => false)
+      and silences.all_old_rows(before.silences, _ => false)
+      and events.all_old_rows(before.events, _ => false)
     kept_history = tx.keeps_rule("her history is never changed or removed", history_is_fixed)
     proved require kept_history
   }

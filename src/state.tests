@@ -148,5 +148,14 @@ test "her history is never changed or removed" {
   var before = sample_state()
   _ = before.watches.update("mara", hers => force_confirmation(edit hers, "ed"))
   force_reading(edit before, "ed")
-  expect not is_allowed_from(before, each("ed", "mara"), 12, db => db.readings.clear())
+  before.silences.insert(("mara", 0), Silence { began: hour(-2), ended: hour(0) })
+  before.events.insert(("mara", 1, "1"), Private("mara", Event {
+    at: hour(11),
+    what: :left("Hal"),
+  }))
+
+  user_id = each("ed", "mara")
+  expect not is_allowed_from(before, user_id, 12, db => db.readings.clear())
+  expect not is_allowed_from(before, user_id, 12, db => db.silences.clear())
+  expect not is_allowed_from(before, user_id, 12, db => db.events.clear())
 }

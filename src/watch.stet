@@ -38,9 +38,12 @@ const longest_wait = 24h * 365
 
 pub fn Watch.round(self) -> Int { @latest?.round else 0 }
 
-pub fn Watch.is_overdue(self, now: Moment) -> Bool {
-  @latest is some(latest) and now >= latest.deadline
+// Gives the check-in whose deadline she has missed, or none if she's on time.
+pub fn Watch.missed(self, now: Moment) -> CheckIn? {
+  if @latest is some(latest) and now >= latest.deadline { latest } else { none }
 }
+
+pub fn Watch.is_overdue(self, now: Moment) -> Bool { @missed(now) is not none }
 
 // Nothing is saved to say that a note is open, so no late job can leave one open or shut.
 pub fn Watch.opens(self, note_terms: Terms, now: Moment) -> Bool {

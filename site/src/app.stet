@@ -7,6 +7,7 @@ import ./check_in_screen
 import ./correspondent_screen
 import ./desk_screen
 import ./editors_screen
+import ./history_screen
 import ./note_form
 import ./notes_screen
 import ./reading_screen

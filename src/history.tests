@@ -1,0 +1,79 @@
+import calls { Seen }
+import test_tabs { css }
+import server/scenarios { move_clock }
+import ./check_ins { check_in_for }
+import ./main { play }
+import ./notes { write_note }
+import ./reading { text_for }
+import ./silence { Newsroom, confirm_silence, newsroom, withdraw_confirmation }
+import ./desk
+import ./editors
+
+test "afterward she sees who read what, even if the note and the reader are gone"
+    with scenarios, test_tabs {
+  play(() => {
+    Newsroom { mara, ed, flo, gus, owner } = newsroom()
+    route = write_note(mara, "Route", 0, 1, ["Ed", "Flo", "Gus"])
+    fixer = write_note(mara, "Fixer", 2, 1, ["Ed", "Flo"])
+    move_clock(70m)
+    confirm_silence(ed, "Both phones")
+    confirm_silence(gus)
+    for reader in [copy gus, copy flo, copy ed] { _ = text_for(reader, route) }
+    expect text_for(flo, fixer) is none
+    move_clock(2h)
+    for id in [route, fixer] { _ = text_for(ed, id) }
+    gus.send(Server.desk.answer(owner, false))
+    withdraw_confirmation(ed)
+    move_clock(1h)
+    check_in_for(mara, 24)
+    mara.send(Server.notes.delete(Seen.of(mara.send(Server.notes.list())[0])))
+    mara.send(Server.editors.remove("gus@example.com"))
+    move_clock(1h)
+
+    tab = mara.open_tab("/history")
+    expect tab.texts(css(".stats dd")) == ["3 hours 10 minutes", "2", "3"]
+    expect tab.texts(css("tbody td")) == [
+      "Route", "Gus", "Mon, Mar 1, 10:10 AM",
+      "Route", "Flo", "Mon, Mar 1, 10:10 AM",
+      "Route", "Ed", "Mon, Mar 1, 10:10 AM",
+      "Fixer", "Ed", "Mon, Mar 1, 12:10 PM",
+    ]
+    expect tab.texts(css(".timeline p")) == [
+      "You missed your deadline",
+      "Ed couldn't reach you",
+      "“Both phones”",
+      "Gus couldn't reach you",
+      "Gus read “Route”",
+      "Flo read “Route”",
+      "Ed read “Route”",
+      "Ed read “Fixer”",
+      "Gus left your editors, and no longer counted",
+      "Ed withdrew their confirmation",
+      "You checked in, and every note was sealed",
+    ]
+    expect ed.send(Server.history.report(1)) is none
+  })
+}
+
+test "each silence has its own report, and a deadline that she kept has none"
+    with scenarios, test_tabs {
+  play(() => {
+    Newsroom { mara, ed, .. } = newsroom()
+    route = write_note(mara, "Route", 0, 1, ["Ed"])
+    check_in_for(mara, 1)
+    tab = mara.open_tab("/history")
+    expect tab.has_text(css(".empty"), "You've never missed a deadline")
+
+    move_clock(1h)
+    confirm_silence(ed)
+    _ = text_for(ed, route)
+    check_in_for(mara, 1)
+    move_clock(90m)
+    tab.reload()
+    expect tab.texts(css(".silences a")) == ["Mon, Mar 1, 11:00 AM", "Mon, Mar 1, 10:00 AM"]
+    expect tab.texts(css(".stats dd")) == ["30 minutes", "0", "0"]
+    expect tab.is_visible("Nobody read anything.") and tab.count(css(".timeline li")) == 1
+    tab.click("Mon, Mar 1, 10:00 AM")
+    expect tab.texts(css(".stats dd")) == ["less than a minute", "1", "1"]
+  })
+}
