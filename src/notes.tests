@@ -174,3 +174,37 @@ test "not even its reader can fetch, change or delete her note as their own" wit
     expect ed.send(Server.notes.delete(Seen.of(listed[0]))) fails e and e.kind is :not_found
   })
 }
+
+test "the preview shows what would open and to whom, and saves nothing" with scenarios, test_tabs {
+  play(() => {
+    mara = joined("Mara")
+    for name in ["Ed", "Flo"] { _ = new_editor(mara, name) }
+    send_invitation(mara, "Hal")
+    check_in_for(mara, 1)
+    _ = write_note(mara, "Sources", 36, 2, ["Flo"])
+    _ = write_note(mara, "Route", 6, 1, ["Ed", "Flo", "Hal"])
+    wait(1m)
+    (tab, saved) = (mara.open_tab("/preview"), scenarios.stored_rows())
+    (verdicts, could_read) = (css(".verdict"), css(".list small"))
+    expect tab.texts(css(".scale span")) == ["Deadline", "1 day", "2 days"]
+
+    tab.click(role(:checkbox, "Flo"))
+    tab.type("Hours overdue", "5")
+    expect tab.texts(verdicts)
+      == ["Opens in 1 hour", "Needs 1 more confirmation, and 1 day 7 hours to pass"]
+    tab.type("Hours overdue", "36")
+    expect tab.is_visible("You're 1 day 12 hours overdue")
+      and tab.is_visible("That would be Tue, Mar 2, 10:00 PM")
+    expect tab.is_visible("1 of 2 notes would be open")
+    expect tab.texts(verdicts) == ["Open", "Needs 1 more confirmation"]
+    expect scenarios.holds(tab.attribute(css(".confirmed .delay"), "style"), "12.5%")
+    expect scenarios.holds(tab.attribute(css(".confirmed .needle"), "style"), "75")
+
+    tab.click(role(:checkbox, "Ed"))
+    expect tab.texts(could_read)
+      == ["“Route”", "“Route” and “Sources”", "Nothing, unless they accept"]
+    for name in ["Ed", "Flo"] { tab.click(role(:checkbox, name)) }
+    expect tab.texts(could_read) == ["Nothing", "Nothing", "Nothing, unless they accept"]
+    expect tab.is_disabled(role(:checkbox, "Hal")) and scenarios.stored_rows() == saved
+  })
+}

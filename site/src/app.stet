@@ -10,6 +10,7 @@ import ./editors_screen
 import ./history_screen
 import ./note_form
 import ./notes_screen
+import ./preview_screen
 import ./reading_screen
 import ./reset_screens
 import ./welcome { Welcome }

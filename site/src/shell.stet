@@ -22,6 +22,7 @@ pub view Shell(children: view()) in Layout {
         <NavLink section=""><Icon name={icons.map_pin_check}/>"Check-in"</NavLink>
         <NavLink section="notes"><Icon name={icons.file_lock}/>"Notes"</NavLink>
         <NavLink section="editors"><Icon name={icons.users}/>"Editors"</NavLink>
+        <NavLink section="preview"><Icon name={icons.eye}/>"Preview"</NavLink>
         <NavLink section="history"><Icon name={icons.history}/>"History"</NavLink>
         <NavLink section="desk"><Icon name={icons.newspaper}/>"Desk"</NavLink>
       </nav>
