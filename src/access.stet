@@ -76,14 +76,13 @@ pub fn seat(db: State, user: User, owner: Str) -> Seat {
   fail calls.not_found("You aren't one of this correspondent's editors.")
 }
 
-// Any of her editors may see an open note's title. This is none for one that's sealed.
-pub fn open_title(seat: Seat, note: Note, now: Moment) -> Text? {
-  claim if result is not none {
-    note.contents.owner == seat.owner and seat.watch.opens(note.terms, now)
-  }
+// An open note's title is shown to all her editors, and goes in her history. This is none for a
+// note that's sealed.
+pub fn open_title(db: State, owner: Str, note: Note, now: Moment) -> Text? {
+  claim if result is not none { db.watch_of(note.contents.owner).opens(note.terms, now) }
 
-  if not seat.watch.opens(note.terms, now) { return none }
-  note.contents.read(private_rows.read_as(seat.owner))?.title
+  if not db.watch_of(owner).opens(note.terms, now) { return none }
+  note.contents.read(private_rows.read_as(owner))?.title
 }
 
 // This is none unless the note is open, and names this editor.

@@ -2,6 +2,7 @@
 import calls { Seen }
 import server/backend { Now, Tx, User }
 import ./access
+import ./alerts
 import ./history
 import ./state { State }
 import ./watch { CheckIn, Remark }
@@ -33,4 +34,5 @@ export mutation check_in(
   history.end_silence(edit db, user.id, tx.now)
   own.check_in(round.value, tx.now, deadline, message)
   db.watches.put(user.id, own)
+  alerts.begin_round(edit db, edit tx, user.id)
 }

@@ -3,6 +3,7 @@ import calls
 import email { Email }
 import server/backend { Tx, User }
 import ./access
+import ./alert_mail
 import ./history
 import ./state { State }
 import ./watch { Standing, UserName }
@@ -27,6 +28,7 @@ export mutation invite(user: User, edit db: State, edit tx: Tx, name: UserName, 
   var own = access.own_watch(db, user)
   own.invite(address, name, tx.now)
   db.watches.put(user.id, own)
+  alert_mail.queue(db, edit tx, user.id, address, :invited)
 }
 
 export mutation remove(user: User, edit db: State, edit tx: Tx, address: Text) {

@@ -1,6 +1,6 @@
 import calls { Seen }
 import test_tabs { css }
-import server/scenarios { move_clock }
+import server/scenarios { move_clock, wait }
 import ./check_ins { check_in_for }
 import ./main { play }
 import ./notes { write_note }
@@ -20,7 +20,7 @@ test "afterward she sees who read what, even if the note and the reader are gone
     confirm_silence(gus)
     for reader in [copy gus, copy flo, copy ed] { _ = text_for(reader, route) }
     expect text_for(flo, fixer) is none
-    move_clock(2h)
+    wait(2h)
     for id in [route, fixer] { _ = text_for(ed, id) }
     gus.send(Server.desk.answer(owner, false))
     withdraw_confirmation(ed)
@@ -42,10 +42,12 @@ test "afterward she sees who read what, even if the note and the reader are gone
       "You missed your deadline",
       "Ed couldn't reach you",
       "“Both phones”",
+      "“Route” opened",
       "Gus couldn't reach you",
       "Gus read “Route”",
       "Flo read “Route”",
       "Ed read “Route”",
+      "“Fixer” opened",
       "Ed read “Fixer”",
       "Gus left your editors, and no longer counted",
       "Ed withdrew their confirmation",

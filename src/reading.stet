@@ -42,7 +42,7 @@ export mutation record(user: User, edit db: State, edit tx: Tx, owner: Text, id:
 }
 
 fn title_to_read(db: State, seat: access.Seat, id: Str, now: Moment) -> Text? {
-  access.open_title(seat, try access.note_to_read(db, seat, id, now), now)
+  access.open_title(db, seat.owner, try access.note_to_read(db, seat, id, now), now)
 }
 
 // The brief's rule, written from the saved rows. It shares no code with what it checks.

@@ -1,8 +1,11 @@
 // The server's routes.
 import server/backend
 import server/http
+import server/jobs
 import ./account
 import ./account_mail
+import ./alert_mail
+import ./alerts
 import ./check_ins
 import ./desk
 import ./editors
@@ -33,6 +36,10 @@ pub fn add(edit router: backend.Router) {
   backend.add_sign_out(edit router, database)
   router.background(() => account_mail.send_codes(database))
   router.background(() => account_mail.send_links(database))
+  router.background(
+    () => jobs.when_due(database, db => db.alarms.times(it => it.due), alerts.catch_up)
+  )
+  router.background(() => alert_mail.send_queued())
 }
 
 // Says who sent each request.

@@ -2,6 +2,7 @@
 import calls { Seen }
 import server/backend { Now, Tx, User }
 import ./access { Seat }
+import ./alerts
 import ./history
 import ./state { Note, State }
 import ./watch { CheckIn, Confirmation, Remark }
@@ -35,11 +36,11 @@ export query situation(user: User, db: State, now: Now, owner: Text) -> Situatio
     latest: seat.watch.latest,
     is_overdue: seat.watch.is_overdue(now),
     editors: colleagues(seat),
-    notes: db.notes_of(seat.owner).map(((id, note)) => note_status(seat, id, note, now)),
+    notes: db.notes_of(seat.owner).map(((id, note)) => note_status(db, seat, id, note, now)),
   }
 }
 
-fn note_status(seat: Seat, id: Str, note: Note, now: Moment) -> NoteStatus {
+fn note_status(db: State, seat: Seat, id: Str, note: Note, now: Moment) -> NoteStatus {
   readers = note.terms.readers
     .filter(address => seat.watch.standing_of(address) == :accepted)
     .map(address => seat.watch.name_of(address))
@@ -49,7 +50,7 @@ fn note_status(seat: Seat, id: Str, note: Note, now: Moment) -> NoteStatus {
     delay_hours: note.terms.delay_hours,
     quorum: note.terms.quorum,
     is_for_you: note.terms.readers.has(seat.address),
-    opened: access.open_title(seat, note, now)
+    opened: access.open_title(db, seat.owner, note, now)
       .map(title => Opened { title, readers: readers.sorted() }),
   }
 }
@@ -83,6 +84,7 @@ export mutation confirm(
   hers.confirm(seat.address, round.value, tx.now, tried)
   db.watches.put(owner, hers)
   history.add(edit db, edit tx, owner, :confirmed(hers.name_of(seat.address), tried))
+  alerts.catch_up(edit db, edit tx, owner)
 }
 
 export mutation withdraw(user: User, edit db: State, edit tx: Tx, owner: Text, round: Seen<Int>) {

@@ -33,8 +33,18 @@ pub type Happening =
   | confirmed(editor: Text, tried: Text)
   | withdrew(editor: Text)
   | left(editor: Text)
+  | opened(title: Text)
 
 pub data Event { at: Moment, what: Happening }
+
+// What people have been told in this round, and when to look again. `announced` has notes' ids.
+pub data Alarm { due: Moment? = none, is_raised: Bool = false, announced: List<Text> = [] }
+
+pub data AlarmIndexes { due: store.Due }
+
+pub AlarmIndexes is store.Indexes<Text, Alarm> {
+  fn add_keys(edit self, _owner: Text, alarm: Alarm) { @due.add(alarm.due) }
+}
 
 pub data WatchIndexes { editor: store.Index<Text> }
 
@@ -54,6 +64,7 @@ pub type State {
   pub silences: store.Table<(Text, Int), Silence> = store.Table(),  // by owner and round
   // By owner, round and id.
   pub events: store.Table<(Text, Int, Text), Private<Event>> = store.Table(),
+  pub alarms: store.Table<Text, Alarm, store.InMemory, AlarmIndexes> = store.Table(),  // by owner
 }
 
 pub State is store.Tables
@@ -84,7 +95,7 @@ pub State is saved_state.Stored {
   // This runs after every change, whichever mutation, job or sign-up made it. If a rule is broken,
   // nothing is saved. Each `proved require` also has `stet prove` show that no change breaks it.
   fn rules(before: State, after: State, edit tx: saved_state.Tx) {
-    State { people, watches, notes, readings, silences, events } = after
+    State { people, watches, notes, readings, silences, events, alarms: _ } = after
     caller = before.people.get(tx.user_id)?.address
 
     people_are_fixed = people.all_old_rows(before.people, _ => false)

@@ -3,9 +3,12 @@
 import calls
 import ../share/terms { Terms }
 
-// A form shows the message that follows each `where`.
+// A form shows the message that follows each `where`. A name goes in an email's subject, so it
+// can't have a line break or another control character.
 pub type UserName = Text
-  where not it.is_blank() and it.char_count() <= 100, "Enter a name of up to 100 characters."
+  where not it.is_blank()
+      and it.char_count() <= 100
+      and it.bytes.all(byte => byte >= 32 and byte != 127), "Enter a name of up to 100 characters."
 
 pub type Remark = Text where it.char_count() <= 280, "Keep this to 280 characters."
 
@@ -53,6 +56,11 @@ pub fn Watch.opens(self, note_terms: Terms, now: Moment) -> Bool {
 pub fn Watch.name_of(self, address: Str) -> Text { @editors.get(address)?.name else address }
 
 pub fn Watch.standing_of(self, address: Str) -> Standing? { @editors.get(address)?.standing }
+
+// Gives the addresses of the editors who have accepted.
+pub fn Watch.accepted(self) -> List<Text> {
+  @editors.keys().filter(it => @standing_of(it) == :accepted)
+}
 
 // ## What she does
 

@@ -1,0 +1,95 @@
+// The emails about a correspondent. Each is made of fixed words, her name and a link, so none can
+// carry anything from a note.
+import error
+import json { Json }
+import smtp
+import server/jobs
+import server/mail
+import server/private_rows
+import server/saved_state { Tx }
+import ./mail_settings { Mailer }
+import ./state { database, State }
+import ./watch { Watch }
+
+pub type Topic = invited | due_soon | missed | overdue | opened | returned
+pub Topic is Json
+
+data Alert { owner: Text, round: Int, to: Text, topic: Topic }
+Alert is Json { is_saved = true }
+
+data Alerts {}
+
+Alerts is jobs.Queue {
+  name = "alerts"
+  Value = Alert
+}
+
+pub fn queue(db: State, edit tx: Tx, owner: Str, to: Str, topic: Topic) {
+  Alerts {}.add(edit tx, owner, Alert { owner, round: db.watch_of(owner).round(), to, topic })
+}
+
+// Sends the emails until the server stops. account_mail.stet logs what's wrong with the settings.
+pub fn send_queued() {
+  (mailer, site_url) = (mail_settings.mailer(), mail_settings.site_url()) catch _ { return }
+
+  // A full mailbox can look like a bad address, so even a refused email is tried for a day or two.
+  options = jobs.Options { give_up: :after_tries(300) }
+  Alerts {}.run_calls(database, :one_peer, job => send(mailer, site_url, job), options: options)
+}
+
+fn send(mailer: Mailer, site_url: Href, job: jobs.Job<Alert>) {
+  claim never uses private_rows.read_as
+
+  alert = job.value
+  if not is_still_true(alert, database.state().watch_of(alert.owner), Clock.now()) { return }
+
+  (subject, text) = words(alert.topic, database.state().person(alert.owner).name)
+  address =
+    smtp.Address.parse_international(alert.to) else fail jobs.give_up(error.other("bad address"))
+  message = smtp.Mail {
+    sender: smtp.Mailbox { name: "Missed Check-In", address: mailer.sender },
+    to: [smtp.Mailbox { name: "", address }],
+    subject,
+    text: "{subject}.\n\n{text}\n\n{link(site_url, alert)}\n",
+  }
+
+  jobs.require_sent(mail.try_send_smtp(mailer.relay, job.idempotency_key, message))
+}
+
+// An email that the relay has held up mustn't raise a false alarm, or give a false all-clear.
+fn is_still_true(alert: Alert, hers: Watch, now: Moment) -> Bool {
+  (is_current, standing) = (alert.round == hers.round(), hers.standing_of(alert.to))
+  match alert.topic {
+    :invited => standing == :invited
+    :due_soon => is_current and not hers.is_overdue(now)
+    :missed => is_current
+    :overdue | :opened => standing == :accepted and is_current
+    :returned => standing == :accepted and not hers.is_overdue(now)
+  }
+}
+
+fn words(topic: Topic, name: Str) -> (Text, Text) {
+  match topic {
+    :invited => (
+      "{name} asks you to be an editor",
+      "If {name} misses a check-in, you'd be asked to try to reach them. To answer, sign in or create an account with this email address.",
+    )
+    :due_soon => ("Your check-in is due within an hour", "Check in, and set your next deadline.")
+    :missed => (
+      "You've missed your check-in",
+      "Your editors are being told. Check in to keep your notes sealed.",
+    )
+    :overdue =>
+      ("{name} has missed a check-in", "Try to reach them. If you can't, confirm that here.")
+    :opened => ("A note from {name} has opened to you", "Sign in to read it.")
+    :returned => ("{name} has checked in", "Every note is sealed again.")
+  }
+}
+
+fn link(site_url: Href, alert: Alert) -> Href {
+  match alert.topic {
+    :invited => "{site_url}/desk"
+    :due_soon | :missed => "{site_url}/"
+    :overdue | :opened | :returned => "{site_url}/desk/{alert.owner}"
+  }
+}

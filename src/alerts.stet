@@ -1,0 +1,66 @@
+// Decides when to tell people of a deadline, a silence or an open note. Nothing here opens or
+// closes a note, so a step that runs late only delays an email.
+import server/saved_state { Tx }
+import ./access
+import ./alert_mail
+import ./history
+import ./state { Alarm, State }
+import ./watch { CheckIn }
+
+// Call this just after she checks in.
+pub fn begin_round(edit db: State, edit tx: Tx, owner: Str) {
+  hers = db.watch_of(owner)
+  if db.alarms.get(owner)?.is_raised == true {
+    for address in hers.accepted() { alert_mail.queue(db, edit tx, owner, address, :returned) }
+  }
+
+  db.alarms.put(owner, Alarm { due: hers.latest.map(first_alarm) })
+}
+
+// She's reminded an hour ahead, unless she has only just set the deadline.
+fn first_alarm(latest: CheckIn) -> Moment {
+  if latest.deadline - latest.at > 2h { latest.deadline - 1h } else { latest.deadline }
+}
+
+// This runs when her alarm is due, and after each confirmation.
+pub fn catch_up(edit db: State, edit tx: Tx, owner: Str) {
+  hers = db.watch_of(owner)
+  deadline = hers.latest?.deadline else panic("only a check-in sets an alarm")
+  var alarm = db.alarms.get(owner) else Alarm {}
+
+  if tx.now < deadline {
+    alert_mail.queue(db, edit tx, owner, db.person(owner).address, :due_soon)
+    alarm.due = deadline
+  } else {
+    if not alarm.is_raised { raise(db, edit tx, owner) }
+    alarm.is_raised = true
+    announce_openings(edit db, edit tx, owner, edit alarm)
+    delay_ends = db.notes_of(owner).map(((_, note)) => deadline + note.terms.delay())
+    alarm.due = delay_ends.filter(end => end > tx.now).min()
+  }
+
+  db.alarms.put(owner, alarm)
+}
+
+fn raise(db: State, edit tx: Tx, owner: Str) {
+  alert_mail.queue(db, edit tx, owner, db.person(owner).address, :missed)
+  for address in db.watch_of(owner).accepted() {
+    alert_mail.queue(db, edit tx, owner, address, :overdue)
+  }
+}
+
+// A reader gets one email, however many notes have just opened to them.
+fn announce_openings(edit db: State, edit tx: Tx, owner: Str, edit alarm: Alarm) {
+  var readers = Set<Text>()
+  for (id, note) in db.notes_of(owner) {
+    if alarm.announced.has(id) { continue }
+    title = access.open_title(db, owner, note, tx.now) else continue
+    alarm.announced.push(id)
+    history.add(edit db, edit tx, owner, :opened(title))
+    for address in note.terms.readers { _ = readers.add(address) }
+  }
+
+  for address in db.watch_of(owner).accepted() {
+    if readers.has(address) { alert_mail.queue(db, edit tx, owner, address, :opened) }
+  }
+}

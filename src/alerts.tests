@@ -1,0 +1,111 @@
+import server/scenarios { Checkpoint, checkpoint, kill, move_clock, set_peer, start, wait }
+import ./account { joined_as }
+import ./check_ins { check_in_for }
+import ./editors { send_invitation }
+import ./main { play }
+import ./notes { write_note }
+import ./reading { text_for }
+import ./silence { Newsroom, confirm_silence, newsroom, withdraw_confirmation }
+
+const overdue = "Mara has missed a check-in."
+const opened = "A note from Mara has opened to you."
+const returned = "Mara has checked in."
+
+// Gives the first line of each email to them.
+fn mail_to(name: Str, since: Checkpoint) -> List<Text> {
+  since.outgoing_calls("MAIL {name}@example.com").map(sent => Text(sent.body.lines()[0]))
+}
+
+test "each person is emailed what concerns them, on time, and nothing from a note" with scenarios {
+  play(() => {
+    Newsroom { mara, ed, owner, .. } = newsroom()
+    wait(5s)
+    since = checkpoint()
+    send_invitation(mara, "Hal")
+    route = write_note(mara, "Northern route", 0, 1, ["Ed", "Hal"])
+    for title in ["Fixer", "Driver"] { _ = write_note(mara, title, 2, 1, ["Flo"]) }
+    check_in_for(mara, 4)
+
+    wait(179m)
+    expect mail_to("mara", since).is_empty()
+    wait(60m)
+    expect mail_to("mara", since) == ["Your check-in is due within an hour."]
+    expect mail_to("ed", since).is_empty()
+    wait(2m)
+    expect mail_to("mara", since).last() == "You've missed your check-in."
+    expect since.outgoing_calls("MAIL ed@")[0].body.contains("https://app.example/desk/{owner}")
+
+    confirm_silence(ed)
+    withdraw_confirmation(ed)
+    confirm_silence(ed)
+    expect text_for(ed, route) is not none
+    wait(118m)
+    expect mail_to("flo", since) == [overdue]
+    wait(2m)
+    for _ in 0..2 { check_in_for(mara, 24) }
+    wait(1m)
+
+    for reader in ["ed", "flo"] { expect mail_to(reader, since) == [overdue, opened, returned] }
+    expect mail_to("gus", since) == [overdue, returned]
+    expect mail_to("hal", since) == ["Mara asks you to be an editor."]
+    expect since.places_reached("Northern route").is_empty()
+  })
+}
+
+test "a deadline that passes while the server is down is announced when it's back" with scenarios {
+  play(() => {
+    check_in_for(newsroom().mara, 4)
+    wait(1m)
+    since = checkpoint()
+    kill()
+    wait(5h)
+    start([])
+    wait(1m)
+    expect mail_to("ed", since) == [overdue]
+    expect mail_to("mara", since) == ["You've missed your check-in."]
+  })
+}
+
+test "an all-clear that the relay held up isn't sent once she's overdue again" with scenarios {
+  play(() => {
+    mara = newsroom().mara
+    wait(1m)
+    set_peer("smtp", :down)
+    wait(1h)
+    check_in_for(mara, 1)
+    wait(61m)
+    since = checkpoint()
+    set_peer("smtp", :ok)
+    wait(30m)
+    expect mail_to("ed", since) == [overdue]
+  })
+}
+
+test "every editor hears of a silence, whatever fails as the deadline passes" with scenarios {
+  set_time_limit(5m)
+  play(() => {
+    _ = newsroom()
+    wait(1m)
+    since = checkpoint()
+    simulate(() => {
+      move_clock(1h)
+      wait(5s)
+    })
+
+    wait(30m)
+    for editor in ["ed", "flo", "gus"] { expect mail_to(editor, since).has(overdue) }
+  })
+}
+
+test "a name that would break an email's subject is refused" {
+  expect watch.UserName.of("Mara\r\nBcc: mal@example.com") is none
+}
+
+test "an email goes out whatever script her name is in" with scenarios {
+  play(() => {
+    since = checkpoint()
+    send_invitation(joined_as(each("Zoë مارا", "𐍈".repeat(100), "A\u{2028}B\u{85}"), "mara"), "Ed")
+    wait(1m)
+    expect mail_to("ed", since).size == 1
+  })
+}
