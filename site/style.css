@@ -25,7 +25,6 @@ form.card, form.with-aside { max-width: none }
 .tiles { display: grid; grid-template-columns: repeat(auto-fill, minmax(min(100%, 24rem), 1fr)); gap: 1.5rem; align-items: start }
 .grow { flex: 1 1 12rem; min-width: 0 }
 
-.account { display: flex; flex: 1; align-items: center; gap: 0.5rem; color: inherit; text-decoration: none }
 .eyebrow { color: var(--primary-text); font-size: 0.75rem; font-weight: 700; letter-spacing: 0.08em; text-transform: uppercase }
 .hint { display: block; margin-top: 0.375rem; color: var(--muted-foreground) }
 .stages { margin-bottom: 0; padding: 0; list-style: none }

@@ -2,7 +2,9 @@
 import test_tabs { css, open_blank_tab, open_tab }
 import server/scenarios { TestClient, kill, move_clock, start, wait }
 import ./account { join_by_form, joined }
+import ./editors { new_editor, send_invitation }
 import ./main { play }
+import ./notes { write_note }
 
 pub fn current_round(correspondent: TestClient) -> Int {
   correspondent.send(Server.check_ins.latest())?.round else 0
@@ -82,5 +84,36 @@ test "a check-in is saved once, whatever the network does, and lasts through a r
     kill()
     start([])
     expect current_round(mara) == 1
+  })
+}
+
+test "she's only told that she's covered once every note could reach someone"
+    with scenarios, test_tabs {
+  play(() => {
+    mara = joined("Mara")
+    (tab, steps) = (mara.open_tab("/"), css(".readiness h2, .readiness small"))
+    expect tab.texts(steps) == [
+      "Before you go",
+      "You haven't invited anyone.",
+      "You haven't written any.",
+      "Your first check-in starts the clock.",
+    ]
+
+    _ = new_editor(mara, "Ed")
+    send_invitation(mara, "Flo")
+    _ = write_note(mara, "Route", 0, 1, ["Ed"])
+    tab.reload()
+    expect tab.is_visible("Before you go")
+    tab.click("Check in")
+    expect tab.texts(steps) == [
+      "You're covered",
+      "Accepted by 1 of 2.",
+      "1 note is ready. Preview a silence",
+      "Each check-in sets the next.",
+    ]
+
+    _ = write_note(mara, "Fixer", 0, 2, ["Ed"])
+    tab.reload()
+    expect tab.is_visible("Before you go") and tab.is_visible("“Fixer” couldn't reach anyone yet.")
   })
 }

@@ -63,7 +63,8 @@ test "someone who has declined can't accept until she asks again" with scenarios
   })
 }
 
-test "the desk lists the most urgent correspondent first" with scenarios, test_tabs {
+test "an editor starts at their desk, which lists the most urgent correspondent first"
+    with scenarios, test_tabs {
   play(() => {
     ed = joined("Ed")
     for (name, hours) in [("Ana", 0), ("Bea", 9), ("Cat", 1), ("Dee", 5)] {
@@ -74,9 +75,12 @@ test "the desk lists the most urgent correspondent first" with scenarios, test_t
     }
 
     move_clock(3h)
-    tab = ed.open_tab("/desk")
+    tab = ed.open_tab("/")
+    expect tab.address() == "/desk" and tab.texts(css(".tally")) == ["1"]
     expect tab.texts(css("article h2")) == ["Cat", "Dee", "Bea", "Ana"]
     expect tab.texts(css(".figure")) == ["Overdue by 2 hours", "Due in 2 hours", "Due in 6 hours"]
+    tab.click("Check-in")
+    expect tab.is_visible("Before you go")
   })
 }
 

@@ -30,7 +30,9 @@ test "afterward she sees who read what, even if the note and the reader are gone
     mara.send(Server.editors.remove("gus@example.com"))
     move_clock(1h)
 
-    tab = mara.open_tab("/history")
+    tab = mara.open_tab("/")
+    expect tab.has_text(css(".news"), "While you were silent, your editors read 2 notes.")
+    tab.click("See what happened")
     expect tab.texts(css(".stats dd")) == ["3 hours 10 minutes", "2", "3"]
     expect tab.texts(css("tbody td")) == [
       "Route", "Gus", "Mon, Mar 1, 10:10 AM",
@@ -77,5 +79,7 @@ test "each silence has its own report, and a deadline that she kept has none"
     expect tab.is_visible("Nobody read anything.") and tab.count(css(".timeline li")) == 1
     tab.click("Mon, Mar 1, 10:00 AM")
     expect tab.texts(css(".stats dd")) == ["less than a minute", "1", "1"]
+    tab.click("Check-in")
+    expect tab.has_text(css(".news"), "your editors have read no notes so far.")
   })
 }

@@ -5,11 +5,16 @@ import router
 import widgets/dialog
 import widgets/toasts
 import ../../src/account
+import ../../src/desk
 import ./clock
 import ./layout { Layout }
 
 pub view Shell(children: view()) in Layout {
   live name = await Server.account.my_name()
+  live overview = await Server.desk.overview()
+  live overdue =
+    @overview.correspondents.count(it => it.latest is some(latest) and latest.deadline <= clock.now)
+  live waiting = @overdue + @overview.invitations.size
 
   task live { await Server.follow_changes() }
   task tick { await clock.keep_ticking() }
@@ -19,12 +24,19 @@ pub view Shell(children: view()) in Layout {
     <header>
       <a class="brand" href="/"><Icon name={icons.radio_tower}/>"Missed Check-In"</a>
       <nav>
-        <NavLink section=""><Icon name={icons.map_pin_check}/>"Check-in"</NavLink>
-        <NavLink section="notes"><Icon name={icons.file_lock}/>"Notes"</NavLink>
-        <NavLink section="editors"><Icon name={icons.users}/>"Editors"</NavLink>
-        <NavLink section="preview"><Icon name={icons.eye}/>"Preview"</NavLink>
-        <NavLink section="history"><Icon name={icons.history}/>"History"</NavLink>
-        <NavLink section="desk"><Icon name={icons.newspaper}/>"Desk"</NavLink>
+        <NavLink href="/"><Icon name={icons.map_pin_check}/>"Check-in"</NavLink>
+        <NavLink href="/notes"><Icon name={icons.file_lock}/>"Notes"</NavLink>
+        <NavLink href="/editors"><Icon name={icons.users}/>"Editors"</NavLink>
+        <NavLink href="/preview"><Icon name={icons.eye}/>"Preview"</NavLink>
+        <NavLink href="/history"><Icon name={icons.history}/>"History"</NavLink>
+        <NavLink href="/desk">
+          <Icon name={icons.newspaper}/>"Desk"
+          if @waiting > 0 {
+            <span class="tally" class.urgent={@overdue > 0} title="Waiting for you">
+              "{@waiting}"
+            </span>
+          }
+        </NavLink>
       </nav>
       <div class="row">
         <a class="account" href="/account" aria-label="Your account">
@@ -46,10 +58,10 @@ pub view Shell(children: view()) in Layout {
   <toasts.ToastList/>
 }
 
-view NavLink(section: Str, children: view()) {
-  live is_current = (router.segments().first() else "") == section
+view NavLink(href: Href, children: view()) {
+  live section: Text = router.segments().first() else ""
 
-  <a href="/{section}" aria-current={if @is_current { "page" }}>
+  <a href={href} aria-current={if "{href}" == "/{@section}" { "page" }}>
     children()
   </a>
 }
