@@ -39,6 +39,7 @@ test "notes open in stages, and close in front of a reader when she checks in"
     tab.click("I can't reach Mara")
     confirm_silence(gus)
     expect becomes_true(3s, () => tab.is_visible("Opens in 1 hour 30 minutes"))
+    expect gus.open_tab("/desk").texts(css("article .badge")) == ["2 confirmations", "1 note open"]
     wait(90m)
     wait(10s)
     expect tab.is_visible("2 of 3 notes open") and not tab.is_visible("Read Fixer")

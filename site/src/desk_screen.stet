@@ -24,7 +24,7 @@ view DeskScreen() at "/desk" in Shell {
 }
 
 view InvitationCard(invitation: Invitation) {
-  <div class="card row invitation">
+  <div class="card row">
     <Avatar name={invitation.name}/>
     <div class="grow">
       <h3>"{invitation.name} asks you to be an editor"</h3>
@@ -63,6 +63,16 @@ view CorrespondentTile(correspondent: Correspondent) {
     </div>
     if correspondent.latest is some(latest) {
       <Countdown latest={latest}/>
+      if correspondent.confirmations > 0 {
+        <div class="row">
+          <span class="badge danger">
+            {correspondent.confirmations.with_noun("confirmation", "confirmations")}
+          </span>
+          <span class="badge" class.warning={correspondent.open_notes > 0}>
+            "{correspondent.open_notes.with_noun("note", "notes")} open"
+          </span>
+        </div>
+      }
     } else {
       <p class="empty">"There's no deadline until their first check-in."</p>
     }
