@@ -28,8 +28,14 @@ test "she checks in, and the page counts down to her deadline and past it"
     expect tab.is_visible("Due in 4 hours") and tab.is_visible("“At the border”")
     wait(90m + 10s)
     expect tab.is_visible("Due in 2 hours 30 minutes") and tab.is_visible("On time")
+    expect scenarios.holds(tab.attribute(css(".fuse div"), "style"), "37%")
     wait(170m)
     expect tab.is_visible("Overdue by 20 minutes")
+
+    // The form offers the wait that she chose last time.
+    tab.reload()
+    tab.click("Check in")
+    expect tab.is_visible("Due in 4 hours")
   })
 }
 
@@ -115,5 +121,19 @@ test "she's only told that she's covered once every note could reach someone"
     _ = write_note(mara, "Fixer", 0, 2, ["Ed"])
     tab.reload()
     expect tab.is_visible("Before you go") and tab.is_visible("“Fixer” couldn't reach anyone yet.")
+  })
+}
+
+test "with no connection she's told that her check-in failed, and the countdown goes on"
+    with scenarios, test_tabs {
+  play(() => {
+    mara = joined("Mara")
+    check_in_for(mara, 4)
+    tab = mara.open_tab("/")
+    tab.set_network(:offline)
+    tab.click("Check in")
+    expect not tab.screen().contains("You've checked in")
+    wait(130s)
+    expect tab.screen().contains("can't be reached") and tab.is_visible("Due in 3 hours 58 minutes")
   })
 }

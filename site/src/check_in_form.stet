@@ -1,9 +1,9 @@
-// Checking in takes one press, or two for another deadline than the usual.
+// Checking in takes one press, or two for a different wait from last time.
 import calls { Seen }
 import locale
 import widgets/toasts
 import ../../src/check_ins { Due, Hours }
-import ../../src/watch { Remark }
+import ../../src/watch { CheckIn, Remark }
 import ./clock
 import ./layout { Field }
 import ./times
@@ -17,8 +17,16 @@ table Choice | label: Str    | hours: Hours? {
   exact      | "Pick a time" | none
 }
 
-pub view CheckInForm(round: Int) {
-  var choice = Choice.day
+// Someone who checks in every four hours shouldn't get a day by pressing in a hurry.
+fn last_choice(latest: CheckIn?) -> Choice? {
+  check_in = try latest
+  hours = (check_in.deadline - check_in.at).round_up(1h) / 1h
+  Choice.all.first_where(choice => choice.hours is some(offered) and offered == hours)
+    else Choice.exact
+}
+
+pub view CheckInForm(latest: CheckIn?) {
+  var choice = last_choice(latest) else Choice.day
 
   fn check_in(deadline: Moment?, message: Remark) {
     due: Due = match (@choice.hours, deadline) {
@@ -28,7 +36,7 @@ pub view CheckInForm(round: Int) {
     }
 
     // allow(unchecked-edit): once this screen has caught up, nothing should hold up a check-in.
-    await Server.check_ins.check_in(Seen.of(round), due, message)
+    await Server.check_ins.check_in(Seen.of(latest?.round else 0), due, message)
     toasts.show("You've checked in, and every note is sealed.", kind: :success)
   }
 

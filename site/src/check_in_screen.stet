@@ -37,7 +37,7 @@ view CheckInScreen() at "/" in Shell {
   }
   if @latest is some(latest) { <Countdown latest={latest}/> }
   <div class="with-aside">
-    <CheckInForm round={@round}/>
+    <CheckInForm latest={@latest}/>
     <Readiness has_deadline={@latest is not none} everyone={@everyone} summaries={@summaries}/>
   </div>
 }
