@@ -19,14 +19,42 @@ h3 { font-size: 1.15rem }
 .card p, form p { margin-block: 0 }
 form.card, form.with-aside { max-width: none }
 
-.with-aside { display: grid; grid-template-columns: minmax(0, 1fr); gap: 1.5rem 2rem; align-items: start }
+.with-aside {
+  display: grid;
+  grid-template-columns: minmax(0, 1fr);
+  gap: 1.5rem;
+  align-items: start;
+}
+
 @media (min-width: 64rem) { .with-aside { grid-template-columns: minmax(0, 3fr) minmax(0, 2fr) } }
-.halves { display: grid; grid-template-columns: repeat(auto-fit, minmax(min(100%, 22rem), 1fr)); gap: 2rem 2.5rem; align-items: start; margin-top: 1.75rem }
-.tiles { display: grid; grid-template-columns: repeat(auto-fill, minmax(min(100%, 24rem), 1fr)); gap: 1.5rem; align-items: start }
+
+.halves {
+  display: grid;
+  grid-template-columns: repeat(auto-fit, minmax(min(100%, 22rem), 1fr));
+  gap: 2rem 2.5rem;
+  align-items: start;
+  margin-top: 1.75rem;
+}
+
+.tiles {
+  display: grid;
+  grid-template-columns: repeat(auto-fill, minmax(min(100%, 24rem), 1fr));
+  gap: 1.5rem;
+  align-items: start;
+}
+
 .grow { flex: 1 1 12rem; min-width: 0 }
 
-.eyebrow { color: var(--primary-text); font-size: 0.75rem; font-weight: 700; letter-spacing: 0.08em; text-transform: uppercase }
+.eyebrow {
+  color: var(--primary-text);
+  font-size: 0.75rem;
+  font-weight: 700;
+  letter-spacing: 0.08em;
+  text-transform: uppercase;
+}
+
 .hint { display: block; margin-top: 0.375rem; color: var(--muted-foreground) }
+.alert { max-width: none }
 .stages { margin-bottom: 0; padding: 0; list-style: none }
 .note-text { font: 1.1rem / 1.55 var(--font-heading); white-space: pre-wrap }
 textarea.note-text { min-height: 20rem }

@@ -193,7 +193,7 @@ test "the preview shows what would open and to whom, and saves nothing" with sce
     expect tab.texts(verdicts)
       == ["Opens in 1 hour", "Needs 1 more confirmation, and 1 day 7 hours to pass"]
     tab.type("Hours overdue", "36")
-    expect tab.is_visible("You're 1 day 12 hours overdue")
+    expect tab.is_visible("Suppose you're 1 day 12 hours overdue")
       and tab.is_visible("That would be Tue, Mar 2, 10:00 PM")
     expect tab.is_visible("1 of 2 notes would be open")
     expect tab.texts(verdicts) == ["Open", "Needs 1 more confirmation"]

@@ -29,7 +29,7 @@ view CheckInScreen() at "/" in Shell {
   <header>
     <hgroup>
       <h1>"Your check-in"</h1>
-      <p>"Your notes stay sealed while you keep your deadlines."</p>
+      <p class="wide-only">"Your notes stay sealed while you keep your deadlines."</p>
     </hgroup>
   </header>
   if @report is some(report) and report.silence.round >= @round - 1 {

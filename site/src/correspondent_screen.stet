@@ -27,7 +27,6 @@ view CorrespondentScreen(owner: Text) at "/desk/{owner}" in Shell {
   <title>{@situation.name}</title>
   <header>
     <hgroup><h1>{@situation.name}</h1><p>"Times are shown in your own time zone."</p></hgroup>
-    <button class="ghost" on.click={await step_down()}>"Step down"</button>
   </header>
   if @situation.latest is some(latest) {
     <Countdown latest={latest}/>
@@ -38,4 +37,10 @@ view CorrespondentScreen(owner: Text) at "/desk/{owner}" in Shell {
     <Confirmations owner={owner} situation={@situation}/>
     <NoteStages owner={owner} situation={@situation}/>
   </div>
+  <section>
+    <div class="row">
+      <p class="muted">"Can't be {@situation.name}'s editor any longer?"</p>
+      <button class="small" on.click={await step_down()}>"Step down"</button>
+    </div>
+  </section>
 }

@@ -12,7 +12,7 @@ pub view Countdown(latest: CheckIn) {
 
   <div class="card countdown" class.overdue={@is_overdue}>
     if @is_overdue {
-      <span class="status danger">"Overdue"</span>
+      <span class="status danger">"Missed check-in"</span>
       <p class="figure">"Overdue by {wording.length(-@left)}"</p>
     } else {
       <span class="status success">"On time"</span>

@@ -24,7 +24,7 @@ view DeskScreen() at "/desk" in Shell {
 }
 
 view InvitationCard(invitation: Invitation) {
-  <div class="card row">
+  <div class="card row" style.gap="0.875rem">
     <Avatar name={invitation.name}/>
     <div class="grow">
       <h3>"{invitation.name} asks you to be an editor"</h3>
@@ -32,20 +32,22 @@ view InvitationCard(invitation: Invitation) {
         "This is from {invitation.address}. If they miss a check-in, you'll be asked to try to reach them."
       </p>
     </div>
-    <button
-      class="primary"
-      aria-label="Accept {invitation.name}'s invitation"
-      on.click={await Server.desk.answer(invitation.owner, true)}
-    >
-      "Accept"
-    </button>
-    <button
-      class="ghost"
-      aria-label="Decline {invitation.name}'s invitation"
-      on.click={await Server.desk.answer(invitation.owner, false)}
-    >
-      "Decline"
-    </button>
+    <div class="row">
+      <button
+        class="primary"
+        aria-label="Accept {invitation.name}'s invitation"
+        on.click={await Server.desk.answer(invitation.owner, true)}
+      >
+        "Accept"
+      </button>
+      <button
+        class="ghost"
+        aria-label="Decline {invitation.name}'s invitation"
+        on.click={await Server.desk.answer(invitation.owner, false)}
+      >
+        "Decline"
+      </button>
+    </div>
   </div>
 }
 

@@ -61,15 +61,9 @@ view Readings(readings: List<ReadingRow>) {
     data_table.column("title", "Note"), data_table.column("reader", "Reader"),
     data_table.column("at", "First read"),
   ]
-  live table =
-    data_table.table(readings, it => "{it.note_id} {it.reader} {it.at}", @columns, is_paged: false)
+  live table = data_table.table(readings, it => "{it.note_id} {it.reader} {it.at}", @columns)
 
-  <data_table.Table
-    table={@table}
-    label="Who read what"
-    empty="Nobody read anything."
-    style.max-height="70vh"
-  >
+  <data_table.Table table={@table} label="Who read what" empty="Nobody read anything.">
     view cell(reading, field) {
       match field {
         "at" => "{times.day_and_time(reading.at)}"
@@ -77,4 +71,5 @@ view Readings(readings: List<ReadingRow>) {
       }
     }
   </data_table.Table>
+  if readings.size > (data_table.Query {}).page_size { <data_table.Footer table={@table}/> }
 }

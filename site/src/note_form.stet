@@ -140,7 +140,7 @@ view ReadersField(edit readers: Draft<List<Text>>, everyone: List<ListedEditor>)
     @options.first_where(it => it.value == address) else Option { value: address, label: address }
   })
 
-  <div>
+  <div class="stack" style.gap="0.375rem">
     <label for="readers">"Readers"</label>
     <MultiSelect
       id="readers"

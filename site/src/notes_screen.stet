@@ -46,10 +46,12 @@ view NoteRow(note: Summary, everyone: List<ListedEditor>) {
         <p class="readers">"For {reader_names(note.terms.readers, everyone)}"</p>
         <small class="muted">"Edited " <RelativeTime at={note.edited_at} is_past={true}/></small>
       </div>
-      <a class="button small" href="/notes/{note.id}" aria-label="Edit {note.title}">"Edit"</a>
-      <button class="ghost small" aria-label="Delete {note.title}" on.click={await delete()}>
-        "Delete"
-      </button>
+      <div class="row">
+        <a class="button small" href="/notes/{note.id}" aria-label="Edit {note.title}">"Edit"</a>
+        <button class="ghost small" aria-label="Delete {note.title}" on.click={await delete()}>
+          "Delete"
+        </button>
+      </div>
     </div>
     <ObstacleWarning terms={note.terms} everyone={everyone}/>
   </Stage>

@@ -1,5 +1,4 @@
-// One note in the preview. Its bar is dark for its delay, and the needle is the time she has
-// chosen.
+// One note in the preview, as a bar with a needle at the time that she has chosen.
 import icons { Icon }
 import ../../share/wording
 import ../../src/notes { Summary }
@@ -25,6 +24,14 @@ pub view Lane(note: Summary, hours: Int, span: Int, confirmations: Int) {
       <div class="needle" style.left="{percent(min(hours, span), span)}%"></div>
     </div>
   </div>
+}
+
+pub view Legend() {
+  <small class="row muted" aria-hidden="true">
+    <span><span class="swatch delay"></span>"Delay"</span>
+    <span><span class="swatch track"></span>"Too few confirmations"</span>
+    <span><span class="swatch open"></span>"Open"</span>
+  </small>
 }
 
 fn percent(part: Int, whole: Int) -> F64 { 100.0 * F64(part) / F64(whole) }

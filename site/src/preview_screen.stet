@@ -5,7 +5,7 @@ import ../../share/wording
 import ../../src/check_ins
 import ../../src/editors { ListedEditor }
 import ../../src/notes { Summary }
-import ./preview_lane { Lane }
+import ./preview_lane { Lane, Legend }
 import ./shell { Shell }
 import ./times
 
@@ -46,9 +46,9 @@ view Rehearsal(summaries: List<Summary>, everyone: List<ListedEditor>, deadline:
     <div class="row">
       <h2 class="grow">
         if @hours == 0 {
-          "You've just missed a deadline"
+          "Suppose you've just missed a deadline"
         } else {
-          "You're {wording.length(1h * @hours)} overdue"
+          "Suppose you're {wording.length(1h * @hours)} overdue"
         }
       </h2>
       if deadline is some(due) {
@@ -86,6 +86,7 @@ view Rehearsal(summaries: List<Summary>, everyone: List<ListedEditor>, deadline:
       for note in summaries {
         <Lane note={note} hours={@hours} span={@span} confirmations={@confirmations}/>
       }
+      <Legend/>
     </div>
     <div class="stack">
       <h2>"Who could read what"</h2>

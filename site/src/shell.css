@@ -1,4 +1,12 @@
-.account { display: flex; flex: 1; align-items: center; gap: 0.5rem; color: inherit; text-decoration: none }
+.account {
+  display: flex;
+  flex: 1;
+  align-items: center;
+  gap: 0.5rem;
+  color: inherit;
+  text-decoration: none;
+}
+
 nav a { position: relative }
 
 .tally {
