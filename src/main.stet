@@ -6,7 +6,6 @@ import settings
 import system
 import server/backend
 import server/built_page
-import server/compression
 import server/config
 import server/earlier_pages
 import server/http
@@ -32,6 +31,9 @@ fn main() {
     // Up to four cores serve requests. They share what's provided above, and each has its own
     // copy of anything that's created inside this call (stet doc SERVICE.cores).
     cores.each(config.core_count(port), _ => {
+      // Replies aren't compressed. One can hold both a note and a stranger's text, such as the name
+      // on an invitation, so its length would help someone who watches her network to guess the
+      // note.
       http.serve(
         host,
         port,
@@ -45,7 +47,6 @@ fn main() {
           router.public_page("GET /*", page)
           router.health("/healthz", () => true)
         },
-        order: compression.Gzipped(),
       )
     })
   }

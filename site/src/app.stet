@@ -15,7 +15,8 @@ import ./reading_screen
 import ./reset_screens
 import ./welcome { Welcome }
 
-const config = site.Config {}
+// A screen that the server drew would be compressed, which src/main.stet gives a reason to avoid.
+const config = site.Config { render: :in_browser }
 
 // This takes a screen's place if there's no such address, or if a query that the screen awaits is
 // refused.
