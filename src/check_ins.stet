@@ -25,6 +25,13 @@ export mutation check_in(
   due: Due,
   message: Remark,
 ) {
+  // It only counts from an up-to-date screen, and makes every screen that's open out of date.
+  claim if succeeds {
+    round.value == (old db).watch_of(user.id).round()
+      and db.watch_of(user.id).round() > round.value
+      and db.watch_of(user.id).confirmations.size == 0
+  }
+
   deadline = match due {
     :in_hours(hours) => (tx.now + 1h * hours).round_down(1m)
     :at(moment) => moment

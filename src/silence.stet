@@ -79,6 +79,11 @@ export mutation confirm(
   round: Seen<Int>,
   tried: Remark,
 ) {
+  // It doesn't count from a screen that's older than her latest check-in.
+  claim if succeeds {
+    (old db).watches.row(owner)?.latest is some(latest) and round.value == latest.round
+  }
+
   seat = access.seat(db, user, owner)
   var hers = seat.watch
   hers.confirm(seat.address, round.value, tx.now, tried)

@@ -39,7 +39,12 @@ const max_invitations_a_day = 30
 // This catches a mistyped year, which would leave her unwatched.
 const longest_wait = 24h * 365
 
-pub fn Watch.round(self) -> Int { @latest?.round else 0 }
+pub fn Watch.round(self) -> Int {
+  // The rules and the code both call this, so only this claim would notice a mistake in it.
+  claim if @latest is some(latest) { result == latest.round }
+
+  @latest?.round else 0
+}
 
 // Gives the check-in whose deadline she has missed, or none if she's on time.
 pub fn Watch.missed(self, now: Moment) -> CheckIn? {
