@@ -135,6 +135,7 @@ pub State is saved_state.Stored {
     proved require kept_withdrawals
 
     notes_are_hers = notes.all_changes(before.notes, (key, _, _) => key.0 == tx.user_id)
+      and notes.all_new_values(before.notes, it => it.contents.owner, owner => owner == tx.user_id)
     kept_notes = tx.keeps_rule("only she writes, changes or deletes her notes", notes_are_hers)
     proved require kept_notes
 

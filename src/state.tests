@@ -103,6 +103,15 @@ test "only she writes, changes or deletes her notes" {
   expect is_allowed(user_id, db => db.notes.remove(("mara", "route"))) == (user_id == "mara")
 }
 
+test "she can't save a note in someone else's name" {
+  forged = Note {
+    ..sample_note("By air"),
+    contents: Private("ed", Contents { title: "Route", text: "By air" }),
+  }
+
+  expect not is_allowed("mara", db => db.notes.put(("mara", "route"), forged))
+}
+
 test "an editor confirms for themselves, in this silence" {
   expect may_edit_watch("ed", 10, hers => force_confirmation(edit hers, "ed"))
   expect not may_edit_watch("ed", 9, hers => force_confirmation(edit hers, "ed"))
