@@ -66,7 +66,8 @@ test "a deadline that passes while the server is down is announced when it's bac
   })
 }
 
-test "an all-clear that the relay held up isn't sent once she's overdue again" with scenarios {
+test "email that the relay held up is only sent if it's still true, and they're still her editor"
+    with scenarios {
   play(() => {
     mara = newsroom().mara
     wait(1m)
@@ -75,8 +76,10 @@ test "an all-clear that the relay held up isn't sent once she's overdue again" w
     check_in_for(mara, 1)
     wait(61m)
     since = checkpoint()
+    mara.send(Server.editors.remove("gus@example.com"))
     set_peer("smtp", :ok)
     wait(30m)
+    expect mail_to("gus", since).is_empty()
     expect mail_to("ed", since) == [overdue]
   })
 }

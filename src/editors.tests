@@ -36,7 +36,9 @@ test "an editor who joins after being invited sees her deadline once they accept
 
     his = joined("Ed").open_tab("/desk")
     expect his.is_visible("Mara asks you to be an editor") and not his.is_visible("On time")
+    expect his.texts(css(".tally")) == ["1"]
     his.click("Accept Mara's invitation")
+    expect his.count(css(".tally")) == 0
     expect his.is_visible("Due in 12 hours")
     expect becomes_true(3s, () => hers.texts(css(".list .badge")) == ["Accepted"])
 

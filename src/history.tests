@@ -81,5 +81,8 @@ test "each silence has its own report, and a deadline that she kept has none"
     expect tab.texts(css(".stats dd")) == ["less than a minute", "1", "1"]
     tab.click("Check-in")
     expect tab.has_text(css(".news"), "your editors have read no notes so far.")
+    for _ in 0..2 { check_in_for(mara, 1) }
+    tab.reload()
+    expect tab.count(css(".news")) == 0
   })
 }

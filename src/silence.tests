@@ -72,6 +72,7 @@ test "once she's overdue, editors confirm, see each other's word, and can withdr
     wait(1s)
     tab.click("Withdraw")
     expect tab.is_visible("Confirmed by 1 of 3 editors") and confirmers(ed) == ["Flo"]
+    expect tab.is_visible("I can't reach Mara") and not tab.is_visible("Withdraw")
   })
 }
 
