@@ -55,6 +55,7 @@ form.card, form.with-aside { max-width: none }
 
 .hint { display: block; margin-top: 0.375rem; color: var(--muted-foreground) }
 .alert { max-width: none }
+p.empty { max-width: none; border: 1px dashed var(--border); border-radius: var(--radius) }
 .stages { margin-bottom: 0; padding: 0; list-style: none }
 .note-text { font: 1.1rem / 1.55 var(--font-heading); white-space: pre-wrap }
 textarea.note-text { min-height: 20rem }

@@ -37,7 +37,7 @@ view HistoryScreen(silence: Int? = none) at "/history" in Shell {
   } else if @all.is_empty() {
     <p class="empty">"You've never missed a deadline, so nobody has read a thing."</p>
   } else {
-    <p class="empty">"There was no such silence." <a href="/history">"See the latest"</a></p>
+    <p class="empty">"There was no such silence. " <a href="/history">"See the latest"</a></p>
   }
 }
 

@@ -21,7 +21,7 @@ view NewNote() at "/notes/new" in Shell {
   <title>"Write a note"</title>
   <h1>"Write a note"</h1>
   if @everyone.is_empty() {
-    <p class="empty">"A note needs a reader." <a href="/editors">"Invite an editor first"</a></p>
+    <p class="empty">"A note needs a reader. " <a href="/editors">"Invite an editor first"</a></p>
   } else {
     <OverdueWarning/>
     <form

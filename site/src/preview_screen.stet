@@ -22,7 +22,7 @@ view PreviewScreen() at "/preview" in Shell {
     </hgroup>
   </header>
   if @summaries.is_empty() {
-    <p class="empty">"There's nothing to preview yet." <a href="/notes/new">"Write a note"</a></p>
+    <p class="empty">"There's nothing to preview yet. " <a href="/notes/new">"Write a note"</a></p>
   } else {
     <Rehearsal summaries={@summaries} everyone={@everyone} deadline={@latest?.deadline}/>
   }
