@@ -12,7 +12,11 @@ pub type Hours = Int where 1 <= it <= 8_760
 // The server counts the hours, since a traveler's clock may be wrong.
 pub type Due = in_hours(Hours) | at(Moment)
 
-export query latest(user: User, db: State) -> CheckIn? { access.own_watch(db, user).latest }
+export query latest(user: User, db: State) -> CheckIn? {
+  claim succeeds and result == db.watches.row(user.id)?.latest
+
+  access.own_watch(db, user).latest
+}
 
 // The page counts down by this clock, which is the one that deadlines are judged by.
 export query server_time(_user: User, now: Now) -> Moment { now }
@@ -32,6 +36,20 @@ export mutation check_in(
       and db.watch_of(user.id).confirmations.size == 0
   }
 
+  // From such a screen, she's only refused a deadline that has passed or is over a year away.
+  spec chosen = chosen_micros(due, (old tx).now)
+  claim succeeds
+    == (round.value == ((old db).watches.row(user.id)?.latest?.round else 0)
+      and 0 < chosen - tx.now.micros() <= 365 * 24 * 3_600_000_000)
+
+  // What's saved is the deadline that she chose, with her message.
+  claim if succeeds {
+    db.watches.row(user.id)?.latest is some(saved)
+      and saved.deadline.micros() == chosen
+      and saved.message == message
+      and saved.at == tx.now
+  }
+
   deadline = match due {
     :in_hours(hours) => (tx.now + 1h * hours).round_down(1m)
     :at(moment) => moment
@@ -42,4 +60,12 @@ export mutation check_in(
   own.check_in(round.value, tx.now, deadline, message)
   db.watches.put(user.id, own)
   alerts.begin_round(edit db, edit tx, user.id)
+}
+
+// The deadline that she asked for. A wait is counted from the start of the current minute.
+spec fn chosen_micros(due: Due, now: Moment) -> Int {
+  match due {
+    :in_hours(hours) => now.micros() - now.micros().floor_mod(60_000_000) + hours * 3_600_000_000
+    :at(moment) => moment.micros()
+  }
 }
