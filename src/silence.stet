@@ -3,9 +3,10 @@ import calls { Seen }
 import server/backend { Now, Tx, User }
 import ./access { Seat }
 import ./alerts
+import ./brief
 import ./history
 import ./state { Note, State }
-import ./watch { CheckIn, Confirmation, Remark }
+import ./watch { CheckIn, Confirmation, Remark, Watch }
 
 pub data Colleague { key address: Text, name: Text, is_you: Bool, confirmation: Confirmation? }
 
@@ -84,6 +85,24 @@ export mutation confirm(
     (old db).watches.row(owner)?.latest is some(latest) and round.value == latest.round
   }
 
+  // Each of her editors can confirm once while she's overdue, and nobody else can.
+  claim succeeds
+    == (brief.is_editor(old db, user.id, owner)
+      and brief.is_current(old db, owner, round.value)
+      and brief.is_overdue(old db, owner, tx.now)
+      and not brief.has_confirmed(old db, user.id, owner))
+
+  // It's saved under their address, with what they tried, and beside everyone else's.
+  claim if succeeds {
+    db.people.row(user.id) is some(editor)
+      and (old db).watches.row(owner) is some(before)
+      and db.watches.row(owner) is some(after)
+      and after.confirmations.get(editor.address)
+        == Confirmation { round: round.value, at: tx.now, tried }
+      and after.confirmations.size == before.confirmations.size + 1
+      and only_theirs_differs(before, after, editor.address)
+  }
+
   seat = access.seat(db, user, owner)
   var hers = seat.watch
   hers.confirm(seat.address, round.value, tx.now, tried)
@@ -93,9 +112,30 @@ export mutation confirm(
 }
 
 export mutation withdraw(user: User, edit db: State, edit tx: Tx, owner: Text, round: Seen<Int>) {
+  claim succeeds
+    == (brief.is_editor(old db, user.id, owner)
+      and round.value == ((old db).watches.row(owner)?.latest?.round else 0)
+      and brief.has_confirmed(old db, user.id, owner))
+
+  // Theirs no longer counts, and everyone else's still does.
+  claim if succeeds {
+    db.people.row(user.id) is some(editor)
+      and (old db).watches.row(owner) is some(before)
+      and db.watches.row(owner) is some(after)
+      and not after.confirmations.has(editor.address)
+      and only_theirs_differs(before, after, editor.address)
+  }
+
   seat = access.seat(db, user, owner)
   var hers = seat.watch
   hers.withdraw(seat.address, round.value)
   db.watches.put(owner, hers)
   history.add(edit db, edit tx, owner, :withdrew(hers.name_of(seat.address)))
+}
+
+// Her deadline, her editors and the other confirmations are all as they were.
+spec fn only_theirs_differs(before: Watch, after: Watch, address: Str) -> Bool {
+  after.latest == before.latest and identical(after.editors, before.editors) and every other: Text {
+    other == address or after.confirmations.get(other) == before.confirmations.get(other)
+  }
 }
