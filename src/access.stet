@@ -4,7 +4,7 @@ import calls
 import server/backend { User }
 import server/private_rows { Private }
 import ./state { Contents, Event, Note, Person, Reading, Silence, State }
-import ./watch { Standing, Watch }
+import ./watch { CheckIn, Standing, Watch }
 
 pub fn person(db: State, user: User) -> Person { db.person(user.id) }
 
@@ -16,6 +16,10 @@ pub fn own_notes(db: State, user: User) -> List<(Text, Note)> { db.notes_of(user
 
 pub fn own_note(db: State, user: User, id: Str) -> Note {
   db.notes.get((user.id, id)) else fail calls.not_found("That note has been deleted.")
+}
+
+pub fn own_silent_since(db: State, user: User, now: Moment) -> CheckIn? {
+  db.silent_since(user.id, now)
 }
 
 // Gives her past silences by their rounds, newest first.

@@ -39,7 +39,7 @@ fn newest_first(db: State, user: User, now: Moment) -> List<ListedSilence> {
   var listed = access.own_silences(db, user)
     .map(((round, it)) => { ListedSilence { round, began: it.began, ended: it.ended } })
 
-  if access.own_watch(db, user).missed(now) is some(latest) {
+  if access.own_silent_since(db, user, now) is some(latest) {
     listed.insert(0, ListedSilence { round: latest.round, began: latest.deadline, ended: none })
   }
 
@@ -48,9 +48,9 @@ fn newest_first(db: State, user: User, now: Moment) -> List<ListedSilence> {
 
 // ## Writing it
 
-// Call this just before she checks in. It does nothing if she's on time.
+// Call this just before she checks in. It does nothing unless she's in a silence.
 pub fn end_silence(edit db: State, owner: Str, now: Moment) {
-  latest = db.watch_of(owner).missed(now) else return
+  latest = db.silent_since(owner, now) else return
   db.silences.insert((owner, latest.round), Silence { began: latest.deadline, ended: now })
 }
 

@@ -86,3 +86,23 @@ test "each silence has its own report, and a deadline that she kept has none"
     expect tab.count(css(".news")) == 0
   })
 }
+
+test "she still sees a reading if the server's clock is then set back to before her deadline"
+    with scenarios, test_tabs {
+  play(() => {
+    Newsroom { mara, ed, .. } = newsroom()
+    route = write_note(mara, "Route", 0, 1, ["Ed"])
+    move_clock(70m)
+    confirm_silence(ed)
+    expect text_for(ed, route) == "Secret: Route"
+    move_clock(-40m)
+    is_back = each(false, true)
+    if is_back { check_in_for(mara, 24) }
+
+    tab = mara.open_tab("/history")
+    expect tab.texts(css("tbody td")) == ["Route", "Ed", "Mon, Mar 1, 10:10 AM"]
+    expect tab.texts(css(".stats dd")) == ["less than a minute", "1", "1"]
+    expect tab.texts(css(".timeline p")).last()
+      == if is_back { "You checked in, and every note was sealed" } else { "Ed read “Route”" }
+  })
+}

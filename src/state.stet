@@ -5,7 +5,7 @@ import server/private_rows { Private }
 import server/saved_state
 import server/store
 import ../share/terms { Terms }
-import ./watch { UserName, Watch }
+import ./watch { CheckIn, UserName, Watch }
 import ./watch_rules
 
 // The email address is one that they've shown is theirs, in lower case.
@@ -79,6 +79,15 @@ pub fn State.watch_of(self, owner: Str) -> Watch { @watches.get(owner) else Watc
 pub fn State.notes_of(self, owner: Str) -> List<(Text, Note)> {
   found = @notes.all().under(owner).map(row => (row.key().1, row.value()))
   found.sorted_by(((_, note)) => (note.terms.delay_hours, note.terms.quorum))
+}
+
+// Gives the check-in whose deadline began the silence that she's in, or none if she isn't in one.
+// Setting the server's clock back can make her on time again, but mustn't hide what has happened.
+pub fn State.silent_since(self, owner: Str, now: Moment) -> CheckIn? {
+  hers = @watch_of(owner)
+  has_records = @readings.count_under((owner, hers.round())) > 0
+    or @events.count_under((owner, hers.round())) > 0
+  if hers.is_overdue(now) or has_records { hers.latest } else { none }
 }
 
 pub const database = saved_state.Database<State>.new()

@@ -46,12 +46,9 @@ pub fn Watch.round(self) -> Int {
   @latest?.round else 0
 }
 
-// Gives the check-in whose deadline she has missed, or none if she's on time.
-pub fn Watch.missed(self, now: Moment) -> CheckIn? {
-  if @latest is some(latest) and now >= latest.deadline { latest } else { none }
+pub fn Watch.is_overdue(self, now: Moment) -> Bool {
+  @latest is some(latest) and now >= latest.deadline
 }
-
-pub fn Watch.is_overdue(self, now: Moment) -> Bool { @missed(now) is not none }
 
 // Nothing is saved to say that a note is open, so no late job can leave one open or shut.
 pub fn Watch.opens(self, note_terms: Terms, now: Moment) -> Bool {

@@ -26,11 +26,13 @@ fn lines_of(report: Report) -> List<Line> {
     lines.push(Line { at: it.at, text: "{it.reader} read “{it.title}”", tone: :exposure })
   }
 
+  // Her check-in comes last, even if the server's clock had been set back by then.
+  lines.sort_by(line => line.at)
   if report.silence.ended is some(at) {
     lines.push(Line { at, text: "You checked in, and every note was sealed", tone: :relief })
   }
 
-  lines.sorted_by(line => line.at)
+  lines
 }
 
 fn line_for(event: ListedEvent) -> Line {
