@@ -6,6 +6,7 @@ import ./access
 import ./alert_mail
 import ./history
 import ./state { State }
+import ./validity
 import ./watch { Standing, UserName }
 
 pub data ListedEditor { key address: Text, name: UserName, standing: Standing }
@@ -37,6 +38,8 @@ export mutation remove(user: User, edit db: State, edit tx: Tx, address: Text) {
   own.remove_editor(address)
   db.watches.put(user.id, own)
   for (id, _) in access.own_notes(db, user) {
+    invariant if validity.has_sound_watches(old db) { validity.has_sound_watches(db) }
+
     _ = db.notes.update((user.id, id), note => note.terms.readers.retain(it => it != address))
   }
 }

@@ -5,6 +5,7 @@ import server/private_rows { Private }
 import server/saved_state
 import server/store
 import ../share/terms { Terms }
+import ./validity { is_valid }
 import ./watch { CheckIn, UserName, Watch }
 import ./watch_rules
 
@@ -90,6 +91,8 @@ pub fn State.silent_since(self, owner: Str, now: Moment) -> CheckIn? {
   if hers.is_overdue(now) or has_records { hers.latest } else { none }
 }
 
+pub proof fn new_state_is_valid() { claim is_valid(State {}) }
+
 pub const database = saved_state.Database<State>.new()
 
 // Users sign in with an email address that they've shown is theirs. Their session is in a cookie.
@@ -168,5 +171,14 @@ pub State is saved_state.Stored {
       and events.all_old_rows(before.events, _ => false)
     kept_history = tx.keeps_rule("her history is never changed or removed", history_is_fixed)
     proved require kept_history
+  }
+
+  // A new release starts by running this with an empty `before`. After that the proof is enough.
+  fn invariants(before: State, after: State, edit checks: saved_state.Checks) {
+    checks.guard_rule(
+      "her rows are in her name, and only her editors' confirmations count",
+      before.people.size() > 0 or validity.all_rows_pass(after),
+    )
+    proved require if is_valid(before) and checks.have_passed() { is_valid(after) }
   }
 }

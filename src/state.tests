@@ -168,3 +168,33 @@ test "her history is never changed or removed" {
   expect not is_allowed_from(before, user_id, 12, db => db.silences.clear())
   expect not is_allowed_from(before, user_id, 12, db => db.events.clear())
 }
+
+fn may_start_after(make_edit: fn(edit State)) -> Bool {
+  var db = sample_state()
+  make_edit(edit db)
+  validity.all_rows_pass(db)
+}
+
+test "a release doesn't start on a private row that's in someone else's name" {
+  name = each("mara", "ed")
+  note = Note {
+    ..sample_note("By air"),
+    contents: Private(name, Contents { title: "Route", text: "By air" }),
+  }
+
+  reading = Private(name, Reading { title: "Route", reader: "Ed", at: hour(12) })
+  event = Private(name, Event { at: hour(11), what: :left("Hal") })
+  is_hers = name == "mara"
+  expect may_start_after(db => db.notes.put(("mara", "route"), note)) == is_hers
+  expect may_start_after(db => db.readings.put(("mara", 1, "route", "ed"), reading)) == is_hers
+  expect may_start_after(db => db.events.put(("mara", 1, "1"), event)) == is_hers
+}
+
+test "a release doesn't start on a confirmation that shouldn't count" {
+  (id, round) = (each("ed", "gus", "hal", "mara"), each(0, 1))
+  may_start = may_start_after(db => {
+    _ = db.watches.update("mara", hers => force_confirmation(edit hers, id, round: round))
+  })
+
+  expect may_start == (id == "ed" and round == 1)
+}
