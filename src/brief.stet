@@ -13,6 +13,14 @@ pub spec fn is_overdue(db: State, owner: Str, now: Moment) -> Bool {
   db.watches.row(owner)?.latest is some(latest) and now >= latest.deadline
 }
 
+// She's overdue, or else the clock has been set back since her editors acted on a missed deadline.
+pub spec fn is_silent(db: State, owner: Str, now: Moment) -> Bool {
+  db.watches.row(owner)?.latest is some(latest)
+    and (now >= latest.deadline
+      or db.readings.count_in(:under((owner, latest.round))) > 0
+      or db.events.count_in(:under((owner, latest.round))) > 0)
+}
+
 // A screen that shows this round has shown her latest check-in.
 pub spec fn is_current(db: State, owner: Str, round: Int) -> Bool {
   db.watches.row(owner)?.latest is some(latest) and round == latest.round
@@ -22,4 +30,13 @@ pub spec fn has_confirmed(db: State, user_id: Str, owner: Str) -> Bool {
   db.people.row(user_id) is some(person)
     and db.watches.row(owner) is some(hers)
     and hers.confirmations.has(person.address)
+}
+
+// Each reading is from the round that she's in, or from a silence that has been saved.
+pub spec fn no_reading_is_lost(db: State) -> Bool {
+  every key: (Text, Int, Text, Text) {
+    if db.readings.row(key) is not none {
+      is_current(db, key.0, key.1) or db.silences.row((key.0, key.1)) is not none
+    }
+  }
 }

@@ -3,8 +3,9 @@ import calls { Seen }
 import server/backend { Now, Tx, User }
 import ./access
 import ./alerts
+import ./brief
 import ./history
-import ./state { State }
+import ./state { Silence, State }
 import ./watch { CheckIn, Remark }
 
 pub type Hours = Int where 1 <= it <= 8_760
@@ -48,6 +49,16 @@ export mutation check_in(
       and saved.deadline.micros() == chosen
       and saved.message == message
       and saved.at == tx.now
+  }
+
+  // If it ends a silence, her history keeps that. Otherwise nothing is added for that round.
+  claim if succeeds and (old db).watches.row(user.id)?.latest is some(previous) {
+    db.silences.row((user.id, previous.round))
+      == if brief.is_silent(old db, user.id, tx.now) {
+        Silence { began: previous.deadline, ended: tx.now }
+      } else {
+        (old db).silences.row((user.id, previous.round))
+      }
   }
 
   deadline = match due {

@@ -5,6 +5,7 @@ import server/private_rows { Private }
 import server/saved_state
 import server/store
 import ../share/terms { Terms }
+import ./brief
 import ./validity { is_valid }
 import ./watch { CheckIn, UserName, Watch }
 import ./watch_rules
@@ -171,6 +172,21 @@ pub State is saved_state.Stored {
       and events.all_old_rows(before.events, _ => false)
     kept_history = tx.keeps_rule("her history is never changed or removed", history_is_fixed)
     proved require kept_history
+
+    silences_are_kept = watches.all_changes(before.watches, (owner, was, now) => {
+      ended = was?.latest else return true
+      if now?.latest == ended or tx.now < ended.deadline { return true }
+      silences.get((owner, ended.round)) == Silence { began: ended.deadline, ended: tx.now }
+    })
+
+    kept_silences =
+      tx.keeps_rule("a late check-in saves the silence that it ends", silences_are_kept)
+    proved require kept_silences
+
+    // Whatever the clock does, no change leaves a reading where her history wouldn't find it.
+    if not tx.skips_proof {
+      proved require if brief.no_reading_is_lost(before) { brief.no_reading_is_lost(after) }
+    }
   }
 
   // A new release starts by running this with an empty `before`. After that the proof is enough.

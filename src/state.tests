@@ -62,10 +62,20 @@ test "nobody's name or address changes" {
   expect not is_allowed("gus", db => db.people.put("gus", impostor))
 }
 
-fn may_check_in(user_id: Str, next: CheckIn) -> Bool {
-  may_edit_watch(user_id, hers => {
-    hers.latest = next
-    hers.confirmations = Map()
+const her_silence = Silence { began: hour(10), ended: hour(12) }
+
+fn may_check_in(
+  user_id: Str,
+  next: CheckIn,
+  at_hour: Int = 12,
+  saved: Silence? = her_silence,
+) -> Bool {
+  is_allowed(user_id, at_hour, db => {
+    if saved is some(silence) { db.silences.insert(("mara", 1), silence) }
+    _ = db.watches.update("mara", hers => {
+      hers.latest = next
+      hers.confirmations = Map()
+    })
   })
 }
 
@@ -75,8 +85,21 @@ test "only she checks in, which sets a future deadline and clears the confirmati
   expect not may_check_in(each("ed", ""), next)
   expect not may_check_in("mara", CheckIn { ..next, deadline: hour(12) })
   expect not may_check_in("mara", CheckIn { ..next, round: 1 })
-  expect not may_edit_watch("mara", hers => { hers.latest = next })
-  expect not is_allowed("mara", db => db.watches.remove("mara"))
+
+  // These are before her deadline, so that it isn't the lack of a saved silence that refuses them.
+  expect not may_edit_watch("mara", 9, hers => { hers.latest = CheckIn { ..next, at: hour(9) } })
+  expect not is_allowed("mara", 9, db => db.watches.remove("mara"))
+}
+
+test "a late check-in saves the silence that it ends" {
+  for at_hour in 9..=11 {
+    next = CheckIn { round: 2, at: hour(at_hour), deadline: hour(13), message: "" }
+    expect may_check_in("mara", next, at_hour, none) == (at_hour == 9)
+  }
+
+  late = CheckIn { round: 2, at: hour(12), deadline: hour(13), message: "" }
+  expect not may_check_in("mara", late, saved: Silence { ..her_silence, began: hour(11) })
+  expect not may_check_in("mara", late, saved: Silence { ..her_silence, ended: hour(11) })
 }
 
 test "only she chooses her editors, and she can't be her own" {
