@@ -3,7 +3,9 @@
 import calls
 import server/backend { User }
 import server/private_rows { Private }
+import ./brief
 import ./state { Contents, Event, Note, Person, Reading, Silence, State }
+import ./validity
 import ./watch { CheckIn, Standing, Watch }
 
 pub fn person(db: State, user: User) -> Person { db.person(user.id) }
@@ -24,16 +26,45 @@ pub fn own_silent_since(db: State, user: User, now: Moment) -> CheckIn? {
 
 // Gives her past silences by their rounds, newest first.
 pub fn own_silences(db: State, user: User) -> List<(Int, Silence)> {
-  db.silences.all().under(user.id).reversed().map(row => (row.key().1, row.value()))
+  claim every (round, it) in result { db.silences.row((user.id, round)) == it }
+  claim every round: Int {
+    if db.silences.row((user.id, round)) is some(it) { result.has((round, it)) }
+  }
+
+  rows = db.silences.all().under(user.id).reversed().to_list()
+  rows.map(((key, it)) => (key.1, it))
 }
 
 // Gives each reading with its note's id.
 pub fn own_readings(db: State, user: User, round: Int) -> List<(Text, Reading)> {
+  claim if validity.has_right_owners(db) { succeeds }
+  claim if succeeds {
+    every (id, it) in result {
+      any address: Text { brief.reading(db, (user.id, round, id, address)) == it }
+    }
+  }
+
+  claim if succeeds {
+    every id: Text {
+      every address: Text {
+        if db.readings.row((user.id, round, id, address)) is not none {
+          brief.reading(db, (user.id, round, id, address)) is some(it) and result.has((id, it))
+        }
+      }
+    }
+  }
+
   rows = db.readings.all().under((user.id, round)).to_list()
+  prove every (key, stored) in rows {
+    identical(db.readings.row((user.id, round, key.2, key.3)), some(stored))
+  }
+
   rows.map(((key, stored)) => (key.2, own(user, stored)))
 }
 
 pub fn own_events(db: State, user: User, round: Int, limit: Int) -> List<Event> {
+  claim if validity.has_right_owners(db) { succeeds }
+
   db.events.all().under((user.id, round)).limit(limit).values().map(stored => own(user, stored))
 }
 

@@ -1,6 +1,7 @@
 // The brief's words, defined from the saved rows, for claims to use. Nothing here calls the code
 // that those claims check, so one slip can't change both.
-import ./state { State }
+import server/private_rows
+import ./state { Reading, State }
 
 // They have accepted her invitation, and haven't left or been removed since.
 pub spec fn is_editor(db: State, user_id: Str, owner: Str) -> Bool {
@@ -30,6 +31,10 @@ pub spec fn has_confirmed(db: State, user_id: Str, owner: Str) -> Bool {
   db.people.row(user_id) is some(person)
     and db.watches.row(owner) is some(hers)
     and hers.confirmations.has(person.address)
+}
+
+pub spec fn reading(db: State, key: (Text, Int, Text, Text)) -> Reading? {
+  (try db.readings.row(key)).read(private_rows.read_as(key.0))
 }
 
 // Each reading is from the round that she's in, or from a silence that has been saved.

@@ -3,7 +3,9 @@ import fields
 import server/backend { Now, Tx, User }
 import server/private_rows { Private }
 import ./access
+import ./brief
 import ./state { Event, Happening, Silence, State }
+import ./validity
 
 // `ended` is none for the silence that she's in now.
 pub data ListedSilence { key round: Int, began: Moment, ended: Moment? }
@@ -19,11 +21,61 @@ pub data Report { silence: ListedSilence, readings: List<ReadingRow>, events: Li
 const max_events_shown = 500
 
 export query silences(user: User, db: State, now: Now) -> List<ListedSilence> {
+  // It lists all her silences, with their times, and nothing else.
+  claim succeeds
+    and every it: ListedSilence { result.has(it) == is_her_silence(db, user.id, it, now) }
+
   newest_first(db, user, now)
 }
 
 // With no round, this is about her latest silence.
 export query report(user: User, db: State, now: Now, round: Int?) -> Report? {
+  claim if validity.has_right_owners(db) { succeeds }
+
+  // There's a report on each of her silences, and on nothing else.
+  claim if succeeds {
+    if result is some(found) {
+      is_her_silence(db, user.id, found.silence, now)
+        and (round is none or round == found.silence.round)
+    } else {
+      every it: ListedSilence {
+        if is_her_silence(db, user.id, it, now) { round is not none and round != it.round }
+      }
+    }
+  }
+
+  // It lists every reading that's on record for that silence, as it was recorded, and no others.
+  claim if succeeds and result is some(found) {
+    every id: Text {
+      every address: Text {
+        if recorded(db, (user.id, found.silence.round, id, address)) is some(row) {
+          found.readings.has(row)
+        }
+      }
+    }
+  }
+
+  claim if succeeds and result is some(found) {
+    every row in found.readings {
+      any address: Text {
+        recorded(db, (user.id, found.silence.round, row.note_id, address)) == row
+      }
+    }
+  }
+
+  // So nobody has read a note without her being able to see it, whatever the time is now.
+  claim if succeeds and brief.no_reading_is_lost(db) and round is some(asked) {
+    every id: Text {
+      every address: Text {
+        if db.readings.row((user.id, asked, id, address)) is not none {
+          result is some(found)
+            and recorded(db, (user.id, asked, id, address)) is some(row)
+            and found.readings.has(row)
+        }
+      }
+    }
+  }
+
   all = newest_first(db, user, now)
   silence = try all.first_where(it => round is none or round == it.round)
   readings = access.own_readings(db, user, silence.round).map(((note_id, it)) => {
@@ -36,6 +88,11 @@ export query report(user: User, db: State, now: Now, round: Int?) -> Report? {
 }
 
 fn newest_first(db: State, user: User, now: Moment) -> List<ListedSilence> {
+  claim every it in result { is_her_silence(db, user.id, it, now) }
+  claim every it: ListedSilence {
+    if is_her_silence(db, user.id, it, now) { result.has(it) }
+  }
+
   var listed = access.own_silences(db, user)
     .map(((round, it)) => { ListedSilence { round, began: it.began, ended: it.ended } })
 
@@ -44,6 +101,21 @@ fn newest_first(db: State, user: User, now: Moment) -> List<ListedSilence> {
   }
 
   listed
+}
+
+spec fn is_her_silence(db: State, owner: Str, it: ListedSilence, now: Moment) -> Bool {
+  if it.ended is some(ended) {
+    return db.silences.row((owner, it.round)) == Silence { began: it.began, ended }
+  }
+
+  brief.is_silent(db, owner, now)
+    and db.watches.row(owner)?.latest is some(latest)
+    and (it.round, it.began) == (latest.round, latest.deadline)
+}
+
+spec fn recorded(db: State, key: (Text, Int, Text, Text)) -> ReadingRow? {
+  reading = try brief.reading(db, key)
+  ReadingRow { note_id: key.2, title: reading.title, reader: reading.reader, at: reading.at }
 }
 
 // ## Writing it
