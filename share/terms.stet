@@ -10,6 +10,9 @@ pub fn Terms.delay(self) -> Duration { 1h * @delay_hours }
 
 // `overdue_by` is negative before her deadline.
 pub fn Terms.are_met(self, overdue_by: Duration, confirmations: Int) -> Bool {
+  // Her preview and `State.rules` both rely on this.
+  claim result == (overdue_by.micros() >= @delay_hours * 3_600_000_000 and confirmations >= @quorum)
+
   overdue_by >= @delay() and confirmations >= @quorum
 }
 

@@ -114,7 +114,8 @@ pub fn seat(db: State, user: User, owner: Str) -> Seat {
 // An open note's title is shown to all her editors, and goes in her history. This is none for a
 // note that's sealed.
 pub fn open_title(db: State, owner: Str, note: Note, now: Moment) -> Text? {
-  claim if result is not none { db.watch_of(note.contents.owner).opens(note.terms, now) }
+  claim result
+    == if brief.is_open(db, owner, note, now) { brief.contents(owner, note)?.title } else { none }
 
   if not db.watch_of(owner).opens(note.terms, now) { return none }
   note.contents.read(private_rows.read_as(owner))?.title

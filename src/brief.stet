@@ -1,7 +1,7 @@
 // The brief's words, defined from the saved rows, for claims to use. Nothing here calls the code
 // that those claims check, so one slip can't change both.
 import server/private_rows
-import ./state { Reading, State }
+import ./state { Contents, Note, Reading, State }
 
 // They have accepted her invitation, and haven't left or been removed since.
 pub spec fn is_editor(db: State, user_id: Str, owner: Str) -> Bool {
@@ -31,6 +31,19 @@ pub spec fn has_confirmed(db: State, user_id: Str, owner: Str) -> Bool {
   db.people.row(user_id) is some(person)
     and db.watches.row(owner) is some(hers)
     and hers.confirmations.has(person.address)
+}
+
+// Both its delay has passed, and enough different editors have confirmed.
+pub spec fn is_open(db: State, owner: Str, note: Note, now: Moment) -> Bool {
+  db.watches.row(owner) is some(hers)
+    and hers.latest is some(latest)
+    and now.micros() >= latest.deadline.micros() + note.terms.delay_hours * 3_600_000_000
+    and hers.confirmations.size >= note.terms.quorum
+}
+
+// This is none only if the note isn't in her name, which validity.stet rules out.
+pub spec fn contents(owner: Str, note: Note) -> Contents? {
+  note.contents.read(private_rows.read_as(owner))
 }
 
 pub spec fn reading(db: State, key: (Text, Int, Text, Text)) -> Reading? {
