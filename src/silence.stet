@@ -30,6 +30,43 @@ pub data Situation {
 }
 
 export query situation(user: User, db: State, now: Now, owner: Text) -> Situation {
+  claim succeeds == brief.is_editor(db, user.id, owner)
+
+  // They see her latest check-in, the round to confirm for, and whether she's overdue.
+  claim if succeeds {
+    result.latest == db.watches.row(owner)?.latest
+      and result.round == (result.latest?.round else 0)
+      and result.is_overdue == brief.is_overdue(db, owner, now)
+      and db.people.row(owner)?.name == result.name
+  }
+
+  // They see how each of her notes stands, and no one else's.
+  claim if succeeds {
+    every status in result.notes { is_true_status(db, user.id, owner, status, now) }
+  }
+
+  claim if succeeds {
+    every id: Text {
+      if db.notes.row((owner, id)) is not none {
+        any status in result.notes { status.id == id }
+      }
+    }
+  }
+
+  claim if succeeds { result.notes.size == db.notes.count_in(:under(owner)) }
+
+  // No title is sent while she's keeping her deadlines, whatever her editors have done.
+  claim if succeeds and result.latest is some(latest) and now < latest.deadline {
+    every status in result.notes { status.opened is none }
+  }
+
+  // They see just the editors who have accepted, each with their own confirmation.
+  claim if succeeds {
+    db.people.row(user.id) is some(viewer)
+      and db.watches.row(owner) is some(hers)
+      and are_her_editors(result.editors, hers, viewer.address)
+  }
+
   seat = access.seat(db, user, owner)
   Situation {
     name: db.person(owner).name,
@@ -42,21 +79,26 @@ export query situation(user: User, db: State, now: Now, owner: Text) -> Situatio
 }
 
 fn note_status(db: State, seat: Seat, id: Str, note: Note, now: Moment) -> NoteStatus {
-  readers = note.terms.readers
-    .filter(address => seat.watch.standing_of(address) == :accepted)
-    .map(address => seat.watch.name_of(address))
-
   NoteStatus {
     id,
     delay_hours: note.terms.delay_hours,
     quorum: note.terms.quorum,
     is_for_you: note.terms.readers.has(seat.address),
     opened: access.open_title(db, seat.owner, note, now)
-      .map(title => Opened { title, readers: readers.sorted() }),
+      .map(title => Opened { title, readers: readers_of(seat.watch, note) }),
   }
 }
 
+fn readers_of(hers: Watch, note: Note) -> List<Text> {
+  claim are_its_readers(result, hers, note)
+
+  accepted = note.terms.readers.filter(address => hers.standing_of(address) == :accepted)
+  accepted.map(address => hers.name_of(address)).sorted()
+}
+
 fn colleagues(seat: Seat) -> List<Colleague> {
+  claim are_her_editors(result, seat.watch, seat.address)
+
   var found = List<Colleague>()
   for address, editor in seat.watch.editors {
     if editor.standing != :accepted { continue }
@@ -70,6 +112,61 @@ fn colleagues(seat: Seat) -> List<Colleague> {
   }
 
   found.sorted_by(it => it.name.lower_ascii())
+}
+
+// It has the note's terms, and its title and readers exactly when it's open.
+spec fn is_true_status(
+  db: State,
+  user_id: Str,
+  owner: Str,
+  status: NoteStatus,
+  now: Moment,
+) -> Bool {
+  db.people.row(user_id) is some(viewer)
+    and db.notes.row((owner, status.id)) is some(note)
+    and (status.delay_hours, status.quorum) == (note.terms.delay_hours, note.terms.quorum)
+    and status.is_for_you == note.terms.readers.has(viewer.address)
+    and status.opened?.title
+      == if brief.is_open(db, owner, note, now) { brief.contents(owner, note)?.title } else { none }
+    and if status.opened is some(opened) {
+      db.watches.row(owner) is some(hers) and are_its_readers(opened.readers, hers, note)
+    }
+}
+
+spec fn are_its_readers(names: [Text], hers: Watch, note: Note) -> Bool {
+  all_are_right = every name in names {
+    any address in note.terms.readers {
+      hers.editors.get(address) is some(editor)
+        and editor.standing == :accepted
+        and editor.name == name
+    }
+  }
+
+  none_is_missing = every address in note.terms.readers {
+    if hers.editors.get(address) is some(editor) and editor.standing == :accepted {
+      names.has(editor.name)
+    }
+  }
+
+  all_are_right and none_is_missing
+}
+
+spec fn are_her_editors(listed: [Colleague], hers: Watch, viewer: Str) -> Bool {
+  all_are_right = every it in listed {
+    hers.editors.get(it.address) is some(editor)
+      and editor.standing == :accepted
+      and it.name == editor.name
+      and it.is_you == (it.address == viewer)
+      and it.confirmation == hers.confirmations.get(it.address)
+  }
+
+  none_is_missing = every address, editor in hers.editors {
+    if editor.standing == :accepted {
+      any it in listed { it.address == address }
+    }
+  }
+
+  all_are_right and none_is_missing
 }
 
 export mutation confirm(

@@ -79,7 +79,16 @@ pub fn State.watch_of(self, owner: Str) -> Watch { @watches.get(owner) else Watc
 
 // Gives each of her notes with its id, in the order in which they would open.
 pub fn State.notes_of(self, owner: Str) -> List<(Text, Note)> {
-  found = @notes.all().under(owner).map(row => (row.key().1, row.value()))
+  claim every (id, note) in result { identical(@notes.row((owner, id)), some(note)) }
+  claim every id: Text {
+    if @notes.row((owner, id)) is not none {
+      any it in result { it.0 == id }
+    }
+  }
+
+  claim result.size == @notes.count_in(:under(owner))
+
+  found = @notes.all().under(owner).to_list().map(((key, note)) => (key.1, note))
   found.sorted_by(((_, note)) => (note.terms.delay_hours, note.terms.quorum))
 }
 
