@@ -77,16 +77,16 @@ pub fn own<T: Copy + Owned>(user: User, stored: Private<T>) -> T {
 
 // ## An editor
 
-// The people with whom the user has this standing, by their ids.
-pub fn correspondents(db: State, user: User, standing: Standing) -> Map<Text, Person> {
-  address = person(db, user).address
-  var found = Map<Text, Person>()
-  for row in db.watches.all_with_key(it => it.editor, address) {
-    if row.value().standing_of(address) != standing { continue }
-    found[row.key()] = db.person(row.key())
+// Gives the ids of the people with whom the user has this standing.
+pub fn correspondents(db: State, user: User, standing: Standing) -> List<Text> {
+  claim every owner in result { brief.standing(db, user.id, owner) == standing }
+  claim every owner: Text {
+    if brief.standing(db, user.id, owner) == standing { result.has(owner) }
   }
 
-  found
+  address = person(db, user).address
+  owners = db.watches.all_with_key(it => it.editor, address).keys()
+  owners.filter(owner => db.watch_of(owner).standing_of(address) == standing)
 }
 
 // The watch whose invitation the user is answering. They can step down later in the same way.

@@ -2,12 +2,16 @@
 // that those claims check, so one slip can't change both.
 import server/private_rows
 import ./state { Contents, Note, Reading, State }
+import ./watch { Standing }
+
+pub spec fn standing(db: State, user_id: Str, owner: Str) -> Standing? {
+  (person, hers) = (try db.people.row(user_id), try db.watches.row(owner))
+  hers.editors.get(person.address)?.standing
+}
 
 // They have accepted her invitation, and haven't left or been removed since.
 pub spec fn is_editor(db: State, user_id: Str, owner: Str) -> Bool {
-  db.people.row(user_id) is some(person)
-    and db.watches.row(owner) is some(hers)
-    and hers.editors.get(person.address)?.standing == :accepted
+  standing(db, user_id, owner) == :accepted
 }
 
 pub spec fn is_overdue(db: State, owner: Str, now: Moment) -> Bool {

@@ -1,6 +1,7 @@
 // An editor's desk has the correspondents whom they watch over, and their invitations.
 import server/backend { Now, Tx, User }
-import ./access
+import ./access { Seat }
+import ./brief
 import ./history
 import ./state { State }
 import ./watch { CheckIn }
@@ -19,24 +20,58 @@ pub data Desk { invitations: List<Invitation>, correspondents: List<Corresponden
 
 // Whoever has been overdue longest, or is due soonest, comes first.
 export query overview(user: User, db: State, now: Now) -> Desk {
-  invitations = access.correspondents(db, user, :invited).map((owner, person) => {
+  // It has just the people whose editor they are, and says truly how each one stands.
+  claim succeeds and every it in result.correspondents {
+    brief.is_editor(db, user.id, it.owner) and is_true_summary(db, it, now)
+  }
+
+  claim succeeds and every owner: Text {
+    if brief.is_editor(db, user.id, owner) {
+      any it in result.correspondents { it.owner == owner }
+    }
+  }
+
+  // An invitation is an open one of theirs, and says truly who sent it.
+  claim succeeds and every it in result.invitations {
+    brief.standing(db, user.id, it.owner) == :invited
+      and db.people.row(it.owner) is some(sender)
+      and it.name == sender.name
+      and it.address == sender.address
+  }
+
+  invitations = access.correspondents(db, user, :invited).map(owner => {
+    person = db.person(owner)
     Invitation { owner, name: person.name, address: person.address }
   })
 
-  var correspondents = List<Correspondent>()
-  for owner, person in access.correspondents(db, user, :accepted) {
-    hers = access.seat(db, user, owner).watch
-    correspondents.push(Correspondent {
-      owner,
-      name: person.name,
-      latest: hers.latest,
-      confirmations: hers.confirmations.size,
-      open_notes: db.notes_of(owner).count(((_, note)) => hers.opens(note.terms, now)),
-    })
-  }
-
+  owners = access.correspondents(db, user, :accepted)
+  var correspondents = owners.map(owner => summary_of(db, access.seat(db, user, owner), now))
   correspondents.sort_by(it => (it.latest is none, it.latest?.deadline else Moment.epoch()))
   Desk { invitations, correspondents }
+}
+
+fn summary_of(db: State, seat: Seat, now: Moment) -> Correspondent {
+  claim result.owner == seat.owner
+  claim if identical(db.watches.row(seat.owner), some(seat.watch)) {
+    is_true_summary(db, result, now)
+  }
+
+  Correspondent {
+    owner: seat.owner,
+    name: db.person(seat.owner).name,
+    latest: seat.watch.latest,
+    confirmations: seat.watch.confirmations.size,
+    open_notes: db.notes_of(seat.owner).count(((_, note)) => seat.watch.opens(note.terms, now)),
+  }
+}
+
+spec fn is_true_summary(db: State, it: Correspondent, now: Moment) -> Bool {
+  db.watches.row(it.owner) is some(hers)
+    and db.people.row(it.owner)?.name == it.name
+    and it.latest == hers.latest
+    and it.confirmations == hers.confirmations.size
+    and it.open_notes
+      == db.notes_of(it.owner).count(((_, note)) => brief.is_open(db, it.owner, note, now))
 }
 
 export mutation answer(user: User, edit db: State, edit tx: Tx, owner: Text, accepts: Bool) {

@@ -52,6 +52,10 @@ pub data WatchIndexes { editor: store.Index<Text> }
 
 pub WatchIndexes is store.Indexes<Text, Watch> {
   fn add_keys(edit self, _owner: Text, row: Watch) {
+    claim every address: Text {
+      @editor.has(address) == ((old @editor).has(address) or row.editors.has(address))
+    }
+
     for address, _ in row.editors { @editor.add(address) }
   }
 }
