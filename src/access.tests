@@ -1,12 +1,13 @@
-import calls { Edit }
+import calls { Edit, Seen }
 import server/access_test { Customer }
-import server/scenarios
+import server/scenarios { TestClient }
 import server/two_worlds
 import ./account { joined }
 import ./check_ins { check_in_for }
-import ./editors { new_editor }
+import ./desk
+import ./editors { new_editor, send_invitation }
 import ./main { play }
-import ./notes { details_for, write_note }
+import ./notes { Details, Summary, details_for, write_note }
 import ./reading { text_for }
 import ./silence { Newsroom, confirm_silence, newsroom }
 
@@ -40,6 +41,16 @@ fn set_up_users(name: Str) -> Customer {
 // The tests below play a scene twice, changing only a secret. They fail if any route then sends an
 // outsider something different.
 
+// An edit or a deletion says what it expects to find, so its refusal might confirm a guess.
+fn guess(outsider: TestClient, author: TestClient, details: Details) {
+  listed = author.send(Server.notes.list())[0]
+  _ = outsider.post_call(Server.notes.update(listed.id, Edit.of(details, details)))
+  _ = outsider.post_call(Server.notes.delete(Seen.of(Summary {
+    ..listed,
+    title: details.contents.title,
+  })))
+}
+
 test "no editor can tell what a sealed note is called, or says" with scenarios {
   set_time_limit(5m)
 
@@ -47,12 +58,17 @@ test "no editor can tell what a sealed note is called, or says" with scenarios {
   (delay_hours, quorum) = each((5, 1), (0, 3))
   two_worlds.run(play, worlds => {
     Newsroom { mara, ed, flo, .. } = newsroom()
+    outsiders = [copy ed, flo, scenarios.anonymous()]
     _ = worlds.secretly_either(
       owner: mara,
-      outsiders: [copy ed, flo, scenarios.anonymous()],
+      outsiders: outsiders,
       () => mara.post_call(Server.notes.add(details_for("North", delay_hours, quorum, ["Ed"]))),
       () => mara.post_call(Server.notes.add(details_for("South", delay_hours, quorum, ["Ed"]))),
     )
+
+    for outsider in outsiders {
+      guess(outsider, mara, details_for("North", delay_hours, quorum, ["Ed"]))
+    }
 
     scenarios.move_clock(1h)
     confirm_silence(ed)
@@ -72,7 +88,45 @@ test "an editor can't tell what an open note says unless it names them" with sce
       () => mara.post_call(Server.notes.add(other)),
     )
 
+    guess(flo, mara, other)
     scenarios.move_clock(1h)
     confirm_silence(flo)
+  })
+}
+
+test "only her current editors can tell what deadline she set, or what she said" with scenarios {
+  set_time_limit(5m)
+  two_worlds.run(
+    play,
+    worlds => {
+      Newsroom { mara, flo, gus, owner, .. } = newsroom()
+      send_invitation(mara, "Hal")
+      mara.send(Server.editors.remove("flo@example.com"))
+      gus.send(Server.desk.answer(owner, false))
+
+      // Hal would learn it by accepting.
+      _ = worlds.secretly_either(
+        owner: mara,
+        outsiders: [flo, gus, joined("Hal")],
+        () => mara.post_call(Server.check_ins.check_in(Seen.of(1), :in_hours(4), "North")),
+        () => mara.post_call(Server.check_ins.check_in(Seen.of(1), :in_hours(9), "South")),
+      )
+    },
+    except: ["POST /_calls/desk/answer"],
+  )
+}
+
+test "an editor can't tell whether another has read a note" with scenarios {
+  set_time_limit(5m)
+  two_worlds.run(play, worlds => {
+    Newsroom { mara, ed, flo, owner, .. } = newsroom()
+    id = write_note(mara, "Route", 0, 1, ["Ed", "Flo"])
+    scenarios.move_clock(1h)
+    confirm_silence(ed)
+    _ = worlds.secretly(
+      owner: mara,
+      outsiders: [flo],
+      () => ed.post_call(Server.reading.record(owner, id)),
+    )
   })
 }
