@@ -75,6 +75,9 @@ spec fn is_true_summary(db: State, it: Correspondent, now: Moment) -> Bool {
 }
 
 export mutation answer(user: User, edit db: State, edit tx: Tx, owner: Text, accepts: Bool) {
+  claim succeeds == (brief.standing(old db, user.id, owner) is some(:invited) | some(:accepted))
+  claim if succeeds { brief.is_editor(db, user.id, owner) == accepts }
+
   var hers = access.watch_to_answer(db, user, owner)
   address = access.person(db, user).address
   if not accepts { history.add_departure(edit db, edit tx, owner, address) }

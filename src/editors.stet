@@ -33,6 +33,17 @@ export mutation invite(user: User, edit db: State, edit tx: Tx, name: UserName, 
 }
 
 export mutation remove(user: User, edit db: State, edit tx: Tx, address: Text) {
+  // She can always remove an editor, even while she's overdue.
+  claim succeeds
+    and db.watches.row(user.id) is some(hers)
+    and not hers.editors.has(address)
+    and not hers.confirmations.has(address)
+
+  // Inviting them back doesn't give them any note.
+  claim every id: Text {
+    if db.notes.row((user.id, id)) is some(note) { not note.terms.readers.has(address) }
+  }
+
   var own = access.own_watch(db, user)
   history.add_departure(edit db, edit tx, user.id, address)
   own.remove_editor(address)

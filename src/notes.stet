@@ -4,6 +4,7 @@ import server/backend { Tx, User }
 import server/private_rows { Private }
 import ../share/terms { Terms }
 import ./access
+import ./brief
 import ./state { Contents, Note, State }
 
 pub data Details { contents: Contents, terms: Terms }
@@ -24,6 +25,10 @@ export query one(user: User, db: State, id: Text) -> OwnNote {
 }
 
 export mutation add(user: User, edit db: State, edit tx: Tx, details: Details) -> Text {
+  claim if succeeds {
+    is_saved(db, user.id, result, details) and not brief.is_overdue(db, user.id, tx.now)
+  }
+
   if db.notes.count_under(user.id) >= max_notes {
     fail calls.invalid("You can have up to {max_notes} notes. Delete one first.")
   }
@@ -40,12 +45,21 @@ export mutation update(
   id: Text,
   change: Edit<Details>,
 ) -> Details {
+  claim if succeeds {
+    is_saved(db, user.id, id, result) and not brief.is_overdue(db, user.id, tx.now)
+  }
+
   details = change.over(details_of(user, access.own_note(db, user, id)))
   save(edit db, user, id, details, tx.now)
   details
 }
 
 export mutation delete(user: User, edit db: State, seen: Seen<Summary>) {
+  claim if succeeds {
+    db.notes.row((user.id, seen.value.id)) is none
+      and db.notes.differs_only_at((old db).notes, (user.id, seen.value.id))
+  }
+
   id = seen.value.id
   seen.check_unchanged(summary_of(user, id, access.own_note(db, user, id)))
   db.notes.remove((user.id, id))
@@ -77,4 +91,10 @@ fn details_of(user: User, note: Note) -> Details {
 fn summary_of(user: User, id: Str, note: Note) -> Summary {
   title = access.own(user, note.contents).title
   Summary { id, title, terms: note.terms, edited_at: note.edited_at }
+}
+
+spec fn is_saved(db: State, owner: Str, id: Str, details: Details) -> Bool {
+  db.notes.row((owner, id)) is some(note)
+    and note.terms == details.terms
+    and brief.contents(owner, note) == details.contents
 }
