@@ -84,6 +84,25 @@ test "email that the relay held up is only sent if it's still true, and they're 
   })
 }
 
+test "a reader hears once of a note that closed during a mail outage, and opened again"
+    with scenarios {
+  play(() => {
+    Newsroom { mara, ed, .. } = newsroom()
+    _ = write_note(mara, "Route", 0, 1, ["Flo"])
+    wait(61m)
+    set_peer("smtp", :down)
+    confirm_silence(ed)
+    withdraw_confirmation(ed)
+    wait(1m)
+    since = checkpoint()
+    set_peer("smtp", :ok)
+    wait(30m)
+    confirm_silence(ed)
+    wait(1m)
+    expect mail_to("flo", since) == [opened]
+  })
+}
+
 test "every editor hears of a silence, whatever fails as the deadline passes" with scenarios {
   set_time_limit(5m)
   play(() => {

@@ -1,4 +1,5 @@
 import calls { Seen }
+import tasks
 import test_tabs { css }
 import server/scenarios { move_clock, wait }
 import ./check_ins { check_in_for }
@@ -104,5 +105,48 @@ test "she still sees a reading if the server's clock is then set back to before 
     expect tab.texts(css(".stats dd")) == ["less than a minute", "1", "1"]
     expect tab.texts(css(".timeline p")).last()
       == if is_back { "You checked in, and every note was sealed" } else { "Ed read “Route”" }
+  })
+}
+
+test "a reading that races her check-in is either refused or in her report" with scenarios {
+  play(() => {
+    Newsroom { mara, ed, owner, .. } = newsroom()
+    route = write_note(mara, "Route", 0, 1, ["Ed"])
+    move_clock(1h)
+    confirm_silence(ed)
+    simulate(only: [], () => {
+      racers = [
+        ed.new_call(Server.reading.record(owner, route)),
+        ed.new_call(Server.reading.envelope(owner, route)),
+        mara.new_call(Server.check_ins.check_in(Seen.of(1), :in_hours(1), "")),
+      ]
+      replies = tasks.map_index(racers.size, i => racers[i].send())
+      expect replies[2].status() == 200
+      listed = mara.send(Server.history.report(1))?.readings.size
+      if replies[0].status() == 200 {
+        expect listed == 1
+      } else {
+        expect replies[0].status() == 403 and listed == 0 and not replies[1].contains("Secret")
+      }
+    })
+  })
+}
+
+test "an editor can't bury a reading by filling her timeline" with scenarios {
+  set_time_limit(120s)
+  play(() => {
+    Newsroom { mara, ed, owner, .. } = newsroom()
+    route = write_note(mara, "Route", 0, 1, ["Ed"])
+    move_clock(1h)
+    for _ in 0..250 {
+      ed.send(Server.silence.confirm(owner, Seen.of(1), ""))
+      ed.send(Server.silence.withdraw(owner, Seen.of(1)))
+      wait(1s)
+    }
+
+    confirm_silence(ed)
+    expect text_for(ed, route) is not none
+    report = mara.send(Server.history.report(none)) else panic("she's overdue")
+    expect report.events.size == 500 and report.readings.map(it => it.reader) == ["Ed"]
   })
 }

@@ -76,6 +76,25 @@ test "once she's overdue, editors confirm, see each other's word, and can withdr
   })
 }
 
+// The page works this out by its own clock, which no claim covers.
+test "an editor's screens show her as overdue from her deadline until she checks in"
+    with scenarios, test_tabs {
+  play(() => {
+    Newsroom { mara, ed, .. } = newsroom()
+    tab = if each(false, true) { open_her_page(ed) } else { ed.open_tab("/desk") }
+    signs = css(".tally, .countdown .status")
+    deadline = situation_for(ed).latest?.deadline else panic("she has checked in")
+    wait(deadline - ed.send(Server.check_ins.server_time()) - 1s)
+    expect tab.texts(signs) == ["On time"]
+
+    // The page's clock ticks every five seconds.
+    wait(7s)
+    expect tab.texts(signs) == ["1", "Missed check-in"]
+    check_in_for(mara, 4)
+    expect becomes_true(3s, () => tab.texts(signs) == ["On time"])
+  })
+}
+
 test "nobody confirms early, twice, or without being her editor" with scenarios {
   play(() => {
     Newsroom { mara, ed, owner, .. } = newsroom()
