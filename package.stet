@@ -7,7 +7,10 @@ limits src/main.stet
   may read $BACKUP_SENT
   // `including` lets an operator link a subfolder to another disk, which they name in MORE_DATA.
   may edit ($DATA or data) including $MORE_DATA
+  // The proofs about what's saved wouldn't cover a change that used one of these.
   nobody may use saved_state.Tx.skip_proof
+  nobody may use saved_state.Tx.rollback
+  nobody may use saved_state.Tx.dry_run
 
 // The sites that the page may load from or send to. It checks each address against this as it runs (stet doc NEEDS, Pages).
 limits site

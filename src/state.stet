@@ -105,7 +105,9 @@ pub fn State.silent_since(self, owner: Str, now: Moment) -> CheckIn? {
   if hers.is_overdue(now) or has_records { hers.latest } else { none }
 }
 
-pub proof fn new_state_is_valid() { claim is_valid(State {}) }
+pub proof fn new_state_is_valid() {
+  claim is_valid(State {}) and brief.no_reading_is_lost(State {})
+}
 
 pub const database = saved_state.Database<State>.new()
 
