@@ -9,25 +9,42 @@ A correspondent writes notes, such as her itinerary and her contacts, that her e
 These need Node 22.15 or later, and the scripts need curl. To try a silence, create an account, invite a second address, and join with that in a private window. Write a note with no delay and one confirmation, and check in with "Pick a time" a minute or two ahead.
 
 ## What's proved
-These hold for every mutation and job, including any that's added later. The proofs trust Stet's store and its sign-in.
-- Only she can check in. A check-in sets a deadline in the future, and clears the confirmations.
+These hold for every mutation and job, including any that's added later.
+- Only she can check in. A check-in sets a deadline in the future, and clears the confirmations. A late one saves the silence that it ends.
 - Only she invites and removes her editors, and nobody becomes one without accepting.
-- An editor confirms only for themselves, and only while she's overdue. Their confirmation goes if they leave.
+- An editor confirms only for themselves, and only while she's overdue. Every confirmation that counts was made since her latest check-in, by someone who is still her editor.
 - Only she can add, change or delete her notes.
-- Nothing in her history is ever changed or removed.
+- Nothing in her history is ever changed or removed. Every reading stays with a silence that she can look up, even if the server's clock is set back.
 
-These hold for the calls that check in, confirm and read.
-- An editor is sent a note's text exactly when its delay has passed, enough different editors have confirmed, it names them, and their reading is on record. Asking to read such a note puts it on record.
+These hold for the calls that she makes.
+- A check-in is accepted exactly when it comes from an up-to-date screen, and its deadline is in the next 365 days. It saves her message and the deadline that she chose. A wait in hours counts from the start of the current minute.
 - After a check-in every note is closed, and time alone can't open one.
-- A confirmation or a check-in that was made for an earlier check-in is refused. That the page says which one it was showing is only tested.
+- A new note is saved with the title, text, readers, delay and number of confirmations that she gave, and an edited one as its reply says. Neither is saved while she's overdue. Deleting a note removes just that one.
+- Removing an editor ends their confirmation, and takes them off every note.
+- Her history lists all her silences. The report on each has every reading that's on record for it, and no others.
 
-The compiler also checks that just three functions, all in src/access.stet, can look inside a saved note, and that the code which sends alerts uses none of them.
+These hold for the calls that an editor makes.
+- A confirmation is accepted exactly when she's overdue, and it comes from an up-to-date screen of an editor who hasn't confirmed. It's then saved, and the others stay as they were. They can withdraw it from such a screen, which removes only theirs.
+- They're sent a note's text exactly when its delay has passed, enough different editors have confirmed, it names them, and their reading is on record. It's that note's text. Asking to read such a note puts it on record, with its title, their name and the time.
+- Her page is sent to all of her editors, and to nobody else. It has her latest check-in, whether she's overdue, her editors with their confirmations, and each of her notes. A note comes with its title and readers exactly when it's open.
+- Their desk has just the correspondents whose editor they are, each with her latest check-in and her numbers of confirmations and open notes. Each invitation there is open, and names its real sender. Accepting one makes them her editor, and stepping down ends that.
+- If someone may not know a note's title or text, then it makes no difference to what they're told when they ask to read a note or fetch one to edit, even in a refusal. Nor does it to a refusal of her page.
+
+The compiler also checks that just three functions, all in src/access.stet, can look inside a saved note, that the code which sends alerts uses none of them, and that no change skips its proof or discards its edits.
+
+## Where the proofs stop
+- They're about the server, and end at the value that a call returns. They trust Stet's store and its sign-in, and go by the server's clock.
+- They say nothing of a call that panics, which saves nothing.
+- They cover this release's changes. That her notes and history are in her name, and that each confirmation counts, is also checked on the older rows when a new release starts. What's said above about an open note's title and text, and about her report, relies on that.
+- An earlier release could lose a silence if the server's clock was set back during it. Such a silence isn't restored, so its readings wouldn't be listed.
 
 ## What's only tested
-- That no other call gives away a sealed note's title, or any note's text, and that strangers see nothing of hers.
-- That the text, titles and names shown are the right ones, and that her history lists every reading that's on record.
+- Every screen, including the preview, and that the page says which check-in it was showing. The countdown and its "Missed check-in" go by the page's copy of the server's clock.
+- That nothing else gives away a sealed note's title, or any note's text, that strangers see nothing of hers, and that editors can't see who read what.
+- That a valid note, edit, deletion or invitation is accepted, that an edit saves what she typed, that an invitation reaches the desk, and the limits on all of those.
+- The order of each list, that a report is about her latest silence unless she picks another, and a silence's timeline.
 - Who is emailed and when, including through crashes and a mail outage.
-- Every screen, including the countdown and the preview, and what lost replies, old tabs, races and restarts do.
+- What lost replies, old tabs, races and restarts do.
 
 ## What it doesn't protect against
 - Notes aren't encrypted on the server, so whoever can read its disk or its backups can read them.
@@ -37,6 +54,7 @@ The compiler also checks that just three functions, all in src/access.stet, can 
 
 ## Where things are
 - src/ is the server. Start with state.stet, which has the data and the rules for every change, then watch.stet for check-ins and confirmations, access.stet for who sees what, and reading.stet.
+- src/brief.stet defines words such as "open" and "overdue" for the claims, apart from the code. validity.stet has what's true of all the rows, and privacy.stet proves that notes stay secret. proofs/ has the proofs that took a long search.
 - share/terms.stet says when a note opens, for both the server and the preview.
 - site/ is the page, which starts in site/src/app.stet.
 
