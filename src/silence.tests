@@ -50,6 +50,14 @@ fn confirmers(editor: TestClient) -> List<Text> {
   situation_for(editor).editors.filter(it => it.confirmation is not none).map(it => it.name)
 }
 
+// This presses twice, as someone would whose first press was stopped.
+fn try_to_confirm(tab: BrowserTab) {
+  for _ in 0..2 {
+    if tab.is_visible("I can't reach Mara") { tab.click("I can't reach Mara") }
+    wait(1s)
+  }
+}
+
 test "once she's overdue, editors confirm, see each other's word, and can withdraw"
     with scenarios, test_tabs {
   play(() => {
@@ -163,6 +171,20 @@ test "a tab that slept through her check-in doesn't confirm the next silence una
     expect tab.screen().contains("has changed since") and confirmers(ed).is_empty()
     tab.click("I can't reach Mara")
     expect confirmers(ed) == ["Ed"]
+  })
+}
+
+test "a screen that was opened before her check-in can't confirm, even once it has caught up"
+    with scenarios, test_tabs {
+  play(() => {
+    Newsroom { mara, ed, .. } = newsroom()
+    move_clock(1h)
+    tab = open_her_page(ed)
+    check_in_for(mara, 1)
+    wait(61m)
+    expect tab.is_visible("Missed check-in")
+    try_to_confirm(tab)
+    expect confirmers(ed).is_empty()
   })
 }
 
