@@ -188,6 +188,37 @@ test "a screen that was opened before her check-in can't confirm, even once it h
   })
 }
 
+type Meanwhile = watched | asleep | offline
+
+test "a screen's confirmation counts exactly when she hasn't checked in since it was opened"
+    with scenarios, test_tabs {
+  set_time_limit(120s)
+  play(() => {
+    Newsroom { mara, ed, .. } = newsroom()
+    move_clock(each(0h, 1h))
+    tab = open_her_page(ed)
+    meanwhile = each(Meanwhile.watched, Meanwhile.asleep, Meanwhile.offline)
+    if meanwhile == :asleep { tab.hide() }
+    if meanwhile == :offline { tab.set_network(:offline) }
+
+    has_checked_in = each(false, true)
+    if has_checked_in { check_in_for(mara, 1) }
+    move_clock(1h)
+    wait(5s)
+    if meanwhile == :asleep { tab.show() }
+    tab.set_network(:ok)
+    wait(10s)
+    try_to_confirm(tab)
+    expect confirmers(ed).is_empty() == has_checked_in
+
+    // Opening her page again is all that it takes.
+    tab.click(css("nav a[href='/desk']"))
+    tab.click("Open Mara's page")
+    try_to_confirm(tab)
+    expect confirmers(ed) == ["Ed"]
+  })
+}
+
 test "an editor who steps down or is removed no longer counts" with scenarios, test_tabs {
   play(() => {
     Newsroom { mara, ed, flo, gus, .. } = newsroom()
