@@ -1,7 +1,7 @@
 # Notes
 
 ## Open questions
-- **What is the "one" that doesn't count from an old screen?** The brief can mean a confirmation or a check-in, so both are refused. A screen is old until it has shown the latest check-in. One that has caught up by itself counts as new.
+- **What is the "one" that doesn't count from an old screen?** The brief can mean a confirmation or a check-in, so both are refused. An editor has to reload a screen that they opened before her latest check-in. Her own only has to have caught up, so that nothing holds up a check-in.
 - **May an editor who isn't a note's reader see that it has opened?** For now, yes. They see its title and its readers, so that they know whom to ask, and never its text. The form tells her so.
 - **Can she stop the clock between assignments?** For now, no, since the brief has her set a deadline at every check-in. She can set one up to a year away.
 
@@ -21,7 +21,7 @@ Anyone can be a correspondent, and an editor for others. Nobody is in charge: an
 3. Nobody else reads a note without her being able to see that they did. That record is never changed or removed.
 4. Only she can check in, and every check-in sets a deadline in the future.
 5. A check-in closes every note and clears the confirmations.
-6. A confirmation or a check-in from a screen that's older than her latest check-in doesn't count.
+6. A confirmation from a screen that was opened before her latest check-in doesn't count. Nor does a check-in from a screen that hasn't shown that one.
 7. An editor confirms only for themselves, only while she's overdue, and counts once. Someone who is no longer her editor doesn't count.
 8. Only she chooses her editors, and nobody becomes one without accepting.
 9. Only she writes, changes or deletes her notes.

@@ -39,7 +39,7 @@ The compiler also checks that just three functions, all in src/access.stet, can 
 - An earlier release could lose a silence if the server's clock was set back during it. Such a silence isn't restored, so its readings wouldn't be listed.
 
 ## What's only tested
-- Every screen, including the preview, and that the page says which check-in it was showing. The countdown and its "Missed check-in" go by the page's copy of the server's clock.
+- Every screen, including the preview, and that the page says truly which check-in a screen dates from. The countdown and its "Missed check-in" go by the page's copy of the server's clock.
 - That nothing else gives away a sealed note's title, or any note's text, that strangers see nothing of hers, and that editors can't see who read what.
 - That a valid note, edit, deletion or invitation is accepted, that an edit saves what she typed, that an invitation reaches the desk, and the limits on all of those.
 - The order of each list, that a report is about her latest silence unless she picks another, and a silence's timeline.

@@ -167,8 +167,10 @@ test "a tab that slept through her check-in doesn't confirm the next silence una
     check_in_for(mara, 1)
     wait(2h)
     tab.show()
-    tab.click("I can't reach Mara")
-    expect tab.screen().contains("has changed since") and confirmers(ed).is_empty()
+    expect tab.screen().contains("Mara checked in after you opened this screen")
+    expect not tab.is_visible("I can't reach Mara")
+    tab.click("Reload to confirm")
+    expect confirmers(ed).is_empty()
     tab.click("I can't reach Mara")
     expect confirmers(ed) == ["Ed"]
   })

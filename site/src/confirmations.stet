@@ -1,11 +1,13 @@
 // Which editors have confirmed that they can't reach her, and the form for doing so.
 import avatar { Avatar }
-import calls
+import calls { Seen }
 import ../../src/silence { Colleague, Situation }
 import ./layout { Field }
 import ./times
 
 pub view Confirmations(owner: Text, situation: Situation) {
+  // This doesn't follow her check-ins, since a screen that was opened before one can't confirm.
+  var opened_in_round = situation.round
   live confirmed = situation.editors.filter(editor => editor.confirmation is not none)
 
   <div class="stack">
@@ -15,8 +17,10 @@ pub view Confirmations(owner: Text, situation: Situation) {
       </h2>
       if @confirmed.any(editor => editor.is_you) {
         <WithdrawCard owner={owner} situation={situation}/>
+      } else if situation.round == @opened_in_round {
+        <ConfirmForm owner={owner} name={situation.name} round={@opened_in_round}/>
       } else {
-        <ConfirmForm owner={owner} situation={situation}/>
+        <ReloadCard name={situation.name}/>
       }
     } else {
       <h2>"Editors"</h2>
@@ -28,22 +32,29 @@ pub view Confirmations(owner: Text, situation: Situation) {
   </div>
 }
 
-view ConfirmForm(owner: Text, situation: Situation) {
-  live decision = calls.deciding_on(situation.round)
-
-  <form class="card" on.submit={await Server.silence.confirm(owner, @decision.seen, form)}>
+view ConfirmForm(owner: Text, name: Text, round: Int) {
+  <form class="card" on.submit={await Server.silence.confirm(owner, Seen.of(round), form)}>
     <p>
-      "Try every way that you have of reaching {situation.name} before you confirm, since it may open notes."
+      "Try every way that you have of reaching {name} before you confirm, since it may open notes."
     </p>
     <Field
       label="What have you tried?"
-      hint="This is optional. {situation.name} and the other editors will see it."
+      hint="This is optional. {name} and the other editors will see it."
       name="tried"
       autocomplete="off"
       placeholder="Both phones, and the hotel"
     />
-    <button class="primary">"I can't reach {situation.name}"</button>
+    <button class="primary">"I can't reach {name}"</button>
   </form>
+}
+
+view ReloadCard(name: Text) {
+  <div class="card row">
+    <p class="grow">
+      "{name} checked in after you opened this screen, and has now missed a later deadline."
+    </p>
+    <button class="primary" on.click={Nav.reload()}>"Reload to confirm"</button>
+  </div>
 }
 
 view WithdrawCard(owner: Text, situation: Situation) {
