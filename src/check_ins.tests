@@ -78,6 +78,19 @@ test "a check-in from a screen that's behind doesn't replace a later one" with s
   })
 }
 
+test "a screen that she left open doesn't give her a week once she's on four hours"
+    with scenarios, test_tabs {
+  play(() => {
+    mara = joined("Mara")
+    check_in_for(mara, 168)
+    laptop = mara.open_tab("/")
+    check_in_for(mara, 4)
+    wait(1m)
+    laptop.click("Check in")
+    expect current_round(mara) == 3 and laptop.texts(css(".figure")) == ["Due in 4 hours"]
+  })
+}
+
 test "a check-in is saved once, whatever the network does, and lasts through a restart"
     with scenarios, test_tabs {
   play(() => {
