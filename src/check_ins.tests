@@ -91,6 +91,21 @@ test "a screen that she left open doesn't give her a week once she's on four hou
   })
 }
 
+test "every open screen offers the wait of her latest check-in, whichever it came from"
+    with scenarios, test_tabs {
+  play(() => {
+    mara = joined("Mara")
+    tabs = [mara.open_tab("/"), mara.open_tab("/")]
+    for choice in ["1 week", "4 hours", "3 days"] {
+      used = tabs[each(0, 1)]
+      used.click(choice)
+      used.click("Check in")
+      wait(3s)
+      for tab in tabs { expect tab.texts(css("[aria-pressed='true']")) == [choice] }
+    }
+  })
+}
+
 test "a check-in is saved once, whatever the network does, and lasts through a restart"
     with scenarios, test_tabs {
   play(() => {
