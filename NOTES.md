@@ -29,6 +29,7 @@ Anyone can be a correspondent, and an editor for others. Nobody is in charge: an
 
 ## Other rules
 - She's overdue from the instant of her deadline, by the server's clock. A note's delay counts from that deadline, and can be from nothing to 30 days.
+- The check-in form offers the wait of her latest check-in, from whichever screen, until she picks another.
 - A note needs at least one reader and one confirmation. Any of her editors can confirm, whether or not the note names them.
 - While she's overdue she can't add or edit a note, since it might open at once. She can still delete one, or remove an editor.
 - If a confirmation is withdrawn, or its editor leaves, a note that needed it closes again.

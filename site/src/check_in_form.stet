@@ -26,7 +26,9 @@ fn last_choice(latest: CheckIn?) -> Choice? {
 }
 
 pub view CheckInForm(latest: CheckIn?) {
-  var choice = last_choice(latest) else Choice.day
+  // Until she picks a wait, this follows her latest check-in, which may be from another screen.
+  var picked: Choice? = none
+  live choice = @picked else last_choice(latest) else Choice.day
 
   fn check_in(deadline: Moment?, message: Remark) {
     due: Due = match (@choice.hours, deadline) {
@@ -37,6 +39,7 @@ pub view CheckInForm(latest: CheckIn?) {
 
     // allow(unchecked-edit): once this screen has caught up, nothing should hold up a check-in.
     await Server.check_ins.check_in(Seen.of(latest?.round else 0), due, message)
+    @picked = none
     toasts.show("You've checked in, and every note is sealed.", kind: :success)
   }
 
@@ -50,7 +53,7 @@ pub view CheckInForm(latest: CheckIn?) {
     <h2>"When will you next check in?"</h2>
     <div class="choices" role="group" aria-label="Time until your next deadline">
       for offered in Choice.all {
-        <button type="button" aria-pressed={offered == @choice} on.click={@choice = offered}>
+        <button type="button" aria-pressed={offered == @choice} on.click={@picked = offered}>
           {offered.label}
         </button>
       }
