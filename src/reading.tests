@@ -102,6 +102,23 @@ test "an old link shows nothing in a later silence until that reading is recorde
   })
 }
 
+test "Back doesn't show a note that her check-in has closed" with scenarios, test_tabs {
+  play(() => {
+    Newsroom { mara, ed, .. } = newsroom()
+    _ = write_note(mara, "Route", 0, 1, ["Ed"])
+    move_clock(1h)
+    confirm_silence(ed)
+    tab = open_her_page(ed)
+    tab.click("Read Route")
+    tab.click("Back to Mara")
+    check_in_for(mara, 24)
+    expect becomes_true(3s, () => tab.is_visible("On time"))
+    tab.set_network(:offline)
+    tab.back()
+    expect not tab.screen().contains("Secret")
+  })
+}
+
 test "a reader who is removed loses an open note" with scenarios {
   play(() => {
     Newsroom { mara, ed, flo, owner, .. } = newsroom()
