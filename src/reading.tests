@@ -1,3 +1,4 @@
+import calls { Seen }
 import test_tabs { css }
 import server/scenarios { TestClient, becomes_true, kill, move_clock, start, wait }
 import ./check_ins { check_in_for }
@@ -102,20 +103,37 @@ test "an old link shows nothing in a later silence until that reading is recorde
   })
 }
 
-test "Back doesn't show a note that her check-in has closed" with scenarios, test_tabs {
+type Sequel = no_change | check_in | withdrawal | deletion | removal
+
+test "Back shows a note again only once the server has said that it's still open"
+    with scenarios, test_tabs {
+  set_time_limit(120s)
   play(() => {
-    Newsroom { mara, ed, .. } = newsroom()
+    Newsroom { mara, ed, flo, .. } = newsroom()
     _ = write_note(mara, "Route", 0, 1, ["Ed"])
     move_clock(1h)
-    confirm_silence(ed)
+    confirm_silence(flo)
     tab = open_her_page(ed)
     tab.click("Read Route")
     tab.click("Back to Mara")
-    check_in_for(mara, 24)
-    expect becomes_true(3s, () => tab.is_visible("On time"))
+
+    sequel = each(Sequel.all)
+    match sequel {
+      :no_change => {}
+      :check_in => check_in_for(mara, 24)
+      :withdrawal => withdraw_confirmation(flo)
+      :deletion => mara.send(Server.notes.delete(Seen.of(mara.send(Server.notes.list())[0])))
+      :removal => mara.send(Server.editors.remove("ed@example.com"))
+    }
+
+    wait(3s)
     tab.set_network(:offline)
     tab.back()
+    wait(20s)
     expect not tab.screen().contains("Secret")
+    tab.set_network(:ok)
+    wait(20s)
+    expect tab.is_visible("Secret: Route") == (sequel == :no_change)
   })
 }
 
