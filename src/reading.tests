@@ -137,15 +137,18 @@ test "Back shows a note again only once the server has said that it's still open
   })
 }
 
-test "a reader who is removed loses an open note" with scenarios {
+test "a reader who is removed loses an open note" with scenarios, test_tabs {
   play(() => {
     Newsroom { mara, ed, flo, owner, .. } = newsroom()
     id = write_note(mara, "Route", 0, 1, ["Ed"])
     move_clock(1h)
     confirm_silence(flo)
     expect text_for(ed, id) is not none
+    tab = ed.open_tab("/desk/{owner}/notes/{id}")
+    expect tab.is_visible("Secret: Route")
     mara.send(Server.editors.remove("ed@example.com"))
     expect ed.send(Server.reading.envelope(owner, id)) fails e and e.kind is :not_found
+    expect becomes_true(3s, () => not tab.screen().contains("Secret"))
   })
 }
 
