@@ -108,3 +108,18 @@ test "she can't invite herself, anyone twice, or more than the limits" with scen
     send_invitation(mara, "e1")
   })
 }
+
+test "two of her editors can't have names that differ only in case, spacing or encoding"
+    with scenarios {
+  play(() => {
+    mara = joined("Mara")
+    mara.send(Server.editors.invite("Zoë Ade", Email.read("zoe@example.com") else never))
+    other = Email.read("other@example.com") else never
+    for twin in ["Zoë Ade ", " Zoë Ade", "Zoë  Ade", "Zoë\u{a0}Ade", "ZOË ADE", "Zoe\u{308} Ade"] {
+      expect mara.send(Server.editors.invite(twin, other)) fails e
+        and e.message.contains("already have an editor called")
+    }
+
+    mara.send(Server.editors.invite("Zoe Ade", other))
+  })
+}
