@@ -33,7 +33,7 @@ Anyone can be a correspondent, and an editor for others. Nobody is in charge: an
 - A note needs at least one reader and one confirmation. Any of her editors can confirm, whether or not the note names them.
 - While she's overdue she can't add or edit a note, since it might open at once. She can still delete one, or remove an editor.
 - If a confirmation is withdrawn, or its editor leaves, a note that needed it closes again.
-- She can have 12 editors and 50 notes, and send 30 invitations a day. No two of her editors can have the same name.
+- She can have 12 editors and 50 notes, and send 30 invitations a day. No two of her editors can have the same name, ignoring case and spacing.
 - She can name a reader who hasn't accepted yet. She's warned about any note that couldn't open with the editors who have.
 - Removing an editor takes them off every note. One who declines or steps down stays named, and is a reader again if she invites them back and they accept.
 - The history has the first time that each reader read each note in a silence.

@@ -1,6 +1,7 @@
 // A correspondent's watch is her latest check-in, and the editors who are waiting for her next.
 // These functions are told the time and who is acting, and touch nothing else.
 import calls
+import unicode
 import ../share/terms { Terms }
 
 // A form shows the message that follows each `where`. A name goes in an email's subject, so it
@@ -108,7 +109,7 @@ pub fn Watch.invite(edit self, address: Str, name: UserName, now: Moment) {
   }
 
   // She picks readers by name, and her history goes by name too.
-  if @editors.any((other, editor) => other != address and editor.name == name) {
+  if @editors.any((other, editor) => other != address and name_key(editor.name) == name_key(name)) {
     fail calls.invalid("You already have an editor called {name}. Add a surname or an initial.")
   }
 
@@ -122,6 +123,9 @@ pub fn Watch.invite(edit self, address: Str, name: UserName, now: Moment) {
   @recent_invitations.push(now)
   @editors[address] = Editor { name, standing: :invited }
 }
+
+// A page shows any run of spaces as one.
+fn name_key(name: Str) -> Text { unicode.name_key(unicode.words(name).join(" ")) }
 
 pub fn Watch.remove_editor(edit self, address: Str) {
   _ = @editors.swap_remove(address)
