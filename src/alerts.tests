@@ -84,6 +84,20 @@ test "email that the relay held up is only sent if it's still true, and they're 
   })
 }
 
+test "her editors hear that she's still missing after a mail outage of three days" with scenarios {
+  set_time_limit(120s)
+  play(() => {
+    _ = newsroom()
+    wait(1m)
+    set_peer("smtp", :down)
+    wait(72h, jumps: 2_000)  // so that no retry is skipped
+    since = checkpoint()
+    set_peer("smtp", :ok)
+    wait(30m)
+    expect mail_to("ed", since) == [overdue]
+  })
+}
+
 test "a reader hears once of a note that closed during a mail outage, and opened again"
     with scenarios {
   play(() => {
