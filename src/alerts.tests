@@ -84,17 +84,29 @@ test "email that the relay held up is only sent if it's still true, and they're 
   })
 }
 
-test "her editors hear that she's still missing after a mail outage of three days" with scenarios {
-  set_time_limit(120s)
+test "every alert that's still true is sent, however long the relay was down or refusing it"
+    with scenarios {
+  set_time_limit(5m)
   play(() => {
-    _ = newsroom()
+    Newsroom { mara, ed, .. } = newsroom()
+    _ = write_note(mara, "Route", 0, 1, ["Ed"])
     wait(1m)
-    set_peer("smtp", :down)
-    wait(72h, jumps: 2_000)  // so that no retry is skipped
+    set_peer("smtp", each(:down, :status(550)))
+    wait(1h)
+    confirm_silence(ed)
+    is_back = each(false, true)
+    if is_back { check_in_for(mara, 168) }
+    wait(96h, jumps: 2_000)  // so that no retry is skipped
+
     since = checkpoint()
     set_peer("smtp", :ok)
     wait(30m)
-    expect mail_to("ed", since) == [overdue]
+    if is_back {
+      expect mail_to("ed", since) == [returned] and mail_to("mara", since).is_empty()
+    } else {
+      expect mail_to("ed", since).sorted() == [opened, overdue]
+      expect mail_to("mara", since) == ["You've missed your check-in."]
+    }
   })
 }
 
