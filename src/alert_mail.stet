@@ -24,6 +24,8 @@ Alerts is jobs.Queue {
   Value = Alert
 }
 
+const max_invitation_tries = 300  // That takes about two days.
+
 pub fn queue(db: State, edit tx: Tx, owner: Str, to: Str, topic: Topic) {
   Alerts {}.add(edit tx, owner, Alert { owner, round: db.watch_of(owner).round(), to, topic })
 }
@@ -32,8 +34,8 @@ pub fn queue(db: State, edit tx: Tx, owner: Str, to: Str, topic: Topic) {
 pub fn send_queued() {
   (mailer, site_url) = (mail_settings.mailer(), mail_settings.site_url()) catch _ { return }
 
-  // A full mailbox can look like a bad address, so even a refused email is tried for a day or two.
-  options = jobs.Options { give_up: :after_tries(300) }
+  // A full mailbox can look like a bad address, so even a refused email is tried while it's true.
+  options = jobs.Options { give_up: :not_ever }
   Alerts {}.run_calls(database, :one_peer, job => send(mailer, site_url, job), options: options)
 }
 
@@ -42,6 +44,9 @@ fn send(mailer: Mailer, site_url: Href, job: jobs.Job<Alert>) {
 
   alert = job.value
   if not is_still_true(alert, database.state().watch_of(alert.owner), Clock.now()) { return }
+
+  // Only an invitation goes to an address that nobody has confirmed, which may be mistyped.
+  if alert.topic == :invited and job.earlier_tries >= max_invitation_tries { return }
 
   (subject, text) = words(alert.topic, database.state().person(alert.owner).name)
   address =

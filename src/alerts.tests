@@ -110,6 +110,21 @@ test "every alert that's still true is sent, however long the relay was down or 
   })
 }
 
+test "an invitation that's refused is tried for about two days" with scenarios {
+  set_time_limit(120s)
+  play(() => {
+    mara = joined_as("Mara", "mara")
+    set_peer("smtp", :status(550))
+    send_invitation(mara, "Hal")
+    outage = each(24h, 72h)
+    wait(outage, jumps: 2_000)
+    since = checkpoint()
+    set_peer("smtp", :ok)
+    wait(30m)
+    expect mail_to("hal", since).is_empty() == (outage == 72h)
+  })
+}
+
 test "a reader hears once of a note that closed during a mail outage, and opened again"
     with scenarios {
   play(() => {
