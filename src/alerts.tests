@@ -1,6 +1,7 @@
 import server/scenarios { Checkpoint, checkpoint, kill, move_clock, set_peer, start, wait }
-import ./account { joined_as }
+import ./account { joined, joined_as }
 import ./check_ins { check_in_for }
+import ./desk
 import ./editors { send_invitation }
 import ./main { play }
 import ./notes { write_note }
@@ -113,7 +114,7 @@ test "every alert that's still true is sent, however long the relay was down or 
 test "an invitation that's refused is tried for about two days" with scenarios {
   set_time_limit(120s)
   play(() => {
-    mara = joined_as("Mara", "mara")
+    mara = joined("Mara")
     set_peer("smtp", :status(550))
     send_invitation(mara, "Hal")
     outage = each(24h, 72h)
@@ -141,6 +142,27 @@ test "a reader hears once of a note that closed during a mail outage, and opened
     confirm_silence(ed)
     wait(1m)
     expect mail_to("flo", since) == [opened]
+  })
+}
+
+test "a reader who accepts during a silence is emailed when a note first opens to them"
+    with scenarios {
+  play(() => {
+    Newsroom { mara, ed, owner, .. } = newsroom()
+    hal = joined("Hal")
+    send_invitation(mara, "Hal")
+    _ = write_note(mara, "Route", 0, 1, ["Hal"])
+    wait(61m)
+    confirm_silence(ed)
+    withdraw_confirmation(ed)
+
+    since = checkpoint()
+    hal.send(Server.desk.answer(owner, true))
+    wait(1h)
+    expect mail_to("hal", since).is_empty()
+    confirm_silence(ed)
+    wait(1m)
+    expect mail_to("hal", since) == [opened]
   })
 }
 
