@@ -1,0 +1,148 @@
+// Plays generated stories against the server, and against a model that's written from the brief.
+import calls { Seen }
+import server/scenarios { TestClient, checkpoint, move_clock, wait }
+import ./account { joined }
+import ./check_ins { check_in_for }
+import ./desk
+import ./editors { new_editor, send_invitation }
+import ./history
+import ./main { play }
+import ./notes { write_note }
+import ./reading
+import ./silence { first_on_desk }
+
+type Who = ed | flo | hal
+
+type Step =
+  | confirm(Who)
+  | withdraw(Who)
+  | accept(Who)
+  | step_down(Who)
+  | remove(Who)
+  | check_in
+  | pass_an_hour
+
+table Paper | delay_hours: Int | quorum: Int | readers: List<Who> {
+  route     | 0                | 1           | [:ed, :hal]
+  fixer     | 1                | 1           | [:flo, :hal]
+  sources   | 0                | 2           | [:flo]
+}
+
+// She always sets her deadline an hour ahead. `read` is for this silence.
+data Model {
+  round: Int = 1,
+  hours_overdue: Int = 0,
+  invited: Set<Who> = Set.of([Who.hal]),
+  accepted: Set<Who> = Set.of([Who.ed, Who.flo]),
+  ever_removed: Set<Who> = Set(),
+  confirmed: Set<Who> = Set(),
+  read: Set<(Paper, Who)> = Set(),
+}
+
+fn Model.apply(edit self, step: Step) {
+  match step {
+    :confirm(who) => if @accepted.has(who) and @hours_overdue >= 0 { _ = @confirmed.add(who) }
+    :withdraw(who) => _ = @confirmed.swap_remove(who)
+    :accept(who) => {
+      _ = @invited.swap_remove(who)
+      _ = @accepted.add(who)
+    }
+    :step_down(who) | :remove(who) => {
+      _ = @invited.swap_remove(who)
+      _ = @accepted.swap_remove(who)
+      _ = @confirmed.swap_remove(who)
+      if step is :remove(_) { _ = @ever_removed.add(who) }
+    }
+    :check_in => {
+      @round += 1
+      @hours_overdue = -1
+      @confirmed = Set()
+      @read = Set()
+    }
+    :pass_an_hour => @hours_overdue += 1
+  }
+}
+
+fn Model.may_read(self, paper: Paper, who: Who) -> Bool {
+  @hours_overdue >= paper.delay_hours
+    and @confirmed.size >= paper.quorum
+    and paper.readers.has(who)
+    and @accepted.has(who)
+    and not @ever_removed.has(who)
+}
+
+data Cast { mara: TestClient, owner: Text, editors: List<TestClient>, note_ids: List<Text> }
+
+// She has just missed her deadline, and Hal hasn't answered her invitation.
+fn Cast.new() -> Cast {
+  mara = joined("Mara")
+  everyone: List<TestClient> = [new_editor(mara, "ed"), new_editor(mara, "flo"), joined("hal")]
+  send_invitation(mara, "hal")
+  note_ids = Paper.all.map(it => {
+    write_note(mara, it.name, it.delay_hours, it.quorum, it.readers.map(who => who.name))
+  })
+
+  check_in_for(mara, 1)
+  move_clock(1h)
+  Cast { mara, owner: first_on_desk(everyone[0]), editors: everyone, note_ids }
+}
+
+// An editor's call may be refused, which shows in what can be read afterward.
+fn Cast.perform(self, step: Step, before: Model) {
+  (owner, round) = (@owner, Seen.of(before.round))
+  match step {
+    :confirm(who) => _ = @editors[Int(who)].post_call(Server.silence.confirm(owner, round, ""))
+    :withdraw(who) => _ = @editors[Int(who)].post_call(Server.silence.withdraw(owner, round))
+    :accept(who) => {
+      is_asked = before.invited.has(who) or before.accepted.has(who)
+      if not is_asked { send_invitation(@mara, who.name) }
+      @editors[Int(who)].send(Server.desk.answer(owner, true))
+    }
+    :step_down(who) => _ = @editors[Int(who)].post_call(Server.desk.answer(owner, false))
+    :remove(who) => @mara.send(Server.editors.remove("{who.name}@example.com"))
+    :check_in => check_in_for(@mara, 1)
+    :pass_an_hour => move_clock(1h)
+  }
+}
+
+fn Cast.can_read(self, paper: Paper, who: Who) -> Bool {
+  (editor, id) = (@editors[Int(who)], @note_ids[Int(paper)])
+  _ = editor.post_call(Server.reading.record(@owner, id))
+  editor.post_call(Server.reading.envelope(@owner, id)).contains("Secret: {paper.name}")
+}
+
+// A longer one could use up her invitations for the day.
+type Story = List<Step> where it.size <= 25
+
+test "readers get a note just while it's open, are emailed once, and are in her report" (
+  story: Story,
+) with scenarios {
+  set_time_limit(5m)
+  play(() => {
+    cast = Cast()
+    var model = Model {}
+    for step in story {
+      since = checkpoint()
+      cast.perform(step, model)
+      model.apply(step)
+      wait(5s)
+
+      for who in Who.all {
+        var has_news = false
+        for paper in Paper.all {
+          expect cast.can_read(paper, who) == model.may_read(paper, who)
+          if model.may_read(paper, who) and model.read.add((paper, who)) { has_news = true }
+        }
+
+        emails = since.outgoing_calls("MAIL {who.name}@example.com")
+        expect emails.count(it => it.body.contains("has opened to you")) == Int(has_news)
+      }
+
+      listed = cast.mara.send(Server.history.report(model.round))?.readings else []
+      expect listed.size == model.read.size
+      for (paper, who) in model.read {
+        expect listed.any(it => it.title == paper.name and it.reader == who.name)
+      }
+    }
+  })
+}
