@@ -22,7 +22,7 @@ fn first_alarm(latest: CheckIn) -> Moment {
   if latest.deadline - latest.at > 2h { latest.deadline - 1h } else { latest.deadline }
 }
 
-// This runs when her alarm is due, and after each confirmation.
+// This runs when her alarm is due, and when an editor confirms or accepts during a silence.
 pub fn catch_up(edit db: State, edit tx: Tx, owner: Str) {
   hers = db.watch_of(owner)
   deadline = hers.latest?.deadline else panic("only a check-in sets an alarm")
@@ -51,16 +51,21 @@ fn raise(db: State, edit tx: Tx, owner: Str) {
 
 // A reader gets one email, however many notes have just opened to them.
 fn announce_openings(edit db: State, edit tx: Tx, owner: Str, edit alarm: Alarm) {
+  accepted = db.watch_of(owner).accepted()
   var readers = Set<Text>()
   for (id, note) in db.notes_of(owner) {
-    if alarm.announced.has(id) { continue }
     title = access.open_title(db, owner, note, tx.now) else continue
-    alarm.announced.push(id)
-    history.add(edit db, edit tx, owner, :opened(title))
-    for address in note.terms.readers { _ = readers.add(address) }
+    if not alarm.announced.has(id) {
+      alarm.announced.push(id)
+      history.add(edit db, edit tx, owner, :opened(title))
+    }
+
+    for address in note.terms.readers {
+      if not accepted.has(address) or alarm.told.has((id, address)) { continue }
+      alarm.told.push((id, address))
+      _ = readers.add(address)
+    }
   }
 
-  for address in db.watch_of(owner).accepted() {
-    if readers.has(address) { alert_mail.queue(db, edit tx, owner, address, :opened) }
-  }
+  for address in readers { alert_mail.queue(db, edit tx, owner, address, :opened) }
 }

@@ -1,6 +1,7 @@
 // An editor's desk has the correspondents whom they watch over, and their invitations.
 import server/backend { Now, Tx, User }
 import ./access { Seat }
+import ./alerts
 import ./brief
 import ./history
 import ./state { State }
@@ -83,4 +84,5 @@ export mutation answer(user: User, edit db: State, edit tx: Tx, owner: Text, acc
   if not accepts { history.add_departure(edit db, edit tx, owner, address) }
   hers.answer(address, accepts)
   db.watches.put(owner, hers)
+  if accepts and hers.is_overdue(tx.now) { alerts.catch_up(edit db, edit tx, owner) }
 }

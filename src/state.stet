@@ -39,8 +39,13 @@ pub type Happening =
 
 pub data Event { at: Moment, what: Happening }
 
-// What people have been told in this round, and when to look again. `announced` has notes' ids.
-pub data Alarm { due: Moment? = none, is_raised: Bool = false, announced: List<Text> = [] }
+// What people have been told in this round, and when to look again.
+pub data Alarm {
+  due: Moment? = none,
+  is_raised: Bool = false,
+  announced: List<Text> = [],  // the ids of the notes whose opening is in her history
+  told: List<(Text, Text)> = [],  // a note's id, and the address of a reader who was emailed
+}
 
 pub data AlarmIndexes { due: store.Due }
 
