@@ -150,3 +150,21 @@ test "an editor can't bury a reading by filling her timeline" with scenarios {
     expect report.events.size == 500 and report.readings.map(it => it.reader) == ["Ed"]
   })
 }
+
+test "an editor can't hide the rest of a silence by confirming and withdrawing" with scenarios {
+  set_time_limit(120s)
+  play(() => {
+    Newsroom { mara, ed, flo, gus, owner } = newsroom()
+    _ = write_note(mara, "Sources", 0, 2, ["Ed"])
+    move_clock(1h)
+    for _ in 0..250 {
+      _ = ed.post_call(Server.silence.confirm(owner, Seen.of(1), ""))
+      _ = ed.post_call(Server.silence.withdraw(owner, Seen.of(1)))
+    }
+
+    for editor in [flo, gus] { confirm_silence(editor) }
+    events = mara.send(Server.history.report(none))?.events else panic("she's overdue")
+    expect events[events.size - 3..].map(it => it.what)
+      == [:confirmed("Flo", ""), :confirmed("Gus", ""), :opened("Sources")]
+  })
+}
