@@ -2,13 +2,14 @@ import calls { Seen }
 import tasks
 import test_tabs { css }
 import server/scenarios { move_clock, wait }
+import ./account { joined }
 import ./check_ins { check_in_for }
 import ./main { play }
 import ./notes { write_note }
 import ./reading { text_for }
-import ./silence { Newsroom, confirm_silence, newsroom, withdraw_confirmation }
+import ./silence { Newsroom, confirm_silence, first_on_desk, newsroom, withdraw_confirmation }
 import ./desk
-import ./editors
+import ./editors { new_editor }
 
 test "afterward she sees who read what, even if the note and the reader are gone"
     with scenarios, test_tabs {
@@ -166,5 +167,30 @@ test "an editor can't hide the rest of a silence by confirming and withdrawing" 
     events = mara.send(Server.history.report(none))?.events else panic("she's overdue")
     expect events[events.size - 3..].map(it => it.what)
       == [:confirmed("Flo", ""), :confirmed("Gus", ""), :opened("Sources")]
+  })
+}
+
+test "her timeline has all that the most editors can do to the most notes" with scenarios {
+  set_time_limit(5m)
+  play(() => {
+    mara = joined("Mara")
+    everyone = List.filled_by(12, i => new_editor(mara, "e{i}"))
+    for i in 0..50 { _ = write_note(mara, "Note {i}", 0, 1, ["e0"]) }
+    check_in_for(mara, 1)
+    move_clock(1h)
+
+    owner = first_on_desk(everyone[0])
+    var happenings = 50  // Each note opens.
+    for editor in everyone {
+      for _ in 0..20 {
+        replies = [
+          editor.post_call(Server.silence.confirm(owner, Seen.of(1), "")),
+          editor.post_call(Server.silence.withdraw(owner, Seen.of(1))),
+        ]
+        happenings += replies.count(it => it.status() == 200)
+      }
+    }
+
+    expect mara.send(Server.history.report(none))?.events.size == happenings
   })
 }
