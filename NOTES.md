@@ -38,6 +38,7 @@ Anyone can be a correspondent, and an editor for others. Nobody is in charge: an
 - Removing an editor takes them off every note. One who declines or steps down stays named, and is a reader again if she invites them back and they accept.
 - The history has the first time that each reader read each note in a silence.
 - If the server's clock is set back to before a deadline that she missed, she's on time again and her notes close. The silence stays in her history if anyone had confirmed or read anything.
-- A silence's timeline shows its first 500 events. The list of who read what is never cut short.
+- An editor can confirm up to 15 times in one silence, and can always withdraw.
+- A silence's timeline shows its first 500 events, which is more than twelve editors can cause. The list of who read what is never cut short.
 - She's emailed an hour before a deadline that she set over two hours ahead, and again if she misses it. Her editors are emailed when she misses it, when a note first opens to them in that silence, and when she returns. An email that's no longer true by the time it can be sent is dropped. One about an opened note is still sent if only that note has closed since, because no second one would follow if it reopened.
 - An email that can't be sent is tried for as long as it's true, apart from an invitation, which is tried for about two days.

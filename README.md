@@ -24,7 +24,7 @@ These hold for the calls that she makes.
 - Her history lists all her silences. The report on each has every reading that's on record for it, and no others.
 
 These hold for the calls that an editor makes.
-- A confirmation is accepted exactly when she's overdue, and it comes from an up-to-date screen of an editor who hasn't confirmed. It's then saved, and the others stay as they were. They can withdraw it from such a screen, which removes only theirs.
+- A confirmation is accepted exactly when she's overdue, and it comes from an up-to-date screen of an editor who has none standing, and has made fewer than 15 in this silence. It's then saved, and the others stay as they were. They can withdraw it from such a screen, which removes only theirs.
 - They're sent a note's text exactly when its delay has passed, enough different editors have confirmed, it names them, and their reading is on record. It's that note's text. Asking to read such a note puts it on record, with its title, their name and the time.
 - Her page is sent to all of her editors, and to nobody else. It has her latest check-in, whether she's overdue, her editors with their confirmations, and each of her notes. A note comes with its title and readers exactly when it's open.
 - Their desk has just the correspondents whose editor they are, each with her latest check-in and her numbers of confirmations and open notes. Each invitation there is open, and names its real sender. Accepting one makes them her editor, and stepping down ends that.

@@ -37,6 +37,12 @@ pub spec fn has_confirmed(db: State, user_id: Str, owner: Str) -> Bool {
     and hers.confirmations.has(person.address)
 }
 
+// This is for the round that she's in, and counts those that they've withdrawn.
+pub spec fn times_confirmed(db: State, user_id: Str, owner: Str) -> Int {
+  person = db.people.row(user_id) else return 0
+  db.watches.row(owner)?.times_confirmed.get(person.address) else 0
+}
+
 // Both its delay has passed, and enough different editors have confirmed.
 pub spec fn is_open(db: State, owner: Str, note: Note, now: Moment) -> Bool {
   db.watches.row(owner) is some(hers)

@@ -35,6 +35,7 @@ export mutation check_in(
     round.value == (old db).watch_of(user.id).round()
       and db.watch_of(user.id).round() > round.value
       and db.watch_of(user.id).confirmations.size == 0
+      and db.watch_of(user.id).times_confirmed.size == 0
   }
 
   // From such a screen, she's only refused a deadline that has passed or is over a year away.

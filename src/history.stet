@@ -17,7 +17,7 @@ pub data ListedEvent { at: Moment, what: Happening }
 
 pub data Report { silence: ListedSilence, readings: List<ReadingRow>, events: List<ListedEvent> }
 
-// So that an editor can't make a report too long to load, by confirming and withdrawing endlessly.
+// This keeps a report short enough to load. Twelve editors and fifty notes can't reach it.
 const max_events_shown = 500
 
 export query silences(user: User, db: State, now: Now) -> List<ListedSilence> {

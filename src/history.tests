@@ -133,30 +133,11 @@ test "a reading that races her check-in is either refused or in her report" with
   })
 }
 
-test "an editor can't bury a reading by filling her timeline" with scenarios {
-  set_time_limit(120s)
-  play(() => {
-    Newsroom { mara, ed, owner, .. } = newsroom()
-    route = write_note(mara, "Route", 0, 1, ["Ed"])
-    move_clock(1h)
-    for _ in 0..250 {
-      ed.send(Server.silence.confirm(owner, Seen.of(1), ""))
-      ed.send(Server.silence.withdraw(owner, Seen.of(1)))
-      wait(1s)
-    }
-
-    confirm_silence(ed)
-    expect text_for(ed, route) is not none
-    report = mara.send(Server.history.report(none)) else panic("she's overdue")
-    expect report.events.size == 500 and report.readings.map(it => it.reader) == ["Ed"]
-  })
-}
-
 test "an editor can't hide the rest of a silence by confirming and withdrawing" with scenarios {
   set_time_limit(120s)
   play(() => {
     Newsroom { mara, ed, flo, gus, owner } = newsroom()
-    _ = write_note(mara, "Sources", 0, 2, ["Ed"])
+    sources = write_note(mara, "Sources", 0, 2, ["Ed"])
     move_clock(1h)
     for _ in 0..250 {
       _ = ed.post_call(Server.silence.confirm(owner, Seen.of(1), ""))
@@ -164,9 +145,16 @@ test "an editor can't hide the rest of a silence by confirming and withdrawing" 
     }
 
     for editor in [flo, gus] { confirm_silence(editor) }
-    events = mara.send(Server.history.report(none))?.events else panic("she's overdue")
-    expect events[events.size - 3..].map(it => it.what)
+    expect confirm_silence(ed) fails e and e.message.contains("15 times in one silence")
+    expect text_for(ed, sources) is not none
+    report = mara.send(Server.history.report(none)) else panic("she's overdue")
+    expect report.readings.map(it => it.reader) == ["Ed"]
+    expect report.events[30..].map(it => it.what)
       == [:confirmed("Flo", ""), :confirmed("Gus", ""), :opened("Sources")]
+
+    check_in_for(mara, 1)
+    move_clock(1h)
+    confirm_silence(ed)
   })
 }
 

@@ -182,12 +182,17 @@ export mutation confirm(
     (old db).watches.row(owner)?.latest is some(latest) and round.value == latest.round
   }
 
-  // Each of her editors can confirm once while she's overdue, and nobody else can.
+  // Each of her editors can confirm while she's overdue, and again after withdrawing. Nobody else
+  // can.
   claim succeeds
     == (brief.is_editor(old db, user.id, owner)
       and brief.is_current(old db, owner, round.value)
       and brief.is_overdue(old db, owner, tx.now)
-      and not brief.has_confirmed(old db, user.id, owner))
+      and not brief.has_confirmed(old db, user.id, owner)
+      and brief.times_confirmed(old db, user.id, owner) < 15)
+  claim if succeeds {
+    brief.times_confirmed(db, user.id, owner) == brief.times_confirmed(old db, user.id, owner) + 1
+  }
 
   // It's saved under their address, with what they tried, and beside everyone else's.
   claim if succeeds {
@@ -233,6 +238,8 @@ export mutation withdraw(user: User, edit db: State, edit tx: Tx, owner: Text, r
 // Her deadline, her editors and the other confirmations are all as they were.
 spec fn only_theirs_differs(before: Watch, after: Watch, address: Str) -> Bool {
   after.latest == before.latest and identical(after.editors, before.editors) and every other: Text {
-    other == address or after.confirmations.get(other) == before.confirmations.get(other)
+    other == address
+      or (after.confirmations.get(other) == before.confirmations.get(other)
+        and after.times_confirmed.get(other) == before.times_confirmed.get(other))
   }
 }

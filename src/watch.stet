@@ -31,11 +31,15 @@ pub data Watch {
   editors: Map<Text, Editor> = Map(),
   // By the editor's address too, so that nobody can count twice.
   confirmations: Map<Text, Confirmation> = Map(),
+  times_confirmed: Map<Text, Int> = Map(),  // in this round, counting those that were withdrawn
   recent_invitations: List<Moment> = [],
 }
 
 const max_editors = 12
 const max_invitations_a_day = 30
+
+// Each confirmation and withdrawal stays in her history, which one editor mustn't be able to flood.
+const max_times_confirmed = 15
 
 // This catches a mistyped year, which would leave her unwatched.
 const longest_wait = 24h * 365
@@ -75,6 +79,7 @@ pub fn Watch.check_in(edit self, seen_round: Int, now: Moment, deadline: Moment,
     @latest == CheckIn { round: @round(), at: now, deadline, message }
       and @round() == seen_round + 1
       and @confirmations.size == 0
+      and @times_confirmed.size == 0
   }
 
   // Every note is then closed, and time alone will never open it.
@@ -98,6 +103,7 @@ pub fn Watch.check_in(edit self, seen_round: Int, now: Moment, deadline: Moment,
 
   @latest = CheckIn { round: seen_round + 1, at: now, deadline, message }
   @confirmations = Map()
+  @times_confirmed = Map()
 }
 
 pub fn Watch.invite(edit self, address: Str, name: UserName, now: Moment) {
@@ -145,6 +151,7 @@ pub fn Watch.confirm(edit self, address: Str, seen_round: Int, now: Moment, trie
   claim succeeds
     == (old @standing_of(address) == :accepted
       and not (old @confirmations).has(address)
+      and ((old @times_confirmed).get(address) else 0) < 15
       and old @latest is some(latest)
       and latest.round == seen_round
       and now >= latest.deadline)
@@ -163,6 +170,12 @@ pub fn Watch.confirm(edit self, address: Str, seen_round: Int, now: Moment, trie
 
   if @confirmations.has(address) { fail calls.invalid("You've already confirmed.") }
 
+  times = @times_confirmed.get(address) else 0
+  if times >= max_times_confirmed {
+    fail calls.invalid("You can only confirm {max_times_confirmed} times in one silence.")
+  }
+
+  @times_confirmed[address] = times + 1
   @confirmations[address] = Confirmation { round: seen_round, at: now, tried }
 }
 
