@@ -43,7 +43,7 @@ pub data Event { at: Moment, what: Happening }
 pub data Alarm {
   due: Moment? = none,
   is_raised: Bool = false,
-  announced: List<Text> = [],  // the ids of the notes whose opening is in her history
+  announced: List<Text> = [],     // the ids of the notes whose opening is in her history
   told: List<(Text, Text)> = [],  // a note's id, and the address of a reader who was emailed
 }
 

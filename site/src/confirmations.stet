@@ -33,6 +33,7 @@ pub view Confirmations(owner: Text, situation: Situation) {
 }
 
 view ConfirmForm(owner: Text, name: Text, round: Int) {
+  // allow(unchecked-edit): this is the round in which the screen was opened, which never changes.
   <form class="card" on.submit={await Server.silence.confirm(owner, Seen.of(round), form)}>
     <p>
       "Try every way that you have of reaching {name} before you confirm, since it may open notes."
