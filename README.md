@@ -18,9 +18,10 @@ These hold for every mutation and job, including any that's added later.
 
 These hold for the calls that she makes.
 - A check-in is accepted exactly when it comes from an up-to-date screen, and its deadline is in the next 365 days. It saves her message and the deadline that she chose. A wait in hours counts from the start of the current minute.
-- After a check-in every note is closed, and time alone can't open one.
-- A new note is saved with the title, text, readers, delay and number of confirmations that she gave, and an edited one as its reply says. Neither is saved while she's overdue. Deleting a note removes just that one.
-- Removing an editor ends their confirmation, and takes them off every note.
+- After a check-in every note is closed, and time alone can't open one. She keeps her editors and her notes.
+- A new or edited note is saved with the title, text, readers, delay and number of confirmations that she gave, and her others don't change. Neither is saved while she's overdue. Deleting a note removes just that one.
+- Her list of notes has each one, with its true title and terms, and her list of editors leaves nobody out. Her preview is worked out from those.
+- Removing an editor ends their confirmation, and takes them off every note. Her other editors and their confirmations stay, and nothing else about a note changes. An invitation never costs her an editor.
 - Her history lists all her silences. The report on each has every reading that's on record for it, and no others.
 
 These hold for the calls that an editor makes.
@@ -41,7 +42,7 @@ The compiler also checks that just three functions, all in src/access.stet, can 
 ## What's only tested
 - Every screen, including the preview, and that the page says truly which check-in a screen dates from. The countdown and its "Missed check-in" go by the page's copy of the server's clock.
 - That nothing else gives away a sealed note's title, or any note's text, that strangers see nothing of hers, and that editors can't see who read what.
-- That a valid note, edit, deletion or invitation is accepted, that an edit saves what she typed, that an invitation reaches the desk, and the limits on all of those.
+- That a valid note, edit, deletion or invitation is accepted, that an invitation reaches the desk, and the limits on all of those.
 - The order of each list, that a report is about her latest silence unless she picks another, and a silence's timeline.
 - Who is emailed and when, including through crashes and a mail outage.
 - What lost replies, old tabs, races and restarts do.

@@ -52,6 +52,12 @@ export mutation check_in(
       and saved.at == tx.now
   }
 
+  // She keeps her editors and her notes.
+  claim if succeeds {
+    identical(db.watch_of(user.id).editors, (old db).watch_of(user.id).editors)
+      and identical(db.notes, (old db).notes)
+  }
+
   // If it ends a silence, her history keeps that. Otherwise nothing is added for that round.
   claim if succeeds and (old db).watches.row(user.id)?.latest is some(previous) {
     db.silences.row((user.id, previous.round))

@@ -5,13 +5,18 @@ import server/backend { Tx, User }
 import ./access
 import ./alert_mail
 import ./history
-import ./state { State }
+import ./state { Note, State }
 import ./validity
 import ./watch { Standing, UserName }
 
 pub data ListedEditor { key address: Text, name: UserName, standing: Standing }
 
 export query list(user: User, db: State) -> List<ListedEditor> {
+  // Nobody is her editor without being on her list.
+  claim succeeds and every address, editor in db.watch_of(user.id).editors {
+    result.has(ListedEditor { address, name: editor.name, standing: editor.standing })
+  }
+
   listed = access.own_watch(db, user).editors.map((address, editor) => {
     ListedEditor { address, name: editor.name, standing: editor.standing }
   })
@@ -21,6 +26,13 @@ export query list(user: User, db: State) -> List<ListedEditor> {
 
 // This goes the same way whether or not the address has an account, so it reveals no members.
 export mutation invite(user: User, edit db: State, edit tx: Tx, name: UserName, to: Email) {
+  // Those who have accepted stay her editors.
+  claim if succeeds {
+    every other, editor in (old db).watch_of(user.id).editors {
+      if editor.standing == :accepted { db.watch_of(user.id).editors.get(other) == editor }
+    }
+  }
+
   address = "{to.local_part}@{to.domain}".lower_ascii()
   if address == access.person(db, user).address {
     fail calls.invalid("You can't be your own editor.", field: "to")
@@ -44,6 +56,19 @@ export mutation remove(user: User, edit db: State, edit tx: Tx, address: Text) {
     if db.notes.row((user.id, id)) is some(note) { not note.terms.readers.has(address) }
   }
 
+  // Her other editors stay, and so do their confirmations.
+  claim every other: Text {
+    (before, after) = ((old db).watch_of(user.id), db.watch_of(user.id))
+    other == address
+      or (after.editors.get(other) == before.editors.get(other)
+        and after.confirmations.get(other) == before.confirmations.get(other))
+  }
+
+  // No note opens sooner, or to anyone new, and none is lost to its other readers.
+  claim every id: Text {
+    differs_only_by_reader((old db).notes.row((user.id, id)), db.notes.row((user.id, id)), address)
+  }
+
   var own = access.own_watch(db, user)
   history.add_departure(edit db, edit tx, user.id, address)
   own.remove_editor(address)
@@ -53,4 +78,14 @@ export mutation remove(user: User, edit db: State, edit tx: Tx, address: Text) {
 
     _ = db.notes.update((user.id, id), note => note.terms.readers.retain(it => it != address))
   }
+}
+
+spec fn differs_only_by_reader(before: Note?, after: Note?, address: Str) -> Bool {
+  was = before else return after is none
+  after is some(note)
+    and identical(note.contents, was.contents)
+    and (note.terms.delay_hours, note.terms.quorum) == (was.terms.delay_hours, was.terms.quorum)
+    and every other: Text {
+      other == address or note.terms.readers.has(other) == was.terms.readers.has(other)
+    }
 }

@@ -17,6 +17,23 @@ const max_notes = 50
 
 // They're in the order in which they would open.
 export query list(user: User, db: State) -> List<Summary> {
+  // Her preview and her warnings go by this, so it has every note, with the terms that it opens on.
+  claim if succeeds {
+    every id: Text {
+      if db.notes.row((user.id, id)) is not none {
+        any it in result { it.id == id }
+      }
+    }
+  }
+
+  claim if succeeds {
+    every it in result {
+      db.notes.row((user.id, it.id)) is some(note)
+        and it.terms == note.terms
+        and brief.contents(user.id, note)?.title == it.title
+    }
+  }
+
   access.own_notes(db, user).map(((id, note)) => summary_of(user, id, note))
 }
 
@@ -26,7 +43,9 @@ export query one(user: User, db: State, id: Text) -> OwnNote {
 
 export mutation add(user: User, edit db: State, edit tx: Tx, details: Details) -> Text {
   claim if succeeds {
-    is_saved(db, user.id, result, details) and not brief.is_overdue(db, user.id, tx.now)
+    is_saved(db, user.id, result, details)
+      and not brief.is_overdue(db, user.id, tx.now)
+      and db.notes.differs_only_at((old db).notes, (user.id, result))
   }
 
   if db.notes.count_under(user.id) >= max_notes {
@@ -46,7 +65,18 @@ export mutation update(
   change: Edit<Details>,
 ) -> Details {
   claim if succeeds {
-    is_saved(db, user.id, id, result) and not brief.is_overdue(db, user.id, tx.now)
+    is_saved(db, user.id, id, result)
+      and not brief.is_overdue(db, user.id, tx.now)
+      and db.notes.differs_only_at((old db).notes, (user.id, id))
+  }
+
+  // That's all that she typed.
+  claim if succeeds {
+    every seen: Details {
+      every typed: Details {
+        if identical(change, Edit.of(seen, typed)) { result == typed }
+      }
+    }
   }
 
   details = change.over(details_of(user, access.own_note(db, user, id)))
