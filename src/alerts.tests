@@ -67,6 +67,21 @@ test "a deadline that passes while the server is down is announced when it's bac
   })
 }
 
+test "a server with a bad mail setting says that it can't send alerts, and keeps them"
+    with scenarios {
+  play(() => {
+    _ = newsroom()
+    wait(1m)
+    since = checkpoint()
+    start(["MAIL_FROM=nobody"])
+    wait(2h)
+    expect since.was_logged("nobody is told of a missed check-in")
+    start(["MAIL_FROM=app@example.com"])
+    wait(1m)
+    expect mail_to("ed", since) == [overdue]
+  })
+}
+
 test "email that the relay held up is only sent if it's still true, and they're still her editor"
     with scenarios {
   play(() => {
