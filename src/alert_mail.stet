@@ -2,6 +2,7 @@
 // carry anything from a note.
 import error
 import json { Json }
+import logging
 import smtp
 import server/jobs
 import server/mail
@@ -30,9 +31,12 @@ pub fn queue(db: State, edit tx: Tx, owner: Str, to: Str, topic: Topic) {
   Alerts {}.add(edit tx, owner, Alert { owner, round: db.watch_of(owner).round(), to, topic })
 }
 
-// Sends the emails until the server stops. account_mail.stet logs what's wrong with the settings.
+// Sends the emails until the server stops.
 pub fn send_queued() {
-  (mailer, site_url) = (mail_settings.mailer(), mail_settings.site_url()) catch _ { return }
+  (mailer, site_url) = (mail_settings.mailer(), mail_settings.site_url()) catch e {
+    logging.warn("nobody is told of a missed check-in, since mail can't be sent: {e}")
+    return
+  }
 
   // A full mailbox can look like a bad address, so even a refused email is tried while it's true.
   options = jobs.Options { give_up: :not_ever }
