@@ -35,7 +35,7 @@ The compiler also checks that just three functions, all in src/access.stet, can 
 
 ## Where the proofs stop
 - They're about the server, and end at the value that a call returns. They trust Stet's store and its sign-in, and go by the server's clock.
-- They say nothing of a call that panics, which saves nothing.
+- They say nothing of a call that panics, or that the store has no room for. Neither saves anything.
 - They cover this release's changes. That her notes and history are in her name, and that each confirmation counts, is also checked on the older rows when a new release starts. What's said above about an open note's title and text, and about her report, relies on that.
 - An earlier release could lose a silence if the server's clock was set back during it. Such a silence isn't restored, so its readings wouldn't be listed.
 
@@ -46,11 +46,13 @@ The compiler also checks that just three functions, all in src/access.stet, can 
 - The order of each list, that a report is about her latest silence unless she picks another, and a silence's timeline.
 - Who is emailed and when, including through crashes and a mail outage.
 - What lost replies, old tabs, races and restarts do.
+- That a silence can play out and end while the server's memory is full. slow/full_server.sh tests that, and `stet test` doesn't run it.
 
 ## What it doesn't protect against
 - Notes aren't encrypted on the server, so whoever can read its disk or its backups can read them.
 - Whoever has her password, her mailbox or a device that she's signed in on can read her notes and check in as her.
 - A reader can copy an open note, and one whose device is offline keeps what's on their screen.
+- Anyone can join, so strangers can fill the server's memory. Check-ins, removals and editors' calls then draw on a small reserve, which can run out. With a full disk she can't check in at all, and an open note stays open.
 - Editors are told apart by their addresses, so someone whom she invites at two counts twice.
 
 ## Where things are

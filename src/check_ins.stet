@@ -73,6 +73,7 @@ export mutation check_in(
     :at(moment) => moment
   }
 
+  tx.allow_when_full()  // Otherwise strangers' notes could use up the room, and keep hers open.
   var own = access.own_watch(db, user)
   history.end_silence(edit db, user.id, tx.now)
   own.check_in(round.value, tx.now, deadline, message)

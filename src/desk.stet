@@ -79,6 +79,7 @@ export mutation answer(user: User, edit db: State, edit tx: Tx, owner: Text, acc
   claim succeeds == (brief.standing(old db, user.id, owner) is some(:invited) | some(:accepted))
   claim if succeeds { brief.is_editor(db, user.id, owner) == accepts }
 
+  tx.allow_when_full()
   var hers = access.watch_to_answer(db, user, owner)
   address = access.person(db, user).address
   if not accepts { history.add_departure(edit db, edit tx, owner, address) }

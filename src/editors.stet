@@ -69,6 +69,7 @@ export mutation remove(user: User, edit db: State, edit tx: Tx, address: Text) {
     differs_only_by_reader((old db).notes.row((user.id, id)), db.notes.row((user.id, id)), address)
   }
 
+  tx.allow_when_full()
   var own = access.own_watch(db, user)
   history.add_departure(edit db, edit tx, user.id, address)
   own.remove_editor(address)

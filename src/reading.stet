@@ -56,6 +56,7 @@ export mutation record(user: User, edit db: State, edit tx: Tx, owner: Text, id:
       and saved.at == tx.now
   }
 
+  tx.allow_when_full()
   seat = access.seat(db, user, owner)
   title = title_to_read(db, seat, id, tx.now)
     else fail calls.forbidden("That note isn't open to you now.")

@@ -205,6 +205,7 @@ export mutation confirm(
       and only_theirs_differs(before, after, editor.address)
   }
 
+  tx.allow_when_full()
   seat = access.seat(db, user, owner)
   var hers = seat.watch
   hers.confirm(seat.address, round.value, tx.now, tried)
@@ -228,6 +229,7 @@ export mutation withdraw(user: User, edit db: State, edit tx: Tx, owner: Text, r
       and only_theirs_differs(before, after, editor.address)
   }
 
+  tx.allow_when_full()
   seat = access.seat(db, user, owner)
   var hers = seat.watch
   hers.withdraw(seat.address, round.value)
