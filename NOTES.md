@@ -1,6 +1,11 @@
 # Notes
 
 ## Open questions
+- **Should anyone be able to join?** For now, yes, so a few accounts can fill the server. Nobody can then write a note, and if its reserve runs out too, she can't check in. The alternative is to admit only a newsroom's addresses, and the editors whom they invite.
+- **Should a false alarm be undone when a fast clock is put right?** For now it stands until she checks in. So if she then really misses that deadline, nobody is emailed again, and the earlier confirmations still count. The alternative is to clear both.
+- **Should she be emailed when an editor steps down?** For now, no, though it may leave a note unable to open. She's warned when she next looks at her check-in or her notes.
+- **Should a note leave the screen of a reader who is offline?** For now it stays, even after her check-in, since they may need it where there's no signal.
+- **Should her history give each reader's address?** For now it has only her name for them, so a removed editor and a later one of the same name look alike there.
 - **What is the "one" that doesn't count from an old screen?** The brief can mean a confirmation or a check-in, so both are refused. An editor has to reload a screen that they opened before her latest check-in. Her own only has to have caught up, so that nothing holds up a check-in.
 - **May an editor who isn't a note's reader see that it has opened?** For now, yes. They see its title and its readers, so that they know whom to ask, and never its text. The form tells her so.
 - **Can she stop the clock between assignments?** For now, no, since the brief has her set a deadline at every check-in. She can set one up to a year away.
@@ -34,11 +39,12 @@ Anyone can be a correspondent, and an editor for others. Nobody is in charge: an
 - While she's overdue she can't add or edit a note, since it might open at once. She can still delete one, or remove an editor.
 - If a confirmation is withdrawn, or its editor leaves, a note that needed it closes again.
 - She can have 12 editors and 50 notes, and send 30 invitations a day. No two of her editors can have the same name, ignoring case and spacing.
+- She can only invite an address that's written in ASCII.
 - She can name a reader who hasn't accepted yet. She's warned about any note that couldn't open with the editors who have.
 - Removing an editor takes them off every note. One who declines or steps down stays named, and is a reader again if she invites them back and they accept.
 - The history has the first time that each reader read each note in a silence.
 - If the server's clock is set back to before a deadline that she missed, she's on time again and her notes close. The silence stays in her history if anyone had confirmed or read anything.
 - An editor can confirm up to 15 times in one silence, and can always withdraw.
 - A silence's timeline shows its first 500 events, which is more than twelve editors can cause. The list of who read what is never cut short.
-- She's emailed an hour before a deadline that she set over two hours ahead, and again if she misses it. Her editors are emailed when she misses it, when a note first opens to them in that silence, and when she returns. An email that's no longer true by the time it can be sent is dropped. One about an opened note is still sent if only that note has closed since, because no second one would follow if it reopened.
+- She's emailed an hour before a deadline that she set over two hours ahead, and again if she misses it. Her editors are emailed when she misses it, when a note first opens to them in that silence, and when she returns. An email that's no longer true by the time it can be sent is dropped. One about an opened note is still sent if only that note has closed since, because no second one would follow if it reopened. Nor does setting the clock back drop one.
 - An email that can't be sent is tried for as long as it's true, apart from an invitation, which is tried for about two days.

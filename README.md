@@ -53,7 +53,7 @@ The compiler also checks that just three functions, all in src/access.stet, can 
 - Whoever has her password, her mailbox or a device that she's signed in on can read her notes and check in as her.
 - A reader can copy an open note, and one whose device is offline keeps what's on their screen.
 - Anyone can join, so strangers can fill the server's memory. Check-ins, removals and editors' calls then draw on a small reserve, which can run out. With a full disk she can't check in at all, and an open note stays open.
-- Editors are told apart by their addresses, so someone whom she invites at two counts twice.
+- Editors are told apart by their addresses, so someone whom she invites at two counts twice. Two of their names can still look alike, as with a Latin and a Cyrillic E.
 
 ## Where things are
 - src/ is the server. Start with state.stet, which has the data and the rules for every change, then watch.stet for check-ins and confirmations, access.stet for who sees what, and reading.stet.
