@@ -1,17 +1,10 @@
 # Notes
 
 ## Open questions
-- **Should anyone be able to join?** For now, yes, so a few accounts can fill the server. Nobody can then write a note, and if its reserve runs out too, she can't check in. The alternative is to admit only a newsroom's addresses, and the editors whom they invite.
 - **Should a false alarm be undone when a fast clock is put right?** For now it stands until she checks in. So if she then really misses that deadline, nobody is emailed again, and the earlier confirmations still count. The alternative is to clear both.
-- **Should she be emailed when an editor steps down?** For now, no, though it may leave a note unable to open. She's warned when she next looks at her check-in or her notes.
-- **Should a note leave the screen of a reader who is offline?** For now it stays, even after her check-in, since they may need it where there's no signal.
-- **Should her history give each reader's address?** For now it has only her name for them, so a removed editor and a later one of the same name look alike there.
-- **What is the "one" that doesn't count from an old screen?** The brief can mean a confirmation or a check-in, so both are refused. An editor has to reload a screen that they opened before her latest check-in. Her own only has to have caught up, so that nothing holds up a check-in.
-- **May an editor who isn't a note's reader see that it has opened?** For now, yes. They see its title and its readers, so that they know whom to ask, and never its text. The form tells her so.
-- **Can she stop the clock between assignments?** For now, no, since the brief has her set a deadline at every check-in. She can set one up to a year away.
 
 ## Rules that always hold
-Anyone can be a correspondent, and an editor for others. Nobody is in charge: an admin who could disable her account could force her into silence.
+Anyone who has joined can be an editor, and a correspondent too unless NEWSROOM leaves them out. Nobody is in charge: an admin who could disable her account could force her into silence.
 
 | Who | Sees | Does |
 |-|-|-|
@@ -31,20 +24,29 @@ Anyone can be a correspondent, and an editor for others. Nobody is in charge: an
 8. Only she chooses her editors, and nobody becomes one without accepting.
 9. Only she writes, changes or deletes her notes.
 10. No email has a note's title or text in it.
+11. NEWSROOM never stops her checking in, or her editors confirming, withdrawing and reading.
 
 ## Other rules
 - She's overdue from the instant of her deadline, by the server's clock. A note's delay counts from that deadline, and can be from nothing to 30 days.
+- She can't stop the clock. Every check-in sets a deadline, which can be up to a year away.
+- Both a confirmation and a check-in are refused from an old screen. An editor has to reload a screen that they opened before her latest check-in. Her own only has to have caught up, so that nothing holds up a check-in.
+- While a mail setting is missing or wrong, her check-in screen warns that nobody would be told of a missed check-in, and doesn't say that she's covered. She can still check in.
 - The check-in form offers the wait of her latest check-in, from whichever screen, until she picks another.
 - A note needs at least one reader and one confirmation. Any of her editors can confirm, whether or not the note names them.
 - While she's overdue she can't add or edit a note, since it might open at once. She can still delete one, or remove an editor.
+- All her editors see an open note's title and readers, so that they know whom to ask. The form tells her so.
+- A reader who is offline keeps what's on their screen, even after her check-in.
 - If a confirmation is withdrawn, or its editor leaves, a note that needed it closes again.
 - She can have 12 editors and 50 notes, and send 30 invitations a day. No two of her editors can have the same name, ignoring case and spacing.
-- She can only invite an address that's written in ASCII.
+- She can only invite an address that's written in ASCII, and NEWSROOM can only list those.
+- Once NEWSROOM is set, only a listed address or one with an unanswered invitation can join. Others are refused only after giving their mailed code, so nobody can find out who is invited.
+- Someone who isn't listed can't add notes or send invitations, and is told why. They can do everything else.
 - She can name a reader who hasn't accepted yet. She's warned about any note that couldn't open with the editors who have.
 - Removing an editor takes them off every note. One who declines or steps down stays named, and is a reader again if she invites them back and they accept.
-- The history has the first time that each reader read each note in a silence.
+- The history has the first time that each reader read each note in a silence, with their address beside her name for them. It counts readers by address.
 - If the server's clock is set back to before a deadline that she missed, she's on time again and her notes close. The silence stays in her history if anyone had confirmed or read anything.
 - An editor can confirm up to 15 times in one silence, and can always withdraw.
 - A silence's timeline shows its first 500 events, which is more than twelve editors can cause. The list of who read what is never cut short.
 - She's emailed an hour before a deadline that she set over two hours ahead, and again if she misses it. Her editors are emailed when she misses it, when a note first opens to them in that silence, and when she returns. An email that's no longer true by the time it can be sent is dropped. One about an opened note is still sent if only that note has closed since, because no second one would follow if it reopened. Nor does setting the clock back drop one.
+- She's emailed once when an editor who had accepted steps down. That email links to her editors, doesn't say who left, and is untrue once they've accepted again.
 - An email that can't be sent is tried for as long as it's true, apart from an invitation, which is tried for about two days.
