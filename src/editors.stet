@@ -76,6 +76,9 @@ export mutation remove(user: User, edit db: State, edit tx: Tx, address: Text) {
   db.watches.put(user.id, own)
   for (id, _) in access.own_notes(db, user) {
     invariant if validity.has_sound_watches(old db) { validity.has_sound_watches(db) }
+    invariant every key: (Text, Text) {
+      db.notes.row(key)?.contents == (old db).notes.row(key)?.contents
+    }
 
     _ = db.notes.update((user.id, id), note => note.terms.readers.retain(it => it != address))
   }

@@ -14,6 +14,7 @@ import server/saved_state
 import ./access
 import ./privacy  // so that its claims are proved
 import ./routes
+import ./site_settings
 import ./state { database }
 
 // Only these functions can look inside a private row, and each has a claim about whom it does for.
@@ -25,7 +26,8 @@ fn main() {
   port = settings.port("PORT") else 8080
   routes.config().validate(host)  // so that a bad setting stops it before it upgrades the data
   var page = built_page.load()
-  with saved_state.Store = database.open(state.store_options) {
+  with settings.Given = settings.give(site_settings.read()),
+      saved_state.Store = database.open(state.store_options) {
     // After a deploy, a returning visitor then downloads only what has changed in the scripts.
     earlier_pages.remember(edit page, database.upload_folder().path)
 

@@ -4,6 +4,8 @@ import ./account { joined }
 import ./check_ins { check_in_for }
 import ./editors { new_editor, send_invitation }
 import ./main { play }
+import ./reading { text_for }
+import ./silence { Newsroom, confirm_silence, newsroom }
 
 // The note's text is "Secret: " and then its title.
 pub fn details_for(title: Str, delay_hours: Int, quorum: Int, readers: [Str]) -> Details {
@@ -25,6 +27,12 @@ pub fn write_note(
   readers: [Str],
 ) -> Text {
   author.send(Server.notes.add(details_for(title, delay_hours, quorum, readers)))
+}
+
+pub fn rewrite(author: TestClient, id: Str, text: state.NoteText) {
+  before = author.send(Server.notes.one(id)).details
+  after = Details { ..before, contents: Contents { ..before.contents, text } }
+  _ = author.send(Server.notes.update(id, Edit.of(before, after)))
 }
 
 fn pick_reader(tab: BrowserTab, name: Str) {
@@ -206,5 +214,76 @@ test "the preview shows what would open and to whom, and saves nothing" with sce
     for name in ["Ed", "Flo"] { tab.click(role(:checkbox, name)) }
     expect tab.texts(could_read) == ["Nothing", "Nothing", "Nothing, unless they accept"]
     expect tab.is_disabled(role(:checkbox, "Hal")) and scenarios.stored_rows() == saved
+  })
+}
+
+test "an edit leaves no copy of a note behind to take up room" with scenarios {
+  play(() => {
+    mara = joined("Mara")
+    send_invitation(mara, "Ed")
+    id = write_note(mara, "Route", 0, 1, ["Ed"])
+    rewrite(mara, id, "By air")
+    expect scenarios.stored_rows().filter(it => it.value.contains("By air")).map(it => it.table)
+      == ["notes"]
+  })
+}
+
+test "an edit whose reply is lost is saved, and she's told so" with scenarios, test_tabs {
+  play(() => {
+    mara = joined("Mara")
+    send_invitation(mara, "Ed")
+    id = write_note(mara, "Route", 0, 1, ["Ed"])
+    tab = mara.open_tab("/notes/{id}")
+    tab.type("Text", "By air")
+    tab.set_network(:lost_reply(1))
+    tab.click("Save and seal")
+    wait(10s)
+    expect tab.screen().contains("That was saved")
+    expect mara.send(Server.notes.one(id)).details.contents.text == "By air"
+  })
+}
+
+// A scene counts as having 128 MB. An eighth of that holds 381 of the longest notes, and one more.
+test "once notes have used their room, only new and longer ones are refused"
+    with scenarios, test_tabs {
+  set_time_limit(5m)
+  play(() => {
+    Newsroom { mara, ed, flo, .. } = newsroom()
+    id = write_note(mara, "Route", 0, 1, ["Ed"])
+    var longest = details_for("Route", 0, 1, ["Ed"])
+    longest.contents.text = "𐍈".repeat(10_000)
+    var saved = 0
+    for number in 0..8 {
+      stranger = joined("s{number}")
+      send_invitation(stranger, "Ed")
+      for _ in 0..50 {
+        saved += Int(stranger.post_call(Server.notes.add(longest)).status() == 200)
+      }
+    }
+
+    // That leaves 7,293 bytes, and a note counts for 4,000 more than its title and text.
+    expect saved == 381
+    filler = write_note(mara, "Fixer", 0, 1, ["Ed"])
+    rewrite(mara, filler, "a".repeat(3_288))
+    for longer in ["Secret: Routes", "Secret: Röute"] {
+      expect rewrite(mara, id, longer) fails e and e.message.contains("no room for new or longer")
+    }
+
+    tab = mara.open_tab("/notes/new")
+    tab.type("Title", "Driver")
+    tab.type("Text", "A")
+    pick_reader(tab, "Ed")
+    tab.click("Save and seal")
+    expect tab.screen().contains("This site has no room for new or longer notes")
+
+    before = mara.send(Server.notes.one(id)).details
+    _ = mara.send(Server.notes.update(id, Edit.of(before, details_for("Track", 0, 1, [
+      "Ed", "Flo",
+    ]))))
+    mara.send(Server.notes.delete(Seen.of(mara.send(Server.notes.list())[1])))
+    _ = write_note(mara, "Driver", 0, 1, ["Ed"])
+    move_clock(1h)
+    confirm_silence(ed)
+    expect text_for(flo, id) == "Secret: Track"
   })
 }

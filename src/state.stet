@@ -1,11 +1,13 @@
 // What the server saves, and the rules that it follows. Rows are held in memory, and each change is
 // synced to a log on disk before the reply is sent.
+import settings { Given }
 import server/members
 import server/private_rows { Private }
 import server/saved_state
 import server/store
 import ../share/terms { Terms }
 import ./brief
+import ./site_settings { Settings }
 import ./validity { is_valid }
 import ./watch { CheckIn, UserName, Watch }
 import ./watch_rules
@@ -23,6 +25,18 @@ pub data Contents { title: Title, text: NoteText }
 
 // Only access.stet can look inside a `Private`, as the claim in main.stet says.
 pub data Note { terms: Terms, contents: Private<Contents>, edited_at: Moment }
+
+// The room that a note takes, in bytes. The extra covers the longest list of readers, so that
+// changing its terms never makes it larger.
+pub fn Contents.size(self) -> Size { @title.size + @text.size + 4_000 }
+
+pub data NoteIndexes { size: store.Index<Text> }
+
+pub NoteIndexes is store.Indexes<(Text, Text), Note> {
+  fn add_keys(edit self, _key: (Text, Text), note: Note) {
+    @size.add_amount("all", note.contents.read_for_index(@size).size())
+  }
+}
 
 // This keeps the title and the name, so that it still makes sense once the note or the editor is
 // gone.
@@ -69,7 +83,8 @@ pub type State {
   pub people: store.Table<Text, Person> = store.Table(),  // by user id
   // By the id of the correspondent, who is called a row's owner.
   pub watches: store.Table<Text, Watch, store.InMemory, WatchIndexes> = store.Table(),
-  pub notes: store.Table<(Text, Text), Note> = store.Table(),  // by owner and id
+  // by owner and id
+  pub notes: store.Table<(Text, Text), Note, store.InMemory, NoteIndexes> = store.Table(),
   // By owner, round, note id and the reader's address.
   pub readings: store.Table<(Text, Int, Text, Text), Private<Reading>> = store.Table(),
   pub silences: store.Table<(Text, Int), Silence> = store.Table(),  // by owner and round
@@ -100,6 +115,8 @@ pub fn State.notes_of(self, owner: Str) -> List<(Text, Note)> {
   found = @notes.all().under(owner).to_list().map(((key, note)) => (key.1, note))
   found.sorted_by(((_, note)) => (note.terms.delay_hours, note.terms.quorum))
 }
+
+pub fn State.size_of_notes(self) -> Int { @notes.sum_by(it => it.size, "all") }
 
 // Gives the check-in whose deadline began the silence that she's in, or none if she isn't in one.
 // Setting the server's clock back can make her on time again, but mustn't hide what has happened.
@@ -171,6 +188,15 @@ pub State is saved_state.Stored {
       and notes.all_new_values(before.notes, it => it.contents.owner, owner => owner == tx.user_id)
     kept_notes = tx.keeps_rule("only she writes, changes or deletes her notes", notes_are_hers)
     proved require kept_notes
+
+    // She may change a note's terms, or shorten it, however full the server is.
+    notes_fit = notes.all_changes(before.notes, (_, was, now) => {
+      room = max(before.size_of_notes(), Given<Settings>.get().room_for_notes)
+      now is none or now?.contents == was?.contents or after.size_of_notes() <= room
+    })
+
+    kept_room = tx.keeps_rule("notes never grow past the room that's set aside for them", notes_fit)
+    proved require kept_room
 
     readings_are_due = readings.all_changes(before.readings, (key, _, _) => {
       (owner, round, id, address) = key

@@ -2,6 +2,8 @@
 // would notice if a rule were weakened or removed.
 import ./watch { CheckIn, Confirmation, Editor, Standing }
 
+with Given = settings.give(Settings { room_for_notes: 1 << 20 })
+
 fn hour(number: Int) -> Moment { Moment.epoch() + 1h * number }
 
 // Mara checked in at hour 0, and is due at hour 10. Ed and Flo are her editors, Gus is invited, and
@@ -220,4 +222,19 @@ test "a release doesn't start on a confirmation that shouldn't count" {
   })
 
   expect may_start == (id == "ed" and round == 1)
+}
+
+test "notes never grow past the room that's set aside for them" {
+  room = sample_state().size_of_notes() + 1
+  with Given = settings.give(Settings { room_for_notes: room }) {
+    expect is_allowed("mara", db => db.notes.put(("mara", "route"), sample_note("By roads")))
+    expect not is_allowed("mara", db => db.notes.put(("mara", "route"), sample_note("By röads")))
+    expect not is_allowed("mara", db => db.notes.put(("mara", "another"), sample_note("A")))
+  }
+
+  // They may already be past it, as after a restart with less memory.
+  with Given = settings.give(Settings { room_for_notes: 0 }) {
+    expect is_allowed("mara", db => db.notes.put(("mara", "route"), sample_note("By rail")))
+    expect not is_allowed("mara", db => db.notes.put(("mara", "route"), sample_note("By roads")))
+  }
 }
