@@ -24,7 +24,7 @@ Anyone who has joined can be an editor, and a correspondent too unless NEWSROOM 
 8. Only she chooses her editors, and nobody becomes one without accepting.
 9. Only she writes, changes or deletes her notes.
 10. No email has a note's title or text in it.
-11. NEWSROOM never stops her checking in, or her editors confirming, withdrawing and reading.
+11. With 128 MB or more, neither other people's notes nor NEWSROOM ever stops her checking in, or her editors confirming, withdrawing and reading.
 
 ## Other rules
 - She's overdue from the instant of her deadline, by the server's clock. A note's delay counts from that deadline, and can be from nothing to 30 days.
@@ -32,6 +32,7 @@ Anyone who has joined can be an editor, and a correspondent too unless NEWSROOM 
 - Both a confirmation and a check-in are refused from an old screen. An editor has to reload a screen that they opened before her latest check-in. Her own only has to have caught up, so that nothing holds up a check-in.
 - While a mail setting is missing or wrong, her check-in screen warns that nobody would be told of a missed check-in, and doesn't say that she's covered. She can still check in.
 - The check-in form offers the wait of her latest check-in, from whichever screen, until she picks another.
+- If the reply to an edit is lost, she's told that it was saved, and to reload.
 - A note needs at least one reader and one confirmation. Any of her editors can confirm, whether or not the note names them.
 - While she's overdue she can't add or edit a note, since it might open at once. She can still delete one, or remove an editor.
 - All her editors see an open note's title and readers, so that they know whom to ask. The form tells her so.

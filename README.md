@@ -14,6 +14,7 @@ These hold for every mutation and job, including any that's added later.
 - Only she invites and removes her editors, and nobody becomes one without accepting.
 - An editor confirms only for themselves, and only while she's overdue. Every confirmation that counts was made since her latest check-in, by someone who is still her editor.
 - Only she can add, change or delete her notes.
+- No new or edited note takes everyone's notes past their limit, or further past it.
 - Nothing in her history is ever changed or removed. Every reading stays with a silence that she can look up, even if the server's clock is set back.
 
 These hold for the calls that she makes.
@@ -46,13 +47,13 @@ The compiler also checks that just three functions, all in src/access.stet, can 
 - The order of each list, that a report is about her latest silence unless she picks another, and a silence's timeline.
 - Who is emailed and when, including through crashes and a mail outage.
 - What lost replies, old tabs, races and restarts do.
-- That a silence can play out and end while the server's memory is full. slow/full_server.sh tests that, and `stet test` doesn't run it.
+- That the limit on notes leaves enough of 128 MB for a silence to play out and end. slow/full_server.sh tests that, and `stet test` doesn't run it.
 
 ## What it doesn't protect against
 - Notes aren't encrypted on the server, so whoever can read its disk or its backups can read them.
 - Whoever has her password, her mailbox or a device that she's signed in on can read her notes and check in as her.
 - A reader can copy an open note, and one whose device is offline keeps what's on their screen.
-- Anyone can join, so strangers can fill the server's memory. Check-ins, removals and editors' calls then draw on a small reserve, which can run out. With a full disk she can't check in at all, and an open note stays open.
+- Strangers can use up the room for notes, so that she can't add one. Only notes have such a limit, so a flood of other calls can still fill the memory. Check-ins, removals and editors' calls then draw on a small reserve, which can run out. With a full disk she can't check in at all, and an open note stays open.
 - Editors are told apart by their addresses, so someone whom she invites at two counts twice. Two of their names can still look alike, as with a Latin and a Cyrillic E.
 
 ## Where things are
@@ -70,4 +71,5 @@ For a hosting service, run `stet release --verify --target x86_64-linux-gnu` and
 - HOST=0.0.0.0 serves other machines, and PORT is 8080 by default. HOSTS lists the names that people call it by, separated by commas, such as notes.example.com or a router's nas.lan or nas.fritz.box. The server refuses any other, apart from an address or a local name such as localhost.
 - STET_BEHIND_PROXY=https says that a proxy in front of it handles TLS. With no proxy, as on a local network, set it to `none`. Passwords and cookies then travel unencrypted.
 - DATA is the folder that it saves in, which has to be on a disk that lasts. After the first start, set DATA_THERE=1, so that it won't start empty if that disk is missing. Back it up with `out/backup --from FOLDER --to NEW_FOLDER`, and never with cp.
+- STET_MEMORY is its memory limit, which is otherwise the container's or the machine's. Give it 128M or more. **Everyone's notes together may take an eighth of that,** where each counts as the bytes of its title and text, plus 4,000. So 128M holds 381 of the longest notes, or about 3,300 of 1,000 bytes. Past that, new and longer notes are refused, with the reason, and everything else still works.
 - SMTP is the mail relay's HOST:PORT, and SMTP_LOGIN is user:password@HOST if it needs a login. MAIL_FROM is the sender's address, and SITE_URL is where a mail's links lead. If one of those is missing or invalid, the server still starts, so that she can check in. But nobody can join, and **nobody is told of a missed check-in** until it's mended. The log says so, and /healthz doesn't. SMTP=log prints each mail instead.

@@ -1,10 +1,12 @@
 // A correspondent writes her notes.
 import calls { Edit, Seen }
+import settings { Given }
 import server/backend { Tx, User }
 import server/private_rows { Private }
 import ../share/terms { Terms }
 import ./access
 import ./brief
+import ./site_settings { Settings }
 import ./state { Contents, Note, State }
 
 pub data Details { contents: Contents, terms: Terms }
@@ -79,6 +81,8 @@ export mutation update(
     }
   }
 
+  // Otherwise each reply would be kept for a day, and enough edits would fill the server.
+  tx.mark_response_secret()
   details = change.over(details_of(user, access.own_note(db, user, id)))
   save(edit db, user, id, details, tx.now)
   details
@@ -110,8 +114,15 @@ fn save(edit db: State, user: User, id: Str, details: Details, now: Moment) {
     fail calls.invalid("One of those readers is no longer your editor. Take them off the note.")
   }
 
+  // An edit that doesn't make a note longer is saved however full the server is.
+  room = max(Given<Settings>.get().room_for_notes, db.size_of_notes())
   contents = Private(user.id, details.contents)
   db.notes.put((user.id, id), Note { terms: details.terms, contents, edited_at: now })
+  if db.size_of_notes() > room {
+    fail calls.invalid(
+      "This site has no room for new or longer notes, since it keeps the rest for check-ins. Shorten or delete a note, or tell whoever runs it."
+    )
+  }
 }
 
 fn details_of(user: User, note: Note) -> Details {
