@@ -3,11 +3,13 @@ import ./account { joined, joined_as }
 import ./check_ins { check_in_for }
 import ./desk
 import ./editors { send_invitation }
+import ./history
 import ./main { play }
 import ./notes { write_note }
 import ./reading { text_for }
-import ./silence { Newsroom, confirm_silence, newsroom, withdraw_confirmation }
+import ./silence { Newsroom, confirm_silence, newsroom, situation_for, withdraw_confirmation }
 
+const missed = "You've missed your check-in."
 const overdue = "Mara has missed a check-in."
 const opened = "A note from Mara has opened to you."
 const returned = "Mara has checked in."
@@ -194,6 +196,43 @@ test "every editor hears of a silence, whatever fails as the deadline passes" wi
 
     wait(30m)
     for editor in ["ed", "flo", "gus"] { expect mail_to(editor, since).has(overdue) }
+  })
+}
+
+test "after a false alarm, a real silence starts with no confirmations, and alerts everyone"
+    with scenarios {
+  play(() => {
+    Newsroom { mara, ed, flo, gus, .. } = newsroom()
+    route = write_note(mara, "Route", 0, 2, ["Flo"])
+    wait(5s)
+    false_alarm = checkpoint()
+    move_clock(70m)
+    for editor in [copy ed, copy gus] { confirm_silence(editor) }
+    wait(5s)
+    expect mail_to("flo", false_alarm).sorted() == [opened, overdue]
+    expect text_for(flo, route) is not none
+
+    since = checkpoint()
+    move_clock(-55m)
+    if each(false, true) { start([]) }
+    wait(5m)
+    expect situation_for(ed).editors.all(it => it.confirmation is none)
+    wait(39m)
+    expect since.outgoing_calls("MAIL").is_empty()
+    wait(2m)
+    expect mail_to("mara", since) == [missed]
+    for editor in ["ed", "flo", "gus"] { expect mail_to(editor, since) == [overdue] }
+
+    for editor in [copy ed, gus] {
+      expect text_for(flo, route) is none
+      confirm_silence(editor)
+    }
+
+    wait(1m)
+    expect text_for(flo, route) is not none and mail_to("flo", since) == [overdue, opened]
+    check_in_for(mara, 24)
+    expect mara.send(Server.history.silences()).size == 1
+    expect mara.send(Server.history.report(none))?.readings.map(it => it.reader) == some(["Flo"])
   })
 }
 
