@@ -21,6 +21,7 @@ type Step =
   | remove(Who)
   | check_in
   | pass_an_hour
+  | put_clock_right
 
 table Paper | delay_hours: Int | quorum: Int | readers: List<Who> {
   route     | 0                | 1           | [:ed, :hal]
@@ -28,7 +29,8 @@ table Paper | delay_hours: Int | quorum: Int | readers: List<Who> {
   sources   | 0                | 2           | [:flo]
 }
 
-// She always sets her deadline an hour ahead. `read` is for this silence.
+// She always sets her deadline an hour ahead. `read` is for this silence, and `told` is for the
+// time since she was last on time.
 data Model {
   round: Int = 1,
   hours_overdue: Int = 0,
@@ -37,6 +39,7 @@ data Model {
   ever_removed: Set<Who> = Set(),
   confirmed: Set<Who> = Set(),
   read: Set<(Paper, Who)> = Set(),
+  told: Set<(Paper, Who)> = Set(),
 }
 
 fn Model.apply(edit self, step: Step) {
@@ -55,12 +58,18 @@ fn Model.apply(edit self, step: Step) {
     }
     :check_in => {
       @round += 1
-      @hours_overdue = -1
-      @confirmed = Set()
       @read = Set()
+      @be_on_time()
     }
     :pass_an_hour => @hours_overdue += 1
+    :put_clock_right => @be_on_time()
   }
+}
+
+fn Model.be_on_time(edit self) {
+  @hours_overdue = -1
+  @confirmed = Set()
+  @told = Set()
 }
 
 fn Model.may_read(self, paper: Paper, who: Who) -> Bool {
@@ -84,6 +93,7 @@ fn Cast.new() -> Cast {
 
   check_in_for(mara, 1)
   move_clock(1h)
+  wait(5s)
   Cast { mara, owner: first_on_desk(everyone[0]), editors: everyone, note_ids }
 }
 
@@ -102,6 +112,10 @@ fn Cast.perform(self, step: Step, before: Model) {
     :remove(who) => @mara.send(Server.editors.remove("{who.name}@example.com"))
     :check_in => check_in_for(@mara, 1)
     :pass_an_hour => move_clock(1h)
+    :put_clock_right => {
+      move_clock(1h * (-1 - before.hours_overdue) - 5m)
+      wait(5m)
+    }
   }
 }
 
@@ -114,7 +128,7 @@ fn Cast.can_read(self, paper: Paper, who: Who) -> Bool {
 // A longer one could use up her invitations for the day.
 type Story = List<Step> where it.size <= 25
 
-test "readers get a note just while it's open, are emailed once, and are in her report" (
+test "silences and openings are emailed once, and a note is read just while it's open, on record" (
   story: Story,
 ) with scenarios {
   set_time_limit(5m)
@@ -127,15 +141,23 @@ test "readers get a note just while it's open, are emailed once, and are in her 
       model.apply(step)
       wait(5s)
 
+      is_newly_overdue = step is :pass_an_hour and model.hours_overdue == 0
+      expect since.outgoing_calls("MAIL mara@")
+          .count(it => it.body.contains("missed your check-in"))
+        == Int(is_newly_overdue)
       for who in Who.all {
         var has_news = false
         for paper in Paper.all {
           expect cast.can_read(paper, who) == model.may_read(paper, who)
-          if model.may_read(paper, who) and model.read.add((paper, who)) { has_news = true }
+          if not model.may_read(paper, who) { continue }
+          _ = model.read.add((paper, who))
+          if model.told.add((paper, who)) { has_news = true }
         }
 
         emails = since.outgoing_calls("MAIL {who.name}@example.com")
         expect emails.count(it => it.body.contains("has opened to you")) == Int(has_news)
+        expect emails.count(it => it.body.contains("has missed a check-in"))
+          == Int(is_newly_overdue and model.accepted.has(who))
       }
 
       listed = cast.mara.send(Server.history.report(model.round))?.readings else []
