@@ -1,7 +1,7 @@
 # Notes
 
 ## Open questions
-- **Should a false alarm be undone when a fast clock is put right?** For now it stands until she checks in. So if she then really misses that deadline, nobody is emailed again, and the earlier confirmations still count. The alternative is to clear both.
+None.
 
 ## Rules that always hold
 Anyone who has joined can be an editor, and a correspondent too unless NEWSROOM leaves them out. Nobody is in charge: an admin who could disable her account could force her into silence.
@@ -25,6 +25,7 @@ Anyone who has joined can be an editor, and a correspondent too unless NEWSROOM 
 9. Only she writes, changes or deletes her notes.
 10. No email has a note's title or text in it.
 11. With 128 MB or more, neither other people's notes nor NEWSROOM ever stops her checking in, or her editors confirming, withdrawing and reading.
+12. When she misses a deadline, she and her editors are told, even after a false alarm that was put right for five minutes.
 
 ## Other rules
 - She's overdue from the instant of her deadline, by the server's clock. A note's delay counts from that deadline, and can be from nothing to 30 days.
@@ -46,8 +47,10 @@ Anyone who has joined can be an editor, and a correspondent too unless NEWSROOM 
 - Removing an editor takes them off every note. One who declines or steps down stays named, and is a reader again if she invites them back and they accept.
 - The history has the first time that each reader read each note in a silence, with their address beside her name for them. It counts readers by address.
 - If the server's clock is set back to before a deadline that she missed, she's on time again and her notes close. The silence stays in her history if anyone had confirmed or read anything.
+- Within five minutes of that, the confirmations are cleared. If she then misses the deadline, everyone is emailed afresh, about opened notes too, and any reminder comes again. If she checks in instead, her editors are told so.
+- A false alarm and a real miss of the same deadline are one silence, also for an editor's 15 confirmations and for first readings. Its timeline shows when confirmations were cleared, and keeps the order in which things happened.
 - An editor can confirm up to 15 times in one silence, and can always withdraw.
-- A silence's timeline shows its first 500 events, which is more than twelve editors can cause. The list of who read what is never cut short.
+- A silence's timeline shows its first 500 events, which is more than twelve editors can cause unless it has had two false alarms. The list of who read what is never cut short.
 - She's emailed an hour before a deadline that she set over two hours ahead, and again if she misses it. Her editors are emailed when she misses it, when a note first opens to them in that silence, and when she returns. An email that's no longer true by the time it can be sent is dropped. One about an opened note is still sent if only that note has closed since, because no second one would follow if it reopened. Nor does setting the clock back drop one.
 - She's emailed once when an editor who had accepted steps down. That email links to her editors, doesn't say who left, and is untrue once they've accepted again.
 - An email that can't be sent is tried for as long as it's true, apart from an invitation, which is tried for about two days.

@@ -12,7 +12,7 @@ These need Node 22.15 or later, and the scripts need curl. To try a silence, cre
 These hold for every mutation and job, including any that's added later.
 - Only she can check in. A check-in sets a deadline in the future, and clears the confirmations. A late one saves the silence that it ends.
 - Only she invites and removes her editors, and nobody becomes one without accepting.
-- An editor confirms only for themselves, and only while she's overdue. Every confirmation that counts was made since her latest check-in, by someone who is still her editor.
+- An editor confirms only for themselves, and only while she's overdue. Every confirmation that counts was made since her latest check-in, by someone who is still her editor. While she's overdue, only its editor, their leaving or her check-in ends one.
 - Only she can add, change or delete her notes.
 - No new or edited note takes everyone's notes past their limit, or further past it.
 - Nothing in her history is ever changed or removed. Every reading stays with a silence that she can look up, even if the server's clock is set back.
@@ -46,6 +46,7 @@ The compiler also checks that just three functions, all in src/access.stet, can 
 - That a valid note, edit, deletion or invitation is accepted, that an invitation reaches the desk, and the limits on all of those.
 - The order of each list, that a report is about her latest silence unless she picks another, and a silence's timeline.
 - Who is emailed and when, including through crashes and a mail outage.
+- That a false alarm is noticed once the clock is put right. Undoing one is proved to clear its confirmations.
 - What lost replies, old tabs, races and restarts do.
 - That the limit on notes leaves enough of 128 MB for a silence to play out and end. slow/full_server.sh tests that, and `stet test` doesn't run it.
 
@@ -54,6 +55,7 @@ The compiler also checks that just three functions, all in src/access.stet, can 
 - Whoever has her password, her mailbox or a device that she's signed in on can read her notes and check in as her.
 - A reader can copy an open note, and one whose device is offline keeps what's on their screen.
 - Strangers can use up the room for notes, so that she can't add one. Only notes have such a limit, so a flood of other calls can still fill the memory. Check-ins, removals and editors' calls then draw on a small reserve, which can run out. With a full disk she can't check in at all, and an open note stays open.
+- If the server's clock runs fast, it raises a false alarm, and notes can open. That's undone once the clock has been back before her deadline for five minutes, with the server running. **A shorter setback may go unnoticed.** The confirmations then still count, and nobody is emailed again.
 - Editors are told apart by their addresses, so someone whom she invites at two counts twice. Two of their names can still look alike, as with a Latin and a Cyrillic E.
 
 ## Where things are

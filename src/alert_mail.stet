@@ -10,12 +10,11 @@ import server/private_rows
 import server/saved_state { Tx }
 import ./mail_settings { Mailer }
 import ./state { database, State }
-import ./watch { Watch }
 
 pub type Topic = invited | due_soon | missed | overdue | opened | returned
 pub Topic is Json
 
-data Alert { owner: Text, round: Int, to: Text, topic: Topic }
+data Alert { owner: Text, round: Int, to: Text, topic: Topic, false_alarms: Int = 0 }
 Alert is Json { is_saved = true }
 
 data Alerts {}
@@ -28,7 +27,8 @@ Alerts is jobs.Queue {
 const max_invitation_tries = 300  // That takes about two days.
 
 pub fn queue(db: State, edit tx: Tx, owner: Str, to: Str, topic: Topic) {
-  Alerts {}.add(edit tx, owner, Alert { owner, round: db.watch_of(owner).round(), to, topic })
+  (round, false_alarms) = (db.watch_of(owner).round(), db.alarm_of(owner).false_alarms)
+  Alerts {}.add(edit tx, owner, Alert { owner, round, to, topic, false_alarms })
 }
 
 // Sends the emails until the server stops.
@@ -47,7 +47,7 @@ fn send(mailer: Mailer, site_url: Href, job: jobs.Job<Alert>) {
   claim never uses private_rows.read_as
 
   alert = job.value
-  if not is_still_true(alert, database.state().watch_of(alert.owner), Clock.now()) { return }
+  if not is_still_true(database.state(), alert, Clock.now()) { return }
 
   // Only an invitation goes to an address that nobody has confirmed, which may be mistyped.
   if alert.topic == :invited and job.earlier_tries >= max_invitation_tries { return }
@@ -66,8 +66,11 @@ fn send(mailer: Mailer, site_url: Href, job: jobs.Job<Alert>) {
 }
 
 // An email that the relay has held up mustn't raise a false alarm, or give a false all-clear.
-fn is_still_true(alert: Alert, hers: Watch, now: Moment) -> Bool {
-  (is_current, standing) = (alert.round == hers.round(), hers.standing_of(alert.to))
+fn is_still_true(db: State, alert: Alert, now: Moment) -> Bool {
+  hers = db.watch_of(alert.owner)
+  standing = hers.standing_of(alert.to)
+  is_current =
+    alert.round == hers.round() and alert.false_alarms == db.alarm_of(alert.owner).false_alarms
   match alert.topic {
     :invited => standing == :invited
     :due_soon => is_current and not hers.is_overdue(now)

@@ -10,11 +10,18 @@ import ./watch { CheckIn }
 // Call this just after she checks in.
 pub fn begin_round(edit db: State, edit tx: Tx, owner: Str) {
   hers = db.watch_of(owner)
-  if db.alarms.get(owner)?.is_raised == true {
+  alarm = db.alarm_of(owner)
+  if alarm.is_raised or alarm.false_alarms > 0 {
     for address in hers.accepted() { alert_mail.queue(db, edit tx, owner, address, :returned) }
   }
 
   db.alarms.put(owner, Alarm { due: hers.latest.map(first_alarm) })
+}
+
+// Call this if she turns out to be on time, so that missing the deadline alerts everyone afresh.
+pub fn start_over(edit db: State, owner: Str) {
+  due = db.watch_of(owner).latest.map(first_alarm)
+  db.alarms.put(owner, Alarm { due, false_alarms: db.alarm_of(owner).false_alarms + 1 })
 }
 
 // She's reminded an hour ahead, unless she has only just set the deadline.
@@ -26,7 +33,7 @@ fn first_alarm(latest: CheckIn) -> Moment {
 pub fn catch_up(edit db: State, edit tx: Tx, owner: Str) {
   hers = db.watch_of(owner)
   deadline = hers.latest?.deadline else panic("only a check-in sets an alarm")
-  var alarm = db.alarms.get(owner) else Alarm {}
+  var alarm = db.alarm_of(owner)
 
   if tx.now < deadline {
     alert_mail.queue(db, edit tx, owner, db.person(owner).address, :due_soon)

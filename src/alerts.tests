@@ -236,6 +236,41 @@ test "after a false alarm, a real silence starts with no confirmations, and aler
   })
 }
 
+test "editors hear that she has checked in after a false alarm, and her history has no silence"
+    with scenarios {
+  play(() => {
+    mara = newsroom().mara
+    wait(5s)
+    since = checkpoint()
+    move_clock(70m)
+    wait(5s)
+    move_clock(-55m)
+    wait(5m)
+    check_in_for(mara, 24)
+    wait(1m)
+    expect mail_to("ed", since) == [overdue, returned]
+    expect mara.send(Server.history.silences()).is_empty()
+  })
+}
+
+test "email that was held up in a false alarm doesn't double that of the real one" with scenarios {
+  play(() => {
+    _ = newsroom()
+    wait(5s)
+    set_peer("smtp", :down)
+    move_clock(70m)
+    wait(5s)
+    move_clock(-55m)
+    wait(5m)
+    since = checkpoint()
+    set_peer("smtp", :ok)
+    wait(41m)
+    expect mail_to("mara", since) == [missed] and mail_to("ed", since) == [overdue]
+    wait(1h)
+    expect since.outgoing_calls("MAIL").size == 4
+  })
+}
+
 test "a name that would break an email's subject is refused" {
   expect watch.UserName.of("Mara\r\nBcc: mal@example.com") is none
 }

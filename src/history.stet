@@ -10,7 +10,7 @@ import ./validity
 // `ended` is none for the silence that she's in now.
 pub data ListedSilence { key round: Int, began: Moment, ended: Moment? }
 
-pub data ReadingRow { note_id: Text, title: Text, reader: Text, at: Moment }
+pub data ReadingRow { note_id: Text, title: Text, reader: Text, at: Moment, events_before: Int? }
 pub ReadingRow is fields.Fields
 
 pub data ListedEvent { at: Moment, what: Happening }
@@ -79,7 +79,13 @@ export query report(user: User, db: State, now: Now, round: Int?) -> Report? {
   all = newest_first(db, user, now)
   silence = try all.first_where(it => round is none or round == it.round)
   readings = access.own_readings(db, user, silence.round).map(((note_id, it)) => {
-    ReadingRow { note_id, title: it.title, reader: it.reader, at: it.at }
+    ReadingRow {
+      note_id,
+      title: it.title,
+      reader: it.reader,
+      at: it.at,
+      events_before: it.events_before,
+    }
   })
 
   events = access.own_events(db, user, silence.round, max_events_shown)
@@ -115,7 +121,13 @@ spec fn is_her_silence(db: State, owner: Str, it: ListedSilence, now: Moment) ->
 
 spec fn recorded(db: State, key: (Text, Int, Text, Text)) -> ReadingRow? {
   reading = try brief.reading(db, key)
-  ReadingRow { note_id: key.2, title: reading.title, reader: reading.reader, at: reading.at }
+  ReadingRow {
+    note_id: key.2,
+    title: reading.title,
+    reader: reading.reader,
+    at: reading.at,
+    events_before: reading.events_before,
+  }
 }
 
 // ## Writing it

@@ -109,6 +109,47 @@ test "she still sees a reading if the server's clock is then set back to before 
   })
 }
 
+test "her timeline has a false alarm and then the real silence, in the order that they happened"
+    with scenarios, test_tabs {
+  play(() => {
+    Newsroom { mara, ed, flo, gus, .. } = newsroom()
+    route = write_note(mara, "Route", 0, 1, ["Flo", "Gus"])
+    move_clock(70m)
+    confirm_silence(ed)
+    _ = text_for(flo, route)
+    move_clock(-55m)
+    wait(5m)
+    move_clock(45m)
+    confirm_silence(gus)
+    move_clock(15m)
+    for reader in [flo, gus] { _ = text_for(reader, route) }
+    check_in_for(mara, 24)
+
+    tab = mara.open_tab("/history")
+    expect tab.count(css(".silences a")) == 1
+    expect tab.texts(css(".timeline li > *")) == [
+      "Mon, Mar 1, 10:00 AM",
+      "You missed your deadline",
+      "Mon, Mar 1, 10:10 AM",
+      "Ed couldn't reach you",
+      "Mon, Mar 1, 10:10 AM",
+      "“Route” opened",
+      "Mon, Mar 1, 10:10 AM",
+      "Flo read “Route”",
+      "Mon, Mar 1, 9:16 AM",
+      "The server's clock was put back to before your deadline, so the confirmations were cleared",
+      "Mon, Mar 1, 10:05 AM",
+      "Gus couldn't reach you",
+      "Mon, Mar 1, 10:05 AM",
+      "“Route” opened",
+      "Mon, Mar 1, 10:20 AM",
+      "Gus read “Route”",
+      "Mon, Mar 1, 10:20 AM",
+      "You checked in, and every note was sealed",
+    ]
+  })
+}
+
 test "a reading that races her check-in is either refused or in her report" with scenarios {
   play(() => {
     Newsroom { mara, ed, owner, .. } = newsroom()

@@ -61,7 +61,13 @@ export mutation record(user: User, edit db: State, edit tx: Tx, owner: Text, id:
   title = title_to_read(db, seat, id, tx.now)
     else fail calls.forbidden("That note isn't open to you now.")
   if db.readings.has(seat.reading_key(id)) { return }
-  reading = Reading { title, reader: seat.watch.name_of(seat.address), at: tx.now }
+  reading = Reading {
+    title,
+    reader: seat.watch.name_of(seat.address),
+    at: tx.now,
+    events_before: db.events.count_under((owner, seat.watch.round())),
+  }
+
   db.readings.insert(seat.reading_key(id), Private(owner, reading))
 }
 

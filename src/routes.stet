@@ -9,6 +9,7 @@ import ./alerts
 import ./check_ins
 import ./desk
 import ./editors
+import ./false_alarms
 import ./history
 import ./notes
 import ./reading
@@ -39,6 +40,7 @@ pub fn add(edit router: backend.Router) {
   router.background(
     () => jobs.when_due(database, db => db.alarms.times(it => it.due), alerts.catch_up)
   )
+  router.background(() => false_alarms.keep_undoing())
   router.background(() => alert_mail.send_queued())
 }
 

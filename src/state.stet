@@ -40,7 +40,14 @@ pub NoteIndexes is store.Indexes<(Text, Text), Note> {
 
 // This keeps the title and the name, so that it still makes sense once the note or the editor is
 // gone.
-pub data Reading { title: Text, reader: Text, at: Moment }
+pub data Reading {
+  title: Text,
+  reader: Text,
+  at: Moment,
+  // Its place among the silence's events, which the times don't give if the clock was set back.
+  // An earlier release didn't save this.
+  events_before: Int? = none,
+}
 
 // A silence begins at a missed deadline, and is saved when a check-in ends it.
 pub data Silence { began: Moment, ended: Moment }
@@ -50,6 +57,7 @@ pub type Happening =
   | withdrew(editor: Text)
   | left(editor: Text)
   | opened(title: Text)
+  | cleared  // The clock was set back to before her deadline, which ended the confirmations.
 
 pub data Event { at: Moment, what: Happening }
 
@@ -57,8 +65,9 @@ pub data Event { at: Moment, what: Happening }
 pub data Alarm {
   due: Moment? = none,
   is_raised: Bool = false,
-  announced: List<Text> = [],     // the ids of the notes whose opening is in her history
+  announced: List<Text> = [],  // the ids of the notes whose opening is in her history
   told: List<(Text, Text)> = [],  // a note's id, and the address of a reader who was emailed
+  false_alarms: Int = 0,  // how often all that has been undone, because the clock was set back
 }
 
 pub data AlarmIndexes { due: store.Due }
@@ -100,6 +109,8 @@ pub fn State.person(self, id: Str) -> Person {
 }
 
 pub fn State.watch_of(self, owner: Str) -> Watch { @watches.get(owner) else Watch {} }
+
+pub fn State.alarm_of(self, owner: Str) -> Alarm { @alarms.get(owner) else Alarm {} }
 
 // Gives each of her notes with its id, in the order in which they would open.
 pub fn State.notes_of(self, owner: Str) -> List<(Text, Note)> {
@@ -178,7 +189,7 @@ pub State is saved_state.Stored {
     proved require kept_confirmations
 
     withdrawals_are_due = watches.all_changes(before.watches, (_, was, now) => {
-      watch_rules.allows_withdrawals(was else Watch {}, now else Watch {}, caller)
+      watch_rules.allows_withdrawals(was else Watch {}, now else Watch {}, caller, tx.now)
     })
 
     kept_withdrawals = tx.keeps_rule("a confirmation goes with its editor", withdrawals_are_due)

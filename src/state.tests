@@ -146,7 +146,11 @@ test "an editor confirms for themselves, in this silence" {
   expect not may_edit_watch(outsider, hers => force_confirmation(edit hers, outsider))
 }
 
-test "a confirmation goes with its editor, and nobody else can withdraw it" {
+test "while she's overdue, a confirmation goes with its editor, and nobody else can end it" {
+  for at_hour in 9..=11 {
+    expect may_edit_watch("", at_hour, hers => { hers.confirmations = Map() }) == (at_hour == 9)
+  }
+
   expect may_edit_watch("flo", hers => { hers.confirmations = Map() })
   expect not may_edit_watch("ed", hers => { hers.confirmations = Map() })
   expect not may_edit_watch("flo", hers => set_standing(edit hers, "flo", :declined))

@@ -39,15 +39,17 @@ pub fn allows_confirmations(before: Watch, after: Watch, caller: Text?, now: Mom
   })
 }
 
-// A confirmation ends when its editor leaves. Otherwise only they or a check-in can end it.
-pub fn allows_withdrawals(before: Watch, after: Watch, caller: Text?) -> Bool {
+// A confirmation ends when its editor leaves. While she's overdue, only they or a check-in can end
+// it otherwise.
+pub fn allows_withdrawals(before: Watch, after: Watch, caller: Text?, now: Moment) -> Bool {
   before.confirmations.all((address, _) => {
     was_editor = before.editors.get(address)?.standing == :accepted
     is_editor = after.editors.get(address)?.standing == :accepted
     if after.confirmations.has(address) {
       is_editor or not was_editor
     } else {
-      caller == address or after.latest != before.latest or not is_editor
+      is_on_time = before.latest is some(latest) and now < latest.deadline
+      caller == address or after.latest != before.latest or not is_editor or is_on_time
     }
   })
 }

@@ -17,17 +17,22 @@ pub view Timeline(report: Report) {
   </ol>
 }
 
+// Events keep the order in which they happened, since the server's clock may have been set back.
 fn lines_of(report: Report) -> List<Line> {
   var lines: List<Line> = [
     Line { at: report.silence.began, text: "You missed your deadline", tone: :alarm },
   ]
-  for event in report.events { lines.push(line_for(event)) }
-  for it in report.readings {
-    lines.push(Line { at: it.at, text: "{it.reader} read “{it.title}”", tone: :exposure })
+  places =
+    report.readings.map(it => it.events_before else report.events.count(event => event.at <= it.at))
+  for place in 0..=report.events.size {
+    for i, it in report.readings {
+      if min(places[i], report.events.size) != place { continue }
+      lines.push(Line { at: it.at, text: "{it.reader} read “{it.title}”", tone: :exposure })
+    }
+
+    if report.events.get(place) is some(event) { lines.push(line_for(event)) }
   }
 
-  // Her check-in comes last, even if the server's clock had been set back by then.
-  lines.sort_by(line => line.at)
   if report.silence.ended is some(at) {
     lines.push(Line { at, text: "You checked in, and every note was sealed", tone: :relief })
   }
@@ -42,5 +47,10 @@ fn line_for(event: ListedEvent) -> Line {
     :withdrew(editor) => Line { at, text: "{editor} withdrew their confirmation" }
     :opened(title) => Line { at, text: "“{title}” opened", tone: :exposure }
     :left(editor) => Line { at, text: "{editor} left your editors, and no longer counted" }
+    :cleared => Line {
+      at,
+      text: "The server's clock was put back to before your deadline, so the confirmations were cleared",
+      tone: :relief,
+    }
   }
 }
