@@ -5,7 +5,7 @@ import ./desk
 import ./editors { send_invitation }
 import ./history
 import ./main { play }
-import ./notes { write_note }
+import ./notes { delete_first_note, write_note }
 import ./reading { text_for }
 import ./silence { Newsroom, confirm_silence, newsroom, situation_for, withdraw_confirmation }
 
@@ -159,6 +159,30 @@ test "a reader hears once of a note that closed during a mail outage, and opened
     confirm_silence(ed)
     wait(1m)
     expect mail_to("flo", since) == [opened]
+  })
+}
+
+test "a reader isn't sent to a note that closed while the relay was down" with scenarios {
+  play(() => {
+    Newsroom { mara, ed, .. } = newsroom()
+    _ = write_note(mara, "Route", 0, 1, ["Flo"])
+    wait(61m)
+    since = checkpoint()
+    set_peer("smtp", :down)
+    confirm_silence(ed)
+    is_deleted = each(false, true)
+    if is_deleted { delete_first_note(mara) } else { withdraw_confirmation(ed) }
+    set_peer("smtp", :ok)
+    wait(1h)
+    expect mail_to("flo", since).is_empty()
+
+    if is_deleted { withdraw_confirmation(ed) }
+    for _ in 0..2 {
+      confirm_silence(ed)
+      wait(1m)
+      expect mail_to("flo", since).size == Int(not is_deleted)
+      withdraw_confirmation(ed)
+    }
   })
 }
 
