@@ -8,6 +8,7 @@ import server/jobs
 import server/mail
 import server/private_rows
 import server/saved_state { Tx }
+import ./brief
 import ./mail_settings { Mailer }
 import ./state { database, State }
 
@@ -67,6 +68,8 @@ fn send(mailer: Mailer, site_url: Href, job: jobs.Job<Alert>) {
 
 // An email that the relay has held up mustn't raise a false alarm, or give a false all-clear.
 fn is_still_true(db: State, alert: Alert, now: Moment) -> Bool {
+  claim if result { says_what_is_so(db, alert, now) }
+
   hers = db.watch_of(alert.owner)
   standing = hers.standing_of(alert.to)
   is_current =
@@ -77,6 +80,19 @@ fn is_still_true(db: State, alert: Alert, now: Moment) -> Bool {
     :missed => is_current
     :overdue | :opened => standing == :accepted and is_current
     :returned => standing == :accepted and not hers.is_overdue(now)
+  }
+}
+
+// What someone who gets this email will believe.
+spec fn says_what_is_so(db: State, alert: Alert, now: Moment) -> Bool {
+  (owner, hers) = (alert.owner, db.watches.row(alert.owner))
+  match alert.topic {
+    :invited => hers?.editors.get(alert.to)?.standing == :invited
+    :due_soon =>
+      hers?.latest is some(latest) and 0 < latest.deadline.micros() - now.micros() <= 3_600_000_000
+    :missed | :overdue => brief.is_overdue(db, owner, now)
+    :opened => any id: Text { brief.is_open_to(db, owner, id, alert.to, now) }
+    :returned => not brief.is_overdue(db, owner, now)
   }
 }
 

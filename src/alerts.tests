@@ -186,6 +186,51 @@ test "a reader isn't sent to a note that closed while the relay was down" with s
   })
 }
 
+type Upset = withdrawal | confirmer_leaves | reader_leaves | clock_in_delay | clock_before_deadline
+
+test "an email that's held up isn't sent while it's untrue, and is sent once it's true again"
+    with scenarios {
+  set_time_limit(5m)
+  play(() => {
+    Newsroom { mara, ed, flo, gus, owner } = newsroom()
+    _ = write_note(mara, "Route", 1, 1, ["Flo"])
+    wait(5s)
+    since = checkpoint()
+    set_peer("smtp", :down)
+    move_clock(130m)
+    confirm_silence(ed)
+    wait(5s)
+
+    upset = each(Upset.all)
+    match upset {
+      :withdrawal => withdraw_confirmation(ed)
+      :confirmer_leaves => ed.send(Server.desk.answer(owner, false))
+      :reader_leaves => flo.send(Server.desk.answer(owner, false))
+      :clock_in_delay => move_clock(-50m)
+      :clock_before_deadline => move_clock(-110m)
+    }
+
+    if each(false, true) { start([]) }
+    set_peer("smtp", :ok)
+    wait(30m)
+    expect not mail_to("flo", since).has(opened)
+    if upset is :reader_leaves | :clock_before_deadline { expect mail_to("flo", since).is_empty() }
+
+    if upset == :reader_leaves {
+      send_invitation(mara, "Flo")
+      flo.send(Server.desk.answer(owner, true))
+    } else if upset != :clock_in_delay {
+      wait(15m)
+      confirm_silence(gus)
+    }
+
+    wait(2h)
+    expect mail_to("flo", since).filter(it => not it.contains("asks you")).sorted()
+      == [opened, overdue]
+    expect mail_to("mara", since).count(it => it == missed) == 1
+  })
+}
+
 test "a reader who accepts during a silence is emailed when a note first opens to them"
     with scenarios {
   play(() => {

@@ -51,6 +51,14 @@ pub spec fn is_open(db: State, owner: Str, note: Note, now: Moment) -> Bool {
     and hers.confirmations.size >= note.terms.quorum
 }
 
+// It's open, it names this address, and they're still her editor.
+pub spec fn is_open_to(db: State, owner: Str, id: Str, address: Str, now: Moment) -> Bool {
+  db.notes.row((owner, id)) is some(note)
+    and is_open(db, owner, note, now)
+    and note.terms.readers.has(address)
+    and db.watches.row(owner)?.editors.get(address)?.standing == :accepted
+}
+
 // This is none only if the note isn't in her name, which validity.stet rules out.
 pub spec fn contents(owner: Str, note: Note) -> Contents? {
   note.contents.read(private_rows.read_as(owner))
