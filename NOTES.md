@@ -26,6 +26,7 @@ Anyone who has joined can be an editor, and a correspondent too unless NEWSROOM 
 10. No email has a note's title or text in it.
 11. With 128 MB or more, neither other people's notes nor NEWSROOM ever stops her checking in, or her editors confirming, withdrawing and reading.
 12. When she misses a deadline, she and her editors are told, even after a false alarm that was put right for five minutes.
+13. Nobody is emailed that a note has opened to them unless one is open to them at that time.
 
 ## Other rules
 - She's overdue from the instant of her deadline, by the server's clock. A note's delay counts from that deadline, and can be from nothing to 30 days.
@@ -51,6 +52,7 @@ Anyone who has joined can be an editor, and a correspondent too unless NEWSROOM 
 - A false alarm and a real miss of the same deadline are one silence, also for an editor's 15 confirmations and for first readings. Its timeline shows when confirmations were cleared, and keeps the order in which things happened.
 - An editor can confirm up to 15 times in one silence, and can always withdraw.
 - A silence's timeline shows its first 500 events, which is more than twelve editors can cause unless it has had two false alarms. The list of who read what is never cut short.
-- She's emailed an hour before a deadline that she set over two hours ahead, and again if she misses it. Her editors are emailed when she misses it, when a note first opens to them in that silence, and when she returns. An email that's no longer true by the time it can be sent is dropped. One about an opened note is still sent if only that note has closed since, because no second one would follow if it reopened. Nor does setting the clock back drop one.
+- She's emailed an hour before a deadline that she set over two hours ahead, and again if she misses it. Her editors are emailed when she misses it, when a note first opens to them in that silence, and when she returns.
+- An email that's untrue when it can be sent isn't sent. Whoever was never sent it gets it if it becomes true again in that silence. That goes for each note, so a reader who was emailed while one of two new notes was closed hears again when that one reopens.
 - She's emailed once when an editor who had accepted steps down. That email links to her editors, doesn't say who left, and is untrue once they've accepted again.
 - An email that can't be sent is tried for as long as it's true, apart from an invitation, which is tried for about two days.

@@ -32,6 +32,9 @@ These hold for the calls that an editor makes.
 - Their desk has just the correspondents whose editor they are, each with her latest check-in and her numbers of confirmations and open notes. Each invitation there is open, and names its real sender. Accepting one makes them her editor, and stepping down ends that.
 - If someone may not know a note's title or text, then it makes no difference to what they're told when they ask to read a note or fetch one to edit, even in a refusal. Nor does it to a refusal of her page.
 
+One more holds for alerts.
+- The test that decides whether to send one passes only if what it says is so. For "a note has opened to you", a note is then open, it names them, and they're still her editor.
+
 The compiler also checks that just three functions, all in src/access.stet, can look inside a saved note, that the code which sends alerts uses none of them, and that no change skips its proof or discards its edits.
 
 ## Where the proofs stop
@@ -45,7 +48,7 @@ The compiler also checks that just three functions, all in src/access.stet, can 
 - That nothing else gives away a sealed note's title, or any note's text, that strangers see nothing of hers, and that editors can't see who read what.
 - That a valid note, edit, deletion or invitation is accepted, that an invitation reaches the desk, and the limits on all of those.
 - The order of each list, that a report is about her latest silence unless she picks another, and a silence's timeline.
-- Who is emailed and when, including through crashes and a mail outage.
+- Who is emailed and when, including through crashes and a mail outage. That takes in making the test above just before the relay has the whole email, and sending a dropped one once it's true again.
 - That a false alarm is noticed once the clock is put right. Undoing one is proved to clear its confirmations.
 - What lost replies, old tabs, races and restarts do.
 - That the limit on notes leaves enough of 128 MB for a silence to play out and end. slow/full_server.sh tests that, and `stet test` doesn't run it.
@@ -53,6 +56,7 @@ The compiler also checks that just three functions, all in src/access.stet, can 
 ## What it doesn't protect against
 - Notes aren't encrypted on the server, so whoever can read its disk or its backups can read them.
 - Whoever has her password, her mailbox or a device that she's signed in on can read her notes and check in as her.
+- An email can't be called back once the relay has it, so it may be untrue by the time that it's read.
 - A reader can copy an open note, and one whose device is offline keeps what's on their screen.
 - Strangers can use up the room for notes, so that she can't add one. Only notes have such a limit, so a flood of other calls can still fill the memory. Check-ins, removals and editors' calls then draw on a small reserve, which can run out. With a full disk she can't check in at all, and an open note stays open.
 - If the server's clock runs fast, it raises a false alarm, and notes can open. That's undone once the clock has been back before her deadline for five minutes, with the server running. **A shorter setback may go unnoticed.** The confirmations then still count, and nobody is emailed again.

@@ -8,6 +8,7 @@ import server/jobs
 import server/mail
 import server/private_rows
 import server/saved_state { Tx }
+import ./alerts
 import ./brief
 import ./mail_settings { Mailer }
 import ./state { database, State }
@@ -15,8 +16,27 @@ import ./state { database, State }
 pub type Topic = invited | due_soon | missed | overdue | opened | returned
 pub Topic is Json
 
-data Alert { owner: Text, round: Int, to: Text, topic: Topic, false_alarms: Int = 0 }
-Alert is Json { is_saved = true }
+pub data Alert {
+  owner: Text,
+  round: Int,
+  to: Text,
+  topic: Topic,
+  false_alarms: Int = 0,
+  note_ids: List<Text> = [],  // those that have just opened to them
+}
+
+pub Alert is Json { is_saved = true }
+
+// An earlier release didn't say which notes had opened.
+pub fn Alert.is_about(self, id: Str) -> Bool { @note_ids.is_empty() or @note_ids.has(id) }
+
+// She hasn't checked in since it was queued, and it isn't left from a false alarm.
+pub fn Alert.is_current(self, db: State) -> Bool {
+  @round == db.watch_of(@owner).round() and @false_alarms == db.alarm_of(@owner).false_alarms
+}
+
+// `open_ids` has those of its notes that were open as it went.
+pub data Outcome { was_sent: Bool, open_ids: List<Text> = [] }
 
 data Alerts {}
 
@@ -27,9 +47,9 @@ Alerts is jobs.Queue {
 
 const max_invitation_tries = 300  // That takes about two days.
 
-pub fn queue(db: State, edit tx: Tx, owner: Str, to: Str, topic: Topic) {
+pub fn queue(db: State, edit tx: Tx, owner: Str, to: Str, topic: Topic, note_ids: [Text] = []) {
   (round, false_alarms) = (db.watch_of(owner).round(), db.alarm_of(owner).false_alarms)
-  Alerts {}.add(edit tx, owner, Alert { owner, round, to, topic, false_alarms })
+  Alerts {}.add(edit tx, owner, Alert { owner, round, to, topic, false_alarms, note_ids })
 }
 
 // Sends the emails until the server stops.
@@ -41,17 +61,17 @@ pub fn send_queued() {
 
   // A full mailbox can look like a bad address, so even a refused email is tried while it's true.
   options = jobs.Options { give_up: :not_ever }
-  Alerts {}.run_calls(database, :one_peer, job => send(mailer, site_url, job), options: options)
+  Alerts {}.run(database, :one_peer, job => send(mailer, site_url, job), alerts.take_back, options: options)
 }
 
-fn send(mailer: Mailer, site_url: Href, job: jobs.Job<Alert>) {
+fn send(mailer: Mailer, site_url: Href, job: jobs.Job<Alert>) -> Outcome {
   claim never uses private_rows.read_as
 
   alert = job.value
-  if not is_still_true(database.state(), alert, Clock.now()) { return }
+  if not is_still_true(database.state(), alert, Clock.now()) { return Outcome { was_sent: false } }
 
   // Only an invitation goes to an address that nobody has confirmed, which may be mistyped.
-  if alert.topic == :invited and job.earlier_tries >= max_invitation_tries { return }
+  if alert.topic == :invited and job.earlier_tries >= max_invitation_tries { return Outcome { was_sent: false } }
 
   (subject, text) = words(alert.topic, database.state().person(alert.owner).name)
   address =
@@ -63,7 +83,16 @@ fn send(mailer: Mailer, site_url: Href, job: jobs.Job<Alert>) {
     text: "{subject}.\n\n{text}\n\n{link(site_url, alert)}\n",
   }
 
-  jobs.require_sent(mail.try_send_smtp(mailer.relay, job.idempotency_key, message))
+  // The relay may be slow, so this looks again at the last moment when the email can be stopped.
+  var open_ids = List<Text>()
+  verdict = mail.try_send_smtp_if(mailer.relay, job.idempotency_key, message, confirm: () => {
+    (db, now) = (database.state(), Clock.now())
+    if alert.topic == :opened { open_ids = open_notes(db, alert, now) }
+    is_still_true(db, alert, now)
+  })
+
+  jobs.require_sent(verdict)
+  Outcome { was_sent: true, open_ids }
 }
 
 // An email that the relay has held up mustn't raise a false alarm, or give a false all-clear.
@@ -71,16 +100,25 @@ fn is_still_true(db: State, alert: Alert, now: Moment) -> Bool {
   claim if result { says_what_is_so(db, alert, now) }
 
   hers = db.watch_of(alert.owner)
-  standing = hers.standing_of(alert.to)
-  is_current =
-    alert.round == hers.round() and alert.false_alarms == db.alarm_of(alert.owner).false_alarms
+  (standing, is_overdue) = (hers.standing_of(alert.to), hers.is_overdue(now))
   match alert.topic {
     :invited => standing == :invited
-    :due_soon => is_current and not hers.is_overdue(now)
-    :missed => is_current
-    :overdue | :opened => standing == :accepted and is_current
-    :returned => standing == :accepted and not hers.is_overdue(now)
+    :due_soon => alert.is_current(db) and not is_overdue and hers.is_overdue(now + 1h)
+    :missed => alert.is_current(db) and is_overdue
+    :overdue => standing == :accepted and alert.is_current(db) and is_overdue
+    :opened => standing == :accepted and alert.is_current(db) and not open_notes(db, alert, now).is_empty()
+    :returned => standing == :accepted and not is_overdue
   }
+}
+
+// Gives the ids of its notes that are open, and name its reader.
+fn open_notes(db: State, alert: Alert, now: Moment) -> List<Text> {
+  hers = db.watch_of(alert.owner)
+  open = db.notes_of(alert.owner).filter(((id, note)) => {
+    alert.is_about(id) and note.terms.readers.has(alert.to) and hers.opens(note.terms, now)
+  })
+
+  open.map(((id, _)) => id)
 }
 
 // What someone who gets this email will believe.

@@ -2,7 +2,7 @@
 // closes a note, so a step that runs late only delays an email.
 import server/saved_state { Tx }
 import ./access
-import ./alert_mail
+import ./alert_mail { Alert, Outcome }
 import ./history
 import ./state { Alarm, State }
 import ./watch { CheckIn }
@@ -20,8 +20,8 @@ pub fn begin_round(edit db: State, edit tx: Tx, owner: Str) {
 
 // Call this if she turns out to be on time, so that missing the deadline alerts everyone afresh.
 pub fn start_over(edit db: State, owner: Str) {
-  due = db.watch_of(owner).latest.map(first_alarm)
-  db.alarms.put(owner, Alarm { due, false_alarms: db.alarm_of(owner).false_alarms + 1 })
+  false_alarms = db.alarm_of(owner).false_alarms + 1
+  db.alarms.put(owner, Alarm { due: db.watch_of(owner).latest.map(first_alarm), false_alarms })
 }
 
 // She's reminded an hour ahead, unless she has only just set the deadline.
@@ -39,8 +39,7 @@ pub fn catch_up(edit db: State, edit tx: Tx, owner: Str) {
     alert_mail.queue(db, edit tx, owner, db.person(owner).address, :due_soon)
     alarm.due = deadline
   } else {
-    if not alarm.is_raised { raise(db, edit tx, owner) }
-    alarm.is_raised = true
+    raise(db, edit tx, owner, edit alarm)
     announce_openings(edit db, edit tx, owner, edit alarm)
     delay_ends = db.notes_of(owner).map(((_, note)) => deadline + note.terms.delay())
     alarm.due = delay_ends.filter(end => end > tx.now).min()
@@ -49,17 +48,26 @@ pub fn catch_up(edit db: State, edit tx: Tx, owner: Str) {
   db.alarms.put(owner, alarm)
 }
 
-fn raise(db: State, edit tx: Tx, owner: Str) {
-  alert_mail.queue(db, edit tx, owner, db.person(owner).address, :missed)
-  for address in db.watch_of(owner).accepted() {
-    alert_mail.queue(db, edit tx, owner, address, :overdue)
+fn raise(db: State, edit tx: Tx, owner: Str, edit alarm: Alarm) {
+  (own_address, accepted) = (db.person(owner).address, db.watch_of(owner).accepted())
+  if not alarm.is_raised { alarm.owed = [copy own_address] + accepted }
+  alarm.is_raised = true
+
+  for address in replace(edit alarm.owed, []) {
+    if address == own_address {
+      alert_mail.queue(db, edit tx, owner, address, :missed)
+    } else if accepted.has(address) {
+      alert_mail.queue(db, edit tx, owner, address, :overdue)
+    } else {
+      alarm.owed.push(address)
+    }
   }
 }
 
 // A reader gets one email, however many notes have just opened to them.
 fn announce_openings(edit db: State, edit tx: Tx, owner: Str, edit alarm: Alarm) {
   accepted = db.watch_of(owner).accepted()
-  var readers = Set<Text>()
+  var news = Map<Text, List<Text>>()
   for (id, note) in db.notes_of(owner) {
     title = access.open_title(db, owner, note, tx.now) else continue
     if not alarm.announced.has(id) {
@@ -70,9 +78,36 @@ fn announce_openings(edit db: State, edit tx: Tx, owner: Str, edit alarm: Alarm)
     for address in note.terms.readers {
       if not accepted.has(address) or alarm.told.has((id, address)) { continue }
       alarm.told.push((id, address))
-      _ = readers.add(address)
+      news.get_or_insert(address, []).push(id)
     }
   }
 
-  for address in readers { alert_mail.queue(db, edit tx, owner, address, :opened) }
+  for address, ids in news {
+    alert_mail.queue(db, edit tx, owner, address, :opened, note_ids: ids)
+  }
+}
+
+// This runs when an email has been sent or dropped. Whatever it didn't tell is due again, so that
+// `catch_up` sends that if it becomes true in this silence.
+pub fn take_back(edit db: State, edit _tx: Tx, alert: Alert, outcome: Outcome) {
+  latest = db.watch_of(alert.owner).latest else return
+  if not alert.is_current(db) { return }
+
+  var alarm = db.alarm_of(alert.owner)
+  match alert.topic {
+    :due_soon if not outcome.was_sent => alarm.due = first_alarm(latest)
+    :missed | :overdue if not outcome.was_sent => {
+      alarm.owed.push(alert.to)
+      alarm.due = latest.deadline
+    }
+    :opened if outcome.open_ids.size != alert.note_ids.size or not outcome.was_sent => {
+      alarm.told.retain(
+        ((id, to)) => to != alert.to or not alert.is_about(id) or outcome.open_ids.has(id)
+      )
+      alarm.due = latest.deadline
+    }
+    else => return
+  }
+
+  db.alarms.put(alert.owner, alarm)
 }

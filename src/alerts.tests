@@ -231,6 +231,48 @@ test "an email that's held up isn't sent while it's untrue, and is sent once it'
   })
 }
 
+test "a reader who was emailed about one note is emailed again only when another is open"
+    with scenarios {
+  play(() => {
+    Newsroom { mara, ed, gus, .. } = newsroom()
+    _ = write_note(mara, "Route", 0, 1, ["Flo"])
+    _ = write_note(mara, "Fixer", 0, 2, ["Flo"])
+    wait(61m)
+    since = checkpoint()
+    is_told_of_route = each(false, true)
+    confirm_silence(ed)
+    if is_told_of_route { wait(1m) }
+    set_peer("smtp", :down)
+    confirm_silence(gus)
+    withdraw_confirmation(gus)
+    set_peer("smtp", :ok)
+    wait(30m)
+    expect mail_to("flo", since) == [opened]
+    confirm_silence(gus)
+    wait(1m)
+    expect mail_to("flo", since) == [opened, opened]
+  })
+}
+
+// This plays the relay by hand, since a fake one is only slow once it has the whole email.
+test "an email is left unfinished if its note closes while the relay is taking it" with scenarios {
+  play(() => {
+    Newsroom { mara, ed, .. } = newsroom()
+    _ = write_note(mara, "Route", 0, 1, ["Flo"])
+    wait(61m)
+    start(["SMTP=127.0.0.1:2525"])
+    scenarios.listen_at("relay", 2525)
+    confirm_silence(ed)
+    for line in ["220 Hello", "250 OK", "250 OK"] { _ = scenarios.write("relay", "{line}\r\n", 2s) }
+    expect scenarios.write("relay", "250 OK\r\n", 2s)[0].body == "DATA\r\n"
+
+    is_open = each(false, true)
+    if not is_open { withdraw_confirmation(ed) }
+    taken = scenarios.write("relay", "354 Go on\r\n", 2s)
+    expect taken.any(it => it.body.ends_with("\r\n.\r\n")) == is_open
+  })
+}
+
 test "a reader who accepts during a silence is emailed when a note first opens to them"
     with scenarios {
   play(() => {
@@ -337,6 +379,41 @@ test "email that was held up in a false alarm doesn't double that of the real on
     expect mail_to("mara", since) == [missed] and mail_to("ed", since) == [overdue]
     wait(1h)
     expect since.outgoing_calls("MAIL").size == 4
+  })
+}
+
+test "a reminder that a fast clock made untrue comes an hour before the real deadline"
+    with scenarios {
+  play(() => {
+    check_in_for(newsroom().mara, 4)
+    wait(5s)
+    since = checkpoint()
+    set_peer("smtp", :down)
+    for hours in [3, 2] {
+      move_clock(1h * hours)
+      wait(5s)
+    }
+
+    set_peer("smtp", :ok)
+    wait(5m)
+    move_clock(-5h)
+    wait(170m)
+    expect mail_to("mara", since) == [missed]
+    wait(10m)
+    expect mail_to("mara", since) == [missed, "Your check-in is due within an hour."]
+  })
+}
+
+// Many mailboxes hide an email whose id they have seen.
+test "an alert doesn't have the id of the false alarm before it" with scenarios {
+  play(() => {
+    _ = newsroom()
+    wait(5s)
+    since = checkpoint()
+    wait(61m)
+    move_clock(-30m)
+    wait(40m)
+    expect Set.of(since.outgoing_calls("MAIL").map(it => it.header("message-id"))).size == 8
   })
 }
 

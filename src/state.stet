@@ -67,6 +67,7 @@ pub data Alarm {
   is_raised: Bool = false,
   announced: List<Text> = [],  // the ids of the notes whose opening is in her history
   told: List<(Text, Text)> = [],  // a note's id, and the address of a reader who was emailed
+  owed: List<Text> = [],  // the addresses that have yet to be told that she's overdue
   false_alarms: Int = 0,  // how often all that has been undone, because the clock was set back
 }
 
