@@ -21,6 +21,7 @@ These hold for the calls that she makes.
 - A check-in is accepted exactly when it comes from an up-to-date screen, and its deadline is in the next 365 days. It saves her message and the deadline that she chose. A wait in hours counts from the start of the current minute.
 - After a check-in every note is closed, and time alone can't open one. She keeps her editors and her notes.
 - A new or edited note is saved with the title, text, readers, delay and number of confirmations that she gave, and her others don't change. Neither is saved while she's overdue. Deleting a note removes just that one.
+- She adds a note or sends an invitation only if NEWSROOM lists her. The claims about check-ins, removals and editors' calls hold whoever is listed.
 - Her list of notes has each one, with its true title and terms, and her list of editors leaves nobody out. Her preview is worked out from those.
 - Removing an editor ends their confirmation, and takes them off every note. Her other editors and their confirmations stay, and nothing else about a note changes. An invitation never costs her an editor.
 - Her history lists all her silences. The report on each has every reading that's on record for it, and no others.
@@ -49,6 +50,7 @@ The compiler also checks that just three functions, all in src/access.stet, can 
 - That a valid note, edit, deletion or invitation is accepted, that an invitation reaches the desk, and the limits on all of those.
 - The order of each list, that a report is about her latest silence unless she picks another, and a silence's timeline.
 - Who is emailed and when, including through crashes and a mail outage. That takes in making the test above just before the relay has the whole email, and sending a dropped one once it's true again.
+- Reading NEWSROOM, matching an address against it, and that joining asks who may join. The answer is proved to be yes just for a listed address, or one with an unanswered invitation.
 - That a false alarm is noticed once the clock is put right. Undoing one is proved to clear its confirmations.
 - What lost replies, old tabs, races and restarts do.
 - That the limit on notes leaves enough of 128 MB for a silence to play out and end. slow/full_server.sh tests that, and `stet test` doesn't run it.
@@ -58,7 +60,7 @@ The compiler also checks that just three functions, all in src/access.stet, can 
 - Whoever has her password, her mailbox or a device that she's signed in on can read her notes and check in as her.
 - An email can't be called back once the relay has it, so it may be untrue by the time that it's read.
 - A reader can copy an open note, and one whose device is offline keeps what's on their screen.
-- Strangers can use up the room for notes, so that she can't add one. Only notes have such a limit, so a flood of other calls can still fill the memory. Check-ins, removals and editors' calls then draw on a small reserve, which can run out. With a full disk she can't check in at all, and an open note stays open.
+- Unless NEWSROOM is set, strangers can use up the room for notes, so that she can't add one. Only notes have such a limit, so a flood of other calls can still fill the memory. Check-ins, removals and editors' calls then draw on a small reserve, which can run out. With a full disk she can't check in at all, and an open note stays open.
 - If the server's clock runs fast, it raises a false alarm, and notes can open. That's undone once the clock has been back before her deadline for five minutes, with the server running. **A shorter setback may go unnoticed.** The confirmations then still count, and nobody is emailed again.
 - Editors are told apart by their addresses, so someone whom she invites at two counts twice. Two of their names can still look alike, as with a Latin and a Cyrillic E.
 
@@ -78,4 +80,5 @@ For a hosting service, run `stet release --verify --target x86_64-linux-gnu` and
 - STET_BEHIND_PROXY=https says that a proxy in front of it handles TLS. With no proxy, as on a local network, set it to `none`. Passwords and cookies then travel unencrypted.
 - DATA is the folder that it saves in, which has to be on a disk that lasts. After the first start, set DATA_THERE=1, so that it won't start empty if that disk is missing. Back it up with `out/backup --from FOLDER --to NEW_FOLDER`, and never with cp.
 - STET_MEMORY is its memory limit, which is otherwise the container's or the machine's. Give it 128M or more. **Everyone's notes together may take an eighth of that,** where each counts as the bytes of its title and text, plus 4,000. So 128M holds 381 of the longest notes, or about 3,300 of 1,000 bytes. Past that, new and longer notes are refused, with the reason, and everything else still works.
+- NEWSROOM restricts joining to some addresses and whole domains, separated by commas, as in `paper.example, kim@example.com`. Case and surrounding spaces are ignored, and a domain doesn't include its subdomains. Someone with an unanswered invitation can join too, but only those who are listed can add notes or send invitations. If it's unset or empty, everyone counts as listed. If any entry is malformed, the server still starts, lists nobody and logs why.
 - SMTP is the mail relay's HOST:PORT, and SMTP_LOGIN is user:password@HOST if it needs a login. MAIL_FROM is the sender's address, and SITE_URL is where a mail's links lead. If one of those is missing or invalid, the server still starts, so that she can check in. But nobody can join, and **nobody is told of a missed check-in** until it's mended. The log says so, and /healthz doesn't. SMTP=log prints each mail instead.

@@ -1,16 +1,38 @@
 // Who may see and do what. Queries and mutations get their rows from these functions, and don't
 // test the user themselves.
 import calls
+import settings { Given }
 import server/backend { User }
 import server/private_rows { Private }
 import ./brief
+import ./site_settings { Settings }
 import ./state { Contents, Event, Note, Person, Reading, Silence, State }
 import ./validity
 import ./watch { CheckIn, Standing, Watch }
 
 pub fn person(db: State, user: User) -> Person { db.person(user.id) }
 
+// Ask this only once they've shown that the address is theirs, since it tells who is invited.
+pub fn may_join(db: State, address: Str) -> Bool {
+  claim result == (Given<Settings>.get().roster.lists(address) or any owner: Text {
+    db.watches.row(owner)?.editors.get(address)?.standing == :invited
+  })
+
+  owners = db.watches.all_with_key(it => it.editor, address).keys()
+  Given<Settings>.get().roster.lists(address)
+    or owners.any(owner => db.watch_of(owner).standing_of(address) == :invited)
+}
+
 // ## A correspondent
+
+// Only adding a note and inviting need this, so that taking her off the list never silences her.
+pub fn check_listed(db: State, user: User) {
+  if not Given<Settings>.get().roster.lists(person(db, user).address) {
+    fail calls.forbidden(
+      "Your address isn't on this site's newsroom list, so you can't add notes or send invitations."
+    )
+  }
+}
 
 pub fn own_watch(db: State, user: User) -> Watch { db.watch_of(user.id) }
 

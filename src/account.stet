@@ -1,4 +1,5 @@
 // Joining, signing in, and a user's own account.
+import error
 import server/backend { Password, Session, User }
 import ./access
 import ./account_mail
@@ -24,7 +25,12 @@ export mutation join(
 
   account_mail.check_can_send()
   backend.sign_up_with_code(edit session, email, password, code, database, (draft, user) => {
-    draft.state.people.insert(user.id, Person { name, address: user.name.lower_ascii() })
+    address = user.name.lower_ascii()
+    if not access.may_join(draft.state, address) {
+      fail error.forbidden("Only this site's newsroom, and the editors whom they invite, can join.")
+    }
+
+    draft.state.people.insert(user.id, Person { name, address })
   })
 }
 

@@ -15,7 +15,7 @@ const opened = "A note from Mara has opened to you."
 const returned = "Mara has checked in."
 
 // Gives the first line of each email to them.
-fn mail_to(name: Str, since: Checkpoint) -> List<Text> {
+pub fn mail_to(name: Str, since: Checkpoint) -> List<Text> {
   since.outgoing_calls("MAIL {name}@example.com").map(sent => Text(sent.body.lines()[0]))
 }
 

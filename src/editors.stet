@@ -4,6 +4,7 @@ import email { Email }
 import server/backend { Tx, User }
 import ./access
 import ./alert_mail
+import ./brief
 import ./history
 import ./state { Note, State }
 import ./validity
@@ -33,6 +34,9 @@ export mutation invite(user: User, edit db: State, edit tx: Tx, name: UserName, 
     }
   }
 
+  claim if succeeds { brief.is_listed(db, user.id) }
+
+  access.check_listed(db, user)
   address = "{to.local_part}@{to.domain}".lower_ascii()
   if address == access.person(db, user).address {
     fail calls.invalid("You can't be your own editor.", field: "to")

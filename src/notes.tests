@@ -33,7 +33,7 @@ pub fn delete_first_note(author: TestClient) {
   author.send(Server.notes.delete(Seen.of(author.send(Server.notes.list())[0])))
 }
 
-fn rewrite(author: TestClient, id: Str, text: state.NoteText) {
+pub fn rewrite(author: TestClient, id: Str, text: state.NoteText) {
   before = author.send(Server.notes.one(id)).details
   after = Details { ..before, contents: Contents { ..before.contents, text } }
   _ = author.send(Server.notes.update(id, Edit.of(before, after)))
