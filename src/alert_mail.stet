@@ -13,7 +13,7 @@ import ./brief
 import ./mail_settings { Mailer }
 import ./state { database, State }
 
-pub type Topic = invited | due_soon | missed | overdue | opened | returned
+pub type Topic = invited | due_soon | missed | overdue | opened | returned | stepped_down
 pub Topic is Json
 
 pub data Alert {
@@ -23,6 +23,7 @@ pub data Alert {
   topic: Topic,
   false_alarms: Int = 0,
   note_ids: List<Text> = [],  // those that have just opened to them
+  leaver: Text = "",  // the address of the editor who has stepped down
 }
 
 pub Alert is Json { is_saved = true }
@@ -51,6 +52,20 @@ pub fn queue(db: State, edit tx: Tx, owner: Str, to: Str, topic: Topic, note_ids
   (round, false_alarms) = (db.watch_of(owner).round(), db.alarm_of(owner).false_alarms)
   Alerts {}.add(edit tx, owner, Alert { owner, round, to, topic, false_alarms, note_ids })
 }
+
+pub fn queue_departure(db: State, edit tx: Tx, owner: Str, leaver: Str) {
+  (round, to) = (db.watch_of(owner).round(), db.person(owner).address)
+  alert = Alert { owner, round, to, topic: :stepped_down, leaver }
+  Alerts {}.add(edit tx, departure_group(owner, leaver), alert)
+}
+
+// Once they've accepted again it stays untrue, even if they then leave once more.
+pub fn cancel_departure(edit tx: Tx, owner: Str, leaver: Str) {
+  Alerts {}.remove_for(edit tx, departure_group(owner, leaver))
+}
+
+// The queue removes jobs by their owner, so this one can't share hers.
+fn departure_group(owner: Str, leaver: Str) -> Text { "{owner} {leaver}" }
 
 // Sends the emails until the server stops.
 pub fn send_queued() {
@@ -108,6 +123,7 @@ fn is_still_true(db: State, alert: Alert, now: Moment) -> Bool {
     :overdue => standing == :accepted and alert.is_current(db) and is_overdue
     :opened => standing == :accepted and alert.is_current(db) and not open_notes(db, alert, now).is_empty()
     :returned => standing == :accepted and not is_overdue
+    :stepped_down => hers.standing_of(alert.leaver) != :accepted
   }
 }
 
@@ -131,6 +147,7 @@ spec fn says_what_is_so(db: State, alert: Alert, now: Moment) -> Bool {
     :missed | :overdue => brief.is_overdue(db, owner, now)
     :opened => any id: Text { brief.is_open_to(db, owner, id, alert.to, now) }
     :returned => not brief.is_overdue(db, owner, now)
+    :stepped_down => hers?.editors.get(alert.leaver)?.standing != :accepted
   }
 }
 
@@ -149,6 +166,7 @@ fn words(topic: Topic, name: Str) -> (Text, Text) {
       ("{name} has missed a check-in", "Try to reach them. If you can't, confirm that here.")
     :opened => ("A note from {name} has opened to you", "Sign in to read it.")
     :returned => ("{name} has checked in", "Every note is sealed again.")
+    :stepped_down => ("One of your editors has stepped down", "Your notes may now reach nobody, so look over your editors.")
   }
 }
 
@@ -157,5 +175,6 @@ fn link(site_url: Href, alert: Alert) -> Href {
     :invited => "{site_url}/desk"
     :due_soon | :missed => "{site_url}/"
     :overdue | :opened | :returned => "{site_url}/desk/{alert.owner}"
+    :stepped_down => "{site_url}/editors"
   }
 }

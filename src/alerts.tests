@@ -12,6 +12,7 @@ import ./silence { Newsroom, confirm_silence, newsroom, situation_for, withdraw_
 const missed = "You've missed your check-in."
 const overdue = "Mara has missed a check-in."
 const opened = "A note from Mara has opened to you."
+const stepped_down = "One of your editors has stepped down."
 const returned = "Mara has checked in."
 
 // Gives the first line of each email to them.
@@ -291,6 +292,51 @@ test "a reader who accepts during a silence is emailed when a note first opens t
     confirm_silence(ed)
     wait(1m)
     expect mail_to("hal", since) == [opened]
+  })
+}
+
+test "she's emailed when an editor steps down, but not who, and not for a decline or a removal"
+    with scenarios {
+  play(() => {
+    Newsroom { mara, flo, owner, .. } = newsroom()
+    hal = joined("Hal")
+    send_invitation(mara, "Hal")
+    wait(10m)
+    since = checkpoint()
+    for _ in 0..2 { _ = flo.post_call(Server.desk.answer(owner, false)) }
+    hal.send(Server.desk.answer(owner, false))
+    mara.send(Server.editors.remove("gus@example.com"))
+    wait(30m)
+
+    expect mail_to("mara", since) == [stepped_down]
+    sent = copy since.outgoing_calls("MAIL mara@")[0]
+    expect sent.body.contains("https://app.example/editors")
+    expect not sent.contains("Flo") and not sent.contains("flo@")
+  })
+}
+
+type Sequel = nothing | removal | second_departure
+
+test "a held-up email about an editor's stepping down is untrue once they've accepted again"
+    with scenarios {
+  play(() => {
+    Newsroom { mara, ed, owner, .. } = newsroom()
+    check_in_for(mara, 24)
+    wait(5s)
+    since = checkpoint()
+    set_peer("smtp", :down)
+    ed.send(Server.desk.answer(owner, false))
+    send_invitation(mara, "Ed")
+    is_back = each(false, true)
+    if is_back { ed.send(Server.desk.answer(owner, true)) }
+
+    sequel = each(Sequel.all)
+    if sequel == :removal { mara.send(Server.editors.remove("ed@example.com")) }
+    if sequel == :second_departure { ed.send(Server.desk.answer(owner, false)) }
+    check_in_for(mara, 24)
+    set_peer("smtp", :ok)
+    wait(30m)
+    expect mail_to("mara", since).size == Int(not is_back or sequel == :second_departure)
   })
 }
 

@@ -1,6 +1,7 @@
 // An editor's desk has the correspondents whom they watch over, and their invitations.
 import server/backend { Now, Tx, User }
 import ./access { Seat }
+import ./alert_mail
 import ./alerts
 import ./brief
 import ./history
@@ -83,6 +84,12 @@ export mutation answer(user: User, edit db: State, edit tx: Tx, owner: Text, acc
   var hers = access.watch_to_answer(db, user, owner)
   address = access.person(db, user).address
   if not accepts { history.add_departure(edit db, edit tx, owner, address) }
+  if accepts {
+    alert_mail.cancel_departure(edit tx, owner, address)
+  } else if hers.standing_of(address) == :accepted {
+    alert_mail.queue_departure(db, edit tx, owner, address)
+  }
+
   hers.answer(address, accepts)
   db.watches.put(owner, hers)
   if accepts and hers.is_overdue(tx.now) { alerts.catch_up(edit db, edit tx, owner) }
