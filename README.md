@@ -24,7 +24,7 @@ These hold for the calls that she makes.
 - She adds a note or sends an invitation only if NEWSROOM lists her. The claims about check-ins, removals and editors' calls hold whoever is listed.
 - Her list of notes has each one, with its true title and terms, and her list of editors leaves nobody out. Her preview is worked out from those.
 - Removing an editor ends their confirmation, and takes them off every note. Her other editors and their confirmations stay, and nothing else about a note changes. An invitation never costs her an editor.
-- Her history lists all her silences. The report on each has every reading that's on record for it, and no others.
+- Her history lists all her silences. The report on each has every reading that's on record for it, with its reader's address, and no others.
 
 These hold for the calls that an editor makes.
 - A confirmation is accepted exactly when she's overdue, and it comes from an up-to-date screen of an editor who has none standing, and has made fewer than 15 in this silence. It's then saved, and the others stay as they were. They can withdraw it from such a screen, which removes only theirs.

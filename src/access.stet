@@ -57,20 +57,18 @@ pub fn own_silences(db: State, user: User) -> List<(Int, Silence)> {
   rows.map(((key, it)) => (key.1, it))
 }
 
-// Gives each reading with its note's id.
-pub fn own_readings(db: State, user: User, round: Int) -> List<(Text, Reading)> {
+// Gives each reading with its note's id and its reader's address.
+pub fn own_readings(db: State, user: User, round: Int) -> List<(Text, Text, Reading)> {
   claim if validity.has_right_owners(db) { succeeds }
   claim if succeeds {
-    every (id, it) in result {
-      any address: Text { brief.reading(db, (user.id, round, id, address)) == it }
-    }
+    every (id, address, it) in result { brief.reading(db, (user.id, round, id, address)) == it }
   }
 
   claim if succeeds {
     every id: Text {
       every address: Text {
         if db.readings.row((user.id, round, id, address)) is not none {
-          brief.reading(db, (user.id, round, id, address)) is some(it) and result.has((id, it))
+          brief.reading(db, (user.id, round, id, address)) is some(it) and result.has((id, address, it))
         }
       }
     }
@@ -81,7 +79,7 @@ pub fn own_readings(db: State, user: User, round: Int) -> List<(Text, Reading)> 
     identical(db.readings.row((user.id, round, key.2, key.3)), some(stored))
   }
 
-  rows.map(((key, stored)) => (key.2, own(user, stored)))
+  rows.map(((key, stored)) => (key.2, key.3, own(user, stored)))
 }
 
 pub fn own_events(db: State, user: User, round: Int, limit: Int) -> List<Event> {

@@ -10,7 +10,15 @@ import ./validity
 // `ended` is none for the silence that she's in now.
 pub data ListedSilence { key round: Int, began: Moment, ended: Moment? }
 
-pub data ReadingRow { note_id: Text, title: Text, reader: Text, at: Moment, events_before: Int? }
+pub data ReadingRow {
+  note_id: Text,
+  title: Text,
+  reader: Text,
+  address: Text,
+  at: Moment,
+  events_before: Int?,
+}
+
 pub ReadingRow is fields.Fields
 
 pub data ListedEvent { at: Moment, what: Happening }
@@ -57,9 +65,7 @@ export query report(user: User, db: State, now: Now, round: Int?) -> Report? {
 
   claim if succeeds and result is some(found) {
     every row in found.readings {
-      any address: Text {
-        recorded(db, (user.id, found.silence.round, row.note_id, address)) == row
-      }
+      recorded(db, (user.id, found.silence.round, row.note_id, row.address)) == row
     }
   }
 
@@ -78,11 +84,12 @@ export query report(user: User, db: State, now: Now, round: Int?) -> Report? {
 
   all = newest_first(db, user, now)
   silence = try all.first_where(it => round is none or round == it.round)
-  readings = access.own_readings(db, user, silence.round).map(((note_id, it)) => {
+  readings = access.own_readings(db, user, silence.round).map(((note_id, address, it)) => {
     ReadingRow {
       note_id,
       title: it.title,
       reader: it.reader,
+      address,
       at: it.at,
       events_before: it.events_before,
     }
@@ -125,6 +132,7 @@ spec fn recorded(db: State, key: (Text, Int, Text, Text)) -> ReadingRow? {
     note_id: key.2,
     title: reading.title,
     reader: reading.reader,
+    address: key.3,
     at: reading.at,
     events_before: reading.events_before,
   }

@@ -1,11 +1,12 @@
-import calls { Seen }
+import calls { Edit, Seen }
+import email { Email }
 import tasks
 import test_tabs { css }
-import server/scenarios { move_clock, wait }
+import server/scenarios { TestClient, move_clock, wait }
 import ./account { joined }
 import ./check_ins { check_in_for }
 import ./main { play }
-import ./notes { write_note }
+import ./notes { details_for, write_note }
 import ./reading { text_for }
 import ./silence { Newsroom, confirm_silence, first_on_desk, newsroom, withdraw_confirmation }
 import ./desk
@@ -37,10 +38,10 @@ test "afterward she sees who read what, even if the note and the reader are gone
     tab.click("See what happened")
     expect tab.texts(css(".stats dd")) == ["3 hours 10 minutes", "2", "3"]
     expect tab.texts(css("tbody td")) == [
-      "Route", "Gus", "Mon, Mar 1, 10:10 AM",
-      "Route", "Flo", "Mon, Mar 1, 10:10 AM",
-      "Route", "Ed", "Mon, Mar 1, 10:10 AM",
-      "Fixer", "Ed", "Mon, Mar 1, 12:10 PM",
+      "Route", "Gus gus@example.com", "Mon, Mar 1, 10:10 AM",
+      "Route", "Flo flo@example.com", "Mon, Mar 1, 10:10 AM",
+      "Route", "Ed ed@example.com", "Mon, Mar 1, 10:10 AM",
+      "Fixer", "Ed ed@example.com", "Mon, Mar 1, 12:10 PM",
     ]
     expect tab.texts(css(".timeline p")) == [
       "You missed your deadline",
@@ -58,6 +59,55 @@ test "afterward she sees who read what, even if the note and the reader are gone
       "You checked in, and every note was sealed",
     ]
     expect ed.send(Server.history.report(1)) is none
+  })
+}
+
+// She removes Ed, and gives his name to an editor at another address.
+fn replace_ed(mara: TestClient) -> TestClient {
+  mara.send(Server.editors.remove("ed@example.com"))
+  mara.send(Server.editors.invite("Ed", Email.read("ed2@example.com") else never))
+  joined("ed2")
+}
+
+test "readers who had the same name are told apart by their addresses" with scenarios, test_tabs {
+  play(() => {
+    Newsroom { mara, ed, gus, owner, .. } = newsroom()
+    route = write_note(mara, "Route", 0, 1, ["Ed", "Flo"])
+    move_clock(1h)
+    confirm_silence(gus)
+    _ = text_for(ed, route)
+    check_in_for(mara, 1)
+
+    ed2 = replace_ed(mara)
+    before = mara.send(Server.notes.one(route)).details
+    _ = mara.send(Server.notes.update(route, Edit.of(before, details_for("Route", 0, 1, ["ed2"]))))
+    ed2.send(Server.desk.answer(owner, true))
+    move_clock(1h)
+    confirm_silence(gus)
+    _ = text_for(ed2, route)
+    for (round, reader) in [(1, "Ed ed@example.com"), (2, "Ed ed2@example.com")] {
+      expect mara.open_tab("/history?silence={round}").texts(css("tbody td"))[1] == reader
+    }
+  })
+}
+
+test "two readers with one name count as two, in one silence" with scenarios, test_tabs {
+  play(() => {
+    Newsroom { mara, ed, gus, owner, .. } = newsroom()
+    route = write_note(mara, "Route", 0, 1, ["Ed"])
+    move_clock(1h)
+    confirm_silence(gus)
+    _ = text_for(ed, route)
+
+    // She can only name a new reader in that silence if the clock is set back.
+    move_clock(-30m)
+    ed2 = replace_ed(mara)
+    ed2.send(Server.desk.answer(owner, true))
+    fixer = write_note(mara, "Fixer", 0, 1, ["ed2"])
+    wait(31m)
+    confirm_silence(gus)
+    _ = text_for(ed2, fixer)
+    expect mara.open_tab("/history").texts(css(".stats dd"))[1..] == ["2", "2"]
   })
 }
 
@@ -102,7 +152,7 @@ test "she still sees a reading if the server's clock is then set back to before 
     if is_back { check_in_for(mara, 24) }
 
     tab = mara.open_tab("/history")
-    expect tab.texts(css("tbody td")) == ["Route", "Ed", "Mon, Mar 1, 10:10 AM"]
+    expect tab.texts(css("tbody td")) == ["Route", "Ed ed@example.com", "Mon, Mar 1, 10:10 AM"]
     expect tab.texts(css(".stats dd")) == ["less than a minute", "1", "1"]
     expect tab.texts(css(".timeline p")).last()
       == if is_back { "You checked in, and every note was sealed" } else { "Ed read “Route”" }

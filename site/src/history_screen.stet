@@ -52,7 +52,7 @@ view Figures(report: Report) {
       <dd>{wording.length((@ended else clock.now) - report.silence.began)}</dd>
     </div>
     <div><dt>"Notes read"</dt><dd>"{Set.of(report.readings.map(it => it.note_id)).size}"</dd></div>
-    <div><dt>"Readers"</dt><dd>"{Set.of(report.readings.map(it => it.reader)).size}"</dd></div>
+    <div><dt>"Readers"</dt><dd>"{Set.of(report.readings.map(it => it.address)).size}"</dd></div>
   </dl>
 }
 
@@ -61,11 +61,12 @@ view Readings(readings: List<ReadingRow>) {
     data_table.column("title", "Note"), data_table.column("reader", "Reader"),
     data_table.column("at", "First read"),
   ]
-  live table = data_table.table(readings, it => "{it.note_id} {it.reader} {it.at}", @columns)
+  live table = data_table.table(readings, it => "{it.note_id} {it.address}", @columns)
 
   <data_table.Table table={@table} label="Who read what" empty="Nobody read anything.">
     view cell(reading, field) {
       match field {
+        "reader" => <div>"{reading.reader} " <small class="address muted">{reading.address}</small></div>
         "at" => "{times.day_and_time(reading.at)}"
         else => "{@table.cell_text(reading, field)}"
       }
