@@ -81,4 +81,4 @@ For a hosting service, run `stet release --verify --target x86_64-linux-gnu` and
 - DATA is the folder that it saves in, which has to be on a disk that lasts. After the first start, set DATA_THERE=1, so that it won't start empty if that disk is missing. Back it up with `out/backup --from FOLDER --to NEW_FOLDER`, and never with cp.
 - STET_MEMORY is its memory limit, which is otherwise the container's or the machine's. Give it 128M or more. **Everyone's notes together may take an eighth of that,** where each counts as the bytes of its title and text, plus 4,000. So 128M holds 381 of the longest notes, or about 3,300 of 1,000 bytes. Past that, new and longer notes are refused, with the reason, and everything else still works.
 - NEWSROOM restricts joining to some addresses and whole domains, separated by commas, as in `paper.example, kim@example.com`. Case and surrounding spaces are ignored, and a domain doesn't include its subdomains. Someone with an unanswered invitation can join too, but only those who are listed can add notes or send invitations. If it's unset or empty, everyone counts as listed. If any entry is malformed, the server still starts, lists nobody and logs why.
-- SMTP is the mail relay's HOST:PORT, and SMTP_LOGIN is user:password@HOST if it needs a login. MAIL_FROM is the sender's address, and SITE_URL is where a mail's links lead. If one of those is missing or invalid, the server still starts, so that she can check in. But nobody can join, and **nobody is told of a missed check-in** until it's mended. The log says so, and /healthz doesn't. SMTP=log prints each mail instead.
+- SMTP is the mail relay's HOST:PORT, and SMTP_LOGIN is user:password@HOST if it needs a login. MAIL_FROM is the sender's address, and SITE_URL is where a mail's links lead. If one of those is missing or invalid, the server still starts, so that she can check in. But nobody can join, and **nobody is told of a missed check-in** until it's mended. The log and her check-in screen say so, and /healthz doesn't. They can't tell that a well-formed setting names the wrong relay or password. SMTP=log prints each mail instead.

@@ -69,7 +69,7 @@ fn departure_group(owner: Str, leaver: Str) -> Text { "{owner} {leaver}" }
 
 // Sends the emails until the server stops.
 pub fn send_queued() {
-  (mailer, site_url) = (mail_settings.mailer(), mail_settings.site_url()) catch e {
+  (mailer, site_url) = mail_settings.read() catch e {
     logging.warn("nobody is told of a missed check-in, since mail can't be sent: {e}")
     return
   }

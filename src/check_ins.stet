@@ -5,6 +5,7 @@ import ./access
 import ./alerts
 import ./brief
 import ./history
+import ./mail_settings
 import ./state { Silence, State }
 import ./watch { CheckIn, Remark }
 
@@ -21,6 +22,12 @@ export query latest(user: User, db: State) -> CheckIn? {
 
 // The page counts down by this clock, which is the one that deadlines are judged by.
 export query server_time(_user: User, now: Now) -> Moment { now }
+
+// This goes by the settings, and not by whether the relay is answering.
+export query can_send_alerts(_user: User) -> Bool {
+  _ = mail_settings.read() catch _ { return false }
+  true
+}
 
 export mutation check_in(
   user: User,

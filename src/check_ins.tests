@@ -152,6 +152,32 @@ test "she's only told that she's covered once every note could reach someone"
   })
 }
 
+test "while a mail setting is missing or wrong she's warned, and can still check in"
+    with scenarios, test_tabs {
+  play(() => {
+    mara = joined("Mara")
+    _ = new_editor(mara, "Ed")
+    _ = write_note(mara, "Route", 0, 1, ["Ed"])
+    (broken, mended) = each(
+      ("MAIL_FROM=", "MAIL_FROM=app@example.com"),
+      ("SITE_URL=app.example", "SITE_URL=https://app.example"),
+      ("SMTP=", "SMTP=127.0.0.1:2525"),
+      ("SMTP_LOGIN=nobody", "SMTP_LOGIN="),
+    )
+
+    start([broken])
+    (tab, warning) = (mara.open_tab("/"), "Nobody would be told if you missed a check-in")
+    expect tab.screen().contains(warning)
+    tab.click("Check in")
+    expect current_round(mara) == 1
+    expect tab.screen().contains(warning) and not tab.is_visible("You're covered")
+
+    start([mended])
+    wait(1m)
+    expect not tab.screen().contains(warning) and tab.is_visible("You're covered")
+  })
+}
+
 test "with no connection she's told that her check-in failed, and the countdown goes on"
     with scenarios, test_tabs {
   play(() => {

@@ -16,6 +16,7 @@ view CheckInScreen() at "/" in Shell {
   live summaries = await Server.notes.list()
   live report = await Server.history.report(none)
   live overview = await Server.desk.overview()
+  live can_send_alerts = await Server.check_ins.can_send_alerts()
   live round = @latest?.round else 0
 
   // Someone who is only an editor starts at their desk.
@@ -32,13 +33,18 @@ view CheckInScreen() at "/" in Shell {
       <p class="wide-only">"Your notes stay sealed while you keep your deadlines."</p>
     </hgroup>
   </header>
+  if not @can_send_alerts {
+    <p class="alert danger">
+      "Nobody would be told if you missed a check-in, since this site can't send email. Tell whoever runs it. You can still check in."
+    </p>
+  }
   if @report is some(report) and report.silence.round >= @round - 1 {
     <SilenceNews report={report}/>
   }
   if @latest is some(latest) { <Countdown latest={latest}/> }
   <div class="with-aside">
     <CheckInForm latest={@latest}/>
-    <Readiness has_deadline={@latest is not none} everyone={@everyone} summaries={@summaries}/>
+    <Readiness has_deadline={@latest is not none} can_send_alerts={@can_send_alerts} everyone={@everyone} summaries={@summaries}/>
   </div>
 }
 
