@@ -14,6 +14,7 @@ These hold for every mutation and job, including any that's added later.
 - Only she invites and removes her editors, and nobody becomes one without accepting.
 - An editor confirms only for themselves, and only while she's overdue. Every confirmation that counts was made since her latest check-in, by someone who is still her editor. While she's overdue, only its editor, their leaving or her check-in ends one.
 - Only she can add, change or delete her notes.
+- Nobody adds a note or invites an editor unless NEWSROOM lists them. What follows about check-ins, removals and editors' calls holds whoever is listed.
 - No new or edited note takes everyone's notes past their limit, or further past it.
 - Nothing in her history is ever changed or removed. Every reading stays with a silence that she can look up, even if the server's clock is set back.
 
@@ -21,7 +22,6 @@ These hold for the calls that she makes.
 - A check-in is accepted exactly when it comes from an up-to-date screen, and its deadline is in the next 365 days. It saves her message and the deadline that she chose. A wait in hours counts from the start of the current minute.
 - After a check-in every note is closed, and time alone can't open one. She keeps her editors and her notes.
 - A new or edited note is saved with the title, text, readers, delay and number of confirmations that she gave, and her others don't change. Neither is saved while she's overdue. Deleting a note removes just that one.
-- She adds a note or sends an invitation only if NEWSROOM lists her. The claims about check-ins, removals and editors' calls hold whoever is listed.
 - Her list of notes has each one, with its true title and terms, and her list of editors leaves nobody out. Her preview is worked out from those.
 - Removing an editor ends their confirmation, and takes them off every note. Her other editors and their confirmations stay, and nothing else about a note changes. An invitation never costs her an editor.
 - Her history lists all her silences. The report on each has every reading that's on record for it, with its reader's address, and no others.

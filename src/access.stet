@@ -5,6 +5,7 @@ import settings { Given }
 import server/backend { User }
 import server/private_rows { Private }
 import ./brief
+import ./roster { Roster }
 import ./site_settings { Settings }
 import ./state { Contents, Event, Note, Person, Reading, Silence, State }
 import ./validity
@@ -13,14 +14,13 @@ import ./watch { CheckIn, Standing, Watch }
 pub fn person(db: State, user: User) -> Person { db.person(user.id) }
 
 // Ask this only once they've shown that the address is theirs, since it tells who is invited.
-pub fn may_join(db: State, address: Str) -> Bool {
-  claim result == (Given<Settings>.get().roster.lists(address) or any owner: Text {
+pub fn may_join(db: State, roster: Roster, address: Str) -> Bool {
+  claim result == (roster.lists(address) or any owner: Text {
     db.watches.row(owner)?.editors.get(address)?.standing == :invited
   })
 
   owners = db.watches.all_with_key(it => it.editor, address).keys()
-  Given<Settings>.get().roster.lists(address)
-    or owners.any(owner => db.watch_of(owner).standing_of(address) == :invited)
+  roster.lists(address) or owners.any(owner => db.watch_of(owner).standing_of(address) == :invited)
 }
 
 // ## A correspondent

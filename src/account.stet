@@ -1,8 +1,10 @@
 // Joining, signing in, and a user's own account.
 import error
+import settings { Given }
 import server/backend { Password, Session, User }
 import ./access
 import ./account_mail
+import ./site_settings { Settings }
 import ./state { database, Person, State }
 import ./watch
 
@@ -26,7 +28,7 @@ export mutation join(
   account_mail.check_can_send()
   backend.sign_up_with_code(edit session, email, password, code, database, (draft, user) => {
     address = user.name.lower_ascii()
-    if not access.may_join(draft.state, address) {
+    if not access.may_join(draft.state, Given<Settings>.get().roster, address) {
       fail error.forbidden("Only this site's newsroom, and the editors whom they invite, can join.")
     }
 

@@ -1,8 +1,6 @@
 // The brief's words, defined from the saved rows, for claims to use. Nothing here calls the code
 // that those claims check, so one slip can't change both.
-import settings { Given }
 import server/private_rows
-import ./site_settings { Settings }
 import ./state { Contents, Note, Reading, State }
 import ./watch { Standing }
 
@@ -14,10 +12,6 @@ pub spec fn standing(db: State, user_id: Str, owner: Str) -> Standing? {
 // They have accepted her invitation, and haven't left or been removed since.
 pub spec fn is_editor(db: State, user_id: Str, owner: Str) -> Bool {
   standing(db, user_id, owner) == :accepted
-}
-
-pub spec fn is_listed(db: State, user_id: Str) -> Bool {
-  db.people.row(user_id) is some(person) and Given<Settings>.get().roster.lists(person.address)
 }
 
 pub spec fn is_overdue(db: State, owner: Str, now: Moment) -> Bool {

@@ -4,7 +4,6 @@ import email { Email }
 import server/backend { Tx, User }
 import ./access
 import ./alert_mail
-import ./brief
 import ./history
 import ./state { Note, State }
 import ./validity
@@ -33,8 +32,6 @@ export mutation invite(user: User, edit db: State, edit tx: Tx, name: UserName, 
       if editor.standing == :accepted { db.watch_of(user.id).editors.get(other) == editor }
     }
   }
-
-  claim if succeeds { brief.is_listed(db, user.id) }
 
   access.check_listed(db, user)
   address = "{to.local_part}@{to.domain}".lower_ascii()

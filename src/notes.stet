@@ -50,8 +50,6 @@ export mutation add(user: User, edit db: State, edit tx: Tx, details: Details) -
       and db.notes.differs_only_at((old db).notes, (user.id, result))
   }
 
-  claim if succeeds { brief.is_listed(db, user.id) }
-
   access.check_listed(db, user)
   if db.notes.count_under(user.id) >= max_notes {
     fail calls.invalid("You can have up to {max_notes} notes. Delete one first.")

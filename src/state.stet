@@ -201,6 +201,16 @@ pub State is saved_state.Stored {
     kept_notes = tx.keeps_rule("only she writes, changes or deletes her notes", notes_are_hers)
     proved require kept_notes
 
+    adds_nothing = notes.all_changes(before.notes, (_, was, _) => was is not none)
+      and watches.all_changes(before.watches, (_, was, now) => {
+        not watch_rules.adds_invitation(was else Watch {}, now else Watch {})
+      })
+
+    is_listed = caller is some(address) and Given<Settings>.get().roster.lists(address)
+    kept_roster =
+      tx.keeps_rule("only someone who is listed adds a note or invites", adds_nothing or is_listed)
+    proved require kept_roster
+
     // She may change a note's terms, or shorten it, however full the server is.
     notes_fit = notes.all_changes(before.notes, (_, was, now) => {
       room = max(before.size_of_notes(), Given<Settings>.get().room_for_notes)

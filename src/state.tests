@@ -242,3 +242,18 @@ test "notes never grow past the room that's set aside for them" {
     expect not is_allowed("mara", db => db.notes.put(("mara", "route"), sample_note("By roads")))
   }
 }
+
+test "only someone who is listed adds a note or invites" {
+  is_listed = each(false, true)
+  entries = Set<Text>.of([if is_listed { "mara@example.com" } else { "ed@example.com" }])
+  with Given = settings.give(Settings { room_for_notes: 1 << 20, roster: :only(entries) }) {
+    expect is_allowed("mara", db => db.notes.put(("mara", "another"), sample_note("By air")))
+      == is_listed
+    for id in ["ivy", "hal"] {
+      expect may_edit_watch("mara", hers => set_standing(edit hers, id, :invited)) == is_listed
+    }
+
+    expect is_allowed("mara", db => db.notes.put(("mara", "route"), sample_note("By air")))
+    expect may_edit_watch("mara", hers => hers.remove_editor("flo@example.com"))
+  }
+}

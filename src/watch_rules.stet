@@ -28,6 +28,12 @@ pub fn allows_editors(before: Watch, after: Watch, is_owner: Bool, caller: Text?
   (is_owner or nobody_is_removed) and each_is_allowed
 }
 
+pub fn adds_invitation(before: Watch, after: Watch) -> Bool {
+  after.editors.any((address, editor) => {
+    editor.standing == :invited and before.editors.get(address)?.standing != :invited
+  })
+}
+
 pub fn allows_confirmations(before: Watch, after: Watch, caller: Text?, now: Moment) -> Bool {
   after.confirmations.all((address, confirmation) => {
     if before.confirmations.get(address) == confirmation { return true }
@@ -48,8 +54,8 @@ pub fn allows_withdrawals(before: Watch, after: Watch, caller: Text?, now: Momen
     if after.confirmations.has(address) {
       is_editor or not was_editor
     } else {
-      is_on_time = before.latest is some(latest) and now < latest.deadline
-      caller == address or after.latest != before.latest or not is_editor or is_on_time
+      is_overdue = before.latest is some(latest) and now >= latest.deadline
+      caller == address or after.latest != before.latest or not is_editor or not is_overdue
     }
   })
 }
