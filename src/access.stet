@@ -15,9 +15,10 @@ pub fn person(db: State, user: User) -> Person { db.person(user.id) }
 
 // Ask this only once they've shown that the address is theirs, since it tells who is invited.
 pub fn may_join(db: State, roster: Roster, address: Str) -> Bool {
-  claim result == (roster.lists(address) or any owner: Text {
-    db.watches.row(owner)?.editors.get(address)?.standing == :invited
-  })
+  claim result
+    == (roster.lists(address) or any owner: Text {
+      db.watches.row(owner)?.editors.get(address)?.standing == :invited
+    })
 
   owners = db.watches.all_with_key(it => it.editor, address).keys()
   roster.lists(address) or owners.any(owner => db.watch_of(owner).standing_of(address) == :invited)
@@ -68,7 +69,8 @@ pub fn own_readings(db: State, user: User, round: Int) -> List<(Text, Text, Read
     every id: Text {
       every address: Text {
         if db.readings.row((user.id, round, id, address)) is not none {
-          brief.reading(db, (user.id, round, id, address)) is some(it) and result.has((id, address, it))
+          brief.reading(db, (user.id, round, id, address)) is some(it)
+            and result.has((id, address, it))
         }
       }
     }

@@ -23,7 +23,7 @@ pub data Alert {
   topic: Topic,
   false_alarms: Int = 0,
   note_ids: List<Text> = [],  // those that have just opened to them
-  leaver: Text = "",  // the address of the editor who has stepped down
+  leaver: Text = "",          // the address of the editor who has stepped down
 }
 
 pub Alert is Json { is_saved = true }
@@ -76,7 +76,13 @@ pub fn send_queued() {
 
   // A full mailbox can look like a bad address, so even a refused email is tried while it's true.
   options = jobs.Options { give_up: :not_ever }
-  Alerts {}.run(database, :one_peer, job => send(mailer, site_url, job), alerts.take_back, options: options)
+  Alerts {}.run(
+    database,
+    :one_peer,
+    job => send(mailer, site_url, job),
+    alerts.take_back,
+    options: options,
+  )
 }
 
 fn send(mailer: Mailer, site_url: Href, job: jobs.Job<Alert>) -> Outcome {
@@ -86,7 +92,9 @@ fn send(mailer: Mailer, site_url: Href, job: jobs.Job<Alert>) -> Outcome {
   if not is_still_true(database.state(), alert, Clock.now()) { return Outcome { was_sent: false } }
 
   // Only an invitation goes to an address that nobody has confirmed, which may be mistyped.
-  if alert.topic == :invited and job.earlier_tries >= max_invitation_tries { return Outcome { was_sent: false } }
+  if alert.topic == :invited and job.earlier_tries >= max_invitation_tries {
+    return Outcome { was_sent: false }
+  }
 
   (subject, text) = words(alert.topic, database.state().person(alert.owner).name)
   address =
@@ -121,7 +129,8 @@ fn is_still_true(db: State, alert: Alert, now: Moment) -> Bool {
     :due_soon => alert.is_current(db) and not is_overdue and hers.is_overdue(now + 1h)
     :missed => alert.is_current(db) and is_overdue
     :overdue => standing == :accepted and alert.is_current(db) and is_overdue
-    :opened => standing == :accepted and alert.is_current(db) and not open_notes(db, alert, now).is_empty()
+    :opened =>
+      standing == :accepted and alert.is_current(db) and not open_notes(db, alert, now).is_empty()
     :returned => standing == :accepted and not is_overdue
     :stepped_down => hers.standing_of(alert.leaver) != :accepted
   }
@@ -166,7 +175,10 @@ fn words(topic: Topic, name: Str) -> (Text, Text) {
       ("{name} has missed a check-in", "Try to reach them. If you can't, confirm that here.")
     :opened => ("A note from {name} has opened to you", "Sign in to read it.")
     :returned => ("{name} has checked in", "Every note is sealed again.")
-    :stepped_down => ("One of your editors has stepped down", "Your notes may now reach nobody, so look over your editors.")
+    :stepped_down => (
+      "One of your editors has stepped down",
+      "Your notes may now reach nobody, so look over your editors.",
+    )
   }
 }
 

@@ -16,8 +16,8 @@ import server/mail
 
 pub type Mailer { pub readonly relay: mail.Relay, pub readonly sender: smtp.Address }
 
-// Gives the mailer and the site's address. It fails if a setting is missing or wrong, with a message
-// that names it.
+// Gives the mailer and the site's address. It fails if a setting is missing or wrong, with a
+// message that names it.
 pub fn read() -> (Mailer, Href) { (mailer(), site_url()) }
 
 fn mailer() -> Mailer {

@@ -44,7 +44,12 @@ view CheckInScreen() at "/" in Shell {
   if @latest is some(latest) { <Countdown latest={latest}/> }
   <div class="with-aside">
     <CheckInForm latest={@latest}/>
-    <Readiness has_deadline={@latest is not none} can_send_alerts={@can_send_alerts} everyone={@everyone} summaries={@summaries}/>
+    <Readiness
+      has_deadline={@latest is not none}
+      can_send_alerts={@can_send_alerts}
+      everyone={@everyone}
+      summaries={@summaries}
+    />
   </div>
 }
 

@@ -66,7 +66,9 @@ view Readings(readings: List<ReadingRow>) {
   <data_table.Table table={@table} label="Who read what" empty="Nobody read anything.">
     view cell(reading, field) {
       match field {
-        "reader" => <div>"{reading.reader} " <small class="address muted">{reading.address}</small></div>
+        "reader" => <div>
+          "{reading.reader} " <small class="address muted">{reading.address}</small>
+        </div>
         "at" => "{times.day_and_time(reading.at)}"
         else => "{@table.cell_text(reading, field)}"
       }

@@ -5,14 +5,23 @@ import ../../src/editors { ListedEditor }
 import ../../src/notes { Summary }
 import ./note_parts { accepted_addresses }
 
-pub view Readiness(has_deadline: Bool, can_send_alerts: Bool, everyone: List<ListedEditor>, summaries: List<Summary>) {
+pub view Readiness(
+  has_deadline: Bool,
+  can_send_alerts: Bool,
+  everyone: List<ListedEditor>,
+  summaries: List<Summary>,
+) {
   live accepted = accepted_addresses(everyone)
   live stuck = summaries.filter(note => note.terms.obstacle(@accepted) is not none)
   live notes_are_ready = not summaries.is_empty() and @stuck.is_empty()
 
   <div class="card stack readiness">
     <h2>
-      if has_deadline and can_send_alerts and @notes_are_ready { "You're covered" } else { "Before you go" }
+      if has_deadline and can_send_alerts and @notes_are_ready {
+        "You're covered"
+      } else {
+        "Before you go"
+      }
     </h2>
     <ul class="list">
       <Step is_done={not @accepted.is_empty()}>
