@@ -428,6 +428,24 @@ test "email that was held up in a false alarm doesn't double that of the real on
   })
 }
 
+test "alerts aren't held back to the time that a fast clock was showing" with scenarios {
+  play(() => {
+    _ = newsroom()
+    wait(5s)
+    since = checkpoint()
+    set_peer("smtp", :down)
+    move_clock(240h)
+    wait(1m)
+
+    // It's put right to before her deadline, or after it.
+    move_clock(each(15m, 90m) - 240h)
+    wait(5m)
+    set_peer("smtp", :ok)
+    wait(1h)
+    expect mail_to("mara", since) == [missed] and mail_to("ed", since) == [overdue]
+  })
+}
+
 test "a reminder that a fast clock made untrue comes an hour before the real deadline"
     with scenarios {
   play(() => {
