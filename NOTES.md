@@ -1,7 +1,7 @@
 # Notes
 
 ## Open questions
-None.
+- **Should history have a limit too?** For now only notes do, since her history is never removed and a check-in is never refused. But two accounts that missed 3,500 deadlines on purpose filled a 128 MB server with history in a minute, after which a confirmation was refused. NEWSROOM keeps strangers from joining to do that. The alternatives are to keep history on disk, or to limit the silences in a day.
 
 ## Rules that always hold
 Anyone who has joined can be an editor, and a correspondent too unless NEWSROOM leaves them out. Nobody is in charge: an admin who could disable her account could force her into silence.

@@ -47,6 +47,7 @@ The compiler also checks that just three functions, all in src/access.stet, can 
 ## What's only tested
 - Every screen, including the preview, and that the page says truly which check-in a screen dates from. The countdown and its "Missed check-in" go by the page's copy of the server's clock.
 - That nothing else gives away a sealed note's title, or any note's text, that strangers see nothing of hers, and that editors can't see who read what.
+- That the limit on notes is an eighth of the memory, and what a note counts for.
 - That a valid note, edit, deletion or invitation is accepted, that an invitation reaches the desk, and the limits on all of those.
 - The order of each list, that a report is about her latest silence unless she picks another, and a silence's timeline.
 - Who is emailed and when, including through crashes and a mail outage. That takes in making the test above just before the relay has the whole email, and sending a dropped one once it's true again.
@@ -60,12 +61,13 @@ The compiler also checks that just three functions, all in src/access.stet, can 
 - Whoever has her password, her mailbox or a device that she's signed in on can read her notes and check in as her.
 - An email can't be called back once the relay has it, so it may be untrue by the time that it's read.
 - A reader can copy an open note, and one whose device is offline keeps what's on their screen.
-- Unless NEWSROOM is set, strangers can use up the room for notes, so that she can't add one. Only notes have such a limit, so a flood of other calls can still fill the memory. Check-ins, removals and editors' calls then draw on a small reserve, which can run out. With a full disk she can't check in at all, and an open note stays open.
+- Unless NEWSROOM is set, strangers can use up the room for notes, so that she can't add one. Only notes have such a limit, so a flood of other calls, such as thousands of staged silences, can still fill the memory. Check-ins, removals and editors' calls then draw on a small reserve, which can run out. With a full disk she can't check in at all, and an open note stays open.
 - If the server's clock runs fast, it raises a false alarm, and notes can open. That's undone once the clock has been back before her deadline for five minutes, with the server running. **A shorter setback may go unnoticed.** The confirmations then still count, and nobody is emailed again.
 - Editors are told apart by their addresses, so someone whom she invites at two counts twice. Two of their names can still look alike, as with a Latin and a Cyrillic E.
 
 ## Where things are
 - src/ is the server. Start with state.stet, which has the data and the rules for every change, then watch.stet for check-ins and confirmations, access.stet for who sees what, and reading.stet.
+- src/alerts.stet decides who is emailed, alert_mail.stet sends what's still true, and false_alarms.stet undoes what a fast clock began. site_settings.stet has the room for notes, and roster.stet reads NEWSROOM.
 - src/brief.stet defines words such as "open" and "overdue" for the claims, apart from the code. validity.stet has what's true of all the rows, and privacy.stet proves that notes stay secret. proofs/ has the proofs that took a long search.
 - share/terms.stet says when a note opens, for both the server and the preview.
 - site/ is the page, which starts in site/src/app.stet.
@@ -79,6 +81,6 @@ For a hosting service, run `stet release --verify --target x86_64-linux-gnu` and
 - HOST=0.0.0.0 serves other machines, and PORT is 8080 by default. HOSTS lists the names that people call it by, separated by commas, such as notes.example.com or a router's nas.lan or nas.fritz.box. The server refuses any other, apart from an address or a local name such as localhost.
 - STET_BEHIND_PROXY=https says that a proxy in front of it handles TLS. With no proxy, as on a local network, set it to `none`. Passwords and cookies then travel unencrypted.
 - DATA is the folder that it saves in, which has to be on a disk that lasts. After the first start, set DATA_THERE=1, so that it won't start empty if that disk is missing. Back it up with `out/backup --from FOLDER --to NEW_FOLDER`, and never with cp.
-- STET_MEMORY is its memory limit, which is otherwise the container's or the machine's. Give it 128M or more. **Everyone's notes together may take an eighth of that,** where each counts as the bytes of its title and text, plus 4,000. So 128M holds 381 of the longest notes, or about 3,300 of 1,000 bytes. Past that, new and longer notes are refused, with the reason, and everything else still works.
+- STET_MEMORY is its memory limit, which is otherwise the container's or the machine's. Give it 128M or more. **Everyone's notes together may take an eighth of that,** where each counts as the bytes of its title and text, plus 4,000. So 128M holds 381 of the longest notes, or about 3,300 of 1,000 bytes. Past that, new and longer notes are refused, with the reason, and everything else still works. No note is removed to meet the limit, so give a server that's already past it more memory.
 - NEWSROOM restricts joining to some addresses and whole domains, separated by commas, as in `paper.example, kim@example.com`. Case and surrounding spaces are ignored, and a domain doesn't include its subdomains. Someone with an unanswered invitation can join too, but only those who are listed can add notes or send invitations. If it's unset or empty, everyone counts as listed. If any entry is malformed, the server still starts, lists nobody and logs why.
 - SMTP is the mail relay's HOST:PORT, and SMTP_LOGIN is user:password@HOST if it needs a login. MAIL_FROM is the sender's address, and SITE_URL is where a mail's links lead. If one of those is missing or invalid, the server still starts, so that she can check in. But nobody can join, and **nobody is told of a missed check-in** until it's mended. The log and her check-in screen say so, and /healthz doesn't. They can't tell that a well-formed setting names the wrong relay or password. SMTP=log prints each mail instead.
