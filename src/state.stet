@@ -259,10 +259,13 @@ pub State is saved_state.Stored {
 
   // A new release starts by running this with an empty `before`. After that the proof is enough.
   fn invariants(before: State, after: State, edit checks: saved_state.Checks) {
-    checks.guard_rule(
-      "her rows are in her name, and only her editors' confirmations count",
-      before.people.size() > 0 or validity.all_rows_pass(after),
-    )
+    if before.people.size() == 0 {
+      checks.guard_rule(
+        "her rows are in her name, and only her editors' confirmations count",
+        validity.all_rows_pass(after),
+      )
+    }
+
     proved require if is_valid(before) and checks.have_passed() { is_valid(after) }
   }
 }
