@@ -1,7 +1,7 @@
 # Notes
 
 ## Open questions
-- **Should history have a limit too?** For now only notes do, since her history is never removed and a check-in is never refused. But two accounts that missed 3,500 deadlines on purpose filled a 128 MB server with history in a minute, after which a confirmation was refused. NEWSROOM keeps strangers from joining to do that. The alternatives are to keep history on disk, or to limit the silences in a day.
+None.
 
 ## Rules that always hold
 Anyone who has joined can be an editor, and a correspondent too unless NEWSROOM leaves them out. Nobody is in charge: an admin who could disable her account could force her into silence.
@@ -10,7 +10,7 @@ Anyone who has joined can be an editor, and a correspondent too unless NEWSROOM 
 |-|-|-|
 | A correspondent | All that is hers, and who read what | Checks in, writes notes, invites and removes editors, previews a silence |
 | Someone she has invited | Her name and address | Accepts or declines |
-| Her editor | Her latest check-in, her other editors and their confirmations, what each sealed note waits for, and the title and readers of each open one | Confirms that they can't reach her, withdraws that, steps down |
+| Her editor | Her latest check-in, her other editors and their confirmations, what each sealed note waits for, the title and readers of each open one, and the search log while she's overdue | Confirms that they can't reach her, withdraws that, adds leads and contacts, steps down |
 | An editor whom a note names | Its text too, while it's open | Reads it |
 | Anyone else | Nothing | Nothing |
 
@@ -27,6 +27,9 @@ Anyone who has joined can be an editor, and a correspondent too unless NEWSROOM 
 11. With 128 MB or more, neither other people's notes nor NEWSROOM ever stops her checking in, or her editors confirming, withdrawing and reading.
 12. When she misses a deadline, she and her editors are told, even after a false alarm that was put right for five minutes.
 13. Nobody is emailed that a note has opened to them unless one is open to them at that time.
+14. Nobody sees an entry in the search log but her and, while she's overdue in that silence, her current editors. No email has its text, and it's never changed or removed.
+15. No entry opens a note, moves her deadline or ends anyone else's confirmation.
+16. Outages apart, an editor who has done nothing in a silence is reminded at every reminder time in it.
 
 ## Other rules
 - She's overdue from the instant of her deadline, by the server's clock. A note's delay counts from that deadline, and can be from nothing to 30 days.
@@ -47,12 +50,32 @@ Anyone who has joined can be an editor, and a correspondent too unless NEWSROOM 
 - She can name a reader who hasn't accepted yet. She's warned about any note that couldn't open with the editors who have.
 - Removing an editor takes them off every note. One who declines or steps down stays named, and is a reader again if she invites them back and they accept.
 - The history has the first time that each reader read each note in a silence, with their address beside her name for them. It counts readers by address.
-- If the server's clock is set back to before a deadline that she missed, she's on time again and her notes close. The silence stays in her history if anyone had confirmed or read anything.
-- Within five minutes of that, the confirmations are cleared. If she then misses the deadline, everyone is emailed afresh, about opened notes too, and any reminder comes again. If she checks in instead, her editors are told so.
-- A false alarm and a real miss of the same deadline are one silence, also for an editor's 15 confirmations and for first readings. Its timeline shows when confirmations were cleared, and keeps the order in which things happened.
+- If the server's clock is set back to before a deadline that she missed, she's on time again and her notes close. The silence stays in her history if anyone had confirmed, added an entry or read anything.
+- Within five minutes of that, the confirmations are cleared and no contact stands. If she then misses the deadline, everyone is emailed afresh, about opened notes too, and her email an hour before it comes again. If she checks in instead, her editors are told so.
+- A false alarm and a real miss of the same deadline are one silence, also for the search log, an editor's limits and first readings. Its timeline shows when confirmations were cleared, and keeps the order in which things happened.
 - An editor can confirm up to 15 times in one silence, and can always withdraw.
-- A silence's timeline shows its first 500 events, which is more than twelve editors can cause unless it has had two false alarms. The list of who read what is never cut short.
+- History has no limit. Neither a silence's timeline, which has every entry in its place, nor the list of who read what is ever cut short.
+- On a full server, checking in, removing an editor, accepting, confirming, withdrawing and reading can draw on a reserve. Entries can't, even a contact that would withdraw a confirmation.
 - She's emailed an hour before a deadline that she set over two hours ahead, and again if she misses it. Her editors are emailed when she misses it, when a note first opens to them in that silence, and when she returns.
 - An email that's untrue when it can be sent isn't sent. Whoever was never sent it gets it if it becomes true again in that silence. That goes for each note, so a reader who was emailed while one of two new notes was closed hears again when that one reopens.
 - She's emailed once when an editor who had accepted steps down. That email links to her editors, doesn't say who left, and is untrue once they've accepted again.
 - An email that can't be sent is tried for as long as it's true, apart from an invitation, which is tried for about two days.
+
+### The search log
+- While she's overdue, her page has a log, newest first. Each silence starts an empty one, and her check-in closes it to editors.
+- An entry is a lead or a contact ("I've heard from her"). It has 1 to 500 characters, isn't blank, and shows its time and her name for its author. The form warns that she and all her editors will see it.
+- Each editor can add 40 leads and 10 contacts in a silence, even if they leave and return. Like a confirmation, an entry is refused from an old screen, or while she's on time.
+- The log also shows when each confirmation was made, with its remark, and when it ended. It shows nothing of which notes opened or who read them.
+- Entries stay when their author leaves, and an editor who accepts midway sees them all.
+- A contact withdraws its author's own confirmation in the same step. Others can still confirm.
+- A contact stands until its author confirms, adds another or leaves, she checks in, or a false alarm is undone. The newest that stands is shown above the button that confirms, and each editor's desk says who made it and when.
+- Those who are then her other editors are emailed once about a contact, with neither its text nor its author. That email is untrue once the contact no longer stands.
+
+### Reminders
+- They fall due 1, 3, 6, 12 and 24 hours after her deadline, and then every 24 hours, the last at 30 days. Each editor is then emailed that she's still overdue, and she isn't.
+- An editor is skipped if their confirmation is standing, or if they've added an entry or withdrawn since the previous reminder time, or for the first, since the deadline.
+- A reminder says so if, when it's sent, a note is waiting only for confirmations. That's any sealed note whose delay has passed, whomever it names.
+- A held-up reminder is dropped for good once its editor confirms, adds an entry or leaves, or she checks in.
+- After an outage of the server or the relay, an editor gets one reminder at most for those that were missed, and none if their first alert was held up too.
+- After a false alarm, reminders start afresh. If the clock is set back while she stays overdue, the reminder times that it passes again fall due again.
+- A silence that began under a release without reminders gets them from its next reminder time.
