@@ -25,6 +25,8 @@ pub data ListedEvent { at: Moment, what: Happening }
 
 pub data Report { silence: ListedSilence, readings: List<ReadingRow>, events: List<ListedEvent> }
 
+pub data News { silence: ListedSilence, notes_read: Int }
+
 // This keeps a report short enough to load. Twelve editors and fifty notes can't reach it.
 const max_events_shown = 500
 
@@ -98,6 +100,14 @@ export query report(user: User, db: State, now: Now, round: Int?) -> Report? {
   events = access.own_events(db, user, silence.round, max_events_shown)
     .map(it => ListedEvent { at: it.at, what: it.what })
   Report { silence, readings: readings.sorted_by(it => it.at), events }
+}
+
+// Her check-in screen asks for this and not the report, which may be too long for a poor
+// connection.
+export query news(user: User, db: State, now: Now) -> News? {
+  silence = try newest_first(db, user, now).first()
+  note_ids = access.own_readings(db, user, silence.round).map(((note_id, _, _)) => note_id)
+  News { silence, notes_read: Set.of(note_ids).size }
 }
 
 fn newest_first(db: State, user: User, now: Moment) -> List<ListedSilence> {

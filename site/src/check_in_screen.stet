@@ -3,7 +3,7 @@ import router
 import ../../src/check_ins
 import ../../src/desk
 import ../../src/editors
-import ../../src/history { Report }
+import ../../src/history { News }
 import ../../src/notes
 import ./check_in_form { CheckInForm }
 import ./countdown { Countdown }
@@ -14,7 +14,7 @@ view CheckInScreen() at "/" in Shell {
   live latest = await Server.check_ins.latest()
   live everyone = await Server.editors.list()
   live summaries = await Server.notes.list()
-  live report = await Server.history.report(none)
+  live news = await Server.history.news()
   live overview = await Server.desk.overview()
   live can_send_alerts = await Server.check_ins.can_send_alerts()
   live round = @latest?.round else 0
@@ -38,8 +38,8 @@ view CheckInScreen() at "/" in Shell {
       "Nobody would be told if you missed a check-in, since this site can't send email. Tell whoever runs it. You can still check in."
     </p>
   }
-  if @report is some(report) and report.silence.round >= @round - 1 {
-    <SilenceNews report={report}/>
+  if @news is some(news) and news.silence.round >= @round - 1 {
+    <SilenceNews news={news}/>
   }
   if @latest is some(latest) { <Countdown latest={latest}/> }
   <div class="with-aside">
@@ -54,13 +54,13 @@ view CheckInScreen() at "/" in Shell {
 }
 
 // This is about the silence that she's in, or that her latest check-in ended.
-view SilenceNews(report: Report) {
-  live notes_read = Set.of(report.readings.map(it => it.note_id)).size
+view SilenceNews(news: News) {
+  live notes_read = news.notes_read
   live outcome = if @notes_read == 0 { "no notes" } else { @notes_read.with_noun("note", "notes") }
 
   <p class="alert news" class.warning={@notes_read > 0}>
     <span>
-      if report.silence.ended is none {
+      if news.silence.ended is none {
         "You've missed your deadline, and your editors have read {@outcome} so far. "
       } else {
         "While you were silent, your editors read {@outcome}. "
