@@ -84,10 +84,10 @@ pub fn own_readings(db: State, user: User, round: Int) -> List<(Text, Text, Read
   rows.map(((key, stored)) => (key.2, key.3, own(user, stored)))
 }
 
-pub fn own_events(db: State, user: User, round: Int, limit: Int) -> List<Event> {
+pub fn own_events(db: State, user: User, round: Int) -> List<Event> {
   claim if validity.has_right_owners(db) { succeeds }
 
-  db.events.all().under((user.id, round)).limit(limit).values().map(stored => own(user, stored))
+  db.events.all().under((user.id, round)).values().map(stored => own(user, stored))
 }
 
 // Looks inside a private row of the user's own.
@@ -141,6 +141,14 @@ pub fn open_title(db: State, owner: Str, note: Note, now: Moment) -> Text? {
 
   if not db.watch_of(owner).opens(note.terms, now) { return none }
   note.contents.read(private_rows.read_as(owner))?.title
+}
+
+// Gives what has happened in the silence that she's in, oldest first. This is none while she's on
+// time, even if that's because the clock was set back.
+pub fn events_of_search(db: State, seat: Seat, now: Moment) -> List<Event>? {
+  if not seat.watch.is_overdue(now) { return none }
+  rows = db.events.all().under((seat.owner, seat.watch.round())).values()
+  rows.filter_map(stored => stored.read(private_rows.read_as(seat.owner)).map(event => copy event))
 }
 
 // This is none unless the note is open, and names this editor.

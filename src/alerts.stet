@@ -29,7 +29,8 @@ fn first_alarm(latest: CheckIn) -> Moment {
   if latest.deadline - latest.at > 2h { latest.deadline - 1h } else { latest.deadline }
 }
 
-// This runs when her alarm is due, and when an editor confirms or accepts during a silence.
+// This runs when her alarm is due, and when an editor confirms, accepts or adds an entry during a
+// silence.
 pub fn catch_up(edit db: State, edit tx: Tx, owner: Str) {
   hers = db.watch_of(owner)
   deadline = hers.latest?.deadline else panic("only a check-in sets an alarm")

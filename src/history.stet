@@ -27,9 +27,6 @@ pub data Report { silence: ListedSilence, readings: List<ReadingRow>, events: Li
 
 pub data News { silence: ListedSilence, notes_read: Int }
 
-// This keeps a report short enough to load. Twelve editors and fifty notes can't reach it.
-const max_events_shown = 500
-
 export query silences(user: User, db: State, now: Now) -> List<ListedSilence> {
   // It lists all her silences, with their times, and nothing else.
   claim succeeds
@@ -97,8 +94,8 @@ export query report(user: User, db: State, now: Now, round: Int?) -> Report? {
     }
   })
 
-  events = access.own_events(db, user, silence.round, max_events_shown)
-    .map(it => ListedEvent { at: it.at, what: it.what })
+  events =
+    access.own_events(db, user, silence.round).map(it => ListedEvent { at: it.at, what: it.what })
   Report { silence, readings: readings.sorted_by(it => it.at), events }
 }
 

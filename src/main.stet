@@ -18,7 +18,12 @@ import ./site_settings
 import ./state { database }
 
 // Only these functions can look inside a private row, and each has a claim about whom it does for.
-claim never uses private_rows.read_as except [access.own, access.open_title, access.open_contents]
+claim never uses private_rows.read_as except [
+  access.own,
+  access.open_title,
+  access.open_contents,
+  access.events_of_search,
+]
 
 fn main() {
   system.private_file_modes()  // so that this machine's other users can't read what it saves

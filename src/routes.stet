@@ -14,6 +14,7 @@ import ./history
 import ./notes
 import ./reading
 import ./reset
+import ./search
 import ./silence
 import ./state { database }
 
@@ -33,6 +34,7 @@ pub fn add(edit router: backend.Router) {
   notes.add_routes(edit router)
   reading.add_routes(edit router)
   reset.add_routes(edit router)
+  search.add_routes(edit router)
   silence.add_routes(edit router)
   backend.add_sign_out(edit router, database)
   router.background(() => account_mail.send_codes(database))

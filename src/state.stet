@@ -58,6 +58,7 @@ pub type Happening =
   | left(editor: Text)
   | opened(title: Text)
   | cleared  // The clock was set back to before her deadline, which ended the confirmations.
+  | lead(editor: Text, text: Text)
 
 pub data Event { at: Moment, what: Happening }
 

@@ -13,6 +13,9 @@ pub type UserName = Text
 
 pub type Remark = Text where it.char_count() <= 280, "Keep this to 280 characters."
 
+pub type EntryText = Text
+  where not it.is_blank() and it.char_count() <= 500, "Write an entry of up to 500 characters."
+
 // Check-ins are numbered from 1, and a round is the time from one to the next.
 pub data CheckIn { round: Int, at: Moment, deadline: Moment, message: Remark }
 
@@ -33,6 +36,7 @@ pub data Watch {
   confirmations: Map<Text, Confirmation> = Map(),
   times_confirmed: Map<Text, Int> = Map(),  // in this round, counting those that were withdrawn
   recent_invitations: List<Moment> = [],
+  entries_added: Map<Text, Int> = Map(),  // in this round
 }
 
 const max_editors = 12
@@ -40,6 +44,7 @@ const max_invitations_a_day = 30
 
 // Each confirmation and withdrawal stays in her history, which one editor mustn't be able to flood.
 const max_times_confirmed = 15
+const max_leads = 40
 
 // This catches a mistyped year, which would leave her unwatched.
 const longest_wait = 24h * 365
@@ -104,6 +109,7 @@ pub fn Watch.check_in(edit self, seen_round: Int, now: Moment, deadline: Moment,
   @latest = CheckIn { round: seen_round + 1, at: now, deadline, message }
   @confirmations = Map()
   @times_confirmed = Map()
+  @entries_added = Map()
 }
 
 pub fn Watch.invite(edit self, address: Str, name: UserName, now: Moment) {
@@ -186,4 +192,23 @@ pub fn Watch.withdraw(edit self, address: Str, seen_round: Int) {
 
   _ = @confirmations.swap_remove(address)
     else fail calls.invalid("You have no confirmation to withdraw.")
+}
+
+pub fn Watch.add_entry(edit self, address: Str, seen_round: Int, now: Moment) {
+  if seen_round != @round() {
+    fail calls.invalid(
+      "There has been a check-in since this screen loaded, so your entry wasn't added."
+    )
+  }
+
+  if not @is_overdue(now) {
+    fail calls.invalid("You can only add an entry once a deadline has been missed.")
+  }
+
+  added = @entries_added.get(address) else 0
+  if added >= max_leads {
+    fail calls.invalid("You can only add {max_leads} leads in one silence.")
+  }
+
+  @entries_added[address] = added + 1
 }

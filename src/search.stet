@@ -1,0 +1,54 @@
+// The log in which her editors share their search for her, while she's overdue.
+import calls { Seen }
+import server/backend { Now, Tx, User }
+import ./access
+import ./alerts
+import ./history
+import ./state { Event, State }
+import ./watch { EntryText }
+
+// This has no case for a note's opening or being read, so the log can't tell of either.
+pub type Logged =
+  | lead(editor: Text, text: Text)
+  | confirmed(editor: Text, tried: Text)
+  | withdrew(editor: Text)
+  | left(editor: Text)
+  | cleared
+
+pub data LogLine { at: Moment, what: Logged }
+
+// The newest line is first. There's no log while she's on time.
+export query log(user: User, db: State, now: Now, owner: Text) -> List<LogLine>? {
+  events = try access.events_of_search(db, access.seat(db, user, owner), now)
+  events.filter_map(line_for).reversed()
+}
+
+fn line_for(event: Event) -> LogLine? {
+  what: Logged = match event.what {
+    :lead(editor, text) => :lead(editor, text)
+    :confirmed(editor, tried) => :confirmed(editor, tried)
+    :withdrew(editor) => :withdrew(editor)
+    :left(editor) => :left(editor)
+    :cleared => :cleared
+    :opened(_) => return none
+  }
+
+  LogLine { at: event.at, what }
+}
+
+// This doesn't call `allow_when_full`, since entries mustn't use up the reserve for check-ins.
+export mutation add(
+  user: User,
+  edit db: State,
+  edit tx: Tx,
+  owner: Text,
+  round: Seen<Int>,
+  text: EntryText,
+) {
+  seat = access.seat(db, user, owner)
+  var hers = seat.watch
+  hers.add_entry(seat.address, round.value, tx.now)
+  db.watches.put(owner, hers)
+  history.add(edit db, edit tx, owner, :lead(hers.name_of(seat.address), text))
+  alerts.catch_up(edit db, edit tx, owner)
+}
