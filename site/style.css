@@ -36,6 +36,8 @@ form.card, form.with-aside { max-width: none }
   margin-top: 1.75rem;
 }
 
+.search .halves { margin-top: 0 }
+
 .tiles {
   display: grid;
   grid-template-columns: repeat(auto-fill, minmax(min(100%, 24rem), 1fr));

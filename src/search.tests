@@ -1,4 +1,5 @@
-import server/scenarios { TestClient, anonymous, checkpoint, move_clock, wait }
+import test_tabs { css }
+import server/scenarios { TestClient, anonymous, becomes_true, checkpoint, move_clock, wait }
 import ./account { joined }
 import ./check_ins { check_in_for }
 import ./desk
@@ -7,7 +8,7 @@ import ./main { play }
 import ./notes { write_note }
 import ./reading { text_for }
 import ./silence { Newsroom, confirm_silence, first_on_desk, newsroom, situation_for }
-import ./silence { withdraw_confirmation }
+import ./silence { open_her_page, withdraw_confirmation }
 
 pub fn add_lead(editor: TestClient, text: EntryText = "Rang the hotel") {
   round = Seen.of(situation_for(editor).round)
@@ -121,5 +122,64 @@ test "an editor has 40 leads in a silence, which stay even if they leave and ret
     check_in_for(mara, 1)
     move_clock(1h)
     add_lead(ed)
+  })
+}
+
+test "editors share the log on her page, and she finds its leads in her timeline"
+    with scenarios, test_tabs {
+  play(() => {
+    Newsroom { mara, ed, gus, .. } = newsroom()
+    (eds, guss) = (open_her_page(ed), open_her_page(gus))
+    expect not eds.is_visible("Search log")
+    move_clock(70m)
+    wait(5s)
+    expect eds.is_visible("Nobody has added anything yet.")
+    expect eds.has_text(css(".search form"), "Mara and all the editors will see this")
+    eds.click("Add a lead")
+    expect eds.is_visible("Write an entry of up to 500 characters.")
+    eds.type("What have you found?", "Rang the hotel")
+    eds.click("Add a lead")
+    expect eds.value("What have you found?") == ""
+    move_clock(10m)
+    confirm_silence(ed, "Both phones")
+    move_clock(10m)
+    withdraw_confirmation(ed)
+    wait(3s)
+    expect guss.texts(css(".search li > *")) == [
+      "Mon, Mar 1, 10:30 AM",
+      "Ed withdrew their confirmation",
+      "Mon, Mar 1, 10:20 AM",
+      "Ed confirmed that they can't get through",
+      "“Both phones”",
+      "Mon, Mar 1, 10:10 AM",
+      "Ed added a lead",
+      "“Rang the hotel”",
+    ]
+
+    check_in_for(mara, 1)
+    expect becomes_true(3s, () => not guss.screen().contains("Rang the hotel"))
+    expect mara.open_tab("/history").texts(css(".timeline p"))[1..4]
+      == ["Ed added a lead", "“Rang the hotel”", "Ed couldn't reach you"]
+
+    move_clock(1h)
+    wait(5s)
+    expect eds.is_visible("Nobody has added anything yet.") and not eds.is_visible("Add a lead")
+    eds.click("Reload to add an entry")
+    expect eds.is_visible("Add a lead")
+  })
+}
+
+test "the longest lead is saved whole, and once only if its reply is lost"
+    with scenarios, test_tabs {
+  play(() => {
+    ed = newsroom().ed
+    move_clock(1h)
+    tab = open_her_page(ed)
+    tab.type("What have you found?", "𐍈".repeat(500))
+    tab.set_network(:lost_reply(1))
+    tab.click("Add a lead")
+    wait(1m)
+    expect log_for(ed) == some([:lead("Ed", "𐍈".repeat(500))])
+    expect tab.value("What have you found?") == ""
   })
 }

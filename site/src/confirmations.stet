@@ -5,9 +5,7 @@ import ../../src/silence { Colleague, Situation }
 import ./layout { Field }
 import ./times
 
-pub view Confirmations(owner: Text, situation: Situation) {
-  // This doesn't follow her check-ins, since a screen that was opened before one can't confirm.
-  var opened_in_round = situation.round
+pub view Confirmations(owner: Text, situation: Situation, opened_in_round: Int) {
   live confirmed = situation.editors.filter(editor => editor.confirmation is not none)
 
   <div class="stack">
@@ -17,8 +15,8 @@ pub view Confirmations(owner: Text, situation: Situation) {
       </h2>
       if @confirmed.any(editor => editor.is_you) {
         <WithdrawCard owner={owner} situation={situation}/>
-      } else if situation.round == @opened_in_round {
-        <ConfirmForm owner={owner} name={situation.name} round={@opened_in_round}/>
+      } else if situation.round == opened_in_round {
+        <ConfirmForm owner={owner} name={situation.name} round={opened_in_round}/>
       } else {
         <ReloadCard name={situation.name}/>
       }

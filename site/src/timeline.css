@@ -25,6 +25,7 @@ li::before {
 
 small { display: block; margin-bottom: 0.25rem; line-height: 1 }
 p { margin: 0 }
+.remark { white-space: pre-wrap }
 .tone-alarm { --tone: var(--destructive) }
 .tone-exposure { --tone: var(--opened) }
 .tone-relief { --tone: var(--success) }

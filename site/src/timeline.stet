@@ -2,12 +2,14 @@
 import ../../src/history { ListedEvent, Report }
 import ./times
 
-type Tone = plain | alarm | exposure | relief
-data Line { at: Moment, text: Text, remark: Text = "", tone: Tone = :plain }
+pub type Tone = plain | alarm | exposure | relief
+pub data Line { at: Moment, text: Text, remark: Text = "", tone: Tone = :plain }
 
-pub view Timeline(report: Report) {
+pub view Timeline(report: Report) { <Lines lines={lines_of(report)}/> }
+
+pub view Lines(lines: List<Line>) {
   <ol class="timeline">
-    for i, line in lines_of(report) key i {
+    for i, line in lines key i {
       <li class="tone-{line.tone.name}">
         <small class="muted">{times.day_and_time(line.at)}</small>
         <p>{line.text}</p>

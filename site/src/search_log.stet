@@ -1,0 +1,67 @@
+// What her editors have tried and heard in this silence, and the form that adds to it.
+import calls { Seen }
+import ../../src/search { LogLine }
+import ./timeline { Line, Lines }
+
+pub view SearchLog(owner: Text, name: Text, round: Int, opened_in_round: Int) {
+  // This isn't awaited, so that a long log never holds up confirming.
+  live log = Server.search.log(owner)
+
+  <section class="stack search">
+    <h2>"Search log"</h2>
+    <div class="halves">
+      if round == opened_in_round {
+        <EntryForm owner={owner} name={name} round={opened_in_round}/>
+      } else {
+        <div class="card row">
+          <p class="grow">"This screen is from before {name}'s latest check-in."</p>
+          <button on.click={Nav.reload()}>"Reload to add an entry"</button>
+        </div>
+      }
+      if @log is some(some(lines)) {
+        if lines.is_empty() {
+          <p class="empty">"Nobody has added anything yet."</p>
+        } else {
+          <Lines lines={lines.map(line_for)}/>
+        }
+      } else if @log.failure is some(failure) {
+        <p class="alert danger">"The log couldn't be loaded. {failure.message}"</p>
+      }
+    </div>
+  </section>
+}
+
+view EntryForm(owner: Text, name: Text, round: Int) {
+  <form
+    class="card"
+    on.submit={
+      // allow(unchecked-edit): this is the round in which the screen was opened, which never changes.
+      await Server.search.add(owner, Seen.of(round), form)
+      form.reset()
+    }
+  >
+    <div>
+      <label>"What have you found?" <textarea name="text" rows="3"></textarea></label>
+      <small class="hint">
+        "{name} and all the editors will see this, and it can't be changed or removed."
+      </small>
+    </div>
+    <div class="row"><button>"Add a lead"</button></div>
+  </form>
+}
+
+fn line_for(line: LogLine) -> Line {
+  at = line.at
+  match line.what {
+    :lead(editor, text) => Line { at, text: "{editor} added a lead", remark: text }
+    :confirmed(editor, tried) => Line {
+      at,
+      text: "{editor} confirmed that they can't get through",
+      remark: tried,
+      tone: :alarm,
+    }
+    :withdrew(editor) => Line { at, text: "{editor} withdrew their confirmation" }
+    :left(editor) => Line { at, text: "{editor} left, which ended their confirmation" }
+    :cleared => Line { at, text: "The server's clock was put back, which ended every confirmation" }
+  }
+}
