@@ -36,6 +36,7 @@ form.card, form.with-aside { max-width: none }
   margin-top: 1.75rem;
 }
 
+.contact .remark { margin-block: 0.25rem 0; white-space: pre-wrap }
 .search .halves { margin-top: 0 }
 
 .tiles {

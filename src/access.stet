@@ -151,6 +151,14 @@ pub fn events_of_search(db: State, seat: Seat, now: Moment) -> List<Event>? {
   rows.filter_map(stored => stored.read(private_rows.read_as(seat.owner)).map(event => copy event))
 }
 
+// Gives the text of one entry in that silence. This too is none while she's on time.
+pub fn entry_text(db: State, seat: Seat, id: Str, now: Moment) -> Text? {
+  if not seat.watch.is_overdue(now) { return none }
+  stored = try db.events.get((seat.owner, seat.watch.round(), id))
+  event = try stored.read(private_rows.read_as(seat.owner))
+  if event.what is :entry(_, _, text) { text } else { none }
+}
+
 // This is none unless the note is open, and names this editor.
 pub fn note_to_read(db: State, seat: Seat, id: Str, now: Moment) -> Note? {
   note = try db.notes.get((seat.owner, id))

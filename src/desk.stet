@@ -10,12 +10,15 @@ import ./watch { CheckIn }
 
 pub data Invitation { key owner: Text, name: Text, address: Text }
 
+pub data Heard { editor: Text, at: Moment }
+
 pub data Correspondent {
   key owner: Text,
   name: Text,
   latest: CheckIn?,
   confirmations: Int,
   open_notes: Int,
+  contact: Heard?,  // the newest that stands
 }
 
 pub data Desk { invitations: List<Invitation>, correspondents: List<Correspondent> }
@@ -64,6 +67,8 @@ fn summary_of(db: State, seat: Seat, now: Moment) -> Correspondent {
     latest: seat.watch.latest,
     confirmations: seat.watch.confirmations.size,
     open_notes: db.notes_of(seat.owner).count(((_, note)) => seat.watch.opens(note.terms, now)),
+    contact: seat.watch.newest_contact(now)
+      .map(((address, it)) => Heard { editor: seat.watch.name_of(address), at: it.at }),
   }
 }
 

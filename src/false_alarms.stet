@@ -42,10 +42,11 @@ fn undo(edit db: State, edit tx: Tx, owner: Str) {
 
   if not is_false_alarm(db, owner, tx.now) { return }
   tx.allow_when_full()
-  if db.watch_of(owner).confirmations.size > 0 {
-    _ = db.watches.update(owner, hers => { hers.confirmations = Map() })
-    history.add(edit db, edit tx, owner, :cleared)
-  }
+  if db.watch_of(owner).confirmations.size > 0 { history.add(edit db, edit tx, owner, :cleared) }
+  _ = db.watches.update(owner, hers => {
+    hers.confirmations = Map()
+    hers.contacts = Map()
+  })
 
   alerts.start_over(edit db, owner)
 }

@@ -154,8 +154,14 @@ pub fn end_silence(edit db: State, owner: Str, now: Moment) {
 }
 
 pub fn add(edit db: State, edit tx: Tx, owner: Str, what: Happening) {
+  id = tx.new_id()
+  insert(edit db, owner, id, Event { at: tx.now, what })
+}
+
+// `id` has to be new, since a silence's events are in the order of their ids.
+pub fn insert(edit db: State, owner: Str, id: Str, event: Event) {
   round = db.watch_of(owner).round()
-  db.events.insert((owner, round, tx.new_id()), Private(owner, Event { at: tx.now, what }))
+  db.events.insert((owner, round, id), Private(owner, event))
 }
 
 // Call this just before an editor leaves. It's only an event if their confirmation goes with them.

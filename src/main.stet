@@ -23,6 +23,7 @@ claim never uses private_rows.read_as except [
   access.open_title,
   access.open_contents,
   access.events_of_search,
+  access.entry_text,
 ]
 
 fn main() {

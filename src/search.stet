@@ -5,11 +5,11 @@ import ./access
 import ./alerts
 import ./history
 import ./state { Event, State }
-import ./watch { EntryText }
+import ./watch { EntryKind, EntryText }
 
 // This has no case for a note's opening or being read, so the log can't tell of either.
 pub type Logged =
-  | lead(editor: Text, text: Text)
+  | entry(kind: EntryKind, editor: Text, text: Text)
   | confirmed(editor: Text, tried: Text)
   | withdrew(editor: Text)
   | left(editor: Text)
@@ -25,7 +25,7 @@ export query log(user: User, db: State, now: Now, owner: Text) -> List<LogLine>?
 
 fn line_for(event: Event) -> LogLine? {
   what: Logged = match event.what {
-    :lead(editor, text) => :lead(editor, text)
+    :entry(kind, editor, text) => :entry(kind, editor, text)
     :confirmed(editor, tried) => :confirmed(editor, tried)
     :withdrew(editor) => :withdrew(editor)
     :left(editor) => :left(editor)
@@ -43,12 +43,18 @@ export mutation add(
   edit tx: Tx,
   owner: Text,
   round: Seen<Int>,
+  kind: EntryKind,
   text: EntryText,
 ) {
   seat = access.seat(db, user, owner)
+  (id, name) = (tx.new_id(), seat.watch.name_of(seat.address))
   var hers = seat.watch
-  hers.add_entry(seat.address, round.value, tx.now)
+  hers.add_entry(seat.address, round.value, tx.now, kind, id)
   db.watches.put(owner, hers)
-  history.add(edit db, edit tx, owner, :lead(hers.name_of(seat.address), text))
+  history.insert(edit db, owner, id, Event { at: tx.now, what: :entry(kind, name, text) })
+  if kind == :contact and seat.watch.confirmations.has(seat.address) {
+    history.add(edit db, edit tx, owner, :withdrew(name))
+  }
+
   alerts.catch_up(edit db, edit tx, owner)
 }

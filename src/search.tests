@@ -8,11 +8,24 @@ import ./main { play }
 import ./notes { write_note }
 import ./reading { text_for }
 import ./silence { Newsroom, confirm_silence, first_on_desk, newsroom, situation_for }
-import ./silence { open_her_page, withdraw_confirmation }
+import ./silence { confirmers, open_her_page, withdraw_confirmation }
 
 pub fn add_lead(editor: TestClient, text: EntryText = "Rang the hotel") {
   round = Seen.of(situation_for(editor).round)
-  editor.send(Server.search.add(first_on_desk(editor), round, text))
+  editor.send(Server.search.add(first_on_desk(editor), round, :lead, text))
+}
+
+pub fn add_contact(editor: TestClient, text: EntryText = "She rang from Goma") {
+  round = Seen.of(situation_for(editor).round)
+  editor.send(Server.search.add(first_on_desk(editor), round, :contact, text))
+}
+
+// Gives the author of the contact that's on her page, and checks that their desk has the same one.
+fn who_heard(editor: TestClient) -> Text? {
+  on_page = situation_for(editor).contact
+  on_desk = editor.send(Server.desk.overview()).correspondents[0].contact
+  expect on_page?.editor == on_desk?.editor and on_page?.at == on_desk?.at
+  on_page?.editor
 }
 
 fn log_for(editor: TestClient) -> List<Logged>? {
@@ -33,21 +46,21 @@ test "the log has leads and confirmations, newest first, until she checks in" wi
     confirm_silence(gus)
     expect text_for(flo, route) is not none
     expect log_for(gus) == some([
-      :confirmed("Gus", ""), :confirmed("Ed", "Both phones"), :lead("Ed", "Rang the hotel"),
+      :confirmed("Gus", ""), :confirmed("Ed", "Both phones"), :entry(:lead, "Ed", "Rang the hotel"),
     ])
 
     wait(20m)
     check_in_for(mara, 1)
     for editor in [copy ed, flo, copy gus] { expect log_for(editor) is none }
     expect mara.send(Server.history.report(none))?.events.map(it => it.what) == some([
-      :lead("Ed", "Rang the hotel"),
+      :entry(:lead, "Ed", "Rang the hotel"),
       :confirmed("Ed", "Both phones"),
       :confirmed("Gus", ""),
       :opened("Route"),
     ])
 
     wait(1h)
-    expect ed.send(Server.search.add(owner, Seen.of(1), "Rang again")) fails e
+    expect ed.send(Server.search.add(owner, Seen.of(1), :lead, "Rang again")) fails e
       and e.message.contains("There has been a check-in")
     expect log_for(gus) == some([])
     expect since.places_reached("Rang the hotel").is_empty()
@@ -78,7 +91,7 @@ test "nobody adds a lead early, or gets at the log without being her editor" wit
 
     move_clock(1m)
     for outsider in [mara, joined("Hal"), joined("Mal")] {
-      expect outsider.send(Server.search.add(owner, Seen.of(1), "Hello")) fails e
+      expect outsider.send(Server.search.add(owner, Seen.of(1), :lead, "Hello")) fails e
         and e.kind is :not_found
       expect outsider.send(Server.search.log(owner)) fails e and e.kind is :not_found
     }
@@ -95,12 +108,12 @@ test "a lead has 1 to 500 characters, and isn't blank" with scenarios {
     longest = "𐍈".repeat(500)
     for text in ["", " ", "\u{a0}\u{3000}", "a".repeat(501), "a", copy longest] {
       // The page's types would refuse some of these before they were sent.
-      var call = ed.new_call(Server.search.add(owner, Seen.of(1), "TEXT"))
+      var call = ed.new_call(Server.search.add(owner, Seen.of(1), :lead, "TEXT"))
       call.body = call.body.replace("TEXT", text)
       expect call.send().status() == if text == "a" or text == longest { 200 } else { 400 }
     }
 
-    expect log_for(ed) == some([:lead("Ed", longest), :lead("Ed", "a")])
+    expect log_for(ed) == some([:entry(:lead, "Ed", longest), :entry(:lead, "Ed", "a")])
   })
 }
 
@@ -149,7 +162,7 @@ test "editors share the log on her page, and she finds its leads in her timeline
       "Mon, Mar 1, 10:30 AM",
       "Ed withdrew their confirmation",
       "Mon, Mar 1, 10:20 AM",
-      "Ed confirmed that they can't get through",
+      "Ed couldn't reach Mara",
       "“Both phones”",
       "Mon, Mar 1, 10:10 AM",
       "Ed added a lead",
@@ -179,7 +192,117 @@ test "the longest lead is saved whole, and once only if its reply is lost"
     tab.set_network(:lost_reply(1))
     tab.click("Add a lead")
     wait(1m)
-    expect log_for(ed) == some([:lead("Ed", "𐍈".repeat(500))])
+    expect log_for(ed) == some([:entry(:lead, "Ed", "𐍈".repeat(500))])
     expect tab.value("What have you found?") == ""
+  })
+}
+
+test "a contact withdraws only its author's confirmation, and shows until they confirm again"
+    with scenarios, test_tabs {
+  play(() => {
+    Newsroom { mara, ed, flo, gus, .. } = newsroom()
+    route = write_note(mara, "Route", 0, 2, ["Flo"])
+    move_clock(70m)
+    for editor in [copy ed, copy gus] { confirm_silence(editor) }
+    expect text_for(flo, route) is not none
+
+    move_clock(10m)
+    eds = open_her_page(ed)
+    eds.type("What have you found?", "She rang from Goma")
+    eds.click("I've heard from Mara")
+    expect confirmers(ed) == ["Gus"] and text_for(flo, route) is none
+    expect situation_for(ed).is_overdue
+
+    (page, her_desk) = (open_her_page(flo), flo.open_tab("/desk"))
+    heard = "Ed heard from Mara, Mon, Mar 1, 10:20 AM"
+    expect page.texts(css(".contact div > *, form .primary"))
+      == [heard, "“She rang from Goma”", "I can't reach Mara"]
+    expect her_desk.texts(css(".contact")) == [heard]
+    page.click("I can't reach Mara")
+    expect text_for(flo, route) is not none and who_heard(flo) == "Ed"
+
+    confirm_silence(ed)
+    wait(3s)
+    expect page.count(css(".contact")) == 0 and her_desk.count(css(".contact")) == 0
+    expect page.texts(css(".search li p"))[..5] == [
+      "Ed couldn't reach Mara",
+      "Flo couldn't reach Mara",
+      "Ed withdrew their confirmation",
+      "Ed heard from Mara",
+      "“She rang from Goma”",
+    ]
+    expect mara.open_tab("/history").texts(css(".timeline p"))[5..8]
+      == ["Ed heard from you", "“She rang from Goma”", "Ed withdrew their confirmation"]
+  })
+}
+
+type Ending = confirms | steps_down | is_removed | she_checks_in
+
+test "the newest contact that stands is shown, and one that has ended never stands again"
+    with scenarios {
+  play(() => {
+    Newsroom { mara, ed, flo, gus, owner } = newsroom()
+    move_clock(90m)
+    add_contact(ed, "First")
+    add_contact(flo, "Second")
+    expect who_heard(gus) == "Flo"
+    move_clock(-10m)
+    add_contact(ed, "Third")
+    add_lead(ed)
+    expect who_heard(gus) == "Ed" and situation_for(gus).contact?.text == "Third"
+
+    ending = each(Ending.all)
+    match ending {
+      :confirms => {
+        confirm_silence(ed)
+        withdraw_confirmation(ed)
+      }
+      :steps_down => ed.send(Server.desk.answer(owner, false))
+      :is_removed => mara.send(Server.editors.remove("ed@example.com"))
+      :she_checks_in => check_in_for(mara, 1)
+    }
+
+    if ending is :steps_down | :is_removed {
+      send_invitation(mara, "Ed")
+      ed.send(Server.desk.answer(owner, true))
+    }
+
+    move_clock(1h)
+    expect who_heard(gus) == if ending == :she_checks_in { none } else { "Flo" }
+  })
+}
+
+test "an editor who has used up their leads can do everything else, and a newcomer sees it all"
+    with scenarios {
+  play(() => {
+    Newsroom { mara, ed, flo, owner, .. } = newsroom()
+    hal = joined("Hal")
+    send_invitation(mara, "Hal")
+    move_clock(1h)
+    for _ in 0..40 { add_lead(ed) }
+    expect add_lead(ed) fails e and e.message.contains("40 leads")
+    confirm_silence(ed)
+    withdraw_confirmation(ed)
+    for _ in 0..10 { add_contact(ed) }
+    expect add_contact(ed) fails e and e.message == "You can only add 10 contacts in one silence."
+    expect who_heard(flo) == "Ed"
+
+    mara.send(Server.editors.remove("ed@example.com"))
+    hal.send(Server.desk.answer(owner, true))
+    expect who_heard(hal) is none
+    expect log_for(hal)?.count(it => it is :entry(_, "Ed", _)) == 50
+  })
+}
+
+test "a false alarm and the real miss share a log, but no contact stands from the first"
+    with scenarios {
+  play(() => {
+    Newsroom { ed, flo, .. } = newsroom()
+    move_clock(70m)
+    add_contact(ed, "She rang")
+    move_clock(-55m)
+    expect log_for(flo) is none and who_heard(flo) is none
+    wait(45m)
+    expect log_for(flo) == some([:entry(:contact, "Ed", "She rang")]) and who_heard(flo) is none
   })
 }

@@ -20,6 +20,8 @@ pub data NoteStatus {
   opened: Opened?,
 }
 
+pub data ShownContact { editor: Text, at: Moment, text: Text }
+
 pub data Situation {
   name: Text,
   round: Int,
@@ -27,6 +29,7 @@ pub data Situation {
   is_overdue: Bool,
   editors: List<Colleague>,
   notes: List<NoteStatus>,
+  contact: ShownContact?,  // the newest that stands
 }
 
 export query situation(user: User, db: State, now: Now, owner: Text) -> Situation {
@@ -75,7 +78,15 @@ export query situation(user: User, db: State, now: Now, owner: Text) -> Situatio
     is_overdue: seat.watch.is_overdue(now),
     editors: colleagues(seat),
     notes: db.notes_of(seat.owner).map(((id, note)) => note_status(db, seat, id, note, now)),
+    contact: shown_contact(db, seat, now),
   }
+}
+
+fn shown_contact(db: State, seat: Seat, now: Moment) -> ShownContact? {
+  (address, contact) = try seat.watch.newest_contact(now)
+  text =
+    access.entry_text(db, seat, contact.id, now) else panic("a contact is saved with its event")
+  ShownContact { editor: seat.watch.name_of(address), at: contact.at, text }
 }
 
 fn note_status(db: State, seat: Seat, id: Str, note: Note, now: Moment) -> NoteStatus {

@@ -46,7 +46,7 @@ pub fn open_her_page(editor: TestClient) -> BrowserTab {
   tab
 }
 
-fn confirmers(editor: TestClient) -> List<Text> {
+pub fn confirmers(editor: TestClient) -> List<Text> {
   situation_for(editor).editors.filter(it => it.confirmation is not none).map(it => it.name)
 }
 

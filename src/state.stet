@@ -9,7 +9,7 @@ import ../share/terms { Terms }
 import ./brief
 import ./site_settings { Settings }
 import ./validity { is_valid }
-import ./watch { CheckIn, UserName, Watch }
+import ./watch { CheckIn, EntryKind, UserName, Watch }
 import ./watch_rules
 
 // The email address is one that they've shown is theirs, in lower case.
@@ -58,7 +58,7 @@ pub type Happening =
   | left(editor: Text)
   | opened(title: Text)
   | cleared  // The clock was set back to before her deadline, which ended the confirmations.
-  | lead(editor: Text, text: Text)
+  | entry(kind: EntryKind, editor: Text, text: Text)
 
 pub data Event { at: Moment, what: Happening }
 

@@ -28,6 +28,16 @@ pub data Editor { name: UserName, standing: Standing }
 // An editor's word that they can't reach her. `round` is the one that their screen was showing.
 pub data Confirmation { round: Int, at: Moment, tried: Remark }
 
+// An editor can add this many entries of each kind in a silence. A contact is their word that
+// they've heard from her.
+pub table EntryKind | limit: Int {
+  lead              | 40
+  contact           | 10
+}
+
+// A contact that still stands. Its text is private, and is in the event that has this id.
+pub data Contact { id: Text, at: Moment }
+
 pub data Watch {
   latest: CheckIn? = none,
   // By email address, so that she can name someone who has no account yet.
@@ -36,7 +46,8 @@ pub data Watch {
   confirmations: Map<Text, Confirmation> = Map(),
   times_confirmed: Map<Text, Int> = Map(),  // in this round, counting those that were withdrawn
   recent_invitations: List<Moment> = [],
-  entries_added: Map<Text, Int> = Map(),  // in this round
+  entries_added: Map<(Text, EntryKind), Int> = Map(),  // in this round
+  contacts: Map<Text, Contact> = Map(),                // by their author's address
 }
 
 const max_editors = 12
@@ -44,7 +55,6 @@ const max_invitations_a_day = 30
 
 // Each confirmation and withdrawal stays in her history, which one editor mustn't be able to flood.
 const max_times_confirmed = 15
-const max_leads = 40
 
 // This catches a mistyped year, which would leave her unwatched.
 const longest_wait = 24h * 365
@@ -72,6 +82,12 @@ pub fn Watch.standing_of(self, address: Str) -> Standing? { @editors.get(address
 // Gives the addresses of the editors who have accepted.
 pub fn Watch.accepted(self) -> List<Text> {
   @editors.keys().filter(it => @standing_of(it) == :accepted)
+}
+
+// Gives it with its author's address. Ids keep their order even if the clock is set back.
+pub fn Watch.newest_contact(self, now: Moment) -> (Text, Contact)? {
+  if not @is_overdue(now) { return none }
+  @contacts.map((address, contact) => (copy address, copy contact)).max_by(it => it.1.id)
 }
 
 // ## What she does
@@ -110,6 +126,7 @@ pub fn Watch.check_in(edit self, seen_round: Int, now: Moment, deadline: Moment,
   @confirmations = Map()
   @times_confirmed = Map()
   @entries_added = Map()
+  @contacts = Map()
 }
 
 pub fn Watch.invite(edit self, address: Str, name: UserName, now: Moment) {
@@ -141,6 +158,7 @@ fn name_key(name: Str) -> Text { unicode.name_key(unicode.words(name).join(" "))
 
 pub fn Watch.remove_editor(edit self, address: Str) {
   _ = @editors.swap_remove(address)
+  _ = @contacts.swap_remove(address)
   _ = @confirmations.swap_remove(address)
 }
 
@@ -149,7 +167,9 @@ pub fn Watch.remove_editor(edit self, address: Str) {
 pub fn Watch.answer(edit self, address: Str, accepts: Bool) {
   editor = @editors.get(address) else fail calls.not_found()
   @editors[address] = Editor { ..editor, standing: if accepts { :accepted } else { :declined } }
-  if not accepts { _ = @confirmations.swap_remove(address) }
+  if accepts { return }
+  _ = @confirmations.swap_remove(address)
+  _ = @contacts.swap_remove(address)
 }
 
 pub fn Watch.confirm(edit self, address: Str, seen_round: Int, now: Moment, tried: Remark) {
@@ -183,6 +203,7 @@ pub fn Watch.confirm(edit self, address: Str, seen_round: Int, now: Moment, trie
 
   @times_confirmed[address] = times + 1
   @confirmations[address] = Confirmation { round: seen_round, at: now, tried }
+  _ = @contacts.swap_remove(address)
 }
 
 pub fn Watch.withdraw(edit self, address: Str, seen_round: Int) {
@@ -194,7 +215,15 @@ pub fn Watch.withdraw(edit self, address: Str, seen_round: Int) {
     else fail calls.invalid("You have no confirmation to withdraw.")
 }
 
-pub fn Watch.add_entry(edit self, address: Str, seen_round: Int, now: Moment) {
+// `id` is that of the event which will hold its text.
+pub fn Watch.add_entry(
+  edit self,
+  address: Str,
+  seen_round: Int,
+  now: Moment,
+  kind: EntryKind,
+  id: Str,
+) {
   if seen_round != @round() {
     fail calls.invalid(
       "There has been a check-in since this screen loaded, so your entry wasn't added."
@@ -205,10 +234,14 @@ pub fn Watch.add_entry(edit self, address: Str, seen_round: Int, now: Moment) {
     fail calls.invalid("You can only add an entry once a deadline has been missed.")
   }
 
-  added = @entries_added.get(address) else 0
-  if added >= max_leads {
-    fail calls.invalid("You can only add {max_leads} leads in one silence.")
+  added = @entries_added.get((address, kind)) else 0
+  if added >= kind.limit {
+    fail calls.invalid("You can only add {kind.limit} {kind.name}s in one silence.")
   }
 
-  @entries_added[address] = added + 1
+  @entries_added[(address, kind)] = added + 1
+  if kind == :contact {
+    _ = @confirmations.swap_remove(address)
+    @contacts[address] = Contact { id, at: now }
+  }
 }

@@ -1,7 +1,7 @@
 // Which editors have confirmed that they can't reach her, and the form for doing so.
 import avatar { Avatar }
 import calls { Seen }
-import ../../src/silence { Colleague, Situation }
+import ../../src/silence { Colleague, ShownContact, Situation }
 import ./layout { Field }
 import ./times
 
@@ -13,6 +13,9 @@ pub view Confirmations(owner: Text, situation: Situation, opened_in_round: Int) 
       <h2>
         "Confirmed by {@confirmed.size} of {situation.editors.size.with_noun("editor", "editors")}"
       </h2>
+      if situation.contact is some(contact) {
+        <ContactNotice name={situation.name} contact={contact}/>
+      }
       if @confirmed.any(editor => editor.is_you) {
         <WithdrawCard owner={owner} situation={situation}/>
       } else if situation.round == opened_in_round {
@@ -27,6 +30,15 @@ pub view Confirmations(owner: Text, situation: Situation, opened_in_round: Int) 
     <ul class="list colleagues">
       for editor in situation.editors { <ColleagueRow editor={editor}/> }
     </ul>
+  </div>
+}
+
+view ContactNotice(name: Text, contact: ShownContact) {
+  <div class="alert success contact">
+    <div>
+      <strong>"{contact.editor} heard from {name}, {times.day_and_time(contact.at)}"</strong>
+      <p class="remark">"“{contact.text}”"</p>
+    </div>
   </div>
 }
 
@@ -60,7 +72,9 @@ view WithdrawCard(owner: Text, situation: Situation) {
   live decision = calls.deciding_on(situation.round)
 
   <div class="card row">
-    <p class="grow">"You've confirmed. If you hear from {situation.name}, withdraw that."</p>
+    <p class="grow">
+      "You've confirmed. If you hear from {situation.name}, say so in the search log."
+    </p>
     <button on.click={await Server.silence.withdraw(owner, @decision.seen)}>"Withdraw"</button>
   </div>
 }

@@ -4,6 +4,7 @@ import icons { Icon }
 import ../../src/desk { Correspondent, Invitation }
 import ./countdown { Countdown }
 import ./shell { Shell }
+import ./times
 
 view DeskScreen() at "/desk" in Shell {
   live overview = await Server.desk.overview()
@@ -65,6 +66,11 @@ view CorrespondentTile(correspondent: Correspondent) {
     </div>
     if correspondent.latest is some(latest) {
       <Countdown latest={latest}/>
+      if correspondent.contact is some(contact) {
+        <p class="alert success contact">
+          "{contact.editor} heard from {correspondent.name}, {times.day_and_time(contact.at)}"
+        </p>
+      }
       if correspondent.confirmations > 0 {
         <div class="row">
           <span class="badge danger">

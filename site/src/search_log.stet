@@ -22,7 +22,7 @@ pub view SearchLog(owner: Text, name: Text, round: Int, opened_in_round: Int) {
         if lines.is_empty() {
           <p class="empty">"Nobody has added anything yet."</p>
         } else {
-          <Lines lines={lines.map(line_for)}/>
+          <Lines lines={lines.map(it => line_for(it, name))}/>
         }
       } else if @log.failure is some(failure) {
         <p class="alert danger">"The log couldn't be loaded. {failure.message}"</p>
@@ -46,17 +46,29 @@ view EntryForm(owner: Text, name: Text, round: Int) {
         "{name} and all the editors will see this, and it can't be changed or removed."
       </small>
     </div>
-    <div class="row"><button>"Add a lead"</button></div>
+    <div class="row">
+      <button name="kind" value="lead">"Add a lead"</button>
+      <button name="kind" value="contact">"I've heard from {name}"</button>
+    </div>
+    <small class="muted">
+      "If you've heard from {name}, any confirmation of yours is withdrawn, and the other editors are emailed."
+    </small>
   </form>
 }
 
-fn line_for(line: LogLine) -> Line {
+fn line_for(line: LogLine, name: Str) -> Line {
   at = line.at
   match line.what {
-    :lead(editor, text) => Line { at, text: "{editor} added a lead", remark: text }
+    :entry(:lead, editor, text) => Line { at, text: "{editor} added a lead", remark: text }
+    :entry(:contact, editor, text) => Line {
+      at,
+      text: "{editor} heard from {name}",
+      remark: text,
+      tone: :relief,
+    }
     :confirmed(editor, tried) => Line {
       at,
-      text: "{editor} confirmed that they can't get through",
+      text: "{editor} couldn't reach {name}",
       remark: tried,
       tone: :alarm,
     }

@@ -46,7 +46,13 @@ fn line_for(event: ListedEvent) -> Line {
   at = event.at
   match event.what {
     :confirmed(editor, tried) => Line { at, text: "{editor} couldn't reach you", remark: tried }
-    :lead(editor, text) => Line { at, text: "{editor} added a lead", remark: text }
+    :entry(:lead, editor, text) => Line { at, text: "{editor} added a lead", remark: text }
+    :entry(:contact, editor, text) => Line {
+      at,
+      text: "{editor} heard from you",
+      remark: text,
+      tone: :relief,
+    }
     :withdrew(editor) => Line { at, text: "{editor} withdrew their confirmation" }
     :opened(title) => Line { at, text: "“{title}” opened", tone: :exposure }
     :left(editor) => Line { at, text: "{editor} left your editors, and no longer counted" }
