@@ -1,5 +1,5 @@
 // The emails about a correspondent. Each is made of fixed words, her name and a link, so none can
-// carry anything from a note.
+// carry anything from a note or an entry.
 import error
 import json { Json }
 import logging
@@ -13,7 +13,7 @@ import ./brief
 import ./mail_settings { Mailer }
 import ./state { database, State }
 
-pub type Topic = invited | due_soon | missed | overdue | opened | returned | stepped_down
+pub type Topic = invited | due_soon | missed | overdue | opened | returned | stepped_down | contact
 pub Topic is Json
 
 pub data Alert {
@@ -24,6 +24,7 @@ pub data Alert {
   false_alarms: Int = 0,
   note_ids: List<Text> = [],  // those that have just opened to them
   leaver: Text = "",          // the address of the editor who has stepped down
+  id: Text = "",              // of the contact
 }
 
 pub Alert is Json { is_saved = true }
@@ -48,9 +49,17 @@ Alerts is jobs.Queue {
 
 const max_invitation_tries = 300  // That takes about two days.
 
-pub fn queue(db: State, edit tx: Tx, owner: Str, to: Str, topic: Topic, note_ids: [Text] = []) {
+pub fn queue(
+  db: State,
+  edit tx: Tx,
+  owner: Str,
+  to: Str,
+  topic: Topic,
+  note_ids: [Text] = [],
+  id: Str = "",
+) {
   (round, false_alarms) = (db.watch_of(owner).round(), db.alarm_of(owner).false_alarms)
-  Alerts {}.add(edit tx, owner, Alert { owner, round, to, topic, false_alarms, note_ids })
+  Alerts {}.add(edit tx, owner, Alert { owner, round, to, topic, false_alarms, note_ids, id })
 }
 
 pub fn queue_departure(db: State, edit tx: Tx, owner: Str, leaver: Str) {
@@ -133,6 +142,7 @@ fn is_still_true(db: State, alert: Alert, now: Moment) -> Bool {
       standing == :accepted and alert.is_current(db) and not open_notes(db, alert, now).is_empty()
     :returned => standing == :accepted and not is_overdue
     :stepped_down => hers.standing_of(alert.leaver) != :accepted
+    :contact => standing == :accepted and is_overdue and hers.has_contact(alert.id)
   }
 }
 
@@ -157,6 +167,10 @@ spec fn says_what_is_so(db: State, alert: Alert, now: Moment) -> Bool {
     :opened => any id: Text { brief.is_open_to(db, owner, id, alert.to, now) }
     :returned => not brief.is_overdue(db, owner, now)
     :stepped_down => hers?.editors.get(alert.leaver)?.standing != :accepted
+    :contact => brief.is_overdue(db, owner, now)
+      and hers is some(watch)
+      and watch.editors.get(alert.to)?.standing == :accepted
+      and any _, contact in watch.contacts { contact.id == alert.id }
   }
 }
 
@@ -179,6 +193,8 @@ fn words(topic: Topic, name: Str) -> (Text, Text) {
       "One of your editors has stepped down",
       "Your notes may now reach nobody, so look over your editors.",
     )
+    :contact =>
+      ("Someone has heard from {name}", "That isn't a check-in. Sign in to see what they said.")
   }
 }
 
@@ -186,7 +202,7 @@ fn link(site_url: Href, alert: Alert) -> Href {
   match alert.topic {
     :invited => "{site_url}/desk"
     :due_soon | :missed => "{site_url}/"
-    :overdue | :opened | :returned => "{site_url}/desk/{alert.owner}"
+    :overdue | :opened | :returned | :contact => "{site_url}/desk/{alert.owner}"
     :stepped_down => "{site_url}/editors"
   }
 }

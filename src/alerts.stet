@@ -1,5 +1,5 @@
-// Decides when to tell people of a deadline, a silence or an open note. Nothing here opens or
-// closes a note, so a step that runs late only delays an email.
+// Decides when to tell people of a deadline, a silence, a contact or an open note. Nothing here
+// opens or closes a note, so a step that runs late only delays an email.
 import server/saved_state { Tx }
 import ./access
 import ./alert_mail { Alert, Outcome }
@@ -42,6 +42,7 @@ pub fn catch_up(edit db: State, edit tx: Tx, owner: Str) {
   } else {
     raise(db, edit tx, owner, edit alarm)
     announce_openings(edit db, edit tx, owner, edit alarm)
+    announce_contacts(db, edit tx, owner, edit alarm)
     delay_ends = db.notes_of(owner).map(((_, note)) => deadline + note.terms.delay())
     alarm.due = delay_ends.filter(end => end > tx.now).min()
   }
@@ -88,6 +89,28 @@ fn announce_openings(edit db: State, edit tx: Tx, owner: Str, edit alarm: Alarm)
   }
 }
 
+// Call this when an editor adds a contact. `catch_up` then emails the others.
+pub fn owe_contact(edit db: State, owner: Str, author: Str, id: Str) {
+  var alarm = db.alarm_of(owner)
+  for address in db.watch_of(owner).accepted() {
+    if address != author { alarm.owed_contacts.push((id, address)) }
+  }
+
+  db.alarms.put(owner, alarm)
+}
+
+fn announce_contacts(db: State, edit tx: Tx, owner: Str, edit alarm: Alarm) {
+  hers = db.watch_of(owner)
+  for (id, address) in replace(edit alarm.owed_contacts, []) {
+    if not hers.has_contact(id) { continue }
+    if hers.standing_of(address) == :accepted {
+      alert_mail.queue(db, edit tx, owner, address, :contact, id: id)
+    } else {
+      alarm.owed_contacts.push((id, address))
+    }
+  }
+}
+
 // This runs when an email has been sent or dropped. Whatever it didn't tell is due again, so that
 // `catch_up` sends that if it becomes true in this silence.
 pub fn take_back(edit db: State, edit _tx: Tx, alert: Alert, outcome: Outcome) {
@@ -105,6 +128,10 @@ pub fn take_back(edit db: State, edit _tx: Tx, alert: Alert, outcome: Outcome) {
       alarm.told.retain(
         ((id, to)) => to != alert.to or not alert.is_about(id) or outcome.open_ids.has(id)
       )
+      alarm.due = latest.deadline
+    }
+    :contact if not outcome.was_sent => {
+      alarm.owed_contacts.push((alert.id, alert.to))
       alarm.due = latest.deadline
     }
     else => return

@@ -56,5 +56,6 @@ export mutation add(
     history.add(edit db, edit tx, owner, :withdrew(name))
   }
 
+  if kind == :contact { alerts.owe_contact(edit db, owner, seat.address, id) }
   alerts.catch_up(edit db, edit tx, owner)
 }

@@ -70,6 +70,7 @@ pub data Alarm {
   told: List<(Text, Text)> = [],  // a note's id, and the address of a reader who was emailed
   owed: List<Text> = [],  // the addresses that have yet to be told that she's overdue
   false_alarms: Int = 0,  // how often all that has been undone, because the clock was set back
+  owed_contacts: List<(Text, Text)> = [],  // a contact's id, and an editor who has yet to be told
 }
 
 pub data AlarmIndexes { due: store.Due }

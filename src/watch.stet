@@ -84,6 +84,8 @@ pub fn Watch.accepted(self) -> List<Text> {
   @editors.keys().filter(it => @standing_of(it) == :accepted)
 }
 
+pub fn Watch.has_contact(self, id: Str) -> Bool { @contacts.any((_, contact) => contact.id == id) }
+
 // Gives it with its author's address. Ids keep their order even if the clock is set back.
 pub fn Watch.newest_contact(self, now: Moment) -> (Text, Contact)? {
   if not @is_overdue(now) { return none }
