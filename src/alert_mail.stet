@@ -13,7 +13,17 @@ import ./brief
 import ./mail_settings { Mailer }
 import ./state { database, State }
 
-pub type Topic = invited | due_soon | missed | overdue | opened | returned | stepped_down | contact
+pub type Topic =
+  | invited
+  | due_soon
+  | missed
+  | overdue
+  | opened
+  | returned
+  | stepped_down
+  | contact
+  | reminder
+
 pub Topic is Json
 
 pub data Alert {
@@ -24,7 +34,7 @@ pub data Alert {
   false_alarms: Int = 0,
   note_ids: List<Text> = [],  // those that have just opened to them
   leaver: Text = "",          // the address of the editor who has stepped down
-  id: Text = "",              // of the contact
+  id: Text = "",              // of the contact or the reminder
 }
 
 pub Alert is Json { is_saved = true }
@@ -105,7 +115,8 @@ fn send(mailer: Mailer, site_url: Href, job: jobs.Job<Alert>) -> Outcome {
     return Outcome { was_sent: false }
   }
 
-  (subject, text) = words(alert.topic, database.state().person(alert.owner).name)
+  says_waiting = should_say_waiting(database.state(), alert, Clock.now())
+  (subject, text) = words(alert.topic, database.state().person(alert.owner).name, says_waiting)
   address =
     smtp.Address.parse_international(alert.to) else fail jobs.give_up(error.other("bad address"))
   message = smtp.Mail {
@@ -120,7 +131,7 @@ fn send(mailer: Mailer, site_url: Href, job: jobs.Job<Alert>) -> Outcome {
   verdict = mail.try_send_smtp_if(mailer.relay, job.idempotency_key, message, confirm: () => {
     (db, now) = (database.state(), Clock.now())
     if alert.topic == :opened { open_ids = open_notes(db, alert, now) }
-    is_still_true(db, alert, now)
+    is_still_true(db, alert, now) and should_say_waiting(db, alert, now) == says_waiting
   })
 
   jobs.require_sent(verdict)
@@ -138,6 +149,9 @@ fn is_still_true(db: State, alert: Alert, now: Moment) -> Bool {
     :due_soon => alert.is_current(db) and not is_overdue and hers.is_overdue(now + 1h)
     :missed => alert.is_current(db) and is_overdue
     :overdue => standing == :accepted and alert.is_current(db) and is_overdue
+    :reminder => standing == :accepted
+      and is_overdue
+      and db.alarm_of(alert.owner).reminders.queued.get(alert.to) == alert.id
     :opened =>
       standing == :accepted and alert.is_current(db) and not open_notes(db, alert, now).is_empty()
     :returned => standing == :accepted and not is_overdue
@@ -156,6 +170,16 @@ fn open_notes(db: State, alert: Alert, now: Moment) -> List<Text> {
   open.map(((id, _)) => id)
 }
 
+// A reminder says so if a note is waiting only for confirmations.
+fn should_say_waiting(db: State, alert: Alert, now: Moment) -> Bool {
+  if alert.topic != :reminder { return false }
+  hers = db.watch_of(alert.owner)
+  latest = hers.latest else return false
+  db.notes_of(alert.owner).any(((_, note)) => {
+    now - latest.deadline >= note.terms.delay() and not hers.opens(note.terms, now)
+  })
+}
+
 // What someone who gets this email will believe.
 spec fn says_what_is_so(db: State, alert: Alert, now: Moment) -> Bool {
   (owner, hers) = (alert.owner, db.watches.row(alert.owner))
@@ -163,7 +187,7 @@ spec fn says_what_is_so(db: State, alert: Alert, now: Moment) -> Bool {
     :invited => hers?.editors.get(alert.to)?.standing == :invited
     :due_soon =>
       hers?.latest is some(latest) and 0 < latest.deadline.micros() - now.micros() <= 3_600_000_000
-    :missed | :overdue => brief.is_overdue(db, owner, now)
+    :missed | :overdue | :reminder => brief.is_overdue(db, owner, now)
     :opened => any id: Text { brief.is_open_to(db, owner, id, alert.to, now) }
     :returned => not brief.is_overdue(db, owner, now)
     :stepped_down => hers?.editors.get(alert.leaver)?.standing != :accepted
@@ -174,7 +198,7 @@ spec fn says_what_is_so(db: State, alert: Alert, now: Moment) -> Bool {
   }
 }
 
-fn words(topic: Topic, name: Str) -> (Text, Text) {
+fn words(topic: Topic, name: Str, says_waiting: Bool) -> (Text, Text) {
   match topic {
     :invited => (
       "{name} asks you to be an editor",
@@ -187,6 +211,10 @@ fn words(topic: Topic, name: Str) -> (Text, Text) {
     )
     :overdue =>
       ("{name} has missed a check-in", "Try to reach them. If you can't, confirm that here.")
+    :reminder => {
+      waiting = if says_waiting { "A note is waiting only for confirmations. " } else { "" }
+      ("{name} is still overdue", "{waiting}Try to reach them. If you can't, confirm that here.")
+    }
     :opened => ("A note from {name} has opened to you", "Sign in to read it.")
     :returned => ("{name} has checked in", "Every note is sealed again.")
     :stepped_down => (
@@ -202,7 +230,7 @@ fn link(site_url: Href, alert: Alert) -> Href {
   match alert.topic {
     :invited => "{site_url}/desk"
     :due_soon | :missed => "{site_url}/"
-    :overdue | :opened | :returned | :contact => "{site_url}/desk/{alert.owner}"
+    :overdue | :opened | :returned | :contact | :reminder => "{site_url}/desk/{alert.owner}"
     :stepped_down => "{site_url}/editors"
   }
 }

@@ -4,6 +4,7 @@ import server/saved_state { Tx }
 import ./access
 import ./alert_mail { Alert, Outcome }
 import ./history
+import ./reminders
 import ./state { Alarm, State }
 import ./watch { CheckIn }
 
@@ -29,7 +30,7 @@ fn first_alarm(latest: CheckIn) -> Moment {
   if latest.deadline - latest.at > 2h { latest.deadline - 1h } else { latest.deadline }
 }
 
-// This runs when her alarm is due, and when an editor confirms, accepts or adds an entry during a
+// This runs when her alarm is due, and when an editor does something during a
 // silence.
 pub fn catch_up(edit db: State, edit tx: Tx, owner: Str) {
   hers = db.watch_of(owner)
@@ -43,11 +44,34 @@ pub fn catch_up(edit db: State, edit tx: Tx, owner: Str) {
     raise(db, edit tx, owner, edit alarm)
     announce_openings(edit db, edit tx, owner, edit alarm)
     announce_contacts(db, edit tx, owner, edit alarm)
-    delay_ends = db.notes_of(owner).map(((_, note)) => deadline + note.terms.delay())
-    alarm.due = delay_ends.filter(end => end > tx.now).min()
+    for address in alarm.reminders.advance(hers, tx.now - deadline) {
+      id = tx.new_id()
+      alarm.reminders.queued[address] = id
+      alert_mail.queue(db, edit tx, owner, address, :reminder, id: id)
+    }
+
+    var times = db.notes_of(owner).map(((_, note)) => deadline + note.terms.delay())
+    if reminders.next_hour((tx.now - deadline) / 1h) is some(hour) {
+      times.push(deadline + 1h * hour)
+    }
+
+    alarm.due = times.filter(time => time > tx.now).min()
   }
 
   db.alarms.put(owner, alarm)
+}
+
+// Call this when an editor has added an entry or withdrawn, so that they skip the next reminder.
+pub fn excuse(edit db: State, edit tx: Tx, owner: Str, address: Str) {
+  if not db.watch_of(owner).is_overdue(tx.now) { return }
+  catch_up(edit db, edit tx, owner)  // A reminder time may have come whose step hasn't run yet.
+  _ = db.alarms.update(owner, alarm => { _ = alarm.reminders.excused.add(address) })
+  drop_reminder(edit db, owner, address)
+}
+
+// If a reminder to them is held up, it's never sent, whatever they do next.
+pub fn drop_reminder(edit db: State, owner: Str, address: Str) {
+  _ = db.alarms.update(owner, alarm => { _ = alarm.reminders.queued.swap_remove(address) })
 }
 
 fn raise(db: State, edit tx: Tx, owner: Str, edit alarm: Alarm) {
@@ -60,6 +84,7 @@ fn raise(db: State, edit tx: Tx, owner: Str, edit alarm: Alarm) {
       alert_mail.queue(db, edit tx, owner, address, :missed)
     } else if accepted.has(address) {
       alert_mail.queue(db, edit tx, owner, address, :overdue)
+      _ = alarm.reminders.unalerted.add(address)
     } else {
       alarm.owed.push(address)
     }
@@ -89,7 +114,7 @@ fn announce_openings(edit db: State, edit tx: Tx, owner: Str, edit alarm: Alarm)
   }
 }
 
-// Call this when an editor adds a contact. `catch_up` then emails the others.
+// Call this when an editor adds a contact. The next `catch_up` emails the others.
 pub fn owe_contact(edit db: State, owner: Str, author: Str, id: Str) {
   var alarm = db.alarm_of(owner)
   for address in db.watch_of(owner).accepted() {
@@ -113,9 +138,10 @@ fn announce_contacts(db: State, edit tx: Tx, owner: Str, edit alarm: Alarm) {
 
 // This runs when an email has been sent or dropped. Whatever it didn't tell is due again, so that
 // `catch_up` sends that if it becomes true in this silence.
-pub fn take_back(edit db: State, edit _tx: Tx, alert: Alert, outcome: Outcome) {
+pub fn take_back(edit db: State, edit tx: Tx, alert: Alert, outcome: Outcome) {
   latest = db.watch_of(alert.owner).latest else return
   if not alert.is_current(db) { return }
+  if alert.topic is :overdue | :reminder { resume_reminders(edit db, edit tx, alert) }
 
   var alarm = db.alarm_of(alert.owner)
   match alert.topic {
@@ -138,4 +164,18 @@ pub fn take_back(edit db: State, edit _tx: Tx, alert: Alert, outcome: Outcome) {
   }
 
   db.alarms.put(alert.owner, alarm)
+}
+
+// An editor gets no new reminder while this email is queued, so it stands for those that were
+// missed.
+fn resume_reminders(edit db: State, edit tx: Tx, alert: Alert) {
+  // After a restart, it may go out before the step for those times has run.
+  if db.watch_of(alert.owner).is_overdue(tx.now) { catch_up(edit db, edit tx, alert.owner) }
+  if alert.topic == :overdue {
+    _ = db.alarms.update(alert.owner, alarm => {
+      _ = alarm.reminders.unalerted.swap_remove(alert.to)
+    })
+  } else if db.alarm_of(alert.owner).reminders.queued.get(alert.to) == alert.id {
+    drop_reminder(edit db, alert.owner, alert.to)
+  }
 }

@@ -14,6 +14,7 @@ const missed = "You've missed your check-in."
 const overdue = "Mara has missed a check-in."
 const opened = "A note from Mara has opened to you."
 const stepped_down = "One of your editors has stepped down."
+const reminder = "Mara is still overdue."
 const heard = "Someone has heard from Mara."
 const returned = "Mara has checked in."
 
@@ -46,13 +47,14 @@ test "each person is emailed what concerns them, on time, and nothing from a not
     confirm_silence(ed)
     expect text_for(ed, route) is not none
     wait(118m)
-    expect mail_to("flo", since) == [overdue]
+    expect mail_to("flo", since) == [overdue, reminder]
     wait(2m)
     for _ in 0..2 { check_in_for(mara, 24) }
     wait(1m)
 
-    for reader in ["ed", "flo"] { expect mail_to(reader, since) == [overdue, opened, returned] }
-    expect mail_to("gus", since) == [overdue, returned]
+    expect mail_to("ed", since) == [overdue, opened, returned]
+    expect mail_to("flo", since) == [overdue, reminder, opened, returned]
+    expect mail_to("gus", since) == [overdue, reminder, returned]
     expect mail_to("hal", since) == ["Mara asks you to be an editor."]
     expect since.places_reached("Northern route").is_empty()
   })
@@ -177,13 +179,13 @@ test "a reader isn't sent to a note that closed while the relay was down" with s
     if is_deleted { delete_first_note(mara) } else { withdraw_confirmation(ed) }
     set_peer("smtp", :ok)
     wait(1h)
-    expect mail_to("flo", since).is_empty()
+    expect mail_to("flo", since) == [reminder]
 
     if is_deleted { withdraw_confirmation(ed) }
     for _ in 0..2 {
       confirm_silence(ed)
       wait(1m)
-      expect mail_to("flo", since).size == Int(not is_deleted)
+      expect mail_to("flo", since).size == 1 + Int(not is_deleted)
       withdraw_confirmation(ed)
     }
   })
@@ -229,7 +231,7 @@ test "an email that's held up isn't sent while it's untrue, and is sent once it'
 
     wait(2h)
     expect mail_to("flo", since).filter(it => not it.contains("asks you")).sorted()
-      == [opened, overdue]
+      == [opened, overdue, reminder]
     expect mail_to("mara", since).count(it => it == missed) == 1
   })
 }
@@ -290,10 +292,10 @@ test "a reader who accepts during a silence is emailed when a note first opens t
     since = checkpoint()
     hal.send(Server.desk.answer(owner, true))
     wait(1h)
-    expect mail_to("hal", since).is_empty()
+    expect mail_to("hal", since) == [reminder]
     confirm_silence(ed)
     wait(1m)
-    expect mail_to("hal", since) == [opened]
+    expect mail_to("hal", since) == [reminder, opened]
   })
 }
 
@@ -495,7 +497,8 @@ test "email that was held up in a false alarm doesn't double that of the real on
     wait(41m)
     expect mail_to("mara", since) == [missed] and mail_to("ed", since) == [overdue]
     wait(1h)
-    expect since.outgoing_calls("MAIL").size == 4
+    for editor in ["ed", "flo", "gus"] { expect mail_to(editor, since) == [overdue, reminder] }
+    expect since.outgoing_calls("MAIL").size == 7
   })
 }
 
@@ -509,11 +512,13 @@ test "alerts aren't held back to the time that a fast clock was showing" with sc
     wait(1m)
 
     // It's put right to before her deadline, or after it.
-    move_clock(each(15m, 90m) - 240h)
+    is_late = each(false, true)
+    move_clock((if is_late { 90m } else { 15m }) - 240h)
     wait(5m)
     set_peer("smtp", :ok)
     wait(1h)
-    expect mail_to("mara", since) == [missed] and mail_to("ed", since) == [overdue]
+    expect mail_to("mara", since) == [missed]
+    expect mail_to("ed", since) == if is_late { [overdue, reminder] } else { [overdue] }
   })
 }
 

@@ -88,7 +88,11 @@ export mutation answer(user: User, edit db: State, edit tx: Tx, owner: Text, acc
   tx.allow_when_full()
   var hers = access.watch_to_answer(db, user, owner)
   address = access.person(db, user).address
-  if not accepts { history.add_departure(edit db, edit tx, owner, address) }
+  if not accepts {
+    history.add_departure(edit db, edit tx, owner, address)
+    alerts.drop_reminder(edit db, owner, address)
+  }
+
   if accepts {
     alert_mail.cancel_departure(edit tx, owner, address)
   } else if hers.standing_of(address) == :accepted {

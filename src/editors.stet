@@ -4,6 +4,7 @@ import email { Email }
 import server/backend { Tx, User }
 import ./access
 import ./alert_mail
+import ./alerts
 import ./history
 import ./state { Note, State }
 import ./validity
@@ -73,6 +74,7 @@ export mutation remove(user: User, edit db: State, edit tx: Tx, address: Text) {
   tx.allow_when_full()
   var own = access.own_watch(db, user)
   history.add_departure(edit db, edit tx, user.id, address)
+  alerts.drop_reminder(edit db, user.id, address)
   own.remove_editor(address)
   db.watches.put(user.id, own)
   for (id, _) in access.own_notes(db, user) {

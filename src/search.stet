@@ -57,5 +57,5 @@ export mutation add(
   }
 
   if kind == :contact { alerts.owe_contact(edit db, owner, seat.address, id) }
-  alerts.catch_up(edit db, edit tx, owner)
+  alerts.excuse(edit db, edit tx, owner, seat.address)
 }

@@ -222,6 +222,7 @@ export mutation confirm(
   hers.confirm(seat.address, round.value, tx.now, tried)
   db.watches.put(owner, hers)
   history.add(edit db, edit tx, owner, :confirmed(hers.name_of(seat.address), tried))
+  alerts.drop_reminder(edit db, owner, seat.address)
   alerts.catch_up(edit db, edit tx, owner)
 }
 
@@ -246,6 +247,7 @@ export mutation withdraw(user: User, edit db: State, edit tx: Tx, owner: Text, r
   hers.withdraw(seat.address, round.value)
   db.watches.put(owner, hers)
   history.add(edit db, edit tx, owner, :withdrew(hers.name_of(seat.address)))
+  alerts.excuse(edit db, edit tx, owner, seat.address)
 }
 
 // Her deadline, her editors and the other confirmations are all as they were.

@@ -7,6 +7,7 @@ import server/saved_state
 import server/store
 import ../share/terms { Terms }
 import ./brief
+import ./reminders { Reminders }
 import ./site_settings { Settings }
 import ./validity { is_valid }
 import ./watch { CheckIn, EntryKind, UserName, Watch }
@@ -71,6 +72,7 @@ pub data Alarm {
   owed: List<Text> = [],  // the addresses that have yet to be told that she's overdue
   false_alarms: Int = 0,  // how often all that has been undone, because the clock was set back
   owed_contacts: List<(Text, Text)> = [],  // a contact's id, and an editor who has yet to be told
+  reminders: Reminders = Reminders {},
 }
 
 pub data AlarmIndexes { due: store.Due }

@@ -1,0 +1,50 @@
+// When her editors are reminded that she's still overdue, and which of them. A reminder time is
+// given in hours after her deadline. These functions are told the time, and touch nothing else.
+import ./watch { Watch }
+
+const last_hour = 30 * 24
+
+// Gives the latest reminder time that has come, or 0 before the first.
+pub fn latest_hour(overdue_by: Duration) -> Int {
+  hours = min(overdue_by / 1h, last_hour)
+  match hours {
+    1..=2 => 1
+    3..=5 => 3
+    6..=11 => 6
+    12..=23 => 12
+    else => max(0, hours / 24 * 24)
+  }
+}
+
+// Gives the first reminder time after this hour.
+pub fn next_hour(hour: Int) -> Int? {
+  if hour < 1 { return 1 }
+  if hour < 3 { return 3 }
+  if hour < 6 { return 6 }
+  if hour < 12 { return 12 }
+  if hour < last_hour { hour / 24 * 24 + 24 } else { none }
+}
+
+pub data Reminders {
+  hour: Int? = none,  // the latest reminder time that has been dealt with
+  excused: Set<Text> = Set(),  // the addresses of those who have added an entry or withdrawn since
+  unalerted: Set<Text> = Set(),  // those whose first alert is queued
+  // the id of the one reminder that's queued for each, if it's wanted
+  queued: Map<Text, Text> = Map(),
+}
+
+// Deals with the reminder times that have come, and gives the addresses to remind. That's once
+// each, however many were missed. The first call gives none, since it goes with the first alert.
+pub fn Reminders.advance(edit self, hers: Watch, overdue_by: Duration) -> List<Text> {
+  hour = latest_hour(overdue_by)
+  previous = replace(edit @hour, hour) else hour
+  if hour <= previous { return [] }
+
+  // What they did only excuses them from the reminder that came next.
+  if next_hour(previous) != hour { @excused = Set() }
+  excused = replace(edit @excused, Set())
+  hers.accepted().filter(address => {
+    is_held_up = @unalerted.has(address) or @queued.has(address)
+    not (hers.confirmations.has(address) or excused.has(address) or is_held_up)
+  })
+}
