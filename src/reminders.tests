@@ -1,5 +1,8 @@
-import server/scenarios { Checkpoint, checkpoint, move_clock, wait }
+import server/scenarios { Checkpoint, checkpoint, kill, move_clock, set_peer, start, wait }
+import ./alerts { mail_to }
 import ./check_ins { check_in_for }
+import ./desk
+import ./editors { send_invitation }
 import ./main { play }
 import ./notes { write_note }
 import ./search { add_contact, add_lead }
@@ -104,5 +107,155 @@ test "after a false alarm, reminders start afresh" with scenarios {
     since = checkpoint()
     pass(2h)
     for name in ["ed", "flo", "gus"] { expect reminders_to(name, since) == ["11:00"] }
+  })
+}
+
+test "after a mail outage, an editor gets one reminder unless they've since confirmed"
+    with scenarios {
+  set_time_limit(120s)
+  play(() => {
+    Newsroom { mara, ed, flo, .. } = newsroom()
+    _ = write_note(mara, "Route", 0, 2, ["Flo"])
+    wait(90m)
+    set_peer("smtp", :down)
+    wait(90m)
+    add_lead(flo)
+    wait(90m)
+    add_contact(ed)
+    wait(30m)
+    confirm_silence(ed)
+    wait(150m)
+    since = checkpoint()
+    set_peer("smtp", :ok)
+    pass(1h)
+    for name in ["flo", "gus"] { expect mail_to(name, since) == ["Mara is still overdue."] }
+    expect since.outgoing_calls("MAIL").size == 2
+  })
+}
+
+type Outage = server | relay | relay_then_server
+
+// It lasts until 16:30.
+fn have_outage(outage: Outage, length: Duration) {
+  if outage == :server { kill() } else { set_peer("smtp", :down) }
+  wait(length - 4h)
+  if outage == :relay_then_server { kill() }
+  wait(4h)
+  set_peer("smtp", :ok)
+  if outage != :relay { start([]) }
+}
+
+test "an outage leaves one reminder, or none if it held up the first alert" with scenarios {
+  set_time_limit(5m)
+  play(() => {
+    _ = newsroom()
+    since = checkpoint()
+    holds_up_alert = each(false, true)
+    before = if holds_up_alert { 30m } else { 90m }
+    wait(before)
+    have_outage(each(Outage.all), 450m - before)
+    pass(329m)
+    for name in ["ed", "flo", "gus"] {
+      expect mail_to(name, since).count(it => it == "Mara has missed a check-in.") == 1
+      expect reminders_to(name, since).size == Int(not holds_up_alert)
+    }
+
+    later = checkpoint()
+    pass(2m)
+    for name in ["ed", "flo", "gus"] { expect reminders_to(name, later) == ["22:00"] }
+  })
+}
+
+test "an entry from before the server's outage only excuses the reminder that came next"
+    with scenarios {
+  play(() => {
+    ed = newsroom().ed
+    wait(90m)
+    add_lead(ed)
+    since = checkpoint()
+    kill()
+    outage = each(1h, 3h)
+    wait(outage)
+    start([])
+    wait(1m)
+    expect reminders_to("ed", since).size == Int(outage == 3h)
+  })
+}
+
+type Meanwhile = nothing | confirms | adds_entry | steps_down | is_removed | she_checks_in
+
+test "a held-up reminder is dropped for good once its editor acts or leaves, or she checks in"
+    with scenarios {
+  set_time_limit(120s)
+  play(() => {
+    Newsroom { mara, ed, owner, .. } = newsroom()
+    wait(90m)
+    set_peer("smtp", :down)
+    wait(35m)
+    meanwhile = each(Meanwhile.all)
+    match meanwhile {
+      :nothing => {}
+      :confirms => confirm_silence(ed)
+      :adds_entry => add_lead(ed)
+      :steps_down => ed.send(Server.desk.answer(owner, false))
+      :is_removed => mara.send(Server.editors.remove("ed@example.com"))
+      :she_checks_in => check_in_for(mara, 24)
+    }
+
+    if meanwhile is :steps_down | :is_removed {
+      send_invitation(mara, "Ed")
+      ed.send(Server.desk.answer(owner, true))
+    }
+
+    since = checkpoint()
+    set_peer("smtp", :ok)
+    pass(30m)
+    expect reminders_to("ed", since).size == Int(meanwhile == :nothing)
+    expect reminders_to("gus", since).size == Int(meanwhile != :she_checks_in)
+  })
+}
+
+// This plays the relay by hand, since a fake one is only slow once it has the whole email.
+test "a reminder is left unfinished if its note stops waiting while the relay is taking it"
+    with scenarios {
+  play(() => {
+    Newsroom { mara, ed, flo, .. } = newsroom()
+    _ = write_note(mara, "Route", 0, 2, ["Ed"])
+    wait(65m)
+    add_lead(flo)
+    confirm_silence(ed)
+    start(["SMTP=127.0.0.1:2525"])
+    scenarios.listen_at("relay", 2525)
+    move_clock(55m)
+    wait(3s)
+    for line in ["220 Hello", "250 OK", "250 OK"] { _ = scenarios.write("relay", "{line}\r\n", 2s) }
+    expect scenarios.write("relay", "250 OK\r\n", 2s)[0].body == "DATA\r\n"
+
+    is_waiting = each(false, true)
+    if not is_waiting { confirm_silence(flo) }
+    taken = scenarios.write("relay", "354 Go on\r\n", 2s)
+    expect taken.any(it => it.body.ends_with("\r\n.\r\n")) == is_waiting
+  })
+}
+
+test "every idle editor is reminded, whatever fails at a reminder time" with scenarios {
+  set_time_limit(5m)
+  play(() => {
+    _ = newsroom()
+    move_clock(1h)
+    wait(1m)
+    since = checkpoint()
+    simulate(() => {
+      move_clock(1h)
+      wait(5s)
+    })
+
+    wait(30m)
+    later = checkpoint()
+    move_clock(90m)
+    wait(1m)
+    for name in ["ed", "flo", "gus"] {
+      expect reminders_to(name, later).size == 1 and reminders_to(name, since).size >= 2
+    }
   })
 }
