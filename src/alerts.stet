@@ -1,11 +1,14 @@
 // Decides when to tell people of a deadline, a silence, a contact or an open note. Nothing here
 // opens or closes a note, so a step that runs late only delays an email.
+import logging
+import tasks
+import server/rules
 import server/saved_state { Tx }
 import ./access
 import ./alert_mail { Alert, Outcome }
 import ./history
 import ./reminders
-import ./state { Alarm, State }
+import ./state { Alarm, database, State }
 import ./watch { CheckIn }
 
 // Call this just after she checks in.
@@ -63,8 +66,8 @@ pub fn catch_up(edit db: State, edit tx: Tx, owner: Str) {
 
 // Call this when an editor has added an entry or withdrawn, so that they skip the next reminder.
 pub fn excuse(edit db: State, edit tx: Tx, owner: Str, address: Str) {
-  if not db.watch_of(owner).is_overdue(tx.now) { return }
-  catch_up(edit db, edit tx, owner)  // A reminder time may have come whose step hasn't run yet.
+  // A reminder time may have come whose step hasn't run yet.
+  catch_up_if_overdue(edit db, edit tx, owner)
   _ = db.alarms.update(owner, alarm => { _ = alarm.reminders.excused.add(address) })
   drop_reminder(edit db, owner, address)
 }
@@ -72,6 +75,37 @@ pub fn excuse(edit db: State, edit tx: Tx, owner: Str, address: Str) {
 // If a reminder to them is held up, it's never sent, whatever they do next.
 pub fn drop_reminder(edit db: State, owner: Str, address: Str) {
   _ = db.alarms.update(owner, alarm => { _ = alarm.reminders.queued.swap_remove(address) })
+}
+
+// Looks each minute, by the steady clock, for a silence whose step won't come at the next reminder
+// time. That's so after the clock was set back within it, or if an earlier release began it.
+pub fn keep_on_schedule() {
+  loop {
+    for owner in owners_off_schedule(database.state(), Clock.now()) {
+      database.change(
+        rules.no_caller(),
+        (db, tx) => catch_up_if_overdue(edit db, edit tx, owner),
+      ) catch e {
+        logging.warn("reminders couldn't be scheduled, and will be tried again: {e}")
+      }
+    }
+
+    if tasks.sleep(1m) is not :woke { return }
+  }
+}
+
+fn owners_off_schedule(db: State, now: Moment) -> List<Text> {
+  db.alarms.all().keys().filter(owner => {
+    alarm = db.alarm_of(owner)
+    alarm.is_raised
+      and db.watch_of(owner).latest is some(latest)
+      and now >= latest.deadline
+      and alarm.reminders.hour != reminders.latest_hour(now - latest.deadline)
+  })
+}
+
+fn catch_up_if_overdue(edit db: State, edit tx: Tx, owner: Str) {
+  if db.watch_of(owner).is_overdue(tx.now) { catch_up(edit db, edit tx, owner) }
 }
 
 fn raise(db: State, edit tx: Tx, owner: Str, edit alarm: Alarm) {
@@ -170,7 +204,7 @@ pub fn take_back(edit db: State, edit tx: Tx, alert: Alert, outcome: Outcome) {
 // missed.
 fn resume_reminders(edit db: State, edit tx: Tx, alert: Alert) {
   // After a restart, it may go out before the step for those times has run.
-  if db.watch_of(alert.owner).is_overdue(tx.now) { catch_up(edit db, edit tx, alert.owner) }
+  catch_up_if_overdue(edit db, edit tx, alert.owner)
   if alert.topic == :overdue {
     _ = db.alarms.update(alert.owner, alarm => {
       _ = alarm.reminders.unalerted.swap_remove(alert.to)

@@ -259,3 +259,18 @@ test "every idle editor is reminded, whatever fails at a reminder time" with sce
     }
   })
 }
+
+test "a clock that ran days fast within a silence doesn't hold back the reminders" with scenarios {
+  play(() => {
+    ed = newsroom().ed
+    wait(70m)
+    move_clock(240h)
+    wait(5s)
+    add_lead(ed)
+    move_clock(-240h)
+    since = checkpoint()
+    pass(3h)
+    expect reminders_to("gus", since) == ["11:00", "13:00"]
+    expect reminders_to("ed", since) == ["13:00"]
+  })
+}
