@@ -9,6 +9,7 @@ import ./editors { new_editor, send_invitation }
 import ./main { play }
 import ./notes { Details, Summary, details_for, write_note }
 import ./reading { text_for }
+import ./search { add_contact, add_lead }
 import ./silence { Newsroom, confirm_silence, newsroom }
 
 // This finds each export by itself, and fails if a stranger can use it to see or change what's
@@ -29,6 +30,8 @@ fn set_up_users(name: Str) -> Customer {
   _ = user.send(Server.notes.update(id, Edit.of(details, details)))
   check_in_for(user, 1, "From {name}")
   scenarios.move_clock(1h)
+  add_lead(editor, "Asked after {name}")
+  add_contact(deputy, "Heard from {name}")
   confirm_silence(editor, "Called {name}")
   expect text_for(editor, id) is not none
   Customer {
@@ -129,4 +132,36 @@ test "an editor can't tell whether another has read a note" with scenarios {
       () => ed.post_call(Server.reading.record(owner, id)),
     )
   })
+}
+
+type Afterward = still_overdue | checked_in | clock_set_back | next_silence
+
+test "only her current editors can tell what an entry says, and only in that silence"
+    with scenarios {
+  set_time_limit(5m)
+  afterward = each(Afterward.all)
+  two_worlds.run(
+    play,
+    worlds => {
+      Newsroom { mara, ed, flo, gus, owner } = newsroom()
+      send_invitation(mara, "Hal")
+      scenarios.move_clock(70m)
+      mara.send(Server.editors.remove("flo@example.com"))
+
+      // Hal would learn it by accepting. Gus may only know it while that silence lasts.
+      var outsiders: List<TestClient> = [flo, joined("Hal")]
+      if afterward != :still_overdue { outsiders.push(gus) }
+      _ = worlds.secretly_either(
+        owner: mara,
+        outsiders: outsiders,
+        () => ed.post_call(Server.search.add(owner, Seen.of(1), :contact, "North")),
+        () => ed.post_call(Server.search.add(owner, Seen.of(1), :contact, "South")),
+      )
+
+      if afterward is :checked_in | :next_silence { check_in_for(mara, 1) }
+      if afterward == :next_silence { scenarios.move_clock(1h) }
+      if afterward == :clock_set_back { scenarios.move_clock(-55m) }
+    },
+    except: if afterward == :still_overdue { ["POST /_calls/desk/answer"] } else { [] },
+  )
 }

@@ -9,6 +9,7 @@ import ./history
 import ./main { play }
 import ./notes { write_note }
 import ./reading
+import ./search
 import ./silence { first_on_desk }
 
 type Who = ed | flo | hal
@@ -16,6 +17,8 @@ type Who = ed | flo | hal
 type Step =
   | confirm(Who)
   | withdraw(Who)
+  | add_lead(Who)
+  | add_contact(Who)
   | accept(Who)
   | step_down(Who)
   | remove(Who)
@@ -40,12 +43,28 @@ data Model {
   confirmed: Set<Who> = Set(),
   read: Set<(Paper, Who)> = Set(),
   told: Set<(Paper, Who)> = Set(),
+  entries: List<Step> = [],            // in this silence
+  contacts: List<Who> = [],            // the authors of those that stand, oldest first
+  last_active: Map<Who, Int> = Map(),  // the hour of their latest entry or withdrawal
 }
 
 fn Model.apply(edit self, step: Step) {
   match step {
-    :confirm(who) => if @accepted.has(who) and @hours_overdue >= 0 { _ = @confirmed.add(who) }
-    :withdraw(who) => _ = @confirmed.swap_remove(who)
+    :confirm(who) => if @may_act(who) {
+      _ = @confirmed.add(who)
+      @contacts.retain(it => it != who)
+    }
+    :withdraw(who) => if @confirmed.swap_remove(who) { @last_active[who] = @hours_overdue }
+    :add_lead(who) => if @may_act(who) {
+      @entries.push(step)
+      @last_active[who] = @hours_overdue
+    }
+    :add_contact(who) => if @may_act(who) and @entries.count(it => it == step) < 10 {
+      @entries.push(step)
+      @last_active[who] = @hours_overdue
+      _ = @confirmed.swap_remove(who)
+      @contacts = @contacts.filter(it => it != who) + [who]
+    }
     :accept(who) => {
       _ = @invited.swap_remove(who)
       _ = @accepted.add(who)
@@ -54,11 +73,13 @@ fn Model.apply(edit self, step: Step) {
       _ = @invited.swap_remove(who)
       _ = @accepted.swap_remove(who)
       _ = @confirmed.swap_remove(who)
+      @contacts.retain(it => it != who)
       if step is :remove(_) { _ = @ever_removed.add(who) }
     }
     :check_in => {
       @round += 1
       @read = Set()
+      @entries = []
       @be_on_time()
     }
     :pass_an_hour => @hours_overdue += 1
@@ -70,6 +91,17 @@ fn Model.be_on_time(edit self) {
   @hours_overdue = -1
   @confirmed = Set()
   @told = Set()
+  @contacts = []
+  @last_active = Map()
+}
+
+fn Model.may_act(self, who: Who) -> Bool { @accepted.has(who) and @hours_overdue >= 0 }
+
+// This is for an hour that has just come. No story gets as far as the second day's reminder.
+fn Model.is_reminded(self, who: Who) -> Bool {
+  hours = [0, 1, 3, 6, 12, 24]
+  place = hours[1..].find(@hours_overdue) else return false
+  @accepted.has(who) and not @confirmed.has(who) and (@last_active.get(who) else -1) < hours[place]
 }
 
 fn Model.may_read(self, paper: Paper, who: Who) -> Bool {
@@ -103,6 +135,9 @@ fn Cast.perform(self, step: Step, before: Model) {
   match step {
     :confirm(who) => _ = @editors[Int(who)].post_call(Server.silence.confirm(owner, round, ""))
     :withdraw(who) => _ = @editors[Int(who)].post_call(Server.silence.withdraw(owner, round))
+    :add_lead(who) => _ = @editors[Int(who)].post_call(Server.search.add(owner, round, :lead, "A"))
+    :add_contact(who) =>
+      _ = @editors[Int(who)].post_call(Server.search.add(owner, round, :contact, "B"))
     :accept(who) => {
       is_asked = before.invited.has(who) or before.accepted.has(who)
       if not is_asked { send_invitation(@mara, who.name) }
@@ -125,6 +160,20 @@ fn Cast.can_read(self, paper: Paper, who: Who) -> Bool {
   editor.post_call(Server.reading.envelope(@owner, id)).contains("Secret: {paper.name}")
 }
 
+fn Cast.check_search(self, who: Who, model: Model) {
+  editor = @editors[Int(who)]
+  if not model.accepted.has(who) {
+    expect editor.send(Server.search.log(@owner)) fails e and e.kind is :not_found
+    return
+  }
+
+  lines = editor.send(Server.search.log(@owner))
+  expect lines?.count(it => it.what is :entry(_, _, _))
+    == if model.may_act(who) { model.entries.size } else { none }
+  expect editor.send(Server.silence.situation(@owner)).contact?.editor
+    == model.contacts.last().map(it => Text(it.name))
+}
+
 // A longer one could use up her invitations for the day.
 type Story = List<Step> where it.size <= 25
 
@@ -138,6 +187,7 @@ test "silences and openings are emailed once, and a note is read just while it's
     for step in story {
       since = checkpoint()
       cast.perform(step, model)
+      entries_before = model.entries.size
       model.apply(step)
       wait(5s)
 
@@ -158,6 +208,13 @@ test "silences and openings are emailed once, and a note is read just while it's
         expect emails.count(it => it.body.contains("has opened to you")) == Int(has_news)
         expect emails.count(it => it.body.contains("has missed a check-in"))
           == Int(is_newly_overdue and model.accepted.has(who))
+        expect emails.count(it => it.body.contains("is still overdue"))
+          == Int(step is :pass_an_hour and model.is_reminded(who))
+        is_news =
+          step is :add_contact(author) and author != who and model.entries.size > entries_before
+        expect emails.count(it => it.body.contains("has heard from"))
+          == Int(is_news and model.accepted.has(who))
+        cast.check_search(who, model)
       }
 
       listed = cast.mara.send(Server.history.report(model.round))?.readings else []

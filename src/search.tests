@@ -1,9 +1,10 @@
+import tasks
 import test_tabs { css }
 import server/scenarios { TestClient, anonymous, becomes_true, checkpoint, move_clock, wait }
 import ./account { joined }
 import ./check_ins { check_in_for }
 import ./desk
-import ./editors { send_invitation }
+import ./editors { new_editor, send_invitation }
 import ./main { play }
 import ./notes { write_note }
 import ./reading { text_for }
@@ -304,5 +305,61 @@ test "a false alarm and the real miss share a log, but no contact stands from th
     expect log_for(flo) is none and who_heard(flo) is none
     wait(45m)
     expect log_for(flo) == some([:entry(:contact, "Ed", "She rang")]) and who_heard(flo) is none
+  })
+}
+
+test "entries that race keep to the limit, and one that races her check-in stays in its silence"
+    with scenarios {
+  set_time_limit(120s)
+  play(() => {
+    Newsroom { mara, ed, flo, gus, owner } = newsroom()
+    move_clock(1h)
+    for _ in 0..9 { add_contact(ed) }
+    adding = Server.search.add(owner, Seen.of(1), :contact, "She rang")
+    checking_in = Server.check_ins.check_in(Seen.of(1), :in_hours(1), "")
+    simulate(only: [], () => {
+      first = [ed.new_call(adding), ed.new_call(adding), flo.new_call(adding)]
+      replies = tasks.map_index(first.size, i => first[i].send())
+      expect replies.count(reply => reply.status() == 200) == 2 and log_for(gus)?.size == 11
+
+      second = [gus.new_call(adding), mara.new_call(checking_in)]
+      statuses = tasks.map_index(second.size, i => second[i].send()).map(it => it.status())
+      expect statuses[1] == 200
+      expect mara.send(Server.history.report(1))?.events.size == 11 + Int(statuses[0] == 200)
+      move_clock(1h)
+      expect log_for(gus) == some([]) and who_heard(gus) is none
+    })
+  })
+}
+
+test "the log and her timeline have all that twelve editors can add" with scenarios, test_tabs {
+  set_time_limit(5m)
+  play(() => {
+    mara = joined("Mara")
+    everyone = List.filled_by(12, i => new_editor(mara, "e{i}"))
+    check_in_for(mara, 1)
+    move_clock(1h)
+
+    (owner, round) = (first_on_desk(everyone[0]), Seen.of(1))
+    text = EntryText.of("𐍈".repeat(500)) else panic("that's the longest")
+    for editor in everyone {
+      for i in 0..50 {
+        editor.send(Server.search.add(owner, round, if i < 40 { :lead } else { :contact }, text))
+      }
+
+      for _ in 0..15 {
+        editor.send(Server.silence.confirm(owner, round, ""))
+        editor.send(Server.silence.withdraw(owner, round))
+      }
+    }
+
+    for lines in [
+      open_her_page(everyone[0]).texts(css(".search li p")),
+      mara.open_tab("/history").texts(css(".timeline p")),
+    ] {
+      expect lines.count(it => it == "“{text}”") == 600
+      expect lines.count(it => it.contains("couldn't reach")) == 180
+      expect lines.count(it => it.contains("withdrew")) == 180
+    }
   })
 }
