@@ -146,13 +146,38 @@ pub fn open_title(db: State, owner: Str, note: Note, now: Moment) -> Text? {
 // Gives what has happened in the silence that she's in, oldest first. This is none while she's on
 // time, even if that's because the clock was set back.
 pub fn events_of_search(db: State, seat: Seat, now: Moment) -> List<Event>? {
+  claim (result is not none) == seat.watch.is_overdue(now)
+  claim if result is some(events) and identical(db.watches.row(seat.owner), some(seat.watch)) {
+    every event in events {
+      any id: Text { brief.current_event(db, seat.owner, id) == event }
+    }
+  }
+
+  claim if result is some(events) and identical(db.watches.row(seat.owner), some(seat.watch)) {
+    every id: Text {
+      if brief.current_event(db, seat.owner, id) is some(event) { events.has(event) }
+    }
+  }
+
   if not seat.watch.is_overdue(now) { return none }
-  rows = db.events.all().under((seat.owner, seat.watch.round())).values()
-  rows.filter_map(stored => stored.read(private_rows.read_as(seat.owner)).map(event => copy event))
+  rows = db.events.all().under((seat.owner, seat.watch.round())).to_list()
+  prove every (key, stored) in rows {
+    identical(db.events.row((seat.owner, seat.watch.round(), key.2)), some(stored))
+  }
+
+  rows.filter_map(
+    ((_, stored)) => stored.read(private_rows.read_as(seat.owner)).map(event => copy event)
+  )
 }
 
 // Gives the text of one entry in that silence. This too is none while she's on time.
 pub fn entry_text(db: State, seat: Seat, id: Str, now: Moment) -> Text? {
+  claim if result is not none and identical(db.watches.row(seat.owner), some(seat.watch)) {
+    brief.is_overdue(db, seat.owner, now)
+      and brief.current_event(db, seat.owner, id)?.what is some(:entry(_, _, text))
+      and result == text
+  }
+
   if not seat.watch.is_overdue(now) { return none }
   stored = try db.events.get((seat.owner, seat.watch.round(), id))
   event = try stored.read(private_rows.read_as(seat.owner))

@@ -172,6 +172,10 @@ fn open_notes(db: State, alert: Alert, now: Moment) -> List<Text> {
 
 // A reminder says so if a note is waiting only for confirmations.
 fn should_say_waiting(db: State, alert: Alert, now: Moment) -> Bool {
+  claim result
+    == (alert.topic == :reminder
+      and any id: Text { brief.lacks_only_confirmations(db, alert.owner, id, now) })
+
   if alert.topic != :reminder { return false }
   hers = db.watch_of(alert.owner)
   latest = hers.latest else return false
@@ -187,7 +191,9 @@ spec fn says_what_is_so(db: State, alert: Alert, now: Moment) -> Bool {
     :invited => hers?.editors.get(alert.to)?.standing == :invited
     :due_soon =>
       hers?.latest is some(latest) and 0 < latest.deadline.micros() - now.micros() <= 3_600_000_000
-    :missed | :overdue | :reminder => brief.is_overdue(db, owner, now)
+    :missed | :overdue => brief.is_overdue(db, owner, now)
+    :reminder =>
+      brief.is_overdue(db, owner, now) and hers?.editors.get(alert.to)?.standing == :accepted
     :opened => any id: Text { brief.is_open_to(db, owner, id, alert.to, now) }
     :returned => not brief.is_overdue(db, owner, now)
     :stepped_down => hers?.editors.get(alert.leaver)?.standing != :accepted

@@ -1,8 +1,8 @@
 // The brief's words, defined from the saved rows, for claims to use. Nothing here calls the code
 // that those claims check, so one slip can't change both.
 import server/private_rows
-import ./state { Contents, Note, Reading, State }
-import ./watch { Standing }
+import ./state { Contents, Event, Note, Reading, State }
+import ./watch { EntryKind, Standing, Watch }
 
 pub spec fn standing(db: State, user_id: Str, owner: Str) -> Standing? {
   (person, hers) = (try db.people.row(user_id), try db.watches.row(owner))
@@ -43,12 +43,40 @@ pub spec fn times_confirmed(db: State, user_id: Str, owner: Str) -> Int {
   db.watches.row(owner)?.times_confirmed.get(person.address) else 0
 }
 
+// This is for the round that she's in.
+pub spec fn entries_added(db: State, user_id: Str, owner: Str, kind: EntryKind) -> Int {
+  person = db.people.row(user_id) else return 0
+  db.watches.row(owner)?.entries_added.get((person.address, kind)) else 0
+}
+
+// Her deadline, her editors and what the others have done are all as they were.
+pub spec fn only_theirs_differs(before: Watch, after: Watch, address: Str) -> Bool {
+  after.latest == before.latest and identical(after.editors, before.editors) and every other: Text {
+    other == address
+      or (after.confirmations.get(other) == before.confirmations.get(other)
+        and after.times_confirmed.get(other) == before.times_confirmed.get(other)
+        and after.contacts.get(other) == before.contacts.get(other))
+  }
+}
+
 // Both its delay has passed, and enough different editors have confirmed.
 pub spec fn is_open(db: State, owner: Str, note: Note, now: Moment) -> Bool {
   db.watches.row(owner) is some(hers)
     and hers.latest is some(latest)
     and now.micros() >= latest.deadline.micros() + note.terms.delay_hours * 3_600_000_000
     and hers.confirmations.size >= note.terms.quorum
+}
+
+pub spec fn lacks_only_confirmations(db: State, owner: Str, id: Str, now: Moment) -> Bool {
+  db.notes.row((owner, id)) is some(note)
+    and db.watches.row(owner) is some(hers)
+    and hers.latest is some(latest)
+    and now.micros() >= latest.deadline.micros() + note.terms.delay_hours * 3_600_000_000
+    and hers.confirmations.size < note.terms.quorum
+}
+
+pub spec fn is_reminder_hour(hour: Int) -> Bool {
+  hour == 1 or hour == 3 or hour == 6 or hour == 12 or (24 <= hour <= 720 and hour % 24 == 0)
 }
 
 // It's open, it names this address, and they're still her editor.
@@ -66,6 +94,12 @@ pub spec fn contents(owner: Str, note: Note) -> Contents? {
 
 pub spec fn reading(db: State, key: (Text, Int, Text, Text)) -> Reading? {
   (try db.readings.row(key)).read(private_rows.read_as(key.0))
+}
+
+// An event of the round that she's in.
+pub spec fn current_event(db: State, owner: Str, id: Str) -> Event? {
+  latest = try db.watches.row(owner)?.latest
+  (try db.events.row((owner, latest.round, id))).read(private_rows.read_as(owner))
 }
 
 // Each reading is from the round that she's in, or from a silence that has been saved.

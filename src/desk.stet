@@ -76,6 +76,7 @@ spec fn is_true_summary(db: State, it: Correspondent, now: Moment) -> Bool {
   db.watches.row(it.owner) is some(hers)
     and db.people.row(it.owner)?.name == it.name
     and it.latest == hers.latest
+    and (it.contact is none or brief.is_overdue(db, it.owner, now))
     and it.confirmations == hers.confirmations.size
     and it.open_notes
       == db.notes_of(it.owner).count(((_, note)) => brief.is_open(db, it.owner, note, now))

@@ -6,6 +6,7 @@ import server/saved_state { Tx }
 import ./alerts
 import ./brief
 import ./history
+import ./reminders { Reminders }
 import ./state { database, State }
 
 // A step can't be scheduled for the clock's going back, so this looks each minute, by the steady
@@ -35,9 +36,11 @@ fn undo(edit db: State, edit tx: Tx, owner: Str) {
   claim if (old db).alarms.row(owner)?.is_raised == true
       and not brief.is_overdue(old db, owner, tx.now) {
     db.watch_of(owner).confirmations.size == 0
+      and db.watch_of(owner).contacts.size == 0
       and db.alarms.row(owner) is some(alarm)
       and not alarm.is_raised
       and alarm.told.is_empty()
+      and identical(alarm.reminders, Reminders {})
   }
 
   if not is_false_alarm(db, owner, tx.now) { return }

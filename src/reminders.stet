@@ -1,11 +1,19 @@
 // When her editors are reminded that she's still overdue, and which of them. A reminder time is
 // given in hours after her deadline. These functions are told the time, and touch nothing else.
+import ./brief
 import ./watch { Watch }
 
 const last_hour = 30 * 24
 
 // Gives the latest reminder time that has come, or 0 before the first.
 pub fn latest_hour(overdue_by: Duration) -> Int {
+  claim result == 0 or brief.is_reminder_hour(result)
+  claim every hour: Int {
+    if brief.is_reminder_hour(hour) {
+      (hour <= result) == (hour * 3_600_000_000 <= overdue_by.micros())
+    }
+  }
+
   hours = min(overdue_by / 1h, last_hour)
   match hours {
     1..=2 => 1
@@ -18,6 +26,11 @@ pub fn latest_hour(overdue_by: Duration) -> Int {
 
 // Gives the first reminder time after this hour.
 pub fn next_hour(hour: Int) -> Int? {
+  claim if result is some(next) { brief.is_reminder_hour(next) and next > hour }
+  claim every later: Int {
+    if brief.is_reminder_hour(later) and later > hour { result is some(next) and next <= later }
+  }
+
   if hour < 1 { return 1 }
   if hour < 3 { return 3 }
   if hour < 6 { return 6 }
@@ -36,6 +49,31 @@ pub data Reminders {
 // Deals with the reminder times that have come, and gives the addresses to remind. That's once
 // each, however many were missed. The first call gives none, since it goes with the first alert.
 pub fn Reminders.advance(edit self, hers: Watch, overdue_by: Duration) -> List<Text> {
+  claim @hour == latest_hour(overdue_by)
+
+  // Nobody is reminded but an editor who hasn't confirmed, at a new reminder time, and never while
+  // an earlier email is held up.
+  claim every address in result {
+    hers.editors.get(address)?.standing == :accepted
+      and not hers.confirmations.has(address)
+      and not (old @unalerted).has(address)
+      and not (old @queued).has(address)
+      and old @hour is some(previous)
+      and previous < latest_hour(overdue_by)
+  }
+
+  // No editor who has done nothing is left out, unless an email to them is held up.
+  claim if old @hour is some(previous) and previous < latest_hour(overdue_by) {
+    every address, editor in hers.editors {
+      editor.standing != :accepted
+        or hers.confirmations.has(address)
+        or (old @excused).has(address)
+        or (old @unalerted).has(address)
+        or (old @queued).has(address)
+        or result.has(address)
+    }
+  }
+
   hour = latest_hour(overdue_by)
   previous = replace(edit @hour, hour) else hour
   if hour <= previous { return [] }

@@ -70,6 +70,13 @@ export query situation(user: User, db: State, now: Now, owner: Text) -> Situatio
       and are_her_editors(result.editors, hers, viewer.address)
   }
 
+  // A contact is only sent while she's overdue, and is then an entry of this silence.
+  claim if succeeds and result.contact is some(shown) {
+    brief.is_overdue(db, owner, now) and any id: Text {
+      brief.current_event(db, owner, id)?.what is some(:entry(_, _, text)) and text == shown.text
+    }
+  }
+
   seat = access.seat(db, user, owner)
   Situation {
     name: db.person(owner).name,
@@ -213,7 +220,7 @@ export mutation confirm(
       and after.confirmations.get(editor.address)
         == Confirmation { round: round.value, at: tx.now, tried }
       and after.confirmations.size == before.confirmations.size + 1
-      and only_theirs_differs(before, after, editor.address)
+      and brief.only_theirs_differs(before, after, editor.address)
   }
 
   tx.allow_when_full()
@@ -238,7 +245,7 @@ export mutation withdraw(user: User, edit db: State, edit tx: Tx, owner: Text, r
       and (old db).watches.row(owner) is some(before)
       and db.watches.row(owner) is some(after)
       and not after.confirmations.has(editor.address)
-      and only_theirs_differs(before, after, editor.address)
+      and brief.only_theirs_differs(before, after, editor.address)
   }
 
   tx.allow_when_full()
@@ -248,13 +255,4 @@ export mutation withdraw(user: User, edit db: State, edit tx: Tx, owner: Text, r
   db.watches.put(owner, hers)
   history.add(edit db, edit tx, owner, :withdrew(hers.name_of(seat.address)))
   alerts.excuse(edit db, edit tx, owner, seat.address)
-}
-
-// Her deadline, her editors and the other confirmations are all as they were.
-spec fn only_theirs_differs(before: Watch, after: Watch, address: Str) -> Bool {
-  after.latest == before.latest and identical(after.editors, before.editors) and every other: Text {
-    other == address
-      or (after.confirmations.get(other) == before.confirmations.get(other)
-        and after.times_confirmed.get(other) == before.times_confirmed.get(other))
-  }
 }

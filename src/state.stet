@@ -200,6 +200,21 @@ pub State is saved_state.Stored {
     kept_withdrawals = tx.keeps_rule("a confirmation goes with its editor", withdrawals_are_due)
     proved require kept_withdrawals
 
+    contacts_are_due = watches.all_changes(before.watches, (_, was, now) => {
+      watch_rules.allows_contacts(was else Watch {}, now else Watch {}, caller, tx.now)
+    })
+
+    kept_contacts =
+      tx.keeps_rule("a contact is its author's own, in this silence", contacts_are_due)
+    proved require kept_contacts
+
+    endings_are_due = watches.all_changes(before.watches, (_, was, now) => {
+      watch_rules.allows_ending_contacts(was else Watch {}, now else Watch {}, caller, tx.now)
+    })
+
+    kept_endings = tx.keeps_rule("nobody ends another editor's contact", endings_are_due)
+    proved require kept_endings
+
     notes_are_hers = notes.all_changes(before.notes, (key, _, _) => key.0 == tx.user_id)
       and notes.all_new_values(before.notes, it => it.contents.owner, owner => owner == tx.user_id)
     kept_notes = tx.keeps_rule("only she writes, changes or deletes her notes", notes_are_hers)

@@ -1,6 +1,6 @@
 // These tests break each rule in `State.rules` on purpose. The mutations never do, so nothing else
 // would notice if a rule were weakened or removed.
-import ./watch { CheckIn, Confirmation, Editor, Standing }
+import ./watch { CheckIn, Confirmation, Contact, Editor, Standing }
 
 with Given = settings.give(Settings { room_for_notes: 1 << 20 })
 
@@ -155,6 +155,56 @@ test "while she's overdue, a confirmation goes with its editor, and nobody else 
   expect not may_edit_watch("ed", hers => { hers.confirmations = Map() })
   expect not may_edit_watch("flo", hers => set_standing(edit hers, "flo", :declined))
   expect not may_edit_watch("mara", hers => { hers.editors = Map() })
+}
+
+fn force_contact(edit hers: Watch, id: Str) {
+  hers.contacts["{id}@example.com"] = Contact { id: "1", at: hour(11) }
+}
+
+// This starts with a contact of Ed's standing.
+fn may_edit_after_contact(user_id: Str, at_hour: Int = 12, make_edit: fn(edit Watch)) -> Bool {
+  var before = sample_state()
+  _ = before.watches.update("mara", hers => force_contact(edit hers, "ed"))
+  is_allowed_from(before, user_id, at_hour, db => {
+    _ = db.watches.update("mara", hers => make_edit(edit hers))
+  })
+}
+
+test "a contact is its author's own, in this silence" {
+  expect may_edit_watch("ed", 10, hers => force_contact(edit hers, "ed"))
+  expect not may_edit_watch("ed", 9, hers => force_contact(edit hers, "ed"))
+  for other in ["mara", "flo", ""] {
+    expect not may_edit_watch(other, hers => force_contact(edit hers, "ed"))
+  }
+
+  // Flo's confirmation is standing, and the others aren't her editors.
+  for id in ["flo", "mara", "gus", "hal"] {
+    expect not may_edit_watch(id, hers => force_contact(edit hers, id))
+  }
+
+  ends_it = each(false, true)
+  next = CheckIn { round: 2, at: hour(9), deadline: hour(13), message: "" }
+  expect ends_it == may_edit_after_contact("ed", hers => {
+    force_confirmation(edit hers, "ed")
+    if ends_it { hers.contacts = Map() }
+  })
+
+  expect ends_it == may_edit_after_contact("ed", hers => {
+    set_standing(edit hers, "ed", :declined)
+    if ends_it { hers.contacts = Map() }
+  })
+
+  expect ends_it == may_edit_after_contact("mara", 9, hers => {
+    hers.latest = next
+    hers.confirmations = Map()
+    if ends_it { hers.contacts = Map() }
+  })
+}
+
+test "while she's overdue, nobody ends another editor's contact" {
+  (user_id, at_hour) = (each("flo", "mara", ""), each(9, 10))
+  expect may_edit_after_contact(user_id, at_hour, hers => { hers.contacts = Map() })
+    == (at_hour == 9)
 }
 
 fn force_reading(edit db: State, id: Str, round: Int = 1) {

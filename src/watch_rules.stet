@@ -45,6 +45,36 @@ pub fn allows_confirmations(before: Watch, after: Watch, caller: Text?, now: Mom
   })
 }
 
+// A new contact is its author's own, while she's overdue. None outlasts her check-in, or its
+// author's confirming or leaving.
+pub fn allows_contacts(before: Watch, after: Watch, caller: Text?, now: Moment) -> Bool {
+  after.contacts.all((address, contact) => {
+    is_editor = after.editors.get(address)?.standing == :accepted
+    has_confirmed = after.confirmations.has(address)
+    if before.contacts.get(address) != contact {
+      is_overdue = after.latest is some(latest) and now >= latest.deadline
+      return caller == address and is_editor and is_overdue and not has_confirmed
+    }
+
+    after.latest == before.latest
+      and (is_editor or before.editors.get(address)?.standing != :accepted)
+      and (not has_confirmed or before.confirmations.has(address))
+  })
+}
+
+// While she's overdue, only its author, their leaving or her check-in ends a contact.
+pub fn allows_ending_contacts(before: Watch, after: Watch, caller: Text?, now: Moment) -> Bool {
+  is_overdue = before.latest is some(latest) and now >= latest.deadline
+  before.contacts.all((address, _) => {
+    is_editor = after.editors.get(address)?.standing == :accepted
+    after.contacts.has(address)
+      or caller == address
+      or after.latest != before.latest
+      or not is_editor
+      or not is_overdue
+  })
+}
+
 // A confirmation ends when its editor leaves. While she's overdue, only they or a check-in can end
 // it otherwise.
 pub fn allows_withdrawals(before: Watch, after: Watch, caller: Text?, now: Moment) -> Bool {
