@@ -55,7 +55,7 @@ Anyone who has joined can be an editor, and a correspondent too unless NEWSROOM 
 - A false alarm and a real miss of the same deadline are one silence, also for the search log, an editor's limits and first readings. Its timeline shows when confirmations were cleared, and keeps the order in which things happened.
 - An editor can confirm up to 15 times in one silence, and can always withdraw.
 - History has no limit. Neither a silence's timeline, which has every entry in its place, nor the list of who read what is ever cut short.
-- On a full server, checking in, removing an editor, accepting, confirming, withdrawing and reading can draw on a reserve. Entries can't, even a contact that would withdraw a confirmation.
+- On a full server, checking in, removing an editor, accepting, confirming, withdrawing and reading can draw on a reserve. Entries can't, even a contact that would withdraw a confirmation. The reserve only takes small changes, so a confirmation whose remark is over some 700 bytes is refused then, and works with a shorter one.
 - She's emailed an hour before a deadline that she set over two hours ahead, and again if she misses it. Her editors are emailed when she misses it, when a note first opens to them in that silence, and when she returns.
 - An email that's untrue when it can be sent isn't sent. Whoever was never sent it gets it if it becomes true again in that silence. That goes for each note, so a reader who was emailed while one of two new notes was closed hears again when that one reopens.
 - She's emailed once when an editor who had accepted steps down. That email links to her editors, doesn't say who left, and is untrue once they've accepted again.

@@ -72,10 +72,7 @@ async function fill(stranger) {
   }
 }
 
-// The store refuses anyone who has made 1,000 calls in a day a little before it's full, so the last
-// of the room is taken by people who have made fewer.
 const late = await recruit("late", helpers.slice(12))
-await fill(await recruit("early", helpers.slice(0, 12)))
 
 async function whileFull(name, path, body, expected = 200) {
   await fill(late)
@@ -85,17 +82,26 @@ async function whileFull(name, path, body, expected = 200) {
   process.exitCode = 1
 }
 
-await invite("mara", "flo")
-const owner = await invite("mara", "ed")
-const id = await call("mara", "notes/add", {
-  details: {
-    contents: { title: "Route", text: "By the coast" },
-    terms: { delay_hours: 0, quorum: 1, readers: ["ed@example.com"] },
+// The reserve only takes a small change, so she has the most editors, and the most notes to open.
+const { owner, editors } = await recruit("mara", helpers.slice(0, 10))
+for (const name of ["ed", "flo"]) await invite("mara", name)
+const details = {
+  contents: { title: "Route", text: "By the coast" },
+  terms: {
+    delay_hours: 0,
+    quorum: 1,
+    readers: ["ed", "flo", ...editors].map(name => `${name}@example.com`),
   },
-})
+}
+let id
+for (let i = 0; i < 50; i++) id = await call("mara", "notes/add", { details })
 const canRead = async () =>
   JSON.stringify(await call("ed", "reading/envelope", { owner, id })).includes("By the coast")
 await goSilent("mara", 0)
+
+// The store refuses anyone who has made 1,000 calls in a day a little before it's full, so `late`
+// has editors who have made fewer, to take the last of the room.
+await fill(await recruit("early", helpers.slice(0, 12)))
 
 for (const name of ["ed", "flo"]) {
   await whileFull(name, "desk/answer", { owner, accepts: true })
@@ -117,3 +123,7 @@ await whileFull("ed", "silence/confirm", { owner, round: 1, tried: "" })
 assert.ok(await canRead())
 await whileFull("mara", "check_ins/check_in", { round: 1, due: { in_hours: 24 }, message: "" })
 assert.ok(!(await canRead()))
+
+await sleep(5000)
+const log = readFileSync(`${folder}/log`, "utf8")
+assert.equal(log.split('"mara has checked in."').length - 1, 11, "an editor had no all-clear")

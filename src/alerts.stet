@@ -1,5 +1,8 @@
 // Decides when to tell people of a deadline, a silence, a contact or an open note. Nothing here
 // opens or closes a note, so a step that runs late only delays an email.
+//
+// A full server's reserve only takes a change of about 2 KB, which three emails would exceed. So a
+// call that may need it leaves its emails to the step, `catch_up`, which has no such limit.
 import logging
 import tasks
 import server/rules
@@ -12,14 +15,11 @@ import ./state { Alarm, database, State }
 import ./watch { CheckIn }
 
 // Call this just after she checks in.
-pub fn begin_round(edit db: State, edit tx: Tx, owner: Str) {
-  hers = db.watch_of(owner)
+pub fn begin_round(edit db: State, owner: Str, now: Moment) {
   alarm = db.alarm_of(owner)
-  if alarm.is_raised or alarm.false_alarms > 0 {
-    for address in hers.accepted() { alert_mail.queue(db, edit tx, owner, address, :returned) }
-  }
-
-  db.alarms.put(owner, Alarm { due: hers.latest.map(first_alarm) })
+  owes_all_clear = alarm.is_raised or alarm.false_alarms > 0 or alarm.owes_all_clear
+  due = if owes_all_clear { some(now) } else { db.watch_of(owner).latest.map(first_alarm) }
+  db.alarms.put(owner, Alarm { due, owes_all_clear })
 }
 
 // Call this if she turns out to be on time, so that missing the deadline alerts everyone afresh.
@@ -33,25 +33,28 @@ fn first_alarm(latest: CheckIn) -> Moment {
   if latest.deadline - latest.at > 2h { latest.deadline - 1h } else { latest.deadline }
 }
 
-// This runs when her alarm is due, and when an editor does something during a
-// silence.
+// This runs when her alarm is due.
 pub fn catch_up(edit db: State, edit tx: Tx, owner: Str) {
   hers = db.watch_of(owner)
-  deadline = hers.latest?.deadline else panic("only a check-in sets an alarm")
+  latest = hers.latest else panic("only a check-in sets an alarm")
+  deadline = latest.deadline
   var alarm = db.alarm_of(owner)
+  if replace(edit alarm.owes_all_clear, false) {
+    for address in hers.accepted() { alert_mail.queue(db, edit tx, owner, address, :returned) }
+  }
 
-  if tx.now < deadline {
+  if tx.now < first_alarm(latest) {
+    alarm.due = first_alarm(latest)
+  } else if tx.now < deadline {
     alert_mail.queue(db, edit tx, owner, db.person(owner).address, :due_soon)
     alarm.due = deadline
   } else {
-    raise(db, edit tx, owner, edit alarm)
-    announce_openings(edit db, edit tx, owner, edit alarm)
+    raise(db, owner, edit alarm)
+    announce_silence(db, edit tx, owner, edit alarm)
+    record_openings(edit db, edit tx, owner, edit alarm)
+    announce_openings(db, edit tx, owner, edit alarm)
     announce_contacts(db, edit tx, owner, edit alarm)
-    for address in alarm.reminders.advance(hers, tx.now - deadline) {
-      id = tx.new_id()
-      alarm.reminders.queued[address] = id
-      alert_mail.queue(db, edit tx, owner, address, :reminder, id: id)
-    }
+    remind(db, edit tx, owner, edit alarm, tx.now - deadline)
 
     var times = db.notes_of(owner).map(((_, note)) => deadline + note.terms.delay())
     if reminders.next_hour((tx.now - deadline) / 1h) is some(hour) {
@@ -64,12 +67,36 @@ pub fn catch_up(edit db: State, edit tx: Tx, owner: Str) {
   db.alarms.put(owner, alarm)
 }
 
+// Call this when an editor does something during a silence. It makes the step due at once.
+pub fn stir(edit db: State, edit tx: Tx, owner: Str) {
+  deadline = db.watch_of(owner).latest?.deadline else return
+  if tx.now < deadline { return }
+  var alarm = db.alarm_of(owner)
+  raise(db, owner, edit alarm)  // so that it's undone, even if the clock goes back before the step
+  record_openings(edit db, edit tx, owner, edit alarm, most: 3)
+  alarm.due = deadline
+  db.alarms.put(owner, alarm)
+}
+
 // Call this when an editor has added an entry or withdrawn, so that they skip the next reminder.
 pub fn excuse(edit db: State, edit tx: Tx, owner: Str, address: Str) {
+  deadline = db.watch_of(owner).latest?.deadline else return
+  var alarm = db.alarm_of(owner)
+
   // A reminder time may have come whose step hasn't run yet.
-  catch_up_if_overdue(edit db, edit tx, owner)
-  _ = db.alarms.update(owner, alarm => { _ = alarm.reminders.excused.add(address) })
+  if tx.now >= deadline { remind(db, edit tx, owner, edit alarm, tx.now - deadline) }
+  _ = alarm.reminders.excused.add(address)
+  db.alarms.put(owner, alarm)
   drop_reminder(edit db, owner, address)
+  stir(edit db, edit tx, owner)
+}
+
+fn remind(db: State, edit tx: Tx, owner: Str, edit alarm: Alarm, overdue_by: Duration) {
+  for address in alarm.reminders.advance(db.watch_of(owner), overdue_by) {
+    id = tx.new_id()
+    alarm.reminders.queued[address] = id
+    alert_mail.queue(db, edit tx, owner, address, :reminder, id: id)
+  }
 }
 
 // If a reminder to them is held up, it's never sent, whatever they do next.
@@ -108,11 +135,16 @@ fn catch_up_if_overdue(edit db: State, edit tx: Tx, owner: Str) {
   if db.watch_of(owner).is_overdue(tx.now) { catch_up(edit db, edit tx, owner) }
 }
 
-fn raise(db: State, edit tx: Tx, owner: Str, edit alarm: Alarm) {
-  (own_address, accepted) = (db.person(owner).address, db.watch_of(owner).accepted())
-  if not alarm.is_raised { alarm.owed = [copy own_address] + accepted }
-  alarm.is_raised = true
+fn raise(db: State, owner: Str, edit alarm: Alarm) {
+  if not alarm.is_raised {
+    alarm.owed = [db.person(owner).address] + db.watch_of(owner).accepted()
+  }
 
+  alarm.is_raised = true
+}
+
+fn announce_silence(db: State, edit tx: Tx, owner: Str, edit alarm: Alarm) {
+  (own_address, accepted) = (db.person(owner).address, db.watch_of(owner).accepted())
   for address in replace(edit alarm.owed, []) {
     if address == own_address {
       alert_mail.queue(db, edit tx, owner, address, :missed)
@@ -125,17 +157,25 @@ fn raise(db: State, edit tx: Tx, owner: Str, edit alarm: Alarm) {
   }
 }
 
+// Puts the notes that have just opened in her history. Any beyond `most` are left for the step.
+fn record_openings(edit db: State, edit tx: Tx, owner: Str, edit alarm: Alarm, most: Int? = none) {
+  before = alarm.announced.size
+  for (id, note) in db.notes_of(owner) {
+    if most == alarm.announced.size - before { return }
+    if alarm.announced.has(id) { continue }
+    title = access.open_title(db, owner, note, tx.now) else continue
+    alarm.announced.push(id)
+    history.add(edit db, edit tx, owner, :opened(title))
+  }
+}
+
 // A reader gets one email, however many notes have just opened to them.
-fn announce_openings(edit db: State, edit tx: Tx, owner: Str, edit alarm: Alarm) {
-  accepted = db.watch_of(owner).accepted()
+fn announce_openings(db: State, edit tx: Tx, owner: Str, edit alarm: Alarm) {
+  hers = db.watch_of(owner)
+  accepted = hers.accepted()
   var news = Map<Text, List<Text>>()
   for (id, note) in db.notes_of(owner) {
-    title = access.open_title(db, owner, note, tx.now) else continue
-    if not alarm.announced.has(id) {
-      alarm.announced.push(id)
-      history.add(edit db, edit tx, owner, :opened(title))
-    }
-
+    if not hers.opens(note.terms, tx.now) { continue }
     for address in note.terms.readers {
       if not accepted.has(address) or alarm.told.has((id, address)) { continue }
       alarm.told.push((id, address))

@@ -156,6 +156,7 @@ test "a reader hears once of a note that closed during a mail outage, and opened
     wait(61m)
     set_peer("smtp", :down)
     confirm_silence(ed)
+    wait(5s)
     withdraw_confirmation(ed)
     wait(1m)
     since = checkpoint()
@@ -175,6 +176,7 @@ test "a reader isn't sent to a note that closed while the relay was down" with s
     since = checkpoint()
     set_peer("smtp", :down)
     confirm_silence(ed)
+    wait(5s)
     is_deleted = each(false, true)
     if is_deleted { delete_first_note(mara) } else { withdraw_confirmation(ed) }
     set_peer("smtp", :ok)
@@ -249,6 +251,7 @@ test "a reader who was emailed about one note is emailed again only when another
     if is_told_of_route { wait(1m) }
     set_peer("smtp", :down)
     confirm_silence(gus)
+    wait(5s)
     withdraw_confirmation(gus)
     set_peer("smtp", :ok)
     wait(30m)
@@ -399,6 +402,7 @@ test "an editor who left before hearing of a contact is told if they return whil
     since = checkpoint()
     set_peer("smtp", :down)
     add_contact(ed)
+    wait(5s)
     flo.send(Server.desk.answer(owner, false))
     set_peer("smtp", :ok)
     wait(20m)

@@ -85,7 +85,7 @@ export mutation check_in(
   history.end_silence(edit db, user.id, tx.now)
   own.check_in(round.value, tx.now, deadline, message)
   db.watches.put(user.id, own)
-  alerts.begin_round(edit db, edit tx, user.id)
+  alerts.begin_round(edit db, user.id, tx.now)
 }
 
 // The deadline that she asked for. A wait is counted from the start of the current minute.

@@ -102,5 +102,5 @@ export mutation answer(user: User, edit db: State, edit tx: Tx, owner: Text, acc
 
   hers.answer(address, accepts)
   db.watches.put(owner, hers)
-  if accepts and hers.is_overdue(tx.now) { alerts.catch_up(edit db, edit tx, owner) }
+  if accepts { alerts.stir(edit db, edit tx, owner) }
 }

@@ -230,7 +230,7 @@ export mutation confirm(
   db.watches.put(owner, hers)
   history.add(edit db, edit tx, owner, :confirmed(hers.name_of(seat.address), tried))
   alerts.drop_reminder(edit db, owner, seat.address)
-  alerts.catch_up(edit db, edit tx, owner)
+  alerts.stir(edit db, edit tx, owner)
 }
 
 export mutation withdraw(user: User, edit db: State, edit tx: Tx, owner: Text, round: Seen<Int>) {

@@ -73,6 +73,7 @@ pub data Alarm {
   false_alarms: Int = 0,  // how often all that has been undone, because the clock was set back
   owed_contacts: List<(Text, Text)> = [],  // a contact's id, and an editor who has yet to be told
   reminders: Reminders = Reminders {},
+  owes_all_clear: Bool = false,  // Her editors have yet to be told that she has checked in.
 }
 
 pub data AlarmIndexes { due: store.Due }
