@@ -353,13 +353,17 @@ test "the log and her timeline have all that twelve editors can add" with scenar
       }
     }
 
-    for lines in [
-      open_her_page(everyone[0]).texts(css(".search li p")),
-      mara.open_tab("/history").texts(css(".timeline p")),
-    ] {
+    (page, timeline) = (open_her_page(everyone[0]), mara.open_tab("/history"))
+    for lines in [page.texts(css(".search li p")), timeline.texts(css(".timeline p"))] {
       expect lines.count(it => it == "“{text}”") == 600
       expect lines.count(it => it.contains("couldn't reach")) == 180
       expect lines.count(it => it.contains("withdrew")) == 180
     }
+
+    // Screens with that much on them still follow her check-in.
+    check_in_for(mara, 1)
+    wait(3s)
+    expect page.count(css(".search")) == 0
+    expect timeline.texts(css(".timeline p")).last() == "You checked in, and every note was sealed"
   })
 }
