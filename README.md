@@ -1,6 +1,6 @@
 # Missed Check-In
 
-A correspondent writes notes, such as her itinerary and her contacts, that her editors can read only if she goes silent. She sets a deadline at every check-in. If she misses one, her editors are emailed, and each note opens to its readers once its delay has passed and enough editors have confirmed that they can't reach her. Her next check-in closes them all, and she sees who read what. She can preview a silence beforehand. NOTES.md has the rules.
+A correspondent writes notes, such as her itinerary and her contacts, that her editors can read only if she goes silent. She sets a deadline at every check-in. If she misses one, her editors are emailed, and each note opens to its readers once its delay has passed and enough editors have confirmed that they can't reach her. Meanwhile they share leads and contacts in a search log, and are reminded if they do nothing. Her next check-in closes them all, and she sees who read what. She can preview a silence beforehand. NOTES.md has the rules.
 
     stet run --watch    # serves it at http://127.0.0.1:8081, and prints the emails
     stet prove
@@ -13,10 +13,11 @@ These hold for every mutation and job, including any that's added later.
 - Only she can check in. A check-in sets a deadline in the future, and clears the confirmations. A late one saves the silence that it ends.
 - Only she invites and removes her editors, and nobody becomes one without accepting.
 - An editor confirms only for themselves, and only while she's overdue. Every confirmation that counts was made since her latest check-in, by someone who is still her editor. While she's overdue, only its editor, their leaving or her check-in ends one.
+- Only an editor makes a contact of their own stand, and only while she's overdue. It never outlasts her check-in, or their confirming or leaving. While she's overdue, nobody else can end it, except her, by checking in or removing them.
 - Only she can add, change or delete her notes.
 - Nobody adds a note or invites an editor unless NEWSROOM lists them. What follows about check-ins, removals and editors' calls holds whoever is listed.
 - No new or edited note takes everyone's notes past their limit, or further past it.
-- Nothing in her history is ever changed or removed. Every reading stays with a silence that she can look up, even if the server's clock is set back.
+- Nothing in her history is ever changed or removed, which includes every entry. Every reading stays with a silence that she can look up, even if the server's clock is set back.
 
 These hold for the calls that she makes.
 - A check-in is accepted exactly when it comes from an up-to-date screen, and its deadline is in the next 365 days. It saves her message and the deadline that she chose. A wait in hours counts from the start of the current minute.
@@ -28,15 +29,18 @@ These hold for the calls that she makes.
 
 These hold for the calls that an editor makes.
 - A confirmation is accepted exactly when she's overdue, and it comes from an up-to-date screen of an editor who has none standing, and has made fewer than 15 in this silence. It's then saved, and the others stay as they were. They can withdraw it from such a screen, which removes only theirs.
+- An entry is accepted exactly when she's overdue, and it comes from an up-to-date screen of an editor who has added fewer than 40 leads, or 10 contacts, in this silence. It opens no note, and changes neither her deadline nor anyone else's confirmation or contact. A contact withdraws its author's confirmation, and stands.
+- The search log is sent just to her editors, and just while she's overdue. It has every entry that's saved for this silence, and no others. Her page and their desk have no contact while she's on time.
 - They're sent a note's text exactly when its delay has passed, enough different editors have confirmed, it names them, and their reading is on record. It's that note's text. Asking to read such a note puts it on record, with its title, their name and the time.
 - Her page is sent to all of her editors, and to nobody else. It has her latest check-in, whether she's overdue, her editors with their confirmations, and each of her notes. A note comes with its title and readers exactly when it's open.
 - Their desk has just the correspondents whose editor they are, each with her latest check-in and her numbers of confirmations and open notes. Each invitation there is open, and names its real sender. Accepting one makes them her editor, and stepping down ends that.
 - If someone may not know a note's title or text, then it makes no difference to what they're told when they ask to read a note or fetch one to edit, even in a refusal. Nor does it to a refusal of her page.
 
-One more holds for alerts.
-- The test that decides whether to send one passes only if what it says is so. For "a note has opened to you", a note is then open, it names them, and they're still her editor.
+These hold for alerts.
+- The test that decides whether to send one passes only if what it says is so. For "a note has opened to you", a note is then open, it names them, and they're still her editor. For a contact, that one still stands. The test for "a note is waiting only for confirmations" passes exactly when one is.
+- The reminder times are 1, 3, 6, 12 and 24 hours after her deadline, and then daily until 30 days. The choice of whom to remind at one has every editor with no standing confirmation, unless they're marked as having acted or as having an email held up. It never has anyone who has one, or who isn't her editor. Keeping those marks, and making that choice on time, are only tested.
 
-The compiler also checks that just three functions, all in src/access.stet, can look inside a saved note, that the code which sends alerts uses none of them, and that no change skips its proof or discards its edits.
+The compiler also checks that just five functions, all in src/access.stet, can look inside a saved note or entry, that the code which sends alerts uses none of them, and that no change skips its proof or discards its edits.
 
 ## Where the proofs stop
 - They're about the server, and end at the value that a call returns. They trust Stet's store and its sign-in, and go by the server's clock.
@@ -46,33 +50,35 @@ The compiler also checks that just three functions, all in src/access.stet, can 
 
 ## What's only tested
 - Every screen, including the preview, and that the page says truly which check-in a screen dates from. The countdown and its "Missed check-in" go by the page's copy of the server's clock.
-- That nothing else gives away a sealed note's title, or any note's text, that strangers see nothing of hers, and that editors can't see who read what.
+- That an entry is saved with its text and its author's name, that an editor's count of entries lasts through their leaving and starts again at a check-in, that the log has the confirmations, and that the contact shown is the newest that stands.
+- That nothing else gives away a sealed note's title, or any note's or entry's text, that strangers see nothing of hers, and that editors can't see who read what.
 - That the limit on notes is an eighth of the memory, and what a note counts for.
 - That a valid note, edit, deletion or invitation is accepted, that an invitation reaches the desk, and the limits on all of those.
-- The order of each list, that a report is about her latest silence unless she picks another, and a silence's timeline.
+- The order of each list, that a report is about her latest silence unless she picks another, a silence's timeline, and the count of notes read on her check-in screen.
 - Who is emailed and when, including through crashes and a mail outage. That takes in making the test above just before the relay has the whole email, and sending a dropped one once it's true again.
 - Reading NEWSROOM, matching an address against it, and that joining asks who may join. The answer is proved to be yes just for a listed address, or one with an unanswered invitation.
-- That a false alarm is noticed once the clock is put right. Undoing one is proved to clear its confirmations.
+- That a false alarm is noticed once the clock is put right. Undoing one is proved to clear its confirmations and contacts, and to start reminders afresh.
 - What lost replies, old tabs, races and restarts do.
 - That the limit on notes leaves enough of 128 MB for a silence to play out and end. slow/full_server.sh tests that, and `stet test` doesn't run it.
+- That checking in, removing an editor, accepting, confirming, withdrawing and reading can draw on a full server's reserve, and that entries can't. slow/reserve.sh tests that, and `stet test` doesn't run it either.
 
 ## What it doesn't protect against
 - Notes aren't encrypted on the server, so whoever can read its disk or its backups can read them.
 - Whoever has her password, her mailbox or a device that she's signed in on can read her notes and check in as her.
 - An email can't be called back once the relay has it, so it may be untrue by the time that it's read.
 - A reader can copy an open note, and one whose device is offline keeps what's on their screen.
-- Unless NEWSROOM is set, strangers can use up the room for notes, so that she can't add one. Only notes have such a limit, so a flood of other calls, such as thousands of staged silences, can still fill the memory. Check-ins, removals and editors' calls then draw on a small reserve, which can run out. With a full disk she can't check in at all, and an open note stays open.
+- Unless NEWSROOM is set, strangers can use up the room for notes, so that she can't add one. Only notes have such a limit, so a flood of other calls, such as thousands of staged silences, or some 60 that are full of the longest entries, can still fill the memory. Entries are then refused. Check-ins, removals and editors' other calls draw on a small reserve, which can run out, and only takes a change of about 2 KB. With a full disk she can't check in at all, and an open note stays open.
 - If the server's clock runs fast, it raises a false alarm, and notes can open. That's undone once the clock has been back before her deadline for five minutes, with the server running. **A shorter setback may go unnoticed.** The confirmations then still count, and nobody is emailed again.
 - Editors are told apart by their addresses, so someone whom she invites at two counts twice. Two of their names can still look alike, as with a Latin and a Cyrillic E.
 
 ## Where things are
-- src/ is the server. Start with state.stet, which has the data and the rules for every change, then watch.stet for check-ins and confirmations, access.stet for who sees what, and reading.stet.
-- src/alerts.stet decides who is emailed, alert_mail.stet sends what's still true, and false_alarms.stet undoes what a fast clock began. site_settings.stet has the room for notes, and roster.stet reads NEWSROOM.
+- src/ is the server. Start with state.stet, which has the data and the rules for every change, then watch.stet for check-ins and confirmations, access.stet for who sees what, reading.stet, and search.stet for the log.
+- src/alerts.stet decides who is emailed, with reminders.stet for reminders. alert_mail.stet sends what's still true, and false_alarms.stet undoes what a fast clock began. site_settings.stet has the room for notes, and roster.stet reads NEWSROOM.
 - src/brief.stet defines words such as "open" and "overdue" for the claims, apart from the code. validity.stet has what's true of all the rows, and privacy.stet proves that notes stay secret. proofs/ has the proofs that took a long search.
 - share/terms.stet says when a note opens, for both the server and the preview.
 - site/ is the page, which starts in site/src/app.stet.
 
-The page uses Stet's look, icons, avatars, dialog, toasts, relative times, MultiSelect and data table. It leaves out widgets/tabs, since each silence in the history is a link with its own address, and widgets/menus, since no row has more than two actions.
+The page uses Stet's look, icons, avatars, dialog, toasts, relative times, MultiSelect and data table. It leaves out widgets/tabs, since each silence in the history is a link with its own address, and widgets/menus, since no row has more than two actions. The search log isn't a table, and is drawn as her timeline is.
 
 ## Putting it online
 Stet's pages are experimental, and `stet doc KNOWN.pages` lists their known bugs.
