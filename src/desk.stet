@@ -51,6 +51,11 @@ export query overview(user: User, db: State, now: Now) -> Desk {
 
   owners = access.correspondents(db, user, :accepted)
   var correspondents = owners.map(owner => summary_of(db, access.seat(db, user, owner), now))
+  prove every i in 0..owners.size { correspondents[i].owner == owners[i] }
+  prove every owner in owners {
+    any it in correspondents { it.owner == owner }
+  }
+
   correspondents.sort_by(it => (it.latest is none, it.latest?.deadline else Moment.epoch()))
   Desk { invitations, correspondents }
 }
