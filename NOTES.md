@@ -1,14 +1,14 @@
 # Notes
 
 ## Open questions
-None.
+- **Should an editor who had accepted have to accept again at a new address?** The ticket on changing addresses only sends a new invitation if theirs was unanswered or declined. But rule 8 says that nobody becomes an editor without accepting, and one slip in the new address would otherwise show her check-ins to a stranger. So for now they're invited afresh too, which counts toward her 30 and is subject to NEWSROOM. Until they accept, they aren't alerted and can't confirm or read, and the form warns her of that.
 
 ## Rules that always hold
 Anyone who has joined can be an editor, and a correspondent too unless NEWSROOM leaves them out. Nobody is in charge: an admin who could disable her account could force her into silence.
 
 | Who | Sees | Does |
 |-|-|-|
-| A correspondent | All that is hers, and who read what | Checks in, writes notes, invites and removes editors, previews a silence |
+| A correspondent | All that is hers, and who read what | Checks in, writes notes, invites and removes editors, changes their addresses, previews a silence |
 | Someone she has invited | Her name and address | Accepts or declines |
 | Her editor | Her latest check-in, her other editors and their confirmations, what each sealed note waits for, the title and readers of each open one, and the search log while she's overdue | Confirms that they can't reach her, withdraws that, adds leads and contacts, steps down |
 | An editor whom a note names | Its text too, while it's open | Reads it |
@@ -30,6 +30,8 @@ Anyone who has joined can be an editor, and a correspondent too unless NEWSROOM 
 14. Nobody sees an entry in the search log but her and, while she's overdue in that silence, her current editors. No email has its text, and it's never changed or removed.
 15. No entry opens a note, moves her deadline or ends anyone else's confirmation.
 16. Outages apart, an editor who has done nothing in a silence is reminded at every reminder time in it.
+17. After she changes an editor's address, the new one is named on exactly the notes that named the old one, and nothing else about any note is different.
+18. Changing an address leaves her other editors and her deadline as they were, and a refused change changes nothing.
 
 ## Other rules
 - She's overdue from the instant of her deadline, by the server's clock. A note's delay counts from that deadline, and can be from nothing to 30 days.
@@ -58,11 +60,23 @@ Anyone who has joined can be an editor, and a correspondent too unless NEWSROOM 
 - On a full server, checking in, removing an editor, accepting, confirming, withdrawing and reading can draw on a reserve. Entries can't, even a contact that would withdraw a confirmation. The reserve only takes small changes, so a confirmation whose remark is over some 700 bytes is refused then, and works with a shorter one.
 - She's emailed an hour before a deadline that she set over two hours ahead, and again if she misses it. Her editors are emailed when she misses it, when a note first opens to them in that silence, and when she returns.
 - An email that's untrue when it can be sent isn't sent. Whoever was never sent it gets it if it becomes true again in that silence. That goes for each note, so a reader who was emailed while one of two new notes was closed hears again when that one reopens.
-- She's emailed once when an editor who had accepted steps down. That email links to her editors, doesn't say who left, and is untrue once they've accepted again.
+- She's emailed once when an editor who had accepted steps down. That email links to her editors, doesn't say who left, and is untrue once they've accepted again, even at a new address.
 - An email that can't be sent is tried for as long as it's true, apart from an invitation, which is tried for about two days.
+
+### Changing an editor's address
+- She can change the address of anyone on her list. They keep her name for them, their place among her twelve, and their place on every note.
+- The old address then sees nothing of hers, and gets no more of her emails, even held-up ones. Her history keeps the address that each reading was made with.
+- The new address is invited, whatever the old one had answered. That counts toward her 30 a day, and is subject to NEWSROOM.
+- The new address is checked as it is for an invitation, ignoring case. It can't be someone else's on her list, even one who declined.
+- A change is refused while she's overdue, or if that editor is no longer on her list at the old address, even if someone else now is. Each refusal says why.
+- Otherwise, giving the address that they already have changes nothing and sends nothing, and she's told so. That needs neither a spare invitation nor NEWSROOM.
+- A note's form that she opened before the change can't save the old address, and doesn't take them off the note unless she does.
+- Nothing that the old address did in a false alarm passes to the new one, since it may be someone else's. Its confirmation and contact end, and the new one has its own limits.
+- On a full server, a change can't draw on the reserve.
 
 ### The search log
 - While she's overdue, her page has a log, newest first. Each silence starts an empty one, and her check-in closes it to editors.
+- A link beside the button that confirms leads to the log's form.
 - An entry is a lead or a contact ("I've heard from her"). It has 1 to 500 characters, isn't blank, and shows its time and her name for its author. The form warns that she and all her editors will see it.
 - Each editor can add 40 leads and 10 contacts in a silence, even if they leave and return. Like a confirmation, an entry is refused from an old screen, or while she's on time.
 - The log also shows when each confirmation was made, with its remark, and when it ended. It shows nothing of which notes opened or who read them.
