@@ -1,11 +1,12 @@
 import calls { Edit, Seen }
+import email { Email }
 import server/access_test { Customer }
 import server/scenarios { TestClient }
 import server/two_worlds
 import ./account { joined }
 import ./check_ins { check_in_for }
 import ./desk
-import ./editors { new_editor, send_invitation }
+import ./editors { change, new_editor, send_invitation }
 import ./main { play }
 import ./notes { Details, Summary, details_for, write_note }
 import ./reading { text_for }
@@ -16,7 +17,11 @@ import ./silence { Newsroom, confirm_silence, newsroom }
 // someone else's.
 test "each route keeps users apart" with scenarios {
   set_time_limit(5m)
-  access_test.run(play, set_up_users, [:shared("/_calls/account/join"), :shared("/_calls/reset/*")])
+  access_test.run(play, set_up_users, [
+    :shared("/_calls/account/join"),
+    :shared("/_calls/reset/*"),
+    :untested("/_calls/editors/change_address"),  // She's overdue here, so the next test has this.
+  ])
 }
 
 // This is called for each of two users, on one server.
@@ -39,6 +44,32 @@ fn set_up_users(name: Str) -> Customer {
     refused: [(signed_out, "/_calls/account/my_name")],
     leavers: [(deputy, user.new_call(Server.editors.remove("deputy-{name}@example.com")))],
   }
+}
+
+test "changing an address keeps users apart, and leaves the old address nothing" with scenarios {
+  set_time_limit(5m)
+  access_test.run(play, set_up_on_time, [
+    :shared("/_calls/account/join"),
+    :shared("/_calls/reset/*"),
+    // These only work in a silence, which the test above has.
+    :untested("/_calls/silence/confirm"),
+    :untested("/_calls/silence/withdraw"),
+    :untested("/_calls/search/add"),
+    :untested("/_calls/reading/record"),
+    :untested("/_calls/history/*"),
+  ])
+}
+
+fn set_up_on_time(name: Str) -> Customer {
+  user = joined(name)
+  (editor, deputy) = (new_editor(user, "editor-{name}"), new_editor(user, "deputy-{name}"))
+  send_invitation(user, "slip-{name}")
+  _ = write_note(user, "Route of {name}", 0, 1, ["editor-{name}", "deputy-{name}"])
+  check_in_for(user, 24, "From {name}")
+  expect change(user, "slip-{name}", "slip-{name}@example.com", "mended-{name}@example.com")
+  to = Email.read("moved-{name}@example.com") else panic("that's an address")
+  moving = Server.editors.change_address("deputy-{name}", "deputy-{name}@example.com", to)
+  Customer { people: [copy user, editor], leavers: [(deputy, user.new_call(moving))] }
 }
 
 // The tests below play a scene twice, changing only a secret. They fail if any route then sends an

@@ -35,15 +35,48 @@ export mutation invite(user: User, edit db: State, edit tx: Tx, name: UserName, 
   }
 
   access.check_listed(db, user)
+  address = address_to_invite(db, user, to)
+  var own = access.own_watch(db, user)
+  own.invite(address, name, tx.now)
+  db.watches.put(user.id, own)
+  alert_mail.queue(db, edit tx, user.id, address, :invited)
+}
+
+fn address_to_invite(db: State, user: User, to: Email) -> Text {
   address = "{to.local_part}@{to.domain}".lower_ascii()
   if address == access.person(db, user).address {
     fail calls.invalid("You can't be your own editor.", field: "to")
   }
 
+  address
+}
+
+// `name` and `from` are what her list showed. Returns false if `to` is already their address.
+export mutation change_address(
+  user: User,
+  edit db: State,
+  edit tx: Tx,
+  name: Text,
+  from: Text,
+  to: Email,
+) -> Bool {
+  address = address_to_invite(db, user, to)
   var own = access.own_watch(db, user)
-  own.invite(address, name, tx.now)
+  if not own.change_address(name, from, address, tx.now) { return false }
+  access.check_listed(db, user)
+
+  // A false alarm that has yet to be undone may have left them a confirmation or a reminder.
+  history.add_departure(edit db, edit tx, user.id, from)
+  alerts.drop_reminder(edit db, user.id, from)
   db.watches.put(user.id, own)
+  for (id, _) in access.own_notes(db, user) {
+    _ = db.notes.update((user.id, id), note => {
+      note.terms.readers = note.terms.readers.map(it => if it == from { address } else { it })
+    })
+  }
+
   alert_mail.queue(db, edit tx, user.id, address, :invited)
+  true
 }
 
 export mutation remove(user: User, edit db: State, edit tx: Tx, address: Text) {

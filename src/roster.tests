@@ -22,7 +22,7 @@ fn post_join(address: Str, code: Text?) -> Reply {
 }
 
 // Whatever the answer, it comes only once they've given the code that was mailed to them.
-fn can_join(address: Str) -> Bool {
+pub fn can_join(address: Str) -> Bool {
   since = checkpoint()
   first = post_join(address, none)
   expect (first.status(), first.body) == (200, "null")

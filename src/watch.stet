@@ -144,6 +144,34 @@ pub fn Watch.invite(edit self, address: Str, name: UserName, now: Moment) {
     fail calls.invalid("You already have an editor called {name}. Add a surname or an initial.")
   }
 
+  @add_invitation(address, name, now)
+}
+
+// Returns false if that's already their address. Even someone who had accepted is invited afresh,
+// since whoever has the new address hasn't.
+pub fn Watch.change_address(edit self, name: Str, from: Str, to: Str, now: Moment) -> Bool {
+  if @is_overdue(now) {
+    fail calls.invalid("You're overdue, so you can't change an address. Check in first.")
+  }
+
+  // A screen that's behind mustn't move someone else, who has since been given that address.
+  editor = @editors.get(from) else fail no_longer_listed(name, from)
+  if editor.name != name { fail no_longer_listed(name, from) }
+  if to == from { return false }
+  if @editors.get(to) is some(other) {
+    fail calls.invalid("{other.name} is already on your list at that address.", field: "to")
+  }
+
+  @add_invitation(to, editor.name, now)
+  @remove_editor(from)
+  true
+}
+
+fn no_longer_listed(name: Str, address: Str) -> calls.CallError {
+  calls.not_found("{name} is no longer on your list at {address}. Look at your editors again.")
+}
+
+fn Watch.add_invitation(edit self, address: Str, name: UserName, now: Moment) {
   @recent_invitations.retain(sent => now - sent < 24h)
   if @recent_invitations.size >= max_invitations_a_day {
     fail calls.invalid(
