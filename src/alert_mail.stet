@@ -83,6 +83,13 @@ pub fn cancel_departure(edit tx: Tx, owner: Str, leaver: Str) {
   Alerts {}.remove_for(edit tx, departure_group(owner, leaver))
 }
 
+// Call this when their address changes, so that it's their accepting at the new one that counts.
+pub fn move_departure(db: State, edit tx: Tx, owner: Str, from: Str, to: Str) {
+  if Alerts {}.count_for(tx, departure_group(owner, from)) == 0 { return }
+  cancel_departure(edit tx, owner, from)
+  queue_departure(db, edit tx, owner, to)
+}
+
 // The queue removes jobs by their owner, so this one can't share hers.
 fn departure_group(owner: Str, leaver: Str) -> Text { "{owner} {leaver}" }
 

@@ -2,7 +2,7 @@ import server/scenarios { Checkpoint, checkpoint, kill, move_clock, set_peer, st
 import ./account { joined, joined_as }
 import ./check_ins { check_in_for }
 import ./desk
-import ./editors { send_invitation }
+import ./editors { change, send_invitation }
 import ./history
 import ./main { play }
 import ./notes { delete_first_note, write_note }
@@ -344,6 +344,28 @@ test "a held-up email about an editor's stepping down is untrue once they've acc
     set_peer("smtp", :ok)
     wait(30m)
     expect mail_to("mara", since).size == Int(not is_back or sequel == :second_departure)
+  })
+}
+
+test "that email is also untrue once they've accepted at a new address" with scenarios {
+  play(() => {
+    Newsroom { mara, ed, owner, .. } = newsroom()
+    moved = joined("Edward")
+    check_in_for(mara, 24)
+    wait(5s)
+    since = checkpoint()
+    is_held_up = each(false, true)
+    if is_held_up { set_peer("smtp", :down) }
+    ed.send(Server.desk.answer(owner, false))
+    wait(5s)
+    expect change(mara, "Ed", "ed@example.com", "edwrad@example.com")
+    expect change(mara, "Ed", "edwrad@example.com", "edward@example.com")
+    is_back = each(false, true)
+    if is_back { moved.send(Server.desk.answer(owner, true)) }
+
+    if is_held_up { set_peer("smtp", :ok) }
+    wait(30m)
+    expect mail_to("mara", since).size == Int(not (is_held_up and is_back))
   })
 }
 

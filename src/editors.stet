@@ -75,6 +75,7 @@ export mutation change_address(
     })
   }
 
+  alert_mail.move_departure(db, edit tx, user.id, from, address)
   alert_mail.queue(db, edit tx, user.id, address, :invited)
   true
 }
