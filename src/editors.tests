@@ -1,5 +1,5 @@
 import tasks
-import test_tabs { css }
+import test_tabs { BrowserTab, css }
 import server/scenarios {
   TestClient, anonymous, as_user, becomes_true, checkpoint, last_as_reply, move_clock, set_peer,
   start, wait,
@@ -442,5 +442,71 @@ test "of two changes that race with an acceptance and an edit, one is made, on e
         if worked[2] { "ed@example.com {winner}" } else { "ed@example.com" },
       ]
     })
+  })
+}
+
+// ## Changing an address on her screen
+
+fn submit_address(tab: BrowserTab, to: Str) {
+  tab.type("New email", to)
+  tab.click("Change and invite")
+}
+
+test "she changes an address from her list, and is told why one is refused"
+    with scenarios, test_tabs {
+  play(() => {
+    mara = newsroom_with_slip().mara
+    (tab, saved) = (mara.open_tab("/editors"), saved_rows())
+    tab.click("Change address for Flo")
+    expect tab.has_text(css("dialog .alert"), "Until Flo accepts again")
+    tab.click("Cancel")
+
+    tab.click("Change address for Hal")
+    expect tab.count(css("dialog .alert")) == 0
+    for (to, reason) in [
+      ("mara@example.com", "You can't be your own editor."),
+      ("FLO@example.com", "Flo is already on your list at that address."),
+      ("nope", "This must be an email address, such as ann@example.com."),
+      ("hål@example.com", "This must be an email address, such as ann@example.com."),
+    ] {
+      submit_address(tab, to)
+      expect tab.has_text(css("dialog"), reason)
+    }
+
+    submit_address(tab, "HAL@exmaple.com")
+    expect tab.screen().contains("That's already Hal's address") and saved_rows() == saved
+
+    wait(50m)
+    tab.click("Change address for Hal")
+    submit_address(tab, "Hal@Example.com")
+    expect tab.has_text(css("dialog"), "You're overdue, so you can't change an address.")
+    check_in_for(mara, 1)
+    tab.click("Change and invite")
+    expect tab.count(css("dialog[open]")) == 0
+    expect tab.screen().contains("An invitation is on its way to Hal's new address.")
+    expect tab.texts(css(".list small"))
+      == ["ed@example.com", "flo@example.com", "gus@example.com", "hal@example.com"]
+    expect tab.texts(css(".list .badge")) == ["Accepted", "Accepted", "Accepted", "Invited"]
+    expect mara.open_tab("/notes").texts(css(".readers"))
+      == ["For Flo and Hal", "For Hal", "For Ed"]
+  })
+}
+
+test "a change whose reply is lost is made once, and a second screen's is then refused"
+    with scenarios, test_tabs {
+  play(() => {
+    mara = newsroom_with_slip().mara
+    (first, second, since) = (mara.open_tab("/editors"), mara.open_tab("/editors"), checkpoint())
+    for tab in [first, second] { tab.click("Change address for Hal") }
+    first.set_network(:lost_reply(1))
+    submit_address(first, "hal@example.com")
+    wait(10s)
+    expect first.count(css("dialog[open]")) == 0
+
+    submit_address(second, "hal@example.org")
+    expect second.has_text(css("dialog"), "Hal is no longer on your list at hal@exmaple.com.")
+    wait(1m)
+    expect list_of(mara)[3..] == ["Hal hal@example.com invited"]
+    expect since.outgoing_calls("MAIL").size == 1 and mail_to("hal", since).size == 1
   })
 }

@@ -1,4 +1,4 @@
-// The correspondent's editors, and the form that invites another.
+// The correspondent's editors, and the forms that invite another and change an address.
 import avatar { Avatar }
 import email { Email }
 import widgets/dialog
@@ -7,8 +7,13 @@ import ../../src/editors { ListedEditor }
 import ./layout { Field }
 import ./shell { Shell }
 
+const mailbox_hint = "Check it with care, since whoever reads this mailbox can accept."
+
 view EditorsScreen() at "/editors" in Shell {
   live everyone = await Server.editors.list()
+
+  // This is kept as she picked it, so that she's told if another screen has changed it first.
+  var changing: ListedEditor? = none
 
   <title>"Your editors"</title>
   <header>
@@ -24,14 +29,19 @@ view EditorsScreen() at "/editors" in Shell {
       </p>
     } else {
       <ul class="list">
-        for editor in @everyone { <EditorRow editor={editor}/> }
+        for editor in @everyone {
+          <EditorRow editor={editor} on.change_address={@changing = editor}/>
+        }
       </ul>
     }
     <InviteForm/>
   </div>
+  if @changing is some(editor) {
+    <AddressDialog editor={editor} on.close={@changing = none}/>
+  }
 }
 
-view EditorRow(editor: ListedEditor) {
+view EditorRow(editor: ListedEditor, on.change_address) {
   fn remove() {
     detail = "They'll be taken off every note, and will no longer see your check-ins."
     if await dialog.confirm(
@@ -44,27 +54,74 @@ view EditorRow(editor: ListedEditor) {
     }
   }
 
-  <li>
+  <li style.align-items="center">
     <Avatar name={editor.name}/>
-    <div><strong>{editor.name}</strong><small>{editor.address}</small></div>
+    <div class="grow"><strong>{editor.name}</strong><small>{editor.address}</small></div>
     match editor.standing {
       :accepted => <span class="badge success">"Accepted"</span>
       :invited => <span class="badge">"Invited"</span>
       :declined => <span class="badge danger">"Declined"</span>
     }
-    if editor.standing == :declined and Email.read(editor.address) is some(to) {
+    <span class="row end">
+      if editor.standing == :declined and Email.read(editor.address) is some(to) {
+        <button
+          class="ghost small"
+          aria-label="Ask {editor.name} again"
+          on.click={await Server.editors.invite(editor.name, to)}
+        >
+          "Ask again"
+        </button>
+      }
       <button
         class="ghost small"
-        aria-label="Ask {editor.name} again"
-        on.click={await Server.editors.invite(editor.name, to)}
+        aria-label="Change address for {editor.name}"
+        on.click={on.change_address()}
       >
-        "Ask again"
+        "Change address"
       </button>
-    }
-    <button class="ghost small" aria-label="Remove {editor.name}" on.click={await remove()}>
-      "Remove"
-    </button>
+      <button class="ghost small" aria-label="Remove {editor.name}" on.click={await remove()}>
+        "Remove"
+      </button>
+    </span>
   </li>
+}
+
+view AddressDialog(editor: ListedEditor, on.close) {
+  <dialog.Dialog aria-label="Change {editor.name}'s address" on.close={on.close()}>
+    <form
+      on.submit={
+        if await Server.editors.change_address(editor.name, editor.address, form) {
+          toasts.show("An invitation is on its way to {editor.name}'s new address.", kind: :success)
+        } else {
+          toasts.show("That's already {editor.name}'s address, so nothing was changed or sent.")
+        }
+
+        await on.close()
+      }
+    >
+      <h2>"Change {editor.name}'s address"</h2>
+      <p>
+        "{editor.name} stays on the same notes, and is invited at the new address. {editor.address} will see nothing more of yours."
+      </p>
+      if editor.standing == :accepted {
+        <p class="alert warning">
+          "Until {editor.name} accepts again, they won't be told if you miss a check-in, and can't confirm or read a note."
+        </p>
+      }
+      <Field
+        label="New email"
+        hint={mailbox_hint}
+        name="to"
+        type="email"
+        required
+        autocomplete="off"
+      />
+      <footer>
+        <button class="primary">"Change and invite"</button>
+        <button type="button" class="ghost" on.click={on.close()}>"Cancel"</button>
+      </footer>
+    </form>
+  </dialog.Dialog>
 }
 
 view InviteForm() {
@@ -80,7 +137,7 @@ view InviteForm() {
     <Field label="Their name" name="name" required autocomplete="off"/>
     <Field
       label="Their email"
-      hint="Check it with care, since whoever reads this mailbox can accept."
+      hint={mailbox_hint}
       name="to"
       type="email"
       required
