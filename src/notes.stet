@@ -112,7 +112,9 @@ fn save(edit db: State, user: User, id: Str, details: Details, now: Moment) {
   if readers.is_empty() { fail calls.invalid("Choose at least one reader.") }
   if Set.of(readers).size < readers.size { fail calls.invalid("Name each reader only once.") }
   if not readers.all(reader => own.editors.has(reader)) {
-    fail calls.invalid("One of those readers is no longer your editor. Take them off the note.")
+    fail calls.invalid(
+      "One of those readers has a new address, or is no longer your editor. Take the old address off the note, and choose them again if they've moved."
+    )
   }
 
   // An edit that doesn't make a note longer is saved however full the server is.

@@ -2,7 +2,7 @@ import test_tabs { BrowserTab, css, role }
 import server/scenarios { TestClient, move_clock, wait }
 import ./account { joined }
 import ./check_ins { check_in_for }
-import ./editors { new_editor, send_invitation }
+import ./editors { change, mistyped, new_editor, newsroom_with_slip, readers_of, send_invitation }
 import ./main { play }
 import ./reading { text_for }
 import ./silence { Newsroom, confirm_silence, newsroom }
@@ -129,6 +129,50 @@ test "removing an editor takes them off her notes, and an old form can't put the
       and e.message.contains("no longer your editor")
     expect write_note(mara, "Fixer", 0, 1, ["Flo", "Flo"]) fails e
       and e.message.contains("only once")
+  })
+}
+
+test "a form from before a change of address keeps that reader, at the new one"
+    with scenarios, test_tabs {
+  play(() => {
+    mara = newsroom_with_slip().mara
+    id = mara.send(Server.notes.list())[0].id
+    tab = mara.open_tab("/notes/{id}")
+    tab.type("Text", "By air")
+
+    // Her first press may be on its way before the form hears of the change.
+    is_on_its_way = each(false, true)
+    if is_on_its_way {
+      tab.set_network(:late_request(5s))
+      tab.click("Save and seal")
+    }
+
+    expect change(mara, "Hal", mistyped, "hal@example.com")
+    wait(10s)
+    if not is_on_its_way { tab.click("Save and seal") }
+    expect tab.screen().contains("has changed since")
+    tab.click("Save and seal")
+    expect mara.send(Server.notes.one(id)).details.contents.text == "By air"
+    expect readers_of(mara)[0] == "flo@example.com hal@example.com"
+  })
+}
+
+test "if she had changed its readers too, it can't save the old address, and says what to do"
+    with scenarios, test_tabs {
+  play(() => {
+    mara = newsroom_with_slip().mara
+    tab = mara.open_tab("/notes/{mara.send(Server.notes.list())[0].id}")
+    pick_reader(tab, "Gus")
+    expect change(mara, "Hal", mistyped, "hal@example.com")
+    wait(10s)
+    for button in ["Save and seal", "Keep mine", "Save and seal"] { tab.click(button) }
+    expect tab.screen().contains("One of those readers has a new address")
+    expect readers_of(mara)[0] == "flo@example.com hal@example.com"
+
+    tab.click("Remove: {mistyped}")
+    pick_reader(tab, "Hal")
+    tab.click("Save and seal")
+    expect readers_of(mara)[0] == "flo@example.com gus@example.com hal@example.com"
   })
 }
 
