@@ -37,6 +37,7 @@ form.card, form.with-aside { max-width: none }
 }
 
 .contact .remark { margin-block: 0.25rem 0; white-space: pre-wrap }
+.search { scroll-margin-top: 3rem } /* A phone has a bar along the top. */
 .search .halves { margin-top: 0 }
 
 .tiles {

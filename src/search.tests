@@ -237,6 +237,35 @@ test "a contact withdraws only its author's confirmation, and shows until they c
   })
 }
 
+test "on a phone, a link beside the button that confirms brings the log's form into view"
+    with scenarios, test_tabs {
+  set_time_limit(120s)
+  play(() => {
+    Newsroom { mara, flo, .. } = newsroom()
+    for title in ["Route", "Fixers", "Bank"] { _ = write_note(mara, title, 0, 1, ["Flo"]) }
+    move_clock(30m)
+    (tab, link) = (open_her_page(flo), "Heard from Mara? Go to the search log")
+    tab.resize(390, 700)
+    expect not tab.is_visible(link)
+
+    move_clock(40m)
+    for _ in 0..8 { add_lead(flo) }
+    tab.reload()
+    for _ in 0..2 {
+      tab.type("What have you tried?", "Both phones")
+      expect tab.bounding_box("What have you found?").y > 700
+      expect (tab.bounding_box(link).y - tab.bounding_box("I can't reach Mara").y).abs() < 60
+      tab.click(link)
+      wait(1s)
+
+      // The bars at the top and the bottom each cover under 60 pixels.
+      entry_form = tab.bounding_box(css(".search form"))
+      expect entry_form.y > 60 and entry_form.y + entry_form.height < 640
+      expect tab.value("What have you tried?") == "Both phones" and confirmers(flo).is_empty()
+    }
+  })
+}
+
 type Ending = confirms | steps_down | is_removed | she_checks_in
 
 test "the newest contact that stands is shown, and one that has ended never stands again"

@@ -55,7 +55,10 @@ view ConfirmForm(owner: Text, name: Text, round: Int) {
       autocomplete="off"
       placeholder="Both phones, and the hotel"
     />
-    <button class="primary">"I can't reach {name}"</button>
+    <div class="row" style.gap="1rem">
+      <button class="primary">"I can't reach {name}"</button>
+      <a href="#search-log">"Heard from {name}? Go to the search log"</a>
+    </div>
   </form>
 }
 

@@ -7,7 +7,7 @@ pub view SearchLog(owner: Text, name: Text, round: Int, opened_in_round: Int) {
   // This isn't awaited, so that a long log never holds up confirming.
   live log = Server.search.log(owner)
 
-  <section class="stack search">
+  <section id="search-log" class="stack search">
     <h2>"Search log"</h2>
     <div class="halves">
       if round == opened_in_round {
