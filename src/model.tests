@@ -1,5 +1,6 @@
 // Plays generated stories against the server, and against a model that's written from the brief.
 import calls { Seen }
+import email { Email }
 import server/scenarios { TestClient, checkpoint, move_clock, wait }
 import ./account { joined }
 import ./check_ins { check_in_for }
@@ -12,7 +13,12 @@ import ./reading
 import ./search
 import ./silence { first_on_desk }
 
-type Who = ed | flo | hal
+// Each is an address. She starts without Ivy's on her list.
+type Who = ed | flo | hal | ivy
+
+fn Who.email(self) -> Email {
+  Email.read("{@name}@example.com") else panic("that's an address")
+}
 
 type Step =
   | confirm(Who)
@@ -22,6 +28,7 @@ type Step =
   | accept(Who)
   | step_down(Who)
   | remove(Who)
+  | change_address(Who)
   | check_in
   | pass_an_hour
   | put_clock_right
@@ -39,9 +46,12 @@ data Model {
   hours_overdue: Int = 0,
   invited: Set<Who> = Set.of([Who.hal]),
   accepted: Set<Who> = Set.of([Who.ed, Who.flo]),
-  ever_removed: Set<Who> = Set(),
+  // of all who are on her list
+  names: Map<Who, Text> = Map.of([Who.ed, Who.flo, Who.hal], who => (who, Text(who.name))),
+  readers: Map<Paper, List<Who>> = Map.of(Paper.all, paper => (paper, copy paper.readers)),
+  invitations: Int = 3,
   confirmed: Set<Who> = Set(),
-  read: Set<(Paper, Who)> = Set(),
+  read: Map<(Paper, Who), Text> = Map(),  // her name for them at the time
   told: Set<(Paper, Who)> = Set(),
   entries: List<Step> = [],            // in this silence
   contacts: List<Who> = [],            // the authors of those that stand, oldest first
@@ -66,6 +76,8 @@ fn Model.apply(edit self, step: Step) {
       @contacts = @contacts.filter(it => it != who) + [who]
     }
     :accept(who) => {
+      @names[who] = @name_for(who)
+      if not @is_asked(who) { @invitations += 1 }
       _ = @invited.swap_remove(who)
       _ = @accepted.add(who)
     }
@@ -74,11 +86,25 @@ fn Model.apply(edit self, step: Step) {
       _ = @accepted.swap_remove(who)
       _ = @confirmed.swap_remove(who)
       @contacts.retain(it => it != who)
-      if step is :remove(_) { _ = @ever_removed.add(who) }
+      if step is :remove(_) {
+        _ = @names.swap_remove(who)
+        for paper in Paper.all { @readers[paper] = @readers_of(paper).filter(it => it != who) }
+      }
+    }
+    :change_address(who) => if @may_change(who) {
+      to = @spare_address()
+      @names[to] = @name_for(who)
+      for paper in Paper.all {
+        if @readers_of(paper).has(who) { @readers[paper] = @readers_of(paper) + [to] }
+      }
+
+      @apply(:remove(who))
+      _ = @invited.add(to)
+      @invitations += 1
     }
     :check_in => {
       @round += 1
-      @read = Set()
+      @read = Map()
       @entries = []
       @be_on_time()
     }
@@ -95,6 +121,20 @@ fn Model.be_on_time(edit self) {
   @last_active = Map()
 }
 
+fn Model.is_asked(self, who: Who) -> Bool { @invited.has(who) or @accepted.has(who) }
+
+// Someone who isn't on her list gets a name that nobody has had.
+fn Model.name_for(self, who: Who) -> Text { @names.get(who) else "Editor {@invitations}" }
+
+fn Model.readers_of(self, paper: Paper) -> List<Who> { @readers.get(paper) else never }
+
+// If every address is on her list, she tries Ed's.
+fn Model.spare_address(self) -> Who { Who.all.first_where(it => not @names.has(it)) else :ed }
+
+fn Model.may_change(self, who: Who) -> Bool {
+  @hours_overdue < 0 and @names.has(who) and not @names.has(@spare_address())
+}
+
 fn Model.may_act(self, who: Who) -> Bool { @accepted.has(who) and @hours_overdue >= 0 }
 
 // This is for an hour that has just come. No story gets as far as the second day's reminder.
@@ -107,9 +147,8 @@ fn Model.is_reminded(self, who: Who) -> Bool {
 fn Model.may_read(self, paper: Paper, who: Who) -> Bool {
   @hours_overdue >= paper.delay_hours
     and @confirmed.size >= paper.quorum
-    and paper.readers.has(who)
+    and @readers_of(paper).has(who)
     and @accepted.has(who)
-    and not @ever_removed.has(who)
 }
 
 data Cast { mara: TestClient, owner: Text, editors: List<TestClient>, note_ids: List<Text> }
@@ -117,7 +156,12 @@ data Cast { mara: TestClient, owner: Text, editors: List<TestClient>, note_ids: 
 // She has just missed her deadline, and Hal hasn't answered her invitation.
 fn Cast.new() -> Cast {
   mara = joined("Mara")
-  everyone: List<TestClient> = [new_editor(mara, "ed"), new_editor(mara, "flo"), joined("hal")]
+  everyone: List<TestClient> = [
+    new_editor(mara, "ed"),
+    new_editor(mara, "flo"),
+    joined("hal"),
+    joined("ivy"),
+  ]
   send_invitation(mara, "hal")
   note_ids = Paper.all.map(it => {
     write_note(mara, it.name, it.delay_hours, it.quorum, it.readers.map(who => who.name))
@@ -139,12 +183,18 @@ fn Cast.perform(self, step: Step, before: Model) {
     :add_contact(who) =>
       _ = @editors[Int(who)].post_call(Server.search.add(owner, round, :contact, "B"))
     :accept(who) => {
-      is_asked = before.invited.has(who) or before.accepted.has(who)
-      if not is_asked { send_invitation(@mara, who.name) }
+      if not before.is_asked(who) {
+        @mara.send(Server.editors.invite(before.name_for(who), who.email()))
+      }
+
       @editors[Int(who)].send(Server.desk.answer(owner, true))
     }
     :step_down(who) => _ = @editors[Int(who)].post_call(Server.desk.answer(owner, false))
     :remove(who) => @mara.send(Server.editors.remove("{who.name}@example.com"))
+    :change_address(who) => {
+      (from, to) = ("{who.name}@example.com", before.spare_address().email())
+      _ = @mara.post_call(Server.editors.change_address(before.name_for(who), from, to))
+    }
     :check_in => check_in_for(@mara, 1)
     :pass_an_hour => move_clock(1h)
     :put_clock_right => {
@@ -171,7 +221,7 @@ fn Cast.check_search(self, who: Who, model: Model) {
   expect lines?.count(it => it.what is :entry(_, _, _))
     == if model.may_act(who) { model.entries.size } else { none }
   expect editor.send(Server.silence.situation(@owner)).contact?.editor
-    == model.contacts.last().map(it => Text(it.name))
+    == model.contacts.last().map(it => model.name_for(it))
 }
 
 // A longer one could use up her invitations for the day.
@@ -181,6 +231,30 @@ test "silences and openings are emailed once, and a note is read just while it's
   story: Story,
 ) with scenarios {
   set_time_limit(5m)
+  check_story(story)
+}
+
+// Few generated stories go on from a change of address to a reading.
+test "notes follow two editors who swap addresses, after a false alarm or a check-in"
+    with scenarios {
+  set_time_limit(5m)
+  check_story([
+    :confirm(:flo),
+    each(Step.put_clock_right, Step.check_in),
+    :change_address(:ed),
+    :change_address(:flo),
+    :change_address(:ivy),
+    :accept(:ed),
+    :pass_an_hour,
+    :change_address(:ed),
+    :confirm(:ed),
+    :accept(:flo),
+    :confirm(:flo),
+    :pass_an_hour,
+  ])
+}
+
+fn check_story(story: [Step]) {
   play(() => {
     cast = Cast()
     var model = Model {}
@@ -188,6 +262,12 @@ test "silences and openings are emailed once, and a note is read just while it's
       since = checkpoint()
       cast.perform(step, model)
       entries_before = model.entries.size
+      newly_invited = if step is :change_address(who) and model.may_change(who) {
+        some(model.spare_address())
+      } else {
+        none
+      }
+
       model.apply(step)
       wait(5s)
 
@@ -200,7 +280,7 @@ test "silences and openings are emailed once, and a note is read just while it's
         for paper in Paper.all {
           expect cast.can_read(paper, who) == model.may_read(paper, who)
           if not model.may_read(paper, who) { continue }
-          _ = model.read.add((paper, who))
+          if not model.read.has((paper, who)) { model.read[(paper, who)] = model.name_for(who) }
           if model.told.add((paper, who)) { has_news = true }
         }
 
@@ -214,13 +294,20 @@ test "silences and openings are emailed once, and a note is read just while it's
           step is :add_contact(author) and author != who and model.entries.size > entries_before
         expect emails.count(it => it.body.contains("has heard from"))
           == Int(is_news and model.accepted.has(who))
+        if step is :change_address(_) { expect emails.size == Int(newly_invited == who) }
+
         cast.check_search(who, model)
       }
 
       listed = cast.mara.send(Server.history.report(model.round))?.readings else []
       expect listed.size == model.read.size
-      for (paper, who) in model.read {
-        expect listed.any(it => it.title == paper.name and it.reader == who.name)
+      for key, name in model.read {
+        (paper, who) = key
+        expect listed.any(
+          it => it.title == paper.name
+            and it.reader == name
+            and it.address == "{who.name}@example.com"
+        )
       }
     }
   })
