@@ -1,0 +1,34 @@
+#!/bin/sh
+# She changes all twelve of the longest addresses, which fifty of the longest notes each name, on the
+# smallest server that's supported.
+set -eu
+export STET_MEMORY=128M
+. "$(dirname "$0")/support/server.sh"
+
+# Each address has 254 bytes, and starts with the five that are given.
+label=$(printf 'd%.0s' $(seq 60))
+rest="$(printf 'a%.0s' $(seq 59))@$label.$label.$label.museum"
+readers() { seq -s, -f "\"$1%g$rest\"" 10 21; }
+
+join mara
+for i in $(seq 10 21); do
+  call mara editors/invite "\"name\":\"Editor $i\",\"to\":\"old$i$rest\""
+done > /dev/null
+
+contents="{\"title\":\"$(printf '𐍈%.0s' $(seq 80))\",\"text\":\"$(printf '𐍈%.0s' $(seq 10000))\"}"
+terms="{\"delay_hours\":0,\"quorum\":1,\"readers\":[$(readers old)]}"
+for _ in $(seq 50); do
+  id=$(call mara notes/add "\"details\":{\"contents\":$contents,\"terms\":$terms}")
+done
+
+notes() { call mara notes/list '' && call mara notes/one "\"id\":$id"; }
+notes > "$folder/before"
+for i in $(seq 10 21); do
+  change="\"name\":\"Editor $i\",\"from\":\"old$i$rest\",\"to\":\"new$i$rest\""
+  [ "$(call mara editors/change_address "$change")" = true ]
+done
+
+notes > "$folder/after"
+[ "$(grep -oF "[$(readers new)]" "$folder/after" | wc -l)" -eq 51 ]
+sed 's/"old/"new/g' "$folder/before" | cmp - "$folder/after"
+wait_for "new21$rest"
