@@ -102,6 +102,17 @@ pub spec fn current_event(db: State, owner: Str, id: Str) -> Event? {
   (try db.events.row((owner, latest.round, id))).read(private_rows.read_as(owner))
 }
 
+// No note names an address that isn't on her list, so whoever is added to it starts with none.
+pub spec fn readers_are_listed(db: State) -> Bool {
+  every key: (Text, Text) {
+    if db.notes.row(key) is some(note) {
+      every address in note.terms.readers {
+        db.watches.row(key.0) is some(hers) and hers.editors.has(address)
+      }
+    }
+  }
+}
+
 // Each reading is from the round that she's in, or from a silence that has been saved.
 pub spec fn no_reading_is_lost(db: State) -> Bool {
   every key: (Text, Int, Text, Text) {

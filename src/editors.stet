@@ -2,13 +2,15 @@
 import calls
 import email { Email }
 import server/backend { Tx, User }
+import ../share/terms { Terms }
 import ./access
 import ./alert_mail
 import ./alerts
+import ./brief
 import ./history
 import ./state { Note, State }
 import ./validity
-import ./watch { Standing, UserName }
+import ./watch { Standing, UserName, Watch }
 
 pub data ListedEditor { key address: Text, name: UserName, standing: Standing }
 
@@ -43,6 +45,8 @@ export mutation invite(user: User, edit db: State, edit tx: Tx, name: UserName, 
 }
 
 fn address_to_invite(db: State, user: User, to: Email) -> Text {
+  claim if succeeds { identical(result, lower_case(to)) }
+
   address = "{to.local_part}@{to.domain}".lower_ascii()
   if address == access.person(db, user).address {
     fail calls.invalid("You can't be your own editor.", field: "to")
@@ -50,6 +54,8 @@ fn address_to_invite(db: State, user: User, to: Email) -> Text {
 
   address
 }
+
+spec fn lower_case(to: Email) -> Text { "{to.local_part}@{to.domain}".lower_ascii() }
 
 // `name` and `from` are what her list showed. Returns false if `to` is already their address.
 export mutation change_address(
@@ -60,6 +66,60 @@ export mutation change_address(
   from: Text,
   to: Email,
 ) -> Bool {
+  spec wanted = lower_case(to)
+  spec before = (old db).watches.row(user.id) else Watch {}
+
+  // It only works while she's on time, on the editor that she saw, and for an address that's free.
+  claim if succeeds {
+    not brief.is_overdue(old db, user.id, (old tx).now)
+      and before.editors.get(from)?.name == name
+      and (old db).people.row(user.id)?.address != wanted
+      and (wanted == from or not before.editors.has(wanted))
+  }
+
+  // A refusal changes nothing, and nor does the address that they already have.
+  claim if succeeds { result == (wanted != from) }
+  claim if fails or wanted == from { identical(db, old db) }
+
+  // They keep their name and their place, but have to accept. The old address is off her list.
+  claim if succeeds and result {
+    db.watches.row(user.id) is some(after)
+      and after.editors.get(wanted) is some(moved)
+      and moved.name == name
+      and moved.standing == :invited
+      and not after.editors.has(from)
+      and not after.confirmations.has(from)
+      and after.editors.size == before.editors.size
+  }
+
+  // Her deadline and her other editors stay, and so do their confirmations.
+  claim if succeeds {
+    db.watches.row(user.id) is some(after) and after.latest == before.latest and every other: Text {
+      other == from
+        or other == wanted
+        or (after.editors.get(other) == before.editors.get(other)
+          and after.confirmations.get(other) == before.confirmations.get(other))
+    }
+  }
+
+  // Each note has the new address in the old one's place, and is otherwise the same.
+  claim if succeeds and result {
+    every id: Text {
+      is_readdressed((old db).notes.row((user.id, id)), db.notes.row((user.id, id)), from, wanted)
+    }
+  }
+
+  // They lose no note and gain none, and the old address keeps none.
+  claim if succeeds and result and brief.readers_are_listed(old db) {
+    every id: Text {
+      if db.notes.row((user.id, id)) is some(note) {
+        (old db).notes.row((user.id, id)) is some(was)
+          and note.terms.readers.has(wanted) == was.terms.readers.has(from)
+          and not note.terms.readers.has(from)
+      }
+    }
+  }
+
   address = address_to_invite(db, user, to)
   var own = access.own_watch(db, user)
   if not own.change_address(name, from, address, tx.now) { return false }
@@ -69,15 +129,51 @@ export mutation change_address(
   history.add_departure(edit db, edit tx, user.id, from)
   alerts.drop_reminder(edit db, user.id, from)
   db.watches.put(user.id, own)
-  for (id, _) in access.own_notes(db, user) {
-    _ = db.notes.update((user.id, id), note => {
-      note.terms.readers = note.terms.readers.map(it => if it == from { address } else { it })
-    })
-  }
-
+  readdress_notes(edit db, user, from, address)
   alert_mail.move_departure(db, edit tx, user.id, from, address)
   alert_mail.queue(db, edit tx, user.id, address, :invited)
   true
+}
+
+fn readdress_notes(edit db: State, user: User, from: Str, to: Str) {
+  claim identical(db, State { ..old db, notes: db.notes })
+  claim every key: (Text, Text) {
+    (was, now) = ((old db).notes.row(key), db.notes.row(key))
+    if key.0 == user.id { is_readdressed(was, now, from, to) } else { identical(now, was) }
+  }
+
+  claim every id: Text {
+    if db.notes.row((user.id, id)) is some(note) {
+      (old db).notes.row((user.id, id)) is some(was)
+        and note.terms.readers.has(to) == (was.terms.readers.has(from) or was.terms.readers.has(to))
+        and (from == to or not note.terms.readers.has(from))
+    }
+  }
+
+  notes = access.own_notes(db, user)
+  for at, (id, note) in notes {
+    invariant identical(db, State { ..old db, notes: db.notes })
+    invariant every key: (Text, Text) {
+      (was, now) = ((old db).notes.row(key), db.notes.row(key))
+      is_done = key.0 == user.id and any i in 0..at { notes[i].0 == key.1 }
+      if is_done { is_readdressed(was, now, from, to) } else { identical(now, was) }
+    }
+
+    readers = note.terms.readers.map(it => if it == from { Text(to) } else { it })
+    db.notes.put((user.id, id), Note { ..note, terms: Terms { ..note.terms, readers } })
+  }
+}
+
+spec fn is_readdressed(before: Note?, after: Note?, from: Str, to: Str) -> Bool {
+  was = before else return after is none
+  after is some(note)
+    and identical(note.contents, was.contents)
+    and note.edited_at == was.edited_at
+    and (note.terms.delay_hours, note.terms.quorum) == (was.terms.delay_hours, was.terms.quorum)
+    and note.terms.readers.size == was.terms.readers.size
+    and every i in 0..was.terms.readers.size {
+      note.terms.readers[i] == if was.terms.readers[i] == from { to } else { was.terms.readers[i] }
+    }
 }
 
 export mutation remove(user: User, edit db: State, edit tx: Tx, address: Text) {
@@ -100,6 +196,14 @@ export mutation remove(user: User, edit db: State, edit tx: Tx, address: Text) {
         and after.confirmations.get(other) == before.confirmations.get(other))
   }
 
+  // Nobody else's list or notes change.
+  claim every owner: Text {
+    owner == user.id
+      or (identical(db.watches.row(owner), (old db).watches.row(owner)) and every id: Text {
+        identical(db.notes.row((owner, id)), (old db).notes.row((owner, id)))
+      })
+  }
+
   // No note opens sooner, or to anyone new, and none is lost to its other readers.
   claim every id: Text {
     differs_only_by_reader((old db).notes.row((user.id, id)), db.notes.row((user.id, id)), address)
@@ -115,6 +219,10 @@ export mutation remove(user: User, edit db: State, edit tx: Tx, address: Text) {
     invariant if validity.has_sound_watches(old db) { validity.has_sound_watches(db) }
     invariant every key: (Text, Text) {
       db.notes.row(key)?.contents == (old db).notes.row(key)?.contents
+    }
+
+    invariant every key: (Text, Text) {
+      key.0 == user.id or identical(db.notes.row(key), (old db).notes.row(key))
     }
 
     _ = db.notes.update((user.id, id), note => note.terms.readers.retain(it => it != address))

@@ -145,7 +145,9 @@ pub fn State.silent_since(self, owner: Str, now: Moment) -> CheckIn? {
 }
 
 pub proof fn new_state_is_valid() {
-  claim is_valid(State {}) and brief.no_reading_is_lost(State {})
+  claim is_valid(State {})
+    and brief.no_reading_is_lost(State {})
+    and brief.readers_are_listed(State {})
 }
 
 pub const database = saved_state.Database<State>.new()
@@ -274,6 +276,11 @@ pub State is saved_state.Stored {
     // Whatever the clock does, no change leaves a reading where her history wouldn't find it.
     if not tx.skips_proof {
       proved require if brief.no_reading_is_lost(before) { brief.no_reading_is_lost(after) }
+    }
+
+    // Nor does any leave a note naming someone who isn't on her list.
+    if not tx.skips_proof {
+      proved require if brief.readers_are_listed(before) { brief.readers_are_listed(after) }
     }
   }
 

@@ -150,6 +150,20 @@ pub fn Watch.invite(edit self, address: Str, name: UserName, now: Moment) {
 // Returns false if that's already their address. Even someone who had accepted is invited afresh,
 // since whoever has the new address hasn't.
 pub fn Watch.change_address(edit self, name: Str, from: Str, to: Str, now: Moment) -> Bool {
+  claim succeeds
+    == (not (old @latest is some(latest) and now >= latest.deadline)
+      and (old @editors).get(from)?.name == name
+      and (to == from
+        or (not (old @editors).has(to)
+          and (old @recent_invitations).count(sent => now - sent < 24h) < 30)))
+  claim if succeeds { result == (to != from) }
+  claim @latest == old @latest and every other: Text {
+    other == from
+      or other == to
+      or (@editors.get(other) == (old @editors).get(other)
+        and @confirmations.get(other) == (old @confirmations).get(other))
+  }
+
   if @is_overdue(now) {
     fail calls.invalid("You're overdue, so you can't change an address. Check in first.")
   }
