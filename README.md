@@ -1,12 +1,12 @@
 # Missed Check-In
 
-A correspondent writes notes, such as her itinerary and her contacts, that her editors can read only if she goes silent. She sets a deadline at every check-in. If she misses one, her editors are emailed, and each note opens to its readers once its delay has passed and enough editors have confirmed that they can't reach her. Meanwhile they share leads and contacts in a search log, and are reminded if they do nothing. Her next check-in closes them all, and she sees who read what. She can preview a silence beforehand. NOTES.md has the rules.
+A correspondent writes notes, such as her itinerary and her contacts, that her editors can read only if she goes silent. She sets a deadline at every check-in. If she misses one, her editors are emailed, and each note opens to its readers once its delay has passed and enough editors have confirmed that they can't reach her. Meanwhile they share leads and contacts in a search log, and are reminded if they do nothing. Her next check-in closes them all, and she sees who read what. She can preview a silence beforehand, and change an editor's address without editing her notes. NOTES.md has the rules.
 
     stet run --watch    # serves it at http://127.0.0.1:8081, and prints the emails
     stet prove
     stet test --scripts
 
-These need Node 22.15 or later, and the scripts need curl. To try a silence, create an account, invite a second address, and join with that in a private window. Write a note with no delay and one confirmation, and check in with "Pick a time" a minute or two ahead.
+These need Node 22.15 or later, the scripts need curl, and two tests need Chromium. To try a silence, create an account, invite a second address, and join with that in a private window. Write a note with no delay and one confirmation, and check in with "Pick a time" a minute or two ahead.
 
 ## What's proved
 These hold for every mutation and job, including any that's added later.
@@ -14,7 +14,7 @@ These hold for every mutation and job, including any that's added later.
 - Only she invites and removes her editors, and nobody becomes one without accepting.
 - An editor confirms only for themselves, and only while she's overdue. Every confirmation that counts was made since her latest check-in, by someone who is still her editor. While she's overdue, only its editor, their leaving or her check-in ends one.
 - Only an editor makes a contact of their own stand, and only while she's overdue. It never outlasts her check-in, or their confirming or leaving. While she's overdue, nobody else can end it, except her, by checking in or removing them.
-- Only she can add, change or delete her notes.
+- Only she can add, change or delete her notes, and none is left naming an address that isn't on her list.
 - Nobody adds a note or invites an editor unless NEWSROOM lists them. What follows about check-ins, removals and editors' calls holds whoever is listed.
 - No new or edited note takes everyone's notes past their limit, or further past it.
 - Nothing in her history is ever changed or removed, which includes every entry. Every reading stays with a silence that she can look up, even if the server's clock is set back.
@@ -25,6 +25,8 @@ These hold for the calls that she makes.
 - A new or edited note is saved with the title, text, readers, delay and number of confirmations that she gave, and her others don't change. Neither is saved while she's overdue. Deleting a note removes just that one.
 - Her list of notes has each one, with its true title and terms, and her list of editors leaves nobody out. Her preview is worked out from those.
 - Removing an editor ends their confirmation, and takes them off every note. Her other editors and their confirmations stay, and nothing else about a note changes. An invitation never costs her an editor.
+- Changing an editor's address puts the new one on her list in the old one's place, with the same name, as invited. It's then named on exactly the notes that named the old one, which is named on none, and nothing else about a note changes. Her deadline, her other editors and their confirmations stay.
+- No address is changed while she's overdue, to her own or to another on her list, or unless that editor is still on her list at the old one. A refusal changes nothing, and nor does giving the address that they have.
 - Her history lists all her silences. The report on each has every reading that's on record for it, with its reader's address, and no others.
 
 These hold for the calls that an editor makes.
@@ -46,6 +48,7 @@ The compiler also checks that just five functions, all in src/access.stet, can l
 - They're about the server, and end at the value that a call returns. They trust Stet's store and its sign-in, and go by the server's clock.
 - They say nothing of a call that panics, or that the store has no room for. Neither saves anything.
 - They cover this release's changes. That her notes and history are in her name, and that each confirmation counts, is also checked on the older rows when a new release starts. What's said above about an open note's title and text, and about her report, relies on that.
+- That older notes only name addresses on her list isn't checked at a start, though every release has kept to it. That a new address gains no other note relies on that.
 - An earlier release could lose a silence if the server's clock was set back during it. Such a silence isn't restored, so its readings wouldn't be listed.
 
 ## What's only tested
@@ -53,9 +56,9 @@ The compiler also checks that just five functions, all in src/access.stet, can l
 - That an entry is saved with its text and its author's name, that an editor's count of entries lasts through their leaving and starts again at a check-in, that the log has the confirmations, and that the contact shown is the newest that stands.
 - That nothing else gives away a sealed note's title, or any note's or entry's text, that strangers see nothing of hers, and that editors can't see who read what.
 - That the limit on notes is an eighth of the memory, and what a note counts for.
-- That a valid note, edit, deletion or invitation is accepted, that an invitation reaches the desk, and the limits on all of those.
+- That a valid note, edit, deletion, invitation or change of address is accepted, that an invitation reaches the desk, and the limits on all of those.
 - The order of each list, that a report is about her latest silence unless she picks another, a silence's timeline, and the count of notes read on her check-in screen.
-- Who is emailed and when, including through crashes and a mail outage. That takes in making the test above just before the relay has the whole email, and sending a dropped one once it's true again.
+- Who is emailed and when, including through crashes and a mail outage, and after a change of address. That takes in making the test above just before the relay has the whole email, and sending a dropped one once it's true again.
 - Reading NEWSROOM, matching an address against it, and that joining asks who may join. The answer is proved to be yes just for a listed address, or one with an unanswered invitation.
 - That a false alarm is noticed once the clock is put right. Undoing one is proved to clear its confirmations and contacts, and to start reminders afresh.
 - What lost replies, old tabs, races and restarts do.
@@ -65,7 +68,7 @@ The compiler also checks that just five functions, all in src/access.stet, can l
 ## What it doesn't protect against
 - Notes aren't encrypted on the server, so whoever can read its disk or its backups can read them.
 - Whoever has her password, her mailbox or a device that she's signed in on can read her notes and check in as her.
-- An email can't be called back once the relay has it, so it may be untrue by the time that it's read.
+- An email can't be called back once the relay has it, so it may be untrue by the time that it's read. If she changes someone's address just as the email about their stepping down is being sent, she may get it twice.
 - A reader can copy an open note, and one whose device is offline keeps what's on their screen.
 - Unless NEWSROOM is set, strangers can use up the room for notes, so that she can't add one. Only notes have such a limit, so a flood of other calls, such as thousands of staged silences, or some 60 that are full of the longest entries, can still fill the memory. Entries are then refused. Check-ins, removals and editors' other calls draw on a small reserve, which can run out, and only takes a change of about 2 KB. With a full disk she can't check in at all, and an open note stays open.
 - If the server's clock runs fast, it raises a false alarm, and notes can open. That's undone once the clock has been back before her deadline for five minutes, with the server running. **A shorter setback may go unnoticed.** The confirmations then still count, and nobody is emailed again.
@@ -78,7 +81,7 @@ The compiler also checks that just five functions, all in src/access.stet, can l
 - share/terms.stet says when a note opens, for both the server and the preview.
 - site/ is the page, which starts in site/src/app.stet.
 
-The page uses Stet's look, icons, avatars, dialog, toasts, relative times, MultiSelect and data table. It leaves out widgets/tabs, since each silence in the history is a link with its own address, and widgets/menus, since no row has more than two actions. The search log isn't a table, and is drawn as her timeline is.
+The page uses Stet's look, icons, avatars, dialog, toasts, relative times, MultiSelect and data table. It leaves out widgets/tabs, since each silence in the history is a link with its own address, and widgets/menus, since no row has more than three actions, and a menu would hide them behind another press. The search log isn't a table, and is drawn as her timeline is.
 
 ## Putting it online
 Stet's pages are experimental, and `stet doc KNOWN.pages` lists their known bugs.
