@@ -9,13 +9,15 @@ A correspondent writes notes, such as her itinerary and her contacts, that her e
 These need Node 22.15 or later, the scripts need curl, and two tests need Chromium. To try a silence, create an account, invite a second address, and join with that in a private window. Write a note with no delay and one confirmation, and check in with "Pick a time" a minute or two ahead.
 
 ## What's proved
-These hold for every mutation and job, including any that's added later.
+Below, a *contact* is an editor's word that they've heard from her, and an *entry* is a contact or a lead in the search log. A screen is *up to date* if it goes by her latest check-in.
+
+These hold for every change to the saved data, including any that's added later.
 - Only she can check in. A check-in sets a deadline in the future, and clears the confirmations. A late one saves the silence that it ends.
 - Only she invites and removes her editors, and nobody becomes one without accepting.
 - An editor confirms only for themselves, and only while she's overdue. Every confirmation that counts was made since her latest check-in, by someone who is still her editor. While she's overdue, only its editor, their leaving or her check-in ends one.
-- Only an editor makes a contact of their own stand, and only while she's overdue. It never outlasts her check-in, or their confirming or leaving. While she's overdue, nobody else can end it, except her, by checking in or removing them.
+- An editor reports a contact only for themselves, and only while she's overdue. It stops standing when she checks in, or when they confirm or leave. While she's overdue, no other editor can end it.
 - Only she can add, change or delete her notes, and none is left naming an address that isn't on her list.
-- Nobody adds a note or invites an editor unless NEWSROOM lists them. What follows about check-ins, removals and editors' calls holds whoever is listed.
+- Nobody adds a note or invites an editor unless the setting NEWSROOM lists them. That setting never stops a check-in, a removal or an editor's calls.
 - No new or edited note takes everyone's notes past their limit, or further past it.
 - Nothing in her history is ever changed or removed, which includes every entry. Every reading stays with a silence that she can look up, even if the server's clock is set back.
 
@@ -23,8 +25,8 @@ These hold for the calls that she makes.
 - A check-in is accepted exactly when it comes from an up-to-date screen, and its deadline is in the next 365 days. It saves her message and the deadline that she chose. A wait in hours counts from the start of the current minute.
 - After a check-in every note is closed, and time alone can't open one. She keeps her editors and her notes.
 - A new or edited note is saved with the title, text, readers, delay and number of confirmations that she gave, and her others don't change. Neither is saved while she's overdue. Deleting a note removes just that one.
-- Her list of notes has each one, with its true title and terms, and her list of editors leaves nobody out. Her preview is worked out from those.
-- Removing an editor ends their confirmation, and takes them off every note. Her other editors and their confirmations stay, and nothing else about a note changes. An invitation never costs her an editor.
+- Her list of notes has each one, with its true title and terms, and her list of editors leaves nobody out.
+- Removing an address from her list ends its confirmation, and takes it off every note. Her other editors and their confirmations stay, and nothing else about a note changes. An invitation never costs her an editor who has accepted.
 - Changing an editor's address puts the new one on her list in the old one's place, with the same name, as invited. It's then named on exactly the notes that named the old one, which is named on none, and nothing else about a note changes. Her deadline, her other editors and their confirmations stay.
 - No address is changed while she's overdue, to her own or to another on her list, or unless that editor is still on her list at the old one. A refusal changes nothing, and nor does giving the address that they have.
 - Her history lists all her silences. The report on each has every reading that's on record for it, with its reader's address, and no others.
@@ -32,20 +34,21 @@ These hold for the calls that she makes.
 These hold for the calls that an editor makes.
 - A confirmation is accepted exactly when she's overdue, and it comes from an up-to-date screen of an editor who has none standing, and has made fewer than 15 in this silence. It's then saved, and the others stay as they were. They can withdraw it from such a screen, which removes only theirs.
 - An entry is accepted exactly when she's overdue, and it comes from an up-to-date screen of an editor who has added fewer than 40 leads, or 10 contacts, in this silence. It opens no note, and changes neither her deadline nor anyone else's confirmation or contact. A contact withdraws its author's confirmation, and stands.
-- The search log is sent just to her editors, and just while she's overdue. It has every entry that's saved for this silence, and no others. Her page and their desk have no contact while she's on time.
-- They're sent a note's text exactly when its delay has passed, enough different editors have confirmed, it names them, and their reading is on record. It's that note's text. Asking to read such a note puts it on record, with its title, their name and the time.
-- Her page is sent to all of her editors, and to nobody else. It has her latest check-in, whether she's overdue, her editors with their confirmations, and each of her notes. A note comes with its title and readers exactly when it's open.
-- Their desk has just the correspondents whose editor they are, each with her latest check-in and her numbers of confirmations and open notes. Each invitation there is open, and names its real sender. Accepting one makes them her editor, and stepping down ends that.
-- If someone may not know a note's title or text, then it makes no difference to what they're told when they ask to read a note or fetch one to edit, even in a refusal. Nor does it to a refusal of her page.
+- The search log is sent just to her editors, and just while she's overdue. It has every entry that's saved for this silence, and no others. They're sent no contact while she's on time.
+- They're sent a note's text exactly when its delay has passed, enough different editors have confirmed, it names them, and their reading is on record. It's that note's text. The first time in a silence that they ask to read it, that's recorded, with its title, their name and the time.
+- The page about her is sent to all of her editors, and to nobody else. It has her latest check-in, whether she's overdue, her editors with their confirmations, and what each note waits for. A note comes with its title and readers exactly when it's open.
+- Their desk, which is their first screen, has just the correspondents whose editor they are, each with her latest check-in and her numbers of confirmations and open notes. Each invitation there is open, and names its real sender. Accepting one makes them her editor, and stepping down ends that.
+- If someone may not know a note's title or text, then it makes no difference to what they're told when they ask to read a note or fetch one to edit, even in a refusal. The same goes for a refusal of the page about her.
 
 These hold for alerts.
-- The test that decides whether to send one passes only if what it says is so. For "a note has opened to you", a note is then open, it names them, and they're still her editor. For a contact, that one still stands. The test for "a note is waiting only for confirmations" passes exactly when one is.
-- The reminder times are 1, 3, 6, 12 and 24 hours after her deadline, and then daily until 30 days. The choice of whom to remind at one has every editor with no standing confirmation, unless they're marked as having acted or as having an email held up. It never has anyone who has one, or who isn't her editor. Keeping those marks, and making that choice on time, are only tested.
+- The check before an email is sent passes only if its main news is still so, such as that she's overdue, or that a contact stands. For "a note has opened to you", a note is then open, it names them, and they're still her editor. The check for "a note is waiting only for confirmations" passes exactly when one is. The rest of an email's words aren't checked, so hers says "Your editors are being told" even if none has accepted.
+- The reminder times are 1, 3, 6, 12 and 24 hours after her deadline, and then daily until 30 days. Only her editors are picked for a reminder, and never one whose confirmation stands. All the others are, unless they're noted as having just acted or as having an email held up. Noting that, and reminding on time, are only tested.
 
-The compiler also checks that just five functions, all in src/access.stet, can look inside a saved note or entry, that the code which sends alerts uses none of them, and that no change skips its proof or discards its edits.
+The compiler also checks that just five functions, all in src/access.stet, can ask to read a saved note or entry, that the code which sends alerts uses none of them, and that no change skips its proof or discards its edits. An index can look inside one too, which the compiler doesn't limit. The only one that does takes just a note's size.
 
 ## Where the proofs stop
 - They're about the server, and end at the value that a call returns. They trust Stet's store and its sign-in, and go by the server's clock.
+- For a removal and a note's readers, they go by addresses, and not by the names on her screen. So on a screen from before a change of address, Remove can miss that editor. If someone else now has the old address, that person can be removed, or named on a note, in their place. REVIEWS.md has the cases.
 - They say nothing of a call that panics, or that the store has no room for. Neither saves anything.
 - They cover this release's changes. That her notes and history are in her name, and that each confirmation counts, is also checked on the older rows when a new release starts. What's said above about an open note's title and text, and about her report, relies on that.
 - That older notes only name addresses on her list isn't checked at a start, though every release has kept to it. That a new address gains no other note relies on that.
@@ -58,7 +61,7 @@ The compiler also checks that just five functions, all in src/access.stet, can l
 - That the limit on notes is an eighth of the memory, and what a note counts for.
 - That a valid note, edit, deletion, invitation or change of address is accepted, that an invitation reaches the desk, and the limits on all of those.
 - The order of each list, that a report is about her latest silence unless she picks another, a silence's timeline, and the count of notes read on her check-in screen.
-- Who is emailed and when, including through crashes and a mail outage, and after a change of address. That takes in making the test above just before the relay has the whole email, and sending a dropped one once it's true again.
+- Who is emailed and when, including through crashes and a mail outage, and after a change of address. That takes in making the check above just before the relay has the whole email, and sending a dropped one once it's true again.
 - Reading NEWSROOM, matching an address against it, and that joining asks who may join. The answer is proved to be yes just for a listed address, or one with an unanswered invitation.
 - That a false alarm is noticed once the clock is put right. Undoing one is proved to clear its confirmations and contacts, and to start reminders afresh.
 - What lost replies, old tabs, races and restarts do.
