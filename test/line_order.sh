@@ -1,0 +1,32 @@
+#!/bin/sh
+# Compares the order of each line in her form with the order that its reader sees, in Chromium.
+# support/line_order.mjs has the notes.
+set -eu
+if ! command -v "${CHROME_PATH:-chromium}" > /dev/null; then
+  echo "It needs Chromium." > "$SKIP_FILE"
+  exit
+fi
+
+seconds=300
+. "$(dirname "$0")/support/server.sh"
+
+for name in mara ed flo; do join "$name"; done
+for name in ed flo; do
+  call mara editors/invite "\"name\":\"$name\",\"to\":\"$name@example.com\""
+  owner=$(call "$name" desk/overview '' | grep -o '"owner":"[^"]*"')
+  call "$name" desk/answer "$owner,\"accepts\":true"
+done > /dev/null
+
+story() { timeout 120 node "$(dirname "$0")/support/line_order.mjs" "$@"; }
+terms='"terms":{"delay_hours":0,"quorum":1,"readers":["flo@example.com"]}'
+story texts | while read -r text; do
+  call mara notes/add "\"details\":{\"contents\":{\"title\":\"Route\",\"text\":$text},$terms}"
+  echo
+done > "$folder/ids"
+
+deadline=$(node -p 'new Date(Date.now() + 10000).toISOString()')
+call mara check_ins/check_in "\"round\":0,\"due\":{\"at\":\"$deadline\"},\"message\":\"\""
+wait_for 'mara has missed a check-in'
+call ed silence/confirm "$owner,\"round\":1,\"tried\":\"\""
+while read -r id; do call flo reading/record "$owner,\"id\":$id"; done < "$folder/ids"
+story compare "$site" "$folder" "{$owner}"
