@@ -9,7 +9,26 @@ const directions = [
   "12 Baghdad Street, flat 4",
 ]
 const openings = ["أحمد is my driver. Call him first:", "أحمد هو سائقي:", "אחמד הוא הנהג שלי:"]
-const notes = openings.map(first => [first, ...directions])
+
+// The ordinary words have no right-to-left letters. The last four of the others have invisible marks
+// of direction, as pasted text can, and leave them unclosed.
+const ordinary = ["Call", "flat 4", "+963 944", "33.5, 36.2", "(12)", "-", "5%", "1/2", "!", "北京"]
+const others = ["أحمد", "אחמד", "٠١١ ٢٢١", "؟", "\u200f7", "\u202b8", "\u202e90", "\u2067x"]
+const words = [...ordinary, ...others]
+const isOrdinary = line => !others.some(word => line.includes(word))
+
+let seed = 1
+function draw(choices) {
+  seed = (seed * 48271) % 2147483647
+  return choices[seed % choices.length]
+}
+
+// Each of the others begins a note, in which every second line is ordinary. None is long enough to
+// wrap.
+const lineOf = choices => Array.from({ length: draw([1, 2, 3, 4]) }, () => draw(choices)).join(" ")
+const drawnNote = first =>
+  [first, ...Array.from({ length: 100 }, (_, i) => lineOf(i % 2 === 0 ? ordinary : words))]
+const notes = [...openings.map(first => [first, ...directions]), ...others.map(drawnNote)]
 
 const [command, site, folder, ownerJson] = process.argv.slice(2)
 if (command === "texts") {
@@ -26,8 +45,13 @@ if (command === "texts") {
     assert.equal(await letter.withElement(".note-text", it => it.textContent), lines.join("\n"))
 
     const written = await form.linesAsDrawn(".note-text")
-    assert.deepEqual(written.slice(1), directions)
+    assert.equal(written.length, lines.length)
+    for (const [row, line] of lines.entries()) if (isOrdinary(line)) assert.equal(written[row], line)
     assert.deepEqual(await letter.linesAsDrawn(".note-text"), written)
+
+    // A browser does this when she presses Ctrl and the right Shift, and the note doesn't save it.
+    await form.withElement(".note-text", it => { it.dir = "rtl" })
+    assert.deepEqual(await form.linesAsDrawn(".note-text"), written)
   }
 
   await closeBrowser()
