@@ -32,6 +32,7 @@ Anyone who has joined can be an editor, and a correspondent too unless NEWSROOM 
 16. Outages apart, an editor who has done nothing in a silence is reminded at every reminder time in it.
 17. After she changes an editor's address, the new one is named on exactly the notes that named the old one, and nothing else about any note is different.
 18. Changing an address leaves her other editors and her deadline as they were, and a refused change changes nothing.
+19. A reader sees each of a note's lines in the order that her form showed it.
 
 ## Other rules
 - She's overdue from the instant of her deadline, by the server's clock. A note's delay counts from that deadline, and can be from nothing to 30 days.
@@ -43,6 +44,7 @@ Anyone who has joined can be an editor, and a correspondent too unless NEWSROOM 
 - A note needs at least one reader and one confirmation. Any of her editors can confirm, whether or not the note names them.
 - While she's overdue she can't add or edit a note, since it might open at once. She can still delete one, or remove an editor.
 - All her editors see an open note's title and readers, so that they know whom to ask. The form tells her so.
+- A note's text is laid out from left to right, in her form and for its readers, whatever script it's in. So a line with no right-to-left letters always reads as she typed it, and a line in Arabic or Hebrew starts at the left margin.
 - A reader who is offline keeps what's on their screen, even after her check-in.
 - If a confirmation is withdrawn, or its editor leaves, a note that needed it closes again.
 - She can have 12 editors and 50 notes, and send 30 invitations a day. No two of her editors can have the same name, ignoring case and spacing.

@@ -61,8 +61,12 @@ form.card, form.with-aside { max-width: none }
 .alert { max-width: none }
 p.empty { max-width: none; border: 1px dashed var(--border); border-radius: var(--radius) }
 .stages { margin-bottom: 0; padding: 0; list-style: none }
-.note-text { font: 1.1rem / 1.55 var(--font-heading); white-space: pre-wrap }
+
+/* Her form and her reader's screen share this, so that both show a line in the same order. A note
+   doesn't save a direction, so neither its first letter nor her browser may choose one. */
+.note-text { font: 1.1rem / 1.55 var(--font-heading); white-space: pre-wrap; direction: ltr }
 textarea.note-text { min-height: 20rem }
+
 .remark { font: italic 1.05rem / 1.4 var(--font-heading) }
 form.short-form { max-width: 28rem }
 

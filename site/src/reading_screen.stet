@@ -19,7 +19,7 @@ view ReadingScreen(owner: Text, id: Text) at "/desk/{owner}/notes/{id}" in Shell
     some(:shown(contents)) => <article class="card stack letter">
       <p class="eyebrow">"A note from {@sender}"</p>
       <h1>{contents.title}</h1>
-      <div class="note-text" dir="auto">{contents.text}</div>
+      <div class="note-text">{contents.text}</div>
       <small class="muted">
         "{@sender} will see that you read this. It closes at their next check-in."
       </small>
