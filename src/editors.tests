@@ -510,3 +510,62 @@ test "a change whose reply is lost is made once, and a second screen's is then r
     expect since.outgoing_calls("MAIL").size == 1 and mail_to("hal", since).size == 1
   })
 }
+
+// ## A screen from before a change of address
+
+// Hal gets a new address, and Ed may then be given the one that Hal had.
+pub fn move_hal(mara: TestClient, ed_follows: Bool) {
+  expect change(mara, "Hal", mistyped, "hal@example.com")
+  if ed_follows { expect change(mara, "Ed", "ed@example.com", mistyped) }
+}
+
+fn press_remove(tab: BrowserTab, name: Str) {
+  tab.click("Remove {name}")
+  tab.click("Remove")
+}
+
+const not_removed = "Hal wasn't removed, since they're no longer on your list at hal@exmaple.com. Look at your editors again."
+
+test "a screen that's behind removes nobody and says why, and works once it has caught up"
+    with scenarios, test_tabs {
+  play(() => {
+    mara = newsroom_with_slip().mara
+    laptop = mara.open_tab("/editors")
+    laptop.set_network(:offline)
+    ed_follows = each(false, true)
+    move_hal(mara, ed_follows)
+    saved = saved_rows()
+    press_remove(laptop, "Hal")
+    wait(5s)
+    laptop.set_network(:ok)
+    wait(10s)
+    expect laptop.screen().contains(not_removed) and saved_rows() == saved
+
+    wait(55m)
+    laptop.set_network(:lost_reply(1))
+    press_remove(laptop, "Hal")
+    wait(10s)
+    expect laptop.texts(css(".list strong")) == ["Ed", "Flo", "Gus"]
+    expect not laptop.screen().contains("wasn't removed")
+    expect readers_of(mara)
+      == ["flo@example.com", "", if ed_follows { mistyped } else { "ed@example.com" }]
+  })
+}
+
+test "nor is anyone removed if her list catches up while she's being asked"
+    with scenarios, test_tabs {
+  play(() => {
+    mara = newsroom_with_slip().mara
+    tab = mara.open_tab("/editors")
+    tab.click("Remove Hal")
+    tab.set_network(:offline)
+    move_hal(mara, ed_follows: each(true, false))
+    saved = saved_rows()
+    tab.set_network(:ok)
+    wait(30s)
+    expect tab.screen().contains("hal@example.com")
+    tab.click("Remove")
+    wait(10s)
+    expect tab.screen().contains(not_removed) and saved_rows() == saved
+  })
+}

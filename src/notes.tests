@@ -2,7 +2,9 @@ import test_tabs { BrowserTab, css, role }
 import server/scenarios { TestClient, move_clock, wait }
 import ./account { joined }
 import ./check_ins { check_in_for }
-import ./editors { change, mistyped, new_editor, newsroom_with_slip, readers_of, send_invitation }
+import ./editors {
+  change, mistyped, move_hal, new_editor, newsroom_with_slip, readers_of, send_invitation,
+}
 import ./main { play }
 import ./reading { text_for }
 import ./silence { Newsroom, confirm_silence, newsroom }
@@ -173,6 +175,48 @@ test "if she had changed its readers too, it can't save the old address, and say
     pick_reader(tab, "Hal")
     tab.click("Save and seal")
     expect readers_of(mara)[0] == "flo@example.com gus@example.com hal@example.com"
+  })
+}
+
+const hal_has_moved = "Hal is no longer on your list at hal@exmaple.com"
+
+test "a new note for Hal isn't saved for whoever has his old address, and can then be saved for him"
+    with scenarios, test_tabs {
+  play(() => {
+    mara = newsroom_with_slip().mara
+    tab = mara.open_tab("/notes/new")
+    tab.type("Title", "Sources")
+    tab.type("Text", "The baker")
+    pick_reader(tab, "Hal")
+    is_offline = each(false, true)
+    if is_offline { tab.set_network(:offline) }
+    move_hal(mara, ed_follows: true)
+    wait(10s)
+    expect tab.screen().contains("It opens to Hal once")
+    tab.click("Save and seal")
+    if is_offline { tab.set_network(:ok) }
+    wait(20s)
+    expect tab.screen().contains(hal_has_moved) and readers_of(mara).size == 3
+    expect tab.value("Title") == "Sources" and tab.value("Text") == "The baker"
+
+    tab.press_in("Readers", "backspace")
+    pick_reader(tab, "Hal")
+    tab.click("Save and seal")
+    expect tab.texts(css(".stage h3, .readers"))[6..] == ["Sources", "For Hal"]
+  })
+}
+
+test "keeping her own readers in an edit doesn't put someone else in Hal's place"
+    with scenarios, test_tabs {
+  play(() => {
+    mara = newsroom_with_slip().mara
+    tab = mara.open_tab("/notes/{mara.send(Server.notes.list())[0].id}")
+    pick_reader(tab, "Gus")
+    move_hal(mara, ed_follows: true)
+    wait(10s)
+    for button in ["Save and seal", "Keep mine", "Save and seal"] { tab.click(button) }
+    expect readers_of(mara)[0] == "flo@example.com hal@example.com"
+    expect tab.screen().contains(hal_has_moved)
   })
 }
 
