@@ -6,6 +6,20 @@ pub type Quorum = Int where 1 <= it <= 12, "Choose from 1 to 12 editors."
 // `quorum` is how many editors have to confirm, and `readers` has editors' email addresses.
 pub data Terms { delay_hours: DelayHours = 12, quorum: Quorum = 2, readers: List<Text> = [] }
 
+// A reader as she picked them. An address alone may since have gone to another of her editors.
+pub data Reader { name: Text, address: Text }
+
+// The terms as her form has them.
+pub data PickedTerms {
+  delay_hours: DelayHours = 12,
+  quorum: Quorum = 2,
+  readers: List<Reader> = [],
+}
+
+pub fn PickedTerms.by_address(self) -> Terms {
+  Terms { delay_hours: @delay_hours, quorum: @quorum, readers: @readers.map(it => it.address) }
+}
+
 pub fn Terms.delay(self) -> Duration { 1h * @delay_hours }
 
 // `overdue_by` is negative before her deadline.

@@ -10,9 +10,11 @@ seconds=900
 strangers=$(seq -f 'stranger%g' 10 79)
 for name in mara ed flo $strangers; do join "$name"; done
 
+flo='"name":"Flo","address":"flo@example.com"'
+
 # Takes who is writing, and the text.
 write_note() {
-  terms='"terms":{"delay_hours":0,"quorum":1,"readers":["flo@example.com"]}'
+  terms="\"terms\":{\"delay_hours\":0,\"quorum\":1,\"readers\":[{$flo}]}"
   call "$1" notes/add "\"details\":{\"contents\":{\"title\":\"Route\",\"text\":\"$2\"},$terms}"
 }
 
@@ -54,4 +56,4 @@ call mara history/report '' | grep '"title":"Route","reader":"Flo"'
 # So does what has no part in a silence.
 join gus
 call mara editors/invite '"name":"Gus","to":"gus@example.com"'
-call mara editors/remove '"address":"flo@example.com"'
+call mara editors/remove "$flo"

@@ -90,7 +90,7 @@ const details = {
   terms: {
     delay_hours: 0,
     quorum: 1,
-    readers: ["ed", "flo", ...editors].map(name => `${name}@example.com`),
+    readers: ["ed", "flo", ...editors].map(name => ({ name, address: `${name}@example.com` })),
   },
 }
 let id
@@ -115,7 +115,7 @@ for (const kind of ["lead", "contact"]) {
 
 await whileFull("ed", "reading/record", { owner, id })
 assert.ok(await canRead())
-await whileFull("mara", "editors/remove", { address: "flo@example.com" })
+await whileFull("mara", "editors/remove", { name: "flo", address: "flo@example.com" })
 await whileFull("ed", "silence/withdraw", { owner, round: 1 })
 assert.ok(!(await canRead()))
 

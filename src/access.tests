@@ -42,7 +42,9 @@ fn set_up_users(name: Str) -> Customer {
   Customer {
     people: [copy user, editor],
     refused: [(signed_out, "/_calls/account/my_name")],
-    leavers: [(deputy, user.new_call(Server.editors.remove("deputy-{name}@example.com")))],
+    leavers: [
+      (deputy, user.new_call(Server.editors.remove("deputy-{name}", "deputy-{name}@example.com"))),
+    ],
   }
 }
 
@@ -135,7 +137,7 @@ test "only her current editors can tell what deadline she set, or what she said"
     worlds => {
       Newsroom { mara, flo, gus, owner, .. } = newsroom()
       send_invitation(mara, "Hal")
-      mara.send(Server.editors.remove("flo@example.com"))
+      mara.send(Server.editors.remove("Flo", "flo@example.com"))
       gus.send(Server.desk.answer(owner, false))
 
       // Hal would learn it by accepting.
@@ -177,7 +179,7 @@ test "only her current editors can tell what an entry says, and only in that sil
       Newsroom { mara, ed, flo, gus, owner } = newsroom()
       send_invitation(mara, "Hal")
       scenarios.move_clock(70m)
-      mara.send(Server.editors.remove("flo@example.com"))
+      mara.send(Server.editors.remove("Flo", "flo@example.com"))
 
       // Hal would learn it by accepting. Gus may only know it while that silence lasts.
       var outsiders: List<TestClient> = [flo, joined("Hal")]

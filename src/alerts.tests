@@ -99,7 +99,7 @@ test "email that the relay held up is only sent if it's still true, and they're 
     check_in_for(mara, 1)
     wait(61m)
     since = checkpoint()
-    mara.send(Server.editors.remove("gus@example.com"))
+    mara.send(Server.editors.remove("Gus", "gus@example.com"))
     set_peer("smtp", :ok)
     wait(30m)
     expect mail_to("gus", since).is_empty()
@@ -312,7 +312,7 @@ test "she's emailed when an editor steps down, but not who, and not for a declin
     since = checkpoint()
     for _ in 0..2 { _ = flo.post_call(Server.desk.answer(owner, false)) }
     hal.send(Server.desk.answer(owner, false))
-    mara.send(Server.editors.remove("gus@example.com"))
+    mara.send(Server.editors.remove("Gus", "gus@example.com"))
     wait(30m)
 
     expect mail_to("mara", since) == [stepped_down]
@@ -338,7 +338,7 @@ test "a held-up email about an editor's stepping down is untrue once they've acc
     if is_back { ed.send(Server.desk.answer(owner, true)) }
 
     sequel = each(Sequel.all)
-    if sequel == :removal { mara.send(Server.editors.remove("ed@example.com")) }
+    if sequel == :removal { mara.send(Server.editors.remove("Ed", "ed@example.com")) }
     if sequel == :second_departure { ed.send(Server.desk.answer(owner, false)) }
     check_in_for(mara, 24)
     set_peer("smtp", :ok)

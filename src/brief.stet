@@ -1,5 +1,6 @@
 // The brief's words, defined from the saved rows, for claims to use. Nothing here calls the code
 // that those claims check, so one slip can't change both.
+import unicode
 import server/private_rows
 import ./state { Contents, Event, Note, Reading, State }
 import ./watch { EntryKind, Standing, Watch }
@@ -12,6 +13,16 @@ pub spec fn standing(db: State, user_id: Str, owner: Str) -> Standing? {
 // They have accepted her invitation, and haven't left or been removed since.
 pub spec fn is_editor(db: State, user_id: Str, owner: Str) -> Bool {
   standing(db, user_id, owner) == :accepted
+}
+
+// They differ only in case, spacing or how an accent is encoded.
+pub spec fn is_same_name(a: Str, b: Str) -> Bool {
+  unicode.name_key(unicode.words(a).join(" ")) == unicode.name_key(unicode.words(b).join(" "))
+}
+
+// The editor whom her screen showed with this name and address is still on her list there.
+pub spec fn is_as_shown(db: State, owner: Str, name: Str, address: Str) -> Bool {
+  db.watches.row(owner)?.editors.get(address) is some(editor) and is_same_name(editor.name, name)
 }
 
 pub spec fn is_overdue(db: State, owner: Str, now: Moment) -> Bool {

@@ -176,16 +176,22 @@ spec fn is_readdressed(before: Note?, after: Note?, from: Str, to: Str) -> Bool 
     }
 }
 
-export mutation remove(user: User, edit db: State, edit tx: Tx, address: Text) {
-  // She can always remove an editor, even while she's overdue.
-  claim succeeds
-    and db.watches.row(user.id) is some(hers)
-    and not hers.editors.has(address)
-    and not hers.confirmations.has(address)
+// `name` and `address` are what her list showed.
+export mutation remove(user: User, edit db: State, edit tx: Tx, name: Text, address: Text) {
+  // She can remove the editor that she picked, even while she's overdue, and nobody in their place.
+  claim succeeds == brief.is_as_shown(old db, user.id, name, address)
+  claim if fails { identical(db, old db) }
+  claim if succeeds {
+    db.watches.row(user.id) is some(hers)
+      and not hers.editors.has(address)
+      and not hers.confirmations.has(address)
+  }
 
   // Inviting them back doesn't give them any note.
-  claim every id: Text {
-    if db.notes.row((user.id, id)) is some(note) { not note.terms.readers.has(address) }
+  claim if succeeds {
+    every id: Text {
+      if db.notes.row((user.id, id)) is some(note) { not note.terms.readers.has(address) }
+    }
   }
 
   // Her other editors stay, and so do their confirmations.

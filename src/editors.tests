@@ -4,6 +4,7 @@ import server/scenarios {
   TestClient, anonymous, as_user, becomes_true, checkpoint, last_as_reply, move_clock, set_peer,
   start, wait,
 }
+import ../share/terms { Reader }
 import ./account { joined }
 import ./alerts { mail_to }
 import ./check_ins { check_in_for }
@@ -107,11 +108,11 @@ test "she can't invite herself, anyone twice, or more than the limits" with scen
     expect send_invitation(mara, "e13") fails e and e.message.contains("up to 12 editors")
 
     for _ in 13..=30 {
-      mara.send(Server.editors.remove("e1@example.com"))
+      mara.send(Server.editors.remove("e1", "e1@example.com"))
       send_invitation(mara, "e1")
     }
 
-    mara.send(Server.editors.remove("e1@example.com"))
+    mara.send(Server.editors.remove("e1", "e1@example.com"))
     expect send_invitation(mara, "e1") fails e and e.message.contains("Try again tomorrow")
     move_clock(24h)
     send_invitation(mara, "e1")
@@ -136,6 +137,7 @@ test "two of her editors can't have names that differ only in case, spacing or e
 // ## Changing an address
 
 pub const mistyped = "hal@exmaple.com"
+const hal_at_slip = Reader { name: "Hal", address: mistyped }
 
 pub fn change(correspondent: TestClient, name: Str, from: Str, to: Str) -> Bool {
   address = Email.read(to) else panic("that's an address")
@@ -153,8 +155,8 @@ pub fn newsroom_with_slip() -> Newsroom {
 fn add_slip(mara: TestClient) {
   mara.send(Server.editors.invite("Hal", Email.read(mistyped) else never))
   var route = details_for("Route", 0, 1, ["Flo"]), fixers = details_for("Fixers", 2, 2, [])
-  route.terms.readers.push(mistyped)
-  fixers.terms.readers.push(mistyped)
+  route.terms.readers.push(hal_at_slip)
+  fixers.terms.readers.push(hal_at_slip)
   for details in [route, fixers] { _ = mara.send(Server.notes.add(details)) }
   _ = write_note(mara, "Bank", 5, 3, ["Ed"])
 }
@@ -423,7 +425,7 @@ test "of two changes that race with an acceptance and an edit, one is made, on e
     stranger = stranger_at_slip()
     bank = mara.send(Server.notes.one(mara.send(Server.notes.list())[2].id))
     var wider = copy bank.details
-    wider.terms.readers.push(mistyped)
+    wider.terms.readers.push(hal_at_slip)
     addresses = ["hal@example.com", "hal@example.org"]
     simulate(only: [], () => {
       var racing = addresses.map(to => {

@@ -6,7 +6,7 @@ import server/scenarios { TestClient, move_clock, wait }
 import ./account { joined }
 import ./check_ins { check_in_for }
 import ./main { play }
-import ./notes { details_for, write_note }
+import ./notes { Details, details_for, write_note }
 import ./reading { text_for }
 import ./silence { Newsroom, confirm_silence, first_on_desk, newsroom, withdraw_confirmation }
 import ./desk
@@ -30,7 +30,7 @@ test "afterward she sees who read what, even if the note and the reader are gone
     move_clock(1h)
     check_in_for(mara, 24)
     mara.send(Server.notes.delete(Seen.of(mara.send(Server.notes.list())[0])))
-    mara.send(Server.editors.remove("gus@example.com"))
+    mara.send(Server.editors.remove("Gus", "gus@example.com"))
     move_clock(1h)
 
     tab = mara.open_tab("/")
@@ -64,9 +64,15 @@ test "afterward she sees who read what, even if the note and the reader are gone
 
 // She removes Ed, and gives his name to an editor at another address.
 fn replace_ed(mara: TestClient) -> TestClient {
-  mara.send(Server.editors.remove("ed@example.com"))
+  mara.send(Server.editors.remove("Ed", "ed@example.com"))
   mara.send(Server.editors.invite("Ed", Email.read("ed2@example.com") else never))
   joined("ed2")
+}
+
+fn for_second_ed(title: Str) -> Details {
+  var details = details_for(title, 0, 1, ["Ed"])
+  details.terms.readers[0].address = "ed2@example.com"
+  details
 }
 
 test "readers who had the same name are told apart by their addresses" with scenarios, test_tabs {
@@ -80,7 +86,7 @@ test "readers who had the same name are told apart by their addresses" with scen
 
     ed2 = replace_ed(mara)
     before = mara.send(Server.notes.one(route)).details
-    _ = mara.send(Server.notes.update(route, Edit.of(before, details_for("Route", 0, 1, ["ed2"]))))
+    _ = mara.send(Server.notes.update(route, Edit.of(before, for_second_ed("Route"))))
     ed2.send(Server.desk.answer(owner, true))
     move_clock(1h)
     confirm_silence(gus)
@@ -103,7 +109,7 @@ test "two readers with one name count as two, in one silence" with scenarios, te
     move_clock(-30m)
     ed2 = replace_ed(mara)
     ed2.send(Server.desk.answer(owner, true))
-    fixer = write_note(mara, "Fixer", 0, 1, ["ed2"])
+    fixer = mara.send(Server.notes.add(for_second_ed("Fixer")))
     wait(31m)
     confirm_silence(gus)
     _ = text_for(ed2, fixer)

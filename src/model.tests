@@ -190,7 +190,8 @@ fn Cast.perform(self, step: Step, before: Model) {
       @editors[Int(who)].send(Server.desk.answer(owner, true))
     }
     :step_down(who) => _ = @editors[Int(who)].post_call(Server.desk.answer(owner, false))
-    :remove(who) => @mara.send(Server.editors.remove("{who.name}@example.com"))
+    :remove(who) =>
+      @mara.send(Server.editors.remove(before.name_for(who), "{who.name}@example.com"))
     :change_address(who) => {
       (from, to) = ("{who.name}@example.com", before.spare_address().email())
       _ = @mara.post_call(Server.editors.change_address(before.name_for(who), from, to))

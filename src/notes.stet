@@ -3,13 +3,13 @@ import calls { Edit, Seen }
 import settings { Given }
 import server/backend { Tx, User }
 import server/private_rows { Private }
-import ../share/terms { Terms }
+import ../share/terms { PickedTerms, Reader, Terms }
 import ./access
 import ./brief
 import ./site_settings { Settings }
 import ./state { Contents, Note, State }
 
-pub data Details { contents: Contents, terms: Terms }
+pub data Details { contents: Contents, terms: PickedTerms }
 pub data OwnNote { key id: Text, details: Details }
 
 // A list leaves out the text, so that it's only on her screen when she asks for it.
@@ -40,7 +40,7 @@ export query list(user: User, db: State) -> List<Summary> {
 }
 
 export query one(user: User, db: State, id: Text) -> OwnNote {
-  OwnNote { id, details: details_of(user, access.own_note(db, user, id)) }
+  OwnNote { id, details: details_of(db, user, access.own_note(db, user, id)) }
 }
 
 export mutation add(user: User, edit db: State, edit tx: Tx, details: Details) -> Text {
@@ -84,7 +84,7 @@ export mutation update(
 
   // Otherwise each reply would be kept for a day, and enough edits would fill the server.
   tx.mark_response_secret()
-  details = change.over(details_of(user, access.own_note(db, user, id)))
+  details = change.over(details_of(db, user, access.own_note(db, user, id)))
   save(edit db, user, id, details, tx.now)
   details
 }
@@ -108,7 +108,8 @@ fn save(edit db: State, user: User, id: Str, details: Details, now: Moment) {
     )
   }
 
-  readers = details.terms.readers
+  by_address = details.terms.by_address()
+  readers = by_address.readers
   if readers.is_empty() { fail calls.invalid("Choose at least one reader.") }
   if Set.of(readers).size < readers.size { fail calls.invalid("Name each reader only once.") }
   if not readers.all(reader => own.editors.has(reader)) {
@@ -120,7 +121,7 @@ fn save(edit db: State, user: User, id: Str, details: Details, now: Moment) {
   // An edit that doesn't make a note longer is saved however full the server is.
   room = max(Given<Settings>.get().room_for_notes, db.size_of_notes())
   contents = Private(user.id, details.contents)
-  db.notes.put((user.id, id), Note { terms: details.terms, contents, edited_at: now })
+  db.notes.put((user.id, id), Note { terms: by_address, contents, edited_at: now })
   if db.size_of_notes() > room {
     fail calls.invalid(
       "This site has no room for new or longer notes, since it keeps the rest for check-ins. Shorten or delete a note, or tell whoever runs it."
@@ -128,8 +129,14 @@ fn save(edit db: State, user: User, id: Str, details: Details, now: Moment) {
   }
 }
 
-fn details_of(user: User, note: Note) -> Details {
-  Details { contents: access.own(user, note.contents), terms: note.terms }
+fn details_of(db: State, user: User, note: Note) -> Details {
+  own = access.own_watch(db, user)
+  Terms { delay_hours, quorum, readers } = note.terms
+  named = readers.map(address => Reader { name: own.name_of(address), address })
+  Details {
+    contents: access.own(user, note.contents),
+    terms: PickedTerms { delay_hours, quorum, readers: named },
+  }
 }
 
 fn summary_of(user: User, id: Str, note: Note) -> Summary {
@@ -137,8 +144,15 @@ fn summary_of(user: User, id: Str, note: Note) -> Summary {
   Summary { id, title, terms: note.terms, edited_at: note.edited_at }
 }
 
+// It has what she typed, and its readers are exactly the editors that she picked.
 spec fn is_saved(db: State, owner: Str, id: Str, details: Details) -> Bool {
+  picked = details.terms
   db.notes.row((owner, id)) is some(note)
-    and note.terms == details.terms
     and brief.contents(owner, note) == details.contents
+    and (note.terms.delay_hours, note.terms.quorum) == (picked.delay_hours, picked.quorum)
+    and note.terms.readers.size == picked.readers.size
+    and every i, reader in picked.readers {
+      note.terms.readers[i] == reader.address
+        and brief.is_as_shown(db, owner, reader.name, reader.address)
+    }
 }

@@ -13,10 +13,10 @@ import ./silence { Newsroom, confirm_silence, newsroom }
 pub fn details_for(title: Str, delay_hours: Int, quorum: Int, readers: [Str]) -> Details {
   Details {
     contents: Contents { title, text: "Secret: {title}" },
-    terms: Terms {
+    terms: PickedTerms {
       delay_hours,
       quorum,
-      readers: readers.map(it => "{it.lower_ascii()}@example.com"),
+      readers: readers.map(name => Reader { name, address: "{name.lower_ascii()}@example.com" }),
     },
   }
 }
@@ -125,8 +125,9 @@ test "removing an editor takes them off her notes, and an old form can't put the
     mara = joined("Mara")
     for name in ["Ed", "Flo"] { send_invitation(mara, name) }
     id = write_note(mara, "Route", 0, 1, ["Ed", "Flo"])
-    mara.send(Server.editors.remove("ed@example.com"))
-    expect mara.send(Server.notes.one(id)).details.terms.readers == ["flo@example.com"]
+    mara.send(Server.editors.remove("Ed", "ed@example.com"))
+    expect mara.send(Server.notes.one(id)).details.terms.readers
+      == [Reader { name: "Flo", address: "flo@example.com" }]
     expect write_note(mara, "Fixer", 0, 1, ["Ed"]) fails e
       and e.message.contains("no longer your editor")
     expect write_note(mara, "Fixer", 0, 1, ["Flo", "Flo"]) fails e
@@ -171,7 +172,7 @@ test "if she had changed its readers too, it can't save the old address, and say
     expect tab.screen().contains("One of those readers has a new address")
     expect readers_of(mara)[0] == "flo@example.com hal@example.com"
 
-    tab.click("Remove: {mistyped}")
+    tab.click("Remove: Hal ({mistyped})")
     pick_reader(tab, "Hal")
     tab.click("Save and seal")
     expect readers_of(mara)[0] == "flo@example.com gus@example.com hal@example.com"

@@ -123,7 +123,7 @@ test "Back shows a note again only once the server has said that it's still open
       :check_in => check_in_for(mara, 24)
       :withdrawal => withdraw_confirmation(flo)
       :deletion => mara.send(Server.notes.delete(Seen.of(mara.send(Server.notes.list())[0])))
-      :removal => mara.send(Server.editors.remove("ed@example.com"))
+      :removal => mara.send(Server.editors.remove("Ed", "ed@example.com"))
     }
 
     wait(3s)
@@ -146,7 +146,7 @@ test "a reader who is removed loses an open note" with scenarios, test_tabs {
     expect text_for(ed, id) is not none
     tab = ed.open_tab("/desk/{owner}/notes/{id}")
     expect tab.is_visible("Secret: Route")
-    mara.send(Server.editors.remove("ed@example.com"))
+    mara.send(Server.editors.remove("Ed", "ed@example.com"))
     expect ed.send(Server.reading.envelope(owner, id)) fails e and e.kind is :not_found
     expect becomes_true(3s, () => not tab.screen().contains("Secret"))
   })

@@ -198,7 +198,7 @@ test "a held-up reminder is dropped for good once its editor acts or leaves, or 
       :confirms => confirm_silence(ed)
       :adds_entry => add_lead(ed)
       :steps_down => ed.send(Server.desk.answer(owner, false))
-      :is_removed => mara.send(Server.editors.remove("ed@example.com"))
+      :is_removed => mara.send(Server.editors.remove("Ed", "ed@example.com"))
       :she_checks_in => check_in_for(mara, 24)
     }
 

@@ -81,7 +81,7 @@ test "an invitation that she has taken back lets nobody join" with scenarios {
     mara = joined("Mara")
     send_invitation(mara, "Sam")
     wait(5s)
-    mara.send(Server.editors.remove("sam@example.com"))
+    mara.send(Server.editors.remove("Sam", "sam@example.com"))
     expect not can_join("sam@example.com")
   })
 }
@@ -97,7 +97,7 @@ test "taking her off the list, or mistyping it, only stops her adding notes and 
     (mara, since) = (signed_in("Mara"), checkpoint())
     check_in_for(mara, 1)
     rewrite(mara, route, "By the long coast road")
-    mara.send(Server.editors.remove("gus@example.com"))
+    mara.send(Server.editors.remove("Gus", "gus@example.com"))
     expect write_note(mara, "Fixer", 0, 1, ["Flo"]) fails e and e.message == not_listed
     expect send_invitation(mara, "Hal") fails e and e.message == not_listed
 

@@ -74,7 +74,7 @@ test "the log shows how each confirmation ended" with scenarios {
     move_clock(70m)
     for editor in [copy ed, copy flo, gus] { confirm_silence(editor) }
     withdraw_confirmation(flo)
-    mara.send(Server.editors.remove("gus@example.com"))
+    mara.send(Server.editors.remove("Gus", "gus@example.com"))
     move_clock(-30m)
     wait(30m)
     lines = log_for(ed) else panic("she's overdue again")
@@ -124,7 +124,7 @@ test "an editor has 40 leads in a silence, which stay even if they leave and ret
     Newsroom { mara, ed, flo, owner, .. } = newsroom()
     move_clock(1h)
     for _ in 0..40 { add_lead(ed) }
-    mara.send(Server.editors.remove("ed@example.com"))
+    mara.send(Server.editors.remove("Ed", "ed@example.com"))
     expect ed.send(Server.search.log(owner)) fails e and e.kind is :not_found
     expect log_for(flo)?.size == 40
 
@@ -288,7 +288,7 @@ test "the newest contact that stands is shown, and one that has ended never stan
         withdraw_confirmation(ed)
       }
       :steps_down => ed.send(Server.desk.answer(owner, false))
-      :is_removed => mara.send(Server.editors.remove("ed@example.com"))
+      :is_removed => mara.send(Server.editors.remove("Ed", "ed@example.com"))
       :she_checks_in => check_in_for(mara, 1)
     }
 
@@ -317,7 +317,7 @@ test "an editor who has used up their leads can do everything else, and a newcom
     expect add_contact(ed) fails e and e.message == "You can only add 10 contacts in one silence."
     expect who_heard(flo) == "Ed"
 
-    mara.send(Server.editors.remove("ed@example.com"))
+    mara.send(Server.editors.remove("Ed", "ed@example.com"))
     hal.send(Server.desk.answer(owner, true))
     expect who_heard(hal) is none
     expect log_for(hal)?.count(it => it is :entry(_, "Ed", _)) == 50

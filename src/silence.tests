@@ -226,7 +226,7 @@ test "an editor who steps down or is removed no longer counts" with scenarios, t
     Newsroom { mara, ed, flo, gus, .. } = newsroom()
     move_clock(1h)
     for editor in [copy ed, copy flo, copy gus] { confirm_silence(editor) }
-    mara.send(Server.editors.remove("flo@example.com"))
+    mara.send(Server.editors.remove("Flo", "flo@example.com"))
     tab = open_her_page(gus)
     tab.click("Step down")
     tab.click("Yes, step down")

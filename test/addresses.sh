@@ -8,11 +8,16 @@ export STET_MEMORY=128M
 # Each address has 254 bytes, and starts with the five that are given.
 label=$(printf 'd%.0s' $(seq 60))
 rest="$(printf 'a%.0s' $(seq 59))@$label.$label.$label.museum"
-readers() { seq -s, -f "\"$1%g$rest\"" 10 21; }
+addresses() { seq -s, -f "\"$1%g$rest\"" 10 21; }
+
+# Each name has 100 characters, and ends with the two digits that its address has.
+name=$(printf '𐍈%.0s' $(seq 98))
+editor() { echo "\"name\":\"$name$2\",\"address\":\"$1$2$rest\""; }
+readers() { for i in $(seq 10 21); do echo "{$(editor "$1" "$i")}"; done | paste -sd,; }
 
 join mara
 for i in $(seq 10 21); do
-  call mara editors/invite "\"name\":\"Editor $i\",\"to\":\"old$i$rest\""
+  call mara editors/invite "\"name\":\"$name$i\",\"to\":\"old$i$rest\""
 done > /dev/null
 
 contents="{\"title\":\"$(printf '𐍈%.0s' $(seq 80))\",\"text\":\"$(printf '𐍈%.0s' $(seq 10000))\"}"
@@ -24,11 +29,12 @@ done
 notes() { call mara notes/list '' && call mara notes/one "\"id\":$id"; }
 notes > "$folder/before"
 for i in $(seq 10 21); do
-  change="\"name\":\"Editor $i\",\"from\":\"old$i$rest\",\"to\":\"new$i$rest\""
+  change="\"name\":\"$name$i\",\"from\":\"old$i$rest\",\"to\":\"new$i$rest\""
   [ "$(call mara editors/change_address "$change")" = true ]
 done
 
 notes > "$folder/after"
-[ "$(grep -oF "[$(readers new)]" "$folder/after" | wc -l)" -eq 51 ]
+[ "$(grep -oF "[$(addresses new)]" "$folder/after" | wc -l)" -eq 50 ]
+grep -qF "[$(readers new)]" "$folder/after"
 sed 's/"old/"new/g' "$folder/before" | cmp - "$folder/after"
 wait_for "new21$rest"

@@ -18,7 +18,7 @@ for name in ed flo; do
 done > /dev/null
 
 story() { timeout 120 node "$(dirname "$0")/support/line_order.mjs" "$@"; }
-terms='"terms":{"delay_hours":0,"quorum":1,"readers":["flo@example.com"]}'
+terms='"terms":{"delay_hours":0,"quorum":1,"readers":[{"name":"flo","address":"flo@example.com"}]}'
 story texts | while read -r text; do
   call mara notes/add "\"details\":{\"contents\":{\"title\":\"Route\",\"text\":$text},$terms}"
   echo

@@ -11,7 +11,7 @@ owner=$(call ed desk/overview '' | grep -o '"owner":"[^"]*"')
 call ed desk/answer "$owner,\"accepts\":true"
 
 text=$(printf '𐍈%.0s' $(seq 10000))
-terms='"terms":{"delay_hours":0,"quorum":1,"readers":["ed@example.com"]}'
+terms='"terms":{"delay_hours":0,"quorum":1,"readers":[{"name":"Ed","address":"ed@example.com"}]}'
 id=$(call mara notes/add "\"details\":{\"contents\":{\"title\":\"Route\",\"text\":\"$text\"},$terms}")
 note="$owner,\"id\":$id"
 

@@ -50,7 +50,7 @@ view EditorRow(editor: ListedEditor, on.change_address) {
       accept: "Remove",
       is_destructive: true,
     ) {
-      await Server.editors.remove(editor.address)
+      await Server.editors.remove(editor.name, editor.address)
     }
   }
 

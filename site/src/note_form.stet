@@ -1,17 +1,18 @@
 // The screens on which she writes a note, and changes one.
 import editing { Draft }
 import form_state
+import locale
 import router
 import text_search
 import widgets/combobox { MultiSelect, Option }
-import ../../share/terms { Terms }
+import ../../share/terms { PickedTerms, Reader }
 import ../../share/wording
 import ../../src/check_ins
 import ../../src/editors { ListedEditor }
 import ../../src/notes { Details }
 import ./clock
 import ./layout { Field }
-import ./note_parts { ObstacleWarning, reader_names }
+import ./note_parts { ObstacleWarning }
 import ./shell { Shell }
 
 view NewNote() at "/notes/new" in Shell {
@@ -111,7 +112,7 @@ view NoteFields(edit draft: Draft<Details>, everyone: List<ListedEditor>) {
   </div>
 }
 
-view TermsFields(edit draft: Draft<Terms>, everyone: List<ListedEditor>) {
+view TermsFields(edit draft: Draft<PickedTerms>, everyone: List<ListedEditor>) {
   <ReadersField readers={edit @draft.readers} everyone={everyone}/>
   <Field
     label="Delay in hours"
@@ -128,37 +129,49 @@ view TermsFields(edit draft: Draft<Terms>, everyone: List<ListedEditor>) {
     required
   />
   if @draft.value() is some(chosen) and not chosen.readers.is_empty() {
-    <p class="remark">{in_words(chosen, everyone)}</p>
-    <ObstacleWarning terms={chosen} everyone={everyone}/>
+    <p class="remark">{in_words(chosen)}</p>
+    <ObstacleWarning terms={chosen.by_address()} everyone={everyone}/>
   }
 }
 
-view ReadersField(edit readers: Draft<List<Text>>, everyone: List<ListedEditor>) {
+view ReadersField(edit readers: Draft<List<Reader>>, everyone: List<ListedEditor>) {
   var search = ""
-  live options = everyone.map(editor => Option { value: editor.address, label: editor.name })
-  live chosen = (@readers.value() else []).map(address => {
-    @options.first_where(it => it.value == address) else Option { value: address, label: address }
-  })
+  live listed = everyone.map(editor => Reader { name: editor.name, address: editor.address })
+  live picked = @readers.value() else []
+
+  // One who is no longer listed like that is told apart by the address that she picked them at.
+  fn option_for(reader: Reader) -> Option {
+    label = if @listed.has(reader) { reader.name } else { "{reader.name} ({reader.address})" }
+    Option { value: "{reader.name}\n{reader.address}", label }
+  }
+
+  fn reader_for(option: Option) -> Reader {
+    (name, address) = option.value.cut('\n')
+    Reader { name, address: address else panic("every option has an address") }
+  }
 
   <div class="stack" style.gap="0.375rem">
     <label for="readers">"Readers"</label>
     <MultiSelect
       id="readers"
-      chosen={@chosen}
-      options={@options.filter(it => text_search.contains(it.label, @search))}
+      chosen={@picked.map(it => option_for(it))}
+      options={@listed
+        .filter(it => text_search.contains(it.name, @search))
+        .map(it => option_for(it))}
       on.search={@search = value}
-      on.change={@readers.set(value.map(it => it.value))}
+      on.change={@readers.set(value.map(it => reader_for(it)))}
     />
   </div>
 }
 
-fn in_words(chosen: Terms, everyone: [ListedEditor]) -> Text {
+fn in_words(chosen: PickedTerms) -> Text {
   lateness = if chosen.delay_hours == 0 {
     "overdue"
   } else {
-    "{wording.length(chosen.delay())} overdue"
+    "{wording.length(1h * chosen.delay_hours)} overdue"
   }
 
   confirmers = chosen.quorum.with_noun("editor has", "different editors have")
-  "It opens to {reader_names(chosen.readers, everyone)} once you're {lateness} and {confirmers} confirmed."
+  names = chosen.readers.map(it => it.name).sorted_by(name => name.lower_ascii())
+  "It opens to {locale.list(names)} once you're {lateness} and {confirmers} confirmed."
 }
