@@ -33,6 +33,7 @@ Anyone who has joined can be an editor, and a correspondent too unless NEWSROOM 
 17. After she changes an editor's address, the new one is named on exactly the notes that named the old one, and nothing else about any note is different.
 18. Changing an address leaves her other editors and her deadline as they were, and a refused change changes nothing.
 19. A reader sees each of a note's lines in the order that her form showed it.
+20. Nobody is removed, or becomes a note's reader, in place of the editor that she picked.
 
 ## Other rules
 - She's overdue from the instant of her deadline, by the server's clock. A note's delay counts from that deadline, and can be from nothing to 30 days.
@@ -72,7 +73,8 @@ Anyone who has joined can be an editor, and a correspondent too unless NEWSROOM 
 - The new address is checked as it is for an invitation, ignoring case. It can't be someone else's on her list, even one who declined.
 - A change is refused while she's overdue, or if that editor is no longer on her list at the old address, even if someone else now is. Each refusal says why.
 - Otherwise, giving the address that they already have changes nothing and sends nothing, and she's told so. That needs neither a spare invitation nor NEWSROOM.
-- A note's form that she opened before the change can't save the old address, and doesn't take them off the note unless she does.
+- A removal is refused, with the reason, unless that editor is still on her list at the address that her screen showed. So is saving a note, unless each reader that she picked is. An editor is known by that address and their name, ignoring case and spacing.
+- A note's form that she opened before the change keeps what she typed, and doesn't take them off the note unless she does. If she has picked its readers, it shows that one with their old address, and she has to take them off and pick them again.
 - Nothing that the old address did in a false alarm passes to the new one, since it may be someone else's. Its confirmation and contact end, and the new one has its own limits.
 - On a full server, a change can't draw on the reserve.
 

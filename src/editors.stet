@@ -9,7 +9,6 @@ import ./alerts
 import ./brief
 import ./history
 import ./state { Note, State }
-import ./validity
 import ./watch { Standing, UserName, Watch }
 
 pub data ListedEditor { key address: Text, name: UserName, standing: Standing }
@@ -217,18 +216,35 @@ export mutation remove(user: User, edit db: State, edit tx: Tx, name: Text, addr
 
   tx.allow_when_full()
   var own = access.own_watch(db, user)
+  if not own.lists(name, address) {
+    fail calls.not_found(
+      "{name} wasn't removed, since they're no longer on your list at {address}. Look at your editors again."
+    )
+  }
+
   history.add_departure(edit db, edit tx, user.id, address)
   alerts.drop_reminder(edit db, user.id, address)
   own.remove_editor(address)
   db.watches.put(user.id, own)
-  for (id, _) in access.own_notes(db, user) {
-    invariant if validity.has_sound_watches(old db) { validity.has_sound_watches(db) }
-    invariant every key: (Text, Text) {
-      db.notes.row(key)?.contents == (old db).notes.row(key)?.contents
-    }
+  take_off_notes(edit db, user, address)
+}
 
+fn take_off_notes(edit db: State, user: User, address: Str) {
+  claim identical(db, State { ..old db, notes: db.notes })
+  claim every key: (Text, Text) {
+    (was, now) = ((old db).notes.row(key), db.notes.row(key))
+    if key.0 == user.id { differs_only_by_reader(was, now, address) } else { identical(now, was) }
+  }
+
+  claim every id: Text {
+    if db.notes.row((user.id, id)) is some(note) { not note.terms.readers.has(address) }
+  }
+
+  for (id, _) in access.own_notes(db, user) {
+    invariant identical(db, State { ..old db, notes: db.notes })
     invariant every key: (Text, Text) {
-      key.0 == user.id or identical(db.notes.row(key), (old db).notes.row(key))
+      (was, now) = ((old db).notes.row(key), db.notes.row(key))
+      if key.0 == user.id { differs_only_by_reader(was, now, address) } else { identical(now, was) }
     }
 
     _ = db.notes.update((user.id, id), note => note.terms.readers.retain(it => it != address))

@@ -447,6 +447,34 @@ test "of two changes that race with an acceptance and an edit, one is made, on e
   })
 }
 
+test "a removal and a note that race with two changes of address act on Hal or on nobody"
+    with scenarios {
+  set_time_limit(120s)
+  play(() => {
+    mara = newsroom_with_slip().mara
+    var sources = details_for("Sources", 9, 1, [])
+    sources.terms.readers.push(hal_at_slip)
+    (hals, eds) = (Email.read("hal@example.com") else never, Email.read(mistyped) else never)
+    simulate(only: [], () => {
+      racing = [
+        mara.new_call(Server.editors.change_address("Hal", mistyped, hals)),
+        mara.new_call(Server.editors.change_address("Ed", "ed@example.com", eds)),
+        mara.new_call(Server.editors.remove("Hal", mistyped)),
+        mara.new_call(Server.notes.add(sources)),
+      ]
+      worked = tasks.map_index(racing.size, i => racing[i].send()).map(it => it.status() == 200)
+      hal: List<Text> = if worked[2] { [] } else { ["Hal"] }
+      expect worked[0] != worked[2]
+      expect mara.send(Server.editors.list()).map(it => Text(it.name)) == ["Ed", "Flo", "Gus"] + hal
+      readers = mara.send(Server.notes.list()).map(listed => {
+        mara.send(Server.notes.one(listed.id)).details.terms.readers.map(it => it.name)
+      })
+
+      expect readers[2] == ["Ed"] and readers.get(3) == if worked[3] { some(hal) } else { none }
+    })
+  })
+}
+
 // ## Changing an address on her screen
 
 fn submit_address(tab: BrowserTab, to: Str) {
@@ -561,13 +589,18 @@ test "nor is anyone removed if her list catches up while she's being asked"
     tab = mara.open_tab("/editors")
     tab.click("Remove Hal")
     tab.set_network(:offline)
-    move_hal(mara, ed_follows: each(true, false))
+    ed_follows = each(true, false)
+    move_hal(mara, ed_follows)
     saved = saved_rows()
     tab.set_network(:ok)
     wait(30s)
     expect tab.screen().contains("hal@example.com")
-    tab.click("Remove")
+
+    // If nobody has Hal's old address then his row goes, and takes the question with it.
+    if ed_follows { tab.click("Remove") }
     wait(10s)
-    expect tab.screen().contains(not_removed) and saved_rows() == saved
+    unanswered = "This page changed before you could answer “Remove Hal?”"
+    expect tab.screen().contains(if ed_follows { not_removed } else { unanswered })
+    expect saved_rows() == saved
   })
 }

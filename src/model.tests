@@ -190,8 +190,10 @@ fn Cast.perform(self, step: Step, before: Model) {
       @editors[Int(who)].send(Server.desk.answer(owner, true))
     }
     :step_down(who) => _ = @editors[Int(who)].post_call(Server.desk.answer(owner, false))
-    :remove(who) =>
-      @mara.send(Server.editors.remove(before.name_for(who), "{who.name}@example.com"))
+    :remove(who) => {
+      removal = Server.editors.remove(before.name_for(who), "{who.name}@example.com")
+      expect @mara.post_call(removal).status() == if before.names.has(who) { 200 } else { 404 }
+    }
     :change_address(who) => {
       (from, to) = ("{who.name}@example.com", before.spare_address().email())
       _ = @mara.post_call(Server.editors.change_address(before.name_for(who), from, to))

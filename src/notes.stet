@@ -108,15 +108,16 @@ fn save(edit db: State, user: User, id: Str, details: Details, now: Moment) {
     )
   }
 
+  if details.terms.readers.first_where(it => not own.lists(it.name, it.address)) is some(gone) {
+    fail calls.invalid(
+      "{gone.name} is no longer on your list at {gone.address}. Take them off the note, and choose them again if they've moved."
+    )
+  }
+
   by_address = details.terms.by_address()
   readers = by_address.readers
   if readers.is_empty() { fail calls.invalid("Choose at least one reader.") }
   if Set.of(readers).size < readers.size { fail calls.invalid("Name each reader only once.") }
-  if not readers.all(reader => own.editors.has(reader)) {
-    fail calls.invalid(
-      "One of those readers has a new address, or is no longer your editor. Take the old address off the note, and choose them again if they've moved."
-    )
-  }
 
   // An edit that doesn't make a note longer is saved however full the server is.
   room = max(Given<Settings>.get().room_for_notes, db.size_of_notes())

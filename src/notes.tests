@@ -129,7 +129,7 @@ test "removing an editor takes them off her notes, and an old form can't put the
     expect mara.send(Server.notes.one(id)).details.terms.readers
       == [Reader { name: "Flo", address: "flo@example.com" }]
     expect write_note(mara, "Fixer", 0, 1, ["Ed"]) fails e
-      and e.message.contains("no longer your editor")
+      and e.message.contains("Ed is no longer on your list at ed@example.com.")
     expect write_note(mara, "Fixer", 0, 1, ["Flo", "Flo"]) fails e
       and e.message.contains("only once")
   })
@@ -160,6 +160,8 @@ test "a form from before a change of address keeps that reader, at the new one"
   })
 }
 
+const hal_has_moved = "Hal is no longer on your list at hal@exmaple.com"
+
 test "if she had changed its readers too, it can't save the old address, and says what to do"
     with scenarios, test_tabs {
   play(() => {
@@ -169,7 +171,7 @@ test "if she had changed its readers too, it can't save the old address, and say
     expect change(mara, "Hal", mistyped, "hal@example.com")
     wait(10s)
     for button in ["Save and seal", "Keep mine", "Save and seal"] { tab.click(button) }
-    expect tab.screen().contains("One of those readers has a new address")
+    expect tab.screen().contains(hal_has_moved)
     expect readers_of(mara)[0] == "flo@example.com hal@example.com"
 
     tab.click("Remove: Hal ({mistyped})")
@@ -178,8 +180,6 @@ test "if she had changed its readers too, it can't save the old address, and say
     expect readers_of(mara)[0] == "flo@example.com gus@example.com hal@example.com"
   })
 }
-
-const hal_has_moved = "Hal is no longer on your list at hal@exmaple.com"
 
 test "a new note for Hal isn't saved for whoever has his old address, and can then be saved for him"
     with scenarios, test_tabs {

@@ -79,6 +79,11 @@ pub fn Watch.name_of(self, address: Str) -> Text { @editors.get(address)?.name e
 
 pub fn Watch.standing_of(self, address: Str) -> Standing? { @editors.get(address)?.standing }
 
+// An address can pass from one of her editors to another, so a screen has to give the name too.
+pub fn Watch.lists(self, name: Str, address: Str) -> Bool {
+  @editors.get(address) is some(editor) and name_key(editor.name) == name_key(name)
+}
+
 // Gives the addresses of the editors who have accepted.
 pub fn Watch.accepted(self) -> List<Text> {
   @editors.keys().filter(it => @standing_of(it) == :accepted)

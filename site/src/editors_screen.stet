@@ -43,14 +43,16 @@ view EditorsScreen() at "/editors" in Shell {
 
 view EditorRow(editor: ListedEditor, on.change_address) {
   fn remove() {
+    // This row shows whoever has its address, which may have changed by the time that she answers.
+    picked = copy editor
     detail = "They'll be taken off every note, and will no longer see your check-ins."
     if await dialog.confirm(
-      "Remove {editor.name}?",
+      "Remove {picked.name}?",
       detail: detail,
       accept: "Remove",
       is_destructive: true,
     ) {
-      await Server.editors.remove(editor.name, editor.address)
+      await Server.editors.remove(picked.name, picked.address)
     }
   }
 
