@@ -134,6 +134,40 @@ test "two of her editors can't have names that differ only in case, spacing or e
   })
 }
 
+fn invite_at(mara: TestClient, name: UserName, address: Str) {
+  mara.send(Server.editors.invite(name, Email.read(address) else panic("that's an address")))
+}
+
+test "a newcomer can't be invited at the address of an editor who has stepped down"
+    with scenarios, test_tabs {
+  play(() => {
+    Newsroom { mara, ed, flo, owner, .. } = newsroom_with_slip()
+    ed.send(Server.desk.answer(owner, false))
+    wait(1m)
+    (tab, saved, since) = (mara.open_tab("/editors"), saved_rows(), checkpoint())
+    tab.type("Their name", "Ivy")
+    tab.type("Their email", "ED@example.com")
+    tab.click("Invite")
+    wait(1m)
+    expect mara.open_tab("/notes").texts(css(".readers"))[2] == "For Ed"
+    expect tab.is_visible(
+      "Ed is already on your list at that address. To invite someone else there, remove Ed first."
+    )
+
+    // Her watch has the times of her invitations, so this used none of them.
+    expect saved_rows() == saved and since.outgoing_calls("MAIL").is_empty()
+
+    is_replaced = each(false, true)
+    if is_replaced { mara.send(Server.editors.remove("Ed", "ed@example.com")) }
+    invite_at(mara, if is_replaced { "Ivy" } else { "ed" }, "ED@example.com")
+    ed.send(Server.desk.answer(owner, true))
+    expect readers_of(mara)[2] == if is_replaced { "" } else { "ed@example.com" }
+    move_clock(6h)
+    for editor in [copy ed, flo, account.signed_in("Gus")] { confirm_silence(editor) }
+    expect (text_for(ed, mara.send(Server.notes.list())[2].id) is none) == is_replaced
+  })
+}
+
 // ## Changing an address
 
 pub const mistyped = "hal@exmaple.com"
