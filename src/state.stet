@@ -188,6 +188,13 @@ pub State is saved_state.Stored {
     kept_editors = tx.keeps_rule("she chooses her editors, and they accept", editors_are_chosen)
     proved require kept_editors
 
+    names_are_kept = watches.all_changes(before.watches, (_, was, now) => {
+      watch_rules.keeps_names(was else Watch {}, now else Watch {})
+    })
+
+    kept_names = tx.keeps_rule("nobody takes another editor's place on her list", names_are_kept)
+    proved require kept_names
+
     confirmations_are_due = watches.all_changes(before.watches, (_, was, now) => {
       watch_rules.allows_confirmations(was else Watch {}, now else Watch {}, caller, tx.now)
     })

@@ -121,6 +121,14 @@ test "nobody becomes an editor but by accepting an open invitation" {
   expect not may_edit_watch("hal", hers => set_standing(edit hers, "hal", :accepted))
 }
 
+test "nobody takes another editor's place on her list" {
+  address = each("ed@example.com", "gus@example.com", "hal@example.com")
+  name: UserName = each("Ivy", "Some one", " SOMEONE ")
+  expect may_edit_watch("mara", hers => {
+    hers.editors[address] = Editor { name, standing: :invited }
+  }) == (name == " SOMEONE ")
+}
+
 test "only she writes, changes or deletes her notes" {
   (user_id, id) = (each("mara", "ed", ""), each("route", "another"))
   expect is_allowed(user_id, db => db.notes.put(("mara", id), sample_note("By air")))

@@ -3,6 +3,7 @@
 import calls
 import unicode
 import ../share/terms { Terms }
+import ./brief
 
 // A form shows the message that follows each `where`. A name goes in an email's subject, so it
 // can't have a line break or another control character.
@@ -81,6 +82,9 @@ pub fn Watch.standing_of(self, address: Str) -> Standing? { @editors.get(address
 
 // An address can pass from one of her editors to another, so a screen has to give the name too.
 pub fn Watch.lists(self, name: Str, address: Str) -> Bool {
+  // The rules and the code both call this, so only this claim would notice a mistake in it.
+  claim result == (@editors.get(address) is some(it) and brief.is_same_name(it.name, name))
+
   @editors.get(address) is some(editor) and name_key(editor.name) == name_key(name)
 }
 

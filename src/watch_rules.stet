@@ -28,6 +28,13 @@ pub fn allows_editors(before: Watch, after: Watch, is_owner: Bool, caller: Text?
   (is_owner or nobody_is_removed) and each_is_allowed
 }
 
+// Notes name their readers by address, so whoever took over an address would get its notes.
+pub fn keeps_names(before: Watch, after: Watch) -> Bool {
+  before.editors.all((address, editor) => {
+    not after.editors.has(address) or after.lists(editor.name, address)
+  })
+}
+
 pub fn adds_invitation(before: Watch, after: Watch) -> Bool {
   after.editors.any((address, editor) => {
     editor.standing == :invited and before.editors.get(address)?.standing != :invited
