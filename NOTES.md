@@ -34,6 +34,7 @@ Anyone who has joined can be an editor, and a correspondent too unless NEWSROOM 
 18. Changing an address leaves her other editors and her deadline as they were, and a refused change changes nothing.
 19. A reader sees each of a note's lines in the order that her form showed it.
 20. Nobody is removed, or becomes a note's reader, in place of the editor that she picked.
+21. Nobody takes over another editor's place on her list, or their notes, by being invited at their address.
 
 ## Other rules
 - She's overdue from the instant of her deadline, by the server's clock. A note's delay counts from that deadline, and can be from nothing to 30 days.
@@ -49,6 +50,7 @@ Anyone who has joined can be an editor, and a correspondent too unless NEWSROOM 
 - A reader who is offline keeps what's on their screen, even after her check-in.
 - If a confirmation is withdrawn, or its editor leaves, a note that needed it closes again.
 - She can have 12 editors and 50 notes, and send 30 invitations a day. No two of her editors can have the same name, ignoring case and spacing.
+- An invitation to an address that's on her list under another name is refused, ignoring case and spacing. The refusal says whose it is, and that she can remove them first. It sends nothing, and isn't one of her 30.
 - She can only invite an address that's written in ASCII, and NEWSROOM can only list those.
 - Once NEWSROOM is set, only a listed address or one with an unanswered invitation can join. Others are refused only after giving their mailed code, so nobody can find out who is invited.
 - Someone who isn't listed can't add notes or send invitations, and is told why. They can do everything else.

@@ -168,6 +168,27 @@ test "a newcomer can't be invited at the address of an editor who has stepped do
   })
 }
 
+test "an address is refused under another name whatever its editor has answered, but not under theirs"
+    with scenarios {
+  play(() => {
+    Newsroom { mara, gus, owner, .. } = newsroom_with_slip()
+    gus.send(Server.desk.answer(owner, false))
+    for (name, address) in [
+      ("Flo", "flo@example.com"),
+      ("Gus", "gus@example.com"),
+      ("Hal", mistyped),
+    ] {
+      expect invite_at(mara, "Ivy", address) fails e
+        and e.message.starts_with("{name} is already on your list at that address.")
+    }
+
+    // A screen that still has the first spelling is about the same editor.
+    invite_at(mara, " GUS ", "gus@example.com")
+    _ = write_note(mara, "Sources", 0, 1, ["Gus"])
+    mara.send(Server.editors.remove("Gus", "gus@example.com"))
+  })
+}
+
 // ## Changing an address
 
 pub const mistyped = "hal@exmaple.com"

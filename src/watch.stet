@@ -141,6 +141,13 @@ pub fn Watch.check_in(edit self, seen_round: Int, now: Moment, deadline: Moment,
 }
 
 pub fn Watch.invite(edit self, address: Str, name: UserName, now: Moment) {
+  if @editors.get(address) is some(holder) and not @lists(name, address) {
+    fail calls.invalid(
+      "{holder.name} is already on your list at that address. To invite someone else there, remove {holder.name} first.",
+      field: "to",
+    )
+  }
+
   match @standing_of(address) {
     some(:invited) | some(:accepted) => fail calls.invalid("You've already invited that address.")
     none if @editors.size >= max_editors =>
