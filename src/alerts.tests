@@ -2,7 +2,7 @@ import server/scenarios { Checkpoint, checkpoint, kill, move_clock, set_peer, st
 import ./account { joined, joined_as }
 import ./check_ins { check_in_for }
 import ./desk
-import ./editors { change, send_invitation }
+import ./editors { change, newsroom_with_slip, send_invitation }
 import ./history
 import ./main { play }
 import ./notes { delete_first_note, write_note }
@@ -57,6 +57,53 @@ test "each person is emailed what concerns them, on time, and nothing from a not
     expect mail_to("gus", since) == [overdue, reminder, returned]
     expect mail_to("hal", since) == ["Mara asks you to be an editor."]
     expect since.places_reached("Northern route").is_empty()
+  })
+}
+
+const being_told = "Your editors are being told."
+const nobody_told = "Nobody is being told, since none of your editors has accepted."
+
+// Gives what each email about her missed check-in says of her editors.
+pub fn what_she_heard(since: Checkpoint) -> List<Text> {
+  since.outgoing_calls("MAIL mara@").filter(it => it.body.starts_with(missed)).map(sent => {
+    Text(sent.body.lines()[2].strip_suffix(" Check in to keep your notes sealed.") else never)
+  })
+}
+
+// She's left with Hal, who hasn't answered, and with Ed, who has yet to accept at his new address.
+fn newsroom_with_nobody() -> Newsroom {
+  Newsroom { mara, flo, gus, owner, .. } = newsroom_with_slip()
+  ed = joined("Edward")
+  mara.send(Server.editors.remove("Flo", "flo@example.com"))
+  mara.send(Server.editors.remove("Gus", "gus@example.com"))
+  expect change(mara, "Ed", "ed@example.com", "edward@example.com")
+  wait(45m)
+  Newsroom { mara, ed, flo, gus, owner }
+}
+
+test "if none of her editors has accepted, her one email says that nobody is being told"
+    with scenarios {
+  play(() => {
+    _ = newsroom_with_nobody()
+    since = checkpoint()
+    wait(2h)
+    expect what_she_heard(since) == [nobody_told] and since.outgoing_calls("MAIL").size == 1
+  })
+}
+
+test "if an editor accepts while her email is held up, it says that they're told, and they are"
+    with scenarios {
+  play(() => {
+    Newsroom { ed, owner, .. } = newsroom_with_nobody()
+    since = checkpoint()
+    set_peer("smtp", :down)
+    wait(10m)
+    ed.send(Server.desk.answer(owner, true))
+    wait(5m)
+    set_peer("smtp", :ok)
+    wait(30m)
+    expect what_she_heard(since) == [being_told]
+    expect mail_to("edward", since) == [overdue] and since.outgoing_calls("MAIL").size == 2
   })
 }
 
