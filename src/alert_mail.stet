@@ -122,8 +122,7 @@ fn send(mailer: Mailer, site_url: Href, job: jobs.Job<Alert>) -> Outcome {
     return Outcome { was_sent: false }
   }
 
-  says_waiting = should_say_waiting(database.state(), alert, Clock.now())
-  (subject, text) = words(alert.topic, database.state().person(alert.owner).name, says_waiting)
+  (subject, text) = words(database.state(), alert, Clock.now())
   address =
     smtp.Address.parse_international(alert.to) else fail jobs.give_up(error.other("bad address"))
   message = smtp.Mail {
@@ -138,7 +137,7 @@ fn send(mailer: Mailer, site_url: Href, job: jobs.Job<Alert>) -> Outcome {
   verdict = mail.try_send_smtp_if(mailer.relay, job.idempotency_key, message, confirm: () => {
     (db, now) = (database.state(), Clock.now())
     if alert.topic == :opened { open_ids = open_notes(db, alert, now) }
-    is_still_true(db, alert, now) and should_say_waiting(db, alert, now) == says_waiting
+    is_still_true(db, alert, now) and words(db, alert, now) == (subject, text)
   })
 
   jobs.require_sent(verdict)
@@ -211,8 +210,16 @@ spec fn says_what_is_so(db: State, alert: Alert, now: Moment) -> Bool {
   }
 }
 
-fn words(topic: Topic, name: Str, says_waiting: Bool) -> (Text, Text) {
-  match topic {
+// Gives its subject and its text, as they would be if it were sent now.
+fn words(db: State, alert: Alert, now: Moment) -> (Text, Text) {
+  // She's never left to wait for help that isn't coming, or to think that none is.
+  claim if alert.topic == :missed {
+    result.1.starts_with("Your editors are being told") == brief.has_an_editor(db, alert.owner)
+      and result.1.starts_with("Nobody is being told") != brief.has_an_editor(db, alert.owner)
+  }
+
+  name = db.person(alert.owner).name
+  match alert.topic {
     :invited => (
       "{name} asks you to be an editor",
       "If {name} misses a check-in, you'd be asked to try to reach them. To answer, sign in or create an account with this email address.",
@@ -225,6 +232,7 @@ fn words(topic: Topic, name: Str, says_waiting: Bool) -> (Text, Text) {
     :overdue =>
       ("{name} has missed a check-in", "Try to reach them. If you can't, confirm that here.")
     :reminder => {
+      says_waiting = should_say_waiting(db, alert, now)
       waiting = if says_waiting { "A note is waiting only for confirmations. " } else { "" }
       ("{name} is still overdue", "{waiting}Try to reach them. If you can't, confirm that here.")
     }

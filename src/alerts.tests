@@ -1,3 +1,4 @@
+import email
 import server/scenarios { Checkpoint, checkpoint, kill, move_clock, set_peer, start, wait }
 import ./account { joined, joined_as }
 import ./check_ins { check_in_for }
@@ -60,8 +61,8 @@ test "each person is emailed what concerns them, on time, and nothing from a not
   })
 }
 
-const being_told = "Your editors are being told."
-const nobody_told = "Nobody is being told, since none of your editors has accepted."
+pub const being_told = "Your editors are being told."
+pub const nobody_told = "Nobody is being told, since none of your editors has accepted."
 
 // Gives what each email about her missed check-in says of her editors.
 pub fn what_she_heard(since: Checkpoint) -> List<Text> {
@@ -104,6 +105,56 @@ test "if an editor accepts while her email is held up, it says that they're told
     wait(30m)
     expect what_she_heard(since) == [being_told]
     expect mail_to("edward", since) == [overdue] and since.outgoing_calls("MAIL").size == 2
+  })
+}
+
+type Move = accepts | steps_down | is_removed
+data Turn { is_hals: Bool, move: Move }
+type Turns = List<Turn> where it.size <= 5
+
+test "whoever comes and goes while her email is held up, it's true of her editors when it's sent" (
+  before_deadline: Turns,
+  after_deadline: Turns,
+) with scenarios {
+  set_time_limit(5m)
+  play(() => {
+    mara = joined("Mara")
+    everyone = Map.of(["Ed", "Hal"], name => (Text(name), joined(name)))
+    send_invitation(mara, "Ed")
+    owner = editors.inviter_of(everyone.get("Ed") else never)
+    check_in_for(mara, 1)
+    wait(5s)
+    since = checkpoint()
+    set_peer("smtp", :down)
+
+    var accepted = Set<Text>()
+    for turns in [before_deadline, after_deadline] {
+      for Turn { is_hals, move } in turns {
+        name = if is_hals { "Hal" } else { "Ed" }
+        (editor, address) = (everyone.get(name) else never, "{name.lower_ascii()}@example.com")
+        _ = accepted.swap_remove(name)
+        match move {
+          :accepts => {
+            _ = mara.post_call(Server.editors.invite(name, email.Email.read(address) else never))
+            editor.send(Server.desk.answer(owner, true))
+            _ = accepted.add(name)
+          }
+          :steps_down => _ = editor.post_call(Server.desk.answer(owner, false))
+          :is_removed => _ = mara.post_call(Server.editors.remove(name, address))
+        }
+      }
+
+      move_clock(61m)
+      wait(5s)
+    }
+
+    set_peer("smtp", :ok)
+    wait(30m)
+    expect what_she_heard(since) == [if accepted.is_empty() { nobody_told } else { being_told }]
+    for name, _ in everyone {
+      expect mail_to(name.lower_ascii(), since).filter(it => not it.contains("asks you"))
+        == if accepted.has(name) { [overdue] } else { [] }
+    }
   })
 }
 
@@ -325,6 +376,31 @@ test "an email is left unfinished if its note closes while the relay is taking i
     if not is_open { withdraw_confirmation(ed) }
     taken = scenarios.write("relay", "354 Go on\r\n", 2s)
     expect taken.any(it => it.body.ends_with("\r\n.\r\n")) == is_open
+  })
+}
+
+test "her email is left unfinished if her last editor leaves while the relay is taking it"
+    with scenarios {
+  play(() => {
+    mara = joined("Mara")
+    ed = editors.new_editor(mara, "Ed")
+    check_in_for(mara, 1)
+    wait(59m)
+    start(["SMTP=127.0.0.1:2525"])
+    scenarios.listen_at("relay", 2525)
+    move_clock(1m)
+    wait(1s)
+    for line in ["220 Hello", "250 OK"] { _ = scenarios.write("relay", "{line}\r\n", 2s) }
+    expect scenarios.write("relay", "250 OK\r\n", 2s)[0].body.contains("mara@example.com")
+    expect scenarios.write("relay", "250 OK\r\n", 2s)[0].body == "DATA\r\n"
+
+    stays = each(false, true)
+    if not stays {
+      ed.send(Server.desk.answer(silence.first_on_desk(ed), false))
+    }
+
+    taken = scenarios.write("relay", "354 Go on\r\n", 2s)
+    expect taken.any(it => it.body.ends_with("\r\n.\r\n")) == stays
   })
 }
 

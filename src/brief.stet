@@ -15,6 +15,10 @@ pub spec fn is_editor(db: State, user_id: Str, owner: Str) -> Bool {
   standing(db, user_id, owner) == :accepted
 }
 
+pub spec fn has_an_editor(db: State, owner: Str) -> Bool {
+  db.watches.row(owner) is some(hers) and any _, it in hers.editors { it.standing == :accepted }
+}
+
 // They differ only in case, spacing or how an accent is encoded.
 pub spec fn is_same_name(a: Str, b: Str) -> Bool {
   unicode.name_key(unicode.words(a).join(" ")) == unicode.name_key(unicode.words(b).join(" "))

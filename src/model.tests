@@ -3,6 +3,7 @@ import calls { Seen }
 import email { Email }
 import server/scenarios { TestClient, checkpoint, move_clock, wait }
 import ./account { joined }
+import ./alerts { being_told, nobody_told, what_she_heard }
 import ./check_ins { check_in_for }
 import ./desk
 import ./editors { new_editor, send_invitation }
@@ -275,9 +276,8 @@ fn check_story(story: [Step]) {
       wait(5s)
 
       is_newly_overdue = step is :pass_an_hour and model.hours_overdue == 0
-      expect since.outgoing_calls("MAIL mara@")
-          .count(it => it.body.contains("missed your check-in"))
-        == Int(is_newly_overdue)
+      news = if model.accepted.is_empty() { nobody_told } else { being_told }
+      expect what_she_heard(since) == if is_newly_overdue { [news] } else { [] }
       for who in Who.all {
         var has_news = false
         for paper in Paper.all {
