@@ -35,6 +35,7 @@ Anyone who has joined can be an editor, and a correspondent too unless NEWSROOM 
 19. A reader sees each of a note's lines in the order that her form showed it.
 20. Nobody is removed, or becomes a note's reader, in place of the editor that she picked.
 21. Nobody takes over another editor's place on her list, or their notes, by being invited at their address.
+22. She's never emailed that her editors are being told when none of them has accepted.
 
 ## Other rules
 - She's overdue from the instant of her deadline, by the server's clock. A note's delay counts from that deadline, and can be from nothing to 30 days.
@@ -64,6 +65,7 @@ Anyone who has joined can be an editor, and a correspondent too unless NEWSROOM 
 - History has no limit. Neither a silence's timeline, which has every entry in its place, nor the list of who read what is ever cut short.
 - On a full server, checking in, removing an editor, accepting, confirming, withdrawing and reading can draw on a reserve. Entries can't, even a contact that would withdraw a confirmation. The reserve only takes small changes, so a confirmation whose remark is over some 700 bytes is refused then, and works with a shorter one.
 - She's emailed an hour before a deadline that she set over two hours ahead, and again if she misses it. Her editors are emailed when she misses it, when a note first opens to them in that silence, and when she returns.
+- Her one email about a missed deadline goes by who has accepted when it's sent. If nobody has, it says that nobody is being told, and why. Anyone who accepts while it's held up is alerted too. Someone who accepts after it has gone sees on their desk that she's overdue, and gets just the later emails.
 - An email that's untrue when it can be sent isn't sent. Whoever was never sent it gets it if it becomes true again in that silence. That goes for each note, so a reader who was emailed while one of two new notes was closed hears again when that one reopens.
 - She's emailed once when an editor who had accepted steps down. That email links to her editors, doesn't say who left, and is untrue once they've accepted again, even at a new address.
 - An email that can't be sent is tried for as long as it's true, apart from an invitation, which is tried for about two days.

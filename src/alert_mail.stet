@@ -225,6 +225,10 @@ fn words(db: State, alert: Alert, now: Moment) -> (Text, Text) {
       "If {name} misses a check-in, you'd be asked to try to reach them. To answer, sign in or create an account with this email address.",
     )
     :due_soon => ("Your check-in is due within an hour", "Check in, and set your next deadline.")
+    :missed if db.watch_of(alert.owner).accepted().is_empty() => (
+      "You've missed your check-in",
+      "Nobody is being told, since none of your editors has accepted. Check in to keep your notes sealed.",
+    )
     :missed => (
       "You've missed your check-in",
       "Your editors are being told. Check in to keep your notes sealed.",

@@ -143,6 +143,16 @@ fn raise(db: State, owner: Str, edit alarm: Alarm) {
   alarm.is_raised = true
 }
 
+// Call this when someone accepts. If her email has yet to go, it will say that they're being told.
+pub fn owe_alert(edit db: State, owner: Str, address: Str) {
+  var alarm = db.alarm_of(owner)
+  is_on_its_way = alarm.owed.has(address) or alarm.reminders.unalerted.has(address)
+  if not alarm.is_raised or alarm.has_told_her or is_on_its_way { return }
+  alarm.owed.push(address)
+  alarm.due = db.watch_of(owner).latest?.deadline
+  db.alarms.put(owner, alarm)
+}
+
 fn announce_silence(db: State, edit tx: Tx, owner: Str, edit alarm: Alarm) {
   (own_address, accepted) = (db.person(owner).address, db.watch_of(owner).accepted())
   for address in replace(edit alarm.owed, []) {
@@ -224,6 +234,7 @@ pub fn take_back(edit db: State, edit tx: Tx, alert: Alert, outcome: Outcome) {
       alarm.owed.push(alert.to)
       alarm.due = latest.deadline
     }
+    :missed => alarm.has_told_her = true
     :opened if outcome.open_ids.size != alert.note_ids.size or not outcome.was_sent => {
       alarm.told.retain(
         ((id, to)) => to != alert.to or not alert.is_about(id) or outcome.open_ids.has(id)

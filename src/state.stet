@@ -74,6 +74,7 @@ pub data Alarm {
   owed_contacts: List<(Text, Text)> = [],  // a contact's id, and an editor who has yet to be told
   reminders: Reminders = Reminders {},
   owes_all_clear: Bool = false,  // Her editors have yet to be told that she has checked in.
+  has_told_her: Bool = false,    // The email about her missed check-in has gone.
 }
 
 pub data AlarmIndexes { due: store.Due }
