@@ -1,7 +1,7 @@
 import calls { Edit, Seen }
 import email { Email }
 import tasks
-import test_tabs { css }
+import test_tabs { BrowserTab, css }
 import server/scenarios { TestClient, move_clock, wait }
 import ./account { joined }
 import ./check_ins { check_in_for }
@@ -59,6 +59,54 @@ test "afterward she sees who read what, even if the note and the reader are gone
       "You checked in, and every note was sealed",
     ]
     expect ed.send(Server.history.report(1)) is none
+  })
+}
+
+// She has a silence for each count, in which her three editors make that many readings.
+fn silences_with(counts: [Int]) -> TestClient {
+  Newsroom { mara, ed, flo, gus, owner } = newsroom()
+  readers = [ed, flo, gus]
+  notes = (counts.max() else 0).ceil_div(3)
+  ids = List.filled_by(notes, i => write_note(mara, "Note {i}", 0, 1, ["Ed", "Flo", "Gus"]))
+  for count in counts {
+    move_clock(1h)
+    confirm_silence(readers[0])
+    for i in 0..count {
+      readers[i % 3].send(Server.reading.record(owner, ids[i / 3]))
+    }
+
+    check_in_for(mara, 1)
+  }
+
+  mara
+}
+
+fn can_press(tab: BrowserTab, button: Str) -> Bool {
+  tab.is_visible(button) and tab.is_enabled(button)
+}
+
+// Counts the different readings that she can get to with the buttons that are showing.
+fn count_reachable(tab: BrowserTab) -> Int {
+  while can_press(tab, "Previous page") { tab.click("Previous page") }
+  var seen = Set<Text>()
+  loop {
+    for row in tab.texts(css("tbody tr:has(.address)")) { _ = seen.add(row) }
+    if not can_press(tab, "Next page") { return seen.size }
+    tab.click("Next page")
+  }
+}
+
+test "she can get to all 15 readings after picking 10 rows a page in a silence with 30"
+    with scenarios, test_tabs {
+  set_time_limit(120s)
+  play(() => {
+    tab = silences_with([15, 30]).open_tab("/history")
+    tab.type("Rows per page", "10")
+    for _ in 1..each(1, 2, 3) { tab.click("Next page") }
+    tab.click("Mon, Mar 1, 10:00 AM")
+    expect count_reachable(tab) == 15
+    tab.click("Mon, Mar 1, 11:00 AM")
+    expect count_reachable(tab) == 30
   })
 }
 
