@@ -110,6 +110,25 @@ test "she can get to all 15 readings after picking 10 rows a page in a silence w
   })
 }
 
+test "she can get to every reading of every silence, whatever rows and page she chose in another"
+    with scenarios, test_tabs {
+  set_time_limit(5m)
+  play(() => {
+    // These are on both sides of each size of page.
+    counts = [0, 10, 11, 25, 26, 50, 51]
+    tab = silences_with(counts).open_tab("/history")
+    links = tab.texts(css(".silences a")).reversed()
+    (rows, goes_to_last_page) = (each("10", "25", "50", "100"), each(false, true))
+    for i, count in counts {
+      tab.click(links[counts.size - 1])
+      tab.type("Rows per page", rows)
+      while goes_to_last_page and can_press(tab, "Next page") { tab.click("Next page") }
+      tab.click(links[i])
+      expect count_reachable(tab) == count
+    }
+  })
+}
+
 // She removes Ed, and gives his name to an editor at another address.
 fn replace_ed(mara: TestClient) -> TestClient {
   mara.send(Server.editors.remove("Ed", "ed@example.com"))
