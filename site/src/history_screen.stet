@@ -74,5 +74,8 @@ view Readings(readings: List<ReadingRow>) {
       }
     }
   </data_table.Table>
-  if readings.size > (data_table.Query {}).page_size { <data_table.Footer table={@table}/> }
+  // The table keeps the size of page that she chose in another silence.
+  if @table.page_count > 1 or readings.size > (data_table.Query {}).page_size {
+    <data_table.Footer table={@table}/>
+  }
 }
