@@ -21,6 +21,7 @@ test "each route keeps users apart" with scenarios {
     :shared("/_calls/account/join"),
     :shared("/_calls/reset/*"),
     :untested("/_calls/editors/change_address"),  // She's overdue here, so the next test has this.
+    :untested("/_calls/editors/remove"),  // It has this too, which would cost this one its editor.
   ])
 }
 
