@@ -2,7 +2,7 @@
 import test_tabs { css, open_blank_tab, open_tab }
 import server/scenarios { TestClient, kill, move_clock, start, wait }
 import ./account { join_by_form, joined }
-import ./editors { new_editor, send_invitation }
+import ./editors { change, mistyped, new_editor, newsroom_with_slip, send_invitation }
 import ./main { play }
 import ./notes { write_note }
 
@@ -149,6 +149,23 @@ test "she's only told that she's covered once every note could reach someone"
     _ = write_note(mara, "Fixer", 0, 2, ["Ed"])
     tab.reload()
     expect tab.is_visible("Before you go") and tab.is_visible("“Fixer” couldn't reach anyone yet.")
+  })
+}
+
+test "her warning about notes that couldn't reach anyone is shown whole" with scenarios, test_tabs {
+  set_time_limit(120s)
+  play(() => {
+    mara = newsroom_with_slip().mara
+    mara.send(Server.notes.delete(Seen.of(mara.send(Server.notes.list())[1])))
+    mara.send(Server.editors.remove("Hal", mistyped))
+    expect change(mara, "Flo", "flo@example.com", "florence@example.com")
+    expect change(mara, "Ed", "ed@example.com", "edward@example.com")
+    tab = mara.open_tab("/")
+    warning = css(".readiness small", text: "“Route” and “Bank” couldn't reach anyone yet.")
+    for width in [390, 1100] {
+      tab.resize(width, 800)
+      expect tab.is_visible(warning) and not tab.overflows_horizontally(warning)
+    }
   })
 }
 
