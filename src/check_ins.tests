@@ -5,6 +5,7 @@ import ./account { join_by_form, joined }
 import ./editors { change, mistyped, new_editor, newsroom_with_slip, send_invitation }
 import ./main { play }
 import ./notes { write_note }
+import ./silence { open_her_page }
 
 pub fn current_round(correspondent: TestClient) -> Int {
   correspondent.send(Server.check_ins.latest())?.round else 0
@@ -165,6 +166,30 @@ test "her warning about notes that couldn't reach anyone is shown whole" with sc
     for width in [390, 1100] {
       tab.resize(width, 800)
       expect tab.is_visible(warning) and not tab.overflows_horizontally(warning)
+    }
+  })
+}
+
+test "no list cuts off its longest titles, names or addresses, at any width"
+    with scenarios, test_tabs {
+  set_time_limit(5m)
+  play(() => {
+    (mara, long_name) = (joined("Mara"), "Ed".repeat(30))
+    ed = new_editor(mara, long_name)
+    send_invitation(mara, "Hal")
+    for i in 0..6 {
+      _ = write_note(mara, "{i} {"Northern route ".repeat(5)}", 0, 1 + i % 2, [long_name])
+    }
+
+    check_in_for(mara, 1)
+    preview = mara.open_tab("/preview")
+    preview.click(test_tabs.role(:checkbox, long_name))
+    for tab in [mara.open_tab("/"), mara.open_tab("/editors"), preview, open_her_page(ed)] {
+      expect tab.count(css(".list small")) > 0
+      for width in [320, 390, 768, 1024, 1100, 1440] {
+        tab.resize(width, 800)
+        expect not tab.overflows_horizontally(css("html, .list, .list *"))
+      }
     }
   })
 }
