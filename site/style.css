@@ -59,6 +59,7 @@ form.card, form.with-aside { max-width: none }
 
 .hint { display: block; margin-top: 0.375rem; color: var(--muted-foreground) }
 .alert { max-width: none }
+.list small { white-space: normal } /* The look would cut it off at the end of its first line. */
 p.empty { max-width: none; border: 1px dashed var(--border); border-radius: var(--radius) }
 .stages { margin-bottom: 0; padding: 0; list-style: none }
 
