@@ -158,8 +158,8 @@ test "a newcomer can't be invited at the address of an editor who has stepped do
     expect saved_rows() == saved and since.outgoing_calls("MAIL").is_empty()
 
     is_replaced = each(false, true)
-    if is_replaced { mara.send(Server.editors.remove("Ed", "ed@example.com")) }
-    invite_at(mara, if is_replaced { "Ivy" } else { "ed" }, "ED@example.com")
+    if is_replaced { press_remove(tab, "Ed") } else { tab.type("Their name", "ed") }
+    tab.click("Invite")
     ed.send(Server.desk.answer(owner, true))
     expect readers_of(mara)[2] == if is_replaced { "" } else { "ed@example.com" }
     move_clock(6h)

@@ -1,6 +1,6 @@
 #!/bin/sh
 # She changes all twelve of the longest addresses, which fifty of the longest notes each name, on the
-# smallest server that's supported.
+# smallest server that's supported. She then edits a note, and removes them all.
 set -eu
 export STET_MEMORY=128M
 . "$(dirname "$0")/support/server.sh"
@@ -38,3 +38,16 @@ notes > "$folder/after"
 grep -qF "[$(readers new)]" "$folder/after"
 sed 's/"old/"new/g' "$folder/before" | cmp - "$folder/after"
 wait_for "new21$rest"
+
+details() {
+  echo "{\"contents\":$contents,\"terms\":{\"delay_hours\":$1,\"quorum\":1,\"readers\":[$(readers new)]}}"
+}
+call mara notes/update "\"id\":$id,\"change\":{\"was\":$(details 0),\"now\":$(details 1)}" |
+  grep -qF '"delay_hours":1'
+
+for i in $(seq 10 21); do
+  call mara editors/remove "$(editor old "$i")" 2>&1 | grep -qF "wasn't removed"
+  call mara editors/remove "$(editor new "$i")"
+done > /dev/null
+
+[ "$(call mara notes/list '' | grep -oF '"readers":[]' | wc -l)" -eq 50 ]
