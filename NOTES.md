@@ -1,10 +1,10 @@
 # Notes
 
 ## Open questions
-- **Should an editor who had accepted have to accept again at a new address?** The ticket on changing addresses only sends a new invitation if theirs was unanswered or declined. But rule 8 says that nobody becomes an editor without accepting, and one slip in the new address would otherwise show her check-ins to a stranger. So for now they're invited afresh too, which counts toward her 30 and is subject to NEWSROOM. Until they accept, they aren't alerted and can't confirm or read, and the form warns her of that.
+- **Should an editor who accepts after her email about a missed deadline has gone be emailed at once?** The ticket only asks that for one who accepts while it's held up. So the others still wait for the next reminder, even if she was told that nobody is being told, and she gets no second email.
 
 ## Rules that always hold
-Anyone who has joined can be an editor, and a correspondent too unless NEWSROOM leaves them out. Nobody is in charge: an admin who could disable her account could force her into silence.
+Anyone who has joined can be an editor, and a correspondent too unless NEWSROOM leaves them out. Nobody is in charge: an admin who could disable her account could force her into silence. Times are by the server's clock, and an editor counts once for each address. Restoring a backup undoes all that came after it, even a check-in or a reading. README.md lists the known limits.
 
 | Who | Sees | Does |
 |-|-|-|
@@ -16,7 +16,7 @@ Anyone who has joined can be an editor, and a correspondent too unless NEWSROOM 
 
 1. No note opens until both its delay has passed and enough different editors have confirmed.
 2. Nobody but her reads a note unless it's open, it names them, and they're still her editor.
-3. Nobody else reads a note without her being able to see that they did. That record is never changed or removed.
+3. Nobody else reads a note without her being able to see that they did. That record is never changed or removed, and doesn't say which version of the text they saw.
 4. Only she can check in, and every check-in sets a deadline in the future.
 5. A check-in closes every note and clears the confirmations.
 6. A confirmation from a screen that was opened before her latest check-in doesn't count. Nor does a check-in from a screen that hasn't shown that one.
@@ -24,8 +24,8 @@ Anyone who has joined can be an editor, and a correspondent too unless NEWSROOM 
 8. Only she chooses her editors, and nobody becomes one without accepting.
 9. Only she writes, changes or deletes her notes.
 10. No email has a note's title or text in it.
-11. With 128 MB or more, neither other people's notes nor NEWSROOM ever stops her checking in, or her editors confirming, withdrawing and reading.
-12. When she misses a deadline, she and her editors are told, even after a false alarm that was put right for five minutes.
+11. With 128 MB or more and room on the disk, neither other people's notes nor NEWSROOM ever stops her checking in, or her editors confirming, withdrawing and reading.
+12. When she misses a deadline, she and the editors who have accepted are told as soon as mail gets through, even after a false alarm that was put right for five minutes.
 13. Nobody is emailed that a note has opened to them unless one is open to them at that time.
 14. Nobody sees an entry in the search log but her and, while she's overdue in that silence, her current editors. No email has its text, and it's never changed or removed.
 15. No entry opens a note, moves her deadline or ends anyone else's confirmation.
@@ -36,12 +36,13 @@ Anyone who has joined can be an editor, and a correspondent too unless NEWSROOM 
 20. Nobody is removed, or becomes a note's reader, in place of the editor that she picked.
 21. Nobody takes over another editor's place on her list, or their notes, by being invited at their address.
 22. She's never emailed that her editors are being told when none of them has accepted.
+23. She can get to every reading of every silence.
 
 ## Other rules
 - She's overdue from the instant of her deadline, by the server's clock. A note's delay counts from that deadline, and can be from nothing to 30 days.
-- She can't stop the clock. Every check-in sets a deadline, which can be up to a year away.
+- She can't stop the clock. Every check-in sets a deadline, which can be up to a year away. One that was set while the server's clock ran fast stays late when that's put right.
 - Both a confirmation and a check-in are refused from an old screen. An editor has to reload a screen that they opened before her latest check-in. Her own only has to have caught up, so that nothing holds up a check-in.
-- While a mail setting is missing or wrong, her check-in screen warns that nobody would be told of a missed check-in, and doesn't say that she's covered. She can still check in.
+- While a mail setting is missing or malformed, her check-in screen warns that nobody would be told of a missed check-in, and doesn't say that she's covered. She can still check in. It gives no warning of a relay that's down or refuses the mail.
 - The check-in form offers the wait of her latest check-in, from whichever screen, until she picks another.
 - If the reply to an edit is lost, she's told that it was saved, and to reload.
 - A note needs at least one reader and one confirmation. Any of her editors can confirm, whether or not the note names them.
@@ -58,13 +59,13 @@ Anyone who has joined can be an editor, and a correspondent too unless NEWSROOM 
 - She can name a reader who hasn't accepted yet. She's warned about any note that couldn't open with the editors who have.
 - Removing an editor takes them off every note. One who declines or steps down stays named, and is a reader again if she invites them back and they accept.
 - The history has the first time that each reader read each note in a silence, with their address beside her name for them. It counts readers by address.
-- If the server's clock is set back to before a deadline that she missed, she's on time again and her notes close. The silence stays in her history if anyone had confirmed, added an entry or read anything.
-- Within five minutes of that, the confirmations are cleared and no contact stands. If she then misses the deadline, everyone is emailed afresh, about opened notes too, and her email an hour before it comes again. If she checks in instead, her editors are told so.
+- If the server's clock is set back to before a deadline that she missed, she's on time again and her notes close. The silence stays in her history if anyone had confirmed, added an entry or read anything, and her screens then say that she has missed her deadline until she checks in.
+- Within five minutes of that, if the clock is still before her deadline, the confirmations are cleared and no contact stands. If she then misses the deadline, everyone is emailed afresh, about opened notes too, and her email an hour before it comes again. If she checks in instead, her editors are told so.
 - A false alarm and a real miss of the same deadline are one silence, also for the search log, an editor's limits and first readings. Its timeline shows when confirmations were cleared, and keeps the order in which things happened.
 - An editor can confirm up to 15 times in one silence, and can always withdraw.
-- History has no limit. Neither a silence's timeline, which has every entry in its place, nor the list of who read what is ever cut short.
-- On a full server, checking in, removing an editor, accepting, confirming, withdrawing and reading can draw on a reserve. Entries can't, even a contact that would withdraw a confirmation. The reserve only takes small changes, so a confirmation whose remark is over some 700 bytes is refused then, and works with a shorter one.
-- She's emailed an hour before a deadline that she set over two hours ahead, and again if she misses it. Her editors are emailed when she misses it, when a note first opens to them in that silence, and when she returns.
+- History has no limit. A silence's timeline has every entry in its place, and is never cut short. The list of who read what comes in pages, and shows their buttons whenever there's more than one.
+- On a full server, checking in, removing an editor, accepting, confirming, withdrawing and reading can draw on a reserve. Entries can't, even a contact that would withdraw a confirmation. The reserve only takes a change of about 2 KB, which for a confirmation includes its remark and the titles of up to three notes that it opens. So a long remark is refused then, and with long titles even a confirmation that has none can be.
+- She's emailed an hour before a deadline that she set over two hours ahead, and again if she misses it. Her editors are emailed when she misses it, when a note first opens to them in that silence, and when she returns. If a fast clock sends the email about the hour or the note early, it only comes again when a false alarm is undone.
 - Her one email about a missed deadline goes by who has accepted when it's sent. If nobody has, it says that nobody is being told, and why. Anyone who accepts while it's held up is alerted too. Someone who accepts after it has gone sees on their desk that she's overdue, and gets just the later emails.
 - An email that's untrue when it can be sent isn't sent. Whoever was never sent it gets it if it becomes true again in that silence. That goes for each note, so a reader who was emailed while one of two new notes was closed hears again when that one reopens.
 - She's emailed once when an editor who had accepted steps down. That email links to her editors, doesn't say who left, and is untrue once they've accepted again, even at a new address.
@@ -73,7 +74,7 @@ Anyone who has joined can be an editor, and a correspondent too unless NEWSROOM 
 ### Changing an editor's address
 - She can change the address of anyone on her list. They keep her name for them, their place among her twelve, and their place on every note.
 - The old address then sees nothing of hers, and gets no more of her emails, even held-up ones. Her history keeps the address that each reading was made with.
-- The new address is invited, whatever the old one had answered. That counts toward her 30 a day, and is subject to NEWSROOM.
+- The new address is invited, whatever the old one had answered. That counts toward her 30 a day, and is subject to NEWSROOM. So an editor who had accepted has to accept again. Until then they aren't alerted and can't confirm or read, and the form warns her of that.
 - The new address is checked as it is for an invitation, ignoring case. It can't be someone else's on her list, even one who declined.
 - A change is refused while she's overdue, or if that editor is no longer on her list at the old address, even if someone else now is. Each refusal says why.
 - Otherwise, giving the address that they already have changes nothing and sends nothing, and she's told so. That needs neither a spare invitation nor NEWSROOM.

@@ -6,14 +6,15 @@ A correspondent writes notes, such as her itinerary and her contacts, that her e
     stet prove
     stet test --scripts
 
-These need Node 22.15 or later, the scripts need curl, and two tests need Chromium. To try a silence, create an account, invite a second address, and join with that in a private window. Write a note with no delay and one confirmation, and check in with "Pick a time" a minute or two ahead.
+These need Node 22.15 or later, the scripts need curl, and a few tests need Chromium. To try a silence, create an account, invite a second address, and join with that in a private window. Write a note with no delay and one confirmation, and check in with "Pick a time" a minute or two ahead.
 
 ## What's proved
-Below, a *contact* is an editor's word that they've heard from her, and an *entry* is a contact or a lead in the search log. A screen is *up to date* if it goes by her latest check-in.
+Below, a *contact* is an editor's word that they've heard from her, and an *entry* is a contact or a lead in the search log. A screen is *up to date* if it goes by her latest check-in. Names are compared ignoring case and spacing, except for a change of address.
 
 These hold for every change to the saved data, including any that's added later.
 - Only she can check in. A check-in sets a deadline in the future, and clears the confirmations. A late one saves the silence that it ends.
 - Only she invites and removes her editors, and nobody becomes one without accepting.
+- An address keeps its name for as long as it's on her list, so nobody takes over another editor's place or notes by being invited there.
 - An editor confirms only for themselves, and only while she's overdue. Every confirmation that counts was made since her latest check-in, by someone who is still her editor. While she's overdue, only its editor, their leaving or her check-in ends one.
 - An editor reports a contact only for themselves, and only while she's overdue. It stops standing when she checks in, or when they confirm or leave. While she's overdue, no other editor can end it.
 - Only she can add, change or delete her notes, and none is left naming an address that isn't on her list.
@@ -24,9 +25,9 @@ These hold for every change to the saved data, including any that's added later.
 These hold for the calls that she makes.
 - A check-in is accepted exactly when it comes from an up-to-date screen, and its deadline is in the next 365 days. It saves her message and the deadline that she chose. A wait in hours counts from the start of the current minute.
 - After a check-in every note is closed, and time alone can't open one. She keeps her editors and her notes.
-- A new or edited note is saved with the title, text, readers, delay and number of confirmations that she gave, and her others don't change. Neither is saved while she's overdue. Deleting a note removes just that one.
+- A new or edited note is saved with the title, text, readers, delay and number of confirmations that she gave, and her others don't change. Each reader is then on her list under the name and at the address that she picked. Neither is saved while she's overdue. Deleting a note removes just that one.
 - Her list of notes has each one, with its true title and terms, and her list of editors leaves nobody out.
-- Removing an address from her list ends its confirmation, and takes it off every note. Her other editors and their confirmations stay, and nothing else about a note changes. An invitation never costs her an editor who has accepted.
+- A removal is accepted exactly when that editor is on her list under the name and at the address that she picked, and otherwise changes nothing. It ends their confirmation, and takes them off every note. Her other editors and their confirmations stay, and nothing else about a note changes. An invitation never costs her an editor who has accepted.
 - Changing an editor's address puts the new one on her list in the old one's place, with the same name, as invited. It's then named on exactly the notes that named the old one, which is named on none, and nothing else about a note changes. Her deadline, her other editors and their confirmations stay.
 - No address is changed while she's overdue, to her own or to another on her list, or unless that editor is still on her list at the old one. A refusal changes nothing, and nor does giving the address that they have.
 - Her history lists all her silences. The report on each has every reading that's on record for it, with its reader's address, and no others.
@@ -41,41 +42,65 @@ These hold for the calls that an editor makes.
 - If someone may not know a note's title or text, then it makes no difference to what they're told when they ask to read a note or fetch one to edit, even in a refusal. The same goes for a refusal of the page about her.
 
 These hold for alerts.
-- The check before an email is sent passes only if its main news is still so, such as that she's overdue, or that a contact stands. For "a note has opened to you", a note is then open, it names them, and they're still her editor. The check for "a note is waiting only for confirmations" passes exactly when one is. The rest of an email's words aren't checked, so hers says "Your editors are being told" even if none has accepted.
+- The check before an email is sent passes only if its main news is still so, such as that she's overdue, or that a contact stands. For "a note has opened to you", a note is then open, it names them, and they're still her editor. The check for "a note is waiting only for confirmations" passes exactly when one is. The words for her missed check-in begin "Your editors are being told" if one of them has accepted, and otherwise "Nobody is being told". That each of them is then told is only tested.
 - The reminder times are 1, 3, 6, 12 and 24 hours after her deadline, and then daily until 30 days. Only her editors are picked for a reminder, and never one whose confirmation stands. All the others are, unless they're noted as having just acted or as having an email held up. Noting that, and reminding on time, are only tested.
 
 The compiler also checks that just five functions, all in src/access.stet, can ask to read a saved note or entry, that the code which sends alerts uses none of them, and that no change skips its proof or discards its edits. An index can look inside one too, which the compiler doesn't limit. The only one that does takes just a note's size.
 
 ## Where the proofs stop
 - They're about the server, and end at the value that a call returns. They trust Stet's store and its sign-in, and go by the server's clock.
-- For a removal and a note's readers, they go by addresses, and not by the names on her screen. So on a screen from before a change of address, Remove can miss that editor. If someone else now has the old address, that person can be removed, or named on a note, in their place. REVIEWS.md has the cases.
+- For a removal and a note's readers, they go by the name and the address that the page sends, and trust Stet's library to compare names. Someone whom she gives both the name and the address of an earlier editor counts as that editor.
 - They say nothing of a call that panics, or that the store has no room for. Neither saves anything.
 - They cover this release's changes. That her notes and history are in her name, and that each confirmation counts, is also checked on the older rows when a new release starts. What's said above about an open note's title and text, and about her report, relies on that.
 - That older notes only name addresses on her list isn't checked at a start, though every release has kept to it. That a new address gains no other note relies on that.
 - An earlier release could lose a silence if the server's clock was set back during it. Such a silence isn't restored, so its readings wouldn't be listed.
 
 ## What's only tested
-- Every screen, including the preview, and that the page says truly which check-in a screen dates from. The countdown and its "Missed check-in" go by the page's copy of the server's clock.
+- Every screen, including the preview, and that the page says truly which check-in a screen dates from, and which editor she picked. The countdown and its "Missed check-in" go by the page's copy of the server's clock.
+- That she can get to every reading in the table's pages, and that a reader sees a note's lines in the order that her form showed. test/line_order.sh tests that order, in Chromium alone.
 - That an entry is saved with its text and its author's name, that an editor's count of entries lasts through their leaving and starts again at a check-in, that the log has the confirmations, and that the contact shown is the newest that stands.
 - That nothing else gives away a sealed note's title, or any note's or entry's text, that strangers see nothing of hers, and that editors can't see who read what.
 - That the limit on notes is an eighth of the memory, and what a note counts for.
 - That a valid note, edit, deletion, invitation or change of address is accepted, that an invitation reaches the desk, and the limits on all of those.
 - The order of each list, that a report is about her latest silence unless she picks another, a silence's timeline, and the count of notes read on her check-in screen.
-- Who is emailed and when, including through crashes and a mail outage, and after a change of address. That takes in making the check above just before the relay has the whole email, and sending a dropped one once it's true again.
+- Who is emailed and when, including through crashes and a mail outage, and after a change of address. That takes in making the check above and checking the words again just before the relay has the whole email, and sending a dropped one once it's true again.
 - Reading NEWSROOM, matching an address against it, and that joining asks who may join. The answer is proved to be yes just for a listed address, or one with an unanswered invitation.
 - That a false alarm is noticed once the clock is put right. Undoing one is proved to clear its confirmations and contacts, and to start reminders afresh.
 - What lost replies, old tabs, races and restarts do.
 - That the limit on notes leaves enough of 128 MB for a silence to play out and end. slow/full_server.sh tests that, and `stet test` doesn't run it.
 - That checking in, removing an editor, accepting, confirming, withdrawing and reading can draw on a full server's reserve, and that entries can't. slow/reserve.sh tests that, and `stet test` doesn't run it either.
 
-## What it doesn't protect against
-- Notes aren't encrypted on the server, so whoever can read its disk or its backups can read them.
+## Known limits
+### Her notes and her account
+- Notes aren't encrypted on the server, so whoever can read its disk or its backups can read them. Deleting a note doesn't erase its text from the disk.
 - Whoever has her password, her mailbox or a device that she's signed in on can read her notes and check in as her.
-- An email can't be called back once the relay has it, so it may be untrue by the time that it's read. If she changes someone's address just as the email about their stepping down is being sent, she may get it twice.
 - A reader can copy an open note, and one whose device is offline keeps what's on their screen.
-- Unless NEWSROOM is set, strangers can use up the room for notes, so that she can't add one. Only notes have such a limit, so a flood of other calls, such as thousands of staged silences, or some 60 that are full of the longest entries, can still fill the memory. Entries are then refused. Check-ins, removals and editors' other calls draw on a small reserve, which can run out, and only takes a change of about 2 KB. With a full disk she can't check in at all, and an open note stays open.
+
+### Who is who
+- Editors are told apart by their addresses, so someone whom she invites at two counts twice. She isn't warned even if both lead to one mailbox, as ed@ and ed+desk@ may. Two of their names can still look alike, as with a Latin and a Cyrillic E.
+- Emails and an editor's desk give only a correspondent's name, which anyone can take. So "Mara has checked in" may be about another Mara.
+- An editor whose address she changes hears nothing of a silence, at either address, until they accept again.
+
+### Mail
+- She isn't told when mail isn't getting through. Her screen can say "You're covered" while the relay is down.
+- An email can't be called back once the relay has it, so it may be untrue by the time that it's read. If she changes someone's address just as the email about their stepping down is being sent, she may get it twice.
+
+### A full server, and backups
+- Unless NEWSROOM is set, strangers can use up the room for notes, so that she can't add one. Only notes have such a limit, so a flood of other calls, such as thousands of staged silences, or some 60 that are full of the longest entries, can still fill the memory. Entries are then refused. Check-ins, removals and editors' other calls draw on a small reserve, which can run out, and only takes a change of about 2 KB.
+- On such a server, long note titles can get a confirmation refused for a remark of 100 to 400 bytes. The very longest can stop every confirmation, so that her notes stay sealed.
+- With a full disk she can't check in at all, and an open note stays open.
+- Restoring a backup undoes all that came after it, and nobody is told. She may be overdue again, with a note open on old confirmations, and later readings are gone from her history.
+
+### A wrong clock
 - If the server's clock runs fast, it raises a false alarm, and notes can open. That's undone once the clock has been back before her deadline for five minutes, with the server running. **A shorter setback may go unnoticed.** The confirmations then still count, and nobody is emailed again.
-- Editors are told apart by their addresses, so someone whom she invites at two counts twice. Two of their names can still look alike, as with a Latin and a Cyrillic E.
+- **A check-in that she makes while that clock is fast keeps its late deadline** once the clock is put right, so nobody is told of a silence until then.
+- If anyone acted in a false alarm that has been undone, her check-in screen and her history still say that she has missed her deadline, until she checks in.
+- If she rewrites a note after a false alarm and then really misses that deadline, whoever had read it gets the new text with no new reading in her history.
+- A fast clock can send her "due within an hour" early, and it may then not come an hour before her real deadline. Nor is a reader emailed again about a note that it opened early in a real silence.
+- If she sets her device's clock while the page is open, its countdown and times are out by as much, for up to five minutes, or longer offline. It can say "On time" when she's overdue.
+
+### A small screen
+- The button "I can't reach" runs off the edge of a phone if her name is very long, though it can still be pressed.
 
 ## Where things are
 - src/ is the server. Start with state.stet, which has the data and the rules for every change, then watch.stet for check-ins and confirmations, access.stet for who sees what, reading.stet, and search.stet for the log.
