@@ -74,6 +74,7 @@ view Readings(readings: List<ReadingRow>) {
       }
     }
   </data_table.Table>
+
   // The table keeps the size of page that she chose in another silence.
   if @table.page_count > 1 or readings.size > (data_table.Query {}).page_size {
     <data_table.Footer table={@table}/>
