@@ -637,6 +637,28 @@ test "a screen that's behind removes nobody and says why, and works once it has 
   })
 }
 
+test "a screen that has his name in another case can remove him, but can't change his address"
+    with scenarios, test_tabs {
+  play(() => {
+    Newsroom { mara, ed, owner, .. } = newsroom()
+    ed.send(Server.desk.answer(owner, false))
+    (changing, removing) = (mara.open_tab("/editors"), mara.open_tab("/editors"))
+    changing.click("Change address for Ed")
+    removing.click("Remove Ed")
+    invite_at(mara, "ED", "ed@example.com")
+    expect list_of(mara)[0] == "ED ed@example.com invited"
+
+    submit_address(changing, "edward@example.com")
+    expect changing.has_text(
+      css("dialog"),
+      "Ed is no longer on your list at ed@example.com. Look at your editors again.",
+    )
+    expect removing.is_visible("Remove Ed?")
+    removing.click("Remove")
+    expect list_of(mara) == ["Flo flo@example.com accepted", "Gus gus@example.com accepted"]
+  })
+}
+
 test "nor is anyone removed if her list catches up while she's being asked"
     with scenarios, test_tabs {
   play(() => {

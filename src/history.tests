@@ -212,6 +212,20 @@ test "each silence has its own report, and a deadline that she kept has none"
   })
 }
 
+test "her history shows a silence so far, and leads there from one that there never was"
+    with scenarios, test_tabs {
+  play(() => {
+    mara = newsroom().mara
+    _ = write_note(mara, "Route", 0, 1, ["Flo"])
+    move_clock(90m)
+    tab = mara.open_tab("/history?silence=7")
+    expect tab.texts(css(".empty")) == ["There was no such silence. See the latest"]
+    tab.click("See the latest")
+    expect tab.texts(css(".stats dt, .stats dd"))
+      == ["Overdue so far", "30 minutes", "Notes read", "0", "Readers", "0"]
+  })
+}
+
 test "she still sees a reading if the server's clock is then set back to before her deadline"
     with scenarios, test_tabs {
   play(() => {

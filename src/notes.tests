@@ -238,6 +238,32 @@ test "a screen that's behind can't overwrite or delete a newer text" with scenar
   })
 }
 
+test "a note's form says so once the note has been deleted elsewhere" with scenarios, test_tabs {
+  play(() => {
+    mara = newsroom().mara
+    id = write_note(mara, "Route", 0, 1, ["Flo"])
+    tab = mara.open_tab("/notes/{id}")
+    expect tab.value("Title") == "Route"
+    delete_first_note(mara)
+    wait(3s)
+    for it in [tab, mara.open_tab("/notes/{id}")] {
+      expect it.is_visible("That note has been deleted.") and it.count(css("form")) == 0
+    }
+  })
+}
+
+test "a newcomer is led from the preview to writing a note, and from there to inviting an editor"
+    with scenarios, test_tabs {
+  play(() => {
+    tab = joined("Mara").open_tab("/preview")
+    expect tab.texts(css(".empty")) == ["There's nothing to preview yet. Write a note"]
+    tab.click("Write a note")
+    expect tab.texts(css(".empty")) == ["A note needs a reader. Invite an editor first"]
+    tab.click("Invite an editor first")
+    expect tab.address() == "/editors"
+  })
+}
+
 test "while she's overdue, she has to check in before she saves a note" with scenarios, test_tabs {
   play(() => {
     mara = joined("Mara")

@@ -152,6 +152,20 @@ test "a reader who is removed loses an open note" with scenarios, test_tabs {
   })
 }
 
+test "an open note whose only reader is removed is for nobody, and she's warned"
+    with scenarios, test_tabs {
+  play(() => {
+    Newsroom { mara, ed, gus, .. } = newsroom()
+    _ = write_note(mara, "Route", 0, 1, ["Flo"])
+    move_clock(65m)
+    confirm_silence(ed)
+    mara.send(Server.editors.remove("Flo", "flo@example.com"))
+    expect open_her_page(gus).texts(css(".stage h3, .stage p")) == ["Route", "Open to nobody"]
+    expect mara.open_tab("/notes").texts(css(".readers, .stage .alert"))
+      == ["For nobody", "Nobody could read this note yet, since it has no reader who has accepted."]
+  })
+}
+
 test "a note opens on time though the server was down" with scenarios {
   play(() => {
     Newsroom { mara, ed, .. } = newsroom()

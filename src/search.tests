@@ -1,5 +1,5 @@
 import tasks
-import test_tabs { css }
+import test_tabs { BrowserTab, css }
 import server/scenarios { TestClient, anonymous, becomes_true, checkpoint, move_clock, wait }
 import ./account { joined }
 import ./check_ins { check_in_for }
@@ -180,6 +180,70 @@ test "editors share the log on her page, and she finds its leads in her timeline
     expect eds.is_visible("Nobody has added anything yet.") and not eds.is_visible("Add a lead")
     eds.click("Reload to add an entry")
     expect eds.is_visible("Add a lead")
+  })
+}
+
+test "the log and her timeline each tell of the same events in their own words"
+    with scenarios, test_tabs {
+  play(() => {
+    Newsroom { mara, ed, flo, gus, owner } = newsroom()
+    _ = write_note(mara, "Route", 0, 1, ["Flo"])
+    move_clock(65m)
+    confirm_silence(ed, "Both phones")
+    add_contact(gus, "She rang from Goma")
+    ed.send(Server.desk.answer(owner, false))
+
+    (page, timeline) = (open_her_page(flo), mara.open_tab("/history"))
+    expect page.texts(css(".search li p")) == [
+      "Ed left, which ended their confirmation",
+      "Gus heard from Mara",
+      "“She rang from Goma”",
+      "Ed couldn't reach Mara",
+      "“Both phones”",
+    ]
+    expect tones_in(page) == ["plain", "relief", "alarm"]
+    expect page.texts(css(".stage h3")) == ["Sealed, for you"]
+    expect timeline.texts(css(".timeline p")) == [
+      "You missed your deadline",
+      "Ed couldn't reach you",
+      "“Both phones”",
+      "“Route” opened",
+      "Gus heard from you",
+      "“She rang from Goma”",
+      "Ed left your editors, and no longer counted",
+    ]
+    expect tones_in(timeline) == ["alarm", "plain", "exposure", "relief", "plain"]
+  })
+}
+
+// A line's tone is the color of its dot.
+fn tones_in(tab: BrowserTab) -> List<Text> {
+  List.filled_by(tab.count(css(".timeline li")), i => {
+    classes = tab.attribute(css(".timeline li:nth-child({i + 1})"), "class") else ""
+    Text(classes.cut_text("tone-").1 else panic("every line has a tone"))
+  })
+}
+
+test "the log says that putting the clock back ended every confirmation" with scenarios, test_tabs {
+  play(() => {
+    Newsroom { mara, ed, flo, gus, .. } = newsroom()
+    _ = write_note(mara, "Route", 0, 1, ["Flo"])
+    move_clock(65m)
+    confirm_silence(ed)
+    add_lead(gus, "Rang the hotel")
+    move_clock(-30m)
+    wait(31m)
+
+    page = open_her_page(flo)
+    expect page.texts(css(".search li p")) == [
+      "The server's clock was put back, which ended every confirmation",
+      "Gus added a lead",
+      "“Rang the hotel”",
+      "Ed couldn't reach Mara",
+    ]
+    expect page.is_visible("Confirmed by 0 of 3 editors")
+    expect tones_in(page) == ["plain", "plain", "alarm"]
+    expect tones_in(mara.open_tab("/history")) == ["alarm", "plain", "exposure", "plain", "relief"]
   })
 }
 
