@@ -3,15 +3,12 @@
 //
 // A full server's reserve only takes a change of about 2 KB, which three emails would exceed. So a
 // call that may need it leaves its emails to the step, `catch_up`, which has no such limit.
-import logging
-import tasks
-import server/rules
 import server/saved_state { Tx }
 import ./access
 import ./alert_mail { Alert, Outcome }
 import ./history
 import ./reminders
-import ./state { Alarm, database, State }
+import ./state { Alarm, State }
 import ./watch { CheckIn }
 
 // Call this just after she checks in.
@@ -54,7 +51,7 @@ pub fn catch_up(edit db: State, edit tx: Tx, owner: Str) {
     record_openings(edit db, edit tx, owner, edit alarm)
     announce_openings(db, edit tx, owner, edit alarm)
     announce_contacts(db, edit tx, owner, edit alarm)
-    remind(db, edit tx, owner, edit alarm, tx.now - deadline)
+    reminders.queue_emails(db, edit tx, owner, edit alarm, tx.now - deadline)
 
     var times = db.notes_of(owner).map(((_, note)) => deadline + note.terms.delay())
     if reminders.next_hour((tx.now - deadline) / 1h) is some(hour) {
@@ -78,60 +75,7 @@ pub fn stir(edit db: State, edit tx: Tx, owner: Str) {
   db.alarms.put(owner, alarm)
 }
 
-// Call this when an editor has added an entry or withdrawn, so that they skip the next reminder.
-pub fn excuse(edit db: State, edit tx: Tx, owner: Str, address: Str) {
-  deadline = db.watch_of(owner).latest?.deadline else return
-  var alarm = db.alarm_of(owner)
-
-  // A reminder time may have come whose step hasn't run yet.
-  if tx.now >= deadline { remind(db, edit tx, owner, edit alarm, tx.now - deadline) }
-  _ = alarm.reminders.excused.add(address)
-  db.alarms.put(owner, alarm)
-  drop_reminder(edit db, owner, address)
-  stir(edit db, edit tx, owner)
-}
-
-fn remind(db: State, edit tx: Tx, owner: Str, edit alarm: Alarm, overdue_by: Duration) {
-  for address in alarm.reminders.advance(db.watch_of(owner), overdue_by) {
-    id = tx.new_id()
-    alarm.reminders.queued[address] = id
-    alert_mail.queue(db, edit tx, owner, address, :reminder, id: id)
-  }
-}
-
-// If a reminder to them is held up, it's never sent, whatever they do next.
-pub fn drop_reminder(edit db: State, owner: Str, address: Str) {
-  _ = db.alarms.update(owner, alarm => { _ = alarm.reminders.queued.swap_remove(address) })
-}
-
-// Looks each minute, by the steady clock, for a silence whose step won't come at the next reminder
-// time. That's so after the clock was set back within it, or if an earlier release began it.
-pub fn keep_on_schedule() {
-  loop {
-    for owner in owners_off_schedule(database.state(), Clock.now()) {
-      database.change(
-        rules.no_caller(),
-        (db, tx) => catch_up_if_overdue(edit db, edit tx, owner),
-      ) catch e {
-        logging.warn("reminders couldn't be scheduled, and will be tried again: {e}")
-      }
-    }
-
-    if tasks.sleep(1m) is not :woke { return }
-  }
-}
-
-fn owners_off_schedule(db: State, now: Moment) -> List<Text> {
-  db.alarms.all().keys().filter(owner => {
-    alarm = db.alarm_of(owner)
-    alarm.is_raised
-      and db.watch_of(owner).latest is some(latest)
-      and now >= latest.deadline
-      and alarm.reminders.hour != reminders.latest_hour(now - latest.deadline)
-  })
-}
-
-fn catch_up_if_overdue(edit db: State, edit tx: Tx, owner: Str) {
+pub fn catch_up_if_overdue(edit db: State, edit tx: Tx, owner: Str) {
   if db.watch_of(owner).is_overdue(tx.now) { catch_up(edit db, edit tx, owner) }
 }
 
@@ -225,7 +169,7 @@ fn announce_contacts(db: State, edit tx: Tx, owner: Str, edit alarm: Alarm) {
 pub fn take_back(edit db: State, edit tx: Tx, alert: Alert, outcome: Outcome) {
   latest = db.watch_of(alert.owner).latest else return
   if not alert.is_current(db) { return }
-  if alert.topic is :overdue | :reminder { resume_reminders(edit db, edit tx, alert) }
+  if alert.topic is :overdue | :reminder { reminders.resume(edit db, edit tx, alert) }
 
   var alarm = db.alarm_of(alert.owner)
   match alert.topic {
@@ -249,18 +193,4 @@ pub fn take_back(edit db: State, edit tx: Tx, alert: Alert, outcome: Outcome) {
   }
 
   db.alarms.put(alert.owner, alarm)
-}
-
-// An editor gets no new reminder while this email is queued, so it stands for those that were
-// missed.
-fn resume_reminders(edit db: State, edit tx: Tx, alert: Alert) {
-  // After a restart, it may go out before the step for those times has run.
-  catch_up_if_overdue(edit db, edit tx, alert.owner)
-  if alert.topic == :overdue {
-    _ = db.alarms.update(alert.owner, alarm => {
-      _ = alarm.reminders.unalerted.swap_remove(alert.to)
-    })
-  } else if db.alarm_of(alert.owner).reminders.queued.get(alert.to) == alert.id {
-    drop_reminder(edit db, alert.owner, alert.to)
-  }
 }

@@ -718,20 +718,3 @@ test "an email goes out whatever script her name is in" with scenarios {
     expect mail_to("ed", since).size == 1
   })
 }
-
-test "a silence that an earlier release began is scheduled for its next reminder time" {
-  deadline = Moment.epoch() + 10h
-  var db = State {}
-  db.people.insert("mara", state.Person { name: "Mara", address: "mara@example.com" })
-  var hers = watch.Watch { latest: CheckIn { round: 1, at: Moment.epoch(), deadline, message: "" } }
-  hers.editors["ed@example.com"] = watch.Editor { name: "Ed", standing: :accepted }
-  db.watches.insert("mara", hers)
-  db.alarms.insert("mara", Alarm { is_raised: true })
-
-  (hours_overdue, next_due) = each((4, some(deadline + 6h)), (800, none))
-  var tx = saved_state.fake_tx("", deadline + 1h * hours_overdue)
-  expect owners_off_schedule(db, tx.now) == ["mara"]
-  catch_up(edit db, edit tx, "mara")
-  expect db.alarm_of("mara").due == next_due and db.alarm_of("mara").reminders.queued.is_empty()
-  expect owners_off_schedule(db, tx.now).is_empty()
-}

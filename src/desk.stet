@@ -5,6 +5,7 @@ import ./alert_mail
 import ./alerts
 import ./brief
 import ./history
+import ./reminders
 import ./state { State }
 import ./watch { CheckIn }
 
@@ -96,7 +97,7 @@ export mutation answer(user: User, edit db: State, edit tx: Tx, owner: Text, acc
   address = access.person(db, user).address
   if not accepts {
     history.add_departure(edit db, edit tx, owner, address)
-    alerts.drop_reminder(edit db, owner, address)
+    reminders.cancel(edit db, owner, address)
   }
 
   if accepts {

@@ -5,9 +5,9 @@ import server/backend { Tx, User }
 import ../share/terms { Terms }
 import ./access
 import ./alert_mail
-import ./alerts
 import ./brief
 import ./history
+import ./reminders
 import ./state { Note, State }
 import ./watch { Standing, UserName, Watch }
 
@@ -126,7 +126,7 @@ export mutation change_address(
 
   // A false alarm that has yet to be undone may have left them a confirmation or a reminder.
   history.add_departure(edit db, edit tx, user.id, from)
-  alerts.drop_reminder(edit db, user.id, from)
+  reminders.cancel(edit db, user.id, from)
   db.watches.put(user.id, own)
   readdress_notes(edit db, user, from, address)
   alert_mail.move_departure(db, edit tx, user.id, from, address)
@@ -223,7 +223,7 @@ export mutation remove(user: User, edit db: State, edit tx: Tx, name: Text, addr
   }
 
   history.add_departure(edit db, edit tx, user.id, address)
-  alerts.drop_reminder(edit db, user.id, address)
+  reminders.cancel(edit db, user.id, address)
   own.remove_editor(address)
   db.watches.put(user.id, own)
   take_off_notes(edit db, user, address)

@@ -1,7 +1,17 @@
-// When her editors are reminded that she's still overdue, and which of them. A reminder time is
-// given in hours after her deadline. These functions are told the time, and touch nothing else.
+// Reminds her editors that she's still overdue. A reminder time is given in hours after her
+// deadline.
+import logging
+import tasks
+import server/rules
+import server/saved_state { Tx }
+import ./alert_mail { Alert }
+import ./alerts
 import ./brief
+import ./state { Alarm, database, State }
 import ./watch { Watch }
+
+// ## When, and whom
+// These functions are told the time, and touch nothing else.
 
 const last_hour = 30 * 24
 
@@ -84,5 +94,78 @@ pub fn Reminders.advance(edit self, hers: Watch, overdue_by: Duration) -> List<T
   hers.accepted().filter(address => {
     is_held_up = @unalerted.has(address) or @queued.has(address)
     not (hers.confirmations.has(address) or excused.has(address) or is_held_up)
+  })
+}
+
+// ## Queuing and canceling them
+
+pub fn queue_emails(db: State, edit tx: Tx, owner: Str, edit alarm: Alarm, overdue_by: Duration) {
+  for address in alarm.reminders.advance(db.watch_of(owner), overdue_by) {
+    id = tx.new_id()
+    alarm.reminders.queued[address] = id
+    alert_mail.queue(db, edit tx, owner, address, :reminder, id: id)
+  }
+}
+
+// If a reminder to them is held up, it's never sent, whatever they do next.
+pub fn cancel(edit db: State, owner: Str, address: Str) {
+  _ = db.alarms.update(owner, alarm => { _ = alarm.reminders.queued.swap_remove(address) })
+}
+
+// Call this when an editor has added an entry or withdrawn, so that they skip the next reminder.
+pub fn excuse(edit db: State, edit tx: Tx, owner: Str, address: Str) {
+  deadline = db.watch_of(owner).latest?.deadline else return
+  var alarm = db.alarm_of(owner)
+
+  // A reminder time may have come whose step hasn't run yet.
+  if tx.now >= deadline {
+    queue_emails(db, edit tx, owner, edit alarm, tx.now - deadline)
+  }
+
+  _ = alarm.reminders.excused.add(address)
+  db.alarms.put(owner, alarm)
+  cancel(edit db, owner, address)
+}
+
+// Call this when an editor's first alert or reminder has been sent or dropped. They got no new
+// reminder while it was queued, so it stands for those that were missed.
+pub fn resume(edit db: State, edit tx: Tx, alert: Alert) {
+  // After a restart, it may go out before the step for those times has run.
+  alerts.catch_up_if_overdue(edit db, edit tx, alert.owner)
+  if alert.topic == :overdue {
+    _ = db.alarms.update(alert.owner, alarm => {
+      _ = alarm.reminders.unalerted.swap_remove(alert.to)
+    })
+  } else if db.alarm_of(alert.owner).reminders.queued.get(alert.to) == alert.id {
+    cancel(edit db, alert.owner, alert.to)
+  }
+}
+
+// ## Keeping them on schedule
+
+// Looks each minute, by the steady clock, for a silence whose step won't come at the next reminder
+// time. That's so after the clock was set back within it, or if an earlier release began it.
+pub fn keep_on_schedule() {
+  loop {
+    for owner in owners_off_schedule(database.state(), Clock.now()) {
+      database.change(
+        rules.no_caller(),
+        (db, tx) => alerts.catch_up_if_overdue(edit db, edit tx, owner),
+      ) catch e {
+        logging.warn("reminders couldn't be scheduled, and will be tried again: {e}")
+      }
+    }
+
+    if tasks.sleep(1m) is not :woke { return }
+  }
+}
+
+fn owners_off_schedule(db: State, now: Moment) -> List<Text> {
+  db.alarms.all().keys().filter(owner => {
+    alarm = db.alarm_of(owner)
+    alarm.is_raised
+      and db.watch_of(owner).latest is some(latest)
+      and now >= latest.deadline
+      and alarm.reminders.hour != latest_hour(now - latest.deadline)
   })
 }

@@ -13,6 +13,7 @@ import ./false_alarms
 import ./history
 import ./notes
 import ./reading
+import ./reminders
 import ./reset
 import ./search
 import ./silence
@@ -42,7 +43,7 @@ pub fn add(edit router: backend.Router) {
   router.background(
     () => jobs.when_due(database, db => db.alarms.times(it => it.due), alerts.catch_up)
   )
-  router.background(() => alerts.keep_on_schedule())
+  router.background(() => reminders.keep_on_schedule())
   router.background(() => false_alarms.keep_undoing())
   router.background(() => alert_mail.send_queued())
 }

@@ -5,6 +5,7 @@ import ./access
 import ./alerts
 import ./brief
 import ./history
+import ./reminders
 import ./state { Event, Note, State }
 import ./watch { EntryKind, EntryText }
 
@@ -114,5 +115,6 @@ export mutation add(
   }
 
   if kind == :contact { alerts.owe_contact(edit db, owner, seat.address, id) }
-  alerts.excuse(edit db, edit tx, owner, seat.address)
+  reminders.excuse(edit db, edit tx, owner, seat.address)
+  alerts.stir(edit db, edit tx, owner)
 }

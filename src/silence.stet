@@ -5,6 +5,7 @@ import ./access { Seat }
 import ./alerts
 import ./brief
 import ./history
+import ./reminders
 import ./state { Note, State }
 import ./watch { CheckIn, Confirmation, Remark, Watch }
 
@@ -229,7 +230,7 @@ export mutation confirm(
   hers.confirm(seat.address, round.value, tx.now, tried)
   db.watches.put(owner, hers)
   history.add(edit db, edit tx, owner, :confirmed(hers.name_of(seat.address), tried))
-  alerts.drop_reminder(edit db, owner, seat.address)
+  reminders.cancel(edit db, owner, seat.address)
   alerts.stir(edit db, edit tx, owner)
 }
 
@@ -254,5 +255,6 @@ export mutation withdraw(user: User, edit db: State, edit tx: Tx, owner: Text, r
   hers.withdraw(seat.address, round.value)
   db.watches.put(owner, hers)
   history.add(edit db, edit tx, owner, :withdrew(hers.name_of(seat.address)))
-  alerts.excuse(edit db, edit tx, owner, seat.address)
+  reminders.excuse(edit db, edit tx, owner, seat.address)
+  alerts.stir(edit db, edit tx, owner)
 }
