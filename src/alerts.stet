@@ -6,6 +6,7 @@
 import server/saved_state { Tx }
 import ./access
 import ./alert_mail { Alert, Outcome }
+import ./first_alerts
 import ./history
 import ./reminders
 import ./state { Alarm, State }
@@ -15,20 +16,25 @@ import ./watch { CheckIn }
 pub fn begin_round(edit db: State, owner: Str, now: Moment) {
   alarm = db.alarm_of(owner)
   owes_all_clear = alarm.is_raised or alarm.false_alarms > 0 or alarm.owes_all_clear
-  due = if owes_all_clear { some(now) } else { db.watch_of(owner).latest.map(first_alarm) }
+  due = if owes_all_clear { some(now) } else { db.watch_of(owner).latest.map(first_due) }
   db.alarms.put(owner, Alarm { due, owes_all_clear })
 }
 
 // Call this if she turns out to be on time, so that missing the deadline alerts everyone afresh.
 pub fn start_over(edit db: State, owner: Str) {
   false_alarms = db.alarm_of(owner).false_alarms + 1
-  db.alarms.put(owner, Alarm { due: db.watch_of(owner).latest.map(first_alarm), false_alarms })
+  db.alarms.put(owner, Alarm { due: db.watch_of(owner).latest.map(first_due), false_alarms })
 }
 
-// She's reminded an hour ahead, unless she has only just set the deadline.
-fn first_alarm(latest: CheckIn) -> Moment {
+// She's emailed an hour ahead, unless she has only just set the deadline.
+fn first_due(latest: CheckIn) -> Moment {
   if latest.deadline - latest.at > 2h { latest.deadline - 1h } else { latest.deadline }
 }
+
+// Gives the time for a step that should run at once in a silence. That's her deadline, which has
+// passed for as long as she's overdue. If it were the time now, and the clock were then set back,
+// the step would wait for the clock to get there again.
+pub fn at_once(latest: CheckIn) -> Moment { latest.deadline }
 
 // This runs when her alarm is due.
 pub fn catch_up(edit db: State, edit tx: Tx, owner: Str) {
@@ -40,14 +46,14 @@ pub fn catch_up(edit db: State, edit tx: Tx, owner: Str) {
     for address in hers.accepted() { alert_mail.queue(db, edit tx, owner, address, :returned) }
   }
 
-  if tx.now < first_alarm(latest) {
-    alarm.due = first_alarm(latest)
+  if tx.now < first_due(latest) {
+    alarm.due = first_due(latest)
   } else if tx.now < deadline {
     alert_mail.queue(db, edit tx, owner, db.person(owner).address, :due_soon)
     alarm.due = deadline
   } else {
-    raise(db, owner, edit alarm)
-    announce_silence(db, edit tx, owner, edit alarm)
+    first_alerts.raise_alarm(db, owner, edit alarm)
+    first_alerts.queue_emails(db, edit tx, owner, edit alarm)
     record_openings(edit db, edit tx, owner, edit alarm)
     announce_openings(db, edit tx, owner, edit alarm)
     announce_contacts(db, edit tx, owner, edit alarm)
@@ -66,49 +72,19 @@ pub fn catch_up(edit db: State, edit tx: Tx, owner: Str) {
 
 // Call this when an editor does something during a silence. It makes the step due at once.
 pub fn stir(edit db: State, edit tx: Tx, owner: Str) {
-  deadline = db.watch_of(owner).latest?.deadline else return
-  if tx.now < deadline { return }
+  latest = db.watch_of(owner).latest else return
+  if tx.now < latest.deadline { return }
   var alarm = db.alarm_of(owner)
-  raise(db, owner, edit alarm)  // so that it's undone, even if the clock goes back before the step
+
+  // This can't wait for the step, or it wouldn't be undone if the clock went back first.
+  first_alerts.raise_alarm(db, owner, edit alarm)
   record_openings(edit db, edit tx, owner, edit alarm, most: 3)
-  alarm.due = deadline
+  alarm.due = at_once(latest)
   db.alarms.put(owner, alarm)
 }
 
 pub fn catch_up_if_overdue(edit db: State, edit tx: Tx, owner: Str) {
   if db.watch_of(owner).is_overdue(tx.now) { catch_up(edit db, edit tx, owner) }
-}
-
-fn raise(db: State, owner: Str, edit alarm: Alarm) {
-  if not alarm.is_raised {
-    alarm.owed = [db.person(owner).address] + db.watch_of(owner).accepted()
-  }
-
-  alarm.is_raised = true
-}
-
-// Call this when someone accepts. If her email has yet to go, it will say that they're being told.
-pub fn owe_alert(edit db: State, owner: Str, address: Str) {
-  var alarm = db.alarm_of(owner)
-  is_on_its_way = alarm.owed.has(address) or alarm.reminders.unalerted.has(address)
-  if not alarm.is_raised or alarm.has_told_her or is_on_its_way { return }
-  alarm.owed.push(address)
-  alarm.due = db.watch_of(owner).latest?.deadline
-  db.alarms.put(owner, alarm)
-}
-
-fn announce_silence(db: State, edit tx: Tx, owner: Str, edit alarm: Alarm) {
-  (own_address, accepted) = (db.person(owner).address, db.watch_of(owner).accepted())
-  for address in replace(edit alarm.owed, []) {
-    if address == own_address {
-      alert_mail.queue(db, edit tx, owner, address, :missed)
-    } else if accepted.has(address) {
-      alert_mail.queue(db, edit tx, owner, address, :overdue)
-      _ = alarm.reminders.unalerted.add(address)
-    } else {
-      alarm.owed.push(address)
-    }
-  }
 }
 
 // Puts the notes that have just opened in her history. Any beyond `most` are left for the step.
@@ -173,21 +149,21 @@ pub fn take_back(edit db: State, edit tx: Tx, alert: Alert, outcome: Outcome) {
 
   var alarm = db.alarm_of(alert.owner)
   match alert.topic {
-    :due_soon if not outcome.was_sent => alarm.due = first_alarm(latest)
+    :due_soon if not outcome.was_sent => alarm.due = first_due(latest)
     :missed | :overdue if not outcome.was_sent => {
-      alarm.owed.push(alert.to)
-      alarm.due = latest.deadline
+      alarm.owed_first_alert.push(alert.to)
+      alarm.due = at_once(latest)
     }
     :missed => alarm.has_told_her = true
     :opened if outcome.open_ids.size != alert.note_ids.size or not outcome.was_sent => {
       alarm.told.retain(
         ((id, to)) => to != alert.to or not alert.is_about(id) or outcome.open_ids.has(id)
       )
-      alarm.due = latest.deadline
+      alarm.due = at_once(latest)
     }
     :contact if not outcome.was_sent => {
       alarm.owed_contacts.push((alert.id, alert.to))
-      alarm.due = latest.deadline
+      alarm.due = at_once(latest)
     }
     else => return
   }

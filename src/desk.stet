@@ -4,6 +4,7 @@ import ./access { Seat }
 import ./alert_mail
 import ./alerts
 import ./brief
+import ./first_alerts
 import ./history
 import ./reminders
 import ./state { State }
@@ -102,7 +103,7 @@ export mutation answer(user: User, edit db: State, edit tx: Tx, owner: Text, acc
 
   if accepts {
     alert_mail.cancel_departure(edit tx, owner, address)
-    if hers.standing_of(address) == :invited { alerts.owe_alert(edit db, owner, address) }
+    if hers.standing_of(address) == :invited { first_alerts.owe_to_newcomer(edit db, owner, address) }
   } else if hers.standing_of(address) == :accepted {
     alert_mail.queue_departure(db, edit tx, owner, address)
   }

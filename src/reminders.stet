@@ -4,6 +4,7 @@ import logging
 import tasks
 import server/rules
 import server/saved_state { Tx }
+import server/store
 import ./alert_mail { Alert }
 import ./alerts
 import ./brief
@@ -51,10 +52,12 @@ pub fn next_hour(hour: Int) -> Int? {
 pub data Reminders {
   hour: Int? = none,  // the latest reminder time that has been dealt with
   excused: Set<Text> = Set(),  // the addresses of those who have added an entry or withdrawn since
-  unalerted: Set<Text> = Set(),  // those whose first alert is queued
+  awaiting_first_alert: Set<Text> = Set(),  // as first_alerts.stet explains
   // the id of the one reminder that's queued for each, if it's wanted
   queued: Map<Text, Text> = Map(),
 }
+
+pub Reminders is store.Row { awaiting_first_alert as "unalerted" }
 
 // Deals with the reminder times that have come, and gives the addresses to remind. That's once
 // each, however many were missed. The first call gives none, since it goes with the first alert.
@@ -66,7 +69,7 @@ pub fn Reminders.advance(edit self, hers: Watch, overdue_by: Duration) -> List<T
   claim every address in result {
     hers.editors.get(address)?.standing == :accepted
       and not hers.confirmations.has(address)
-      and not (old @unalerted).has(address)
+      and not (old @awaiting_first_alert).has(address)
       and not (old @queued).has(address)
       and old @hour is some(previous)
       and previous < latest_hour(overdue_by)
@@ -78,7 +81,7 @@ pub fn Reminders.advance(edit self, hers: Watch, overdue_by: Duration) -> List<T
       editor.standing != :accepted
         or hers.confirmations.has(address)
         or (old @excused).has(address)
-        or (old @unalerted).has(address)
+        or (old @awaiting_first_alert).has(address)
         or (old @queued).has(address)
         or result.has(address)
     }
@@ -92,7 +95,7 @@ pub fn Reminders.advance(edit self, hers: Watch, overdue_by: Duration) -> List<T
   if next_hour(previous) != hour { @excused = Set() }
   excused = replace(edit @excused, Set())
   hers.accepted().filter(address => {
-    is_held_up = @unalerted.has(address) or @queued.has(address)
+    is_held_up = @awaiting_first_alert.has(address) or @queued.has(address)
     not (hers.confirmations.has(address) or excused.has(address) or is_held_up)
   })
 }
@@ -134,7 +137,7 @@ pub fn resume(edit db: State, edit tx: Tx, alert: Alert) {
   alerts.catch_up_if_overdue(edit db, edit tx, alert.owner)
   if alert.topic == :overdue {
     _ = db.alarms.update(alert.owner, alarm => {
-      _ = alarm.reminders.unalerted.swap_remove(alert.to)
+      _ = alarm.reminders.awaiting_first_alert.swap_remove(alert.to)
     })
   } else if db.alarm_of(alert.owner).reminders.queued.get(alert.to) == alert.id {
     cancel(edit db, alert.owner, alert.to)

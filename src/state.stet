@@ -69,13 +69,15 @@ pub data Alarm {
   is_raised: Bool = false,
   announced: List<Text> = [],  // the ids of the notes whose opening is in her history
   told: List<(Text, Text)> = [],  // a note's id, and the address of a reader who was emailed
-  owed: List<Text> = [],  // the addresses that have yet to be told that she's overdue
+  owed_first_alert: List<Text> = [],  // first_alerts.stet explains this, with `has_told_her`.
   false_alarms: Int = 0,  // how often all that has been undone, because the clock was set back
   owed_contacts: List<(Text, Text)> = [],  // a contact's id, and an editor who has yet to be told
   reminders: Reminders = Reminders {},
   owes_all_clear: Bool = false,  // Her editors have yet to be told that she has checked in.
   has_told_her: Bool = false,    // The email about her missed check-in has gone.
 }
+
+pub Alarm is store.Row { owed_first_alert as "owed" }
 
 pub data AlarmIndexes { due: store.Due }
 
