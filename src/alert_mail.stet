@@ -106,7 +106,7 @@ pub fn send_queued() {
     database,
     :one_peer,
     job => send(mailer, site_url, job),
-    alerts.take_back,
+    alerts.after_email,
     options: options,
   )
 }

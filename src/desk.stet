@@ -103,12 +103,14 @@ export mutation answer(user: User, edit db: State, edit tx: Tx, owner: Text, acc
 
   if accepts {
     alert_mail.cancel_departure(edit tx, owner, address)
-    if hers.standing_of(address) == :invited { first_alerts.owe_to_newcomer(edit db, owner, address) }
+    if hers.standing_of(address) == :invited {
+      first_alerts.owe_to_newcomer(edit db, owner, address)
+    }
   } else if hers.standing_of(address) == :accepted {
     alert_mail.queue_departure(db, edit tx, owner, address)
   }
 
   hers.answer(address, accepts)
   db.watches.put(owner, hers)
-  if accepts { alerts.stir(edit db, edit tx, owner) }
+  if accepts { alerts.after_editor_acts(edit db, edit tx, owner) }
 }

@@ -39,7 +39,7 @@ fn undo(edit db: State, edit tx: Tx, owner: Str) {
       and db.watch_of(owner).contacts.size == 0
       and db.alarms.row(owner) is some(alarm)
       and not alarm.is_raised
-      and alarm.told.is_empty()
+      and alarm.emailed_openings.is_empty()
       and identical(alarm.reminders, Reminders {})
   }
 

@@ -45,3 +45,7 @@ pub fn queue_emails(db: State, edit tx: Tx, owner: Str, edit alarm: Alarm) {
     }
   }
 }
+
+pub fn record_telling_her(edit db: State, owner: Str) {
+  db.alarms.put(owner, Alarm { ..db.alarm_of(owner), has_told_her: true })
+}

@@ -57,6 +57,7 @@ pub data Reminders {
   queued: Map<Text, Text> = Map(),
 }
 
+// This keeps the name that earlier releases saved it under.
 pub Reminders is store.Row { awaiting_first_alert as "unalerted" }
 
 // Deals with the reminder times that have come, and gives the addresses to remind. That's once

@@ -4,6 +4,7 @@ import server/backend { Now, Tx, User }
 import ./access
 import ./alerts
 import ./brief
+import ./contact_alerts
 import ./history
 import ./reminders
 import ./state { Event, Note, State }
@@ -114,7 +115,7 @@ export mutation add(
     history.add(edit db, edit tx, owner, :withdrew(name))
   }
 
-  if kind == :contact { alerts.owe_contact(edit db, owner, seat.address, id) }
+  if kind == :contact { contact_alerts.owe(edit db, owner, seat.address, id) }
   reminders.excuse(edit db, edit tx, owner, seat.address)
-  alerts.stir(edit db, edit tx, owner)
+  alerts.after_editor_acts(edit db, edit tx, owner)
 }

@@ -231,7 +231,7 @@ export mutation confirm(
   db.watches.put(owner, hers)
   history.add(edit db, edit tx, owner, :confirmed(hers.name_of(seat.address), tried))
   reminders.cancel(edit db, owner, seat.address)
-  alerts.stir(edit db, edit tx, owner)
+  alerts.after_editor_acts(edit db, edit tx, owner)
 }
 
 export mutation withdraw(user: User, edit db: State, edit tx: Tx, owner: Text, round: Seen<Int>) {
@@ -256,5 +256,5 @@ export mutation withdraw(user: User, edit db: State, edit tx: Tx, owner: Text, r
   db.watches.put(owner, hers)
   history.add(edit db, edit tx, owner, :withdrew(hers.name_of(seat.address)))
   reminders.excuse(edit db, edit tx, owner, seat.address)
-  alerts.stir(edit db, edit tx, owner)
+  alerts.after_editor_acts(edit db, edit tx, owner)
 }

@@ -66,9 +66,10 @@ pub data Event { at: Moment, what: Happening }
 // What people have been told in this round, and when to look again.
 pub data Alarm {
   due: Moment? = none,
-  is_raised: Bool = false,
-  announced: List<Text> = [],  // the ids of the notes whose opening is in her history
-  told: List<(Text, Text)> = [],  // a note's id, and the address of a reader who was emailed
+  is_raised: Bool = false,             // She has been found overdue.
+  recorded_openings: List<Text> = [],  // the ids of the notes whose opening is in her history
+  // a note's id, and the address of a reader whose email about it has been queued or sent
+  emailed_openings: List<(Text, Text)> = [],
   owed_first_alert: List<Text> = [],  // first_alerts.stet explains this, with `has_told_her`.
   false_alarms: Int = 0,  // how often all that has been undone, because the clock was set back
   owed_contacts: List<(Text, Text)> = [],  // a contact's id, and an editor who has yet to be told
@@ -77,7 +78,12 @@ pub data Alarm {
   has_told_her: Bool = false,    // The email about her missed check-in has gone.
 }
 
-pub Alarm is store.Row { owed_first_alert as "owed" }
+// These keep the names that earlier releases saved them under.
+pub Alarm is store.Row {
+  recorded_openings as "announced"
+  emailed_openings as "told"
+  owed_first_alert as "owed"
+}
 
 pub data AlarmIndexes { due: store.Due }
 
