@@ -3,15 +3,17 @@ import email { Email }
 import server/access_test { Customer }
 import server/scenarios { TestClient }
 import server/two_worlds
-import ./account { joined }
-import ./check_ins { check_in_for }
+import ./check_ins
 import ./desk
-import ./editors { change, new_editor, send_invitation }
+import ./editors
+import ./helpers {
+  Newsroom, add_contact, add_lead, change, check_in_for, confirm_silence, details_for, joined,
+  new_editor, newsroom, send_invitation, text_for, write_note,
+}
 import ./main { play }
-import ./notes { Details, Summary, details_for, write_note }
-import ./reading { text_for }
-import ./search { add_contact, add_lead }
-import ./silence { Newsroom, confirm_silence, newsroom }
+import ./notes { Details, Summary }
+import ./reading
+import ./search
 
 // This finds each export by itself, and fails if a stranger can use it to see or change what's
 // someone else's.

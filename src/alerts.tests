@@ -1,28 +1,15 @@
 import email
-import server/scenarios { Checkpoint, checkpoint, kill, move_clock, set_peer, start, wait }
-import ./account { joined, joined_as }
-import ./check_ins { check_in_for }
+import server/scenarios { checkpoint, kill, move_clock, set_peer, start, wait }
 import ./desk
-import ./editors { change, newsroom_with_slip, send_invitation }
+import ./editors
+import ./helpers {
+  Newsroom, add_contact, being_told, change, check_in_for, confirm_silence, delete_first_note,
+  first_on_desk, heard, inviter_of, joined, joined_as, mail_to, missed, new_editor, newsroom,
+  newsroom_with_slip, nobody_told, opened, overdue, reminder, returned, send_invitation,
+  situation_for, stepped_down, text_for, what_she_heard, withdraw_confirmation, write_note,
+}
 import ./history
 import ./main { play }
-import ./notes { delete_first_note, write_note }
-import ./reading { text_for }
-import ./search { add_contact }
-import ./silence { Newsroom, confirm_silence, newsroom, situation_for, withdraw_confirmation }
-
-const missed = "You've missed your check-in."
-const overdue = "Mara has missed a check-in."
-const opened = "A note from Mara has opened to you."
-const stepped_down = "One of your editors has stepped down."
-const reminder = "Mara is still overdue."
-const heard = "Someone has heard from Mara."
-const returned = "Mara has checked in."
-
-// Gives the first line of each email to them.
-pub fn mail_to(name: Str, since: Checkpoint) -> List<Text> {
-  since.outgoing_calls("MAIL {name}@example.com").map(sent => Text(sent.body.lines()[0]))
-}
 
 test "each person is emailed what concerns them, on time, and nothing from a note" with scenarios {
   play(() => {
@@ -58,16 +45,6 @@ test "each person is emailed what concerns them, on time, and nothing from a not
     expect mail_to("gus", since) == [overdue, reminder, returned]
     expect mail_to("hal", since) == ["Mara asks you to be an editor."]
     expect since.places_reached("Northern route").is_empty()
-  })
-}
-
-pub const being_told = "Your editors are being told."
-pub const nobody_told = "Nobody is being told, since none of your editors has accepted."
-
-// Gives what each email about her missed check-in says of her editors.
-pub fn what_she_heard(since: Checkpoint) -> List<Text> {
-  since.outgoing_calls("MAIL mara@").filter(it => it.body.starts_with(missed)).map(sent => {
-    Text(sent.body.lines()[2].strip_suffix(" Check in to keep your notes sealed.") else never)
   })
 }
 
@@ -121,7 +98,7 @@ test "whoever comes and goes while her email is held up, it's true of her editor
     mara = joined("Mara")
     everyone = Map.of(["Ed", "Hal"], name => (Text(name), joined(name)))
     send_invitation(mara, "Ed")
-    owner = editors.inviter_of(everyone.get("Ed") else never)
+    owner = inviter_of(everyone.get("Ed") else never)
     check_in_for(mara, 1)
     wait(5s)
     since = checkpoint()
@@ -383,7 +360,7 @@ test "her email is left unfinished if her last editor leaves while the relay is 
     with scenarios {
   play(() => {
     mara = joined("Mara")
-    ed = editors.new_editor(mara, "Ed")
+    ed = new_editor(mara, "Ed")
     check_in_for(mara, 1)
     wait(59m)
     start(["SMTP=127.0.0.1:2525"])
@@ -395,9 +372,7 @@ test "her email is left unfinished if her last editor leaves while the relay is 
     expect scenarios.write("relay", "250 OK\r\n", 2s)[0].body == "DATA\r\n"
 
     stays = each(false, true)
-    if not stays {
-      ed.send(Server.desk.answer(silence.first_on_desk(ed), false))
-    }
+    if not stays { ed.send(Server.desk.answer(first_on_desk(ed), false)) }
 
     taken = scenarios.write("relay", "354 Go on\r\n", 2s)
     expect taken.any(it => it.body.ends_with("\r\n.\r\n")) == stays

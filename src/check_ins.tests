@@ -1,20 +1,13 @@
 // A scene starts on Monday, March 1, 2027, just after 9:00 UTC.
 import test_tabs { css, open_blank_tab, open_tab }
-import server/scenarios { TestClient, kill, move_clock, start, wait }
-import ./account { join_by_form, joined }
-import ./editors { change, mistyped, new_editor, newsroom_with_slip, send_invitation }
+import server/scenarios { kill, move_clock, start, wait }
+import ./editors
+import ./helpers {
+  change, check_in_for, current_round, join_by_form, joined, mistyped, new_editor,
+  newsroom_with_slip, open_her_page, send_invitation, write_note,
+}
 import ./main { play }
-import ./notes { write_note }
-import ./silence { open_her_page }
-
-pub fn current_round(correspondent: TestClient) -> Int {
-  correspondent.send(Server.check_ins.latest())?.round else 0
-}
-
-pub fn check_in_for(correspondent: TestClient, hours: Hours, message: Remark = "") {
-  round = Seen.of(current_round(correspondent))
-  correspondent.send(Server.check_ins.check_in(round, :in_hours(hours), message))
-}
+import ./notes
 
 test "she checks in, and the page counts down to her deadline and past it"
     with scenarios, test_tabs {

@@ -4,33 +4,18 @@ import server/scenarios {
   TestClient, anonymous, as_user, becomes_true, checkpoint, last_as_reply, move_clock, set_peer,
   start, wait,
 }
-import ../share/terms { Reader }
-import ./account { joined }
-import ./alerts { mail_to }
-import ./check_ins { check_in_for }
-import ./main { play }
+import ./account
+import ./check_ins
 import ./desk
-import ./notes { Details, Summary, details_for, write_note }
-import ./reading { text_for }
-import ./roster { can_join }
-import ./silence { Newsroom, confirm_silence, confirmers, newsroom }
-
-pub fn send_invitation(correspondent: TestClient, name: Str) {
-  to = Email.read("{name}@example.com") else panic("that's an address")
-  correspondent.send(Server.editors.invite(name, to))
+import ./helpers {
+  Newsroom, add_slip, can_join, change, check_in_for, confirm_silence, confirmers, details_for,
+  hal_at_slip, inviter_of, joined, mail_to, mistyped, move_hal, newsroom, newsroom_with_slip,
+  readers_of, send_invitation, signed_in, text_for, write_note,
 }
-
-// Has someone join, and accept her invitation.
-pub fn new_editor(correspondent: TestClient, name: Str) -> TestClient {
-  editor = joined(name)
-  send_invitation(correspondent, name)
-  editor.send(Server.desk.answer(inviter_of(editor), true))
-  editor
-}
-
-pub fn inviter_of(editor: TestClient) -> Text {
-  editor.send(Server.desk.overview()).invitations[0].owner
-}
+import ./main { play }
+import ./notes { Details }
+import ./reading
+import ./silence
 
 test "an editor who joins after being invited sees her deadline once they accept"
     with scenarios, test_tabs {
@@ -163,7 +148,7 @@ test "a newcomer can't be invited at the address of an editor who has stepped do
     ed.send(Server.desk.answer(owner, true))
     expect readers_of(mara)[2] == if is_replaced { "" } else { "ed@example.com" }
     move_clock(6h)
-    for editor in [copy ed, flo, account.signed_in("Gus")] { confirm_silence(editor) }
+    for editor in [copy ed, flo, signed_in("Gus")] { confirm_silence(editor) }
     expect (text_for(ed, mara.send(Server.notes.list())[2].id) is none) == is_replaced
   })
 }
@@ -191,31 +176,6 @@ test "an address is refused under another name whatever its editor has answered,
 
 // ## Changing an address
 
-pub const mistyped = "hal@exmaple.com"
-const hal_at_slip = Reader { name: "Hal", address: mistyped }
-
-pub fn change(correspondent: TestClient, name: Str, from: Str, to: Str) -> Bool {
-  address = Email.read(to) else panic("that's an address")
-  correspondent.send(Server.editors.change_address(name, from, address))
-}
-
-// She has also invited Hal at the wrong address, and named him on two of her three notes.
-pub fn newsroom_with_slip() -> Newsroom {
-  room = newsroom()
-  add_slip(room.mara)
-  wait(10m)
-  room
-}
-
-fn add_slip(mara: TestClient) {
-  mara.send(Server.editors.invite("Hal", Email.read(mistyped) else never))
-  var route = details_for("Route", 0, 1, ["Flo"]), fixers = details_for("Fixers", 2, 2, [])
-  route.terms.readers.push(hal_at_slip)
-  fixers.terms.readers.push(hal_at_slip)
-  for details in [route, fixers] { _ = mara.send(Server.notes.add(details)) }
-  _ = write_note(mara, "Bank", 5, 3, ["Ed"])
-}
-
 // Someone else joins with the address that she mistyped.
 fn stranger_at_slip() -> TestClient {
   since = checkpoint()
@@ -228,11 +188,6 @@ fn stranger_at_slip() -> TestClient {
 
 fn list_of(mara: TestClient) -> List<Text> {
   mara.send(Server.editors.list()).map(it => "{it.name} {it.address} {it.standing.name}")
-}
-
-// These are in the order Route, Fixers, Bank.
-pub fn readers_of(mara: TestClient) -> List<Text> {
-  mara.send(Server.notes.list()).map(it => it.terms.readers.join(" "))
 }
 
 const readers_after_change: List<Text> = [
@@ -428,7 +383,7 @@ test "a change needs NEWSROOM to list her, and then only the new address can joi
   play(() => {
     _ = newsroom_with_slip()
     start(["NEWSROOM=other.example"])
-    (mara, saved) = (account.signed_in("Mara"), saved_rows())
+    (mara, saved) = (signed_in("Mara"), saved_rows())
     for (name, from) in [("Hal", mistyped), ("Ed", "ed@example.com")] {
       expect change(mara, name, from, "hal@example.com") fails e
         and e.message.contains("isn't on this site's newsroom list")
@@ -597,12 +552,6 @@ test "a change whose reply is lost is made once, and a second screen's is then r
 }
 
 // ## A screen from before a change of address
-
-// Hal gets a new address, and Ed may then be given the one that Hal had.
-pub fn move_hal(mara: TestClient, ed_follows: Bool) {
-  expect change(mara, "Hal", mistyped, "hal@example.com")
-  if ed_follows { expect change(mara, "Ed", "ed@example.com", mistyped) }
-}
 
 fn press_remove(tab: BrowserTab, name: Str) {
   tab.click("Remove {name}")

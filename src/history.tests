@@ -3,14 +3,17 @@ import email { Email }
 import tasks
 import test_tabs { BrowserTab, css }
 import server/scenarios { TestClient, move_clock, wait }
-import ./account { joined }
-import ./check_ins { check_in_for }
-import ./main { play }
-import ./notes { Details, details_for, write_note }
-import ./reading { text_for }
-import ./silence { Newsroom, confirm_silence, first_on_desk, newsroom, withdraw_confirmation }
+import ./check_ins
 import ./desk
-import ./editors { new_editor }
+import ./editors
+import ./helpers {
+  Newsroom, check_in_for, confirm_silence, details_for, first_on_desk, joined, new_editor, newsroom,
+  text_for, withdraw_confirmation, write_note,
+}
+import ./main { play }
+import ./notes { Details }
+import ./reading
+import ./silence
 
 test "afterward she sees who read what, even if the note and the reader are gone"
     with scenarios, test_tabs {

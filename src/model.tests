@@ -2,17 +2,17 @@
 import calls { Seen }
 import email { Email }
 import server/scenarios { TestClient, checkpoint, move_clock, wait }
-import ./account { joined }
-import ./alerts { being_told, nobody_told, what_she_heard }
-import ./check_ins { check_in_for }
 import ./desk
-import ./editors { new_editor, send_invitation }
+import ./editors
+import ./helpers {
+  being_told, check_in_for, first_on_desk, joined, new_editor, nobody_told, send_invitation,
+  what_she_heard, write_note,
+}
 import ./history
 import ./main { play }
-import ./notes { write_note }
 import ./reading
 import ./search
-import ./silence { first_on_desk }
+import ./silence
 
 // Each is an address. She starts without Ivy's on her list.
 type Who = ed | flo | hal | ivy

@@ -1,45 +1,12 @@
 import test_tabs { BrowserTab, css, role }
-import server/scenarios { TestClient, move_clock, wait }
-import ./account { joined }
-import ./check_ins { check_in_for }
-import ./editors {
-  change, mistyped, move_hal, new_editor, newsroom_with_slip, readers_of, send_invitation,
+import server/scenarios { move_clock, wait }
+import ./editors
+import ./helpers {
+  Newsroom, change, check_in_for, confirm_silence, delete_first_note, details_for, joined, mistyped,
+  move_hal, new_editor, newsroom, newsroom_with_slip, readers_of, rewrite, send_invitation,
+  text_for, write_note,
 }
 import ./main { play }
-import ./reading { text_for }
-import ./silence { Newsroom, confirm_silence, newsroom }
-
-// The note's text is "Secret: " and then its title.
-pub fn details_for(title: Str, delay_hours: Int, quorum: Int, readers: [Str]) -> Details {
-  Details {
-    contents: Contents { title, text: "Secret: {title}" },
-    terms: PickedTerms {
-      delay_hours,
-      quorum,
-      readers: readers.map(name => Reader { name, address: "{name.lower_ascii()}@example.com" }),
-    },
-  }
-}
-
-pub fn write_note(
-  author: TestClient,
-  title: Str,
-  delay_hours: Int,
-  quorum: Int,
-  readers: [Str],
-) -> Text {
-  author.send(Server.notes.add(details_for(title, delay_hours, quorum, readers)))
-}
-
-pub fn delete_first_note(author: TestClient) {
-  author.send(Server.notes.delete(Seen.of(author.send(Server.notes.list())[0])))
-}
-
-pub fn rewrite(author: TestClient, id: Str, text: state.NoteText) {
-  before = author.send(Server.notes.one(id)).details
-  after = Details { ..before, contents: Contents { ..before.contents, text } }
-  _ = author.send(Server.notes.update(id, Edit.of(before, after)))
-}
 
 fn pick_reader(tab: BrowserTab, name: Str) {
   tab.type("Readers", name)

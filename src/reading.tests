@@ -1,21 +1,13 @@
 import calls { Seen }
 import test_tabs { css }
-import server/scenarios { TestClient, becomes_true, kill, move_clock, start, wait }
-import ./check_ins { check_in_for }
-import ./editors { send_invitation }
+import server/scenarios { becomes_true, kill, move_clock, start, wait }
+import ./editors
+import ./helpers {
+  Newsroom, check_in_for, confirm_silence, newsroom, open_her_page, send_invitation, text_for,
+  withdraw_confirmation, write_note,
+}
 import ./main { play }
-import ./notes { write_note }
-import ./silence {
-  Newsroom, confirm_silence, first_on_desk, newsroom, open_her_page, withdraw_confirmation,
-}
-
-// Asks for a note's text as anyone could, going on even if the first call is refused.
-pub fn text_for(editor: TestClient, id: Str) -> Text? {
-  owner = first_on_desk(editor)
-  _ = editor.post_call(Server.reading.record(owner, id))
-  :shown(contents) = editor.send(Server.reading.envelope(owner, id)).letter else return none
-  contents.text
-}
+import ./notes
 
 test "notes open in stages, and close in front of a reader when she checks in"
     with scenarios, test_tabs {

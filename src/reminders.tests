@@ -1,12 +1,12 @@
 import server/scenarios { Checkpoint, checkpoint, kill, move_clock, set_peer, start, wait }
-import ./alerts { mail_to }
-import ./check_ins { check_in_for }
+import ./alerts
 import ./desk
-import ./editors { send_invitation }
+import ./editors
+import ./helpers {
+  Newsroom, add_contact, add_lead, check_in_for, confirm_silence, mail_to, newsroom,
+  send_invitation, withdraw_confirmation, write_note,
+}
 import ./main { play }
-import ./notes { write_note }
-import ./search { add_contact, add_lead }
-import ./silence { Newsroom, confirm_silence, newsroom, withdraw_confirmation }
 
 // Gives the time of each reminder to them, as in "13:00". A star marks one which says that a note
 // is waiting only for confirmations.

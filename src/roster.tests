@@ -1,39 +1,16 @@
 import test_tabs { open_tab }
-import server/scenarios {
-  Reply, anonymous, becomes_true, checkpoint, last_as_reply, move_clock, start, wait,
-}
-import ./account { join_by_form, joined, signed_in }
-import ./alerts { mail_to }
-import ./check_ins { check_in_for }
+import server/scenarios { checkpoint, move_clock, start, wait }
 import ./desk
-import ./editors { inviter_of, send_invitation }
+import ./editors
+import ./helpers {
+  Newsroom, can_join, check_in_for, confirm_silence, delete_first_note, inviter_of, join_by_form,
+  joined, mail_to, newsroom, not_admitted, rewrite, send_invitation, signed_in, text_for,
+  withdraw_confirmation, write_note,
+}
 import ./main { play }
-import ./notes { delete_first_note, rewrite, write_note }
-import ./reading { text_for }
-import ./silence { Newsroom, confirm_silence, newsroom, withdraw_confirmation }
-
-const not_admitted = "Only this site's newsroom, and the editors whom they invite, can join."
 
 const not_listed =
   "Your address isn't on this site's newsroom list, so you can't add notes or send invitations."
-
-fn post_join(address: Str, code: Text?) -> Reply {
-  anonymous().post_call(Server.account.join("Someone", address, "a-password", code))
-}
-
-// Whatever the answer, it comes only once they've given the code that was mailed to them.
-pub fn can_join(address: Str) -> Bool {
-  since = checkpoint()
-  first = post_join(address, none)
-  expect (first.status(), first.body) == (200, "null")
-  expect becomes_true(20s, () => not since.outgoing_calls("MAIL").is_empty())
-  expect post_join(address, "k7qm-2x9d-ht4b").contains("That code is wrong")
-
-  last = post_join(address, Text(last_as_reply(since.outgoing_calls("MAIL")).body.lines()[0]))
-  has_account = anonymous().post_call(Server.account.sign_in(address, "a-password")).status() == 200
-  expect last.contains(not_admitted) == (not has_account)
-  has_account
-}
 
 test "only the listed addresses and domains can join, and others learn that after their code"
     with scenarios {

@@ -1,25 +1,16 @@
 import tasks
 import test_tabs { BrowserTab, css }
 import server/scenarios { TestClient, anonymous, becomes_true, checkpoint, move_clock, wait }
-import ./account { joined }
-import ./check_ins { check_in_for }
+import ./check_ins
 import ./desk
-import ./editors { new_editor, send_invitation }
+import ./editors
+import ./helpers {
+  Newsroom, add_contact, add_lead, check_in_for, confirm_silence, confirmers, first_on_desk, joined,
+  new_editor, newsroom, open_her_page, send_invitation, situation_for, text_for,
+  withdraw_confirmation, write_note,
+}
 import ./main { play }
-import ./notes { write_note }
-import ./reading { text_for }
-import ./silence { Newsroom, confirm_silence, first_on_desk, newsroom, situation_for }
-import ./silence { confirmers, open_her_page, withdraw_confirmation }
-
-pub fn add_lead(editor: TestClient, text: EntryText = "Rang the hotel") {
-  round = Seen.of(situation_for(editor).round)
-  editor.send(Server.search.add(first_on_desk(editor), round, :lead, text))
-}
-
-pub fn add_contact(editor: TestClient, text: EntryText = "She rang from Goma") {
-  round = Seen.of(situation_for(editor).round)
-  editor.send(Server.search.add(first_on_desk(editor), round, :contact, text))
-}
+import ./silence
 
 // Gives the author of the contact that's on her page, and checks that their desk has the same one.
 fn who_heard(editor: TestClient) -> Text? {

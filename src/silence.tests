@@ -1,54 +1,13 @@
 import tasks
 import test_tabs { BrowserTab, css }
-import server/scenarios { TestClient, anonymous, becomes_true, move_clock, wait }
-import ./account { joined }
-import ./check_ins { check_in_for }
-import ./editors { new_editor, send_invitation }
+import server/scenarios { anonymous, becomes_true, move_clock, wait }
+import ./check_ins
+import ./editors
+import ./helpers {
+  Newsroom, check_in_for, confirm_silence, confirmers, joined, newsroom, open_her_page,
+  send_invitation, situation_for, withdraw_confirmation,
+}
 import ./main { play }
-import ./desk
-
-pub data Newsroom {
-  mara: TestClient,
-  ed: TestClient,
-  flo: TestClient,
-  gus: TestClient,
-  owner: Text,
-}
-
-// Mara has three editors, and is due at 10:00, which is in an hour.
-pub fn newsroom() -> Newsroom {
-  mara = joined("Mara")
-  (ed, flo, gus) = (new_editor(mara, "Ed"), new_editor(mara, "Flo"), new_editor(mara, "Gus"))
-  check_in_for(mara, 1)
-  Newsroom { mara, owner: first_on_desk(ed), ed, flo, gus }
-}
-
-pub fn first_on_desk(editor: TestClient) -> Text {
-  editor.send(Server.desk.overview()).correspondents[0].owner
-}
-
-pub fn situation_for(editor: TestClient) -> Situation {
-  editor.send(Server.silence.situation(first_on_desk(editor)))
-}
-
-pub fn confirm_silence(editor: TestClient, tried: Remark = "") {
-  round = Seen.of(situation_for(editor).round)
-  editor.send(Server.silence.confirm(first_on_desk(editor), round, tried))
-}
-
-pub fn withdraw_confirmation(editor: TestClient) {
-  editor.send(Server.silence.withdraw(first_on_desk(editor), Seen.of(situation_for(editor).round)))
-}
-
-pub fn open_her_page(editor: TestClient) -> BrowserTab {
-  tab = editor.open_tab("/desk")
-  tab.click("Open Mara's page")
-  tab
-}
-
-pub fn confirmers(editor: TestClient) -> List<Text> {
-  situation_for(editor).editors.filter(it => it.confirmation is not none).map(it => it.name)
-}
 
 // This presses twice, as someone would whose first press was stopped.
 fn try_to_confirm(tab: BrowserTab) {
