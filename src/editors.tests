@@ -1,21 +1,12 @@
-import tasks
-import test_tabs { BrowserTab, css }
-import server/scenarios {
-  TestClient, anonymous, as_user, becomes_true, checkpoint, last_as_reply, move_clock, set_peer,
-  start, wait,
-}
-import ./account
-import ./check_ins
+import test_tabs { css }
+import server/scenarios { becomes_true, checkpoint, move_clock, wait }
 import ./desk
 import ./helpers {
-  Newsroom, add_slip, can_join, change, check_in_for, confirm_silence, confirmers, details_for,
-  hal_at_slip, inviter_of, joined, mail_to, mistyped, move_hal, newsroom, newsroom_with_slip,
-  readers_of, send_invitation, signed_in, text_for, write_note,
+  Newsroom, check_in_for, confirm_silence, invite_at, joined, mistyped, newsroom_with_slip,
+  press_remove, readers_of, saved_rows, send_invitation, signed_in, text_for, write_note,
 }
 import ./main { play }
-import ./notes { Details }
-import ./reading
-import ./silence
+import ./notes
 
 test "an editor who joins after being invited sees her deadline once they accept"
     with scenarios, test_tabs {
@@ -41,43 +32,6 @@ test "an editor who joins after being invited sees her deadline once they accept
     hers.click("Remove Ed Okafor")
     hers.click("Remove")
     expect becomes_true(3s, () => not his.screen().contains("Mara"))
-  })
-}
-
-test "someone who has declined can't accept until she asks again" with scenarios, test_tabs {
-  play(() => {
-    (mara, ed) = (joined("Mara"), joined("Ed"))
-    send_invitation(mara, "Ed")
-    accepting = Server.desk.answer(inviter_of(ed), true)
-    ed.open_tab("/desk").click("Decline Mara's invitation")
-    expect ed.send(accepting) fails e and e.message == "That invitation is no longer open."
-
-    hers = mara.open_tab("/editors")
-    expect hers.texts(css(".list .badge")) == ["Declined"]
-    hers.click("Ask Ed again")
-    expect joined("Mal").send(accepting) fails e and e.kind is :not_found
-    ed.send(accepting)
-  })
-}
-
-test "an editor starts at their desk, which lists the most urgent correspondent first"
-    with scenarios, test_tabs {
-  play(() => {
-    ed = joined("Ed")
-    for (name, hours) in [("Ana", 0), ("Bea", 9), ("Cat", 1), ("Dee", 5)] {
-      correspondent = joined(name)
-      if hours > 0 { check_in_for(correspondent, hours) }
-      send_invitation(correspondent, "Ed")
-      ed.send(Server.desk.answer(inviter_of(ed), true))
-    }
-
-    move_clock(3h)
-    tab = ed.open_tab("/")
-    expect tab.address() == "/desk" and tab.texts(css(".tally")) == ["1"]
-    expect tab.texts(css("article h2")) == ["Cat", "Dee", "Bea", "Ana"]
-    expect tab.texts(css(".figure")) == ["Overdue by 2 hours", "Due in 2 hours", "Due in 6 hours"]
-    tab.click("Check-in")
-    expect tab.is_visible("Before you go")
   })
 }
 
@@ -117,10 +71,6 @@ test "two of her editors can't have names that differ only in case, spacing or e
 
     mara.send(Server.editors.invite("Zoe Ade", other))
   })
-}
-
-fn invite_at(mara: TestClient, name: UserName, address: Str) {
-  mara.send(Server.editors.invite(name, Email.read(address) else panic("that's an address")))
 }
 
 test "a newcomer can't be invited at the address of an editor who has stepped down"
@@ -171,462 +121,5 @@ test "an address is refused under another name whatever its editor has answered,
     invite_at(mara, " GUS ", "gus@example.com")
     _ = write_note(mara, "Sources", 0, 1, ["Gus"])
     mara.send(Server.editors.remove("Gus", "gus@example.com"))
-  })
-}
-
-// ## Changing an address
-
-// Someone else joins with the address that she mistyped.
-fn stranger_at_slip() -> TestClient {
-  since = checkpoint()
-  _ = anonymous().post_call(Server.account.join("Sam", mistyped, "a-password", none))
-  expect becomes_true(20s, () => not since.outgoing_calls("MAIL {mistyped}").is_empty())
-  code = Text(last_as_reply(since.outgoing_calls("MAIL {mistyped}")).body.lines()[0])
-  joining = Server.account.join("Sam", mistyped, "a-password", code)
-  as_user("Sam").with_login(anonymous().post_call(joining))
-}
-
-fn list_of(mara: TestClient) -> List<Text> {
-  mara.send(Server.editors.list()).map(it => "{it.name} {it.address} {it.standing.name}")
-}
-
-const readers_after_change: List<Text> = [
-  "flo@example.com hal@example.com",
-  "hal@example.com",
-  "ed@example.com",
-]
-
-fn all_but_readers(mara: TestClient) -> List<(Text, Moment, Details)> {
-  mara.send(Server.notes.list()).map(listed => {
-    var details = mara.send(Server.notes.one(listed.id)).details
-    details.terms.readers = []
-    (copy listed.id, listed.edited_at, details)
-  })
-}
-
-// The store also saves each call, in tables of its own.
-fn saved_rows() -> List<Text> {
-  rows = scenarios.stored_rows().filter(it => it.table is "watches" | "notes" | "alarms" | "events")
-  expect rows.size > 0
-  rows.map(it => copy it.value)
-}
-
-test "an editor keeps their name and their notes at a new address, which alone is emailed"
-    with scenarios {
-  play(() => {
-    Newsroom { mara, ed, owner, .. } = newsroom_with_slip()
-    (rest, latest) = (all_but_readers(mara), mara.send(Server.check_ins.latest()))
-    since = checkpoint()
-    expect change(mara, "Hal", mistyped, "Hal@Example.com")
-    wait(5m)
-    expect list_of(mara) == [
-      "Ed ed@example.com accepted",
-      "Flo flo@example.com accepted",
-      "Gus gus@example.com accepted",
-      "Hal hal@example.com invited",
-    ]
-    expect mail_to("hal", since) == ["Mara asks you to be an editor."]
-    expect since.outgoing_calls("MAIL").size == 1
-    expect readers_of(mara) == readers_after_change and all_but_readers(mara) == rest
-    expect mara.send(Server.check_ins.latest()) == latest
-
-    hal = joined("Hal")
-    hal.send(Server.desk.answer(owner, true))
-    wait(50m)
-    confirm_silence(ed)
-    expect text_for(hal, rest[0].0) == "Secret: Route"
-    expect mara.send(Server.history.report(none))?.readings
-        .map(it => "{it.title} {it.reader} {it.address}")
-      == some(["Route Hal hal@example.com"])
-  })
-}
-
-test "a stranger at the old address can't accept from the screen that has the invitation"
-    with scenarios, test_tabs {
-  play(() => {
-    mara = newsroom_with_slip().mara
-    stranger = stranger_at_slip()
-    tab = stranger.open_tab("/desk")
-    tab.set_network(:late_request(5s))
-    tab.click("Accept Mara's invitation")
-    expect change(mara, "Hal", mistyped, "hal@example.com")
-    wait(10s)
-    expect tab.screen().contains("That invitation is no longer open.")
-    expect stranger.send(Server.desk.overview())
-      == desk.Desk { invitations: [], correspondents: [] }
-    expect list_of(mara).last() == "Hal hal@example.com invited"
-  })
-}
-
-test "a held-up invitation to the old address is never sent" with scenarios {
-  play(() => {
-    mara = newsroom().mara
-    wait(1m)
-    since = checkpoint()
-    set_peer("smtp", :down)
-    add_slip(mara)
-    wait(9m)
-    expect change(mara, "Hal", mistyped, "hal@example.com")
-    set_peer("smtp", :ok)
-    wait(30m)
-    expect since.outgoing_calls("MAIL").size == 1 and mail_to("hal", since).size == 1
-  })
-}
-
-test "an editor who had accepted has to accept at the new address, and the old one is shut out"
-    with scenarios {
-  play(() => {
-    Newsroom { mara, ed, flo, owner, .. } = newsroom_with_slip()
-    (route, moved) = (mara.send(Server.notes.list())[0].id, joined("Florence"))
-    wait(1h)
-    set_peer("smtp", :down)
-    check_in_for(mara, 1)
-    wait(5s)
-    since = checkpoint()
-    expect change(mara, "Flo", "flo@example.com", "florence@example.com")
-    expect list_of(mara)[1] == "Flo florence@example.com invited"
-    set_peer("smtp", :ok)
-    wait(61m)
-    confirm_silence(ed)
-    wait(1m)
-
-    expect mail_to("ed", since)[0] == "Mara has checked in." and mail_to("flo", since).is_empty()
-    expect mail_to("florence", since) == ["Mara asks you to be an editor."]
-    for outsider in [flo, copy moved] {
-      expect outsider.send(Server.desk.overview()).correspondents.is_empty()
-      expect outsider.send(Server.silence.situation(owner)) fails e and e.kind is :not_found
-      expect outsider.send(Server.reading.record(owner, route)) fails e and e.kind is :not_found
-    }
-
-    moved.send(Server.desk.answer(owner, true))
-    expect text_for(moved, route) == "Secret: Route"
-  })
-}
-
-test "a change that's refused, or to the address that they have, changes and sends nothing"
-    with scenarios {
-  play(() => {
-    Newsroom { mara, ed, .. } = newsroom_with_slip()
-    (saved, since) = (saved_rows(), checkpoint())
-    for (to, reason) in [
-      ("mara@example.com", "You can't be your own editor."),
-      ("FLO@example.com", "Flo is already on your list at that address."),
-    ] {
-      expect change(mara, "Hal", mistyped, to) fails e and e.message == reason
-    }
-
-    expect not change(mara, "Hal", mistyped, "HAL@exmaple.com")
-    expect not change(mara, "Flo", "flo@example.com", "Flo@example.com")
-    expect change(ed, "Hal", mistyped, "hal@example.com") fails e and e.kind is :not_found
-    wait(1m)
-    expect saved_rows() == saved and since.outgoing_calls("MAIL").is_empty()
-  })
-}
-
-test "she can't change an address from the instant of her deadline, until she checks in" {
-  var hers = watch.Watch {}
-  (start_time, deadline) = (Moment.epoch(), Moment.epoch() + 1h)
-  hers.invite(mistyped, "Hal", start_time)
-  expect hers.change_address("Hal", mistyped, "a@example.com", start_time)
-  hers.check_in(0, start_time, deadline, "")
-  expect hers.change_address("Hal", "a@example.com", mistyped, deadline - 1ms)
-  expect hers.change_address("Hal", mistyped, "hal@example.com", deadline) fails e
-    and e.message == "You're overdue, so you can't change an address. Check in first."
-  hers.check_in(1, deadline, deadline + 1h, "")
-  expect hers.change_address("Hal", mistyped, "hal@example.com", deadline)
-}
-
-test "someone who declined is invited at the new address, but nobody can be given theirs"
-    with scenarios {
-  play(() => {
-    Newsroom { mara, owner, .. } = newsroom_with_slip()
-    send_invitation(mara, "Ivy")
-    for invitee in [stranger_at_slip(), joined("Ivy")] {
-      invitee.send(Server.desk.answer(owner, false))
-    }
-
-    since = checkpoint()
-    expect change(mara, "Hal", mistyped, "ivy@example.com") fails e
-      and e.message == "Ivy is already on your list at that address."
-    expect not change(mara, "Hal", mistyped, mistyped)
-    expect list_of(mara)[3] == "Hal hal@exmaple.com declined"
-    expect change(mara, "Hal", mistyped, "hal@example.com")
-    wait(1m)
-    expect list_of(mara)[3..] == ["Hal hal@example.com invited", "Ivy ivy@example.com declined"]
-    expect readers_of(mara) == readers_after_change and mail_to("hal", since).size == 1
-  })
-}
-
-test "a change needs no thirteenth place, and counts as one of her 30 invitations" with scenarios {
-  play(() => {
-    mara = newsroom_with_slip().mara
-    for number in 5..=12 { send_invitation(mara, "e{number}") }
-    expect not change(mara, "Hal", mistyped, "HAL@exmaple.com")
-    for _ in 0..9 {
-      expect change(mara, "Hal", mistyped, "hal@example.com")
-      expect change(mara, "Hal", "hal@example.com", mistyped)
-    }
-
-    expect list_of(mara).size == 12
-    saved = saved_rows()
-    for (name, from) in [("Hal", mistyped), ("Ed", "ed@example.com")] {
-      expect change(mara, name, from, "new@example.com") fails e
-        and e.message == "You've sent 30 invitations in a day. Try again tomorrow."
-    }
-
-    expect not change(mara, "Hal", mistyped, mistyped)
-    expect saved_rows() == saved and list_of(mara).last() == "Hal hal@exmaple.com invited"
-  })
-}
-
-test "a change needs NEWSROOM to list her, and then only the new address can join" with scenarios {
-  play(() => {
-    _ = newsroom_with_slip()
-    start(["NEWSROOM=other.example"])
-    (mara, saved) = (signed_in("Mara"), saved_rows())
-    for (name, from) in [("Hal", mistyped), ("Ed", "ed@example.com")] {
-      expect change(mara, name, from, "hal@example.com") fails e
-        and e.message.contains("isn't on this site's newsroom list")
-    }
-
-    expect not change(mara, "Hal", mistyped, mistyped) and saved_rows() == saved
-
-    start(["NEWSROOM=mara@example.com"])
-    expect change(mara, "Hal", mistyped, "hal@example.com")
-    wait(1m)
-    expect can_join("hal@example.com") and not can_join(mistyped)
-  })
-}
-
-test "a screen that's behind can't change an address again, or move whoever has it now"
-    with scenarios {
-  play(() => {
-    mara = newsroom_with_slip().mara
-    expect change(mara, "Hal", mistyped, "hal@example.com")
-    if each(false, true) { expect change(mara, "Ed", "ed@example.com", mistyped) }
-    saved = saved_rows()
-    expect change(mara, "Hal", mistyped, "hal@example.org") fails e
-      and e.message
-        == "Hal is no longer on your list at hal@exmaple.com. Look at your editors again."
-    expect saved_rows() == saved
-  })
-}
-
-test "a confirmation from a false alarm doesn't pass to the new address" with scenarios {
-  play(() => {
-    Newsroom { mara, ed, flo, gus, owner } = newsroom()
-    moved = joined("Edward")
-    move_clock(70m)
-    for editor in [ed, flo] { confirm_silence(editor) }
-    move_clock(-30m)
-    expect change(mara, "Ed", "ed@example.com", "edward@example.com")
-    moved.send(Server.desk.answer(owner, true))
-    move_clock(30m)
-    expect confirmers(gus) == ["Flo"]
-    expect mara.send(Server.history.report(none))?.events.last()?.what == some(:left("Ed"))
-  })
-}
-
-test "of two changes that race with an acceptance and an edit, one is made, on every note"
-    with scenarios {
-  set_time_limit(120s)
-  play(() => {
-    Newsroom { mara, owner, .. } = newsroom_with_slip()
-    stranger = stranger_at_slip()
-    bank = mara.send(Server.notes.one(mara.send(Server.notes.list())[2].id))
-    var wider = copy bank.details
-    wider.terms.readers.push(hal_at_slip)
-    addresses = ["hal@example.com", "hal@example.org"]
-    simulate(only: [], () => {
-      var racing = addresses.map(to => {
-        mara.new_call(Server.editors.change_address("Hal", mistyped, Email.read(to) else never))
-      })
-
-      racing.push(mara.new_call(Server.notes.update(bank.id, calls.Edit.of(bank.details, wider))))
-      racing.push(stranger.new_call(Server.desk.answer(owner, true)))
-      worked = tasks.map_index(racing.size, i => racing[i].send()).map(it => it.status() == 200)
-      expect worked[0] != worked[1]
-      winner = addresses[Int(worked[1])]
-      expect list_of(mara)[3..] == ["Hal {winner} invited"]
-      expect readers_of(mara) == [
-        "flo@example.com {winner}",
-        winner,
-        if worked[2] { "ed@example.com {winner}" } else { "ed@example.com" },
-      ]
-    })
-  })
-}
-
-test "a removal and a note that race with two changes of address act on Hal or on nobody"
-    with scenarios {
-  set_time_limit(120s)
-  play(() => {
-    mara = newsroom_with_slip().mara
-    var sources = details_for("Sources", 9, 1, [])
-    sources.terms.readers.push(hal_at_slip)
-    (hals, eds) = (Email.read("hal@example.com") else never, Email.read(mistyped) else never)
-    simulate(only: [], () => {
-      racing = [
-        mara.new_call(Server.editors.change_address("Hal", mistyped, hals)),
-        mara.new_call(Server.editors.change_address("Ed", "ed@example.com", eds)),
-        mara.new_call(Server.editors.remove("Hal", mistyped)),
-        mara.new_call(Server.notes.add(sources)),
-      ]
-      worked = tasks.map_index(racing.size, i => racing[i].send()).map(it => it.status() == 200)
-      hal: List<Text> = if worked[2] { [] } else { ["Hal"] }
-      expect worked[0] != worked[2]
-      expect mara.send(Server.editors.list()).map(it => Text(it.name)) == ["Ed", "Flo", "Gus"] + hal
-      readers = mara.send(Server.notes.list()).map(listed => {
-        mara.send(Server.notes.one(listed.id)).details.terms.readers.map(it => it.name)
-      })
-
-      expect readers[2] == ["Ed"] and readers.get(3) == if worked[3] { some(hal) } else { none }
-    })
-  })
-}
-
-// ## Changing an address on her screen
-
-fn submit_address(tab: BrowserTab, to: Str) {
-  tab.type("New email", to)
-  tab.click("Change and invite")
-}
-
-test "she changes an address from her list, and is told why one is refused"
-    with scenarios, test_tabs {
-  play(() => {
-    mara = newsroom_with_slip().mara
-    (tab, saved) = (mara.open_tab("/editors"), saved_rows())
-    tab.click("Change address for Flo")
-    expect tab.has_text(css("dialog .alert"), "Until Flo accepts again")
-    tab.click("Cancel")
-
-    tab.click("Change address for Hal")
-    expect tab.count(css("dialog .alert")) == 0
-    for (to, reason) in [
-      ("mara@example.com", "You can't be your own editor."),
-      ("FLO@example.com", "Flo is already on your list at that address."),
-      ("nope", "This must be an email address, such as ann@example.com."),
-      ("hål@example.com", "This must be an email address, such as ann@example.com."),
-    ] {
-      submit_address(tab, to)
-      expect tab.has_text(css("dialog"), reason)
-    }
-
-    submit_address(tab, "HAL@exmaple.com")
-    expect tab.screen().contains("That's already Hal's address") and saved_rows() == saved
-
-    wait(50m)
-    tab.click("Change address for Hal")
-    submit_address(tab, "Hal@Example.com")
-    expect tab.has_text(css("dialog"), "You're overdue, so you can't change an address.")
-    check_in_for(mara, 1)
-    tab.click("Change and invite")
-    expect tab.count(css("dialog[open]")) == 0
-    expect tab.screen().contains("An invitation is on its way to Hal's new address.")
-    expect tab.texts(css(".list small"))
-      == ["ed@example.com", "flo@example.com", "gus@example.com", "hal@example.com"]
-    expect tab.texts(css(".list .badge")) == ["Accepted", "Accepted", "Accepted", "Invited"]
-    expect mara.open_tab("/notes").texts(css(".readers"))
-      == ["For Flo and Hal", "For Hal", "For Ed"]
-  })
-}
-
-test "a change whose reply is lost is made once, and a second screen's is then refused"
-    with scenarios, test_tabs {
-  play(() => {
-    mara = newsroom_with_slip().mara
-    (first, second, since) = (mara.open_tab("/editors"), mara.open_tab("/editors"), checkpoint())
-    for tab in [first, second] { tab.click("Change address for Hal") }
-    first.set_network(:lost_reply(1))
-    submit_address(first, "hal@example.com")
-    wait(10s)
-    expect first.count(css("dialog[open]")) == 0
-
-    submit_address(second, "hal@example.org")
-    expect second.has_text(css("dialog"), "Hal is no longer on your list at hal@exmaple.com.")
-    wait(1m)
-    expect list_of(mara)[3..] == ["Hal hal@example.com invited"]
-    expect since.outgoing_calls("MAIL").size == 1 and mail_to("hal", since).size == 1
-  })
-}
-
-// ## A screen from before a change of address
-
-fn press_remove(tab: BrowserTab, name: Str) {
-  tab.click("Remove {name}")
-  tab.click("Remove")
-}
-
-const not_removed = "Hal wasn't removed, since they're no longer on your list at hal@exmaple.com. Look at your editors again."
-
-test "a screen that's behind removes nobody and says why, and works once it has caught up"
-    with scenarios, test_tabs {
-  play(() => {
-    mara = newsroom_with_slip().mara
-    laptop = mara.open_tab("/editors")
-    laptop.set_network(:offline)
-    ed_follows = each(false, true)
-    move_hal(mara, ed_follows)
-    saved = saved_rows()
-    press_remove(laptop, "Hal")
-    wait(5s)
-    laptop.set_network(:ok)
-    wait(10s)
-    expect laptop.screen().contains(not_removed) and saved_rows() == saved
-
-    wait(55m)
-    laptop.set_network(:lost_reply(1))
-    press_remove(laptop, "Hal")
-    wait(10s)
-    expect laptop.texts(css(".list strong")) == ["Ed", "Flo", "Gus"]
-    expect not laptop.screen().contains("wasn't removed")
-    expect readers_of(mara)
-      == ["flo@example.com", "", if ed_follows { mistyped } else { "ed@example.com" }]
-  })
-}
-
-test "a screen that has his name in another case can remove him, but can't change his address"
-    with scenarios, test_tabs {
-  play(() => {
-    Newsroom { mara, ed, owner, .. } = newsroom()
-    ed.send(Server.desk.answer(owner, false))
-    (changing, removing) = (mara.open_tab("/editors"), mara.open_tab("/editors"))
-    changing.click("Change address for Ed")
-    removing.click("Remove Ed")
-    invite_at(mara, "ED", "ed@example.com")
-    expect list_of(mara)[0] == "ED ed@example.com invited"
-
-    submit_address(changing, "edward@example.com")
-    expect changing.has_text(
-      css("dialog"),
-      "Ed is no longer on your list at ed@example.com. Look at your editors again.",
-    )
-    expect removing.is_visible("Remove Ed?")
-    removing.click("Remove")
-    expect list_of(mara) == ["Flo flo@example.com accepted", "Gus gus@example.com accepted"]
-  })
-}
-
-test "nor is anyone removed if her list catches up while she's being asked"
-    with scenarios, test_tabs {
-  play(() => {
-    mara = newsroom_with_slip().mara
-    tab = mara.open_tab("/editors")
-    tab.click("Remove Hal")
-    tab.set_network(:offline)
-    ed_follows = each(true, false)
-    move_hal(mara, ed_follows)
-    saved = saved_rows()
-    tab.set_network(:ok)
-    wait(30s)
-    expect tab.screen().contains("hal@example.com")
-
-    // If nobody has Hal's old address then his row goes, and takes the question with it.
-    if ed_follows { tab.click("Remove") }
-    wait(10s)
-    unanswered = "This page changed before you could answer “Remove Hal?”"
-    expect tab.screen().contains(if ed_follows { not_removed } else { unanswered })
-    expect saved_rows() == saved
   })
 }

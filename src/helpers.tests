@@ -18,7 +18,7 @@ import ./reading
 import ./search
 import ./silence { Situation }
 import ./state { Contents, NoteText }
-import ./watch { EntryText, Remark }
+import ./watch { EntryText, Remark, UserName }
 
 // ## Accounts
 
@@ -105,6 +105,24 @@ pub fn send_invitation(correspondent: TestClient, name: Str) {
 pub fn change(correspondent: TestClient, name: Str, from: Str, to: Str) -> Bool {
   address = Email.read(to) else panic("that's an address")
   correspondent.send(Server.editors.change_address(name, from, address))
+}
+
+pub fn invite_at(mara: TestClient, name: UserName, address: Str) {
+  mara.send(Server.editors.invite(name, Email.read(address) else panic("that's an address")))
+}
+
+pub fn list_of(mara: TestClient) -> List<Text> {
+  mara.send(Server.editors.list()).map(it => "{it.name} {it.address} {it.standing.name}")
+}
+
+pub fn press_remove(tab: BrowserTab, name: Str) {
+  tab.click("Remove {name}")
+  tab.click("Remove")
+}
+
+pub fn submit_address(tab: BrowserTab, to: Str) {
+  tab.type("New email", to)
+  tab.click("Change and invite")
 }
 
 // The note's text is "Secret: " and then its title.
@@ -271,4 +289,13 @@ pub fn what_she_heard(since: Checkpoint) -> List<Text> {
   since.outgoing_calls("MAIL mara@").filter(it => it.body.starts_with(missed)).map(sent => {
     Text(sent.body.lines()[2].strip_suffix(" Check in to keep your notes sealed.") else never)
   })
+}
+
+// ## What's saved
+
+// The store also saves each call, in tables of its own.
+pub fn saved_rows() -> List<Text> {
+  rows = scenarios.stored_rows().filter(it => it.table is "watches" | "notes" | "alarms" | "events")
+  expect rows.size > 0
+  rows.map(it => copy it.value)
 }

@@ -1,5 +1,4 @@
 import server/scenarios { Checkpoint, checkpoint, kill, move_clock, set_peer, start, wait }
-import ./alerts
 import ./desk
 import ./editors
 import ./helpers {
