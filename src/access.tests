@@ -1,5 +1,4 @@
 import calls { Edit, Seen }
-import email { Email }
 import server/access_test { Customer }
 import server/scenarios { TestClient }
 import server/two_worlds
@@ -7,8 +6,8 @@ import ./check_ins
 import ./desk
 import ./editors
 import ./helpers {
-  Newsroom, add_contact, add_lead, change, check_in_for, confirm_silence, details_for, joined,
-  new_editor, newsroom, send_invitation, text_for, write_note,
+  Newsroom, add_contact, add_lead, change_address, check_in_for, confirm_silence, details_for,
+  email_at, joined, new_editor, newsroom, send_invitation, text_for, write_note,
 }
 import ./main { play }
 import ./notes { Details, Summary }
@@ -71,8 +70,8 @@ fn set_up_on_time(name: Str) -> Customer {
   send_invitation(user, "slip-{name}")
   _ = write_note(user, "Route of {name}", 0, 1, ["editor-{name}", "deputy-{name}"])
   check_in_for(user, 24, "From {name}")
-  expect change(user, "slip-{name}", "slip-{name}@example.com", "mended-{name}@example.com")
-  to = Email.read("moved-{name}@example.com") else panic("that's an address")
+  expect change_address(user, "slip-{name}", "slip-{name}@example.com", "mended-{name}@example.com")
+  to = email_at("moved-{name}@example.com")
   moving = Server.editors.change_address("deputy-{name}", "deputy-{name}@example.com", to)
   Customer { people: [copy user, editor], leavers: [(deputy, user.new_call(moving))] }
 }

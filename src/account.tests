@@ -1,6 +1,6 @@
 import test_tabs { open_tab }
-import server/scenarios { anonymous, checkpoint }
-import ./helpers { joined, mailed_code, post_join, sign_in_by_form }
+import server/scenarios { anonymous }
+import ./helpers { code_to_join, joined, post_join, sign_in_by_form }
 import ./main { play }
 
 test "signing in takes the right password, which its owner can change" with scenarios, test_tabs {
@@ -19,9 +19,8 @@ test "signing in takes the right password, which its owner can change" with scen
 
 test "nobody joins without the code that was mailed to their address" with scenarios {
   play(() => {
-    since = checkpoint()
-    _ = post_join("Ann", "ann", none)
-    expect post_join("Bo", "bo", mailed_code("ann", since)).contains("That code is wrong")
+    anns_code = code_to_join("Ann", "ann@example.com")
+    expect post_join("Bo", "bo@example.com", anns_code).contains("That code is wrong")
     expect anonymous().send(Server.account.sign_in("bo@example.com", "a-password")) fails _
   })
 }

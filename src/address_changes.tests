@@ -1,20 +1,15 @@
 // She changes an editor's address.
 import calls
-import email { Email }
 import tasks
 import test_tabs { css }
-import server/scenarios {
-  TestClient, anonymous, as_user, becomes_true, checkpoint, last_as_reply, move_clock, set_peer,
-  start, wait,
-}
-import ./account
+import server/scenarios { TestClient, checkpoint, move_clock, set_peer, start, wait }
 import ./check_ins
 import ./desk
 import ./editors
 import ./helpers {
-  Newsroom, add_slip, can_join, change, check_in_for, confirm_silence, confirmers, hal_at_slip,
-  joined, list_of, mail_to, mistyped, newsroom, newsroom_with_slip, readers_of, saved_rows,
-  send_invitation, signed_in, submit_address, text_for,
+  Newsroom, add_slip, can_join, change_address, check_in_for, confirm_silence, confirmers,
+  editors_of, email_at, hal_at_slip, joined, joined_at, mail_to, mistyped, newsroom,
+  newsroom_with_slip, readers_of, saved_rows, send_invitation, signed_in, submit_address, text_for,
 }
 import ./history
 import ./main { play }
@@ -22,16 +17,6 @@ import ./notes { Details }
 import ./reading
 import ./silence
 import ./watch
-
-// Someone else joins with the address that she mistyped.
-fn stranger_at_slip() -> TestClient {
-  since = checkpoint()
-  _ = anonymous().post_call(Server.account.join("Sam", mistyped, "a-password", none))
-  expect becomes_true(20s, () => not since.outgoing_calls("MAIL {mistyped}").is_empty())
-  code = Text(last_as_reply(since.outgoing_calls("MAIL {mistyped}")).body.lines()[0])
-  joining = Server.account.join("Sam", mistyped, "a-password", code)
-  as_user("Sam").with_login(anonymous().post_call(joining))
-}
 
 const readers_after_change: List<Text> = [
   "flo@example.com hal@example.com",
@@ -53,9 +38,9 @@ test "an editor keeps their name and their notes at a new address, which alone i
     Newsroom { mara, ed, owner, .. } = newsroom_with_slip()
     (rest, latest) = (all_but_readers(mara), mara.send(Server.check_ins.latest()))
     since = checkpoint()
-    expect change(mara, "Hal", mistyped, "Hal@Example.com")
+    expect change_address(mara, "Hal", mistyped, "Hal@Example.com")
     wait(5m)
-    expect list_of(mara) == [
+    expect editors_of(mara) == [
       "Ed ed@example.com accepted",
       "Flo flo@example.com accepted",
       "Gus gus@example.com accepted",
@@ -81,16 +66,16 @@ test "a stranger at the old address can't accept from the screen that has the in
     with scenarios, test_tabs {
   play(() => {
     mara = newsroom_with_slip().mara
-    stranger = stranger_at_slip()
+    stranger = joined_at("Sam", mistyped)
     tab = stranger.open_tab("/desk")
     tab.set_network(:late_request(5s))
     tab.click("Accept Mara's invitation")
-    expect change(mara, "Hal", mistyped, "hal@example.com")
+    expect change_address(mara, "Hal", mistyped, "hal@example.com")
     wait(10s)
     expect tab.screen().contains("That invitation is no longer open.")
     expect stranger.send(Server.desk.overview())
       == desk.Desk { invitations: [], correspondents: [] }
-    expect list_of(mara).last() == "Hal hal@example.com invited"
+    expect editors_of(mara).last() == "Hal hal@example.com invited"
   })
 }
 
@@ -102,7 +87,7 @@ test "a held-up invitation to the old address is never sent" with scenarios {
     set_peer("smtp", :down)
     add_slip(mara)
     wait(9m)
-    expect change(mara, "Hal", mistyped, "hal@example.com")
+    expect change_address(mara, "Hal", mistyped, "hal@example.com")
     set_peer("smtp", :ok)
     wait(30m)
     expect since.outgoing_calls("MAIL").size == 1 and mail_to("hal", since).size == 1
@@ -119,8 +104,8 @@ test "an editor who had accepted has to accept at the new address, and the old o
     check_in_for(mara, 1)
     wait(5s)
     since = checkpoint()
-    expect change(mara, "Flo", "flo@example.com", "florence@example.com")
-    expect list_of(mara)[1] == "Flo florence@example.com invited"
+    expect change_address(mara, "Flo", "flo@example.com", "florence@example.com")
+    expect editors_of(mara)[1] == "Flo florence@example.com invited"
     set_peer("smtp", :ok)
     wait(61m)
     confirm_silence(ed)
@@ -148,12 +133,12 @@ test "a change that's refused, or to the address that they have, changes and sen
       ("mara@example.com", "You can't be your own editor."),
       ("FLO@example.com", "Flo is already on your list at that address."),
     ] {
-      expect change(mara, "Hal", mistyped, to) fails e and e.message == reason
+      expect change_address(mara, "Hal", mistyped, to) fails e and e.message == reason
     }
 
-    expect not change(mara, "Hal", mistyped, "HAL@exmaple.com")
-    expect not change(mara, "Flo", "flo@example.com", "Flo@example.com")
-    expect change(ed, "Hal", mistyped, "hal@example.com") fails e and e.kind is :not_found
+    expect not change_address(mara, "Hal", mistyped, "HAL@exmaple.com")
+    expect not change_address(mara, "Flo", "flo@example.com", "Flo@example.com")
+    expect change_address(ed, "Hal", mistyped, "hal@example.com") fails e and e.kind is :not_found
     wait(1m)
     expect saved_rows() == saved and since.outgoing_calls("MAIL").is_empty()
   })
@@ -177,18 +162,18 @@ test "someone who declined is invited at the new address, but nobody can be give
   play(() => {
     Newsroom { mara, owner, .. } = newsroom_with_slip()
     send_invitation(mara, "Ivy")
-    for invitee in [stranger_at_slip(), joined("Ivy")] {
+    for invitee in [joined_at("Sam", mistyped), joined("Ivy")] {
       invitee.send(Server.desk.answer(owner, false))
     }
 
     since = checkpoint()
-    expect change(mara, "Hal", mistyped, "ivy@example.com") fails e
+    expect change_address(mara, "Hal", mistyped, "ivy@example.com") fails e
       and e.message == "Ivy is already on your list at that address."
-    expect not change(mara, "Hal", mistyped, mistyped)
-    expect list_of(mara)[3] == "Hal hal@exmaple.com declined"
-    expect change(mara, "Hal", mistyped, "hal@example.com")
+    expect not change_address(mara, "Hal", mistyped, mistyped)
+    expect editors_of(mara)[3] == "Hal hal@exmaple.com declined"
+    expect change_address(mara, "Hal", mistyped, "hal@example.com")
     wait(1m)
-    expect list_of(mara)[3..] == ["Hal hal@example.com invited", "Ivy ivy@example.com declined"]
+    expect editors_of(mara)[3..] == ["Hal hal@example.com invited", "Ivy ivy@example.com declined"]
     expect readers_of(mara) == readers_after_change and mail_to("hal", since).size == 1
   })
 }
@@ -197,21 +182,21 @@ test "a change needs no thirteenth place, and counts as one of her 30 invitation
   play(() => {
     mara = newsroom_with_slip().mara
     for number in 5..=12 { send_invitation(mara, "e{number}") }
-    expect not change(mara, "Hal", mistyped, "HAL@exmaple.com")
+    expect not change_address(mara, "Hal", mistyped, "HAL@exmaple.com")
     for _ in 0..9 {
-      expect change(mara, "Hal", mistyped, "hal@example.com")
-      expect change(mara, "Hal", "hal@example.com", mistyped)
+      expect change_address(mara, "Hal", mistyped, "hal@example.com")
+      expect change_address(mara, "Hal", "hal@example.com", mistyped)
     }
 
-    expect list_of(mara).size == 12
+    expect editors_of(mara).size == 12
     saved = saved_rows()
     for (name, from) in [("Hal", mistyped), ("Ed", "ed@example.com")] {
-      expect change(mara, name, from, "new@example.com") fails e
+      expect change_address(mara, name, from, "new@example.com") fails e
         and e.message == "You've sent 30 invitations in a day. Try again tomorrow."
     }
 
-    expect not change(mara, "Hal", mistyped, mistyped)
-    expect saved_rows() == saved and list_of(mara).last() == "Hal hal@exmaple.com invited"
+    expect not change_address(mara, "Hal", mistyped, mistyped)
+    expect saved_rows() == saved and editors_of(mara).last() == "Hal hal@exmaple.com invited"
   })
 }
 
@@ -221,14 +206,14 @@ test "a change needs NEWSROOM to list her, and then only the new address can joi
     start(["NEWSROOM=other.example"])
     (mara, saved) = (signed_in("Mara"), saved_rows())
     for (name, from) in [("Hal", mistyped), ("Ed", "ed@example.com")] {
-      expect change(mara, name, from, "hal@example.com") fails e
+      expect change_address(mara, name, from, "hal@example.com") fails e
         and e.message.contains("isn't on this site's newsroom list")
     }
 
-    expect not change(mara, "Hal", mistyped, mistyped) and saved_rows() == saved
+    expect not change_address(mara, "Hal", mistyped, mistyped) and saved_rows() == saved
 
     start(["NEWSROOM=mara@example.com"])
-    expect change(mara, "Hal", mistyped, "hal@example.com")
+    expect change_address(mara, "Hal", mistyped, "hal@example.com")
     wait(1m)
     expect can_join("hal@example.com") and not can_join(mistyped)
   })
@@ -241,7 +226,7 @@ test "a confirmation from a false alarm doesn't pass to the new address" with sc
     move_clock(70m)
     for editor in [ed, flo] { confirm_silence(editor) }
     move_clock(-30m)
-    expect change(mara, "Ed", "ed@example.com", "edward@example.com")
+    expect change_address(mara, "Ed", "ed@example.com", "edward@example.com")
     moved.send(Server.desk.answer(owner, true))
     move_clock(30m)
     expect confirmers(gus) == ["Flo"]
@@ -254,14 +239,14 @@ test "of two changes that race with an acceptance and an edit, one is made, on e
   set_time_limit(120s)
   play(() => {
     Newsroom { mara, owner, .. } = newsroom_with_slip()
-    stranger = stranger_at_slip()
+    stranger = joined_at("Sam", mistyped)
     bank = mara.send(Server.notes.one(mara.send(Server.notes.list())[2].id))
     var wider = copy bank.details
     wider.terms.readers.push(hal_at_slip)
     addresses = ["hal@example.com", "hal@example.org"]
     simulate(only: [], () => {
       var racing = addresses.map(to => {
-        mara.new_call(Server.editors.change_address("Hal", mistyped, Email.read(to) else never))
+        mara.new_call(Server.editors.change_address("Hal", mistyped, email_at(to)))
       })
 
       racing.push(mara.new_call(Server.notes.update(bank.id, calls.Edit.of(bank.details, wider))))
@@ -269,7 +254,7 @@ test "of two changes that race with an acceptance and an edit, one is made, on e
       worked = tasks.map_index(racing.size, i => racing[i].send()).map(it => it.status() == 200)
       expect worked[0] != worked[1]
       winner = addresses[Int(worked[1])]
-      expect list_of(mara)[3..] == ["Hal {winner} invited"]
+      expect editors_of(mara)[3..] == ["Hal {winner} invited"]
       expect readers_of(mara) == [
         "flo@example.com {winner}",
         winner,
@@ -335,7 +320,7 @@ test "a change whose reply is lost is made once, and a second screen's is then r
     submit_address(second, "hal@example.org")
     expect second.has_text(css("dialog"), "Hal is no longer on your list at hal@exmaple.com.")
     wait(1m)
-    expect list_of(mara)[3..] == ["Hal hal@example.com invited"]
+    expect editors_of(mara)[3..] == ["Hal hal@example.com invited"]
     expect since.outgoing_calls("MAIL").size == 1 and mail_to("hal", since).size == 1
   })
 }

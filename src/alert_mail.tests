@@ -2,7 +2,7 @@ import server/scenarios { checkpoint, move_clock, set_peer, start, wait }
 import ./desk
 import ./editors
 import ./helpers {
-  Newsroom, check_in_for, confirm_silence, joined, joined_as, mail_to, missed, newsroom, opened,
+  Newsroom, check_in_for, confirm_silence, joined, joined_at, mail_to, missed, newsroom, opened,
   overdue, reminder, returned, send_invitation, withdraw_confirmation, write_note,
 }
 import ./main { play }
@@ -134,7 +134,8 @@ test "a name that would break an email's subject is refused" {
 test "an email goes out whatever script her name is in" with scenarios {
   play(() => {
     since = checkpoint()
-    send_invitation(joined_as(each("Zoë مارا", "𐍈".repeat(100), "A\u{2028}B\u{85}"), "mara"), "Ed")
+    name = each("Zoë مارا", "𐍈".repeat(100), "A\u{2028}B\u{85}")
+    send_invitation(joined_at(name, "mara@example.com"), "Ed")
     wait(1m)
     expect mail_to("ed", since).size == 1
   })

@@ -3,7 +3,7 @@ import test_tabs { css, open_blank_tab, open_tab }
 import server/scenarios { kill, move_clock, start, wait }
 import ./editors
 import ./helpers {
-  change, check_in_for, current_round, join_by_form, joined, mistyped, new_editor,
+  change_address, check_in_for, current_round, join_by_form, joined, mistyped, new_editor,
   newsroom_with_slip, open_her_page, send_invitation, write_note,
 }
 import ./main { play }
@@ -152,8 +152,8 @@ test "her warning about notes that couldn't reach anyone is shown whole" with sc
     mara = newsroom_with_slip().mara
     mara.send(Server.notes.delete(Seen.of(mara.send(Server.notes.list())[1])))
     mara.send(Server.editors.remove("Hal", mistyped))
-    expect change(mara, "Flo", "flo@example.com", "florence@example.com")
-    expect change(mara, "Ed", "ed@example.com", "edward@example.com")
+    expect change_address(mara, "Flo", "flo@example.com", "florence@example.com")
+    expect change_address(mara, "Ed", "ed@example.com", "edward@example.com")
     tab = mara.open_tab("/")
     warning = css(".readiness small", text: "“Route” and “Bank” couldn't reach anyone yet.")
     for width in [390, 1100] {

@@ -40,8 +40,8 @@ test "she can't invite herself, anyone twice, or more than the limits" with scen
     mara = joined("Mara")
     expect send_invitation(mara, "MARA") fails e and e.message == "You can't be your own editor."
     send_invitation(mara, "e1")
-    namesake = Server.editors.invite("e1", Email.read("other@example.com") else never)
-    expect mara.send(namesake) fails e and e.message.contains("already have an editor called e1")
+    expect invite_at(mara, "e1", "other@example.com") fails e
+      and e.message.contains("already have an editor called e1")
     for number in 2..=12 { send_invitation(mara, "e{number}") }
     expect send_invitation(mara, "E1") fails e and e.message.contains("already invited")
     expect send_invitation(mara, "e13") fails e and e.message.contains("up to 12 editors")
@@ -62,14 +62,14 @@ test "two of her editors can't have names that differ only in case, spacing or e
     with scenarios {
   play(() => {
     mara = joined("Mara")
-    mara.send(Server.editors.invite("Zoë Ade", Email.read("zoe@example.com") else never))
-    other = Email.read("other@example.com") else never
+    invite_at(mara, "Zoë Ade", "zoe@example.com")
+    other = "other@example.com"
     for twin in ["Zoë Ade ", " Zoë Ade", "Zoë  Ade", "Zoë\u{a0}Ade", "ZOË ADE", "Zoe\u{308} Ade"] {
-      expect mara.send(Server.editors.invite(twin, other)) fails e
+      expect invite_at(mara, twin, other) fails e
         and e.message.contains("already have an editor called")
     }
 
-    mara.send(Server.editors.invite("Zoe Ade", other))
+    invite_at(mara, "Zoe Ade", other)
   })
 }
 

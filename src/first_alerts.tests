@@ -1,10 +1,10 @@
-import email
 import server/scenarios { checkpoint, move_clock, set_peer, start, wait }
 import ./desk
 import ./editors
 import ./helpers {
-  Newsroom, being_told, change, check_in_for, first_on_desk, inviter_of, joined, mail_to,
-  new_editor, newsroom, newsroom_with_slip, nobody_told, overdue, send_invitation, what_she_heard,
+  Newsroom, being_told, change_address, check_in_for, email_at, first_on_desk, inviter_of, joined,
+  mail_to, new_editor, newsroom, newsroom_with_slip, nobody_told, overdue, send_invitation,
+  what_she_heard,
 }
 import ./main { play }
 
@@ -14,7 +14,7 @@ fn newsroom_with_nobody() -> Newsroom {
   ed = joined("Edward")
   mara.send(Server.editors.remove("Flo", "flo@example.com"))
   mara.send(Server.editors.remove("Gus", "gus@example.com"))
-  expect change(mara, "Ed", "ed@example.com", "edward@example.com")
+  expect change_address(mara, "Ed", "ed@example.com", "edward@example.com")
   wait(45m)
   Newsroom { mara, ed, flo, gus, owner }
 }
@@ -72,7 +72,7 @@ test "whoever comes and goes while her email is held up, it's true of her editor
         _ = accepted.swap_remove(name)
         match move {
           :accepts => {
-            _ = mara.post_call(Server.editors.invite(name, email.Email.read(address) else never))
+            _ = mara.post_call(Server.editors.invite(name, email_at(address)))
             editor.send(Server.desk.answer(owner, true))
             _ = accepted.add(name)
           }

@@ -22,65 +22,68 @@ import ./watch { EntryText, Remark, UserName }
 
 // ## Accounts
 
-pub fn joined(name: Str) -> TestClient { joined_as(name, name) }
+pub fn address_of(name: Str) -> Text { "{name}@example.com" }
 
-// `name` is the part of their address before the @.
-pub fn joined_as(full_name: Str, name: Str) -> TestClient {
-  since = checkpoint()
-  _ = post_join(full_name, name, none)
-  as_user(name).with_login(post_join(full_name, name, mailed_code(name, since)))
+pub fn email_at(address: Str) -> Email { Email.read(address) else panic("that's an address") }
+
+pub fn joined(name: Str) -> TestClient { joined_at(name, address_of(name)) }
+
+pub fn joined_at(name: Str, address: Str) -> TestClient {
+  code = code_to_join(name, address)
+  as_user(address.cut('@').0).with_login(post_join(name, address, code))
 }
 
-pub fn post_join(full_name: Str, name: Str, code: Text?) -> Reply {
-  anonymous().post_call(Server.account.join(full_name, "{name}@example.com", "a-password", code))
+// Joining takes two calls. This makes the first, which goes the same way whoever is asking.
+pub fn code_to_join(name: Str, address: Str) -> Text {
+  since = checkpoint()
+  first = post_join(name, address, none)
+  expect (first.status(), first.body) == (200, "null")
+  mailed_code(address, since)
+}
+
+pub fn post_join(name: Str, address: Str, code: Text?) -> Reply {
+  anonymous().post_call(Server.account.join(name, address, "a-password", code))
 }
 
 // Returns the code in the newest mail to them, which starts with that or with a link that ends in
 // it.
-pub fn mailed_code(name: Str, since: Checkpoint) -> Text {
-  to_them: Text = "MAIL {name.lower_ascii()}@example.com"
+pub fn mailed_code(address: Str, since: Checkpoint) -> Text {
+  to_them: Text = "MAIL {address.lower_ascii()}"
   expect becomes_true(20s, () => not since.outgoing_calls(to_them).is_empty())
   line = copy last_as_reply(since.outgoing_calls(to_them)).body.lines()[0]
   Text(line.cut('#').1 else line)
 }
 
 pub fn signed_in(name: Str) -> TestClient {
-  signing_in = Server.account.sign_in("{name}@example.com", "a-password")
+  signing_in = Server.account.sign_in(address_of(name), "a-password")
   as_user(name).with_login(anonymous().post_call(signing_in))
 }
 
 pub fn join_by_form(tab: BrowserTab, name: Str) {
   tab.click("Create an account")
-  tab.type("Email", "{name}@example.com")
+  tab.type("Email", address_of(name))
   tab.type("Name", name)
   tab.type("Password", "a-password")
   since = checkpoint()
   tab.click("Join")
-  tab.type("Code", mailed_code(name, since))
+  tab.type("Code", mailed_code(address_of(name), since))
   tab.click("Join")
 }
 
 pub fn sign_in_by_form(tab: BrowserTab, name: Str, password: Str) {
-  tab.type("Email", "{name}@example.com")
+  tab.type("Email", address_of(name))
   tab.type("Password", password)
   tab.click("Sign in")
 }
 
 pub const not_admitted = "Only this site's newsroom, and the editors whom they invite, can join."
 
-fn post_join_at(address: Str, code: Text?) -> Reply {
-  anonymous().post_call(Server.account.join("Someone", address, "a-password", code))
-}
-
 // Whatever the answer, it comes only once they've given the code that was mailed to them.
 pub fn can_join(address: Str) -> Bool {
-  since = checkpoint()
-  first = post_join_at(address, none)
-  expect (first.status(), first.body) == (200, "null")
-  expect becomes_true(20s, () => not since.outgoing_calls("MAIL").is_empty())
-  expect post_join_at(address, "k7qm-2x9d-ht4b").contains("That code is wrong")
+  code = code_to_join("Someone", address)
+  expect post_join("Someone", address, "k7qm-2x9d-ht4b").contains("That code is wrong")
 
-  last = post_join_at(address, Text(last_as_reply(since.outgoing_calls("MAIL")).body.lines()[0]))
+  last = post_join("Someone", address, code)
   has_account = anonymous().post_call(Server.account.sign_in(address, "a-password")).status() == 200
   expect last.contains(not_admitted) == (not has_account)
   has_account
@@ -97,21 +100,20 @@ pub fn check_in_for(correspondent: TestClient, hours: Hours, message: Remark = "
   correspondent.send(Server.check_ins.check_in(round, :in_hours(hours), message))
 }
 
-pub fn send_invitation(correspondent: TestClient, name: Str) {
-  to = Email.read("{name}@example.com") else panic("that's an address")
-  correspondent.send(Server.editors.invite(name, to))
+pub fn send_invitation(correspondent: TestClient, name: UserName) {
+  invite_at(correspondent, name, address_of(name))
 }
 
-pub fn change(correspondent: TestClient, name: Str, from: Str, to: Str) -> Bool {
-  address = Email.read(to) else panic("that's an address")
-  correspondent.send(Server.editors.change_address(name, from, address))
+pub fn invite_at(correspondent: TestClient, name: UserName, address: Str) {
+  correspondent.send(Server.editors.invite(name, email_at(address)))
 }
 
-pub fn invite_at(mara: TestClient, name: UserName, address: Str) {
-  mara.send(Server.editors.invite(name, Email.read(address) else panic("that's an address")))
+pub fn change_address(correspondent: TestClient, name: Str, from: Str, to: Str) -> Bool {
+  correspondent.send(Server.editors.change_address(name, from, email_at(to)))
 }
 
-pub fn list_of(mara: TestClient) -> List<Text> {
+// Gives her editors, each as "Ed ed@example.com accepted".
+pub fn editors_of(mara: TestClient) -> List<Text> {
   mara.send(Server.editors.list()).map(it => "{it.name} {it.address} {it.standing.name}")
 }
 
@@ -246,7 +248,7 @@ pub fn newsroom_with_slip() -> Newsroom {
 }
 
 pub fn add_slip(mara: TestClient) {
-  mara.send(Server.editors.invite("Hal", Email.read(mistyped) else never))
+  invite_at(mara, "Hal", mistyped)
   var route = details_for("Route", 0, 1, ["Flo"]), fixers = details_for("Fixers", 2, 2, [])
   route.terms.readers.push(hal_at_slip)
   fixers.terms.readers.push(hal_at_slip)
@@ -256,8 +258,10 @@ pub fn add_slip(mara: TestClient) {
 
 // Hal gets a new address, and Ed may then be given the one that Hal had.
 pub fn move_hal(mara: TestClient, ed_follows: Bool) {
-  expect change(mara, "Hal", mistyped, "hal@example.com")
-  if ed_follows { expect change(mara, "Ed", "ed@example.com", mistyped) }
+  expect change_address(mara, "Hal", mistyped, "hal@example.com")
+  if ed_follows {
+    expect change_address(mara, "Ed", "ed@example.com", mistyped)
+  }
 }
 
 // These are in the order Route, Fixers, Bank.

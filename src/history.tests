@@ -1,5 +1,4 @@
 import calls { Edit, Seen }
-import email { Email }
 import tasks
 import test_tabs { BrowserTab, css }
 import server/scenarios { TestClient, move_clock, wait }
@@ -7,8 +6,8 @@ import ./check_ins
 import ./desk
 import ./editors
 import ./helpers {
-  Newsroom, check_in_for, confirm_silence, details_for, first_on_desk, joined, new_editor, newsroom,
-  text_for, withdraw_confirmation, write_note,
+  Newsroom, check_in_for, confirm_silence, details_for, first_on_desk, invite_at, joined,
+  new_editor, newsroom, text_for, withdraw_confirmation, write_note,
 }
 import ./main { play }
 import ./notes { Details }
@@ -135,7 +134,7 @@ test "she can get to every reading of every silence, whatever rows and page she 
 // She removes Ed, and gives his name to an editor at another address.
 fn replace_ed(mara: TestClient) -> TestClient {
   mara.send(Server.editors.remove("Ed", "ed@example.com"))
-  mara.send(Server.editors.invite("Ed", Email.read("ed2@example.com") else never))
+  invite_at(mara, "Ed", "ed2@example.com")
   joined("ed2")
 }
 

@@ -2,7 +2,7 @@ import server/scenarios { checkpoint, set_peer, wait }
 import ./desk
 import ./editors
 import ./helpers {
-  Newsroom, change, check_in_for, joined, mail_to, newsroom, send_invitation, stepped_down,
+  Newsroom, change_address, check_in_for, joined, mail_to, newsroom, send_invitation, stepped_down,
 }
 import ./main { play }
 
@@ -62,8 +62,8 @@ test "that email is also untrue once they've accepted at a new address" with sce
     if is_held_up { set_peer("smtp", :down) }
     ed.send(Server.desk.answer(owner, false))
     wait(5s)
-    expect change(mara, "Ed", "ed@example.com", "edwrad@example.com")
-    expect change(mara, "Ed", "edwrad@example.com", "edward@example.com")
+    expect change_address(mara, "Ed", "ed@example.com", "edwrad@example.com")
+    expect change_address(mara, "Ed", "edwrad@example.com", "edward@example.com")
     is_back = each(false, true)
     if is_back { moved.send(Server.desk.answer(owner, true)) }
 

@@ -1,12 +1,11 @@
 // Plays generated stories against the server, and against a model that's written from the brief.
 import calls { Seen }
-import email { Email }
 import server/scenarios { TestClient, checkpoint, move_clock, wait }
 import ./desk
 import ./editors
 import ./helpers {
-  being_told, check_in_for, first_on_desk, joined, new_editor, nobody_told, send_invitation,
-  what_she_heard, write_note,
+  address_of, being_told, check_in_for, email_at, first_on_desk, invite_at, joined, new_editor,
+  nobody_told, send_invitation, what_she_heard, write_note,
 }
 import ./history
 import ./main { play }
@@ -17,9 +16,7 @@ import ./silence
 // Each is an address. She starts without Ivy's on her list.
 type Who = ed | flo | hal | ivy
 
-fn Who.email(self) -> Email {
-  Email.read("{@name}@example.com") else panic("that's an address")
-}
+fn Who.address(self) -> Text { address_of(@name) }
 
 type Step =
   | confirm(Who)
@@ -184,19 +181,17 @@ fn Cast.perform(self, step: Step, before: Model) {
     :add_contact(who) =>
       _ = @editors[Int(who)].post_call(Server.search.add(owner, round, :contact, "B"))
     :accept(who) => {
-      if not before.is_asked(who) {
-        @mara.send(Server.editors.invite(before.name_for(who), who.email()))
-      }
+      if not before.is_asked(who) { invite_at(@mara, before.name_for(who), who.address()) }
 
       @editors[Int(who)].send(Server.desk.answer(owner, true))
     }
     :step_down(who) => _ = @editors[Int(who)].post_call(Server.desk.answer(owner, false))
     :remove(who) => {
-      removal = Server.editors.remove(before.name_for(who), "{who.name}@example.com")
+      removal = Server.editors.remove(before.name_for(who), who.address())
       expect @mara.post_call(removal).status() == if before.names.has(who) { 200 } else { 404 }
     }
     :change_address(who) => {
-      (from, to) = ("{who.name}@example.com", before.spare_address().email())
+      (from, to) = (who.address(), email_at(before.spare_address().address()))
       _ = @mara.post_call(Server.editors.change_address(before.name_for(who), from, to))
     }
     :check_in => check_in_for(@mara, 1)
@@ -307,9 +302,7 @@ fn check_story(story: [Step]) {
       for key, name in model.read {
         (paper, who) = key
         expect listed.any(
-          it => it.title == paper.name
-            and it.reader == name
-            and it.address == "{who.name}@example.com"
+          it => it.title == paper.name and it.reader == name and it.address == who.address()
         )
       }
     }

@@ -2,9 +2,9 @@ import test_tabs { BrowserTab, css, role }
 import server/scenarios { move_clock, wait }
 import ./editors
 import ./helpers {
-  Newsroom, change, check_in_for, confirm_silence, delete_first_note, details_for, joined, mistyped,
-  move_hal, new_editor, newsroom, newsroom_with_slip, readers_of, rewrite, send_invitation,
-  text_for, write_note,
+  Newsroom, change_address, check_in_for, confirm_silence, delete_first_note, details_for, joined,
+  mistyped, move_hal, new_editor, newsroom, newsroom_with_slip, readers_of, rewrite,
+  send_invitation, text_for, write_note,
 }
 import ./main { play }
 
@@ -117,7 +117,7 @@ test "a form from before a change of address keeps that reader, at the new one"
       tab.click("Save and seal")
     }
 
-    expect change(mara, "Hal", mistyped, "hal@example.com")
+    expect change_address(mara, "Hal", mistyped, "hal@example.com")
     wait(10s)
     if not is_on_its_way { tab.click("Save and seal") }
     expect tab.screen().contains("has changed since")
@@ -135,7 +135,7 @@ test "if she had changed its readers too, it can't save the old address, and say
     mara = newsroom_with_slip().mara
     tab = mara.open_tab("/notes/{mara.send(Server.notes.list())[0].id}")
     pick_reader(tab, "Gus")
-    expect change(mara, "Hal", mistyped, "hal@example.com")
+    expect change_address(mara, "Hal", mistyped, "hal@example.com")
     wait(10s)
     for button in ["Save and seal", "Keep mine", "Save and seal"] { tab.click(button) }
     expect tab.screen().contains(hal_has_moved)

@@ -1,14 +1,13 @@
 // Her screen may be behind when she picks an editor, as after a change of address on another. The
 // tests of a note's readers are in notes.tests.
-import email { Email }
 import tasks
 import test_tabs { css }
 import server/scenarios { wait }
 import ./desk
 import ./editors
 import ./helpers {
-  Newsroom, change, details_for, hal_at_slip, invite_at, list_of, mistyped, move_hal, newsroom,
-  newsroom_with_slip, press_remove, readers_of, saved_rows, submit_address,
+  Newsroom, change_address, details_for, editors_of, email_at, hal_at_slip, invite_at, mistyped,
+  move_hal, newsroom, newsroom_with_slip, press_remove, readers_of, saved_rows, submit_address,
 }
 import ./main { play }
 import ./notes
@@ -17,10 +16,13 @@ test "a screen that's behind can't change an address again, or move whoever has 
     with scenarios {
   play(() => {
     mara = newsroom_with_slip().mara
-    expect change(mara, "Hal", mistyped, "hal@example.com")
-    if each(false, true) { expect change(mara, "Ed", "ed@example.com", mistyped) }
+    expect change_address(mara, "Hal", mistyped, "hal@example.com")
+    if each(false, true) {
+      expect change_address(mara, "Ed", "ed@example.com", mistyped)
+    }
+
     saved = saved_rows()
-    expect change(mara, "Hal", mistyped, "hal@example.org") fails e
+    expect change_address(mara, "Hal", mistyped, "hal@example.org") fails e
       and e.message
         == "Hal is no longer on your list at hal@exmaple.com. Look at your editors again."
     expect saved_rows() == saved
@@ -34,7 +36,7 @@ test "a removal and a note that race with two changes of address act on Hal or o
     mara = newsroom_with_slip().mara
     var sources = details_for("Sources", 9, 1, [])
     sources.terms.readers.push(hal_at_slip)
-    (hals, eds) = (Email.read("hal@example.com") else never, Email.read(mistyped) else never)
+    (hals, eds) = (email_at("hal@example.com"), email_at(mistyped))
     simulate(only: [], () => {
       racing = [
         mara.new_call(Server.editors.change_address("Hal", mistyped, hals)),
@@ -115,7 +117,7 @@ test "a screen that has his name in another case can remove him, but can't chang
     changing.click("Change address for Ed")
     removing.click("Remove Ed")
     invite_at(mara, "ED", "ed@example.com")
-    expect list_of(mara)[0] == "ED ed@example.com invited"
+    expect editors_of(mara)[0] == "ED ed@example.com invited"
 
     submit_address(changing, "edward@example.com")
     expect changing.has_text(
@@ -124,6 +126,6 @@ test "a screen that has his name in another case can remove him, but can't chang
     )
     expect removing.is_visible("Remove Ed?")
     removing.click("Remove")
-    expect list_of(mara) == ["Flo flo@example.com accepted", "Gus gus@example.com accepted"]
+    expect editors_of(mara) == ["Flo flo@example.com accepted", "Gus gus@example.com accepted"]
   })
 }

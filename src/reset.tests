@@ -10,7 +10,7 @@ test "a mailed link replaces a forgotten password, and works once" with scenario
     tab.click("Forgot your password?")
     tab.type("Email", "ann@example.com")
     tab.click("Send a link")
-    code = mailed_code("ann", since)
+    code = mailed_code("ann@example.com", since)
 
     tab.visit("/reset#{code}")
     tab.type("Password", "another-password")
