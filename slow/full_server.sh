@@ -18,15 +18,12 @@ write_note() {
   call "$1" notes/add "\"details\":{\"contents\":{\"title\":\"Route\",\"text\":\"$2\"},$terms}"
 }
 
-for name in mara $strangers; do
-  call "$name" editors/invite '"name":"Flo","to":"flo@example.com"' > /dev/null
-done
-
-call mara editors/invite '"name":"Ed","to":"ed@example.com"'
-owner=$(call ed desk/overview '' | grep -o '"owner":"[^"]*"')
+# Her editors only accept once the server is full.
+for name in mara $strangers; do invite "$name" Flo; done
+invite mara Ed
+owner=$(inviter_of ed)
 note="$owner,\"id\":$(write_note mara 'By the coast')"
-deadline=$(node -p 'new Date(Date.now() + 10000).toISOString()')
-call mara check_ins/check_in "\"round\":0,\"due\":{\"at\":\"$deadline\"},\"message\":\"\""
+set_deadline 10
 
 # Once the longest notes are refused, shorter ones take the room that's left.
 long=$(printf '𐍈%.0s' $(seq 10000))
@@ -39,7 +36,7 @@ done
 grep 'no room' "$folder/reply"
 wait_for 'missed your check-in'
 
-for name in ed flo; do call "$name" desk/answer "$owner,\"accepts\":true"; done
+for name in ed flo; do accept "$name" "$owner"; done
 call ed silence/confirm "$owner,\"round\":1,\"tried\":\"Both phones\""
 call flo reading/record "$note"
 call flo reading/envelope "$note" | grep 'By the coast'
@@ -55,5 +52,5 @@ call mara history/report '' | grep '"title":"Route","reader":"Flo"'
 
 # So does what has no part in a silence.
 join gus
-call mara editors/invite '"name":"Gus","to":"gus@example.com"'
+invite mara Gus
 call mara editors/remove "$flo"

@@ -10,12 +10,8 @@ fi
 seconds=300
 . "$(dirname "$0")/support/server.sh"
 
-for name in mara ed flo; do join "$name"; done
-for name in ed flo; do
-  call mara editors/invite "\"name\":\"$name\",\"to\":\"$name@example.com\""
-  owner=$(call "$name" desk/overview '' | grep -o '"owner":"[^"]*"')
-  call "$name" desk/answer "$owner,\"accepts\":true"
-done > /dev/null
+join mara
+recruit ed flo
 
 story() { timeout 120 node "$(dirname "$0")/support/line_order.mjs" "$@"; }
 terms='"terms":{"delay_hours":0,"quorum":1,"readers":[{"name":"flo","address":"flo@example.com"}]}'
@@ -24,9 +20,7 @@ story texts | while read -r text; do
   echo
 done > "$folder/ids"
 
-deadline=$(node -p 'new Date(Date.now() + 10000).toISOString()')
-call mara check_ins/check_in "\"round\":0,\"due\":{\"at\":\"$deadline\"},\"message\":\"\""
-wait_for 'mara has missed a check-in'
+miss_deadline 10
 call ed silence/confirm "$owner,\"round\":1,\"tried\":\"\""
 while read -r id; do call flo reading/record "$owner,\"id\":$id"; done < "$folder/ids"
 story compare "$site" "$folder" "{$owner}"

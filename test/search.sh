@@ -7,16 +7,8 @@ seconds=300
 
 editors=$(seq -f 'editor%g' 10 21)
 join mara
-for name in $editors; do
-  join "$name"
-  call mara editors/invite "\"name\":\"$name\",\"to\":\"$name@example.com\""
-  owner=$(call "$name" desk/overview '' | grep -o '"owner":"[^"]*"')
-  call "$name" desk/answer "$owner,\"accepts\":true"
-done > /dev/null
-
-deadline=$(node -p 'new Date(Date.now() + 5000).toISOString()')
-call mara check_ins/check_in "\"round\":0,\"due\":{\"at\":\"$deadline\"},\"message\":\"\""
-wait_for 'mara has missed a check-in'
+recruit $editors
+miss_deadline 5
 
 text=$(printf '𐍈%.0s' $(seq 500))
 remark=$(printf '𐍉%.0s' $(seq 280))

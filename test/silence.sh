@@ -4,20 +4,14 @@ set -eu
 . "$(dirname "$0")/support/server.sh"
 
 join mara
-join ed
-
-call mara editors/invite '"name":"Ed","to":"ed@example.com"'
-owner=$(call ed desk/overview '' | grep -o '"owner":"[^"]*"')
-call ed desk/answer "$owner,\"accepts\":true"
+recruit Ed
 
 text=$(printf '𐍈%.0s' $(seq 10000))
 terms='"terms":{"delay_hours":0,"quorum":1,"readers":[{"name":"Ed","address":"ed@example.com"}]}'
 id=$(call mara notes/add "\"details\":{\"contents\":{\"title\":\"Route\",\"text\":\"$text\"},$terms}")
 note="$owner,\"id\":$id"
 
-deadline=$(node -p 'new Date(Date.now() + 10000).toISOString()')
-call mara check_ins/check_in "\"round\":0,\"due\":{\"at\":\"$deadline\"},\"message\":\"\""
-wait_for 'mara has missed a check-in'
+miss_deadline 10
 call ed reading/envelope "$note" | grep sealed
 
 call ed silence/confirm "$owner,\"round\":1,\"tried\":\"\""
