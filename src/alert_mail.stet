@@ -72,26 +72,27 @@ pub fn queue(
   Alerts {}.add(edit tx, owner, Alert { owner, round, to, topic, false_alarms, note_ids, id })
 }
 
-pub fn queue_departure(db: State, edit tx: Tx, owner: Str, leaver: Str) {
+// Tells her that one of her editors has stepped down.
+pub fn queue_stepped_down(db: State, edit tx: Tx, owner: Str, leaver: Str) {
   (round, to) = (db.watch_of(owner).round(), db.person(owner).address)
   alert = Alert { owner, round, to, topic: :stepped_down, leaver }
-  Alerts {}.add(edit tx, departure_group(owner, leaver), alert)
+  Alerts {}.add(edit tx, stepped_down_group(owner, leaver), alert)
 }
 
 // Once they've accepted again it stays untrue, even if they then leave once more.
-pub fn cancel_departure(edit tx: Tx, owner: Str, leaver: Str) {
-  Alerts {}.remove_for(edit tx, departure_group(owner, leaver))
+pub fn cancel_stepped_down(edit tx: Tx, owner: Str, leaver: Str) {
+  Alerts {}.remove_for(edit tx, stepped_down_group(owner, leaver))
 }
 
 // Call this when their address changes, so that it's their accepting at the new one that counts.
-pub fn move_departure(db: State, edit tx: Tx, owner: Str, from: Str, to: Str) {
-  if Alerts {}.count_for(tx, departure_group(owner, from)) == 0 { return }
-  cancel_departure(edit tx, owner, from)
-  queue_departure(db, edit tx, owner, to)
+pub fn move_stepped_down(db: State, edit tx: Tx, owner: Str, from: Str, to: Str) {
+  if Alerts {}.count_for(tx, stepped_down_group(owner, from)) == 0 { return }
+  cancel_stepped_down(edit tx, owner, from)
+  queue_stepped_down(db, edit tx, owner, to)
 }
 
 // The queue removes jobs by their owner, so this one can't share hers.
-fn departure_group(owner: Str, leaver: Str) -> Text { "{owner} {leaver}" }
+fn stepped_down_group(owner: Str, leaver: Str) -> Text { "{owner} {leaver}" }
 
 // Sends the emails until the server stops.
 pub fn send_queued() {

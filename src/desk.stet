@@ -5,10 +5,9 @@ import ./alert_mail
 import ./alerts
 import ./brief
 import ./first_alerts
-import ./history
-import ./reminders
+import ./leaving
 import ./state { State }
-import ./watch { CheckIn }
+import ./watch { CheckIn, Watch }
 
 pub data Invitation { key owner: Text, name: Text, address: Text }
 
@@ -94,23 +93,27 @@ export mutation answer(user: User, edit db: State, edit tx: Tx, owner: Text, acc
   claim if succeeds { brief.is_editor(db, user.id, owner) == accepts }
 
   tx.allow_when_full()
-  var hers = access.watch_to_answer(db, user, owner)
+  hers = access.watch_to_answer(db, user, owner)
   address = access.person(db, user).address
-  if not accepts {
-    history.add_departure(edit db, edit tx, owner, address)
-    reminders.cancel(edit db, owner, address)
-  }
-
   if accepts {
-    alert_mail.cancel_departure(edit tx, owner, address)
-    if hers.standing_of(address) == :invited {
-      first_alerts.owe_to_newcomer(edit db, owner, address)
-    }
-  } else if hers.standing_of(address) == :accepted {
-    alert_mail.queue_departure(db, edit tx, owner, address)
+    accept(edit db, edit tx, owner, address, hers)
+  } else {
+    decline(edit db, edit tx, owner, address, hers)
   }
+}
 
-  hers.answer(address, accepts)
+fn accept(edit db: State, edit tx: Tx, owner: Str, address: Str, take hers: Watch) {
+  alert_mail.cancel_stepped_down(edit tx, owner, address)
+  if hers.standing_of(address) == :invited { first_alerts.owe_to_newcomer(edit db, owner, address) }
+  hers.accept(address)
   db.watches.put(owner, hers)
-  if accepts { alerts.after_editor_acts(edit db, edit tx, owner) }
+  alerts.after_editor_acts(edit db, edit tx, owner)
+}
+
+// For an editor who had accepted, this is stepping down.
+fn decline(edit db: State, edit tx: Tx, owner: Str, address: Str, take hers: Watch) {
+  had_accepted = hers.standing_of(address) == :accepted
+  hers.decline(address)
+  leaving.save(edit db, edit tx, owner, address, hers)
+  if had_accepted { alert_mail.queue_stepped_down(db, edit tx, owner, address) }
 }

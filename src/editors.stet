@@ -6,8 +6,7 @@ import ../share/terms { Terms }
 import ./access
 import ./alert_mail
 import ./brief
-import ./history
-import ./reminders
+import ./leaving
 import ./state { Note, State }
 import ./watch { Standing, UserName, Watch }
 
@@ -125,11 +124,9 @@ export mutation change_address(
   access.check_listed(db, user)
 
   // A false alarm that has yet to be undone may have left them a confirmation or a reminder.
-  history.add_departure(edit db, edit tx, user.id, from)
-  reminders.cancel(edit db, user.id, from)
-  db.watches.put(user.id, own)
+  leaving.save(edit db, edit tx, user.id, from, own)
   readdress_notes(edit db, user, from, address)
-  alert_mail.move_departure(db, edit tx, user.id, from, address)
+  alert_mail.move_stepped_down(db, edit tx, user.id, from, address)
   alert_mail.queue(db, edit tx, user.id, address, :invited)
   true
 }
@@ -222,10 +219,8 @@ export mutation remove(user: User, edit db: State, edit tx: Tx, name: Text, addr
     )
   }
 
-  history.add_departure(edit db, edit tx, user.id, address)
-  reminders.cancel(edit db, user.id, address)
   own.remove_editor(address)
-  db.watches.put(user.id, own)
+  leaving.save(edit db, edit tx, user.id, address, own)
   take_off_notes(edit db, user, address)
 }
 

@@ -163,9 +163,3 @@ pub fn insert(edit db: State, owner: Str, id: Str, event: Event) {
   round = db.watch_of(owner).round()
   db.events.insert((owner, round, id), Private(owner, event))
 }
-
-// Call this just before an editor leaves. It's only an event if their confirmation goes with them.
-pub fn add_departure(edit db: State, edit tx: Tx, owner: Str, address: Str) {
-  hers = db.watch_of(owner)
-  if hers.confirmations.has(address) { add(edit db, edit tx, owner, :left(hers.name_of(address))) }
-}

@@ -26,7 +26,7 @@ test "she's emailed when an editor steps down, but not who, and not for a declin
   })
 }
 
-type Sequel = nothing | removal | second_departure
+type Sequel = nothing | removal | steps_down_again
 
 test "a held-up email about an editor's stepping down is untrue once they've accepted again"
     with scenarios {
@@ -43,11 +43,11 @@ test "a held-up email about an editor's stepping down is untrue once they've acc
 
     sequel = each(Sequel.all)
     if sequel == :removal { mara.send(Server.editors.remove("Ed", "ed@example.com")) }
-    if sequel == :second_departure { ed.send(Server.desk.answer(owner, false)) }
+    if sequel == :steps_down_again { ed.send(Server.desk.answer(owner, false)) }
     check_in_for(mara, 24)
     set_peer("smtp", :ok)
     wait(30m)
-    expect mail_to("mara", since).size == Int(not is_back or sequel == :second_departure)
+    expect mail_to("mara", since).size == Int(not is_back or sequel == :steps_down_again)
   })
 }
 

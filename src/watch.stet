@@ -224,12 +224,17 @@ pub fn Watch.remove_editor(edit self, address: Str) {
 
 // ## What an editor does
 
-pub fn Watch.answer(edit self, address: Str, accepts: Bool) {
-  editor = @editors.get(address) else fail calls.not_found()
-  @editors[address] = Editor { ..editor, standing: if accepts { :accepted } else { :declined } }
-  if accepts { return }
+pub fn Watch.accept(edit self, address: Str) { @set_standing(address, :accepted) }
+
+pub fn Watch.decline(edit self, address: Str) {
+  @set_standing(address, :declined)
   _ = @confirmations.swap_remove(address)
   _ = @contacts.swap_remove(address)
+}
+
+fn Watch.set_standing(edit self, address: Str, standing: Standing) {
+  editor = @editors.get(address) else fail calls.not_found()
+  @editors[address] = Editor { ..editor, standing }
 }
 
 pub fn Watch.confirm(edit self, address: Str, seen_round: Int, now: Moment, tried: Remark) {
