@@ -6,14 +6,15 @@ pub type Quorum = Int where 1 <= it <= 12, "Choose from 1 to 12 editors."
 // `quorum` is how many editors have to confirm, and `readers` has editors' email addresses.
 pub data Terms { delay_hours: DelayHours = 12, quorum: Quorum = 2, readers: List<Text> = [] }
 
-// A reader as she picked them. An address alone may since have gone to another of her editors.
-pub data Reader { name: Text, address: Text }
+// An editor as her screen showed them when she picked them, as a reader, to remove or to give a new
+// address. An address alone may since have gone to another of her editors.
+pub data PickedEditor { name: Text, address: Text }
 
 // The terms as her form has them.
 pub data PickedTerms {
   delay_hours: DelayHours = 12,
   quorum: Quorum = 2,
-  readers: List<Reader> = [],
+  readers: List<PickedEditor> = [],
 }
 
 pub fn PickedTerms.by_address(self) -> Terms {

@@ -3,6 +3,7 @@ import calls
 import tasks
 import test_tabs { css }
 import server/scenarios { TestClient, checkpoint, move_clock, set_peer, start, wait }
+import ../share/terms { PickedEditor }
 import ./check_ins
 import ./desk
 import ./editors
@@ -148,13 +149,14 @@ test "she can't change an address from the instant of her deadline, until she ch
   var hers = watch.Watch {}
   (start_time, deadline) = (Moment.epoch(), Moment.epoch() + 1h)
   hers.invite(mistyped, "Hal", start_time)
-  expect hers.change_address("Hal", mistyped, "a@example.com", start_time)
+  expect hers.change_address(hal_at_slip, "a@example.com", start_time)
   hers.check_in(0, start_time, deadline, "")
-  expect hers.change_address("Hal", "a@example.com", mistyped, deadline - 1ms)
-  expect hers.change_address("Hal", mistyped, "hal@example.com", deadline) fails e
+  moved = PickedEditor { name: "Hal", address: "a@example.com" }
+  expect hers.change_address(moved, mistyped, deadline - 1ms)
+  expect hers.change_address(hal_at_slip, "hal@example.com", deadline) fails e
     and e.message == "You're overdue, so you can't change an address. Check in first."
   hers.check_in(1, deadline, deadline + 1h, "")
-  expect hers.change_address("Hal", mistyped, "hal@example.com", deadline)
+  expect hers.change_address(hal_at_slip, "hal@example.com", deadline)
 }
 
 test "someone who declined is invited at the new address, but nobody can be given theirs"

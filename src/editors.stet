@@ -1,8 +1,11 @@
 // A correspondent chooses her editors. desk.stet has their side.
+//
+// `change_address` and `remove` take a PickedEditor as two parameters. Nesting them would change
+// the calls, and the server would refuse those from a tab that's been open since before a deploy.
 import calls
 import email { Email }
 import server/backend { Tx, User }
-import ../share/terms { Terms }
+import ../share/terms { PickedEditor, Terms }
 import ./access
 import ./alert_mail
 import ./brief
@@ -55,7 +58,7 @@ fn address_to_invite(db: State, user: User, to: Email) -> Text {
 
 spec fn lower_case(to: Email) -> Text { "{to.local_part}@{to.domain}".lower_ascii() }
 
-// `name` and `from` are what her list showed. Returns false if `to` is already their address.
+// `name` and `from` are the editor that she picked. Returns false if `to` is already their address.
 export mutation change_address(
   user: User,
   edit db: State,
@@ -120,7 +123,8 @@ export mutation change_address(
 
   address = address_to_invite(db, user, to)
   var own = access.own_watch(db, user)
-  if not own.change_address(name, from, address, tx.now) { return false }
+  picked = PickedEditor { name, address: from }
+  if not own.change_address(picked, address, tx.now) { return false }
   access.check_listed(db, user)
 
   // A false alarm that has yet to be undone may have left them a confirmation or a reminder.
@@ -172,7 +176,7 @@ spec fn is_readdressed(before: Note?, after: Note?, from: Str, to: Str) -> Bool 
     }
 }
 
-// `name` and `address` are what her list showed.
+// `name` and `address` are the editor that she picked.
 export mutation remove(user: User, edit db: State, edit tx: Tx, name: Text, address: Text) {
   // She can remove the editor that she picked, even while she's overdue, and nobody in their place.
   claim succeeds == brief.is_as_shown(old db, user.id, name, address)
@@ -213,7 +217,7 @@ export mutation remove(user: User, edit db: State, edit tx: Tx, name: Text, addr
 
   tx.allow_when_full()
   var own = access.own_watch(db, user)
-  if not own.lists(name, address) {
+  if not own.has_picked(PickedEditor { name, address }) {
     fail calls.not_found(
       "{name} wasn't removed, since they're no longer on your list at {address}. Look at your editors again."
     )

@@ -8,7 +8,7 @@ import test_tabs { BrowserTab }
 import server/scenarios {
   Checkpoint, Reply, TestClient, anonymous, as_user, becomes_true, checkpoint, last_as_reply, wait,
 }
-import ../share/terms { PickedTerms, Reader }
+import ../share/terms { PickedEditor, PickedTerms }
 import ./account
 import ./check_ins { Hours }
 import ./desk
@@ -134,7 +134,10 @@ pub fn details_for(title: Str, delay_hours: Int, quorum: Int, readers: [Str]) ->
     terms: PickedTerms {
       delay_hours,
       quorum,
-      readers: readers.map(name => Reader { name, address: "{name.lower_ascii()}@example.com" }),
+      readers: readers.map(name => PickedEditor {
+        name,
+        address: "{name.lower_ascii()}@example.com",
+      }),
     },
   }
 }
@@ -237,7 +240,7 @@ pub fn newsroom() -> Newsroom {
 }
 
 pub const mistyped = "hal@exmaple.com"
-pub const hal_at_slip = Reader { name: "Hal", address: mistyped }
+pub const hal_at_slip = PickedEditor { name: "Hal", address: mistyped }
 
 // She has also invited Hal at the wrong address, and named him on two of her three notes.
 pub fn newsroom_with_slip() -> Newsroom {

@@ -3,7 +3,7 @@ import calls { Edit, Seen }
 import settings { Given }
 import server/backend { Tx, User }
 import server/private_rows { Private }
-import ../share/terms { PickedTerms, Reader, Terms }
+import ../share/terms { PickedEditor, PickedTerms, Terms }
 import ./access
 import ./brief
 import ./site_settings { Settings }
@@ -108,7 +108,7 @@ fn save(edit db: State, user: User, id: Str, details: Details, now: Moment) {
     )
   }
 
-  if details.terms.readers.first_where(it => not own.lists(it.name, it.address)) is some(gone) {
+  if details.terms.readers.first_where(it => not own.has_picked(it)) is some(gone) {
     fail calls.invalid(
       "{gone.name} is no longer on your list at {gone.address}. Take them off the note, and choose them again if they've moved."
     )
@@ -133,7 +133,7 @@ fn save(edit db: State, user: User, id: Str, details: Details, now: Moment) {
 fn details_of(db: State, user: User, note: Note) -> Details {
   own = access.own_watch(db, user)
   Terms { delay_hours, quorum, readers } = note.terms
-  named = readers.map(address => Reader { name: own.name_of(address), address })
+  named = readers.map(address => PickedEditor { name: own.name_of(address), address })
   Details {
     contents: access.own(user, note.contents),
     terms: PickedTerms { delay_hours, quorum, readers: named },

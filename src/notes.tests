@@ -94,7 +94,7 @@ test "removing an editor takes them off her notes, and an old form can't put the
     id = write_note(mara, "Route", 0, 1, ["Ed", "Flo"])
     mara.send(Server.editors.remove("Ed", "ed@example.com"))
     expect mara.send(Server.notes.one(id)).details.terms.readers
-      == [Reader { name: "Flo", address: "flo@example.com" }]
+      == [PickedEditor { name: "Flo", address: "flo@example.com" }]
     expect write_note(mara, "Fixer", 0, 1, ["Ed"]) fails e
       and e.message.contains("Ed is no longer on your list at ed@example.com.")
     expect write_note(mara, "Fixer", 0, 1, ["Flo", "Flo"]) fails e

@@ -2,7 +2,7 @@
 // These functions are told the time and who is acting, and touch nothing else.
 import calls
 import unicode
-import ../share/terms { Terms }
+import ../share/terms { PickedEditor, Terms }
 import ./brief
 
 // A form shows the message that follows each `where`. A name goes in an email's subject, so it
@@ -25,6 +25,16 @@ pub type Standing = invited | accepted | declined
 
 // The name is the one that she gave, so that nobody can pose as another of her editors.
 pub data Editor { name: UserName, standing: Standing }
+
+pub fn Editor.is_called(self, name: Str) -> Bool {
+  // The rules and the code both call this, so only this claim would notice a mistake in it.
+  claim result == brief.is_same_name(@name, name)
+
+  name_key(@name) == name_key(name)
+}
+
+// A page shows any run of spaces as one.
+fn name_key(name: Str) -> Text { unicode.name_key(unicode.words(name).join(" ")) }
 
 // An editor's word that they can't reach her. `round` is the one that their screen was showing.
 pub data Confirmation { round: Int, at: Moment, tried: Remark }
@@ -80,12 +90,19 @@ pub fn Watch.name_of(self, address: Str) -> Text { @editors.get(address)?.name e
 
 pub fn Watch.standing_of(self, address: Str) -> Standing? { @editors.get(address)?.standing }
 
-// An address can pass from one of her editors to another, so a screen has to give the name too.
-pub fn Watch.lists(self, name: Str, address: Str) -> Bool {
-  // The rules and the code both call this, so only this claim would notice a mistake in it.
-  claim result == (@editors.get(address) is some(it) and brief.is_same_name(it.name, name))
+// A removal and a note's readers go by this, which ignores the case and spacing of the name.
+pub fn Watch.has_picked(self, picked: PickedEditor) -> Bool {
+  claim result
+    == (@editors.get(picked.address) is some(it) and brief.is_same_name(it.name, picked.name))
 
-  @editors.get(address) is some(editor) and name_key(editor.name) == name_key(name)
+  @editors.get(picked.address) is some(editor) and editor.is_called(picked.name)
+}
+
+// A change of address goes by this, which is stricter. If her list now has "ED", a screen that
+// still shows "Ed" can remove him, but can't change his address.
+fn Watch.find_picked_exactly(self, picked: PickedEditor) -> Editor? {
+  editor = try @editors.get(picked.address)
+  if editor.name == picked.name { editor } else { none }
 }
 
 // Gives the addresses of the editors who have accepted.
@@ -141,7 +158,7 @@ pub fn Watch.check_in(edit self, seen_round: Int, now: Moment, deadline: Moment,
 }
 
 pub fn Watch.invite(edit self, address: Str, name: UserName, now: Moment) {
-  if @editors.get(address) is some(holder) and not @lists(name, address) {
+  if @editors.get(address) is some(holder) and not holder.is_called(name) {
     fail calls.invalid(
       "{holder.name} is already on your list at that address. To invite someone else there, remove {holder.name} first.",
       field: "to",
@@ -156,7 +173,7 @@ pub fn Watch.invite(edit self, address: Str, name: UserName, now: Moment) {
   }
 
   // She picks readers by name, and her history goes by name too.
-  if @editors.any((other, editor) => other != address and name_key(editor.name) == name_key(name)) {
+  if @editors.any((other, editor) => other != address and editor.is_called(name)) {
     fail calls.invalid("You already have an editor called {name}. Add a surname or an initial.")
   }
 
@@ -165,10 +182,11 @@ pub fn Watch.invite(edit self, address: Str, name: UserName, now: Moment) {
 
 // Returns false if that's already their address. Even someone who had accepted is invited afresh,
 // since whoever has the new address hasn't.
-pub fn Watch.change_address(edit self, name: Str, from: Str, to: Str, now: Moment) -> Bool {
+pub fn Watch.change_address(edit self, picked: PickedEditor, to: Str, now: Moment) -> Bool {
+  spec from = picked.address
   claim succeeds
     == (not (old @latest is some(latest) and now >= latest.deadline)
-      and (old @editors).get(from)?.name == name
+      and (old @editors).get(from)?.name == picked.name
       and (to == from
         or (not (old @editors).has(to)
           and (old @recent_invitations).count(sent => now - sent < 24h) < 30)))
@@ -185,20 +203,17 @@ pub fn Watch.change_address(edit self, name: Str, from: Str, to: Str, now: Momen
   }
 
   // A screen that's behind mustn't move someone else, who has since been given that address.
-  editor = @editors.get(from) else fail no_longer_listed(name, from)
-  if editor.name != name { fail no_longer_listed(name, from) }
-  if to == from { return false }
+  editor = @find_picked_exactly(picked) else fail calls.not_found(
+    "{picked.name} is no longer on your list at {picked.address}. Look at your editors again."
+  )
+  if to == picked.address { return false }
   if @editors.get(to) is some(other) {
     fail calls.invalid("{other.name} is already on your list at that address.", field: "to")
   }
 
   @add_invitation(to, editor.name, now)
-  @remove_editor(from)
+  @remove_editor(picked.address)
   true
-}
-
-fn no_longer_listed(name: Str, address: Str) -> calls.CallError {
-  calls.not_found("{name} is no longer on your list at {address}. Look at your editors again.")
 }
 
 fn Watch.add_invitation(edit self, address: Str, name: UserName, now: Moment) {
@@ -212,9 +227,6 @@ fn Watch.add_invitation(edit self, address: Str, name: UserName, now: Moment) {
   @recent_invitations.push(now)
   @editors[address] = Editor { name, standing: :invited }
 }
-
-// A page shows any run of spaces as one.
-fn name_key(name: Str) -> Text { unicode.name_key(unicode.words(name).join(" ")) }
 
 pub fn Watch.remove_editor(edit self, address: Str) {
   _ = @editors.swap_remove(address)

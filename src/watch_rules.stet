@@ -31,7 +31,8 @@ pub fn allows_editors(before: Watch, after: Watch, is_owner: Bool, caller: Text?
 // Notes name their readers by address, so whoever took over an address would get its notes.
 pub fn keeps_names(before: Watch, after: Watch) -> Bool {
   before.editors.all((address, editor) => {
-    not after.editors.has(address) or after.lists(editor.name, address)
+    holder = after.editors.get(address) else return true
+    holder.is_called(editor.name)
   })
 }
 

@@ -5,7 +5,7 @@ import locale
 import router
 import text_search
 import widgets/combobox { MultiSelect, Option }
-import ../../share/terms { PickedTerms, Reader }
+import ../../share/terms { PickedEditor, PickedTerms }
 import ../../share/wording
 import ../../src/check_ins
 import ../../src/editors { ListedEditor }
@@ -134,20 +134,22 @@ view TermsFields(edit draft: Draft<PickedTerms>, everyone: List<ListedEditor>) {
   }
 }
 
-view ReadersField(edit readers: Draft<List<Reader>>, everyone: List<ListedEditor>) {
+view ReadersField(edit readers: Draft<List<PickedEditor>>, everyone: List<ListedEditor>) {
   var search = ""
-  live listed = everyone.map(editor => Reader { name: editor.name, address: editor.address })
+  live listed = everyone.map(editor => PickedEditor { name: editor.name, address: editor.address })
   live picked = @readers.value() else []
 
   // One who is no longer listed like that is told apart by the address that she picked them at.
-  fn option_for(reader: Reader) -> Option {
+  fn option_for(reader: PickedEditor) -> Option {
     label = if @listed.has(reader) { reader.name } else { "{reader.name} ({reader.address})" }
     Option { value: "{reader.name}\n{reader.address}", label }
   }
 
-  fn reader_for(option: Option) -> Reader {
+  // An option's value has to be one text. A name can't have a line break, as `UserName` says, so
+  // the first one is where the address begins.
+  fn reader_for(option: Option) -> PickedEditor {
     (name, address) = option.value.cut('\n')
-    Reader { name, address: address else panic("every option has an address") }
+    PickedEditor { name, address: address else panic("every option has an address") }
   }
 
   <div class="stack" style.gap="0.375rem">
