@@ -1,14 +1,14 @@
 // What the server saves, and the rules that it follows. Rows are held in memory, and each change is
 // synced to a log on disk before the reply is sent.
-import settings { Given }
 import server/members
 import server/private_rows { Private }
 import server/saved_state
 import server/store
 import ../share/terms { Terms }
 import ./brief
+import ./history_rules
+import ./note_rules
 import ./reminders { Reminders }
-import ./site_settings { Settings }
 import ./validity { is_valid }
 import ./watch { CheckIn, EntryKind, UserName, Watch }
 import ./watch_rules
@@ -171,131 +171,29 @@ pub State is saved_state.Stored {
   keeps_jobs = true
 
   // This runs after every change, whichever mutation, job or sign-up made it. If a rule is broken,
-  // nothing is saved. Each `proved require` also has `stet prove` show that no change breaks it.
+  // nothing is saved. Each `proved require`, here or in a `keep`, also has `stet prove` show that
+  // no change breaks it.
   fn rules(before: State, after: State, edit tx: saved_state.Tx) {
-    State { people, watches, notes, readings, silences, events, alarms: _ } = after
+    // A new table won't compile until it's listed here, so that its rules aren't forgotten.
+    State { people, watches: _, notes: _, readings: _, silences: _, events: _, alarms: _ } = after
     caller = before.people.get(tx.user_id)?.address
 
     people_are_fixed = people.all_old_rows(before.people, _ => false)
     kept_people = tx.keeps_rule("nobody's name or address changes", people_are_fixed)
     proved require kept_people
 
-    check_ins_are_hers = watches.all_changes(before.watches, (owner, was, now) => {
-      watch_rules.allows_check_in(was else Watch {}, now else Watch {}, owner == tx.user_id, tx.now)
-    })
+    watch_rules.keep(before, after, caller, edit tx)
+    note_rules.keep(before, after, caller, edit tx)
+    history_rules.keep(before, after, caller, edit tx)
 
-    kept_check_ins = tx.keeps_rule(
-      "only she checks in, which sets a future deadline and clears the confirmations",
-      check_ins_are_hers,
-    )
-    proved require kept_check_ins
-
-    editors_are_chosen = watches.all_changes(before.watches, (owner, was, now) => {
-      watch_rules.allows_editors(was else Watch {}, now else Watch {}, owner == tx.user_id, caller)
-    })
-
-    kept_editors = tx.keeps_rule("she chooses her editors, and they accept", editors_are_chosen)
-    proved require kept_editors
-
-    names_are_kept = watches.all_changes(before.watches, (_, was, now) => {
-      watch_rules.keeps_names(was else Watch {}, now else Watch {})
-    })
-
-    kept_names = tx.keeps_rule("nobody takes another editor's place on her list", names_are_kept)
-    proved require kept_names
-
-    confirmations_are_due = watches.all_changes(before.watches, (_, was, now) => {
-      watch_rules.allows_confirmations(was else Watch {}, now else Watch {}, caller, tx.now)
-    })
-
-    kept_confirmations =
-      tx.keeps_rule("an editor confirms for themselves, in this silence", confirmations_are_due)
-    proved require kept_confirmations
-
-    withdrawals_are_due = watches.all_changes(before.watches, (_, was, now) => {
-      watch_rules.allows_withdrawals(was else Watch {}, now else Watch {}, caller, tx.now)
-    })
-
-    kept_withdrawals = tx.keeps_rule("a confirmation goes with its editor", withdrawals_are_due)
-    proved require kept_withdrawals
-
-    contacts_are_due = watches.all_changes(before.watches, (_, was, now) => {
-      watch_rules.allows_contacts(was else Watch {}, now else Watch {}, caller, tx.now)
-    })
-
-    kept_contacts =
-      tx.keeps_rule("a contact is its author's own, in this silence", contacts_are_due)
-    proved require kept_contacts
-
-    endings_are_due = watches.all_changes(before.watches, (_, was, now) => {
-      watch_rules.allows_ending_contacts(was else Watch {}, now else Watch {}, caller, tx.now)
-    })
-
-    kept_endings = tx.keeps_rule("nobody ends another editor's contact", endings_are_due)
-    proved require kept_endings
-
-    notes_are_hers = notes.all_changes(before.notes, (key, _, _) => key.0 == tx.user_id)
-      and notes.all_new_values(before.notes, it => it.contents.owner, owner => owner == tx.user_id)
-    kept_notes = tx.keeps_rule("only she writes, changes or deletes her notes", notes_are_hers)
-    proved require kept_notes
-
-    adds_nothing = notes.all_changes(before.notes, (_, was, _) => was is not none)
-      and watches.all_changes(before.watches, (_, was, now) => {
-        not watch_rules.adds_invitation(was else Watch {}, now else Watch {})
-      })
-
-    is_listed = caller is some(address) and Given<Settings>.get().roster.lists(address)
-    kept_roster =
-      tx.keeps_rule("only someone who is listed adds a note or invites", adds_nothing or is_listed)
-    proved require kept_roster
-
-    // She may change a note's terms, or shorten it, however full the server is.
-    notes_fit = notes.all_changes(before.notes, (_, was, now) => {
-      room = max(before.size_of_notes(), Given<Settings>.get().room_for_notes)
-      now is none or now?.contents == was?.contents or after.size_of_notes() <= room
-    })
-
-    kept_room = tx.keeps_rule("notes never grow past the room that's set aside for them", notes_fit)
-    proved require kept_room
-
-    readings_are_due = readings.all_changes(before.readings, (key, _, _) => {
-      (owner, round, id, address) = key
-      hers = watches.get(owner) else return false
-      note = notes.get((owner, id)) else return false
-      caller == address
-        and round == hers.round()
-        and hers.standing_of(address) == :accepted
-        and note.terms.readers.has(address)
-        and hers.opens(note.terms, tx.now)
-    })
-
-    kept_readings =
-      tx.keeps_rule("a note is only read while it's open, by a reader", readings_are_due)
-    proved require kept_readings
-
-    history_is_fixed = readings.all_old_rows(before.readings, _ => false)
-      and silences.all_old_rows(before.silences, _ => false)
-      and events.all_old_rows(before.events, _ => false)
-    kept_history = tx.keeps_rule("her history is never changed or removed", history_is_fixed)
-    proved require kept_history
-
-    silences_are_kept = watches.all_changes(before.watches, (owner, was, now) => {
-      ended = was?.latest else return true
-      if now?.latest == ended or tx.now < ended.deadline { return true }
-      silences.get((owner, ended.round)) == Silence { began: ended.deadline, ended: tx.now }
-    })
-
-    kept_silences =
-      tx.keeps_rule("a late check-in saves the silence that it ends", silences_are_kept)
-    proved require kept_silences
-
-    // Whatever the clock does, no change leaves a reading where her history wouldn't find it.
+    // These two are about all the rows, so they're only proved, and never run. `keeps_rule` lets
+    // off a change that skips its proof, and this `if` does the same for them. Only the tests that
+    // break rules on purpose make one, since package.stet forbids it to the server.
     if not tx.skips_proof {
+      // Whatever the clock does, no change leaves a reading where her history wouldn't find it.
       proved require if brief.no_reading_is_lost(before) { brief.no_reading_is_lost(after) }
-    }
 
-    // Nor does any leave a note naming someone who isn't on her list.
-    if not tx.skips_proof {
+      // Nor does any leave a note naming someone who isn't on her list.
       proved require if brief.readers_are_listed(before) { brief.readers_are_listed(after) }
     }
   }

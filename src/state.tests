@@ -1,5 +1,7 @@
 // These tests break each rule in `State.rules` on purpose. The mutations never do, so nothing else
 // would notice if a rule were weakened or removed.
+import settings { Given }
+import ./site_settings { Settings }
 import ./watch { CheckIn, Confirmation, Contact, Editor, Standing }
 
 with Given = settings.give(Settings { room_for_notes: 1 << 20 })
