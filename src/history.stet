@@ -21,6 +21,8 @@ pub data ReadingRow {
 
 pub ReadingRow is fields.Fields
 
+// This is what the page gets. `Event` is what's saved, and a field that's added to it mustn't be
+// sent unless it's added here too.
 pub data ListedEvent { at: Moment, what: Happening }
 
 pub data Report { silence: ListedSilence, readings: List<ReadingRow>, events: List<ListedEvent> }

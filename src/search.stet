@@ -47,10 +47,10 @@ export query log(user: User, db: State, now: Now, owner: Text) -> List<LogLine>?
   }
 
   events = try access.events_of_search(db, access.seat(db, user, owner), now)
-  events.filter_map(line_for).reversed()
+  events.filter_map(log_line_for).reversed()
 }
 
-fn line_for(event: Event) -> LogLine? {
+fn log_line_for(event: Event) -> LogLine? {
   what: Logged = match event.what {
     :entry(kind, editor, text) => :entry(kind, editor, text)
     :confirmed(editor, tried) => :confirmed(editor, tried)

@@ -1,7 +1,8 @@
 // What her editors have tried and heard in this silence, and the form that adds to it.
 import calls { Seen }
-import ../../src/search { LogLine }
-import ./timeline { Line, Lines }
+import ../../src/search { Logged }
+import ../../src/state { Happening }
+import ./event_lines { Lines, line_for }
 
 pub view SearchLog(owner: Text, name: Text, round: Int, opened_in_round: Int) {
   // This isn't awaited, so that a long log never holds up confirming.
@@ -22,7 +23,9 @@ pub view SearchLog(owner: Text, name: Text, round: Int, opened_in_round: Int) {
         if lines.is_empty() {
           <p class="empty">"Nobody has added anything yet."</p>
         } else {
-          <Lines lines={lines.map(it => line_for(it, name))}/>
+          <Lines
+            lines={lines.map(it => line_for(it.at, as_happening(it.what), :editors_of(name)))}
+          />
         }
       } else if @log.failure is some(failure) {
         <p class="alert danger">"The log couldn't be loaded. {failure.message}"</p>
@@ -56,24 +59,13 @@ view EntryForm(owner: Text, name: Text, round: Int) {
   </form>
 }
 
-fn line_for(line: LogLine, name: Str) -> Line {
-  at = line.at
-  match line.what {
-    :entry(:lead, editor, text) => Line { at, text: "{editor} added a lead", remark: text }
-    :entry(:contact, editor, text) => Line {
-      at,
-      text: "{editor} heard from {name}",
-      remark: text,
-      tone: :relief,
-    }
-    :confirmed(editor, tried) => Line {
-      at,
-      text: "{editor} couldn't reach {name}",
-      remark: tried,
-      tone: :alarm,
-    }
-    :withdrew(editor) => Line { at, text: "{editor} withdrew their confirmation" }
-    :left(editor) => Line { at, text: "{editor} left, which ended their confirmation" }
-    :cleared => Line { at, text: "The server's clock was put back, which ended every confirmation" }
+// The server sends the log as a narrower type, which can't tell of a note.
+fn as_happening(logged: Logged) -> Happening {
+  match logged {
+    :entry(kind, editor, text) => :entry(kind, editor, text)
+    :confirmed(editor, tried) => :confirmed(editor, tried)
+    :withdrew(editor) => :withdrew(editor)
+    :left(editor) => :left(editor)
+    :cleared => :cleared
   }
 }
