@@ -54,7 +54,7 @@ These are the ones that neither SPEC.md nor README.md gives.
 - An invitation to an address that's on her list under another name is refused, sends nothing and isn't one of her 30. The refusal says whose it is, and that she can remove them first.
 - A removal, a note's readers and a change of address are refused, with the reason, unless each editor that she picked is still on her list under that name and at that address. For a change of address alone, the name has to match exactly.
 - An editor who declines or steps down stays named on her notes, and is a reader again if she invites them back and they accept.
-- Someone whom NEWSROOM keeps from joining is only refused after giving their mailed code, so nobody can find out who is invited. A member whom it doesn't list is told why they can't add a note or invite.
+- Someone whom NEWSROOM keeps from joining is only refused after giving their mailed code, so nobody can find out who is invited. A member whom it doesn't list is told why they can't add a note or invite, and can do everything else.
 
 ### Changing an address
 - She can change the address of anyone on her list, unless she's overdue. They keep their name and their place among her twelve, and are invited at the new address, whatever they had answered. Until they accept they can't confirm or read, and the form warns her of that.
